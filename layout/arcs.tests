@@ -1,0 +1,20 @@
+const arc = Arc { first: -50, last: 50, step: 30 }
+
+expect arc.capacity() == 4
+expect Arc { ..arc, step: 25 }.capacity() == 5
+expect Arc { first: 7, last: 7, step: 30 }.capacity() == 1
+
+test "seats are spread evenly from end to end" {
+  expect arc.spread(0).is_empty()
+  expect arc.spread(2) == [-50, 50]
+  expect arc.spread(3) == [-50, 0, 50]
+}
+
+test "a lone seat is in the middle" { expect Arc { ..arc, first: 10 }.spread(1) == [30] }
+
+test "the gap across a ring's seam is as wide as the others" {
+  // The seam is half a step beyond each end, at -60 and 60.
+  ring = Arc { first: -50, last: 50, step: 20, starts_at_seam: true, ends_at_seam: true }
+  expect ring.spread(3) == [-40, 0, 40]
+  expect Arc { ..ring, first: 0, starts_at_seam: false }.spread(2) == [0, 40]
+}
