@@ -36,6 +36,14 @@ pub fn Arc.spread(self, count: Size) -> List<Angle> {
   List.filled_by(count, i => @first + i * @step + portion(slack, lead + 2 * i, shares))
 }
 
+// Returns the distance between neighbors once this many seats are spread out, measured in steps.
+pub fn Arc.spacing(self, count: Size) -> F64 {
+  require count >= 2
+
+  slack = F64(@last - @first) / F64(@step) - F64(count - 1)
+  1.0 + 2.0 * slack / F64(@half_gaps(count))
+}
+
 // Counts the gaps that this many seats leave, in halves, since an arc has only half of the seam's.
 fn Arc.half_gaps(self, count: Size) -> Int {
   2 * (count - 1) + (if @starts_at_seam { 1 } else { 0 }) + (if @ends_at_seam { 1 } else { 0 })
