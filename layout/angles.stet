@@ -9,3 +9,16 @@ pub type Angle = Int where -half_turn <= it <= half_turn
 
 // The smallest angle that's allowed between the centers of two seats in a row.
 pub type Step = Int where 1 <= it <= full_turn
+
+// How far the center of a seat has to stay from something. At a half turn, it rules out a whole
+// row.
+pub type Margin = Int where 1 <= it <= half_turn
+
+// Returns the angle that takes a point at this radius `distance` away from a ray out of the center.
+// It's rounded up, so that rounding never brings two things closer.
+pub fn margin_from_ray(distance: F64, radius: F64) -> Margin {
+  if distance >= radius { return half_turn }
+
+  ticks = (distance / radius).asin().to_degrees() * F64(ticks_per_degree)
+  1 + (ticks.to_int(0, half_turn - 1) else panic("an arcsine is at most a quarter turn"))
+}

@@ -1,0 +1,56 @@
+// Works out where seats of a given size may go. Lengths here are fractions of the hall's radius.
+
+import ./angles { Margin, Step, half_turn, margin_from_ray }
+import ./arcs { Arc }
+
+// A seat's diameter is a whole number of grains, so that sizes can be searched and compared
+// exactly.
+const grains_per_radius = 1 << 40
+
+pub type SeatSize = Int where 2 <= it <= grains_per_radius
+pub type RowCount = Size where it >= 1
+
+pub data Floor { half_opening: Margin, inner_radius: F64, gap: F64 }
+
+// The arcs are in clockwise order.
+pub data Row { radius: F64, step: Step, arcs: List<Arc> }
+
+// The diameter that the caller is told. It's one grain less than the room that each seat is given,
+// so seats that touch don't overlap even when their positions have been rounded.
+pub fn drawn_diameter(size: SeatSize) -> F64 { F64(size - 1) / F64(grains_per_radius) }
+
+// Returns the size at which this many rows reach from the outer edge to the inner one.
+pub fn Floor.full_depth_size(self, row_count: RowCount) -> SeatSize? {
+  diameter = (1.0 - @inner_radius) / (F64(row_count) + F64(row_count - 1) * @gap)
+  SeatSize.of(try (diameter * F64(grains_per_radius)).to_int())
+}
+
+// Returns the rows from front to back. The back row touches the outer edge, where there's the most
+// room, and rows are as far apart as the seats in a full row are.
+pub fn Floor.rows(self, row_count: RowCount, size: SeatSize) -> List<Row> {
+  claim result.size == row_count
+
+  diameter = F64(size) / F64(grains_per_radius)
+  pitch = diameter * (1.0 + @gap)
+  List.filled_by(row_count, row => {
+    rows_behind = F64(row_count - 1 - row)
+    @row(1.0 - diameter / 2.0 - rows_behind * pitch, diameter / 2.0, pitch)
+  })
+}
+
+fn Floor.row(self, radius: F64, seat_radius: F64, pitch: F64) -> Row {
+  half_step = margin_from_ray(pitch / 2.0, radius)
+  step = 2 * half_step
+  is_ring = @half_opening == half_turn
+
+  // The two ends of a row are neighbors too, if the hall is a ring or nearly one.
+  var end = half_turn - half_step
+  if not is_ring {
+    end = min(end, @half_opening - margin_from_ray(seat_radius, radius))
+  }
+
+  if end < 0 { return Row { radius, step, arcs: [] } }
+
+  whole = Arc { first: -end, last: end, step, starts_at_seam: is_ring, ends_at_seam: is_ring }
+  Row { radius, step, arcs: [whole] }
+}
