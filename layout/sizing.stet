@@ -1,0 +1,87 @@
+// Chooses the row count and the seat size.
+
+import ./floor { Floor, Row, RowCount, SeatSize }
+
+pub data Fit { row_count: RowCount, size: SeatSize }
+
+// The best fit, and the row counts that it was compared with.
+pub data Choice { best: Fit, fewest_rows: RowCount, most_rows: RowCount }
+
+// Returns the row count that permits the largest seats, and the fewest rows if there's a tie.
+pub fn choose_rows(floor: Floor, seat_count: Size) -> Choice? {
+  claim if result is some(choice) {
+    largest_size(floor, seat_count, choice.best.row_count) == choice.best.size
+  }
+
+  claim if result is some(choice) {
+    every row_count in choice.fewest_rows..=choice.most_rows {
+      if largest_size(floor, seat_count, row_count) is some(size) { size <= choice.best.size }
+    }
+  }
+
+  most_rows = most_useful_rows(floor, seat_count)
+  var best = Fit { row_count: most_rows, size: try largest_size(floor, seat_count, most_rows) }
+  var fewest_rows = most_rows
+
+  // Once a count has no room for seats of the best size, no smaller count has room for larger ones.
+  while fewest_rows > 1 and fits(floor, seat_count, fewest_rows - 1, best.size) {
+    fewest_rows -= 1
+    if largest_size(floor, seat_count, fewest_rows) is some(size) and size >= best.size {
+      best = Fit { row_count: fewest_rows, size }
+    }
+  }
+
+  Choice { best, fewest_rows, most_rows }
+}
+
+// Returns the largest size at which everyone fits in this many rows.
+pub fn largest_size(floor: Floor, seat_count: Size, row_count: RowCount) -> SeatSize? {
+  claim if result is some(size) { fits(floor, seat_count, row_count, size) }
+
+  var size = try floor.full_depth_size(row_count)
+  var too_large = size + 1
+  while not fits(floor, seat_count, row_count, size) {
+    too_large = size
+    size = try SeatSize.of(size / 2)
+  }
+
+  boundary(size, too_large, trial => fits(floor, seat_count, row_count, trial))
+}
+
+// Returns a row count that seats everyone while filling the hall's depth, since any more rows than
+// that would need smaller seats. If no count does, it stops at one row for each seat.
+fn most_useful_rows(floor: Floor, seat_count: Size) -> RowCount {
+  var too_few = 0, enough = 1
+  while not fills_depth(floor, seat_count, enough) {
+    if enough >= seat_count { return enough }
+    too_few = enough
+    enough = min(2 * enough, seat_count)
+  }
+
+  boundary(enough, too_few, trial => fills_depth(floor, seat_count, trial))
+}
+
+fn fills_depth(floor: Floor, seat_count: Size, row_count: RowCount) -> Bool {
+  floor.full_depth_size(row_count) is some(size) and fits(floor, seat_count, row_count, size)
+}
+
+fn fits(floor: Floor, seat_count: Size, row_count: RowCount, size: SeatSize) -> Bool {
+  var left = seat_count
+  for row in floor.rows(row_count, size) {
+    for arc in row.arcs { left = max(left - arc.capacity(), 0) }
+  }
+
+  left == 0
+}
+
+// Bisects between a number that passes a test and one that doesn't, in either order. Returns one
+// that passes, and whose neighbor on the failing side doesn't.
+fn boundary(passing: Int, failing: Int, passes: fn(Int) -> Bool) -> Int {
+  var good = passing, bad = failing
+  while (good - bad).abs() > 1 {
+    middle = (good + bad) / 2
+    if passes(middle) { good = middle } else { bad = middle }
+  }
+
+  good
+}
