@@ -1,0 +1,29 @@
+// Returns the group of each seat, row by row.
+fn chart(rows: [SeatRow], head_counts: [Size]) -> List<Text> {
+  var lines = List.filled(rows.size, Text())
+  for place in sweep(rows, head_counts) {
+    expect place.number == lines[place.row].size
+    lines[place.row].add("{place.group}")
+  }
+
+  lines
+}
+
+test "large groups are divided by angle, and an empty one takes nothing" {
+  rows = [
+    SeatRow { step: 20, angles: [0, 30, 60] },
+    SeatRow { step: 10, angles: [0, 15, 30, 45, 60] },
+  ]
+
+  expect chart(rows, [3, 0, 2, 3]) == ["023", "00233"]
+}
+
+test "a small group takes neighboring rows, and not just the next seats by angle" {
+  rows = [0, 6, 1, 7].map(angle => SeatRow { step: 10, angles: [angle] })
+  expect chart(rows, [2, 2]) == ["0", "0", "1", "1"]
+}
+
+test "a group doesn't run ahead of the line to stay in its rows" {
+  rows = [0, 11, 1, 12].map(angle => SeatRow { step: 10, angles: [angle] })
+  expect chart(rows, [2, 2]) == ["0", "1", "0", "1"]
+}
