@@ -1,3 +1,125 @@
-// Arranges an exact number of equal seats in a half circle, a horseshoe or a ring.
+// Arranges an exact number of equal seats in a half circle, a horseshoe or a ring, and gives each
+// group a wedge of them.
+//
+// Positions are as on a screen or in SVG: the hall's center is at (0, 0), x grows to the right and
+// y grows downward. Angles are in degrees, clockwise from straight up, so a half circle runs
+// from -90 on the left to 90 on the right. Lengths are in whatever unit the hall's radius is.
 
 pub module
+
+import ./layout/angles { to_degrees }
+import ./layout/floor { drawn_diameter }
+import ./layout/request
+import ./layout/seating
+import ./layout/sweep { sweep }
+
+pub data Point { x: F64, y: F64 }
+
+// Returns the point at this angle and distance from the hall's center.
+pub fn Point.polar(angle: F64, distance: F64) -> Point {
+  Point { x: distance * angle.to_radians().sin(), y: -distance * angle.to_radians().cos() }
+}
+
+pub data Group { name: Text, head_count: Int }
+
+pub data Hall {
+  // No part of a seat is further than this from the center.
+  radius: F64,
+  // The angle that the rows span: 180 for a half circle, more for a horseshoe, and 360 for a ring.
+  opening: F64 = 180.0,
+  // The radius of the floor that's kept open in the middle, as a fraction of the hall's.
+  inner_ratio: F64 = 0.35,
+  // The least space between two seats, as a fraction of their diameter.
+  gap_ratio: F64 = 0.15,
+  // Leave this out to get the count that permits the largest seats.
+  row_count: Int? = none,
+}
+
+pub data Seat {
+  // The index of its group, in the list that was given.
+  group: Int,
+  // Rows count from 0 at the front, and a row's seats count clockwise from 0.
+  row: Int,
+  number: Int,
+  center: Point,
+  // The direction toward the hall's center, from 0 up to 360. SVG's `rotate` takes it as it is.
+  facing: F64,
+}
+
+pub data Layout {
+  seat_diameter: F64,
+  // The distance from the hall's center to the centers of each row's seats, from front to back.
+  row_radii: List<F64>,
+  // The first group's seats come first, then the second's, and so on.
+  seats: List<Seat>,
+}
+
+// A number in a case is an index into the list that was given.
+pub type Problem =
+  | no_seats
+  | negative_head_count(Int)
+  | too_many_seats
+  | bad_radius
+  | bad_opening
+  | bad_inner_ratio
+  | bad_gap_ratio
+  | bad_row_count
+  | no_room
+
+Problem is Shown {
+  fn text(self) -> Text {
+    match self {
+      :no_seats => "there's nobody to seat"
+      :negative_head_count(index) => "groups[{index}] has a negative head count"
+      :too_many_seats => "the head counts add up to more than a list can hold"
+      :bad_radius => "the radius has to be positive and finite"
+      :bad_opening => "the opening has to be more than 0 degrees, and at most 360"
+      :bad_inner_ratio => "inner_ratio has to be at least 0, and less than 1"
+      :bad_gap_ratio => "gap_ratio has to be finite, and at least 0"
+      :bad_row_count => "row_count has to be at least 1, and at most the number of seats"
+      :no_room => "no room was found for the seats, however small they were made"
+    }
+  }
+}
+
+// Seats the groups clockwise, in the order given.
+pub fn arrange(groups: [Group], hall: Hall) -> Layout fails Problem {
+  // Every group gets exactly its head count, and there are no other seats.
+  claim if succeeds {
+    every index, group in groups {
+      result.seats.count(seat => seat.group == index) == group.head_count
+    }
+  }
+
+  claim if succeeds { result.seats.size == groups.sum(group => group.head_count) }
+
+  // Groups appear in the same order in every row.
+  claim if succeeds {
+    every a in result.seats {
+      every b in result.seats {
+        if a.row == b.row and a.number <= b.number { a.group <= b.group }
+      }
+    }
+  }
+
+  head_counts = request.head_counts(groups)
+  seat_count = request.seat_count(head_counts)
+  floor = request.floor(hall)
+  fit = request.fit(floor, seat_count, hall.row_count)
+
+  rows = floor.rows(fit.row_count, fit.size)
+  seat_rows = seating.set_out(rows, seat_count)
+  row_radii = rows.map(row => row.radius * hall.radius)
+  seats = sweep(seat_rows, head_counts).map(place => {
+    angle = to_degrees(seat_rows[place.row].angles[place.number])
+    Seat {
+      group: place.group,
+      row: place.row,
+      number: place.number,
+      center: Point.polar(angle, row_radii[place.row]),
+      facing: angle + 180.0,
+    }
+  })
+
+  Layout { seat_diameter: drawn_diameter(fit.size) * hall.radius, row_radii, seats }
+}

@@ -14,6 +14,13 @@ pub type Step = Int where 1 <= it <= full_turn
 // row.
 pub type Margin = Int where 1 <= it <= half_turn
 
+pub fn to_degrees(angle: Angle) -> F64 { F64(angle) / F64(ticks_per_degree) }
+
+// Returns none for an angle beyond a half turn in either direction. It rounds toward 0.
+pub fn from_degrees(degrees: F64) -> Angle? {
+  (degrees * F64(ticks_per_degree)).to_int(-half_turn, half_turn)
+}
+
 // Returns the angle that takes a point at this radius `distance` away from a ray out of the center.
 // It's rounded up, so that rounding never brings two things closer.
 pub fn margin_from_ray(distance: F64, radius: F64) -> Margin {

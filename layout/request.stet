@@ -1,0 +1,47 @@
+// Checks what a caller asks for, and turns it into the terms that the other modules use.
+
+import ../seats { Group, Hall, Problem }
+import ./angles { Margin, from_degrees }
+import ./floor { Floor, RowCount }
+import ./sizing { Fit, choose_rows, largest_size }
+
+pub fn head_counts(groups: [Group]) -> List<Size> fails Problem {
+  if groups.find_where(group => group.head_count < 0) is some(index) {
+    fail :negative_head_count(index)
+  }
+
+  groups.map(group => Size.of(group.head_count) else fail Problem.too_many_seats)
+}
+
+pub fn seat_count(head_counts: [Size]) -> Size fails Problem {
+  var total: Size = 0
+  for head_count in head_counts {
+    total = Size.of(total + head_count) else fail :too_many_seats
+  }
+
+  if total == 0 { fail :no_seats }
+  total
+}
+
+// Each test is written so that a NaN fails it.
+pub fn floor(hall: Hall) -> Floor fails Problem {
+  // Below the smallest normal number, positions would lose the precision that keeps seats apart.
+  if not (F64.smallest_normal() <= hall.radius <= F64.max_value()) { fail :bad_radius }
+  if not (0.0 < hall.opening <= 360.0) { fail :bad_opening }
+  if not (0.0 <= hall.inner_ratio < 1.0) { fail :bad_inner_ratio }
+  if not (0.0 <= hall.gap_ratio <= F64.max_value()) { fail :bad_gap_ratio }
+
+  half_opening = from_degrees(hall.opening / 2.0) else panic("the opening is at most a full turn")
+  Floor {
+    half_opening: Margin.of(half_opening) else fail :no_room,
+    inner_radius: hall.inner_ratio,
+    gap: hall.gap_ratio,
+  }
+}
+
+// Returns the largest seats that fit, in the row count that was asked for if there is one.
+pub fn fit(floor: Floor, seat_count: Size, asked_for: Int?) -> Fit fails Problem {
+  count = asked_for else return choose_rows(floor, seat_count)?.best else fail :no_room
+  if not (1 <= count <= seat_count) { fail :bad_row_count }
+  Fit { row_count: count, size: largest_size(floor, seat_count, count) else fail :no_room }
+}

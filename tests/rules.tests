@@ -1,0 +1,77 @@
+// Checks a layout against the rules in NOTES.md, from its positions alone. It's plain geometry that
+// compares every pair of seats, and shares no code with the package.
+
+import seats { Group, Hall, Layout, Point, Seat, arrange }
+
+pub fn groups_of(head_counts: [Int]) -> List<Group> {
+  head_counts.map(head_count => Group { name: "of {head_count}", head_count })
+}
+
+// Arranges the groups, and checks every rule before it returns the layout.
+pub fn checked(groups: [Group], hall: Hall) -> Layout {
+  layout = arrange(groups, hall)
+  for index, group in groups {
+    expect layout.seats.count(seat => seat.group == index) == group.head_count
+  }
+
+  expect layout.seats.size == groups.sum(group => group.head_count)
+  expect layout.seat_diameter > 0.0 and layout.row_radii.is_sorted()
+  for seat in layout.seats { check_seat(seat, hall, layout) }
+  check_pairs(hall, layout)
+  check_rows(layout)
+  layout
+}
+
+pub fn distance(a: Point, b: Point) -> F64 { (a.x - b.x).hypot(a.y - b.y) }
+
+pub fn angle_of(point: Point) -> F64 { point.x.atan2(-point.y).to_degrees() }
+
+fn distance_from_ray(point: Point, angle: F64) -> F64 {
+  (x, y) = (angle.to_radians().sin(), -angle.to_radians().cos())
+  along = max(point.x * x + point.y * y, 0.0)
+  distance(point, Point { x: along * x, y: along * y })
+}
+
+fn check_seat(seat: Seat, hall: Hall, layout: Layout) {
+  seat_radius = layout.seat_diameter / 2.0
+  radius = seat.center.x.hypot(seat.center.y)
+  expect (radius / layout.row_radii[seat.row]).is_near(1.0, 1e-12)
+  expect radius + seat_radius <= hall.radius
+  expect radius - seat_radius >= hall.inner_ratio * hall.radius
+
+  if hall.opening < 360.0 {
+    expect angle_of(seat.center).abs() < hall.opening / 2.0
+    expect distance_from_ray(seat.center, -hall.opening / 2.0) >= seat_radius
+    expect distance_from_ray(seat.center, hall.opening / 2.0) >= seat_radius
+  }
+
+  // Walking the way that the seat faces leads to the center.
+  expect 0.0 <= seat.facing < 360.0
+  expect (seat.center.x / radius + seat.facing.to_radians().sin()).abs() < 1e-9
+  expect (seat.center.y / radius - seat.facing.to_radians().cos()).abs() < 1e-9
+}
+
+fn check_pairs(hall: Hall, layout: Layout) {
+  pitch = layout.seat_diameter * (1.0 + hall.gap_ratio)
+  angles = layout.seats.map(seat => angle_of(seat.center))
+  for i, later in layout.seats {
+    // A seat may stray into an earlier group's wedge by one seat of that group's row, at most.
+    for j, earlier in layout.seats[..i] {
+      expect distance(earlier.center, later.center) >= pitch
+      expect earlier.group <= later.group
+      if earlier.group < later.group and angles[j] > angles[i] {
+        sine = pitch / 2.0 / layout.row_radii[earlier.row]
+        expect sine >= 1.0 or angles[j] - angles[i] <= 2.0 * sine.asin().to_degrees() + 1e-6
+      }
+    }
+  }
+}
+
+fn check_rows(layout: Layout) {
+  for row in 0..layout.row_radii.size {
+    clockwise =
+      layout.seats.filter(seat => seat.row == row).sorted_by(seat => angle_of(seat.center))
+    expect clockwise.is_sorted_by(seat => seat.group)
+    for number, seat in clockwise { expect seat.number == number }
+  }
+}
