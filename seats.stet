@@ -22,6 +22,9 @@ pub fn Point.polar(angle: F64, distance: F64) -> Point {
 
 pub data Group { name: Text, head_count: Int }
 
+// A straight way from the center to the outer edge, which has the same width all along.
+pub data Aisle { angle: F64, width: F64 }
+
 pub data Hall {
   // No part of a seat is further than this from the center.
   radius: F64,
@@ -31,6 +34,8 @@ pub data Hall {
   inner_ratio: F64 = 0.35,
   // The least space between two seats, as a fraction of their diameter.
   gap_ratio: F64 = 0.15,
+  // These stay at their angles, so one may run through a group.
+  aisles: List<Aisle> = [],
   // Leave this out to get the count that permits the largest seats.
   row_count: Int? = none,
 }
@@ -63,6 +68,7 @@ pub type Problem =
   | bad_opening
   | bad_inner_ratio
   | bad_gap_ratio
+  | bad_aisle(Int)
   | bad_row_count
   | no_room
 
@@ -76,6 +82,8 @@ Problem is Shown {
       :bad_opening => "the opening has to be more than 0 degrees, and at most 360"
       :bad_inner_ratio => "inner_ratio has to be at least 0, and less than 1"
       :bad_gap_ratio => "gap_ratio has to be finite, and at least 0"
+      :bad_aisle(index) =>
+        "aisles[{index}] needs an angle within the opening, and a finite width of at least 0"
       :bad_row_count => "row_count has to be at least 1, and at most the number of seats"
       :no_room => "no room was found for the seats, however small they were made"
     }
@@ -110,7 +118,7 @@ pub fn arrange(groups: [Group], hall: Hall) -> Layout fails Problem {
   rows = floor.rows(fit.row_count, fit.size)
   seat_rows = seating.set_out(rows, seat_count)
   row_radii = rows.map(row => row.radius * hall.radius)
-  seats = sweep(seat_rows, head_counts).map(place => {
+  seats = sweep(seat_rows, head_counts, floor.aisles.map(aisle => aisle.angle)).map(place => {
     angle = to_degrees(seat_rows[place.row].angles[place.number])
     Seat {
       group: place.group,

@@ -18,6 +18,45 @@ pub fn Arc.capacity(self) -> Size {
   (@last - @first) / @step + 1
 }
 
+// Angles at which no seat may be centered. A seat may be at `from` or `to` itself.
+pub data Blocked { from: Int, to: Int } where from < to
+
+// Returns the part of the arc that's within `low..=high`.
+pub fn Arc.within(self, low: Int, high: Int) -> Arc? {
+  first = max(@first, low)
+  last = min(@last, high)
+  if first > last { return none }
+
+  starts_at_seam = @starts_at_seam and first == @first
+  Arc { first, last, step: @step, starts_at_seam, ends_at_seam: @ends_at_seam and last == @last }
+}
+
+// Returns what's left of the arc between the blocked spans, in clockwise order.
+pub fn Arc.without(self, spans: [Blocked]) -> List<Arc> {
+  claim every part in result { @first <= part.first and part.last <= @last }
+  claim every part in result {
+    every span in spans { avoids(part, span) }
+  }
+
+  in_order = spans.sorted_by(span => span.from)
+  var parts = List<Arc>(), free_from: Int = @first
+  for at, span in in_order {
+    invariant every passed in in_order[..at] { passed.to <= free_from }
+    invariant every part in parts { @first <= part.first and part.last <= @last }
+    invariant every part in parts {
+      every other in in_order { avoids(part, other) }
+    }
+
+    if @within(free_from, span.from) is some(part) { parts.push(part) }
+    free_from = max(free_from, span.to)
+  }
+
+  if @within(free_from, @last) is some(part) { parts.push(part) }
+  parts
+}
+
+spec fn avoids(arc: Arc, span: Blocked) -> Bool { arc.last <= span.from or span.to <= arc.first }
+
 // Spreads seats evenly along the arc. The end seats are flush with its ends, which keeps the edges
 // of the hall straight, except that the seam gets as wide a gap as any other pair of neighbors.
 pub fn Arc.spread(self, count: Size) -> List<Angle> {

@@ -18,3 +18,16 @@ test "the gap across a ring's seam is as wide as the others" {
   expect ring.spread(3) == [-40, 0, 40]
   expect Arc { ..ring, first: 0, starts_at_seam: false }.spread(2) == [0, 40]
 }
+
+test "blocked spans cut an arc, in any order and however they overlap" {
+  spans = [(20, 45), (-70, -40), (-10, 30), (0, 5)].map(((from, to)) => Blocked { from, to })
+  expect arc.without(spans).map(part => (part.first, part.last)) == [(-40, -10), (45, 50)]
+  expect arc.without([Blocked { from: -51, to: 51 }]).is_empty()
+}
+
+test "only an end that wasn't cut is still at the seam" {
+  ring = Arc { ..arc, starts_at_seam: true, ends_at_seam: true }
+  parts = ring.without([Blocked { from: -20, to: 20 }])
+  expect parts.map(part => (part.starts_at_seam, part.ends_at_seam))
+    == [(true, false), (false, true)]
+}

@@ -1,7 +1,7 @@
 // Works out where seats of a given size may go. Lengths here are fractions of the hall's radius.
 
-import ./angles { Margin, Step, half_turn, margin_from_ray }
-import ./arcs { Arc }
+import ./angles { Angle, Margin, Step, full_turn, half_turn, margin_from_ray }
+import ./arcs { Arc, Blocked }
 
 // A seat's diameter is a whole number of grains, so that sizes can be searched and compared
 // exactly.
@@ -10,7 +10,10 @@ const grains_per_radius = 1 << 40
 pub type SeatSize = Int where 2 <= it <= grains_per_radius
 pub type RowCount = Size where it >= 1
 
-pub data Floor { half_opening: Margin, inner_radius: F64, gap: F64 }
+// An aisle, which covers all that's within `half_width` of a ray out of the center.
+pub data Strip { angle: Angle, half_width: F64 }
+
+pub data Floor { half_opening: Margin, inner_radius: F64, gap: F64, aisles: List<Strip> = [] }
 
 // The arcs are in clockwise order.
 pub data Row { radius: F64, step: Step, arcs: List<Arc> }
@@ -52,5 +55,21 @@ fn Floor.row(self, radius: F64, seat_radius: F64, pitch: F64) -> Row {
   if end < 0 { return Row { radius, step, arcs: [] } }
 
   whole = Arc { first: -end, last: end, step, starts_at_seam: is_ring, ends_at_seam: is_ring }
-  Row { radius, step, arcs: [whole] }
+  var spans = List<Blocked>()
+  for aisle in @aisles {
+    margin = margin_from_ray(aisle.half_width + seat_radius, radius)
+    block(edit spans, aisle.angle, margin, half_step)
+  }
+
+  Row { radius, step, arcs: whole.without(spans) }
+}
+
+// Keeps seats away from an obstacle, even if they reach it around the back of the hall.
+fn block(edit spans: List<Blocked>, angle: Angle, margin: Margin, half_step: Margin) {
+  // The seats on either side are neighbors, so they stay a step apart however thin the obstacle is.
+  // The extra tick is for the rounding of its angle.
+  reach = max(margin, half_step) + 1
+  for center in [angle - full_turn, angle, angle + full_turn] {
+    spans.push(Blocked { from: center - reach, to: center + reach })
+  }
 }

@@ -2,7 +2,7 @@
 
 import ../seats { Group, Hall, Problem }
 import ./angles { Margin, from_degrees }
-import ./floor { Floor, RowCount }
+import ./floor { Floor, RowCount, Strip }
 import ./sizing { Fit, choose_rows, largest_size }
 
 pub fn head_counts(groups: [Group]) -> List<Size> fails Problem {
@@ -29,15 +29,28 @@ pub fn floor(hall: Hall) -> Floor fails Problem {
   if not (F64.smallest_normal() <= hall.radius <= F64.max_value()) { fail :bad_radius }
   if not (0.0 < hall.opening <= 360.0) { fail :bad_opening }
   if not (0.0 <= hall.inner_ratio < 1.0) { fail :bad_inner_ratio }
-  if not (0.0 <= hall.gap_ratio <= F64.max_value()) { fail :bad_gap_ratio }
+  if not is_length(hall.gap_ratio) { fail :bad_gap_ratio }
 
   half_opening = from_degrees(hall.opening / 2.0) else panic("the opening is at most a full turn")
   Floor {
     half_opening: Margin.of(half_opening) else fail :no_room,
     inner_radius: hall.inner_ratio,
     gap: hall.gap_ratio,
+    aisles: List.filled_by(hall.aisles.size, index => strip(hall, index)),
   }
 }
+
+fn strip(hall: Hall, index: Size) -> Strip fails Problem {
+  aisle = hall.aisles[index]
+  if not (aisle.angle.abs() <= hall.opening / 2.0 and is_length(aisle.width)) {
+    fail :bad_aisle(index)
+  }
+
+  angle = from_degrees(aisle.angle) else panic("the aisle is within the opening")
+  Strip { angle, half_width: aisle.width / hall.radius / 2.0 }
+}
+
+fn is_length(length: F64) -> Bool { 0.0 <= length <= F64.max_value() }
 
 // Returns the largest seats that fit, in the row count that was asked for if there is one.
 pub fn fit(floor: Floor, seat_count: Size, asked_for: Int?) -> Fit fails Problem {

@@ -13,8 +13,9 @@ pub data Place { group: Size, row: Size, number: Size }
 data Reach { front: Size, back: Size }
 
 // Each group in turn takes seats from the start of what's left of the rows, so whichever rows it
-// picks, the groups are in order in all of them. The rows need a seat for everyone.
-pub fn sweep(rows: [SeatRow], head_counts: [Size]) -> List<Place> {
+// picks, the groups are in order in all of them. No group crosses an aisle until all the seats
+// before it are taken. The rows need a seat for everyone.
+pub fn sweep(rows: [SeatRow], head_counts: [Size], aisles: [Angle]) -> List<Place> {
   claim every group, head_count in head_counts {
     result.count(place => place.group == group) == head_count
   }
@@ -42,7 +43,7 @@ pub fn sweep(rows: [SeatRow], head_counts: [Size]) -> List<Place> {
 
       invariant places.count(place => place.group == group) == seated
 
-      row = next_row(rows, taken, reach)
+      row = next_row(rows, taken, aisles, reach)
       places.push(Place { group, row, number: taken[row] })
       taken[row] += 1
       reach = Reach { front: min(reach?.front else row, row), back: max(reach?.back else row, row) }
@@ -55,16 +56,21 @@ pub fn sweep(rows: [SeatRow], head_counts: [Size]) -> List<Place> {
 // Picks the row of a group's next seat. Going strictly by angle would scatter a small group from
 // the front to the back. So any seat that's less than a step ahead of the line will do, and those
 // beside the group's rows come first.
-fn next_row(rows: [SeatRow], taken: [Size], reach: Reach?) -> Size {
+fn next_row(rows: [SeatRow], taken: [Size], aisles: [Angle], reach: Reach?) -> Size {
   var line = Int.max_value()
   for index, row in rows {
     if row.angles.get(taken[index]) is some(angle) { line = min(line, angle) }
   }
 
+  var next_aisle = Int.max_value()
+  for aisle in aisles {
+    if aisle > line { next_aisle = min(next_aisle, aisle) }
+  }
+
   var best: (Size, Angle, Size)? = none
   for index, row in rows {
     angle = row.angles.get(taken[index]) else continue
-    if angle - row.step >= line { continue }
+    if angle - row.step >= line or angle > next_aisle { continue }
 
     candidate = (rows_skipped(reach, index), angle, index)
     if best is not some(other) or candidate < other { best = candidate }

@@ -1,7 +1,7 @@
 // Returns the group of each seat, row by row.
-fn chart(rows: [SeatRow], head_counts: [Size]) -> List<Text> {
+fn chart(rows: [SeatRow], head_counts: [Size], aisles: [Angle] = []) -> List<Text> {
   var lines = List.filled(rows.size, Text())
-  for place in sweep(rows, head_counts) {
+  for place in sweep(rows, head_counts, aisles) {
     expect place.number == lines[place.row].size
     lines[place.row].add("{place.group}")
   }
@@ -26,4 +26,9 @@ test "a small group takes neighboring rows, and not just the next seats by angle
 test "a group doesn't run ahead of the line to stay in its rows" {
   rows = [0, 11, 1, 12].map(angle => SeatRow { step: 10, angles: [angle] })
   expect chart(rows, [2, 2]) == ["0", "1", "0", "1"]
+}
+
+test "a group doesn't cross an aisle to stay in its rows" {
+  rows = [0, 6, 1, 7].map(angle => SeatRow { step: 10, angles: [angle] })
+  expect chart(rows, [2, 2], aisles: [3]) == ["0", "1", "0", "1"]
 }

@@ -1,7 +1,7 @@
 // Checks a layout against the rules in NOTES.md, from its positions alone. It's plain geometry that
 // compares every pair of seats, and shares no code with the package.
 
-import seats { Group, Hall, Layout, Point, Seat, arrange }
+import seats { Aisle, Group, Hall, Layout, Point, Seat, arrange }
 
 pub fn groups_of(head_counts: [Int]) -> List<Group> {
   head_counts.map(head_count => Group { name: "of {head_count}", head_count })
@@ -19,6 +19,7 @@ pub fn checked(groups: [Group], hall: Hall) -> Layout {
   for seat in layout.seats { check_seat(seat, hall, layout) }
   check_pairs(hall, layout)
   check_rows(layout)
+  for aisle in hall.aisles { check_aisle(aisle, layout) }
   layout
 }
 
@@ -74,4 +75,13 @@ fn check_rows(layout: Layout) {
     expect clockwise.is_sorted_by(seat => seat.group)
     for number, seat in clockwise { expect seat.number == number }
   }
+}
+
+// No seat is in the aisle, and at most one group has seats on both sides of it.
+fn check_aisle(aisle: Aisle, layout: Layout) {
+  for seat in layout.seats {
+    expect distance_from_ray(seat.center, aisle.angle) >= (aisle.width + layout.seat_diameter) / 2.0
+  }
+
+  expect layout.seats.is_sorted_by(seat => angle_of(seat.center) > aisle.angle)
 }
