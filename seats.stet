@@ -25,6 +25,9 @@ pub data Group { name: Text, head_count: Int }
 // A straight way from the center to the outer edge, which has the same width all along.
 pub data Aisle { angle: F64, width: F64 }
 
+// A circle of floor that no seat may overlap, as for a pillar, a lectern or a wheelchair.
+pub data Reserved { center: Point, radius: F64 }
+
 pub data Hall {
   // No part of a seat is further than this from the center.
   radius: F64,
@@ -36,6 +39,7 @@ pub data Hall {
   gap_ratio: F64 = 0.15,
   // These stay at their angles, so one may run through a group.
   aisles: List<Aisle> = [],
+  reserved: List<Reserved> = [],
   // Leave this out to get the count that permits the largest seats.
   row_count: Int? = none,
 }
@@ -69,6 +73,7 @@ pub type Problem =
   | bad_inner_ratio
   | bad_gap_ratio
   | bad_aisle(Int)
+  | bad_reserved(Int)
   | bad_row_count
   | no_room
 
@@ -84,6 +89,8 @@ Problem is Shown {
       :bad_gap_ratio => "gap_ratio has to be finite, and at least 0"
       :bad_aisle(index) =>
         "aisles[{index}] needs an angle within the opening, and a finite width of at least 0"
+      :bad_reserved(index) =>
+        "reserved[{index}] needs a finite center, and a finite radius of at least 0"
       :bad_row_count => "row_count has to be at least 1, and at most the number of seats"
       :no_room => "no room was found for the seats, however small they were made"
     }

@@ -29,3 +29,15 @@ pub fn margin_from_ray(distance: F64, radius: F64) -> Margin {
   ticks = (distance / radius).asin().to_degrees() * F64(ticks_per_degree)
   1 + (ticks.to_int(0, half_turn - 1) else panic("an arcsine is at most a quarter turn"))
 }
+
+// Returns the angle that takes a point at this radius `distance` away from another point, which is
+// at `other_radius`. Returns none if the two are always that far apart.
+pub fn margin_from_point(distance: F64, radius: F64, other_radius: F64) -> Margin? {
+  nearest = (radius - other_radius).abs()
+  if distance <= nearest { return none }
+  if distance >= radius + other_radius { return half_turn }
+
+  // This is the law of cosines, in its half-angle form, which stays accurate at small angles.
+  across = (distance - nearest).sqrt() * (distance + nearest).sqrt()
+  min(2 * margin_from_ray(across / 2.0, radius.sqrt() * other_radius.sqrt()), half_turn)
+}

@@ -1,6 +1,6 @@
 // Works out where seats of a given size may go. Lengths here are fractions of the hall's radius.
 
-import ./angles { Angle, Margin, Step, full_turn, half_turn, margin_from_ray }
+import ./angles { Angle, Margin, Step, full_turn, half_turn, margin_from_point, margin_from_ray }
 import ./arcs { Arc, Blocked }
 
 // A seat's diameter is a whole number of grains, so that sizes can be searched and compared
@@ -13,7 +13,16 @@ pub type RowCount = Size where it >= 1
 // An aisle, which covers all that's within `half_width` of a ray out of the center.
 pub data Strip { angle: Angle, half_width: F64 }
 
-pub data Floor { half_opening: Margin, inner_radius: F64, gap: F64, aisles: List<Strip> = [] }
+// A reserved place, whose center is at this angle and distance from the hall's.
+pub data Disc { angle: Angle, distance: F64, radius: F64 }
+
+pub data Floor {
+  half_opening: Margin,
+  inner_radius: F64,
+  gap: F64,
+  aisles: List<Strip> = [],
+  reserved: List<Disc> = [],
+}
 
 // The arcs are in clockwise order.
 pub data Row { radius: F64, step: Step, arcs: List<Arc> }
@@ -59,6 +68,11 @@ fn Floor.row(self, radius: F64, seat_radius: F64, pitch: F64) -> Row {
   for aisle in @aisles {
     margin = margin_from_ray(aisle.half_width + seat_radius, radius)
     block(edit spans, aisle.angle, margin, half_step)
+  }
+
+  for disc in @reserved {
+    margin = margin_from_point(disc.radius + seat_radius, radius, disc.distance) else continue
+    block(edit spans, disc.angle, margin, half_step)
   }
 
   Row { radius, step, arcs: whole.without(spans) }

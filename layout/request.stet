@@ -2,7 +2,7 @@
 
 import ../seats { Group, Hall, Problem }
 import ./angles { Margin, from_degrees }
-import ./floor { Floor, RowCount, Strip }
+import ./floor { Disc, Floor, RowCount, Strip }
 import ./sizing { Fit, choose_rows, largest_size }
 
 pub fn head_counts(groups: [Group]) -> List<Size> fails Problem {
@@ -37,6 +37,7 @@ pub fn floor(hall: Hall) -> Floor fails Problem {
     inner_radius: hall.inner_ratio,
     gap: hall.gap_ratio,
     aisles: List.filled_by(hall.aisles.size, index => strip(hall, index)),
+    reserved: List.filled_by(hall.reserved.size, index => disc(hall, index)),
   }
 }
 
@@ -48,6 +49,19 @@ fn strip(hall: Hall, index: Size) -> Strip fails Problem {
 
   angle = from_degrees(aisle.angle) else panic("the aisle is within the opening")
   Strip { angle, half_width: aisle.width / hall.radius / 2.0 }
+}
+
+fn disc(hall: Hall, index: Size) -> Disc fails Problem {
+  place = hall.reserved[index]
+  (x, y) = (place.center.x / hall.radius, place.center.y / hall.radius)
+  distance = x.hypot(y)
+  radius = place.radius / hall.radius
+  if not (is_length(place.radius) and is_length(distance + radius)) { fail :bad_reserved(index) }
+
+  // The edge of a circle that's far larger than the hall is only known to within this much.
+  rounding = 8.0 * F64.epsilon() * distance
+  angle = from_degrees(x.atan2(-y).to_degrees()) else panic("atan2 is within a half turn")
+  Disc { angle, distance, radius: radius + rounding }
 }
 
 fn is_length(length: F64) -> Bool { 0.0 <= length <= F64.max_value() }

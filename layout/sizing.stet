@@ -2,6 +2,9 @@
 
 import ./floor { Floor, Row, RowCount, SeatSize }
 
+// Even for a few seats, this many rows are tried, to reach any floor in front of reserved places.
+const rows_always_tried = 100
+
 pub data Fit { row_count: RowCount, size: SeatSize }
 
 // The best fit, and the row counts that it was compared with.
@@ -24,7 +27,10 @@ pub fn choose_rows(floor: Floor, seat_count: Size) -> Choice? {
   var fewest_rows = most_rows
 
   // Once a count has no room for seats of the best size, no smaller count has room for larger ones.
-  while fewest_rows > 1 and fits(floor, seat_count, fewest_rows - 1, best.size) {
+  // That's only sure without reserved places, since a change of size can move a row off one of
+  // them.
+  unreserved = Floor { ..floor, reserved: [] }
+  while fewest_rows > 1 and fits(unreserved, seat_count, fewest_rows - 1, best.size) {
     fewest_rows -= 1
     if largest_size(floor, seat_count, fewest_rows) is some(size) and size >= best.size {
       best = Fit { row_count: fewest_rows, size }
@@ -34,7 +40,8 @@ pub fn choose_rows(floor: Floor, seat_count: Size) -> Choice? {
   Choice { best, fewest_rows, most_rows }
 }
 
-// Returns the largest size at which everyone fits in this many rows.
+// Returns the largest size at which everyone fits in this many rows. With reserved places, it can
+// miss a slightly larger one at which the rows happen to pass them better.
 pub fn largest_size(floor: Floor, seat_count: Size, row_count: RowCount) -> SeatSize? {
   claim if result is some(size) { fits(floor, seat_count, row_count, size) }
 
@@ -49,13 +56,15 @@ pub fn largest_size(floor: Floor, seat_count: Size, row_count: RowCount) -> Seat
 }
 
 // Returns a row count that seats everyone while filling the hall's depth, since any more rows than
-// that would need smaller seats. If no count does, it stops at one row for each seat.
+// that would need smaller seats. If no count does, it stops at one row for each seat, which is
+// enough unless reserved places take the back of the hall.
 fn most_useful_rows(floor: Floor, seat_count: Size) -> RowCount {
+  limit = max(seat_count, rows_always_tried)
   var too_few = 0, enough = 1
   while not fills_depth(floor, seat_count, enough) {
-    if enough >= seat_count { return enough }
+    if enough >= limit { return enough }
     too_few = enough
-    enough = min(2 * enough, seat_count)
+    enough = min(2 * enough, limit)
   }
 
   boundary(enough, too_few, trial => fills_depth(floor, seat_count, trial))

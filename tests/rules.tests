@@ -46,6 +46,10 @@ fn check_seat(seat: Seat, hall: Hall, layout: Layout) {
     expect distance_from_ray(seat.center, hall.opening / 2.0) >= seat_radius
   }
 
+  for place in hall.reserved {
+    expect distance(seat.center, place.center) >= place.radius + seat_radius
+  }
+
   // Walking the way that the seat faces leads to the center.
   expect 0.0 <= seat.facing < 360.0
   expect (seat.center.x / radius + seat.facing.to_radians().sin()).abs() < 1e-9

@@ -1,0 +1,59 @@
+import seats { Hall, Point, Reserved, arrange }
+import ./rules { checked, distance, groups_of }
+
+fn hall_with(center: Point, radius: F64, opening: F64 = 180.0) -> Hall {
+  Hall { radius: 10.0, opening, reserved: [Reserved { center, radius }] }
+}
+
+test "seats come right up to a reserved place" {
+  center = Point.polar(30.0, 7.0)
+  layout = checked(groups_of([90, 60]), hall_with(center, 1.5))
+  edge = 1.5 + layout.seat_diameter / 2.0
+  expect layout.seats.count(seat => distance(seat.center, center).is_near(edge, 1e-6)) >= 6
+}
+
+test "a reserved place stays clear at the center, on a ring's seam and over an edge" {
+  center = Point.polar(each(0.0, 90.0, 178.0, 180.0), each(0.0, 4.0, 10.0))
+  _ = checked(groups_of([20, 3, 17]), hall_with(center, each(0.0, 5.0), each(180.0, 360.0)))
+}
+
+test "a reserved place that's away from the rows changes nothing" {
+  groups = groups_of([40, 30])
+  center = each(Point { x: 0.0, y: 0.0 }, Point { x: 0.0, y: 6.0 }, Point { x: 1e300, y: 0.0 })
+  expect arrange(groups, hall_with(center, 2.0)) == arrange(groups, Hall { radius: 10.0 })
+}
+
+test "a huge circle works as a straight wall" {
+  layout = checked(groups_of([50]), hall_with(Point { x: 1e9, y: 0.0 }, 1e9 - 5.0))
+  expect layout.seats.all(seat => seat.center.x < 5.0)
+}
+
+test "one person finds a seat in front of a place that takes the back of the hall" {
+  layout = checked(groups_of([1]), hall_with(Point.polar(0.0, 11.0), 6.0, opening: 30.0))
+  expect layout.seat_diameter > 1.0
+}
+
+test "no row count gives larger seats than the one that's chosen" {
+  groups = groups_of([each(30, 47, 120)])
+  hall = hall_with(Point.polar(20.0, each(3.0, 6.0, 9.0)), each(1.0, 4.0))
+  chosen = arrange(groups, hall)
+  for row_count in 1..=20 {
+    expect arrange(groups, Hall { ..hall, row_count }).seat_diameter <= chosen.seat_diameter
+  }
+}
+
+test "a reserved place that covers the hall leaves no room" {
+  expect arrange(
+    groups_of([each(1, 500)]),
+    hall_with(Point { x: 1.0, y: 0.0 }, 11.0),
+  ) fails :no_room
+}
+
+test "a reserved place that makes no sense is refused" {
+  groups = groups_of([9])
+  bad = each(F64.nan(), F64.infinity())
+  expect arrange(groups, hall_with(Point { x: bad, y: 0.0 }, 1.0)) fails :bad_reserved(0)
+  expect arrange(groups, hall_with(Point { x: 0.0, y: 0.0 }, each(bad, -1.0))) fails :bad_reserved(
+    0
+  )
+}
