@@ -7,7 +7,8 @@
 
 pub module
 
-import ./layout/angles { to_degrees }
+import ./layout/angles { half_turn, to_degrees }
+import ./layout/blocs { place_aisles }
 import ./layout/floor { drawn_diameter }
 import ./layout/request
 import ./layout/seating
@@ -20,7 +21,12 @@ pub fn Point.polar(angle: F64, distance: F64) -> Point {
   Point { x: distance * angle.to_radians().sin(), y: -distance * angle.to_radians().cos() }
 }
 
-pub data Group { name: Text, head_count: Int }
+pub data Group {
+  name: Text,
+  head_count: Int,
+  // Puts an aisle between this group and the next, at whatever angle their head counts call for.
+  aisle_after: Bool = false,
+}
 
 // A straight way from the center to the outer edge, which has the same width all along.
 pub data Aisle { angle: F64, width: F64 }
@@ -39,6 +45,8 @@ pub data Hall {
   gap_ratio: F64 = 0.15,
   // These stay at their angles, so one may run through a group.
   aisles: List<Aisle> = [],
+  // The width of the aisles that follow groups. If it's left out, it's a twentieth of the radius.
+  group_aisle_width: F64? = none,
   reserved: List<Reserved> = [],
   // Leave this out to get the count that permits the largest seats.
   row_count: Int? = none,
@@ -61,6 +69,8 @@ pub data Layout {
   row_radii: List<F64>,
   // The first group's seats come first, then the second's, and so on.
   seats: List<Seat>,
+  // Where the aisles that follow groups were put, in clockwise order.
+  group_aisles: List<Aisle>,
 }
 
 // A number in a case is an index into the list that was given.
@@ -73,6 +83,7 @@ pub type Problem =
   | bad_inner_ratio
   | bad_gap_ratio
   | bad_aisle(Int)
+  | bad_group_aisle_width
   | bad_reserved(Int)
   | bad_row_count
   | no_room
@@ -89,6 +100,7 @@ Problem is Shown {
       :bad_gap_ratio => "gap_ratio has to be finite, and at least 0"
       :bad_aisle(index) =>
         "aisles[{index}] needs an angle within the opening, and a finite width of at least 0"
+      :bad_group_aisle_width => "group_aisle_width has to be finite, and at least 0"
       :bad_reserved(index) =>
         "reserved[{index}] needs a finite center, and a finite radius of at least 0"
       :bad_row_count => "row_count has to be at least 1, and at most the number of seats"
@@ -118,23 +130,30 @@ pub fn arrange(groups: [Group], hall: Hall) -> Layout fails Problem {
   }
 
   head_counts = request.head_counts(groups)
-  seat_count = request.seat_count(head_counts)
-  floor = request.floor(hall)
-  fit = request.fit(floor, seat_count, hall.row_count)
+  blocs = request.blocs(groups, head_counts)
+  has_group_aisles = request.needs_group_aisles(groups, blocs, hall)
+  floor = request.floor(hall, has_group_aisles)
+  fit = request.fit(floor, blocs, hall.row_count)
 
   rows = floor.rows(fit.row_count, fit.size)
-  seat_rows = seating.set_out(rows, seat_count)
-  row_radii = rows.map(row => row.radius * hall.radius)
-  seats = sweep(seat_rows, head_counts, floor.aisles.map(aisle => aisle.angle)).map(place => {
-    angle = to_degrees(seat_rows[place.row].angles[place.number])
-    Seat {
-      group: place.group,
-      row: place.row,
-      number: place.number,
-      center: Point.polar(angle, row_radii[place.row]),
-      facing: angle + 180.0,
-    }
-  })
+  var placed = place_aisles(rows, blocs)
+  seat_rows = seating.set_out(rows, blocs, placed)
+  if has_group_aisles and floor.is_ring() { placed.push(half_turn) }
 
-  Layout { seat_diameter: drawn_diameter(fit.size) * hall.radius, row_radii, seats }
+  row_radii = rows.map(row => row.radius * hall.radius)
+  seats = sweep(seat_rows, head_counts, placed + floor.aisles.map(aisle => aisle.angle))
+    .map(place => {
+      angle = to_degrees(seat_rows[place.row].angles[place.number])
+      Seat {
+        group: place.group,
+        row: place.row,
+        number: place.number,
+        center: Point.polar(angle, row_radii[place.row]),
+        facing: angle + 180.0,
+      }
+    })
+
+  width = request.group_aisle_width(hall)
+  group_aisles = placed.map(angle => Aisle { angle: to_degrees(angle), width })
+  Layout { seat_diameter: drawn_diameter(fit.size) * hall.radius, row_radii, seats, group_aisles }
 }

@@ -22,10 +22,13 @@ pub data Floor {
   gap: F64,
   aisles: List<Strip> = [],
   reserved: List<Disc> = [],
+  // This is none unless some group has an aisle after it.
+  group_aisle_half_width: F64? = none,
 }
 
-// The arcs are in clockwise order.
-pub data Row { radius: F64, step: Step, arcs: List<Arc> }
+// The arcs are in clockwise order. They don't yet allow for the aisles that follow groups, from
+// which seats have to keep `aisle_margin`.
+pub data Row { radius: F64, step: Step, aisle_margin: Margin, arcs: List<Arc> }
 
 // The diameter that the caller is told. It's one grain less than the room that each seat is given,
 // so seats that touch don't overlap even when their positions have been rounded.
@@ -50,20 +53,38 @@ pub fn Floor.rows(self, row_count: RowCount, size: SeatSize) -> List<Row> {
   })
 }
 
+pub fn Floor.is_ring(self) -> Bool { @half_opening == half_turn }
+
 fn Floor.row(self, radius: F64, seat_radius: F64, pitch: F64) -> Row {
   half_step = margin_from_ray(pitch / 2.0, radius)
   step = 2 * half_step
-  is_ring = @half_opening == half_turn
 
   // The two ends of a row are neighbors too, if the hall is a ring or nearly one.
   var end = half_turn - half_step
-  if not is_ring {
+  if not @is_ring() {
     end = min(end, @half_opening - margin_from_ray(seat_radius, radius))
   }
 
-  if end < 0 { return Row { radius, step, arcs: [] } }
+  // For the same reason, an aisle that's placed near one end mustn't reach the seats at the other.
+  var aisle_margin = half_step
+  if @group_aisle_half_width is some(half_width) {
+    aisle_margin = max(margin_from_ray(half_width + seat_radius, radius), half_step)
+    end = min(end, full_turn - @half_opening - aisle_margin - 1)
+  }
 
-  whole = Arc { first: -end, last: end, step, starts_at_seam: is_ring, ends_at_seam: is_ring }
+  if end < 0 { return Row { radius, step, aisle_margin, arcs: [] } }
+
+  has_seam = @is_ring() and @group_aisle_half_width is none
+  whole = Arc { first: -end, last: end, step, starts_at_seam: has_seam, ends_at_seam: has_seam }
+  Row {
+    radius,
+    step,
+    aisle_margin,
+    arcs: whole.without(@blocked_spans(radius, seat_radius, half_step)),
+  }
+}
+
+fn Floor.blocked_spans(self, radius: F64, seat_radius: F64, half_step: Margin) -> List<Blocked> {
   var spans = List<Blocked>()
   for aisle in @aisles {
     margin = margin_from_ray(aisle.half_width + seat_radius, radius)
@@ -75,7 +96,7 @@ fn Floor.row(self, radius: F64, seat_radius: F64, pitch: F64) -> Row {
     block(edit spans, disc.angle, margin, half_step)
   }
 
-  Row { radius, step, arcs: whole.without(spans) }
+  spans
 }
 
 // Keeps seats away from an obstacle, even if they reach it around the back of the hall.

@@ -13,23 +13,38 @@ pub fn head_counts(groups: [Group]) -> List<Size> fails Problem {
   groups.map(group => Size.of(group.head_count) else fail Problem.too_many_seats)
 }
 
-pub fn seat_count(head_counts: [Size]) -> Size fails Problem {
-  var total: Size = 0
-  for head_count in head_counts {
-    total = Size.of(total + head_count) else fail :too_many_seats
+// Returns the number of seats in each run of groups between aisles. Empty runs are left out, so an
+// empty group never causes two aisles side by side, or one at the end of the hall.
+pub fn blocs(groups: [Group], head_counts: [Size]) -> List<Size> fails Problem {
+  var sizes = List<Size>(), total: Size = 0, bloc_start: Size = 0
+  for index, group in groups {
+    total = Size.of(total + head_counts[index]) else fail :too_many_seats
+    if total > bloc_start and (group.aisle_after or index == groups.size - 1) {
+      sizes.push(total - bloc_start)
+      bloc_start = total
+    }
   }
 
-  if total == 0 { fail :no_seats }
-  total
+  if sizes.is_empty() { fail :no_seats }
+  sizes
 }
 
+// In a ring, the last group is followed by the first, so any aisle after a group needs a second one
+// where the ring closes.
+pub fn needs_group_aisles(groups: [Group], blocs: [Size], hall: Hall) -> Bool {
+  blocs.size > 1 or (hall.opening == 360.0 and groups.any(group => group.aisle_after))
+}
+
+pub fn group_aisle_width(hall: Hall) -> F64 { hall.group_aisle_width else hall.radius / 20.0 }
+
 // Each test is written so that a NaN fails it.
-pub fn floor(hall: Hall) -> Floor fails Problem {
+pub fn floor(hall: Hall, has_group_aisles: Bool) -> Floor fails Problem {
   // Below the smallest normal number, positions would lose the precision that keeps seats apart.
   if not (F64.smallest_normal() <= hall.radius <= F64.max_value()) { fail :bad_radius }
   if not (0.0 < hall.opening <= 360.0) { fail :bad_opening }
   if not (0.0 <= hall.inner_ratio < 1.0) { fail :bad_inner_ratio }
   if not is_length(hall.gap_ratio) { fail :bad_gap_ratio }
+  if not is_length(group_aisle_width(hall)) { fail :bad_group_aisle_width }
 
   half_opening = from_degrees(hall.opening / 2.0) else panic("the opening is at most a full turn")
   Floor {
@@ -38,6 +53,11 @@ pub fn floor(hall: Hall) -> Floor fails Problem {
     gap: hall.gap_ratio,
     aisles: List.filled_by(hall.aisles.size, index => strip(hall, index)),
     reserved: List.filled_by(hall.reserved.size, index => disc(hall, index)),
+    group_aisle_half_width: if has_group_aisles {
+      group_aisle_width(hall) / hall.radius / 2.0
+    } else {
+      none
+    },
   }
 }
 
@@ -67,8 +87,8 @@ fn disc(hall: Hall, index: Size) -> Disc fails Problem {
 fn is_length(length: F64) -> Bool { 0.0 <= length <= F64.max_value() }
 
 // Returns the largest seats that fit, in the row count that was asked for if there is one.
-pub fn fit(floor: Floor, seat_count: Size, asked_for: Int?) -> Fit fails Problem {
-  count = asked_for else return choose_rows(floor, seat_count)?.best else fail :no_room
-  if not (1 <= count <= seat_count) { fail :bad_row_count }
-  Fit { row_count: count, size: largest_size(floor, seat_count, count) else fail :no_room }
+pub fn fit(floor: Floor, blocs: [Size], asked_for: Int?) -> Fit fails Problem {
+  count = asked_for else return choose_rows(floor, blocs)?.best else fail :no_room
+  if not (1 <= count <= blocs.sum()) { fail :bad_row_count }
+  Fit { row_count: count, size: largest_size(floor, blocs, count) else fail :no_room }
 }

@@ -1,6 +1,8 @@
 // Chooses the row count and the seat size.
 
-import ./floor { Floor, Row, RowCount, SeatSize }
+import ./blocs { has_room }
+import ./floor { Floor, RowCount, SeatSize }
+import ./search { boundary }
 
 // Even for a few seats, this many rows are tried, to reach any floor in front of reserved places.
 const rows_always_tried = 100
@@ -11,28 +13,28 @@ pub data Fit { row_count: RowCount, size: SeatSize }
 pub data Choice { best: Fit, fewest_rows: RowCount, most_rows: RowCount }
 
 // Returns the row count that permits the largest seats, and the fewest rows if there's a tie.
-pub fn choose_rows(floor: Floor, seat_count: Size) -> Choice? {
+pub fn choose_rows(floor: Floor, blocs: [Size]) -> Choice? {
   claim if result is some(choice) {
-    largest_size(floor, seat_count, choice.best.row_count) == choice.best.size
+    largest_size(floor, blocs, choice.best.row_count) == choice.best.size
   }
 
   claim if result is some(choice) {
     every row_count in choice.fewest_rows..=choice.most_rows {
-      if largest_size(floor, seat_count, row_count) is some(size) { size <= choice.best.size }
+      if largest_size(floor, blocs, row_count) is some(size) { size <= choice.best.size }
     }
   }
 
-  most_rows = most_useful_rows(floor, seat_count)
-  var best = Fit { row_count: most_rows, size: try largest_size(floor, seat_count, most_rows) }
+  most_rows = most_useful_rows(floor, blocs)
+  var best = Fit { row_count: most_rows, size: try largest_size(floor, blocs, most_rows) }
   var fewest_rows = most_rows
 
   // Once a count has no room for seats of the best size, no smaller count has room for larger ones.
   // That's only sure without reserved places, since a change of size can move a row off one of
   // them.
   unreserved = Floor { ..floor, reserved: [] }
-  while fewest_rows > 1 and fits(unreserved, seat_count, fewest_rows - 1, best.size) {
+  while fewest_rows > 1 and fits(unreserved, blocs, fewest_rows - 1, best.size) {
     fewest_rows -= 1
-    if largest_size(floor, seat_count, fewest_rows) is some(size) and size >= best.size {
+    if largest_size(floor, blocs, fewest_rows) is some(size) and size >= best.size {
       best = Fit { row_count: fewest_rows, size }
     }
   }
@@ -42,55 +44,38 @@ pub fn choose_rows(floor: Floor, seat_count: Size) -> Choice? {
 
 // Returns the largest size at which everyone fits in this many rows. With reserved places, it can
 // miss a slightly larger one at which the rows happen to pass them better.
-pub fn largest_size(floor: Floor, seat_count: Size, row_count: RowCount) -> SeatSize? {
-  claim if result is some(size) { fits(floor, seat_count, row_count, size) }
+pub fn largest_size(floor: Floor, blocs: [Size], row_count: RowCount) -> SeatSize? {
+  claim if result is some(size) { fits(floor, blocs, row_count, size) }
 
   var size = try floor.full_depth_size(row_count)
   var too_large = size + 1
-  while not fits(floor, seat_count, row_count, size) {
+  while not fits(floor, blocs, row_count, size) {
     too_large = size
     size = try SeatSize.of(size / 2)
   }
 
-  boundary(size, too_large, trial => fits(floor, seat_count, row_count, trial))
+  boundary(size, too_large, trial => fits(floor, blocs, row_count, trial))
 }
 
 // Returns a row count that seats everyone while filling the hall's depth, since any more rows than
 // that would need smaller seats. If no count does, it stops at one row for each seat, which is
 // enough unless reserved places take the back of the hall.
-fn most_useful_rows(floor: Floor, seat_count: Size) -> RowCount {
-  limit = max(seat_count, rows_always_tried)
+fn most_useful_rows(floor: Floor, blocs: [Size]) -> RowCount {
+  limit = max(blocs.sum(), rows_always_tried)
   var too_few = 0, enough = 1
-  while not fills_depth(floor, seat_count, enough) {
+  while not fills_depth(floor, blocs, enough) {
     if enough >= limit { return enough }
     too_few = enough
     enough = min(2 * enough, limit)
   }
 
-  boundary(enough, too_few, trial => fills_depth(floor, seat_count, trial))
+  boundary(enough, too_few, trial => fills_depth(floor, blocs, trial))
 }
 
-fn fills_depth(floor: Floor, seat_count: Size, row_count: RowCount) -> Bool {
-  floor.full_depth_size(row_count) is some(size) and fits(floor, seat_count, row_count, size)
+fn fills_depth(floor: Floor, blocs: [Size], row_count: RowCount) -> Bool {
+  floor.full_depth_size(row_count) is some(size) and fits(floor, blocs, row_count, size)
 }
 
-fn fits(floor: Floor, seat_count: Size, row_count: RowCount, size: SeatSize) -> Bool {
-  var left = seat_count
-  for row in floor.rows(row_count, size) {
-    for arc in row.arcs { left = max(left - arc.capacity(), 0) }
-  }
-
-  left == 0
-}
-
-// Bisects between a number that passes a test and one that doesn't, in either order. Returns one
-// that passes, and whose neighbor on the failing side doesn't.
-fn boundary(passing: Int, failing: Int, passes: fn(Int) -> Bool) -> Int {
-  var good = passing, bad = failing
-  while (good - bad).abs() > 1 {
-    middle = (good + bad) / 2
-    if passes(middle) { good = middle } else { bad = middle }
-  }
-
-  good
+fn fits(floor: Floor, blocs: [Size], row_count: RowCount, size: SeatSize) -> Bool {
+  has_room(floor.rows(row_count, size), blocs)
 }

@@ -6,13 +6,13 @@ fn floor_of(opening: Int, inner_radius: F64 = 0.0) -> Floor {
 }
 
 fn best_fit(floor: Floor, seat_count: Size) -> Fit {
-  choose_rows(floor, seat_count)?.best else panic("there's room")
+  choose_rows(floor, [seat_count])?.best else panic("there's room")
 }
 
 test "one row in a ring is as large as the formula for a chain of circles says" {
   for seat_count in 2..40 {
     sine = (180.0 / F64(seat_count)).to_radians().sin()
-    size = largest_size(floor_of(360), seat_count, 1) else panic("there's room")
+    size = largest_size(floor_of(360), [seat_count], 1) else panic("there's room")
     expect drawn_diameter(size).is_near(2.0 * sine / (1.0 + sine), 1e-9)
   }
 }
@@ -28,7 +28,7 @@ test "no other row count permits larger seats" {
   seat_count = each(1, 2, 7, 60, 435)
   best = best_fit(floor, seat_count)
   for row_count in 1..=2 * best.row_count + 3 {
-    size = largest_size(floor, seat_count, row_count) else continue
+    size = largest_size(floor, [seat_count], row_count) else continue
     expect size < best.size or (size == best.size and row_count >= best.row_count)
   }
 }

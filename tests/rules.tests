@@ -19,7 +19,8 @@ pub fn checked(groups: [Group], hall: Hall) -> Layout {
   for seat in layout.seats { check_seat(seat, hall, layout) }
   check_pairs(hall, layout)
   check_rows(layout)
-  for aisle in hall.aisles { check_aisle(aisle, layout) }
+  for aisle in hall.aisles + layout.group_aisles { check_aisle(aisle, layout) }
+  check_group_aisles(groups, hall, layout)
   layout
 }
 
@@ -88,4 +89,23 @@ fn check_aisle(aisle: Aisle, layout: Layout) {
   }
 
   expect layout.seats.is_sorted_by(seat => angle_of(seat.center) > aisle.angle)
+}
+
+// Going clockwise, an aisle is crossed just where a group asked for one.
+fn check_group_aisles(groups: [Group], hall: Hall, layout: Layout) {
+  var crossed = 0, previous: Int? = none
+  for seat in layout.seats {
+    if previous is some(group) and groups[group..seat.group].any(each => each.aisle_after) {
+      crossed += 1
+    }
+
+    expect layout.group_aisles.count(aisle => aisle.angle < angle_of(seat.center)) == crossed
+    previous = seat.group
+  }
+
+  closes_ring = hall.opening == 360.0 and groups.any(group => group.aisle_after)
+  expect layout.group_aisles[crossed..].map(aisle => aisle.angle)
+    == if closes_ring { [180.0] } else { [] }
+  width = hall.group_aisle_width else hall.radius / 20.0
+  expect layout.group_aisles.all(aisle => aisle.width == width)
 }

@@ -1,0 +1,11 @@
+// Bisects between a number that passes a test and one that doesn't, in either order. Returns one
+// that passes, and whose neighbor on the failing side doesn't.
+pub fn boundary(passing: Int, failing: Int, passes: fn(Int) -> Bool) -> Int {
+  var good = passing, bad = failing
+  while (good - bad).abs() > 1 {
+    middle = (good + bad) / 2
+    if passes(middle) { good = middle } else { bad = middle }
+  }
+
+  good
+}

@@ -1,0 +1,66 @@
+import seats { Aisle, Group, Hall, Point, Reserved, arrange }
+import ./rules { checked, groups_of }
+
+fn parted(head_counts: [Int]) -> List<Group> {
+  groups_of(head_counts).map(group => Group { ..group, aisle_after: true })
+}
+
+test "two equal groups get an aisle down the middle" {
+  head_count = each(1, 8, 75)
+  layout = checked(parted([head_count, head_count]), Hall { radius: 10.0 })
+  expect layout.group_aisles.map(aisle => (aisle.angle.round_to(6), aisle.width)) == [(0.0, 0.5)]
+}
+
+test "each group's share of the opening follows its head count" {
+  layout = checked(parted([100, 200, 100]), Hall { radius: 10.0, group_aisle_width: 0.0 })
+  expect layout.group_aisles[0].angle.is_near(-45.0, 2.0)
+  expect layout.group_aisles[1].angle.is_near(45.0, 2.0)
+}
+
+test "a group of one between two aisles costs the others little" {
+  with_one = checked(parted([150, 1, 150]), Hall { radius: 10.0 })
+  without = checked(parted([150, 150]), Hall { radius: 10.0 })
+  expect with_one.seat_diameter > 0.95 * without.seat_diameter
+}
+
+test "empty groups add no aisles" {
+  hall = Hall { radius: 10.0 }
+  expect checked(parted([0, 9, 0, 0, 7, 0]), hall).group_aisles
+    == checked(parted([9, 7]), hall).group_aisles
+  expect arrange(parted([9]), hall) == arrange(groups_of([9]), hall)
+}
+
+test "a ring also gets an aisle where it closes" {
+  hall = Hall { radius: 10.0, opening: 360.0 }
+  expect checked(parted([30, 30]), hall).group_aisles.map(aisle => aisle.angle.round_to(6))
+    == [0.0, 180.0]
+  expect checked(parted([30]), hall).group_aisles.size == 1
+}
+
+test "an aisle near one end stays clear of the seats at the other" {
+  hall = Hall {
+    radius: 10.0,
+    opening: each(280.0, 355.0, 360.0),
+    inner_ratio: 0.0,
+    group_aisle_width: 3.0,
+  }
+
+  _ = checked(parted(each([1, 80, 1], [2, 1, 80])), hall)
+}
+
+test "they're placed around fixed aisles and reserved places" {
+  hall = Hall {
+    radius: 10.0,
+    aisles: [Aisle { angle: each(-40.0, 0.0), width: 1.0 }],
+    reserved: [Reserved { center: Point.polar(each(-10.0, 45.0), 7.0), radius: 2.0 }],
+  }
+
+  _ = checked(parted([40, 5, 30, 25]), hall)
+}
+
+test "a width that makes no sense, or leaves no room, is refused" {
+  groups = parted([5, 5])
+  bad = each(-1.0, F64.nan(), F64.infinity())
+  expect arrange(groups, Hall { radius: 1.0, group_aisle_width: bad }) fails :bad_group_aisle_width
+  expect arrange(groups, Hall { radius: 1.0, group_aisle_width: 2.0 }) fails :no_room
+}
