@@ -9,6 +9,7 @@ pub module
 
 import ./layout/angles { half_turn, to_degrees }
 import ./layout/blocs { place_aisles }
+import ./layout/drawing
 import ./layout/floor { drawn_diameter }
 import ./layout/request
 import ./layout/seating
@@ -63,14 +64,31 @@ pub data Seat {
   facing: F64,
 }
 
+pub data Label {
+  group: Int,
+  // The group's name.
+  text: Text,
+  // For a label on the wedge: the center of the group's middle seat, so it's never in an aisle.
+  anchor: Point,
+  // For a label outside the hall: the point on the outer edge behind the wedge, and its angle.
+  rim: Point,
+  angle: F64,
+}
+
+pub data Bounds { left: F64, top: F64, right: F64, bottom: F64 }
+
 pub data Layout {
   seat_diameter: F64,
   // The distance from the hall's center to the centers of each row's seats, from front to back.
   row_radii: List<F64>,
   // The first group's seats come first, then the second's, and so on.
   seats: List<Seat>,
+  // One for each group that has any seats, in order.
+  labels: List<Label>,
   // Where the aisles that follow groups were put, in clockwise order.
   group_aisles: List<Aisle>,
+  // The smallest box around the seats.
+  bounds: Bounds,
 }
 
 // A number in a case is an index into the list that was given.
@@ -154,6 +172,13 @@ pub fn arrange(groups: [Group], hall: Hall) -> Layout fails Problem {
     })
 
   width = request.group_aisle_width(hall)
-  group_aisles = placed.map(angle => Aisle { angle: to_degrees(angle), width })
-  Layout { seat_diameter: drawn_diameter(fit.size) * hall.radius, row_radii, seats, group_aisles }
+  seat_diameter = drawn_diameter(fit.size) * hall.radius
+  Layout {
+    seat_diameter,
+    row_radii,
+    labels: drawing.labels(groups, seats, hall.radius),
+    group_aisles: placed.map(angle => Aisle { angle: to_degrees(angle), width }),
+    bounds: drawing.bounds(seats, seat_diameter),
+    seats,
+  }
 }

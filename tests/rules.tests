@@ -19,6 +19,7 @@ pub fn checked(groups: [Group], hall: Hall) -> Layout {
   for seat in layout.seats { check_seat(seat, hall, layout) }
   check_pairs(hall, layout)
   check_rows(layout)
+  check_labels(groups, layout)
   for aisle in hall.aisles + layout.group_aisles { check_aisle(aisle, layout) }
   check_group_aisles(groups, hall, layout)
   layout
@@ -108,4 +109,12 @@ fn check_group_aisles(groups: [Group], hall: Hall, layout: Layout) {
     == if closes_ring { [180.0] } else { [] }
   width = hall.group_aisle_width else hall.radius / 20.0
   expect layout.group_aisles.all(aisle => aisle.width == width)
+}
+
+fn check_labels(groups: [Group], layout: Layout) {
+  expect layout.labels.map(label => label.text)
+    == groups.filter(group => group.head_count > 0).map(group => group.name)
+  for label in layout.labels {
+    expect layout.seats.any(seat => seat.group == label.group and seat.center == label.anchor)
+  }
 }
