@@ -29,7 +29,7 @@ pub fn distance(a: Point, b: Point) -> F64 { (a.x - b.x).hypot(a.y - b.y) }
 
 pub fn angle_of(point: Point) -> F64 { point.x.atan2(-point.y).to_degrees() }
 
-fn distance_from_ray(point: Point, angle: F64) -> F64 {
+pub fn distance_from_ray(point: Point, angle: F64) -> F64 {
   (x, y) = (angle.to_radians().sin(), -angle.to_radians().cos())
   along = max(point.x * x + point.y * y, 0.0)
   distance(point, Point { x: along * x, y: along * y })
