@@ -64,3 +64,7 @@ test "a width that makes no sense, or leaves no room, is refused" {
   expect arrange(groups, Hall { radius: 1.0, group_aisle_width: bad }) fails :bad_group_aisle_width
   expect arrange(groups, Hall { radius: 1.0, group_aisle_width: 2.0 }) fails :no_room
 }
+
+test "an aisle can be as wide as the radius, even when their sum would overflow" {
+  _ = checked(parted([4, 3]), Hall { radius: 1.66e308, group_aisle_width: 1.66e308 })
+}

@@ -42,6 +42,11 @@ test "no row count gives larger seats than the one that's chosen" {
   }
 }
 
+test "a row count is still tried when a reserved place only lets it fit larger seats" {
+  layout = checked(groups_of([33]), hall_with(Point.polar(0.0, 7.0), 3.0, opening: 60.0))
+  expect layout.row_radii.size == 10 and layout.seat_diameter > 0.54
+}
+
 test "a reserved place that covers the hall leaves no room" {
   expect arrange(
     groups_of([each(1, 500)]),

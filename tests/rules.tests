@@ -86,7 +86,8 @@ fn check_rows(layout: Layout) {
 // No seat is in the aisle, and at most one group has seats on both sides of it.
 fn check_aisle(aisle: Aisle, layout: Layout) {
   for seat in layout.seats {
-    expect distance_from_ray(seat.center, aisle.angle) >= (aisle.width + layout.seat_diameter) / 2.0
+    expect distance_from_ray(seat.center, aisle.angle)
+      >= aisle.width / 2.0 + layout.seat_diameter / 2.0
   }
 
   expect layout.seats.is_sorted_by(seat => angle_of(seat.center) > aisle.angle)
