@@ -147,6 +147,8 @@ pub fn arrange(groups: [Group], hall: Hall) -> Layout fails Problem {
     }
   }
 
+  claim terminates
+
   head_counts = request.head_counts(groups)
   blocs = request.blocs(groups, head_counts)
   has_group_aisles = request.needs_group_aisles(groups, blocs, hall)

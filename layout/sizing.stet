@@ -43,13 +43,21 @@ pub fn choose_rows(floor: Floor, blocs: [Size]) -> Choice? {
 }
 
 // Returns the largest size at which everyone fits in this many rows. With reserved places, it can
-// miss a slightly larger one at which the rows happen to pass them better.
+// miss a larger one at which the rows happen to pass them better.
 pub fn largest_size(floor: Floor, blocs: [Size], row_count: RowCount) -> SeatSize? {
   claim if result is some(size) { fits(floor, blocs, row_count, size) }
 
-  var size = try floor.full_depth_size(row_count)
-  var too_large = size + 1
+  // One grain more would be too deep for the hall, or would leave someone out.
+  claim if result is some(size) and floor.full_depth_size(row_count) is some(deepest) {
+    size <= deepest and (size == deepest or not fits(floor, blocs, row_count, size + 1))
+  }
+
+  limit = try floor.full_depth_size(row_count)
+  var size = limit, too_large = limit + 1
   while not fits(floor, blocs, row_count, size) {
+    invariant size < too_large <= limit + 1
+    invariant too_large > limit or not fits(floor, blocs, row_count, too_large)
+
     too_large = size
     size = try SeatSize.of(size / 2)
   }
