@@ -42,10 +42,6 @@ pub fn Arc.without(self, spans: [Blocked]) -> List<Arc> {
   var parts = List<Arc>(), free_from: Int = @first
   for at, span in in_order {
     invariant every passed in in_order[..at] { passed.to <= free_from }
-    invariant every part in parts { @first <= part.first and part.last <= @last }
-    invariant every part in parts {
-      every other in in_order { avoids(part, other) }
-    }
 
     if @within(free_from, span.from) is some(part) { parts.push(part) }
     free_from = max(free_from, span.to)

@@ -4,6 +4,8 @@ pub fn boundary(passing: Int, failing: Int, passes: pure fn(Int) -> Bool) -> Int
   var good = passing, bad = failing
   while (good - bad).abs() > 1 {
     invariant if passing < failing { passing <= good < bad <= failing }
+
+    // With the next line, this is why the search ends on a boundary.
     invariant good == passing or passes(good)
     invariant bad == failing or not passes(bad)
 

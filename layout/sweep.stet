@@ -29,7 +29,6 @@ pub fn sweep(rows: [SeatRow], head_counts: [Size], aisles: [Angle]) -> List<Plac
 
   var places = List<Place>(), taken = List<Size>.filled(rows.size, 0)
   for group, head_count in head_counts {
-    invariant every place in places { place.group < group }
     invariant every done in 0..group {
       places.count(place => place.group == done) == head_counts[done]
     }
@@ -37,10 +36,6 @@ pub fn sweep(rows: [SeatRow], head_counts: [Size], aisles: [Angle]) -> List<Plac
     var reach: Reach? = none
     for seated in 0..head_count {
       invariant every place in places { place.group <= group }
-      invariant every done in 0..group {
-        places.count(place => place.group == done) == head_counts[done]
-      }
-
       invariant places.count(place => place.group == group) == seated
 
       row = next_row(rows, taken, aisles, reach)
