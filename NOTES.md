@@ -12,3 +12,19 @@
 5. Each group sits in one wedge, and an aisle that follows a group has that group on one side and the next on the other.
 6. No row count that was considered permits larger seats than the one that was chosen.
 7. A request that can't be met is refused with its reason, and never gets a wrong plan.
+
+## Other rules
+- The back row touches the outer edge, and rows are one seat and one gap apart. Any depth that's left over goes to the open floor in the middle.
+- If two row counts permit the same seat size, the smaller count is chosen.
+- With reserved places, a size may fit although a smaller one doesn't, and the search can miss it.
+- The search tries at most one row for each seat, or 100 rows if that's more. Floor that only more rows would reach isn't found.
+- A row count that's asked for is from 1 to the number of seats.
+- A row is still counted if it has no seats, as when aisles or reserved places cover it.
+- Seats may touch an aisle, a reserved place or an edge. The gap is only kept between seats.
+- A wedge's edge may be ragged by up to one seat, which lets a small group sit in neighboring rows. In a large hall, a small group can still, rarely, come out in two pieces.
+- A ring starts and ends at the bottom, and no seat lies across that line.
+- If any group in a ring has an aisle after it, there's also one where the ring closes. In other halls, an aisle after the last group is ignored.
+- An empty group gets no seats and no label, and never causes two aisles side by side. A request with no seats at all is refused.
+- A fixed aisle has to be within the opening. A reserved place may be anywhere, and any of them may overlap.
+- Labels aren't moved apart, so those of two thin wedges may collide.
+- Only memory limits the number of seats.
