@@ -119,3 +119,49 @@ fn check_labels(groups: [Group], layout: Layout) {
     expect layout.seats.any(seat => seat.group == label.group and seat.center == label.anchor)
   }
 }
+
+// Returns the groups that don't sit together, on one side of an aisle or the other.
+pub fn groups_in_pieces(hall: Hall, layout: Layout) -> List<Int> {
+  aisles = hall.aisles + layout.group_aisles
+  spacings = neighbor_distances(aisles, layout)
+  var groups = List<Int>()
+  for (group, _), part in layout.seats.group_by(seat => (seat.group, side_of(seat, aisles))) {
+    if not sits_together(part, layout.row_radii, spacings) { groups.push_unique(group) }
+  }
+
+  groups
+}
+
+// No row is skipped, and each has a seat within two spacings of one in the next.
+fn sits_together(seats: [Seat], row_radii: [F64], spacings: [F64]) -> Bool {
+  rows = seats.map(seat => seat.row).sorted()
+  for row in rows[0]..rows[rows.size - 1] {
+    spacing = max(row_radii[row + 1] - row_radii[row], max(spacings[row], spacings[row + 1]))
+    behind = seats.filter(seat => seat.row == row + 1)
+    is_joined = seats.any(
+      seat => seat.row == row
+        and behind.any(other => distance(seat.center, other.center) / 2.0 <= spacing)
+    )
+    if not is_joined { return false }
+  }
+
+  true
+}
+
+// Returns the greatest distance between neighbors in each row, not counting across an aisle.
+fn neighbor_distances(aisles: [Aisle], layout: Layout) -> List<F64> {
+  var distances = List.filled(layout.row_radii.size, 0.0)
+  for run in layout.seats
+      .sorted_by(seat => (seat.row, seat.number))
+      .chunks_by(seat => (seat.row, side_of(seat, aisles))) {
+    for i in 1..run.size {
+      distances[run[i].row] = max(distances[run[i].row], distance(run[i - 1].center, run[i].center))
+    }
+  }
+
+  distances
+}
+
+fn side_of(seat: Seat, aisles: [Aisle]) -> Int {
+  aisles.count(aisle => aisle.angle < angle_of(seat.center))
+}
