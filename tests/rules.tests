@@ -22,6 +22,7 @@ pub fn checked(groups: [Group], hall: Hall) -> Layout {
   check_labels(groups, layout)
   for aisle in hall.aisles + layout.group_aisles { check_aisle(aisle, layout) }
   check_group_aisles(groups, hall, layout)
+  if hall.reserved.is_empty() { expect groups_in_pieces(hall, layout) == [] }
   layout
 }
 

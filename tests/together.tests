@@ -1,6 +1,7 @@
-// Tests that every group sits together.
+// Tests that every group sits together, which `checked` expects of any hall with nothing reserved.
 
-import seats { Aisle, Hall, Layout }
+import random
+import seats { Aisle, Group, Hall, Layout, arrange }
 import ./rules { checked, groups_in_pieces, groups_of }
 
 fn row_sizes(layout: Layout) -> List<Int> {
@@ -8,52 +9,94 @@ fn row_sizes(layout: Layout) -> List<Int> {
 }
 
 test "the last two people sit together" {
-  hall = Hall { radius: 100.0 }
-  layout = checked(groups_of([38, 3, 2]), hall)
+  layout = checked(groups_of([38, 3, 2]), Hall { radius: 100.0 })
   expect row_sizes(layout) == [7, 9, 12, 15]
-  expect groups_in_pieces(hall, layout) == []
 }
 
 test "small groups sit together at the end of a half circle" {
-  hall = Hall { radius: 100.0 }
-  layout = checked(groups_of([111, 4, 7, 4]), hall)
+  layout = checked(groups_of([111, 4, 7, 4]), Hall { radius: 100.0 })
   expect row_sizes(layout) == [13, 16, 19, 23, 26, 29]
-  expect groups_in_pieces(hall, layout) == []
 }
 
 test "small groups sit together in a deep hall" {
-  hall = Hall { radius: 100.0 }
-  layout = checked(groups_of([153, 143, 8, 4, 3]), hall)
+  layout = checked(groups_of([153, 143, 8, 4, 3]), Hall { radius: 100.0 })
   expect layout.row_radii.size == 10
-  expect groups_in_pieces(hall, layout) == []
 }
 
 test "a thin wedge between large ones is in one piece" {
-  hall = Hall { radius: 100.0 }
-  layout = checked(groups_of([143, 6, 13, 137, 80, 141, 3, 46, 56, 8, 50]), hall)
+  layout = checked(groups_of([143, 6, 13, 137, 80, 141, 3, 46, 56, 8, 50]), Hall { radius: 100.0 })
   expect layout.row_radii.size == 14
-  expect groups_in_pieces(hall, layout) == []
 }
 
 test "small groups sit together where a ring closes" {
-  hall = Hall { radius: 100.0, opening: 360.0 }
-  layout = checked(groups_of([9, 131, 4, 3]), hall)
+  layout = checked(groups_of([9, 131, 4, 3]), Hall { radius: 100.0, opening: 360.0 })
   expect layout.row_radii.size == 5
-  expect groups_in_pieces(hall, layout) == []
 }
 
 test "a small group sits together before its aisle" {
   var groups = groups_of([60, 6, 4, 70])
   groups[2].aisle_after = true
-  hall = Hall { radius: 100.0 }
-  layout = checked(groups, hall)
+  layout = checked(groups, Hall { radius: 100.0 })
   expect layout.group_aisles.map(aisle => aisle.angle.round_to(6)) == [0.0]
-  expect groups_in_pieces(hall, layout) == []
 }
 
 test "the few seats that a fixed aisle cuts off a group are together" {
   hall = Hall { radius: 100.0, aisles: [Aisle { angle: 0.0, width: 8.0 }] }
   layout = checked(groups_of([55, 6, 4, 75]), hall)
   expect layout.seats.count(seat => seat.group == 3 and seat.center.x < 0.0) == 5
-  expect groups_in_pieces(hall, layout) == []
+}
+
+// The halls below are drawn from a seed, since generated lists are seldom long enough.
+
+fn draw_groups(edit rng: random.Rng, count: Int, smallest: Int, largest: Int) -> List<Group> {
+  groups_of(List.filled_by(count, _ => rng.between(smallest, largest)))
+}
+
+// The hall has up to two fixed aisles, and about one group in eight asks for another.
+fn draw_aisles(edit rng: random.Rng, edit groups: [Group], edit hall: Hall) {
+  for edit group in groups { group.aisle_after = rng.chance(0.125) }
+  for _ in 0..rng.below(3) {
+    hall.aisles.push(Aisle { angle: (rng.float() - 0.5) * hall.opening, width: rng.float() * 12.0 })
+  }
+}
+
+test "every party sits together after an election" (seed: u64) {
+  var rng = random.new(seed)
+  hall = Hall { radius: 100.0 }
+  for _ in 0..5 {
+    large = draw_groups(edit rng, 2, 40, 250)
+    small_count = rng.between(2, 6)
+    layout = arrange(large + draw_groups(edit rng, small_count, 1, 12), hall)
+    expect groups_in_pieces(hall, layout) == []
+  }
+}
+
+test "a hall full of small groups seats each together, at any opening" (seed: u64) {
+  var rng = random.new(seed)
+  (count, largest) = (rng.between(2, 25), rng.between(2, 16))
+  var groups = draw_groups(edit rng, count, 2, largest)
+  var hall = Hall {
+    radius: 100.0,
+    opening: if rng.chance(0.25) { 360.0 } else { F64(rng.between(60, 359)) },
+    inner_ratio: rng.float() * 0.8,
+    group_aisle_width: 2.0,
+  }
+
+  draw_aisles(edit rng, edit groups, edit hall)
+  _ = checked(groups, hall)
+}
+
+test "groups sit together in any number of rows" (seed: u64) {
+  var rng = random.new(seed)
+  count = rng.between(2, 12)
+  var groups = draw_groups(edit rng, count, 1, 14)
+  var hall = Hall {
+    radius: 100.0,
+    opening: F64(rng.between(60, 300)),
+    group_aisle_width: 2.0,
+    row_count: rng.between(1, min(groups.sum(group => group.head_count), 24)),
+  }
+
+  draw_aisles(edit rng, edit groups, edit hall)
+  _ = checked(groups, hall)
 }
