@@ -5,7 +5,7 @@ import ./arcs { Arc }
 import ./balance { share_seats }
 import ./blocs { Borders }
 import ./floor { Row }
-import ./sweep { SeatRow }
+import ./sections { SeatRow }
 
 // Gives each bloc exactly its number of seats, between the aisles that were placed for it.
 pub fn set_out(rows: [Row], blocs: [Size], aisles: [Angle]) -> List<SeatRow> {
@@ -15,7 +15,11 @@ pub fn set_out(rows: [Row], blocs: [Size], aisles: [Angle]) -> List<SeatRow> {
     add_bloc(edit angles, rows, borders, bloc)
   }
 
-  List.filled_by(rows.size, row => SeatRow { step: rows[row].step, angles: angles[row].take() })
+  List.filled_by(rows.size, row => SeatRow {
+    radius: rows[row].radius,
+    step: rows[row].step,
+    angles: angles[row].take(),
+  })
 }
 
 fn add_bloc(edit angles: [List<Angle>], rows: [Row], borders: Borders, bloc: Size) {

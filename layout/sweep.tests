@@ -9,26 +9,33 @@ fn chart(rows: [SeatRow], head_counts: [Size], aisles: [Angle] = []) -> List<Tex
   lines
 }
 
+// Returns rows of one seat each, at these angles.
+fn lone_seats(angles: [Angle]) -> List<SeatRow> {
+  List.filled_by(angles.size, row => {
+    SeatRow { radius: F64(row + 1) / F64(angles.size), step: 10, angles: [angles[row]] }
+  })
+}
+
 test "large groups are divided by angle, and an empty one takes nothing" {
   rows = [
-    SeatRow { step: 20, angles: [0, 30, 60] },
-    SeatRow { step: 10, angles: [0, 15, 30, 45, 60] },
+    SeatRow { radius: 0.5, step: 20, angles: [0, 30, 60] },
+    SeatRow { radius: 1.0, step: 10, angles: [0, 15, 30, 45, 60] },
   ]
 
   expect chart(rows, [3, 0, 2, 3]) == ["023", "00233"]
 }
 
 test "a small group takes neighboring rows, and not just the next seats by angle" {
-  rows = [0, 6, 1, 7].map(angle => SeatRow { step: 10, angles: [angle] })
+  rows = lone_seats([0, 6, 1, 7])
   expect chart(rows, [2, 2]) == ["0", "0", "1", "1"]
 }
 
 test "a group doesn't run ahead of the line to stay in its rows" {
-  rows = [0, 11, 1, 12].map(angle => SeatRow { step: 10, angles: [angle] })
+  rows = lone_seats([0, 11, 1, 12])
   expect chart(rows, [2, 2]) == ["0", "1", "0", "1"]
 }
 
 test "a group doesn't cross an aisle to stay in its rows" {
-  rows = [0, 6, 1, 7].map(angle => SeatRow { step: 10, angles: [angle] })
+  rows = lone_seats([0, 6, 1, 7])
   expect chart(rows, [2, 2], aisles: [3]) == ["0", "1", "0", "1"]
 }
