@@ -1,8 +1,7 @@
 # Notes
 
 ## Open questions
-- **May an aisle run through a group?** The spec gives each group "a compact wedge between the aisles", but an aisle at a fixed angle seldom falls where one group ends, and one large group has to use both sides of it. So there are two kinds. An aisle that's asked for after a group is placed by the package, and never splits a group. An aisle at a fixed angle stays where it is, and splits at most one group.
-- **Is a reserved place a seat, or a piece of floor?** The caller can't name a seat before the rows are chosen. So it's taken to be a circle of floor that no seat may overlap, as for a pillar, a lectern or a wheelchair. Seats that are only vacant can be a group of their own.
+None.
 
 ## Rules that must always hold
 1. Every group gets exactly its head count.
@@ -12,6 +11,7 @@
 5. Each group sits in one wedge, and an aisle that follows a group has that group on one side and the next on the other.
 6. No row count that was considered permits larger seats than the one that was chosen.
 7. A request that can't be met is refused with its reason, and never gets a wrong plan.
+8. With nothing reserved, every group sits together, on each side of any fixed aisle. README.md says what that means.
 
 ## Other rules
 - The back row touches the outer edge, and rows are one seat and one gap apart. Any depth that's left over goes to the open floor in the middle.
@@ -21,10 +21,10 @@
 - A row count that's asked for is from 1 to the number of seats.
 - A row is still counted if it has no seats, as when aisles or reserved places cover it.
 - Seats may touch an aisle, a reserved place or an edge. The gap is only kept between seats.
-- A wedge's edge may be ragged by up to one seat, which lets a small group sit in neighboring rows. In a large hall, a small group can still, rarely, come out in two pieces.
+- A wedge's edge may be ragged by up to two seats, which lets small groups sit together. One seat is tried first.
 - A ring starts and ends at the bottom, and no seat lies across that line.
 - If any group in a ring has an aisle after it, there's also one where the ring closes. In other halls, an aisle after the last group is ignored.
 - An empty group gets no seats and no label, and never causes two aisles side by side. A request with no seats at all is refused.
-- A fixed aisle has to be within the opening. A reserved place may be anywhere, and any of them may overlap.
+- A fixed aisle has to be within the opening, and splits at most one group. A reserved place may be anywhere, and any of them may overlap.
 - Labels aren't moved apart, so those of two thin wedges may collide.
 - Only memory limits the number of seats.

@@ -1,14 +1,14 @@
 // Gives the seats to the groups, by sweeping a line clockwise across the rows.
 
 import ./angles { Angle }
-import ./progress { Progress, no_seat }
+import ./progress { Progress, Reach, no_seat }
 import ./sections { Part, SeatRow, Section, divide }
+import ./standards { Standard }
+import ./together { seat_together }
+import ./wedge { seat_as_wedge }
 
 // A seat that has been given to a group. Its number is its index in its row.
 pub data Place { group: Size, row: Size, number: Size }
-
-// The lowest and highest rows in which a group has seats so far.
-data Reach { front: Size, back: Size }
 
 // Each group in turn takes seats from the start of what's left of the rows, so whichever rows it
 // picks, the groups are in order in all of them. No group crosses an aisle until all the seats
@@ -47,17 +47,27 @@ pub fn sweep(rows: [SeatRow], head_counts: [Size], aisles: [Angle]) -> List<Plac
 
 // Returns the row of each of the section's seats, in the order that they're taken.
 fn fill(section: Section) -> List<Size> {
+  for standard in Standard.all {
+    if seat_together(section, standard) is some(order) { return order }
+  }
+
+  // Some group can't sit together, as when a reserved place is in its way. The others still may.
+  limits = Standard.two_steps.limits(section.rows)
   var progress = Progress.new(section.rows)
-  for part in section.parts { seat_near_line(edit progress, part) }
+  for part in section.parts {
+    if not seat_as_wedge(edit progress, part, limits) { seat_near_line(edit progress, part) }
+  }
+
   progress.order
 }
 
+// This always finds seats, with a straight edge, but they may be in pieces.
 fn seat_near_line(edit progress: Progress, part: Part) {
   var reach: Reach? = none
   for _ in part.start..part.end {
     row = next_row(progress, reach)
     progress.take_seat(row)
-    reach = Reach { front: min(reach?.front else row, row), back: max(reach?.back else row, row) }
+    reach = (reach else Reach { front: row, back: row }).including(row)
   }
 }
 

@@ -30,8 +30,13 @@ test "a small group takes neighboring rows, and not just the next seats by angle
   expect chart(rows, [2, 2]) == ["0", "0", "1", "1"]
 }
 
-test "a group doesn't run ahead of the line to stay in its rows" {
-  rows = lone_seats([0, 11, 1, 12])
+test "a group runs up to two steps ahead of the line to stay in its rows" {
+  rows = lone_seats([0, 19, 1, 20])
+  expect chart(rows, [2, 2]) == ["0", "0", "1", "1"]
+}
+
+test "a group doesn't run further ahead of the line to stay in its rows" {
+  rows = lone_seats([0, 21, 1, 22])
   expect chart(rows, [2, 2]) == ["0", "1", "0", "1"]
 }
 

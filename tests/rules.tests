@@ -63,13 +63,13 @@ fn check_pairs(hall: Hall, layout: Layout) {
   pitch = layout.seat_diameter * (1.0 + hall.gap_ratio)
   angles = layout.seats.map(seat => angle_of(seat.center))
   for i, later in layout.seats {
-    // A seat may stray into an earlier group's wedge by one seat of that group's row, at most.
+    // A seat may stray into an earlier group's wedge by two seats of that group's row, at most.
     for j, earlier in layout.seats[..i] {
       expect distance(earlier.center, later.center) >= pitch
       expect earlier.group <= later.group
       if earlier.group < later.group and angles[j] > angles[i] {
         sine = pitch / 2.0 / layout.row_radii[earlier.row]
-        expect sine >= 1.0 or angles[j] - angles[i] <= 2.0 * sine.asin().to_degrees() + 1e-6
+        expect sine >= 1.0 or angles[j] - angles[i] <= 4.0 * sine.asin().to_degrees() + 1e-6
       }
     }
   }

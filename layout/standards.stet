@@ -1,0 +1,58 @@
+// Says what a wedge has to be like: together, and with an edge that isn't too ragged.
+
+import ./angles { Angle, full_turn, half_turn, margin_from_point, to_degrees }
+import ./sections { SeatRow }
+
+// How ragged an edge may be, from the strictest standard to the loosest.
+pub type Standard = one_step | two_steps
+
+// A standard, worked out as angles for the rows of one section.
+pub data Limits {
+  // For each row, how far a group's seats may be past the first seat that it leaves for others.
+  leeways: List<Int>,
+  // For each row but the last, how far from one of its seats a seat in the next row is still close.
+  close_angles: List<Int>,
+}
+
+pub fn Standard.limits(self, rows: [SeatRow]) -> Limits {
+  Limits {
+    leeways: rows.map(row => @leeway(row)),
+    close_angles: List.filled_by(rows.size - 1, row => close_angle(rows[row], rows[row + 1])),
+  }
+}
+
+fn Standard.leeway(self, row: SeatRow) -> Int {
+  match self {
+    :one_step => row.step
+    :two_steps => 2 * row.step
+  }
+}
+
+// Seats in adjoining rows are close if they're within two spacings.
+fn close_angle(front: SeatRow, back: SeatRow) -> Int {
+  spacing = max(back.radius - front.radius, max(neighbor_distance(front), neighbor_distance(back)))
+  margin = margin_from_point(2.0 * spacing, front.radius, back.radius)
+    else panic("the rows are no more than one spacing apart")
+
+  // A margin is rounded up, by as much as two ticks.
+  if margin == half_turn { full_turn } else { margin - 2 }
+}
+
+fn neighbor_distance(row: SeatRow) -> F64 {
+  half_gap = (gap(row) else return 0.0) / 2
+  2.0 * row.radius * to_degrees(half_gap).to_radians().sin()
+}
+
+// Returns the angle between neighbors, which only varies along a row if something's reserved.
+fn gap(row: SeatRow) -> Int? {
+  [first, second, ..] = row.angles else return none
+  second - first
+}
+
+// Returns whether any angle in one sorted list is close to any in the other.
+pub fn any_close(front: [Angle], back: [Angle], limit: Int) -> Bool {
+  front.any(angle => {
+    nearest = back.get(back.partition_point(other => other < angle - limit))
+    nearest is some(other) and other <= angle + limit
+  })
+}
