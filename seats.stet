@@ -161,17 +161,17 @@ pub fn arrange(groups: [Group], hall: Hall) -> Layout fails Problem {
   if has_group_aisles and floor.is_ring() { placed.push(half_turn) }
 
   row_radii = rows.map(row => row.radius * hall.radius)
-  seats = sweep(seat_rows, head_counts, placed + floor.aisles.map(aisle => aisle.angle))
-    .map(place => {
-      angle = to_degrees(seat_rows[place.row].angles[place.number])
-      Seat {
-        group: place.group,
-        row: place.row,
-        number: place.number,
-        center: Point.polar(angle, row_radii[place.row]),
-        facing: angle + 180.0,
-      }
-    })
+  aisles = placed + floor.aisles.map(aisle => aisle.angle)
+  seats = sweep(seat_rows, head_counts, aisles, not floor.reserved.is_empty()).map(place => {
+    angle = to_degrees(seat_rows[place.row].angles[place.number])
+    Seat {
+      group: place.group,
+      row: place.row,
+      number: place.number,
+      center: Point.polar(angle, row_radii[place.row]),
+      facing: angle + 180.0,
+    }
+  })
 
   width = request.group_aisle_width(hall)
   seat_diameter = drawn_diameter(fit.size) * hall.radius

@@ -3,8 +3,21 @@
 import ./angles { Angle, full_turn, half_turn, margin_from_point, to_degrees }
 import ./sections { SeatRow }
 
-// How ragged an edge may be, from the strictest standard to the loosest.
-pub type Standard = one_step | two_steps
+// From the strictest standard to the loosest. Each says how ragged an edge may be. The last three
+// are for rows whose seats are far apart, as when many rows are asked for.
+pub type Standard =
+  | one_step
+  | two_steps
+  | two_seats
+  // A seat that's alone in its row is in the middle of it, and may go to a group at either end.
+  | lone_seats_anywhere
+  // The same, and a group may also span two rows that have no close seats at all.
+  | far_rows_allowed
+
+// Where something's reserved, a row's gaps may be places to keep clear, and no measure of a seat.
+pub fn to_try(has_reserved: Bool) -> List<Standard> {
+  Standard.all.filter(standard => not has_reserved or standard is :one_step | :two_steps)
+}
 
 // A standard, worked out as angles for the rows of one section.
 pub data Limits {
@@ -17,7 +30,12 @@ pub data Limits {
 pub fn Standard.limits(self, rows: [SeatRow]) -> Limits {
   Limits {
     leeways: rows.map(row => @leeway(row)),
-    close_angles: List.filled_by(rows.size - 1, row => close_angle(rows[row], rows[row + 1])),
+    close_angles: List.filled_by(rows.size - 1, row => {
+      (front, back) = (rows[row], rows[row + 1])
+      limit = close_angle(front, back)
+      is_excused = self is :far_rows_allowed and not any_close(front.angles, back.angles, limit)
+      if is_excused { full_turn } else { limit }
+    }),
   }
 }
 
@@ -25,6 +43,8 @@ fn Standard.leeway(self, row: SeatRow) -> Int {
   match self {
     :one_step => row.step
     :two_steps => 2 * row.step
+    :two_seats => 2 * (gap(row) else row.step)
+    :lone_seats_anywhere | :far_rows_allowed => 2 * (gap(row) else full_turn)
   }
 }
 

@@ -13,7 +13,12 @@ pub data Place { group: Size, row: Size, number: Size }
 // Each group in turn takes seats from the start of what's left of the rows, so whichever rows it
 // picks, the groups are in order in all of them. No group crosses an aisle until all the seats
 // before it are taken. The rows need exactly one seat for everyone.
-pub fn sweep(rows: [SeatRow], head_counts: [Size], aisles: [Angle]) -> List<Place> {
+pub fn sweep(
+  rows: [SeatRow],
+  head_counts: [Size],
+  aisles: [Angle],
+  has_reserved: Bool,
+) -> List<Place> {
   claim every group, head_count in head_counts {
     result.count(place => place.group == group) == head_count
   }
@@ -25,7 +30,8 @@ pub fn sweep(rows: [SeatRow], head_counts: [Size], aisles: [Angle]) -> List<Plac
     }
   }
 
-  order = divide(rows, head_counts, aisles).flat_map(fill)
+  to_try = standards.to_try(has_reserved)
+  order = divide(rows, head_counts, aisles).flat_map(section => fill(section, to_try))
   var places = List<Place>(), taken = List<Size>.filled(rows.size, 0)
   for group, head_count in head_counts {
     invariant every done in 0..group {
@@ -46,13 +52,13 @@ pub fn sweep(rows: [SeatRow], head_counts: [Size], aisles: [Angle]) -> List<Plac
 }
 
 // Returns the row of each of the section's seats, in the order that they're taken.
-fn fill(section: Section) -> List<Size> {
-  for standard in Standard.all {
+fn fill(section: Section, to_try: [Standard]) -> List<Size> {
+  for standard in to_try {
     if seat_together(section, standard) is some(order) { return order }
   }
 
   // Some group can't sit together, as when a reserved place is in its way. The others still may.
-  limits = Standard.two_steps.limits(section.rows)
+  limits = to_try[to_try.size - 1].limits(section.rows)
   var progress = Progress.new(section.rows)
   for part in section.parts {
     if not seat_as_wedge(edit progress, part, limits) { seat_near_line(edit progress, part) }

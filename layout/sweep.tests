@@ -1,7 +1,12 @@
 // Returns the group of each seat, row by row.
-fn chart(rows: [SeatRow], head_counts: [Size], aisles: [Angle] = []) -> List<Text> {
+fn chart(
+  rows: [SeatRow],
+  head_counts: [Size],
+  aisles: [Angle] = [],
+  has_reserved: Bool = false,
+) -> List<Text> {
   var lines = List.filled(rows.size, Text())
-  for place in sweep(rows, head_counts, aisles) {
+  for place in sweep(rows, head_counts, aisles, has_reserved) {
     expect place.number == lines[place.row].size
     lines[place.row].add("{place.group}")
   }
@@ -35,9 +40,10 @@ test "a group runs up to two steps ahead of the line to stay in its rows" {
   expect chart(rows, [2, 2]) == ["0", "0", "1", "1"]
 }
 
-test "a group doesn't run further ahead of the line to stay in its rows" {
+test "a group only runs further ahead of the line if nothing is reserved" {
   rows = lone_seats([0, 21, 1, 22])
-  expect chart(rows, [2, 2]) == ["0", "1", "0", "1"]
+  expect chart(rows, [2, 2], has_reserved: true) == ["0", "1", "0", "1"]
+  expect chart(rows, [2, 2]) == ["0", "0", "1", "1"]
 }
 
 test "a group doesn't cross an aisle to stay in its rows" {

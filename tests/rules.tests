@@ -18,6 +18,7 @@ pub fn checked(groups: [Group], hall: Hall) -> Layout {
   expect layout.seat_diameter > 0.0 and layout.row_radii.is_sorted()
   for seat in layout.seats { check_seat(seat, hall, layout) }
   check_pairs(hall, layout)
+  check_edges(hall, layout)
   check_rows(layout)
   check_labels(groups, layout)
   for aisle in hall.aisles + layout.group_aisles { check_aisle(aisle, layout) }
@@ -61,18 +62,48 @@ fn check_seat(seat: Seat, hall: Hall, layout: Layout) {
 
 fn check_pairs(hall: Hall, layout: Layout) {
   pitch = layout.seat_diameter * (1.0 + hall.gap_ratio)
-  angles = layout.seats.map(seat => angle_of(seat.center))
   for i, later in layout.seats {
-    // A seat may stray into an earlier group's wedge by two seats of that group's row, at most.
-    for j, earlier in layout.seats[..i] {
+    for earlier in layout.seats[..i] {
       expect distance(earlier.center, later.center) >= pitch
       expect earlier.group <= later.group
-      if earlier.group < later.group and angles[j] > angles[i] {
-        sine = pitch / 2.0 / layout.row_radii[earlier.row]
-        expect sine >= 1.0 or angles[j] - angles[i] <= 4.0 * sine.asin().to_degrees() + 1e-6
-      }
     }
   }
+}
+
+// A seat may stray into a later group's wedge by two seats of its own row, at most. A seat is one
+// step wide, except that in a hall with nothing reserved, it has all the room up to its neighbor.
+fn check_edges(hall: Hall, layout: Layout) {
+  aisles = hall.aisles + layout.group_aisles
+  runs = layout.seats.group_by(seat => (seat.row, side_of(seat, aisles)))
+  for (seat, strayed) in strayings(layout) {
+    if strayed <= 2.0 * step_of(seat, hall, layout) + 1e-6 { continue }
+
+    expect hall.reserved.is_empty()
+    match runs[(seat.row, side_of(seat, aisles))] {
+      [a, b, ..] => expect strayed <= 2.0 * (angle_of(b.center) - angle_of(a.center)) + 1e-6
+      else => expect hall.row_count is not none
+    }
+  }
+}
+
+// Returns each seat that's past a seat of a later group, with how many degrees it's past the first.
+pub fn strayings(layout: Layout) -> List<(Seat, F64)> {
+  var found = List<(Seat, F64)>(), line = 180.0
+  for wedge in reverse layout.seats.chunks_by(seat => seat.group) {
+    for seat in wedge {
+      if angle_of(seat.center) > line { found.push((seat, angle_of(seat.center) - line)) }
+    }
+
+    for seat in wedge { line = min(line, angle_of(seat.center)) }
+  }
+
+  found
+}
+
+// Returns the least angle that there may be between this seat and the next in its row.
+pub fn step_of(seat: Seat, hall: Hall, layout: Layout) -> F64 {
+  sine = layout.seat_diameter * (1.0 + hall.gap_ratio) / 2.0 / layout.row_radii[seat.row]
+  if sine >= 1.0 { 360.0 } else { 2.0 * sine.asin().to_degrees() }
 }
 
 fn check_rows(layout: Layout) {

@@ -46,6 +46,30 @@ test "the few seats that a fixed aisle cuts off a group are together" {
   expect layout.seats.count(seat => seat.group == 3 and seat.center.x < 0.0) == 5
 }
 
+test "groups sit together in rows of one and two seats, which no straight edge allows" {
+  layout = checked(groups_of([4, 7, 7, 7]), Hall { radius: 100.0, opening: 270.0, row_count: 15 })
+  expect row_sizes(layout) == List.filled(5, 1) + List.filled(10, 2)
+}
+
+test "groups sit together in a narrow section whose back rows are loosely spaced" {
+  aisles =
+    [(9.03, 10.0), (-1.89, 11.0), (-7.14, 9.0)].map(((angle, width)) => Aisle { angle, width })
+  var groups = groups_of([8, 5, 1, 6])
+  groups[0].aisle_after = true
+  _ = checked(groups, Hall { radius: 100.0, opening: 21.0, group_aisle_width: 16.0, aisles })
+}
+
+test "a group takes the lone seats in the middle if that keeps the others together" {
+  hall = Hall {
+    radius: 100.0,
+    opening: 360.0,
+    row_count: 20,
+    aisles: [Aisle { angle: 0.0, width: 22.0 }],
+  }
+
+  _ = checked(groups_of([12, 3, 10, 4, 11, 10]), hall)
+}
+
 // The halls below are drawn from a seed, since generated lists are seldom long enough.
 
 fn draw_groups(edit rng: random.Rng, count: Int, smallest: Int, largest: Int) -> List<Group> {
