@@ -4,15 +4,17 @@ import ./angles { Angle, full_turn, half_turn, margin_from_point, to_degrees }
 import ./sections { SeatRow }
 
 // From the strictest standard to the loosest. Each says how ragged an edge may be. The last three
-// are for rows whose seats are far apart, as when many rows are asked for.
-pub type Standard =
-  | one_step
-  | two_steps
-  | two_seats
+// are for rows whose seats are far apart, as when many rows are asked for. `patience` is how much
+// effort the search spends for each seat, before it settles for the next standard.
+pub table Standard    | patience: Int {
+  one_step            | 5
+  two_steps           | 500
+  two_seats           | 500
   // A seat that's alone in its row is in the middle of it, and may go to a group at either end.
-  | lone_seats_anywhere
+  lone_seats_anywhere | 2000
   // The same, and a group may also span two rows that have no close seats at all.
-  | far_rows_allowed
+  far_rows_allowed    | 2000
+}
 
 // Where something's reserved, a row's gaps may be places to keep clear, and no measure of a seat.
 pub fn to_try(has_reserved: Bool) -> List<Standard> {
@@ -64,7 +66,7 @@ fn neighbor_distance(row: SeatRow) -> F64 {
 }
 
 // Returns the angle between neighbors, which only varies along a row if something's reserved.
-fn gap(row: SeatRow) -> Int? {
+pub fn gap(row: SeatRow) -> Int? {
   [first, second, ..] = row.angles else return none
   second - first
 }

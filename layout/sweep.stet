@@ -5,7 +5,7 @@ import ./progress { Progress, Reach, no_seat }
 import ./sections { Part, SeatRow, Section, divide }
 import ./standards { Standard }
 import ./together { seat_together }
-import ./wedge { seat_as_wedge }
+import ./wedge { Nudge, seat_as_wedge }
 
 // A seat that has been given to a group. Its number is its index in its row.
 pub data Place { group: Size, row: Size, number: Size }
@@ -59,9 +59,12 @@ fn fill(section: Section, to_try: [Standard]) -> List<Size> {
 
   // Some group can't sit together, as when a reserved place is in its way. The others still may.
   limits = to_try[to_try.size - 1].limits(section.rows)
+  straight = Nudge.straight(section.rows.size)
   var progress = Progress.new(section.rows)
   for part in section.parts {
-    if not seat_as_wedge(edit progress, part, limits) { seat_near_line(edit progress, part) }
+    if not seat_as_wedge(edit progress, part, limits, straight) {
+      seat_near_line(edit progress, part)
+    }
   }
 
   progress.order

@@ -70,6 +70,17 @@ test "a group takes the lone seats in the middle if that keeps the others togeth
   _ = checked(groups_of([12, 3, 10, 4, 11, 10]), hall)
 }
 
+test "earlier groups are seated again if they leave a shape that a later one can't fill" {
+  head_counts: List<Int> = each([125, 62, 4, 8, 9, 1], [169, 64, 3, 9, 8, 10])
+  _ = checked(groups_of(head_counts), Hall { radius: 100.0 })
+}
+
+test "a group takes the front rows whole if no seat in them is close to the row behind" {
+  hall = Hall { radius: 100.0, opening: 354.0, inner_ratio: 0.0, gap_ratio: 0.87, row_count: 17 }
+  layout = checked(groups_of([2, 112]), hall)
+  expect row_sizes(layout)[..3] == [1, 1, 2]
+}
+
 // The halls below are drawn from a seed, since generated lists are seldom long enough.
 
 fn draw_groups(edit rng: random.Rng, count: Int, smallest: Int, largest: Int) -> List<Group> {
