@@ -20,6 +20,8 @@ pub type Progress {
   // For each row, how many of its seats are taken, and the angle of the next.
   pub readonly taken: List<Size>,
   pub readonly next_angles: List<Int>,
+  // The work so far, including what was undone. Taking a seat counts as 1.
+  pub effort: Int = 0,
 }
 
 pub fn Progress.new(rows: [SeatRow]) -> Progress {
@@ -36,6 +38,7 @@ pub fn Progress.last_taken(self, row: Size, count: Size) -> [Angle] {
 }
 
 pub fn Progress.take_seat(edit self, row: Size) {
+  @effort += 1
   @order.push(row)
   @taken[row] += 1
   @next_angles[row] = angle_at(@rows[row], @taken[row])

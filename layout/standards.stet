@@ -4,16 +4,16 @@ import ./angles { Angle, full_turn, half_turn, margin_from_point, to_degrees }
 import ./sections { SeatRow }
 
 // From the strictest standard to the loosest. Each says how ragged an edge may be. The last three
-// are for rows whose seats are far apart, as when many rows are asked for. `patience` is how much
-// effort the search spends for each seat, before it settles for the next standard.
+// are for rows whose seats are far apart, as when many rows are asked for. `patience` is about how
+// many times over the search may seat a section, before it settles for the next standard.
 pub table Standard    | patience: Int {
-  one_step            | 5
-  two_steps           | 500
-  two_seats           | 500
+  one_step            | 1
+  two_steps           | 30
+  two_seats           | 30
   // A seat that's alone in its row is in the middle of it, and may go to a group at either end.
-  lone_seats_anywhere | 2000
+  lone_seats_anywhere | 100
   // The same, and a group may also span two rows that have no close seats at all.
-  far_rows_allowed    | 2000
+  far_rows_allowed    | 100
 }
 
 // Where something's reserved, a row's gaps may be places to keep clear, and no measure of a seat.

@@ -12,68 +12,65 @@ import ./wedge { Nudge, seat_as_wedge }
 // so the choices that shaped it are within that distance.
 const look_back = 4
 
+// A small section may need as many tries as a large one, so each counts as this many seats larger.
+const spare_seats = 1000
+
 // Returns the row of each seat in the order that they're taken, if it finds a way.
 pub fn seat_together(section: Section, standard: Standard) -> List<Size>? {
-  limits = standard.limits(section.rows)
-  row_count = section.rows.size
-  var progress = Progress.new(section.rows), nudge = Nudge.straight(row_count), nudged_until = 0
+  (rows, parts) = (section.rows, section.parts)
+  (limits, straight) = (standard.limits(rows), Nudge.straight(rows.size))
+  var progress = Progress.new(rows)
+  var stuck = seat_parts(edit progress, parts, limits, straight) else return progress.order
 
   // The seed is fixed, so a request always gets the same layout.
   var rng = random.new(0)
-  var effort_left = standard.patience * (section.parts[section.parts.size - 1].end + 1000)
+  var effort_left = standard.patience * (parts[parts.size - 1].end + spare_seats)
   while effort_left > 0 {
     decreases effort_left
 
-    stuck = seat_rest(edit progress, section.parts, limits, nudge, nudged_until)
-      else return progress.order
+    progress.undo_to(max(progress.order.size - random_distance(edit rng, rows.size), 0))
+    effort_before = progress.effort
+    is_past =
+      seat_parts(edit progress, parts[..stuck + 1], limits, random_nudge(edit rng, rows)) is none
+    effort_left -= max(progress.effort - effort_before, 1)
 
-    // Short distances are chosen most often, since they're cheap and usually enough.
-    distance =
-      F64(look_back * row_count).pow(rng.float()).to_int() else panic("it's a count of seats")
-    restart = max(progress.order.size + 1 - distance, 0)
-    progress.undo_to(restart)
-    nudge = random_nudge(edit rng, section.rows)
-    nudged_until = max(nudged_until, stuck.end)
-
-    // Taking a seat may look at every row.
-    effort_left -= max(nudged_until - restart, 1) * row_count
-  }
-
-  none
-}
-
-// Seats everyone who's left, or returns the part that it got stuck at. Only the parts that end by
-// `nudged_until` are nudged, so the edges after them stay straight.
-fn seat_rest(
-  edit progress: Progress,
-  parts: [Part],
-  limits: Limits,
-  nudge: Nudge,
-  nudged_until: Size,
-) -> Part? {
-  straight = Nudge.straight(progress.rows.size)
-  for part in parts[parts.partition_point(part => part.end <= progress.order.size)..] {
-    is_seated = if part.end <= nudged_until {
-      seat_as_wedge(edit progress, part, limits, nudge)
-    } else {
-      seat_as_wedge(edit progress, part, limits, straight)
+    // The parts after it aren't nudged, so their edges stay straight.
+    if is_past {
+      stuck = seat_parts(edit progress, parts, limits, straight) else return progress.order
     }
-
-    if not is_seated { return part }
   }
 
   none
 }
 
-// Bends the line by a random walk from row to row, which tilts it as well as roughening it.
+// Seats those of the parts that aren't seated yet. If it gets stuck, it returns that part's index.
+fn seat_parts(edit progress: Progress, parts: [Part], limits: Limits, nudge: Nudge) -> Size? {
+  for index in parts.partition_point(part => part.end <= progress.order.size)..parts.size {
+    if not seat_as_wedge(edit progress, parts[index], limits, nudge) { return index }
+  }
+
+  none
+}
+
+// Returns how many seats to give back. It's usually few, which is cheap and often enough.
+fn random_distance(edit rng: random.Rng, row_count: Size) -> Int {
+  distance = F64(look_back * row_count).pow(rng.float()) - 1.0
+  distance.to_int() else panic("it's at most a few seats for each row")
+}
+
+// Bends the line by a random walk from row to row, which is usually gentle. It also brings each row
+// forward by a share of its gap, since rows with wide gaps can best afford to run ahead.
 fn random_nudge(edit rng: random.Rng, rows: [SeatRow]) -> Nudge {
   gaps = rows.filter_map(gap)
-  sample = rng.choice(gaps) else rows[rows.size - 1].step
-  stride = F64(sample) * rng.float() * 2.0
-  var delays = List<Int>(), delay = 0
-  for _ in rows {
-    delay += ((2.0 * rng.float() - 1.0) * stride).to_int() else panic("a stride is an angle")
-    delays.push(delay)
+  typical_gap = rng.choice(gaps) else rows[rows.size - 1].step
+  stride = 2.0 * F64(typical_gap) / F64(rows.size).pow(rng.float())
+  share = rng.float()
+
+  var delays = List<Int>(), bend = 0.0
+  for row in rows {
+    bend += (2.0 * rng.float() - 1.0) * stride
+    delay = bend - share * F64(gap(row) else row.step)
+    delays.push(delay.to_int() else panic("a delay is at most two turns for each row"))
   }
 
   Nudge { delays, may_split: rng.float() < 0.3 }

@@ -17,6 +17,16 @@ pub fn Nudge.straight(row_count: Size) -> Nudge {
   Nudge { delays: List.filled(row_count, 0), may_split: false }
 }
 
+// Returns the angle that the row's next seat counts as being at.
+fn Nudge.next_angle(self, progress: Progress, row: Size) -> Int? {
+  if progress.next_angles[row] == no_seat { return none }
+  progress.next_angles[row] + @delays[row]
+}
+
+fn Nudge.allows(self, progress: Progress, row: Size) -> Bool {
+  @may_split or not progress.would_split(row)
+}
+
 // Grows a wedge from the earliest free seat. If that isn't within the limits, it tries again from
 // the earliest in the rows that no try has reached. A part that already has seats is just finished.
 // Returns false, and takes no seats, if it finds no wedge.
@@ -24,10 +34,10 @@ pub fn seat_as_wedge(edit progress: Progress, part: Part, limits: Limits, nudge:
   (start, row_count) = (progress.order.size, progress.rows.size)
   var was_reached = List.filled(row_count, false)
   for _ in 0..(if start == part.start { row_count } else { 1 }) {
+    // Each try looks at every row, which is much quicker than taking a seat.
+    progress.effort += row_count / 16
     if start == part.start {
-      progress.take_seat(
-        earliest_row(progress, nudge, 0, row_count, row => was_reached[row]) else break
-      )
+      progress.take_seat(first_row(progress, nudge, was_reached) else break)
     }
 
     reach = grow(edit progress, part, nudge)
@@ -40,43 +50,54 @@ pub fn seat_as_wedge(edit progress: Progress, part: Part, limits: Limits, nudge:
   false
 }
 
-// Keeps taking the earliest seat in the part's rows or beside them, so it never skips a row. It
-// stops short if there's none.
-fn grow(edit progress: Progress, part: Part, nudge: Nudge) -> Reach {
-  first_row = progress.order[part.start]
-  var reach = Reach { front: first_row, back: first_row }
-  for row in progress.order[part.start..] { reach = reach.including(row) }
-
-  for _ in progress.order.size..part.end {
-    (from, to) = (max(reach.front - 1, 0), min(reach.back + 2, progress.rows.size))
-    row = earliest_row(progress, nudge, from, to, _ => false) else break
-    progress.take_seat(row)
-    reach = reach.including(row)
-  }
-
-  reach
-}
-
-// Returns the row in `from..to` whose next seat comes first.
-fn earliest_row(
-  progress: Progress,
-  nudge: Nudge,
-  from: Size,
-  to: Size,
-  is_excluded: fn(Size) -> Bool,
-) -> Size? {
+fn first_row(progress: Progress, nudge: Nudge, was_reached: [Bool]) -> Size? {
   var earliest: Size? = none, earliest_angle = no_seat
-  for row in from..to {
-    if progress.next_angles[row] == no_seat or is_excluded(row) { continue }
-
-    angle = progress.next_angles[row] + nudge.delays[row]
-    if angle < earliest_angle and (nudge.may_split or not progress.would_split(row)) {
+  for row in 0..was_reached.size {
+    angle = nudge.next_angle(progress, row) else continue
+    if angle < earliest_angle and not was_reached[row] and nudge.allows(progress, row) {
       earliest = row
       earliest_angle = angle
     }
   }
 
   earliest
+}
+
+// Keeps taking the earliest seat in the part's rows or beside them, so it never skips a row. It
+// stops short if there's none.
+fn grow(edit progress: Progress, part: Part, nudge: Nudge) -> Reach {
+  var reach = Reach { front: progress.order[part.start], back: progress.order[part.start] }
+  for row in progress.order[part.start..] { reach = reach.including(row) }
+
+  var offers = Offers { queue: Heap(), is_queued: List.filled(progress.rows.size, false) }
+  offers.add_around(reach, progress, nudge)
+  for _ in progress.order.size..part.end {
+    row = offers.pop_earliest() else break
+    progress.take_seat(row)
+    reach = reach.including(row)
+    offers.add_around(Reach { front: row, back: row }, progress, nudge)
+  }
+
+  reach
+}
+
+// The rows that a wedge may take its next seat from, each with that seat's angle.
+type Offers { queue: Heap<(Int, Size)>, is_queued: List<Bool> }
+
+fn Offers.add_around(edit self, rows: Reach, progress: Progress, nudge: Nudge) {
+  for row in max(rows.front - 1, 0)..min(rows.back + 2, @is_queued.size) {
+    angle = nudge.next_angle(progress, row) else continue
+    if not @is_queued[row] and nudge.allows(progress, row) {
+      @queue.push((angle, row), (a, b) => a < b)
+      @is_queued[row] = true
+    }
+  }
+}
+
+fn Offers.pop_earliest(edit self) -> Size? {
+  (_, row) = try @queue.pop((a, b) => a < b)
+  @is_queued[row] = false
+  row
 }
 
 // Checks the part that was seated last: its edge, and that each of its rows is close to the next.

@@ -2,10 +2,15 @@
 
 import random
 import seats { Aisle, Group, Hall, Layout, arrange }
-import ./rules { checked, groups_in_pieces, groups_of }
+import ./rules { checked, groups_in_pieces, groups_of, step_of, strayings }
 
 fn row_sizes(layout: Layout) -> List<Int> {
   List.filled_by(layout.row_radii.size, row => layout.seats.count(seat => seat.row == row))
+}
+
+// Returns how many steps a seat strays into a later group's wedge, at most.
+fn raggedness(hall: Hall, layout: Layout) -> F64 {
+  strayings(layout).map(((seat, strayed)) => strayed / step_of(seat, hall, layout)).max() else 0.0
 }
 
 test "the last two people sit together" {
@@ -79,6 +84,16 @@ test "a group takes the front rows whole if no seat in them is close to the row 
   hall = Hall { radius: 100.0, opening: 354.0, inner_ratio: 0.0, gap_ratio: 0.87, row_count: 17 }
   layout = checked(groups_of([2, 112]), hall)
   expect row_sizes(layout)[..3] == [1, 1, 2]
+}
+
+// Groups that are about half as many as the rows are the hardest to fit. This hall is too large to
+// compare every pair of seats.
+test "a thousand groups of a hundred all sit together" {
+  set_time_limit(120s)
+  hall = Hall { radius: 100.0, opening: each(120.0, 180.0), inner_ratio: 0.1 }
+  layout = arrange(groups_of(List.filled(1000, 100)), hall)
+  expect groups_in_pieces(hall, layout) == []
+  expect raggedness(hall, layout) <= 2.0
 }
 
 // The halls below are drawn from a seed, since generated lists are seldom long enough.
