@@ -1,7 +1,7 @@
 // Tests that every group sits together, which `checked` expects of any hall with nothing reserved.
 
 import random
-import seats { Aisle, Group, Hall, Layout, arrange }
+import seats { Aisle, Group, Hall, Layout, Point, Reserved, arrange }
 import ./rules { checked, groups_in_pieces, groups_of, step_of, strayings }
 
 fn row_sizes(layout: Layout) -> List<Int> {
@@ -86,6 +86,43 @@ test "a group takes the front rows whole if no seat in them is close to the row 
   expect row_sizes(layout)[..3] == [1, 1, 2]
 }
 
+test "small groups still sit together if a reserved place parts a large one" {
+  hall = Hall {
+    radius: 100.0,
+    reserved: [Reserved { center: Point.polar(-20.0, 65.0), radius: 20.0 }],
+  }
+
+  for before in 40..70 {
+    layout = checked(groups_of([before, 25, 101 - before, 4, 7, 4]), hall)
+    expect groups_in_pieces(hall, layout).all(group => group < 3)
+  }
+}
+
+// No seating could do better, since a lone seat is at the top and a pair is at the bottom.
+test "only the group that spans two far rows is in pieces, and it skips none" {
+  hall = Hall { radius: 100.0, opening: 355.0, row_count: 11 }
+  layout = arrange(groups_of([4, 10]), hall)
+  expect row_sizes(layout) == List.filled(8, 1) + List.filled(3, 2)
+  expect groups_in_pieces(hall, layout).size == 1
+  for wedge in layout.seats.chunks_by(seat => seat.group) {
+    rows = Set.of(wedge.map(seat => seat.row)).keys().sorted()
+    expect rows.size == rows[rows.size - 1] - rows[0] + 1
+  }
+}
+
+test "the edge between two large groups is straight" {
+  hall = Hall { radius: 100.0, opening: each(180.0, 360.0) }
+  for before in 100..140 {
+    expect strayings(arrange(groups_of([before, 300 - before]), hall)) == []
+  }
+}
+
+test "edges stay within one seat where that lets small groups sit together" {
+  hall = Hall { radius: 100.0 }
+  head_counts: List<Int> = each([38, 3, 2], [111, 4, 7, 4], [153, 143, 8, 4, 3])
+  expect raggedness(hall, arrange(groups_of(head_counts), hall)) <= 1.0
+}
+
 // Groups that are about half as many as the rows are the hardest to fit. This hall is too large to
 // compare every pair of seats.
 test "a thousand groups of a hundred all sit together" {
@@ -118,6 +155,7 @@ test "every party sits together after an election" (seed: u64) {
     small_count = rng.between(2, 6)
     layout = arrange(large + draw_groups(edit rng, small_count, 1, 12), hall)
     expect groups_in_pieces(hall, layout) == []
+    expect raggedness(hall, layout) <= 2.0
   }
 }
 
