@@ -1,7 +1,7 @@
 # Notes
 
 ## Open questions
-None.
+- **What should happen when the seats' positions don't let a group sit together, with nothing reserved?** Groups have to sit together in any row count, while positions and refusals stay as they are. Both can't hold if so many rows are asked for that some have a lone seat. In a 355 degree hall with groups of 4 and 10 in 11 rows, eight rows have one seat at the top and three have two at the bottom, so one group has to span them. A wide aisle can do the same, or leave a row empty between two that have seats. Positions are kept and the request isn't refused, so that group is in pieces, and README.md gives the limit. To close it, such seats would have to move, or the row count be refused.
 
 ## Rules that must always hold
 1. Every group gets exactly its head count.
@@ -11,7 +11,7 @@ None.
 5. Each group sits in one wedge, and an aisle that follows a group has that group on one side and the next on the other.
 6. No row count that was considered permits larger seats than the one that was chosen.
 7. A request that can't be met is refused with its reason, and never gets a wrong plan.
-8. With nothing reserved, every group sits together, on each side of any fixed aisle. README.md says what that means.
+8. With nothing reserved, every group sits together, on each side of any fixed aisle. README.md says what that means, and the open question above is the one exception.
 
 ## Other rules
 - The back row touches the outer edge, and rows are one seat and one gap apart. Any depth that's left over goes to the open floor in the middle.
@@ -21,7 +21,8 @@ None.
 - A row count that's asked for is from 1 to the number of seats.
 - A row is still counted if it has no seats, as when aisles or reserved places cover it.
 - Seats may touch an aisle, a reserved place or an edge. The gap is only kept between seats.
-- A wedge's edge may be ragged by up to two seats, which lets small groups sit together. One seat is tried first.
+- Between two aisles, edges are kept within one seat if the search finds a way, and otherwise within two.
+- For that, a seat is as wide as its diameter and one gap. If groups can't be kept together that way and nothing is reserved, it's as wide as the row's real spacing, and a seat that's alone in its row may go to any group.
 - A ring starts and ends at the bottom, and no seat lies across that line.
 - If any group in a ring has an aisle after it, there's also one where the ring closes. In other halls, an aisle after the last group is ignored.
 - An empty group gets no seats and no label, and never causes two aisles side by side. A request with no seats at all is refused.

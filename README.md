@@ -49,7 +49,14 @@ Positions are as in SVG: the hall's center is (0, 0), and y grows downward. Angl
 | `group_aisles` | Where the aisles that follow groups were put. |
 | `bounds` | The smallest box around the seats. |
 
-A plain hall of 1,000 seats takes under a millisecond, 100,000 about a tenth of a second, and a million about four seconds. Large reserved places and dozens of group aisles make it slower.
+A plain hall of 1,000 seats takes under a millisecond, 100,000 under a tenth of a second, and a million under a second. Large reserved places, dozens of group aisles and thousands of rows make it slower.
+
+## Groups sit together
+A group skips no row between its front row and its back row. Wherever it has two adjoining rows, one of its seats in each is within two spacings of the other. A spacing is the distance between rows, or between neighbors in either row if that's more, not counting across an aisle. If a fixed aisle runs through a group, the part on each side sits together. To allow for this, a wedge's edge may be ragged by up to two seats.
+
+There are two limits:
+- **It isn't promised in a hall with reserved places,** which can make it impossible. The package still tries.
+- **A `row_count` so high that some rows have only one seat between aisles can make it impossible too.** That takes a hall that spans more than 300 degrees, or a wide aisle. Two adjoining rows may then have no seats near each other, or a row may have no seat at all, and a group that spans them is in pieces. Ask for fewer rows.
 
 ## What's proved
 Of `arrange` itself:
@@ -61,12 +68,13 @@ And of the steps inside it:
 - None of the row counts that were considered was found to permit larger seats than the chosen one. For each count, the size that's found passes the package's own test for room, and the next size up doesn't, or is too deep. That test, and whether enough counts are considered, are only tested.
 - Cutting a row around blocked angles leaves none of them in it, and spreading seats along one of the pieces keeps them inside it and a full step apart. Working out those angles from lengths is only tested.
 
-It's checked on every call that each row's seats are in clockwise order and a full step apart.
+It's checked on every call that each row's seats are in clockwise order and a full step apart. Each wedge is also checked on every call, for sitting together and for its edge, and the package searches for another seating if it fails. If the search finds none, you still get a layout, with some group in pieces.
 
 ## What's only tested
 The geometry is tested on chosen and generated halls, by measuring the returned positions:
 - No seat overlaps another seat, an aisle, a reserved place or the hall's edges.
-- Groups form wedges, and an aisle that follows a group has it all on one side.
+- With nothing reserved, that search succeeds and every group sits together, within the limits above.
+- Groups form wedges whose edges are ragged by two seats at most, and an aisle that follows a group has it all on one side.
 - Facing directions, labels and bounds are right, and rows are about equally spaced.
 - Sensible requests succeed, and senseless ones are refused without a panic.
 - Seats are as large as a plain model says they can be, in halls with at most one fixed aisle and nothing reserved. In generated halls, asking for a row count never gives larger seats.

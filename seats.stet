@@ -127,7 +127,8 @@ Problem is Shown {
   }
 }
 
-// Seats the groups clockwise, in the order given.
+// Seats the groups clockwise, in the order given. Each sits together, within the limits that
+// README.md gives.
 pub fn arrange(groups: [Group], hall: Hall) -> Layout fails Problem {
   // Every group gets exactly its head count, and there are no other seats.
   claim if succeeds {
