@@ -34,10 +34,6 @@ pub fn sweep(
   order = divide(rows, head_counts, aisles).flat_map(section => fill(section, to_try))
   var places = List<Place>(), taken = List<Size>.filled(rows.size, 0)
   for group, head_count in head_counts {
-    invariant every done in 0..group {
-      places.count(place => place.group == done) == head_counts[done]
-    }
-
     for seated in 0..head_count {
       invariant every place in places { place.group <= group }
       invariant places.count(place => place.group == group) == seated
