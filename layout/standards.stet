@@ -8,12 +8,12 @@ import ./sections { SeatRow }
 // many times over the search may seat a section, before it settles for the next standard.
 pub table Standard    | patience: Int {
   one_step            | 1
-  two_steps           | 30
-  two_seats           | 30
+  two_steps           | 10
+  two_seats           | 10
   // A seat that's alone in its row is in the middle of it, and may go to a group at either end.
-  lone_seats_anywhere | 100
+  lone_seats_anywhere | 30
   // The same, and a group may also span two rows that have no close seats at all.
-  far_rows_allowed    | 100
+  far_rows_allowed    | 30
 }
 
 // Where something's reserved, a row's gaps may be places to keep clear, and no measure of a seat.

@@ -13,7 +13,7 @@ import ./wedge { Nudge, seat_as_wedge }
 const look_back = 4
 
 // A small section may need as many tries as a large one, so each counts as this many seats larger.
-const spare_seats = 1000
+const spare_seats = 3000
 
 // Returns the row of each seat in the order that they're taken, if it finds a way.
 pub fn seat_together(section: Section, standard: Standard) -> List<Size>? {
