@@ -1,7 +1,7 @@
 // Checks a layout against the rules in NOTES.md, from its positions alone. It's plain geometry that
 // compares every pair of seats, and shares no code with the package.
 
-import seats { Aisle, Group, Hall, Layout, Point, Seat, arrange }
+import seats { Aisle, Group, Hall, Label, Layout, Point, Seat, arrange }
 
 pub fn groups_of(head_counts: [Int]) -> List<Group> {
   head_counts.map(head_count => Group { name: "of {head_count}", head_count })
@@ -20,7 +20,8 @@ pub fn checked(groups: [Group], hall: Hall) -> Layout {
   check_pairs(hall, layout)
   check_edges(hall, layout)
   check_rows(layout)
-  check_labels(groups, layout)
+  check_labels(groups, hall, layout)
+  check_bounds(layout)
   for aisle in hall.aisles + layout.group_aisles { check_aisle(aisle, layout) }
   check_group_aisles(groups, hall, layout)
   if hall.reserved.is_empty() { expect groups_in_pieces(hall, layout) == [] }
@@ -144,12 +145,44 @@ fn check_group_aisles(groups: [Group], hall: Hall, layout: Layout) {
   expect layout.group_aisles.all(aisle => aisle.width == width)
 }
 
-fn check_labels(groups: [Group], layout: Layout) {
+fn check_labels(groups: [Group], hall: Hall, layout: Layout) {
   expect layout.labels.map(label => label.text)
     == groups.filter(group => group.head_count > 0).map(group => group.name)
+  expect layout.labels.map(label => label.group)
+    == layout.seats.chunks_by(seat => seat.group).map(wedge => wedge[0].group)
   for label in layout.labels {
-    expect layout.seats.any(seat => seat.group == label.group and seat.center == label.anchor)
+    check_label(label, layout.seats.filter(seat => seat.group == label.group), hall, layout)
   }
+}
+
+// The middle of a wedge is at its seats' mean angle and their mean distance from the center.
+// Lengths are fractions of the radius here, so that the largest halls don't overflow.
+fn check_label(label: Label, wedge: [Seat], hall: Hall, layout: Layout) {
+  angle = wedge.sum(seat => angle_of(seat.center)) / F64(wedge.size)
+  expect label.angle.is_near(angle, 1e-9)
+  (x, y) = (angle.to_radians().sin(), -angle.to_radians().cos())
+  expect distance(as_fraction(label.rim, hall), Point { x, y }) < 1e-9
+
+  depth = wedge.sum(seat => layout.row_radii[seat.row] / hall.radius) / F64(wedge.size)
+  middle = Point { x: depth * x, y: depth * y }
+  expect wedge.any(seat => seat.center == label.anchor)
+  for seat in wedge {
+    expect distance(as_fraction(label.anchor, hall), middle)
+      <= distance(as_fraction(seat.center, hall), middle) + 1e-9
+  }
+}
+
+fn as_fraction(point: Point, hall: Hall) -> Point {
+  Point { x: point.x / hall.radius, y: point.y / hall.radius }
+}
+
+// Each side of the box touches a seat, and no seat crosses it.
+fn check_bounds(layout: Layout) {
+  (bounds, seat_radius) = (layout.bounds, layout.seat_diameter / 2.0)
+  expect layout.seats.map(seat => seat.center.x - seat_radius).min() == bounds.left
+  expect layout.seats.map(seat => seat.center.y - seat_radius).min() == bounds.top
+  expect layout.seats.map(seat => seat.center.x + seat_radius).max() == bounds.right
+  expect layout.seats.map(seat => seat.center.y + seat_radius).max() == bounds.bottom
 }
 
 // Returns the groups that don't sit together, on one side of an aisle or the other.
