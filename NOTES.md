@@ -1,7 +1,7 @@
 # Notes
 
 ## Open questions
-- **What should happen when the seats' positions don't let a group sit together, with nothing reserved?** Groups have to sit together in any row count, while positions and refusals stay as they are. Both can't hold if so many rows are asked for that some have a lone seat. In a 355 degree hall with groups of 4 and 10 in 11 rows, eight rows have one seat at the top and three have two at the bottom, so one group has to span them. A wide aisle can do the same, or leave a row empty between two that have seats. Positions are kept and the request isn't refused, so that group is in pieces, and README.md gives the limit. To close it, such seats would have to move, or the row count be refused.
+- **What should happen when the seats' positions don't let a group sit together, with nothing reserved?** Groups have to sit together in any row count, while positions and refusals stay as they are. Both can't hold if so many rows are asked for that some have a lone seat. In a 355 degree hall with groups of 4 and 10 in 11 rows, eight rows have one seat at the top and three have two at the bottom, so one group has to span them. A wide aisle can do the same, or leave a row empty between two that have seats. Positions are kept and the request isn't refused, so that group is in pieces, and the layout lists it in `groups_in_pieces`. To close it, such seats would have to move, or the row count be refused.
 
 ## Rules that must always hold
 1. Every group gets exactly its head count.
@@ -12,6 +12,7 @@
 6. No row count that was considered permits larger seats than the one that was chosen.
 7. A request that can't be met is refused with its reason, and never gets a wrong plan.
 8. With nothing reserved, every group sits together, on each side of any fixed aisle. README.md says what that means, and the open question above is the one exception.
+9. In any hall, `groups_in_pieces` lists exactly the groups that don't sit together.
 
 ## Other rules
 - The back row touches the outer edge, and rows are one seat and one gap apart. Any depth that's left over goes to the open floor in the middle.

@@ -48,13 +48,14 @@ Positions are as in SVG: the hall's center is (0, 0), and y grows downward. Angl
 | `labels` | For each group that has seats, an `anchor` on its middle seat, and a `rim` point for a label outside the hall. |
 | `group_aisles` | Where the aisles that follow groups were put. |
 | `bounds` | The smallest box around the seats. |
+| `groups_in_pieces` | The groups that couldn't be seated together. It's usually empty, and the next section says when it may not be. |
 
 A plain hall of 1,000 seats takes under a millisecond, 100,000 under a tenth of a second, and a million under a second. Large reserved places, dozens of group aisles and thousands of rows make it slower.
 
 ## Groups sit together
 A group skips no row between its front row and its back row. Wherever it has two adjoining rows, one of its seats in each is within two spacings of the other. A spacing is the distance between rows, or between neighbors in either row if that's more, not counting across an aisle. If a fixed aisle runs through a group, the part on each side sits together. To allow for this, a wedge's edge may be ragged by up to two seats.
 
-There are two limits:
+There are two limits. If either leaves a group in pieces, you still get a layout, and its `groups_in_pieces` lists that group.
 - **It isn't promised in a hall with reserved places,** which can make it impossible. The package still tries.
 - **A `row_count` so high that some rows have only one seat between aisles can make it impossible too.** That takes a hall that spans more than 300 degrees, or a wide aisle. Two adjoining rows may then have no seats near each other, or a row may have no seat at all, and a group that spans them is in pieces. Ask for fewer rows.
 

@@ -11,6 +11,7 @@ import ./layout/angles { half_turn, to_degrees }
 import ./layout/blocs { place_aisles }
 import ./layout/drawing
 import ./layout/floor { drawn_diameter }
+import ./layout/pieces
 import ./layout/request
 import ./layout/seating
 import ./layout/sweep { sweep }
@@ -89,6 +90,8 @@ pub data Layout {
   group_aisles: List<Aisle>,
   // The smallest box around the seats.
   bounds: Bounds,
+  // The groups that couldn't be seated together, in order. README.md says when there may be any.
+  groups_in_pieces: List<Int> = [],
 }
 
 // A number in a case is an index into the list that was given.
@@ -127,8 +130,8 @@ Problem is Shown {
   }
 }
 
-// Seats the groups clockwise, in the order given. Each sits together, within the limits that
-// README.md gives.
+// Seats the groups clockwise, in the order given. Each sits together, unless it's listed in the
+// layout's `groups_in_pieces`.
 pub fn arrange(groups: [Group], hall: Hall) -> Layout fails Problem {
   // Every group gets exactly its head count, and there are no other seats.
   claim if succeeds {
@@ -163,8 +166,9 @@ pub fn arrange(groups: [Group], hall: Hall) -> Layout fails Problem {
 
   row_radii = rows.map(row => row.radius * hall.radius)
   aisles = placed + floor.aisles.map(aisle => aisle.angle)
-  seats = sweep(seat_rows, head_counts, aisles, not floor.reserved.is_empty()).map(place => {
-    angle = to_degrees(seat_rows[place.row].angles[place.number])
+  places = sweep(seat_rows, head_counts, aisles, not floor.reserved.is_empty())
+  seats = places.map(place => {
+    angle = to_degrees(place.angle)
     Seat {
       group: place.group,
       row: place.row,
@@ -182,6 +186,7 @@ pub fn arrange(groups: [Group], hall: Hall) -> Layout fails Problem {
     labels: drawing.labels(groups, seats, hall.radius),
     group_aisles: placed.map(angle => Aisle { angle: to_degrees(angle), width }),
     bounds: drawing.bounds(seats, seat_diameter),
+    groups_in_pieces: pieces.groups_in_pieces(places, pieces.close_angles(seat_rows, aisles)),
     seats,
   }
 }

@@ -16,6 +16,9 @@ pub type Margin = Int where 1 <= it <= half_turn
 
 pub fn to_degrees(angle: Angle) -> F64 { F64(angle) / F64(ticks_per_degree) }
 
+// Returns the angle between two directions, the shorter way around.
+pub fn separation(a: Angle, b: Angle) -> Int { min((a - b).abs(), full_turn - (a - b).abs()) }
+
 // Returns none for an angle beyond a half turn in either direction. It rounds toward 0.
 pub fn from_degrees(degrees: F64) -> Angle? {
   (degrees * F64(ticks_per_degree)).to_int(-half_turn, half_turn)

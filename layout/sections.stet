@@ -14,6 +14,10 @@ pub data Part { start: Size, end: Size } where start < end
 // A section has all of the hall's rows, even those in which it has no seats.
 pub data Section { rows: List<SeatRow>, parts: List<Part> }
 
+// Counts the aisles that come before an angle, so seats with no aisle between them get the same
+// side.
+pub fn side_of(angle: Angle, aisles: [Angle]) -> Size { aisles.count(aisle => aisle < angle) }
+
 // Returns the sections in clockwise order. The rows need exactly one seat for everyone.
 pub fn divide(rows: [SeatRow], head_counts: [Size], aisles: [Angle]) -> List<Section> {
   var sections = List<Section>(), unseated = copy head_counts, group = 0, from = Int.min_value()

@@ -34,7 +34,7 @@ pub fn Standard.limits(self, rows: [SeatRow]) -> Limits {
     leeways: rows.map(row => @leeway(row)),
     close_angles: List.filled_by(rows.size - 1, row => {
       (front, back) = (rows[row], rows[row + 1])
-      limit = close_angle(front, back)
+      limit = close_angle(front, gap(front) else 0, back, gap(back) else 0)
       is_excused = self is :far_rows_allowed and not any_close(front.angles, back.angles, limit)
       if is_excused { full_turn } else { limit }
     }),
@@ -50,9 +50,11 @@ fn Standard.leeway(self, row: SeatRow) -> Int {
   }
 }
 
-// Seats in adjoining rows are close if they're within two spacings.
-fn close_angle(front: SeatRow, back: SeatRow) -> Int {
-  spacing = max(back.radius - front.radius, max(neighbor_distance(front), neighbor_distance(back)))
+// Seats in adjoining rows are close if they're within two spacings. Each row's gap is the angle
+// between its neighbors, or 0 if it has none.
+pub fn close_angle(front: SeatRow, front_gap: Int, back: SeatRow, back_gap: Int) -> Int {
+  along_rows = max(neighbor_distance(front, front_gap), neighbor_distance(back, back_gap))
+  spacing = max(back.radius - front.radius, along_rows)
   margin = margin_from_point(2.0 * spacing, front.radius, back.radius)
     else panic("the rows are no more than one spacing apart")
 
@@ -60,9 +62,8 @@ fn close_angle(front: SeatRow, back: SeatRow) -> Int {
   if margin == half_turn { full_turn } else { margin - 2 }
 }
 
-fn neighbor_distance(row: SeatRow) -> F64 {
-  half_gap = (gap(row) else return 0.0) / 2
-  2.0 * row.radius * to_degrees(half_gap).to_radians().sin()
+fn neighbor_distance(row: SeatRow, angle: Int) -> F64 {
+  2.0 * row.radius * to_degrees(angle / 2).to_radians().sin()
 }
 
 // Returns the angle between neighbors, which only varies along a row if something's reserved.

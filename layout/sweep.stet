@@ -2,13 +2,14 @@
 
 import ./angles { Angle }
 import ./progress { Progress, Reach, no_seat }
-import ./sections { Part, SeatRow, Section, divide }
+import ./sections { Part, SeatRow, Section, divide, side_of }
 import ./standards { Standard }
 import ./together { seat_together }
 import ./wedge { Nudge, seat_as_wedge }
 
-// A seat that has been given to a group. Its number is its index in its row.
-pub data Place { group: Size, row: Size, number: Size }
+// A seat that has been given to a group. Its number is its index in its row, and its side is the
+// number of aisles that come before it.
+pub data Place { group: Size, row: Size, number: Size, angle: Angle, side: Size }
 
 // Each group in turn takes seats from the start of what's left of the rows, so whichever rows it
 // picks, the groups are in order in all of them. No group crosses an aisle until all the seats
@@ -39,7 +40,8 @@ pub fn sweep(
       invariant places.count(place => place.group == group) == seated
 
       row = order[places.size]
-      places.push(Place { group, row, number: taken[row] })
+      angle = rows[row].angles[taken[row]]
+      places.push(Place { group, row, number: taken[row], angle, side: side_of(angle, aisles) })
       taken[row] += 1
     }
   }

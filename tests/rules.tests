@@ -24,7 +24,8 @@ pub fn checked(groups: [Group], hall: Hall) -> Layout {
   check_bounds(layout)
   for aisle in hall.aisles + layout.group_aisles { check_aisle(aisle, layout) }
   check_group_aisles(groups, hall, layout)
-  if hall.reserved.is_empty() { expect groups_in_pieces(hall, layout) == [] }
+  expect layout.groups_in_pieces == groups_in_pieces(hall, layout)
+  if hall.reserved.is_empty() { expect layout.groups_in_pieces == [] }
   layout
 }
 

@@ -104,6 +104,7 @@ test "only the group that spans two far rows is in pieces, and it skips none" {
   layout = arrange(groups_of([4, 10]), hall)
   expect row_sizes(layout) == List.filled(8, 1) + List.filled(3, 2)
   expect groups_in_pieces(hall, layout).size == 1
+  expect layout.groups_in_pieces == groups_in_pieces(hall, layout)
   for wedge in layout.seats.chunks_by(seat => seat.group) {
     rows = Set.of(wedge.map(seat => seat.row)).keys().sorted()
     expect rows.size == rows[rows.size - 1] - rows[0] + 1
@@ -129,6 +130,7 @@ test "a thousand groups of a hundred all sit together" {
   set_time_limit(120s)
   hall = Hall { radius: 100.0, opening: each(120.0, 180.0), inner_ratio: 0.1 }
   layout = arrange(groups_of(List.filled(1000, 100)), hall)
+  expect layout.groups_in_pieces == []
   expect groups_in_pieces(hall, layout) == []
   expect raggedness(hall, layout) <= 2.0
 }

@@ -1,0 +1,32 @@
+import ./angles { half_turn }
+
+// Each seat is its group, side, row and angle. Seats are close if they're within 10 ticks.
+fn in_pieces(seats: [(Size, Size, Size, Angle)]) -> List<Int> {
+  places = seats.map(((group, side, row, angle)) => Place { group, row, number: 0, angle, side })
+  groups_in_pieces(places, [10, 10, 10])
+}
+
+test "adjoining rows need one pair of seats that's close" {
+  expect in_pieces([(0, 0, 0, 0), (0, 0, 1, each(-10, 10)), (0, 0, 1, 50)]) == []
+  expect in_pieces([(0, 0, 0, 0), (0, 0, 1, -11), (0, 0, 1, 11)]) == [0]
+}
+
+test "a group that skips a row is in pieces, even if another group's seat joins them" {
+  expect in_pieces([(0, 0, 1, 0), (1, 0, 0, 0), (1, 0, 2, 0), (1, 0, 3, 0)]) == [1]
+}
+
+test "each side of an aisle is judged by itself, and a group is listed once" {
+  expect in_pieces([(0, 0, 0, -50), (0, 1, 2, 50)]) == []
+  expect in_pieces([(0, 0, 0, -50), (0, 0, 1, -1), (0, 1, 0, 1), (0, 1, 1, 50)]) == [0]
+}
+
+test "seats may be close around the back of the hall" {
+  expect in_pieces([(0, 0, 0, 5 - half_turn), (0, 0, 1, half_turn - 5)]) == []
+  expect in_pieces([(0, 0, 0, 5 - half_turn), (0, 0, 1, half_turn - 6)]) == [0]
+}
+
+test "a gap across an aisle isn't a spacing" {
+  row = SeatRow { radius: 1.0, step: 10, angles: [-60, -50, 50, 70] }
+  expect widest_gap(row, []) == 100
+  expect widest_gap(row, [0]) == 20
+}
