@@ -1,5 +1,5 @@
 import seats { Aisle, Group, Hall, Point, Reserved, arrange }
-import ./rules { checked, distance, distance_from_ray }
+import ./rules { checked, checked_allowing_pieces, distance, distance_from_ray }
 
 // Halls are drawn from whole numbers, so that they're valid and often have ties. A radius is 100.
 type Percent = Int where 0 <= it <= 100
@@ -65,6 +65,23 @@ test "every rule holds in any hall, and one with open floor isn't refused" (sket
       is_crowded = hall.opening < 90.0 or hall.aisles.size + hall.reserved.size > 0
       expect not has_open_floor(hall) or (is_parted and is_crowded)
     }
+
+    return
+  }
+}
+
+test "every rule holds with any row count, in any hall" (sketch: Sketch, row_count: HeadCount) {
+  (groups, hall) = (sketch.group_list(), Hall { ..sketch.hall(), row_count })
+  seat_count = groups.sum(group => group.head_count)
+  _ = checked_allowing_pieces(groups, hall) catch problem {
+    expect problem
+      == if seat_count == 0 {
+        :no_seats
+      } else if 1 <= row_count <= seat_count {
+        :no_room
+      } else {
+        :bad_row_count
+      }
 
     return
   }

@@ -9,6 +9,13 @@ pub fn groups_of(head_counts: [Int]) -> List<Group> {
 
 // Arranges the groups, and checks every rule before it returns the layout.
 pub fn checked(groups: [Group], hall: Hall) -> Layout {
+  layout = checked_allowing_pieces(groups, hall)
+  if hall.reserved.is_empty() { expect layout.groups_in_pieces == [] }
+  layout
+}
+
+// The same, except that a group may be in pieces if the layout lists it and README.md allows it.
+pub fn checked_allowing_pieces(groups: [Group], hall: Hall) -> Layout {
   layout = arrange(groups, hall)
   for index, group in groups {
     expect layout.seats.count(seat => seat.group == index) == group.head_count
@@ -16,6 +23,7 @@ pub fn checked(groups: [Group], hall: Hall) -> Layout {
 
   expect layout.seats.size == groups.sum(group => group.head_count)
   expect layout.seat_diameter > 0.0 and layout.row_radii.is_sorted()
+  if hall.row_count is some(row_count) { expect layout.row_radii.size == row_count }
   for seat in layout.seats { check_seat(seat, hall, layout) }
   check_pairs(hall, layout)
   check_edges(hall, layout)
@@ -25,7 +33,7 @@ pub fn checked(groups: [Group], hall: Hall) -> Layout {
   for aisle in hall.aisles + layout.group_aisles { check_aisle(aisle, layout) }
   check_group_aisles(groups, hall, layout)
   expect layout.groups_in_pieces == groups_in_pieces(hall, layout)
-  if hall.reserved.is_empty() { expect layout.groups_in_pieces == [] }
+  for group in layout.groups_in_pieces { expect may_be_in_pieces(group, hall, layout) }
   layout
 }
 
@@ -196,6 +204,22 @@ pub fn groups_in_pieces(hall: Hall, layout: Layout) -> List<Int> {
   }
 
   groups
+}
+
+// With nothing reserved, it takes a row count that leaves at most one seat in some row between two
+// aisles, in a hall that's very wide or has an aisle. The group has to sit between those aisles.
+fn may_be_in_pieces(group: Int, hall: Hall, layout: Layout) -> Bool {
+  if not hall.reserved.is_empty() { return true }
+
+  aisles = hall.aisles + layout.group_aisles
+  if hall.row_count is none or (hall.opening <= 300.0 and aisles.is_empty()) { return false }
+
+  layout.seats.chunks_by(seat => side_of(seat, aisles)).any(section => {
+    rows = section.map(seat => seat.row).sorted()
+    section.any(seat => seat.group == group)
+      and (rows.chunks_by(row => row).any(run => run.size == 1)
+        or Set.of(rows).size <= rows[rows.size - 1] - rows[0])
+  })
 }
 
 // No row is skipped, and each has a seat within two spacings of one in the next.

@@ -2,7 +2,7 @@
 
 import random
 import seats { Aisle, Group, Hall, Layout, Point, Reserved, arrange }
-import ./rules { checked, groups_in_pieces, groups_of, step_of, strayings }
+import ./rules { checked, checked_allowing_pieces, groups_in_pieces, groups_of, step_of, strayings }
 
 fn row_sizes(layout: Layout) -> List<Int> {
   List.filled_by(layout.row_radii.size, row => layout.seats.count(seat => seat.row == row))
@@ -101,14 +101,18 @@ test "small groups still sit together if a reserved place parts a large one" {
 // No seating could do better, since a lone seat is at the top and a pair is at the bottom.
 test "only the group that spans two far rows is in pieces, and it skips none" {
   hall = Hall { radius: 100.0, opening: 355.0, row_count: 11 }
-  layout = arrange(groups_of([4, 10]), hall)
+  layout = checked_allowing_pieces(groups_of([4, 10]), hall)
   expect row_sizes(layout) == List.filled(8, 1) + List.filled(3, 2)
   expect groups_in_pieces(hall, layout).size == 1
-  expect layout.groups_in_pieces == groups_in_pieces(hall, layout)
   for wedge in layout.seats.chunks_by(seat => seat.group) {
     rows = Set.of(wedge.map(seat => seat.row)).keys().sorted()
     expect rows.size == rows[rows.size - 1] - rows[0] + 1
   }
+}
+
+test "a lone group whose rows are far apart is listed as in pieces, and keeps every other rule" {
+  hall = Hall { radius: 100.0, opening: 359.0, inner_ratio: 0.0, row_count: 6 }
+  expect checked_allowing_pieces(groups_of([12]), hall).groups_in_pieces == [0]
 }
 
 test "the edge between two large groups is straight" {
@@ -189,4 +193,29 @@ test "groups sit together in any number of rows" (seed: u64) {
 
   draw_aisles(edit rng, edit groups, edit hall)
   _ = checked(groups, hall)
+}
+
+// These have the sparse rows that call for the loosest standards, and for the last fallback.
+test "the widest halls keep every other rule, in any number of rows" (seed: u64) {
+  var rng = random.new(seed)
+  for _ in 0..5 {
+    count = rng.between(1, 8)
+    var groups = draw_groups(edit rng, count, 1, 14)
+    var hall = Hall {
+      radius: 100.0,
+      opening: if rng.chance(0.25) { 360.0 } else { 300.0 + rng.float() * 60.0 },
+      inner_ratio: if rng.chance(0.25) { 0.0 } else { rng.float() * 0.8 },
+      gap_ratio: rng.float(),
+      group_aisle_width: 2.0,
+      row_count: rng.between(1, min(groups.sum(group => group.head_count), 24)),
+    }
+
+    if rng.chance(0.5) { draw_aisles(edit rng, edit groups, edit hall) }
+    if rng.chance(0.25) {
+      center = Point.polar(rng.float() * 360.0, rng.float() * 100.0)
+      hall.reserved.push(Reserved { center, radius: rng.float() * 30.0 })
+    }
+
+    _ = checked_allowing_pieces(groups, hall)
+  }
 }
