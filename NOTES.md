@@ -2,6 +2,7 @@
 
 ## Open questions
 - **What should happen when the seats' positions don't let a group sit together, with nothing reserved?** Groups have to sit together in any row count, while positions and refusals stay as they are. Both can't hold if so many rows are asked for that some have a lone seat. In a 355 degree hall with groups of 4 and 10 in 11 rows, eight rows have one seat at the top and three have two at the bottom, so one group has to span them. A wide aisle can do the same, or leave a row empty between two that have seats. Positions are kept and the request isn't refused, so that group is in pieces, and the layout lists it in `groups_in_pieces`. To close it, such seats would have to move, or the row count be refused.
+- **Should the search look harder for the largest seats when something's reserved?** A change of size can move a row off a reserved place, so a size may fit although a smaller one doesn't, and the search can miss it. In 19 of 1,500 drawn halls with reserved places, a larger size fitted: usually by 1 or 2%, and once by 12%. The search is kept, since trying every range of sizes would be slower and would move the seats in existing plans.
 
 ## Rules that must always hold
 1. Every group gets exactly its head count.
@@ -16,12 +17,11 @@
 
 ## Other rules
 - The back row touches the outer edge, and rows are one seat and one gap apart. Any depth that's left over goes to the open floor in the middle.
-- If two row counts permit the same seat size, the smaller count is chosen.
-- With reserved places, a size may fit although a smaller one doesn't, and the search can miss it.
+- If two row counts are found to permit the same seat size, the smaller count is chosen.
 - The search tries at most one row for each seat, or 100 rows if that's more. Floor that only more rows would reach isn't found.
 - A row count that's asked for is from 1 to the number of seats.
 - A row is still counted if it has no seats, as when aisles or reserved places cover it.
-- Seats may touch an aisle, a reserved place or an edge. The gap is only kept between seats.
+- Seats may touch an aisle, a reserved place or an edge. The gap is only kept between seats. But where a thin aisle or a reserved place cuts a row, seats keep half a diameter and half a gap from its middle, since those on either side are neighbors.
 - Between two aisles, edges are kept within one seat if the search finds a way, and otherwise within two.
 - For that, a seat is as wide as its diameter and one gap. If groups can't be kept together that way and nothing is reserved, it's as wide as the row's real spacing, and a seat that's alone in its row may go to any group.
 - A ring starts and ends at the bottom, and no seat lies across that line.

@@ -1,0 +1,169 @@
+// Compares seat sizes with a plain model that covers every kind of hall. The model packs seats one
+// at a time, in radians, and shares no code with the package.
+
+import math { pi, tau }
+import seats { Group, Hall, Point, Reserved, arrange }
+import ./sketch { HeadCount, Sketch }
+
+// Seats in the row are centered within `end` of the top, and outside the blocked spans. They're a
+// step apart, and `aisle_margin` from the aisles that follow groups.
+data ModelRow { end: F64, step: F64, aisle_margin: F64, blocked: List<(F64, F64)> }
+
+// Returns the angle at which a point of the row is this far from a ray out of the center.
+fn angle_for(distance: F64, radius: F64) -> F64 {
+  if distance < radius { (distance / radius).asin() } else { pi }
+}
+
+fn model_row(hall: Hall, has_group_aisles: Bool, diameter: F64, radius: F64) -> ModelRow {
+  half_step = angle_for(diameter * (1.0 + hall.gap_ratio) / 2.0, radius)
+  wall = hall.opening.to_radians() / 2.0
+  width = hall.group_aisle_width else hall.radius / 20.0
+  aisle_margin = max(angle_for((width + diameter) / 2.0, radius), half_step)
+
+  var end = pi - half_step
+  if hall.opening < 360.0 { end = min(end, wall - angle_for(diameter / 2.0, radius)) }
+
+  // An aisle that follows a group may be at the far wall, around the back of the hall.
+  if has_group_aisles { end = min(end, tau - wall - aisle_margin - 1e-15) }
+
+  var obstacles = hall.aisles.map(aisle => {
+    (aisle.angle.to_radians(), angle_for((aisle.width + diameter) / 2.0, radius))
+  })
+
+  for place in hall.reserved {
+    (reach, away) = (place.radius + diameter / 2.0, place.center.x.hypot(place.center.y))
+    if (radius - away).abs() >= reach { continue }
+
+    cosine = (radius * radius + away * away - reach * reach) / (2.0 * radius * away)
+    obstacles.push((place.center.x.atan2(-place.center.y), cosine.clamp(-1.0, 1.0).acos()))
+  }
+
+  var blocked = List<(F64, F64)>()
+  for (angle, margin) in obstacles {
+    reach = max(margin, half_step) + 1e-15
+    for turn in [-tau, 0.0, tau] { blocked.push((angle + turn - reach, angle + turn + reach)) }
+  }
+
+  ModelRow { end, step: 2.0 * half_step, aisle_margin, blocked }
+}
+
+// Returns the angles of at most `limit` seats, each as early as it can be.
+fn ModelRow.pack(self, start: F64, limit: Int) -> List<F64> {
+  var angles = List<F64>(), angle = max(start, -@end)
+  while angle <= @end and angles.size < limit {
+    if @blocked.first_where(((from, to)) => from < angle < to) is some((_, to)) {
+      angle = to
+    } else {
+      angles.push(angle)
+      angle += @step
+    }
+  }
+
+  angles
+}
+
+// Returns the number of seats in each run of groups that has no aisle among them.
+fn blocs_of(groups: [Group]) -> List<Int> {
+  var blocs: List<Int> = [0]
+  for group in groups {
+    blocs[blocs.size - 1] += group.head_count
+    if group.aisle_after { blocs.push(0) }
+  }
+
+  blocs.filter(bloc => bloc > 0)
+}
+
+// Returns the largest diameter at which this many rows stay off the open floor.
+fn deepest(hall: Hall, row_count: Int) -> F64 {
+  hall.radius * (1.0 - hall.inner_ratio) / (F64(row_count) + F64(row_count - 1) * hall.gap_ratio)
+}
+
+// Each bloc takes the seats that let the aisle after it come soonest.
+fn has_room(groups: [Group], hall: Hall, row_count: Int, diameter: F64) -> Bool {
+  if diameter > deepest(hall, row_count) { return false }
+
+  blocs = blocs_of(groups)
+  has_group_aisles =
+    blocs.size > 1 or (hall.opening == 360.0 and groups.any(group => group.aisle_after))
+  rows = List.filled_by(row_count, behind => {
+    radius = hall.radius - diameter / 2.0 - F64(behind) * diameter * (1.0 + hall.gap_ratio)
+    model_row(hall, has_group_aisles, diameter, radius)
+  })
+
+  var aisle = -F64.infinity()
+  for bloc in blocs {
+    choices = rows.flat_map(row => {
+      row.pack(aisle + row.aisle_margin, bloc).map(angle => angle + row.aisle_margin)
+    })
+
+    aisle = choices.sorted_by(angle => angle).get(bloc - 1) else return false
+  }
+
+  true
+}
+
+// The package rounds each angle by a billionth of a degree or two, which costs a seat the same
+// width however small it is. In a hall with a radius of 100, this is about 600 of those.
+const rounding = 1e-6
+
+test "in the rows that were asked for, the seats fit and larger ones don't" (
+  sketch: Sketch,
+  row_count: HeadCount,
+) {
+  (groups, hall) = (sketch.group_list(), Hall { ..sketch.hall(), row_count })
+  if not (1 <= row_count <= groups.sum(group => group.head_count)) { return }
+
+  layout = arrange(groups, hall) catch :no_room {
+    for halvings in 0..10 {
+      diameter = deepest(hall, row_count) / F64(1 << halvings) - rounding
+      expect not has_room(groups, hall, row_count, diameter)
+    }
+
+    return
+  }
+
+  expect has_room(groups, hall, row_count, layout.seat_diameter)
+  expect not has_room(groups, hall, row_count, layout.seat_diameter + rounding)
+}
+
+test "the seats fit in the chosen rows, and larger ones fit in no number of rows" (sketch: Sketch) {
+  (groups, hall) = (sketch.group_list(), sketch.hall())
+  seat_count = groups.sum(group => group.head_count)
+  if seat_count == 0 { return }
+
+  layout = arrange(groups, hall) catch :no_room {
+    for row_count in 1..=100 {
+      expect not has_room(groups, hall, row_count, deepest(hall, row_count) - rounding)
+    }
+
+    return
+  }
+
+  (chosen, diameter) = (layout.row_radii.size, layout.seat_diameter)
+  expect has_room(groups, hall, chosen, diameter)
+  expect not has_room(groups, hall, chosen, diameter + rounding)
+  for row_count in 1..=max(seat_count, 100) {
+    full = deepest(hall, row_count) - rounding
+    expect full <= diameter or not has_room(groups, hall, row_count, full)
+  }
+
+  // With reserved places, NOTES.md allows the search to miss a size between those.
+  if hall.reserved.is_empty() {
+    expect not has_room(groups, hall, chosen - 1, diameter)
+    for row_count in 1..=seat_count {
+      expect not has_room(groups, hall, row_count, diameter + rounding)
+    }
+  }
+}
+
+// The place covers the hall from 49.5 to 96.5 from the center. Only sizes from about 3.88 to 4.006
+// take a 14th row past it while still fitting between the walls. The search of 14 rows steps over
+// that range, and the search of 15 finds it, so the layout has a front row that it doesn't need.
+test "a size that only fits in a narrow range, past a reserved place, can be missed" {
+  groups = [Group { name: "one", head_count: 1 }]
+  reserved = [Reserved { center: Point { x: 0.0, y: -73.0 }, radius: 23.5 }]
+  hall = Hall { radius: 100.0, opening: 5.0, inner_ratio: 0.0, gap_ratio: 0.0, reserved }
+  layout = arrange(groups, hall)
+  expect layout.seat_diameter.is_near(4.006, 0.001) and layout.row_radii.size == 15
+  expect has_room(groups, hall, 14, layout.seat_diameter)
+}
