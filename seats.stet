@@ -7,14 +7,12 @@
 
 pub module
 
-import ./layout/angles { half_turn, to_degrees }
-import ./layout/blocs { place_aisles }
+import ./layout/angles { Angle, to_degrees }
 import ./layout/drawing
 import ./layout/floor { drawn_diameter }
-import ./layout/pieces
+import ./layout/plan { Plan, plan_for }
 import ./layout/request
-import ./layout/seating
-import ./layout/sweep { sweep }
+import ./layout/sweep { Place }
 
 pub data Point { x: F64, y: F64 }
 
@@ -151,23 +149,31 @@ pub fn arrange(groups: [Group], hall: Hall) -> Layout fails Problem {
     }
   }
 
+  // Numbers count clockwise from 0 along each row, and no two people get the same seat.
+  claim if succeeds {
+    every i, later in result.seats {
+      every earlier in result.seats[..i] {
+        if earlier.row == later.row {
+          earlier.facing < later.facing and earlier.number < later.number
+        }
+      }
+    }
+  }
+
+  claim if succeeds {
+    every i, seat in result.seats {
+      seat.number == result.seats[..i].count(earlier => earlier.row == seat.row)
+    }
+  }
+
+  // Everything is drawn where the plan has it, so what's claimed of a plan holds of the layout.
+  claim if succeeds { shows(result, plan_for(groups, hall), hall) }
+
   claim terminates
 
-  head_counts = request.head_counts(groups)
-  blocs = request.blocs(groups, head_counts)
-  has_group_aisles = request.needs_group_aisles(groups, blocs, hall)
-  floor = request.floor(hall, has_group_aisles)
-  fit = request.fit(floor, blocs, hall.row_count)
-
-  rows = floor.rows(fit.row_count, fit.size)
-  var placed = place_aisles(rows, blocs)
-  seat_rows = seating.set_out(rows, blocs, placed)
-  if has_group_aisles and floor.is_ring() { placed.push(half_turn) }
-
-  row_radii = rows.map(row => row.radius * hall.radius)
-  aisles = placed + floor.aisles.map(aisle => aisle.angle)
-  places = sweep(seat_rows, head_counts, aisles, not floor.reserved.is_empty())
-  seats = places.map(place => {
+  plan = plan_for(groups, hall)
+  row_radii = plan.rows.map(row => row.radius * hall.radius)
+  seats = plan.places.map(place => {
     angle = to_degrees(place.angle)
     Seat {
       group: place.group,
@@ -178,15 +184,50 @@ pub fn arrange(groups: [Group], hall: Hall) -> Layout fails Problem {
     }
   })
 
+  prove every a in plan.places {
+    every b in plan.places {
+      if a.angle < b.angle { to_degrees(a.angle) + 180.0 < to_degrees(b.angle) + 180.0 }
+    }
+  } by {
+    facing_follows_angle(a.angle, b.angle)
+  }
+
   width = request.group_aisle_width(hall)
-  seat_diameter = drawn_diameter(fit.size) * hall.radius
+  seat_diameter = drawn_diameter(plan.size) * hall.radius
   Layout {
     seat_diameter,
     row_radii,
     labels: drawing.labels(groups, seats, hall.radius),
-    group_aisles: placed.map(angle => Aisle { angle: to_degrees(angle), width }),
+    group_aisles: plan.group_aisles.map(angle => Aisle { angle: to_degrees(angle), width }),
     bounds: drawing.bounds(seats, seat_diameter),
-    groups_in_pieces: pieces.groups_in_pieces(places, pieces.close_angles(seat_rows, aisles)),
+    groups_in_pieces: plan.groups_in_pieces,
     seats,
   }
+}
+
+spec fn shows(layout: Layout, plan: Plan, hall: Hall) -> Bool {
+  identical(layout.seat_diameter, drawn_diameter(plan.size) * hall.radius)
+    and identical(layout.row_radii, plan.rows.map(row => row.radius * hall.radius))
+    and identical(layout.group_aisles, plan.group_aisles.map(angle => Aisle {
+      angle: to_degrees(angle),
+      width: hall.group_aisle_width else hall.radius / 20.0,
+    }))
+    and layout.groups_in_pieces == plan.groups_in_pieces
+    and layout.seats.size == plan.places.size
+    and every i, seat in layout.seats { shows_place(seat, plan.places[i], layout.row_radii) }
+}
+
+spec fn shows_place(seat: Seat, place: Place, row_radii: [F64]) -> Bool {
+  seat.group == place.group
+    and seat.row == place.row
+    and seat.number == place.number
+    and seat.row < row_radii.size
+    and identical(seat.center, Point.polar(to_degrees(place.angle), row_radii[seat.row]))
+    and identical(seat.facing, to_degrees(place.angle) + 180.0)
+}
+
+// A tick is far larger than any rounding, so different angles never face the same way.
+proof fn facing_follows_angle(a: Angle, b: Angle) {
+  require a < b
+  claim to_degrees(a) + 180.0 < to_degrees(b) + 180.0
 }

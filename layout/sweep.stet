@@ -2,7 +2,7 @@
 
 import ./angles { Angle }
 import ./progress { Progress, Reach, no_seat }
-import ./sections { Part, SeatRow, Section, divide, side_of }
+import ./sections { Part, SeatRow, Section, divide, side_of, steps_add_up }
 import ./standards { Standard }
 import ./together { seat_together }
 import ./wedge { Nudge, seat_as_wedge }
@@ -25,11 +25,8 @@ pub fn sweep(
   }
 
   claim result.size == head_counts.sum()
-  claim every i, later in result {
-    every earlier in result[..i] {
-      earlier.group <= later.group and (earlier.row != later.row or earlier.number < later.number)
-    }
-  }
+  claim is_in_order(result)
+  claim every place in result { is_seat_of(place, rows) }
 
   to_try = standards.to_try(has_reserved)
   order = divide(rows, head_counts, aisles).flat_map(section => fill(section, to_try))
@@ -37,16 +34,40 @@ pub fn sweep(
   for group, head_count in head_counts {
     for seated in 0..head_count {
       invariant every place in places { place.group <= group }
+      invariant taken.size == rows.size
+      invariant every row, count in taken { count == places.count(place => place.row == row) }
+      invariant every place in places {
+        is_seat_of(place, rows) and place.number < taken[place.row]
+      }
+
+      invariant is_in_order(places)
       invariant places.count(place => place.group == group) == seated
 
       row = order[places.size]
       angle = rows[row].angles[taken[row]]
+      proof steps_add_up(rows[row])
       places.push(Place { group, row, number: taken[row], angle, side: side_of(angle, aisles) })
       taken[row] += 1
     }
   }
 
   places
+}
+
+// Groups come in order, and each row's seats are taken clockwise, numbered from 0.
+pub spec fn is_in_order(places: [Place]) -> Bool {
+  every i, later in places {
+    later.number == places[..i].count(earlier => earlier.row == later.row)
+      and every earlier in places[..i] {
+        earlier.group <= later.group
+          and (earlier.row != later.row
+            or (earlier.number < later.number and earlier.angle < later.angle))
+      }
+  }
+}
+
+pub spec fn is_seat_of(place: Place, rows: [SeatRow]) -> Bool {
+  place.row < rows.size and rows[place.row].angles.get(place.number) == place.angle
 }
 
 // Returns the row of each of the section's seats, in the order that they're taken.
