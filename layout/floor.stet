@@ -1,6 +1,8 @@
 // Works out where seats of a given size may go. Lengths here are fractions of the hall's radius.
 
-import ./angles { Angle, Margin, Step, full_turn, half_turn, margin_from_point, margin_from_ray }
+import ./angles {
+  Angle, Margin, Step, full_turn, half_turn, margin_from_point, margin_from_ray, separation,
+}
 import ./arcs { Arc, Blocked }
 
 // A seat's diameter is a whole number of grains, so that sizes can be searched and compared
@@ -44,6 +46,7 @@ pub fn Floor.full_depth_size(self, row_count: RowCount) -> SeatSize? {
 // room, and rows are as far apart as the seats in a full row are.
 pub fn Floor.rows(self, row_count: RowCount, size: SeatSize) -> List<Row> {
   claim result.size == row_count
+  claim every row in result { @is_safe(row, seat_radius_of(size), @pitch_of(size)) }
 
   diameter = F64(size) / F64(grains_per_radius)
   pitch = diameter * (1.0 + @gap)
@@ -55,7 +58,54 @@ pub fn Floor.rows(self, row_count: RowCount, size: SeatSize) -> List<Row> {
 
 pub fn Floor.is_ring(self) -> Bool { @half_opening == half_turn }
 
+pub spec fn seat_radius_of(size: SeatSize) -> F64 { F64(size) / F64(grains_per_radius) / 2.0 }
+
+// The least distance between the centers of two seats.
+pub spec fn Floor.pitch_of(self, size: SeatSize) -> F64 {
+  F64(size) / F64(grains_per_radius) * (1.0 + @gap)
+}
+
+// A seat that's centered here is clear of the walls, the fixed aisles and the reserved places.
+pub spec fn Floor.is_clear(self, angle: Angle, radius: F64, seat_radius: F64) -> Bool {
+  (@half_opening == half_turn
+      or angle.abs() + margin_from_ray(seat_radius, radius) <= @half_opening)
+    and @avoids_obstacles(angle, radius, seat_radius)
+}
+
+pub spec fn Floor.avoids_obstacles(self, angle: Angle, radius: F64, seat_radius: F64) -> Bool {
+  every aisle in @aisles {
+    separation(angle, aisle.angle) > margin_from_ray(aisle.half_width + seat_radius, radius)
+  }
+    and every disc in @reserved {
+      if margin_from_point(disc.radius + seat_radius, radius, disc.distance) is some(margin) {
+        separation(angle, disc.angle) > margin
+      }
+    }
+}
+
+// The row's margins are wide enough, and a seat may be anywhere on its arcs.
+pub spec fn Floor.is_safe(self, row: Row, seat_radius: F64, pitch: F64) -> Bool {
+  row.step == 2 * margin_from_ray(pitch / 2.0, row.radius)
+    and (if @group_aisle_half_width is some(half_width) {
+      row.aisle_margin >= margin_from_ray(half_width + seat_radius, row.radius)
+    })
+    and every angle: Angle {
+      if row.has_room_at(angle) {
+        @is_clear(angle, row.radius, seat_radius)
+          and 2 * angle.abs() + row.step <= full_turn
+          and (@group_aisle_half_width is none
+            or angle.abs() + row.aisle_margin + @half_opening < full_turn)
+      }
+    }
+}
+
+pub spec fn Row.has_room_at(self, angle: Int) -> Bool {
+  any arc in @arcs { arc.first <= angle <= arc.last }
+}
+
 fn Floor.row(self, radius: F64, seat_radius: F64, pitch: F64) -> Row {
+  claim identical(result.radius, radius) and @is_safe(result, seat_radius, pitch)
+
   half_step = margin_from_ray(pitch / 2.0, radius)
   step = 2 * half_step
 
@@ -85,13 +135,31 @@ fn Floor.row(self, radius: F64, seat_radius: F64, pitch: F64) -> Row {
 }
 
 fn Floor.blocked_spans(self, radius: F64, seat_radius: F64, half_step: Margin) -> List<Blocked> {
+  claim every angle: Angle {
+    if misses_all(angle, result) { @avoids_obstacles(angle, radius, seat_radius) }
+  }
+
   var spans = List<Blocked>()
-  for aisle in @aisles {
+  for at, aisle in @aisles {
+    invariant every passed in @aisles[..at] {
+      blocks(spans, passed.angle, margin_from_ray(passed.half_width + seat_radius, radius))
+    }
+
     margin = margin_from_ray(aisle.half_width + seat_radius, radius)
     block(edit spans, aisle.angle, margin, half_step)
   }
 
-  for disc in @reserved {
+  for at, disc in @reserved {
+    invariant every passed in @aisles {
+      blocks(spans, passed.angle, margin_from_ray(passed.half_width + seat_radius, radius))
+    }
+
+    invariant every passed in @reserved[..at] {
+      if margin_from_point(passed.radius + seat_radius, radius, passed.distance) is some(margin) {
+        blocks(spans, passed.angle, margin)
+      }
+    }
+
     margin = margin_from_point(disc.radius + seat_radius, radius, disc.distance) else continue
     block(edit spans, disc.angle, margin, half_step)
   }
@@ -101,10 +169,25 @@ fn Floor.blocked_spans(self, radius: F64, seat_radius: F64, half_step: Margin) -
 
 // Keeps seats away from an obstacle, even if they reach it around the back of the hall.
 fn block(edit spans: List<Blocked>, angle: Angle, margin: Margin, half_step: Margin) {
+  claim blocks(spans, angle, margin)
+  claim every other: Angle {
+    if misses_all(other, spans) { misses_all(other, old spans) }
+  }
+
   // The seats on either side are neighbors, so they stay a step apart however thin the obstacle is.
   // The extra tick is for the rounding of its angle.
   reach = max(margin, half_step) + 1
   for center in [angle - full_turn, angle, angle + full_turn] {
     spans.push(Blocked { from: center - reach, to: center + reach })
+  }
+}
+
+spec fn misses_all(angle: Int, spans: [Blocked]) -> Bool {
+  every span in spans { angle <= span.from or span.to <= angle }
+}
+
+spec fn blocks(spans: [Blocked], center: Angle, margin: Int) -> Bool {
+  every angle: Angle {
+    if misses_all(angle, spans) { separation(angle, center) > margin }
   }
 }
