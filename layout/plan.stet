@@ -1,11 +1,12 @@
 // Decides everything about a layout in whole ticks and grains, where the rules can be proved.
 
 import ../seats { Group, Hall, Problem }
-import ./angles { Angle, half_turn }
+import ./angles { Angle, half_turn, margin_from_ray, separation }
 import ./blocs { place_aisles }
-import ./floor { Floor, Row, SeatSize }
+import ./floor { Floor, Row, SeatSize, seat_radius_of }
 import ./pieces
 import ./request
+import ./sections { steps_add_up }
 import ./seating
 import ./sweep { Place, is_in_order, sweep }
 
@@ -17,6 +18,29 @@ pub data Plan {
   group_aisles: List<Angle>,
   places: List<Place>,
   groups_in_pieces: List<Int>,
+} where every aisle in group_aisles { aisle.abs() <= floor.half_opening }
+
+// The seat is clear of the walls, the reserved places and both kinds of aisle.
+pub spec fn Plan.is_clear(self, place: Place) -> Bool {
+  if place.row >= @rows.size { return false }
+
+  (radius, seat_radius) = (@rows[place.row].radius, seat_radius_of(@size))
+  @floor.is_clear(place.angle, radius, seat_radius) and every aisle in @group_aisles {
+    @floor.group_aisle_half_width is some(half_width)
+      and separation(place.angle, aisle) >= margin_from_ray(half_width + seat_radius, radius)
+  }
+}
+
+// Any two seats of a row are a diameter and a gap apart, even around the back of the hall.
+pub spec fn Plan.keeps_neighbors_apart(self) -> Bool {
+  every i, later in @places {
+    later.row < @rows.size and every earlier in @places[..i] {
+      if earlier.row == later.row {
+        separation(earlier.angle, later.angle)
+          >= 2 * margin_from_ray(@floor.pitch_of(@size) / 2.0, @rows[later.row].radius)
+      }
+    }
+  }
 }
 
 pub fn plan_for(groups: [Group], hall: Hall) -> Plan fails Problem {
@@ -28,6 +52,12 @@ pub fn plan_for(groups: [Group], hall: Hall) -> Plan fails Problem {
 
   claim if succeeds { result.places.size == groups.sum(group => group.head_count) }
   claim if succeeds { is_in_order(result.places) }
+  claim if succeeds { request.describes(result.floor, hall) }
+  claim if succeeds {
+    every place in result.places { result.is_clear(place) }
+  }
+
+  claim if succeeds { result.keeps_neighbors_apart() }
 
   head_counts = request.head_counts(groups)
   blocs = request.blocs(groups, head_counts)
@@ -42,6 +72,14 @@ pub fn plan_for(groups: [Group], hall: Hall) -> Plan fails Problem {
 
   aisles = group_aisles + floor.aisles.map(aisle => aisle.angle)
   places = sweep(seat_rows, head_counts, aisles, not floor.reserved.is_empty())
+  prove every row in seat_rows {
+    every j in 0..row.angles.size {
+      every i in 0..j { row.angles[j] - row.angles[i] >= row.step }
+    }
+  } by {
+    steps_add_up(row)
+  }
+
   groups_in_pieces = pieces.groups_in_pieces(places, pieces.close_angles(seat_rows, aisles))
   Plan { floor, size: fit.size, rows, group_aisles, places, groups_in_pieces }
 }

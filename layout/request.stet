@@ -1,6 +1,6 @@
 // Checks what a caller asks for, and turns it into the terms that the other modules use.
 
-import ../seats { Group, Hall, Problem }
+import ../seats { Aisle, Group, Hall, Problem, Reserved }
 import ./angles { Margin, from_degrees }
 import ./floor { Disc, Floor, RowCount, Strip }
 import ./sizing { Fit, choose_rows, largest_size }
@@ -39,6 +39,11 @@ pub fn group_aisle_width(hall: Hall) -> F64 { hall.group_aisle_width else hall.r
 
 // Each test is written so that a NaN fails it.
 pub fn floor(hall: Hall, has_group_aisles: Bool) -> Floor fails Problem {
+  claim if succeeds { describes(result, hall) }
+  claim if succeeds {
+    (result.group_aisle_half_width is not none) == has_group_aisles
+  }
+
   // Below the smallest normal number, positions would lose the precision that keeps seats apart.
   if not (F64.smallest_normal() <= hall.radius <= F64.max_value()) { fail :bad_radius }
   if not (0.0 < hall.opening <= 360.0) { fail :bad_opening }
@@ -61,7 +66,34 @@ pub fn floor(hall: Hall, has_group_aisles: Bool) -> Floor fails Problem {
   }
 }
 
+// The floor has all of the hall's measures, aisles and reserved places, in its own units.
+pub spec fn describes(floor: Floor, hall: Hall) -> Bool {
+  from_degrees(hall.opening / 2.0) == floor.half_opening
+    and floor.inner_radius == hall.inner_ratio
+    and floor.gap == hall.gap_ratio
+    and (if floor.group_aisle_half_width is some(half_width) {
+      identical(half_width, (hall.group_aisle_width else hall.radius / 20.0) / hall.radius / 2.0)
+    })
+    and floor.aisles.size == hall.aisles.size
+    and floor.reserved.size == hall.reserved.size
+    and every i, aisle in hall.aisles { is_strip_of(floor.aisles[i], aisle, hall.radius) }
+    and every i, place in hall.reserved { is_disc_of(floor.reserved[i], place, hall.radius) }
+}
+
+spec fn is_strip_of(strip: Strip, aisle: Aisle, unit: F64) -> Bool {
+  from_degrees(aisle.angle) == strip.angle and identical(strip.half_width, aisle.width / unit / 2.0)
+}
+
+spec fn is_disc_of(disc: Disc, place: Reserved, unit: F64) -> Bool {
+  (x, y) = (place.center.x / unit, place.center.y / unit)
+  from_degrees(x.atan2(-y).to_degrees()) == disc.angle
+    and identical(disc.distance, x.hypot(y))
+    and identical(disc.radius, place.radius / unit + 8.0 * F64.epsilon() * disc.distance)
+}
+
 fn strip(hall: Hall, index: Size) -> Strip fails Problem {
+  claim if succeeds { is_strip_of(result, hall.aisles[index], hall.radius) }
+
   aisle = hall.aisles[index]
   if not (aisle.angle.abs() <= hall.opening / 2.0 and is_length(aisle.width)) {
     fail :bad_aisle(index)
@@ -72,6 +104,8 @@ fn strip(hall: Hall, index: Size) -> Strip fails Problem {
 }
 
 fn disc(hall: Hall, index: Size) -> Disc fails Problem {
+  claim if succeeds { is_disc_of(result, hall.reserved[index], hall.radius) }
+
   place = hall.reserved[index]
   (x, y) = (place.center.x / hall.radius, place.center.y / hall.radius)
   distance = x.hypot(y)
