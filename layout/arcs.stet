@@ -38,10 +38,29 @@ pub fn Arc.without(self, spans: [Blocked]) -> List<Arc> {
     every span in spans { avoids(part, span) }
   }
 
+  claim every part in result { part.step == @step }
+  claim if spans.all(span => span.to - span.from >= @step) { are_apart(result, @step) }
+
+  // No angle is lost that the spans leave free.
+  claim every angle in @first..=@last {
+    if spans.all(span => angle <= span.from or span.to <= angle) {
+      any part in result { part.first <= angle <= part.last }
+    }
+  }
+
   in_order = spans.sorted_by(span => span.from)
   var parts = List<Arc>(), free_from: Int = @first
   for at, span in in_order {
     invariant every passed in in_order[..at] { passed.to <= free_from }
+    invariant if spans.all(each => each.to - each.from >= @step) {
+      are_apart(parts, @step) and every part in parts { part.last + @step <= free_from }
+    }
+
+    invariant every angle in @first..min(free_from, @last + 1) {
+      if spans.all(each => angle <= each.from or each.to <= angle) {
+        any part in parts { part.first <= angle <= part.last }
+      }
+    }
 
     if @within(free_from, span.from) is some(part) { parts.push(part) }
     free_from = max(free_from, span.to)
@@ -49,6 +68,13 @@ pub fn Arc.without(self, spans: [Blocked]) -> List<Arc> {
 
   if @within(free_from, @last) is some(part) { parts.push(part) }
   parts
+}
+
+// The arcs are in clockwise order, and seats on two of them can't be within a step.
+pub spec fn are_apart(arcs: [Arc], step: Int) -> Bool {
+  every i, later in arcs {
+    every earlier in arcs[..i] { earlier.last + step <= later.first }
+  }
 }
 
 spec fn avoids(arc: Arc, span: Blocked) -> Bool { arc.last <= span.from or span.to <= arc.first }

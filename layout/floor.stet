@@ -3,7 +3,7 @@
 import ./angles {
   Angle, Margin, Step, full_turn, half_turn, margin_from_point, margin_from_ray, separation,
 }
-import ./arcs { Arc, Blocked }
+import ./arcs { Arc, Blocked, are_apart }
 
 // A seat's diameter is a whole number of grains, so that sizes can be searched and compared
 // exactly.
@@ -47,6 +47,7 @@ pub fn Floor.full_depth_size(self, row_count: RowCount) -> SeatSize? {
 pub fn Floor.rows(self, row_count: RowCount, size: SeatSize) -> List<Row> {
   claim result.size == row_count
   claim every row in result { @is_safe(row, seat_radius_of(size), @pitch_of(size)) }
+  claim every row in result { row.keeps_step() }
 
   diameter = F64(size) / F64(grains_per_radius)
   pitch = diameter * (1.0 + @gap)
@@ -99,12 +100,18 @@ pub spec fn Floor.is_safe(self, row: Row, seat_radius: F64, pitch: F64) -> Bool 
     }
 }
 
+// Seats are a step apart whether they share an arc, or have an obstacle or an aisle between them.
+pub spec fn Row.keeps_step(self) -> Bool {
+  @arcs.all(arc => arc.step == @step) and are_apart(@arcs, @step) and 2 * @aisle_margin >= @step
+}
+
 pub spec fn Row.has_room_at(self, angle: Int) -> Bool {
   any arc in @arcs { arc.first <= angle <= arc.last }
 }
 
 fn Floor.row(self, radius: F64, seat_radius: F64, pitch: F64) -> Row {
   claim identical(result.radius, radius) and @is_safe(result, seat_radius, pitch)
+  claim result.keeps_step()
 
   half_step = margin_from_ray(pitch / 2.0, radius)
   step = 2 * half_step
@@ -135,6 +142,7 @@ fn Floor.row(self, radius: F64, seat_radius: F64, pitch: F64) -> Row {
 }
 
 fn Floor.blocked_spans(self, radius: F64, seat_radius: F64, half_step: Margin) -> List<Blocked> {
+  claim every span in result { span.to - span.from >= 2 * half_step }
   claim every angle: Angle {
     if misses_all(angle, result) { @avoids_obstacles(angle, radius, seat_radius) }
   }

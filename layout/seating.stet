@@ -10,12 +10,31 @@ import ./sections { SeatRow }
 // Gives each bloc exactly its number of seats, between the aisles that were placed for it.
 pub fn set_out(rows: [Row], blocs: [Size], aisles: [Angle]) -> List<SeatRow> {
   require aisles.size == blocs.size - 1, aisles.is_sorted()
+  proved require every row in rows { row.keeps_step() }
 
   claim result.size == rows.size
   claim every i, row in result {
     identical(row.radius, rows[i].radius)
       and row.step == rows[i].step
       and every angle in row.angles { may_sit(rows[i], angle, aisles) }
+  }
+
+  var angles = seat_angles(rows, blocs, aisles)
+  List.filled_by(rows.size, row => SeatRow {
+    radius: rows[row].radius,
+    step: rows[row].step,
+    angles: angles[row].take(),
+  })
+}
+
+fn seat_angles(rows: [Row], blocs: [Size], aisles: [Angle]) -> List<List<Angle>> {
+  proved require aisles.size == blocs.size - 1 and aisles.is_sorted()
+  proved require every row in rows { row.keeps_step() }
+
+  claim result.size == rows.size
+  claim every i, row in rows { is_spaced(result[i], row.step) }
+  claim every i, row in rows {
+    every angle in result[i] { may_sit(row, angle, aisles) }
   }
 
   var angles = List.filled(rows.size, List<Angle>())
@@ -25,15 +44,20 @@ pub fn set_out(rows: [Row], blocs: [Size], aisles: [Angle]) -> List<SeatRow> {
       every angle in angles[i] { may_sit(row, angle, aisles) }
     }
 
+    invariant every i, row in rows { is_spaced(angles[i], row.step) }
+    invariant index == blocs.size or every i, row in rows {
+      every angle in angles[i] { index > 0 and angle <= aisles[index - 1] - row.aisle_margin }
+    }
+
     borders = Borders { before: aisles.get(index - 1), after: aisles.get(index) }
     add_bloc(edit angles, rows, borders, bloc)
   }
 
-  List.filled_by(rows.size, row => SeatRow {
-    radius: rows[row].radius,
-    step: rows[row].step,
-    angles: angles[row].take(),
-  })
+  angles
+}
+
+spec fn is_spaced(angles: [Angle], step: Int) -> Bool {
+  every i in 1..angles.size { angles[i] - angles[i - 1] >= step }
 }
 
 pub spec fn may_sit(row: Row, angle: Angle, aisles: [Angle]) -> Bool {
@@ -48,7 +72,13 @@ spec fn is_between(borders: Borders, row: Row, angle: Int) -> Bool {
 
 fn add_bloc(edit angles: [List<Angle>], rows: [Row], borders: Borders, bloc: Size) {
   require angles.size == rows.size
+  proved require every i, row in rows {
+    row.keeps_step() and is_spaced(angles[i], row.step) and every angle in angles[i] {
+      borders.before is some(aisle) and angle <= aisle - row.aisle_margin
+    }
+  }
 
+  claim every i, row in rows { is_spaced(angles[i], row.step) }
   claim every i, row in rows {
     every angle in angles[i] {
       (old angles)[i].has(angle) or is_between(borders, row, angle)
@@ -58,9 +88,15 @@ fn add_bloc(edit angles: [List<Angle>], rows: [Row], borders: Borders, bloc: Siz
   var arcs = List<Arc>(), row_of_arc = List<Size>()
   for index, row in rows {
     invariant are_between(borders, rows, arcs, row_of_arc)
+    invariant are_apart_by_row(rows, arcs, row_of_arc)
+    invariant every owner in row_of_arc { owner < index }
 
-    for arc in row.arcs {
+    for at, arc in row.arcs {
       invariant are_between(borders, rows, arcs, row_of_arc)
+      invariant are_apart_by_row(rows, arcs, row_of_arc)
+      invariant every i, owner in row_of_arc {
+        owner < index or (owner == index and at > 0 and arcs[i].last <= row.arcs[at - 1].last)
+      }
 
       arcs.push(borders.clip(row, arc) else continue)
       row_of_arc.push(index)
@@ -74,6 +110,11 @@ fn add_bloc(edit angles: [List<Angle>], rows: [Row], borders: Borders, bloc: Siz
       }
     }
 
+    invariant every i, row in rows { is_spaced(angles[i], row.step) }
+    invariant every i in index..arcs.size {
+      every angle in angles[row_of_arc[i]] { angle + arcs[i].step <= arcs[i].first }
+    }
+
     angles[row_of_arc[index]].append(arcs[index].spread(count))
   }
 }
@@ -82,5 +123,13 @@ spec fn are_between(borders: Borders, rows: [Row], arcs: [Arc], row_of_arc: [Siz
   arcs.size == row_of_arc.size and every i, arc in arcs {
     row_of_arc[i] < rows.size
       and every angle in arc.first..=arc.last { is_between(borders, rows[row_of_arc[i]], angle) }
+  }
+}
+
+spec fn are_apart_by_row(rows: [Row], arcs: [Arc], row_of_arc: [Size]) -> Bool {
+  arcs.size == row_of_arc.size and every j, arc in arcs {
+    row_of_arc[j] < rows.size and arc.step == rows[row_of_arc[j]].step and every i in 0..j {
+      row_of_arc[i] != row_of_arc[j] or arcs[i].last + arc.step <= arc.first
+    }
   }
 }
