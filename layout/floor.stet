@@ -1,5 +1,7 @@
 // Works out where seats of a given size may go. Lengths here are fractions of the hall's radius.
 
+part proofs/floor
+
 import ./angles {
   Angle, Margin, Step, full_turn, half_turn, margin_from_point, margin_from_ray, separation,
 }
@@ -8,6 +10,9 @@ import ./arcs { Arc, Blocked, are_apart }
 // A seat's diameter is a whole number of grains, so that sizes can be searched and compared
 // exactly.
 const grains_per_radius = 1 << 40
+
+// Proofs about floats need a range. A gap that's wider than this only leaves room for one row.
+pub const widest_proved_gap = 1e13
 
 pub type SeatSize = Int where 2 <= it <= grains_per_radius
 pub type RowCount = Size where it >= 1
@@ -26,7 +31,7 @@ pub data Floor {
   reserved: List<Disc> = [],
   // This is none unless some group has an aisle after it.
   group_aisle_half_width: F64? = none,
-}
+} where 0.0 <= inner_radius < 1.0 and 0.0 <= gap <= F64.max_value()
 
 // The arcs are in clockwise order. They don't yet allow for the aisles that follow groups, from
 // which seats have to keep `aisle_margin`.
@@ -48,6 +53,25 @@ pub fn Floor.rows(self, row_count: RowCount, size: SeatSize) -> List<Row> {
   claim result.size == row_count
   claim every row in result { @is_safe(row, seat_radius_of(size), @pitch_of(size)) }
   claim every row in result { row.keeps_step() }
+  claim if @gap <= widest_proved_gap and @has_depth_for(row_count, size) {
+    @keeps_rows_apart(result, size)
+  }
+
+  prove every behind in 0..row_count {
+    if @gap <= widest_proved_gap and @has_depth_for(row_count, size) {
+      @is_inside(@radius_of(size, behind), size)
+    }
+  } by {
+    row_is_inside(self, row_count, size, behind)
+  }
+
+  prove every behind in 0..row_count - 1 {
+    if @gap <= widest_proved_gap and @has_depth_for(row_count, size) {
+      @radius_of(size, behind) - @radius_of(size, behind + 1) >= drawn_diameter(size) * (1.0 + @gap)
+    }
+  } by {
+    rows_are_apart(self, row_count, size, behind)
+  }
 
   diameter = F64(size) / F64(grains_per_radius)
   pitch = diameter * (1.0 + @gap)
@@ -64,6 +88,23 @@ pub spec fn seat_radius_of(size: SeatSize) -> F64 { F64(size) / F64(grains_per_r
 // The least distance between the centers of two seats.
 pub spec fn Floor.pitch_of(self, size: SeatSize) -> F64 {
   F64(size) / F64(grains_per_radius) * (1.0 + @gap)
+}
+
+pub spec fn Floor.has_depth_for(self, row_count: RowCount, size: SeatSize) -> Bool {
+  @full_depth_size(row_count) is some(deepest) and size <= deepest
+}
+
+// Seats as they're drawn are between the open floor and the outer edge, and a gap from the next
+// row.
+pub spec fn Floor.keeps_rows_apart(self, rows: [Row], size: SeatSize) -> Bool {
+  every row in rows { @is_inside(row.radius, size) } and every i in 1..rows.size {
+    rows[i].radius - rows[i - 1].radius >= drawn_diameter(size) * (1.0 + @gap)
+  }
+}
+
+pub spec fn Floor.is_inside(self, radius: F64, size: SeatSize) -> Bool {
+  @inner_radius <= radius - drawn_diameter(size) / 2.0
+    and radius + drawn_diameter(size) / 2.0 <= 1.0
 }
 
 // A seat that's centered here is clear of the walls, the fixed aisles and the reserved places.

@@ -3,7 +3,7 @@
 import ../seats { Group, Hall, Problem }
 import ./angles { Angle, half_turn, margin_from_ray, separation }
 import ./blocs { place_aisles }
-import ./floor { Floor, Row, SeatSize, seat_radius_of }
+import ./floor { Floor, Row, SeatSize, seat_radius_of, widest_proved_gap }
 import ./pieces
 import ./request
 import ./sections { steps_add_up }
@@ -58,6 +58,9 @@ pub fn plan_for(groups: [Group], hall: Hall) -> Plan fails Problem {
   }
 
   claim if succeeds { result.keeps_neighbors_apart() }
+  claim if succeeds and hall.gap_ratio <= widest_proved_gap {
+    result.floor.keeps_rows_apart(result.rows, result.size)
+  }
 
   head_counts = request.head_counts(groups)
   blocs = request.blocs(groups, head_counts)

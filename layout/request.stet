@@ -122,6 +122,8 @@ fn is_length(length: F64) -> Bool { 0.0 <= length <= F64.max_value() }
 
 // Returns the largest seats that fit, in the row count that was asked for if there is one.
 pub fn fit(floor: Floor, blocs: [Size], asked_for: Int?) -> Fit fails Problem {
+  claim if succeeds { floor.has_depth_for(result.row_count, result.size) }
+
   count = asked_for else return choose_rows(floor, blocs)?.best else fail :no_room
   if not (1 <= count <= blocs.sum()) { fail :bad_row_count }
   Fit { row_count: count, size: largest_size(floor, blocs, count) else fail :no_room }

@@ -46,6 +46,7 @@ pub fn choose_rows(floor: Floor, blocs: [Size]) -> Choice? {
 // miss a larger one at which the rows happen to pass them better.
 pub fn largest_size(floor: Floor, blocs: [Size], row_count: RowCount) -> SeatSize? {
   claim if result is some(size) { fits(floor, blocs, row_count, size) }
+  claim if result is some(size) { floor.has_depth_for(row_count, size) }
 
   // One grain more would be too deep for the hall, or would leave someone out.
   claim if result is some(size) and floor.full_depth_size(row_count) is some(deepest) {
