@@ -70,7 +70,7 @@ pub fn largest_size(floor: Floor, blocs: [Size], row_count: RowCount) -> SeatSiz
 // that would need smaller seats. If no count does, it stops at one row for each seat, which is
 // enough unless reserved places take the back of the hall.
 fn most_useful_rows(floor: Floor, blocs: [Size]) -> RowCount {
-  limit = max(blocs.sum(), rows_always_tried)
+  limit = rows_with_depth(floor, max(blocs.sum(), rows_always_tried))
   var too_few = 0, enough = 1
   while not fills_depth(floor, blocs, enough) {
     if enough >= limit { return enough }
@@ -79,6 +79,12 @@ fn most_useful_rows(floor: Floor, blocs: [Size]) -> RowCount {
   }
 
   boundary(enough, too_few, trial => fills_depth(floor, blocs, trial))
+}
+
+// Returns as many of the wanted rows as there's depth for, with the smallest seats that there are.
+fn rows_with_depth(floor: Floor, wanted: RowCount) -> RowCount {
+  if floor.full_depth_size(wanted) is not none { return wanted }
+  boundary(1, wanted, trial => floor.full_depth_size(trial) is not none)
 }
 
 fn fills_depth(floor: Floor, blocs: [Size], row_count: RowCount) -> Bool {

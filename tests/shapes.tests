@@ -42,6 +42,16 @@ test "a row count can be asked for, and none gives larger seats than the package
   }
 }
 
+test "a hall with no depth for a hundred rows isn't refused if one row will do" {
+  hall = each(
+    Hall { radius: 100.0, opening: 43.0, gap_ratio: 8e11 },
+    Hall { radius: 100.0, opening: 1e-8, inner_ratio: 1.0 - 1.7e-10 },
+  )
+
+  groups = groups_of([1])
+  expect arrange(groups, hall) == arrange(groups, Hall { ..hall, row_count: 1 })
+}
+
 test "head counts that make no sense are refused" {
   hall = Hall { radius: 1.0 }
   expect arrange([], hall) fails :no_seats
