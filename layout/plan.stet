@@ -8,10 +8,13 @@ import ./pieces
 import ./request
 import ./sections { steps_add_up }
 import ./seating
+import ./sizing { Fit }
 import ./sweep { Place, is_in_order, sweep }
 
 pub data Plan {
   floor: Floor,
+  // The number of seats in each run of groups between their aisles.
+  blocs: List<Size>,
   size: SeatSize,
   rows: List<Row>,
   // Where the aisles that follow groups are, in clockwise order.
@@ -62,6 +65,17 @@ pub fn plan_for(groups: [Group], hall: Hall) -> Plan fails Problem {
     result.floor.keeps_rows_apart(result.rows, result.size)
   }
 
+  claim if succeeds { result.blocs.sum() == result.places.size }
+  claim if succeeds {
+    result.rows.size >= 1
+      and request.is_best(
+        Fit { row_count: result.rows.size, size: result.size },
+        result.floor,
+        result.blocs,
+        hall.row_count,
+      )
+  }
+
   head_counts = request.head_counts(groups)
   blocs = request.blocs(groups, head_counts)
   has_group_aisles = request.needs_group_aisles(groups, blocs, hall)
@@ -84,5 +98,5 @@ pub fn plan_for(groups: [Group], hall: Hall) -> Plan fails Problem {
   }
 
   groups_in_pieces = pieces.groups_in_pieces(places, pieces.close_angles(seat_rows, aisles))
-  Plan { floor, size: fit.size, rows, group_aisles, places, groups_in_pieces }
+  Plan { floor, blocs, size: fit.size, rows, group_aisles, places, groups_in_pieces }
 }

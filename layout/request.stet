@@ -2,8 +2,8 @@
 
 import ../seats { Aisle, Group, Hall, Problem, Reserved }
 import ./angles { Margin, from_degrees }
-import ./floor { Disc, Floor, RowCount, Strip }
-import ./sizing { Fit, choose_rows, largest_size }
+import ./floor { Disc, Floor, RowCount, Strip, widest_proved_gap }
+import ./sizing { Fit, choose_rows, is_no_better, largest_size }
 
 pub fn head_counts(groups: [Group]) -> List<Size> fails Problem {
   if groups.find_where(group => group.head_count < 0) is some(index) {
@@ -16,8 +16,14 @@ pub fn head_counts(groups: [Group]) -> List<Size> fails Problem {
 // Returns the number of seats in each run of groups between aisles. Empty runs are left out, so an
 // empty group never causes two aisles side by side, or one at the end of the hall.
 pub fn blocs(groups: [Group], head_counts: [Size]) -> List<Size> fails Problem {
+  claim if succeeds and head_counts.size == groups.size { result.sum() == head_counts.sum() }
+
   var sizes = List<Size>(), total: Size = 0, bloc_start: Size = 0
   for index, group in groups {
+    invariant if head_counts.size == groups.size { total == head_counts[..index].sum() }
+    invariant sizes.sum() == bloc_start and bloc_start <= total
+    invariant index < groups.size or bloc_start == total
+
     total = Size.of(total + head_counts[index]) else fail :too_many_seats
     if total > bloc_start and (group.aisle_after or index == groups.size - 1) {
       sizes.push(total - bloc_start)
@@ -123,8 +129,25 @@ fn is_length(length: F64) -> Bool { 0.0 <= length <= F64.max_value() }
 // Returns the largest seats that fit, in the row count that was asked for if there is one.
 pub fn fit(floor: Floor, blocs: [Size], asked_for: Int?) -> Fit fails Problem {
   claim if succeeds { floor.has_depth_for(result.row_count, result.size) }
+  claim if succeeds { is_best(result, floor, blocs, asked_for) }
 
-  count = asked_for else return choose_rows(floor, blocs)?.best else fail :no_room
+  count = asked_for else return choose_rows(floor, blocs) else fail :no_room
   if not (1 <= count <= blocs.sum()) { fail :bad_row_count }
   Fit { row_count: count, size: largest_size(floor, blocs, count) else fail :no_room }
+}
+
+// The size is the largest that's found for the row count. That's the count that was asked for, or
+// else one that's no worse than any which could have been.
+pub spec fn is_best(best: Fit, floor: Floor, blocs: [Size], asked_for: Int?) -> Bool {
+  largest_size(floor, blocs, best.row_count) == best.size
+    and if asked_for is some(row_count) {
+      best.row_count == row_count
+    } else {
+      floor.gap > widest_proved_gap or every row_count: RowCount {
+        if row_count <= max(blocs.sum(), 100)
+            and largest_size(floor, blocs, row_count) returns some(size) {
+          is_no_better(floor, blocs, best, row_count, size)
+        }
+      }
+    }
 }

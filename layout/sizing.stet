@@ -1,7 +1,7 @@
 // Chooses the row count and the seat size.
 
 import ./blocs { has_room }
-import ./floor { Floor, RowCount, SeatSize }
+import ./floor { Floor, RowCount, SeatSize, more_rows_are_shallower, widest_proved_gap }
 import ./search { boundary }
 
 // Even for a few seats, this many rows are tried, to reach any floor in front of reserved places.
@@ -9,18 +9,14 @@ const rows_always_tried = 100
 
 pub data Fit { row_count: RowCount, size: SeatSize }
 
-// The best fit, and the row counts that it was compared with.
-pub data Choice { best: Fit, fewest_rows: RowCount, most_rows: RowCount }
-
 // Returns the row count that permits the largest seats, and the fewest rows if there's a tie.
-pub fn choose_rows(floor: Floor, blocs: [Size]) -> Choice? {
-  claim if result is some(choice) {
-    largest_size(floor, blocs, choice.best.row_count) == choice.best.size
-  }
-
-  claim if result is some(choice) {
-    every row_count in choice.fewest_rows..=choice.most_rows {
-      if largest_size(floor, blocs, row_count) is some(size) { size <= choice.best.size }
+pub fn choose_rows(floor: Floor, blocs: [Size]) -> Fit? {
+  claim if result is some(best) { largest_size(floor, blocs, best.row_count) == best.size }
+  claim if result is some(best) and floor.gap <= widest_proved_gap {
+    every row_count in 1..=max(blocs.sum(), 100) {
+      if largest_size(floor, blocs, row_count) is some(size) {
+        is_no_better(floor, blocs, best, row_count, size)
+      }
     }
   }
 
@@ -33,13 +29,47 @@ pub fn choose_rows(floor: Floor, blocs: [Size]) -> Choice? {
   // them.
   unreserved = Floor { ..floor, reserved: [] }
   while fewest_rows > 1 and fits(unreserved, blocs, fewest_rows - 1, best.size) {
+    invariant fewest_rows <= best.row_count <= most_rows
+    invariant largest_size(floor, blocs, best.row_count) == best.size
+    invariant every row_count in fewest_rows..=most_rows {
+      if largest_size(floor, blocs, row_count) is some(size) {
+        size < best.size or (size == best.size and row_count >= best.row_count)
+      }
+    }
+
     fewest_rows -= 1
     if largest_size(floor, blocs, fewest_rows) is some(size) and size >= best.size {
       best = Fit { row_count: fewest_rows, size }
     }
   }
 
-  Choice { best, fewest_rows, most_rows }
+  prove every row_count in most_rows + 1..=max(blocs.sum(), 100) {
+    if floor.gap <= widest_proved_gap and floor.full_depth_size(row_count) is some(size) {
+      size <= best.size
+    }
+  } by {
+    more_rows_are_shallower(floor, most_rows, row_count)
+    if most_rows + 1 < row_count { more_rows_are_shallower(floor, most_rows + 1, row_count) }
+  }
+
+  best
+}
+
+// Another count has smaller seats than the best, or ties with it and has no fewer rows. The only
+// counts that are let off are those up to one which has no room for the best size, even with
+// nothing reserved.
+pub spec fn is_no_better(
+  floor: Floor,
+  blocs: [Size],
+  best: Fit,
+  row_count: RowCount,
+  size: SeatSize,
+) -> Bool {
+  size < best.size
+    or (size == best.size and row_count >= best.row_count)
+    or any too_few in row_count..best.row_count {
+      not fits(Floor { ..floor, reserved: [] }, blocs, too_few, best.size)
+    }
 }
 
 // Returns the largest size at which everyone fits in this many rows. With reserved places, it can
@@ -51,6 +81,11 @@ pub fn largest_size(floor: Floor, blocs: [Size], row_count: RowCount) -> SeatSiz
   // One grain more would be too deep for the hall, or would leave someone out.
   claim if result is some(size) and floor.full_depth_size(row_count) is some(deepest) {
     size <= deepest and (size == deepest or not fits(floor, blocs, row_count, size + 1))
+  }
+
+  claim if floor.full_depth_size(row_count) is some(deepest)
+      and fits(floor, blocs, row_count, deepest) {
+    result == deepest
   }
 
   limit = try floor.full_depth_size(row_count)
@@ -70,6 +105,10 @@ pub fn largest_size(floor: Floor, blocs: [Size], row_count: RowCount) -> SeatSiz
 // that would need smaller seats. If no count does, it stops at one row for each seat, which is
 // enough unless reserved places take the back of the hall.
 fn most_useful_rows(floor: Floor, blocs: [Size]) -> RowCount {
+  claim fills_depth(floor, blocs, result)
+    or result >= max(blocs.sum(), 100)
+    or floor.full_depth_size(result + 1) is none
+
   limit = rows_with_depth(floor, max(blocs.sum(), rows_always_tried))
   var too_few = 0, enough = 1
   while not fills_depth(floor, blocs, enough) {

@@ -6,7 +6,7 @@ fn floor_of(opening: Int, inner_radius: F64 = 0.0) -> Floor {
 }
 
 fn best_fit(floor: Floor, seat_count: Size) -> Fit {
-  choose_rows(floor, [seat_count])?.best else panic("there's room")
+  choose_rows(floor, [seat_count]) else panic("there's room")
 }
 
 test "one row in a ring is as large as the formula for a chain of circles says" {

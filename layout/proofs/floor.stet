@@ -82,3 +82,39 @@ proof fn depth_is_enough(diameter: F64, gap: F64, inner: F64, rows: F64, gaps: F
 
   prove diameter + gaps * (diameter * (1.0 + gap)) <= 1.0 - inner + 1e-14
 }
+
+// This is why the search for the best row count can stop at one that fills the hall's depth.
+pub proof fn more_rows_are_shallower(floor: Floor, fewer: RowCount, more: RowCount) {
+  require floor.gap <= widest_proved_gap, fewer < more
+  claim if floor.full_depth_size(more) is some(size) { floor.has_depth_for(fewer, size) }
+
+  if floor.full_depth_size(more) is some(size) {
+    spec depth = 1.0 - floor.inner_radius
+    spec short = F64(fewer) + F64(fewer - 1) * floor.gap
+    spec long = F64(more) + F64(more - 1) * floor.gap
+    size_is_shallow(size, floor.gap, floor.inner_radius, more)
+    depth_falls(depth, floor.gap, fewer, more)
+    grains_keep_order(depth / long, depth / short, size)
+  }
+}
+
+proof fn depth_falls(depth: F64, gap: F64, fewer: RowCount, more: RowCount) {
+  require 0.0 <= gap <= widest_proved_gap, 0.0 < depth <= 1.0, fewer < more <= grains_per_radius
+
+  spec short = F64(fewer) + F64(fewer - 1) * gap
+  spec long = F64(more) + F64(more - 1) * gap
+  claim 0.0 <= depth / long <= depth / short <= 1.0
+
+  prove 1.0 <= short <= long
+}
+
+proof fn grains_keep_order(small: F64, large: F64, size: SeatSize) {
+  require 0.0 <= small <= large <= 1.0, (small * F64(grains_per_radius)).to_int() == size
+  claim (large * F64(grains_per_radius)).to_int() is some(grains)
+    and size <= grains <= grains_per_radius
+
+  prove F64(size)
+    <= small * F64(grains_per_radius)
+    <= large * F64(grains_per_radius)
+    <= F64(grains_per_radius)
+}
