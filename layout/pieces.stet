@@ -4,19 +4,92 @@
 import ./angles { Angle, full_turn, separation }
 import ./sections { SeatRow, side_of }
 import ./standards { any_close, close_angle }
-import ./sweep { Place }
+import ./sweep { Place, is_in_order }
 
 // Returns the groups whose seats on some side of the aisles aren't together, in order.
 pub fn groups_in_pieces(places: [Place], close_angles: [Int]) -> List<Int> {
-  require places.is_sorted_by(place => (place.group, place.side))
+  require places.is_sorted_by(place => place.side)
+  proved require is_in_order(places)
 
-  var groups = List<Int>()
-  for part in places.chunks_by(place => (place.group, place.side)) {
-    group = part[0].group
-    if groups.last() != group and not is_together(part, close_angles) { groups.push(group) }
+  claim every group: Int {
+    result.has(group) == is_in_pieces(group, places, close_angles)
+  }
+
+  var groups = List<Int>(), start = 0
+  for last, place in places {
+    invariant 0 <= start <= last and (last < places.size or start == last)
+    invariant last == places.size
+      or every other in places[start..last] { is_same_part(other, places[last]) }
+    invariant every before in places[..start] {
+      every after in places[start..] { not is_same_part(before, after) }
+    }
+
+    invariant every group: Int {
+      groups.has(group) == is_in_pieces(group, places[..start], close_angles)
+    }
+
+    if places.get(last + 1) is some(next)
+        and next.group == place.group
+        and next.side == place.side {
+      continue
+    }
+
+    part = places[start..last + 1]
+    proof parts_are_separate(places[..start], part, close_angles)
+    prove places[..start] + part == places[..last + 1]
+    if not is_together(part, close_angles) and groups.last() != place.group {
+      groups.push(place.group)
+    }
+
+    start = last + 1
   }
 
   groups
+}
+
+// On some side of the aisles, the group has a row that isn't its last, and isn't joined to the
+// next.
+pub spec fn is_in_pieces(group: Int, places: [Place], close_angles: [Int]) -> Bool {
+  any place in places {
+    place.group == group and is_cut_off(place, places, close_angles)
+  }
+}
+
+pub spec fn is_cut_off(place: Place, places: [Place], close_angles: [Int]) -> Bool {
+  any other in places { is_same_part(other, place) and other.row > place.row }
+    and not any front in places {
+      any back in places {
+        is_same_part(front, place) and front.row == place.row and joins(front, back, close_angles)
+      }
+    }
+}
+
+pub spec fn joins(front: Place, back: Place, close_angles: [Int]) -> Bool {
+  is_same_part(front, back)
+    and back.row == front.row + 1
+    and close_angles.get(front.row) is some(limit)
+    and separation(front.angle, back.angle) <= limit
+}
+
+pub spec fn is_same_part(a: Place, b: Place) -> Bool { a.group == b.group and a.side == b.side }
+
+proof fn parts_are_separate(before: [Place], after: [Place], close_angles: [Int]) {
+  require every a in before {
+    every b in after { not is_same_part(a, b) }
+  }
+
+  claim every group: Int {
+    is_in_pieces(group, before + after, close_angles)
+      == (is_in_pieces(group, before, close_angles) or is_in_pieces(group, after, close_angles))
+  }
+
+  prove every place in before {
+    is_cut_off(place, before + after, close_angles) == is_cut_off(place, before, close_angles)
+  }
+
+  prove every place in after {
+    is_cut_off(place, before + after, close_angles) == is_cut_off(place, after, close_angles)
+  }
 }
 
 // For each row but the last, returns how far from one of its seats a seat in the next row is still
@@ -42,8 +115,18 @@ fn widest_gap(row: SeatRow, aisles: [Angle]) -> Int {
 }
 
 fn is_together(part: [Place], close_angles: [Int]) -> Bool {
+  proved require every place in part { is_same_part(place, part[0]) }
+  proved require every j, later in part {
+    every earlier in part[..j] { earlier.row != later.row or earlier.angle < later.angle }
+  }
+
+  claim result == every place in part { not is_cut_off(place, part, close_angles) }
+
   var front = part[0].row, back = part[0].row
-  for place in part {
+  for at, place in part {
+    invariant every seen in part[..at] { front <= seen.row <= back }
+    invariant part.any(seen => seen.row == front) and part.any(seen => seen.row == back)
+
     front = min(front, place.row)
     back = max(back, place.row)
   }
@@ -51,8 +134,24 @@ fn is_together(part: [Place], close_angles: [Int]) -> Bool {
   if front == back { return true }
 
   var angles = List.filled(back - front + 1, List<Angle>())
-  for place in part { angles[place.row - front].push(place.angle) }
+  for at, place in part {
+    invariant angles.size == back - front + 1
+    invariant every seen in part[..at] { angles[seen.row - front].has(seen.angle) }
+    invariant every i, row in angles {
+      row.is_sorted() and every angle in row {
+        any seen in part[..at] { seen.row == front + i and seen.angle == angle }
+      }
+    }
+
+    angles[place.row - front].push(place.angle)
+  }
+
   for row in front..back {
+    invariant part.any(seen => seen.row == row)
+    invariant every place in part {
+      place.row >= row or not is_cut_off(place, part, close_angles)
+    }
+
     if not are_joined(angles[row - front], angles[row + 1 - front], close_angles[row]) {
       return false
     }
@@ -63,6 +162,12 @@ fn is_together(part: [Place], close_angles: [Int]) -> Bool {
 
 // Seats at the two ends of a ring or a wide horseshoe are close too, around the back of the hall.
 fn are_joined(front: [Angle], back: [Angle], limit: Int) -> Bool {
+  claim if front.is_sorted() and back.is_sorted() {
+    result == any a in front {
+      any b in back { separation(a, b) <= limit }
+    }
+  }
+
   if front.is_empty() or back.is_empty() { return false }
 
   furthest = max(front[front.size - 1] - back[0], back[back.size - 1] - front[0])

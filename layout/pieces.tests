@@ -2,7 +2,11 @@ import ./angles { half_turn }
 
 // Each seat is its group, side, row and angle. Seats are close if they're within 10 ticks.
 fn in_pieces(seats: [(Size, Size, Size, Angle)]) -> List<Int> {
-  places = seats.map(((group, side, row, angle)) => Place { group, row, number: 0, angle, side })
+  var places = List<Place>()
+  for (group, side, row, angle) in seats {
+    places.push(Place { group, row, number: places.count(place => place.row == row), angle, side })
+  }
+
   groups_in_pieces(places, [10, 10, 10])
 }
 

@@ -6,7 +6,7 @@ import ./blocs { place_aisles }
 import ./floor { Floor, Row, SeatSize, seat_radius_of, widest_proved_gap }
 import ./pieces
 import ./request
-import ./sections { steps_add_up }
+import ./sections { side_of, steps_add_up }
 import ./seating
 import ./sizing { Fit }
 import ./sweep { Place, is_in_order, sweep }
@@ -20,6 +20,8 @@ pub data Plan {
   // Where the aisles that follow groups are, in clockwise order.
   group_aisles: List<Angle>,
   places: List<Place>,
+  // For each row but the last, the angle within which a seat in the next is two spacings away.
+  close_angles: List<Int>,
   groups_in_pieces: List<Int>,
 } where every aisle in group_aisles { aisle.abs() <= floor.half_opening }
 
@@ -44,6 +46,13 @@ pub spec fn Plan.keeps_neighbors_apart(self) -> Bool {
       }
     }
   }
+}
+
+// Nobody is seated past an aisle until all the seats before it are taken.
+pub spec fn Plan.keeps_to_sides(self) -> Bool {
+  aisles = @group_aisles + @floor.aisles.map(aisle => aisle.angle)
+  @places.is_sorted_by(place => place.side)
+    and every place in @places { place.side == side_of(place.angle, aisles) }
 }
 
 pub fn plan_for(groups: [Group], hall: Hall) -> Plan fails Problem {
@@ -76,6 +85,14 @@ pub fn plan_for(groups: [Group], hall: Hall) -> Plan fails Problem {
       )
   }
 
+  claim if succeeds { result.keeps_to_sides() }
+  claim if succeeds {
+    every group: Int {
+      result.groups_in_pieces.has(group)
+        == pieces.is_in_pieces(group, result.places, result.close_angles)
+    }
+  }
+
   head_counts = request.head_counts(groups)
   blocs = request.blocs(groups, head_counts)
   has_group_aisles = request.needs_group_aisles(groups, blocs, hall)
@@ -97,6 +114,7 @@ pub fn plan_for(groups: [Group], hall: Hall) -> Plan fails Problem {
     steps_add_up(row)
   }
 
-  groups_in_pieces = pieces.groups_in_pieces(places, pieces.close_angles(seat_rows, aisles))
-  Plan { floor, blocs, size: fit.size, rows, group_aisles, places, groups_in_pieces }
+  close_angles = pieces.close_angles(seat_rows, aisles)
+  groups_in_pieces = pieces.groups_in_pieces(places, close_angles)
+  Plan { floor, blocs, size: fit.size, rows, group_aisles, places, close_angles, groups_in_pieces }
 }

@@ -74,8 +74,17 @@ pub fn gap(row: SeatRow) -> Int? {
 
 // Returns whether any angle in one sorted list is close to any in the other.
 pub fn any_close(front: [Angle], back: [Angle], limit: Int) -> Bool {
+  claim if result { has_close_pair(front, back, limit) }
+  claim if back.is_sorted() { result == has_close_pair(front, back, limit) }
+
   front.any(angle => {
     nearest = back.get(back.partition_point(other => other < angle - limit))
     nearest is some(other) and other <= angle + limit
   })
+}
+
+pub spec fn has_close_pair(front: [Angle], back: [Angle], limit: Int) -> Bool {
+  any a in front {
+    any b in back { (a - b).abs() <= limit }
+  }
 }

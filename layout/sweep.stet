@@ -27,6 +27,7 @@ pub fn sweep(
   claim result.size == head_counts.sum()
   claim is_in_order(result)
   claim every place in result { is_seat_of(place, rows) }
+  claim every place in result { place.side == side_of(place.angle, aisles) }
 
   to_try = standards.to_try(has_reserved)
   order = divide(rows, head_counts, aisles).flat_map(section => fill(section, to_try))
