@@ -1,8 +1,9 @@
 // Seats one group in a section, so that it sits together.
 
+import ./angles { Angle }
 import ./progress { Progress, Reach, no_seat }
 import ./sections { Part }
-import ./standards { Limits, any_close }
+import ./standards { Limits, any_close, has_close_pair }
 
 // Changes which seats a wedge prefers, so that another try comes out differently.
 pub data Nudge {
@@ -31,6 +32,10 @@ fn Nudge.allows(self, progress: Progress, row: Size) -> Bool {
 // the earliest in the rows that no try has reached. A part that already has seats is just finished.
 // Returns false, and takes no seats, if it finds no wedge.
 pub fn seat_as_wedge(edit progress: Progress, part: Part, limits: Limits, nudge: Nudge) -> Bool {
+  claim if result {
+    progress.order.size == part.end and is_wedge(limits, progress, part)
+  }
+
   (start, row_count) = (progress.order.size, progress.rows.size)
   var was_reached = List.filled(row_count, false)
   for _ in 0..(if start == part.start { row_count } else { 1 }) {
@@ -102,11 +107,26 @@ fn Offers.pop_earliest(edit self) -> Size? {
 
 // Checks the part that was seated last: its edge, and that each of its rows is close to the next.
 fn is_within(limits: Limits, progress: Progress, part: Part, reach: Reach) -> Bool {
+  claim if result { is_wedge(limits, progress, part) }
+
   var counts = List<Size>.filled(reach.back - reach.front + 1, 0)
-  for row in progress.order[part.start..] { counts[row - reach.front] += 1 }
+  for at, row in progress.order[part.start..] {
+    invariant counts.size == reach.back - reach.front + 1
+    invariant every seen in progress.order[part.start..][..at] { reach.front <= seen <= reach.back }
+    invariant every i, count in counts {
+      count == progress.order[part.start..][..at].count(seen => seen == reach.front + i)
+    }
+
+    counts[row - reach.front] += 1
+  }
 
   line = progress.line()
-  for row in reach.front..=reach.back {
+  for row in reach.front..reach.back + 1 {
+    invariant every passed in reach.front..row {
+      keeps_edge(limits, progress, part, passed)
+        and (passed == reach.back or joins_next(limits, progress, part, passed))
+    }
+
     seats = progress.last_taken(row, counts[row - reach.front])
     if seats[seats.size - 1] - limits.leeways[row] >= line { return false }
     if row < reach.back {
@@ -116,4 +136,35 @@ fn is_within(limits: Limits, progress: Progress, part: Part, reach: Reach) -> Bo
   }
 
   true
+}
+
+// In each of the part's rows, it isn't too far past any free seat. Each but the last has a seat
+// close to one of the part's in the next row, so none is skipped.
+pub spec fn is_wedge(limits: Limits, progress: Progress, part: Part) -> Bool {
+  part.start <= progress.order.size and every row in progress.order[part.start..] {
+    keeps_edge(limits, progress, part, row)
+      and (progress.order[part.start..].all(other => other <= row)
+        or joins_next(limits, progress, part, row))
+  }
+}
+
+spec fn keeps_edge(limits: Limits, progress: Progress, part: Part, row: Int) -> Bool {
+  seats_in(progress, part, row).last() is some(last)
+    and limits.leeways.get(row) is some(leeway)
+    and every free in progress.next_angles { last - free < leeway }
+}
+
+spec fn joins_next(limits: Limits, progress: Progress, part: Part, row: Int) -> Bool {
+  limits.close_angles.get(row) is some(limit)
+    and has_close_pair(seats_in(progress, part, row), seats_in(progress, part, row + 1), limit)
+}
+
+// The angles of the seats that the part took in a row.
+spec fn seats_in(progress: Progress, part: Part, row: Int) -> [Angle] {
+  if part.start > progress.order.size { return [] }
+
+  count = progress.order[part.start..].count(each => each == row)
+  seats = progress.rows.get(row) else return []
+  taken = progress.taken.get(row) else return []
+  if count <= taken <= seats.angles.size { seats.angles[taken - count..taken] } else { [] }
 }
