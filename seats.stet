@@ -169,6 +169,15 @@ pub fn arrange(groups: [Group], hall: Hall) -> Layout fails Problem {
   // Everything is drawn where the plan has it, so what's claimed of a plan holds of the layout.
   claim if succeeds { shows(result, plan_for(groups, hall), hall) }
 
+  // A request that makes no sense is refused, and the reason that's given is a true one.
+  claim if fails Problem(problem) {
+    problem is :no_room or request.has_fault(problem, groups, hall)
+  }
+
+  claim if succeeds {
+    every problem: Problem { not request.has_fault(problem, groups, hall) }
+  }
+
   claim terminates
 
   plan = plan_for(groups, hall)

@@ -93,6 +93,14 @@ pub fn plan_for(groups: [Group], hall: Hall) -> Plan fails Problem {
     }
   }
 
+  claim if fails Problem(problem) {
+    problem is :no_room or request.has_fault(problem, groups, hall)
+  }
+
+  claim if succeeds {
+    every problem: Problem { not request.has_fault(problem, groups, hall) }
+  }
+
   head_counts = request.head_counts(groups)
   blocs = request.blocs(groups, head_counts)
   has_group_aisles = request.needs_group_aisles(groups, blocs, hall)

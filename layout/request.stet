@@ -5,7 +5,56 @@ import ./angles { Margin, from_degrees }
 import ./floor { Disc, Floor, RowCount, Strip, widest_proved_gap }
 import ./sizing { Fit, choose_rows, is_no_better, largest_size }
 
+// Says whether the request has this problem. Whether there's room can't be told from its numbers.
+pub spec fn has_fault(problem: Problem, groups: [Group], hall: Hall) -> Bool {
+  total = groups.sum(group => group.head_count)
+  match problem {
+    :no_seats => groups.all(group => group.head_count == 0)
+    :negative_head_count(index) => groups.get(index) is some(group) and group.head_count < 0
+    :too_many_seats => total > 1 << 56
+    :bad_row_count => hall.row_count is some(count) and not (1 <= count <= total)
+    else => hall_has_fault(problem, hall)
+  }
+}
+
+pub spec fn hall_has_fault(problem: Problem, hall: Hall) -> Bool {
+  match problem {
+    :bad_radius => not (F64.smallest_normal() <= hall.radius <= F64.max_value())
+    :bad_opening => not (0.0 < hall.opening <= 360.0)
+    :bad_inner_ratio => not (0.0 <= hall.inner_ratio < 1.0)
+    :bad_gap_ratio => not is_finite_length(hall.gap_ratio)
+    :bad_aisle(index) => hall.aisles.get(index) is some(aisle) and not is_good_aisle(aisle, hall)
+    :bad_group_aisle_width => not is_finite_length(hall.group_aisle_width else hall.radius / 20.0)
+    :bad_reserved(index) =>
+      hall.reserved.get(index) is some(place) and not is_good_place(place, hall)
+    :no_seats | :negative_head_count(_) | :too_many_seats | :bad_row_count | :no_room => false
+  }
+}
+
+spec fn is_finite_length(length: F64) -> Bool { length.is_finite() and length >= 0.0 }
+
+spec fn is_good_aisle(aisle: Aisle, hall: Hall) -> Bool {
+  aisle.angle.abs() <= hall.opening / 2.0 and is_finite_length(aisle.width)
+}
+
+// Its far side has to be a finite number of radii away.
+spec fn is_good_place(place: Reserved, hall: Hall) -> Bool {
+  distance = (place.center.x / hall.radius).hypot(place.center.y / hall.radius)
+  is_finite_length(place.radius) and is_finite_length(distance + place.radius / hall.radius)
+}
+
 pub fn head_counts(groups: [Group]) -> List<Size> fails Problem {
+  claim if succeeds {
+    result.size == groups.size and every i, group in groups { result[i] == group.head_count }
+  }
+
+  claim if fails Problem(problem) {
+    (problem is :negative_head_count(index)
+        and groups.get(index) is some(group)
+        and group.head_count < 0)
+      or (problem is :too_many_seats and groups.sum(group => group.head_count) > 1 << 56)
+  }
+
   if groups.find_where(group => group.head_count < 0) is some(index) {
     fail :negative_head_count(index)
   }
@@ -17,6 +66,15 @@ pub fn head_counts(groups: [Group]) -> List<Size> fails Problem {
 // empty group never causes two aisles side by side, or one at the end of the hall.
 pub fn blocs(groups: [Group], head_counts: [Size]) -> List<Size> fails Problem {
   claim if succeeds and head_counts.size == groups.size { result.sum() == head_counts.sum() }
+  claim if head_counts.size == groups.size {
+    if head_counts.sum() == 0 {
+      fails :no_seats
+    } else if head_counts.sum() > 1 << 56 {
+      fails :too_many_seats
+    } else {
+      succeeds
+    }
+  }
 
   var sizes = List<Size>(), total: Size = 0, bloc_start: Size = 0
   for index, group in groups {
@@ -48,6 +106,11 @@ pub fn floor(hall: Hall, has_group_aisles: Bool) -> Floor fails Problem {
   claim if succeeds { describes(result, hall) }
   claim if succeeds {
     (result.group_aisle_half_width is not none) == has_group_aisles
+  }
+
+  claim if fails Problem(problem) { problem is :no_room or hall_has_fault(problem, hall) }
+  claim if succeeds {
+    every problem: Problem { not hall_has_fault(problem, hall) }
   }
 
   // Below the smallest normal number, positions would lose the precision that keeps seats apart.
@@ -98,6 +161,12 @@ spec fn is_disc_of(disc: Disc, place: Reserved, unit: F64) -> Bool {
 }
 
 fn strip(hall: Hall, index: Size) -> Strip fails Problem {
+  claim if is_good_aisle(hall.aisles[index], hall) {
+    succeeds
+  } else {
+    fails :bad_aisle(at) and at == index
+  }
+
   claim if succeeds { is_strip_of(result, hall.aisles[index], hall.radius) }
 
   aisle = hall.aisles[index]
@@ -110,6 +179,12 @@ fn strip(hall: Hall, index: Size) -> Strip fails Problem {
 }
 
 fn disc(hall: Hall, index: Size) -> Disc fails Problem {
+  claim if is_good_place(hall.reserved[index], hall) {
+    succeeds
+  } else {
+    fails :bad_reserved(at) and at == index
+  }
+
   claim if succeeds { is_disc_of(result, hall.reserved[index], hall.radius) }
 
   place = hall.reserved[index]
@@ -130,6 +205,11 @@ fn is_length(length: F64) -> Bool { 0.0 <= length <= F64.max_value() }
 pub fn fit(floor: Floor, blocs: [Size], asked_for: Int?) -> Fit fails Problem {
   claim if succeeds { floor.has_depth_for(result.row_count, result.size) }
   claim if succeeds { is_best(result, floor, blocs, asked_for) }
+  claim if asked_for is some(count) and not (1 <= count <= blocs.sum()) {
+    fails :bad_row_count
+  } else {
+    succeeds or fails :no_room
+  }
 
   count = asked_for else return choose_rows(floor, blocs) else fail :no_room
   if not (1 <= count <= blocs.sum()) { fail :bad_row_count }
