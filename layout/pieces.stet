@@ -15,7 +15,7 @@ pub fn groups_in_pieces(places: [Place], close_angles: [Int]) -> List<Int> {
     result.has(group) == is_in_pieces(group, places, close_angles)
   }
 
-  var groups = List<Int>(), start = 0
+  var groups = List<Int>(), start = 0, scratch = List<List<Angle>>()
   for last, place in places {
     invariant 0 <= start <= last and (last < places.size or start == last)
     invariant last == places.size
@@ -37,7 +37,7 @@ pub fn groups_in_pieces(places: [Place], close_angles: [Int]) -> List<Int> {
     part = places[start..last + 1]
     proof parts_are_separate(places[..start], part, close_angles)
     prove places[..start] + part == places[..last + 1]
-    if not is_together(part, close_angles) and groups.last() != place.group {
+    if not is_together(part, close_angles, edit scratch) and groups.last() != place.group {
       groups.push(place.group)
     }
 
@@ -114,7 +114,8 @@ fn widest_gap(row: SeatRow, aisles: [Angle]) -> Int {
   widest
 }
 
-fn is_together(part: [Place], close_angles: [Int]) -> Bool {
+// `angles` is space to sort the seats by row, which saves allocating it for every small group.
+fn is_together(part: [Place], close_angles: [Int], edit angles: List<List<Angle>>) -> Bool {
   proved require every place in part { is_same_part(place, part[0]) }
   proved require every j, later in part {
     every earlier in part[..j] { earlier.row != later.row or earlier.angle < later.angle }
@@ -133,11 +134,17 @@ fn is_together(part: [Place], close_angles: [Int]) -> Bool {
 
   if front == back { return true }
 
-  var angles = List.filled(back - front + 1, List<Angle>())
+  angles.grow_to(back - front + 1, [])
+  for i in 0..back - front + 1 {
+    invariant angles.size > back - front and every row in angles[..i] { row.is_empty() }
+
+    angles[i].clear()
+  }
+
   for at, place in part {
-    invariant angles.size == back - front + 1
+    invariant angles.size > back - front
     invariant every seen in part[..at] { angles[seen.row - front].has(seen.angle) }
-    invariant every i, row in angles {
+    invariant every i, row in angles[..back - front + 1] {
       row.is_sorted() and every angle in row {
         any seen in part[..at] { seen.row == front + i and seen.angle == angle }
       }

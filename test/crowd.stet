@@ -7,7 +7,9 @@ fn main() {
     for head_count in [2, 10, 100, 50_000] {
       groups = List.filled(100_000 / head_count, Group { name: "Fans", head_count })
       start = Clock.monotonic()
-      if arrange(groups, hall).seats.size != 100_000 { panic("some seats are missing") }
+      layout = arrange(groups, hall)
+      if layout.seats.size != 100_000 { panic("some seats are missing") }
+      if not layout.groups_in_pieces.is_empty() { panic("a group is in pieces") }
       if Clock.monotonic() - start > 1s { panic("100,000 seats took more than a second") }
     }
   }
