@@ -189,26 +189,12 @@ fn Floor.blocked_spans(self, radius: F64, seat_radius: F64, half_step: Margin) -
   }
 
   var spans = List<Blocked>()
-  for at, aisle in @aisles {
-    invariant every passed in @aisles[..at] {
-      blocks(spans, passed.angle, margin_from_ray(passed.half_width + seat_radius, radius))
-    }
-
+  for aisle in @aisles {
     margin = margin_from_ray(aisle.half_width + seat_radius, radius)
     block(edit spans, aisle.angle, margin, half_step)
   }
 
-  for at, disc in @reserved {
-    invariant every passed in @aisles {
-      blocks(spans, passed.angle, margin_from_ray(passed.half_width + seat_radius, radius))
-    }
-
-    invariant every passed in @reserved[..at] {
-      if margin_from_point(passed.radius + seat_radius, radius, passed.distance) is some(margin) {
-        blocks(spans, passed.angle, margin)
-      }
-    }
-
+  for disc in @reserved {
     margin = margin_from_point(disc.radius + seat_radius, radius, disc.distance) else continue
     block(edit spans, disc.angle, margin, half_step)
   }

@@ -36,7 +36,6 @@ pub fn groups_in_pieces(places: [Place], close_angles: [Int]) -> List<Int> {
 
     part = places[start..last + 1]
     proof parts_are_separate(places[..start], part, close_angles)
-    prove places[..start] + part == places[..last + 1]
     if not is_together(part, close_angles, edit scratch) and groups.last() != place.group {
       groups.push(place.group)
     }
@@ -81,14 +80,6 @@ proof fn parts_are_separate(before: [Place], after: [Place], close_angles: [Int]
   claim every group: Int {
     is_in_pieces(group, before + after, close_angles)
       == (is_in_pieces(group, before, close_angles) or is_in_pieces(group, after, close_angles))
-  }
-
-  prove every place in before {
-    is_cut_off(place, before + after, close_angles) == is_cut_off(place, before, close_angles)
-  }
-
-  prove every place in after {
-    is_cut_off(place, before + after, close_angles) == is_cut_off(place, after, close_angles)
   }
 }
 
@@ -142,7 +133,6 @@ fn is_together(part: [Place], close_angles: [Int], edit angles: List<List<Angle>
   }
 
   for at, place in part {
-    invariant angles.size > back - front
     invariant every seen in part[..at] { angles[seen.row - front].has(seen.angle) }
     invariant every i, row in angles[..back - front + 1] {
       row.is_sorted() and every angle in row {

@@ -6,7 +6,7 @@ import ./blocs { place_aisles }
 import ./floor { Floor, Row, SeatSize, seat_radius_of, widest_proved_gap }
 import ./pieces
 import ./request
-import ./sections { side_of, steps_add_up }
+import ./sections { side_of }
 import ./seating
 import ./sizing { Fit }
 import ./sweep { Place, is_in_order, sweep }
@@ -118,8 +118,6 @@ pub fn plan_for(groups: [Group], hall: Hall) -> Plan fails Problem {
     every j in 0..row.angles.size {
       every i in 0..j { row.angles[j] - row.angles[i] >= row.step }
     }
-  } by {
-    steps_add_up(row)
   }
 
   close_angles = pieces.close_angles(seat_rows, aisles)

@@ -78,7 +78,6 @@ pub fn blocs(groups: [Group], head_counts: [Size]) -> List<Size> fails Problem {
 
   var sizes = List<Size>(), total: Size = 0, bloc_start: Size = 0
   for index, group in groups {
-    invariant if head_counts.size == groups.size { total == head_counts[..index].sum() }
     invariant sizes.sum() == bloc_start and bloc_start <= total
     invariant index < groups.size or bloc_start == total
 

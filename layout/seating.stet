@@ -39,12 +39,6 @@ fn seat_angles(rows: [Row], blocs: [Size], aisles: [Angle]) -> List<List<Angle>>
 
   var angles = List.filled(rows.size, List<Angle>())
   for index, bloc in blocs {
-    invariant angles.size == rows.size
-    invariant every i, row in rows {
-      every angle in angles[i] { may_sit(row, angle, aisles) }
-    }
-
-    invariant every i, row in rows { is_spaced(angles[i], row.step) }
     invariant index == blocs.size or every i, row in rows {
       every angle in angles[i] { index > 0 and angle <= aisles[index - 1] - row.aisle_margin }
     }
@@ -87,10 +81,6 @@ fn add_bloc(edit angles: [List<Angle>], rows: [Row], borders: Borders, bloc: Siz
 
   var arcs = List<Arc>(), row_of_arc = List<Size>()
   for index, row in rows {
-    invariant are_between(borders, rows, arcs, row_of_arc)
-    invariant are_apart_by_row(rows, arcs, row_of_arc)
-    invariant every owner in row_of_arc { owner < index }
-
     for at, arc in row.arcs {
       invariant are_between(borders, rows, arcs, row_of_arc)
       invariant are_apart_by_row(rows, arcs, row_of_arc)
@@ -104,13 +94,6 @@ fn add_bloc(edit angles: [List<Angle>], rows: [Row], borders: Borders, bloc: Siz
   }
 
   for index, count in share_seats(arcs, bloc) {
-    invariant every i, row in rows {
-      every angle in angles[i] {
-        (old angles)[i].has(angle) or is_between(borders, row, angle)
-      }
-    }
-
-    invariant every i, row in rows { is_spaced(angles[i], row.step) }
     invariant every i in index..arcs.size {
       every angle in angles[row_of_arc[i]] { angle + arcs[i].step <= arcs[i].first }
     }

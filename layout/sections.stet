@@ -7,13 +7,6 @@ import ./angles { Angle, Step, half_turn }
 pub data SeatRow { radius: F64, step: Step, angles: List<Angle> }
   where every i in 1..angles.size { angles[i] - angles[i - 1] >= step }
 
-// Any two seats of a row are a step apart, and not just neighbors.
-pub proof fn steps_add_up(row: SeatRow) {
-  claim every j in 0..row.angles.size {
-    every i in 0..j { row.angles[j] - row.angles[i] >= row.step }
-  }
-}
-
 // The people of one group who sit in one section. They fill it from seat `start` up to seat `end`,
 // counting in the order that its seats are taken.
 pub data Part { start: Size, end: Size } where start < end

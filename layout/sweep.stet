@@ -2,7 +2,7 @@
 
 import ./angles { Angle }
 import ./progress { Progress, Reach, no_seat }
-import ./sections { Part, SeatRow, Section, divide, side_of, steps_add_up }
+import ./sections { Part, SeatRow, Section, divide, side_of }
 import ./standards { Standard }
 import ./together { seat_together }
 import ./wedge { Nudge, seat_as_wedge }
@@ -46,7 +46,6 @@ pub fn sweep(
 
       row = order[places.size]
       angle = rows[row].angles[taken[row]]
-      proof steps_add_up(rows[row])
       places.push(Place { group, row, number: taken[row], angle, side: side_of(angle, aisles) })
       taken[row] += 1
     }

@@ -111,7 +111,6 @@ fn is_within(limits: Limits, progress: Progress, part: Part, reach: Reach) -> Bo
 
   var counts = List<Size>.filled(reach.back - reach.front + 1, 0)
   for at, row in progress.order[part.start..] {
-    invariant counts.size == reach.back - reach.front + 1
     invariant every seen in progress.order[part.start..][..at] { reach.front <= seen <= reach.back }
     invariant every i, count in counts {
       count == progress.order[part.start..][..at].count(seen => seen == reach.front + i)

@@ -67,8 +67,6 @@ proof fn size_is_shallow(size: SeatSize, gap: F64, inner: F64, row_count: RowCou
 
   claim F64(size) / F64(grains_per_radius) <= deepest * (1.0 + 2e-15)
   claim row_count <= grains_per_radius
-
-  prove F64(size) <= deepest * F64(grains_per_radius)
 }
 
 proof fn depth_is_enough(diameter: F64, gap: F64, inner: F64, rows: F64, gaps: F64, behind: F64) {
@@ -79,8 +77,6 @@ proof fn depth_is_enough(diameter: F64, gap: F64, inner: F64, rows: F64, gaps: F
   require 0.0 <= behind <= gaps, gaps == rows - 1.0
   require diameter <= (1.0 - inner) / (rows + gaps * gap) * (1.0 + 2e-15)
   claim diameter + behind * (diameter * (1.0 + gap)) <= 1.0 - inner + 1e-13
-
-  prove diameter + gaps * (diameter * (1.0 + gap)) <= 1.0 - inner + 1e-14
 }
 
 // This is why the search for the best row count can stop at one that fills the hall's depth.
