@@ -5,7 +5,7 @@
 - **Should the search look harder for the largest seats when something's reserved?** A change of size can move a row off a reserved place, so a size may fit although a smaller one doesn't, and the search can miss it. In 19 of 1,500 drawn halls with reserved places, a larger size fitted: usually by 1 or 2%, and once by 12%. The search is kept, since trying every range of sizes would be slower and would move the seats in existing plans.
 
 ## Rules that must always hold
-1. Every group gets exactly its head count.
+1. Every group gets exactly its head count, and no two people get the same seat.
 2. No seat overlaps another seat, an aisle or a reserved place.
 3. Every seat is inside the outer size and the opening angle.
 4. Groups appear in the same order in every row.

@@ -53,29 +53,40 @@ Positions are as in SVG: the hall's center is (0, 0), and y grows downward. Angl
 A plain hall of 1,000 seats takes under a millisecond, 100,000 under a tenth of a second, and a million under a second. Large reserved places, dozens of group aisles and thousands of rows make it slower.
 
 ## Groups sit together
-A group skips no row between its front row and its back row. Wherever it has two adjoining rows, one of its seats in each is within two spacings of the other. A spacing is the distance between rows, or between neighbors in either row if that's more, not counting across an aisle. If a fixed aisle runs through a group, the part on each side sits together. To allow for this, a wedge's edge may be ragged by up to two seats.
+A group skips no row between its front row and its back row. Wherever it has two adjoining rows, one of its seats in each is within two spacings of the other. A spacing is the distance between rows, or between neighbors in either row if that's more, not counting across an aisle, though it does count across a reserved place. If a fixed aisle runs through a group, the part on each side sits together. To allow for this, a wedge's edge may be ragged by up to two seats.
 
 There are two limits. If either leaves a group in pieces, you still get a layout, and its `groups_in_pieces` lists that group.
 - **It isn't promised in a hall with reserved places,** which can make it impossible. The package still tries.
 - **A `row_count` so high that some rows have only one seat between aisles can make it impossible too.** That takes a hall that spans more than 300 degrees, or a wide aisle. Two adjoining rows may then have no seats near each other, or a row may have no seat at all, and a group that spans them is in pieces. Ask for fewer rows.
 
 ## What's proved
-Of `arrange` itself:
-- In any layout that it returns, every group has exactly its head count, and there are no other seats.
-- Going along any row by seat number, the groups come in the order that you gave.
-- It never loops forever.
+These hold of any layout that `arrange` returns. The package decides a plan in whole billionths of a degree, and the layout is proved to put each seat at the plan's angle and distance. The proofs say nothing of a call that panics.
 
-And of the steps inside it:
-- None of the row counts that were considered was found to permit larger seats than the chosen one. For each count, the size that's found passes the package's own test for room, and the next size up doesn't, or is too deep. That test, and whether enough counts are considered, are only tested.
-- Cutting a row around blocked angles leaves none of them in it, and spreading seats along one of the pieces keeps them inside it and a full step apart. Working out those angles from lengths is only tested.
+- **Head counts.** Every group has exactly its head count, and there are no other seats.
+- **Order.** Each row's seats are numbered from 0 in clockwise order, no two people get the same seat, and the groups come in the order that you gave.
+- **No overlap.** Each seat keeps a margin, as an angle, from every other seat in its row, from the hall's two ends, and from every aisle and reserved place, even around the back of the hall. Rows are a seat and a gap apart, and stay between the open floor and the outer edge. The prover can't follow trigonometry, so that each margin is wide enough is only tested, as is the rounding when angles and fractions of the radius become positions.
+- **Sitting together.** `groups_in_pieces` lists exactly the groups that skip a row, or have two adjoining rows with no close seats, on one side of an aisle. Working out what angle counts as close is only tested, and so is the list's being empty when it should be.
+- **Seat size.** The size passes the package's own test for room, and the next size up doesn't, or is too deep. A row count that you ask for is the one you get. Otherwise, no count that you could have asked for is found to give larger seats, or the same seats in fewer rows, with one exception. Once a smaller count has no room for the chosen size, even with nothing reserved, it and those below it aren't tried. That skipping them loses nothing is only tested, as is the test for room.
+- **Refusals.** A number that's out of range is always refused, and any reason but `:no_room` is true of the request. That `:no_room` is deserved is only tested.
+- **It never loops forever.**
 
-It's checked on every call that each row's seats are in clockwise order and a full step apart. Each wedge is also checked on every call, for sitting together and for its edge, and the package searches for another seating if it fails. If the search finds none, you still get a layout, with some group in pieces.
+The proofs about the distance between rows, their depth and the best row count leave out a `gap_ratio` over 10^13, where only one row can fit.
+
+Inside the search, a wedge that's accepted is proved to skip no row, to have close seats in adjoining rows, and to keep its edge within the limit that's being tried.
+
+## What's checked on every call
+`arrange` would panic if one of these failed, and the proofs above rely on them:
+- The aisles that follow groups are in clockwise order, and within the opening.
+- Nobody is seated past an aisle until all the seats before it are taken, so an aisle splits at most one group.
 
 ## What's only tested
-The geometry is tested on chosen and generated halls, by measuring the returned positions:
+The geometry is tested by measuring the returned positions, in chosen and generated halls. Those have any opening and row count, both kinds of aisle, and reserved places.
 - No seat overlaps another seat, an aisle, a reserved place or the hall's edges.
-- With nothing reserved, that search succeeds and every group sits together, within the limits above.
+- Every group sits together, within the limits above, and `groups_in_pieces` agrees with the measurements.
 - Groups form wedges whose edges are ragged by two seats at most, and an aisle that follows a group has it all on one side.
-- Facing directions, labels and bounds are right, and rows are about equally spaced.
+- Facing directions, bounds, and each label's anchor, rim and angle are right.
 - Sensible requests succeed, and senseless ones are refused without a panic.
-- Seats are as large as a plain model says they can be, in halls with at most one fixed aisle and nothing reserved. In generated halls, asking for a row count never gives larger seats.
+- With nothing reserved, seats are as large as a plain model says they can be, in any number of rows. With reserved places, slightly larger seats don't fit in the chosen rows, but **a size that's larger still may fit and be missed.** That happened in about 1% of drawn halls, by up to 12%.
+- Asking for a row count never gives larger seats.
+
+That rows are about equally spaced is tested in a few plain halls.
