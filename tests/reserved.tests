@@ -47,6 +47,22 @@ test "a row count is still tried when a reserved place only lets it fit larger s
   expect layout.row_radii.size == 10 and layout.seat_diameter > 0.54
 }
 
+// In each of these, larger seats push a row forward until it's clear of the place.
+test "a hall isn't refused because only large seats get a row past a reserved place" {
+  hall = Hall { ..hall_with(Point.polar(0.0, 13.0), 5.5, opening: 45.0), row_count: 2 }
+  expect checked(groups_of([2]), hall).seat_diameter.is_near(2.27, 0.001)
+}
+
+test "seats aren't squeezed in behind a reserved place if large ones fit in front of it" {
+  hall = Hall { ..hall_with(Point.polar(0.0, 10.0), 5.0, opening: 60.0), row_count: 10 }
+  expect checked(groups_of([20]), hall).seat_diameter.is_near(0.545, 0.001)
+}
+
+test "a row count is chosen even if it only fits a few of the larger sizes" {
+  layout = checked(groups_of([1]), hall_with(Point.polar(0.0, 9.0), 1.5, opening: 20.0))
+  expect layout.row_radii.size == 2 and layout.seat_diameter.is_near(2.208, 0.001)
+}
+
 test "a reserved place that covers the hall leaves no room" {
   expect arrange(
     groups_of([each(1, 500)]),

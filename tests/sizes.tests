@@ -157,13 +157,12 @@ test "the seats fit in the chosen rows, and larger ones fit in no number of rows
 }
 
 // The place covers the hall from 49.5 to 96.5 from the center. Only sizes from about 3.88 to 4.006
-// take a 14th row past it while still fitting between the walls. The search of 14 rows steps over
-// that range, and the search of 15 finds it, so the layout has a front row that it doesn't need.
-test "a size that only fits in a narrow range, past a reserved place, can be missed" {
+// take a 14th row past it while still fitting between the walls.
+test "a size that only fits in a narrow range, past a reserved place, gets no needless row" {
   groups = [Group { name: "one", head_count: 1 }]
   reserved = [Reserved { center: Point { x: 0.0, y: -73.0 }, radius: 23.5 }]
   hall = Hall { radius: 100.0, opening: 5.0, inner_ratio: 0.0, gap_ratio: 0.0, reserved }
   layout = arrange(groups, hall)
-  expect layout.seat_diameter.is_near(4.006, 0.001) and layout.row_radii.size == 15
+  expect layout.seat_diameter.is_near(4.006, 0.001) and layout.row_radii.size == 14
   expect has_room(groups, hall, 14, layout.seat_diameter)
 }
