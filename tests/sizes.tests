@@ -2,7 +2,9 @@
 // at a time, in radians, and shares no code with the package.
 
 import math { pi, tau }
+import random
 import seats { Group, Hall, Point, Reserved, arrange }
+import ./rules { groups_of }
 import ./sketch { HeadCount, Sketch }
 
 // Seats in the row are centered within `end` of the top, and outside the blocked spans. They're a
@@ -147,11 +149,53 @@ test "the seats fit in the chosen rows, and larger ones fit in no number of rows
     expect full <= diameter or not has_room(groups, hall, row_count, full)
   }
 
-  // With reserved places, NOTES.md allows the search to miss a size between those.
-  if hall.reserved.is_empty() {
-    expect not has_room(groups, hall, chosen - 1, diameter)
-    for row_count in 1..=seat_count {
-      expect not has_room(groups, hall, row_count, diameter + rounding)
+  expect not has_room(groups, hall, chosen - 1, diameter)
+  for row_count in 1..=seat_count {
+    expect not has_room(groups, hall, row_count, diameter + rounding)
+  }
+}
+
+// Returns the seat diameter, or 0 if the request is refused for lack of room.
+fn diameter_in(groups: [Group], hall: Hall) -> F64 {
+  arrange(groups, hall).seat_diameter catch :no_room { 0.0 }
+}
+
+// The search may miss sizes that only fit in a range this narrow: a millionth of the radius.
+const narrow_range = 1e-4
+
+// Tries sizes all the way from this one to the largest that the rows have depth for.
+fn expect_nothing_larger(groups: [Group], hall: Hall, row_count: Int, diameter: F64, tries: Int) {
+  span = deepest(hall, row_count) - diameter
+  if span <= 0.0 { return }
+
+  for step in 1..=tries {
+    trial = diameter + rounding + span * F64(step) / F64(tries + 1)
+    expect not has_room(groups, hall, row_count, trial)
+      or not has_room(groups, hall, row_count, trial + narrow_range)
+  }
+}
+
+// Reserved places take much of the back of these halls, so whether a size fits depends on where it
+// puts the rows.
+test "no larger size fits, however far it is from the one that was found" (seed: u64) {
+  var rng = random.new(seed)
+  for _ in 0..5 {
+    groups = groups_of([rng.between(1, 12)])
+    opening = 5.0 + rng.float() * 55.0
+    reserved = List.filled_by(rng.between(1, 2), _ => Reserved {
+      center: Point.polar((rng.float() - 0.5) * opening / 2.0, 60.0 + rng.float() * 70.0),
+      radius: 10.0 + rng.float() * 45.0,
+    })
+
+    hall = Hall { radius: 100.0, opening, gap_ratio: rng.float(), reserved }
+    for row_count in 1..=groups[0].head_count {
+      asked = diameter_in(groups, Hall { ..hall, row_count })
+      expect_nothing_larger(groups, hall, row_count, asked, tries: 30)
+    }
+
+    chosen = diameter_in(groups, hall)
+    for row_count in 1..=100 {
+      expect_nothing_larger(groups, hall, row_count, chosen, tries: 10)
     }
   }
 }
