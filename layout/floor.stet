@@ -9,7 +9,7 @@ import ./arcs { Arc, Blocked, are_apart }
 
 // A seat's diameter is a whole number of grains, so that sizes can be searched and compared
 // exactly.
-const grains_per_radius = 1 << 40
+pub const grains_per_radius = 1 << 40
 
 // Proofs about floats need a range. A gap that's wider than this only leaves room for one row.
 pub const widest_proved_gap = 1e13
@@ -79,6 +79,33 @@ pub fn Floor.rows(self, row_count: RowCount, size: SeatSize) -> List<Row> {
     rows_behind = F64(row_count - 1 - row)
     @row(1.0 - diameter / 2.0 - rows_behind * pitch, diameter / 2.0, pitch)
   })
+}
+
+// Returns rows that have all the room that any size from `low` to `high` would leave. They're only
+// for ruling those sizes out, since a seat on them may overlap a reserved place.
+pub fn Floor.roomiest_rows(self, row_count: RowCount, low: SeatSize, high: SeatSize) -> List<Row> {
+  // The smallest seats do best against the walls, the aisles and each other.
+  var rows = Floor { ..self, reserved: [] }.rows(row_count, low)
+  for index, edit row in rows {
+    var spans = List<Blocked>()
+    for disc in @reserved {
+      // A seat moves in a straight line as it grows. So if it overlaps a circle at both ends of the
+      // range, it does so all the way.
+      at_low = @margin_from(disc, low, row_count - 1 - index) else continue
+      at_high = @margin_from(disc, high, row_count - 1 - index) else continue
+      block(edit spans, disc.angle, min(at_low, at_high), row.step / 2)
+    }
+
+    if not spans.is_empty() { row.arcs = row.arcs.flat_map(arc => arc.without(spans)) }
+  }
+
+  rows
+}
+
+fn Floor.margin_from(self, disc: Disc, size: SeatSize, rows_behind: Size) -> Margin? {
+  diameter = F64(size) / F64(grains_per_radius)
+  radius = 1.0 - diameter / 2.0 - F64(rows_behind) * (diameter * (1.0 + @gap))
+  margin_from_point(disc.radius + diameter / 2.0, radius, disc.distance)
 }
 
 pub fn Floor.is_ring(self) -> Bool { @half_opening == half_turn }

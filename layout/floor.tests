@@ -1,3 +1,4 @@
+import random
 import ./angles { ticks_per_degree }
 
 fn floor_of(opening: Int, inner_radius: F64 = 0.0, gap: F64 = 0.0) -> Floor {
@@ -30,4 +31,37 @@ test "a half circle holds three of those between its walls" {
 
 test "a row that's narrower than a seat holds none" {
   expect capacities(floor_of(20).rows(4, size_of(0.2))) == [0, 0, 1, 1]
+}
+
+// Rounding may move the end of an arc by a tick or two.
+test "the roomiest rows have all the room that a size in their range has" (seed: u64) {
+  var rng = random.new(seed)
+  floor = Floor {
+    ..floor_of(each(40, 180, 355, 360), gap: rng.float()),
+    aisles: [
+      Strip { angle: rng.between(-20, 20) * ticks_per_degree, half_width: rng.float() / 9.0 },
+    ],
+    reserved: List.filled_by(3, _ => Disc {
+      angle: rng.between(-180, 180) * ticks_per_degree,
+      distance: rng.float() * 1.3,
+      radius: rng.float() / 2.0,
+    }),
+    group_aisle_half_width: if rng.chance(0.5) { rng.float() / 9.0 } else { none },
+  }
+
+  // The largest seats of the range may be too deep for the rows.
+  row_count = rng.between(1, 12)
+  deepest = floor.full_depth_size(row_count) else panic("a dozen rows fit")
+  size = rng.between(deepest / 4, deepest)
+  low = rng.between(size / 2, size)
+  high = rng.between(size, min(2 * low + 1, grains_per_radius))
+
+  roomiest = floor.roomiest_rows(row_count, low, high)
+  for index, row in floor.rows(row_count, size) {
+    roomy = roomiest[index]
+    expect roomy.step <= row.step and roomy.aisle_margin <= row.aisle_margin
+    for arc in row.arcs {
+      expect roomy.arcs.any(wider => wider.first - 2 <= arc.first and arc.last <= wider.last + 2)
+    }
+  }
 }

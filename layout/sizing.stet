@@ -1,11 +1,17 @@
 // Chooses the row count and the seat size.
 
 import ./blocs { has_room }
-import ./floor { Floor, RowCount, SeatSize, more_rows_are_shallower, widest_proved_gap }
+import ./floor {
+  Floor, RowCount, SeatSize, grains_per_radius, more_rows_are_shallower, widest_proved_gap,
+}
 import ./search { boundary }
 
 // Even for a few seats, this many rows are tried, to reach any floor in front of reserved places.
 const rows_always_tried = 100
+
+// A range of sizes that's this narrow is given up if its smallest doesn't fit. Otherwise, two
+// reserved places that only just close a gap could have every size tried, one by one.
+const narrow_range = grains_per_radius / 1_000_000
 
 pub data Fit { row_count: RowCount, size: SeatSize }
 
@@ -72,33 +78,65 @@ pub spec fn is_no_better(
     }
 }
 
-// Returns the largest size at which everyone fits in this many rows. With reserved places, it can
-// miss a larger one at which the rows happen to pass them better.
+// Returns the largest size at which everyone fits in this many rows.
 pub fn largest_size(floor: Floor, blocs: [Size], row_count: RowCount) -> SeatSize? {
   claim if result is some(size) { fits(floor, blocs, row_count, size) }
   claim if result is some(size) { floor.has_depth_for(row_count, size) }
-
-  // One grain more would be too deep for the hall, or would leave someone out.
-  claim if result is some(size) and floor.full_depth_size(row_count) is some(deepest) {
-    size <= deepest and (size == deepest or not fits(floor, blocs, row_count, size + 1))
-  }
-
   claim if floor.full_depth_size(row_count) is some(deepest)
       and fits(floor, blocs, row_count, deepest) {
     result == deepest
   }
 
-  limit = try floor.full_depth_size(row_count)
-  var size = limit, too_large = limit + 1
-  while not fits(floor, blocs, row_count, size) {
-    invariant size < too_large <= limit + 1
-    invariant too_large > limit or not fits(floor, blocs, row_count, too_large)
+  deepest = try floor.full_depth_size(row_count)
+  if fits(floor, blocs, row_count, deepest) { return deepest }
+  largest_between(floor, blocs, row_count, 2, deepest)
+}
 
-    too_large = size
-    size = try SeatSize.of(size / 2)
+// Returns the largest size from `low` to `high` at which everyone fits. Bisecting wouldn't do,
+// since a size may fit although a smaller one doesn't, by moving a row off a reserved place.
+fn largest_between(
+  floor: Floor,
+  blocs: [Size],
+  row_count: RowCount,
+  low: SeatSize,
+  high: SeatSize,
+) -> SeatSize? {
+  require low <= high
+  decreases high - low
+
+  claim if result is some(size) { low <= size <= high and fits(floor, blocs, row_count, size) }
+  claim every size: SeatSize {
+    if low <= size <= high and (result is not some(found) or size > found) {
+      is_ruled_out(floor, blocs, row_count, size)
+    }
   }
 
-  boundary(size, too_large, trial => fits(floor, blocs, row_count, trial))
+  if not may_fit(floor, blocs, row_count, low, high) { return none }
+  if low == high { return low }
+
+  middle = (low + high) / 2
+  largest_between(floor, blocs, row_count, middle + 1, high)
+    else largest_between(floor, blocs, row_count, low, middle)
+}
+
+spec fn is_ruled_out(floor: Floor, blocs: [Size], row_count: RowCount, size: SeatSize) -> Bool {
+  any low: SeatSize {
+    any high: SeatSize {
+      low <= size <= high and not may_fit(floor, blocs, row_count, low, high)
+    }
+  }
+}
+
+// Returns false if no size in the range fits, or if it's narrow and its smallest doesn't.
+fn may_fit(
+  floor: Floor,
+  blocs: [Size],
+  row_count: RowCount,
+  low: SeatSize,
+  high: SeatSize,
+) -> Bool {
+  if high - low <= min(low, narrow_range) { return fits(floor, blocs, row_count, low) }
+  has_room(floor.roomiest_rows(row_count, low, high), blocs)
 }
 
 // Returns a row count that seats everyone while filling the hall's depth, since any more rows than
