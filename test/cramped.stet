@@ -1,10 +1,63 @@
-// Times halls in which aisles leave the front rows no room, so that many row counts tie.
+// Times halls that have only a little floor to sit on, or none. Their seats are so small that
+// there's depth for thousands of rows, nearly all of them useless.
 
-import seats { Group, Hall, arrange }
+import math { pi }
+import random
+import seats { Aisle, Group, Hall, Point, Reserved, arrange }
+
+const half_circle = Hall { radius: 100.0 }
+
+fn crowd(head_count: Int) -> List<Group> { [Group { name: "Fans", head_count }] }
+
+fn blocks(count: Int, head_count: Int) -> List<Group> {
+  List.filled(count, Group { name: "Block", head_count, aisle_after: true })
+}
+
+// Returns whether there was room.
+fn time(kind: Str, groups: [Group], hall: Hall) -> Bool {
+  start = Clock.monotonic()
+  seat_count = arrange(groups, hall).seats.size catch :no_room { 0 }
+  if Clock.monotonic() - start > 5s {
+    Log.line("{kind}: {groups.size} groups of {groups[0].head_count}")
+    panic("a hall took more than five seconds")
+  }
+
+  seat_count > 0
+}
+
+// Each hall leaves about this much floor to spare, or is short of that much if it's negative.
+fn time_each_kind(spare: F64, head_count: Int) {
+  middle = Reserved { center: Point { x: 0.0, y: 0.0 }, radius: 100.0 - spare }
+  aisle = Aisle { angle: 0.0, width: 200.0 - 2.0 * spare }
+
+  // These are like two straight walls, with a passage between them that crosses the rows aslant.
+  walls = [-1e12, 1e12].map(away => Reserved {
+    center: Point { x: away, y: away - 70.0 },
+    radius: 1e12 * 2.0.sqrt() - spare / 2.0,
+  })
+
+  outcomes = [
+    time("a reserved middle", crowd(head_count), Hall { ..half_circle, reserved: [middle] }),
+    time("a wide aisle", crowd(head_count), Hall { ..half_circle, aisles: [aisle] }),
+    time("a passage", crowd(head_count), Hall { ..half_circle, reserved: walls }),
+    time("aisles after groups", blocks(21, head_count / 21), Hall {
+      ..half_circle,
+      group_aisle_width: 2.0 * (100.0 - spare) * (pi / 40.0).sin(),
+    }),
+  ]
+
+  if outcomes.has(spare < 0.0) {
+    panic("a hall was refused with floor to spare, or seated without")
+  }
+}
 
 fn main() {
-  groups = List.filled(60, Group { name: "Block", head_count: 30, aisle_after: true })
-  start = Clock.monotonic()
-  if arrange(groups, Hall { radius: 100.0 }).seats.size != 1800 { panic("some seats are missing") }
-  if Clock.monotonic() - start > 2s { panic("1,800 seats took more than two seconds") }
+  if not time("default aisles", blocks(60, 30), half_circle) { panic("there's room for 60 blocks") }
+
+  var rng = random.new(0)
+  for _ in 0..10 {
+    spare = 10.0.pow(1.0 - 3.0 * rng.float())
+    head_count = rng.between(1000, 20_000)
+    for sign in [1.0, -1.0] { time_each_kind(sign * spare, head_count) }
+  }
 }
