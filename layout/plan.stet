@@ -8,7 +8,7 @@ import ./pieces
 import ./request
 import ./sections { side_of }
 import ./seating
-import ./sizing { Fit }
+import ./sizing { Fit, is_best }
 import ./sweep { Place, is_in_order, sweep }
 
 pub data Plan {
@@ -77,11 +77,11 @@ pub fn plan_for(groups: [Group], hall: Hall) -> Plan fails Problem {
   claim if succeeds { result.blocs.sum() == result.places.size }
   claim if succeeds {
     result.rows.size >= 1
-      and request.is_best(
+      and is_best(
         Fit { row_count: result.rows.size, size: result.size },
         result.floor,
         result.blocs,
-        hall.row_count,
+        request.counts_for(result.blocs, hall.row_count),
       )
   }
 

@@ -2,8 +2,11 @@
 
 import ../seats { Aisle, Group, Hall, Problem, Reserved }
 import ./angles { Margin, from_degrees }
-import ./floor { Disc, Floor, RowCount, Strip, widest_proved_gap }
-import ./sizing { Fit, choose_rows, is_no_better, largest_size }
+import ./floor { Disc, Floor, SeatSize, Strip }
+import ./sizing { Counts, Fit, best_fit, is_best, is_ruled_out }
+
+// Even for a few seats, this many rows are tried, to reach any floor in front of reserved places.
+const rows_always_tried = 100
 
 // Says whether the request has this problem. Whether there's room can't be told from its numbers.
 pub spec fn has_fault(problem: Problem, groups: [Group], hall: Hall) -> Bool {
@@ -203,30 +206,33 @@ fn is_length(length: F64) -> Bool { 0.0 <= length <= F64.max_value() }
 // Returns the largest seats that fit, in the row count that was asked for if there is one.
 pub fn fit(floor: Floor, blocs: [Size], asked_for: Int?) -> Fit fails Problem {
   claim if succeeds { floor.has_depth_for(result.row_count, result.size) }
-  claim if succeeds { is_best(result, floor, blocs, asked_for) }
+  claim if succeeds { is_best(result, floor, blocs, counts_for(blocs, asked_for)) }
   claim if asked_for is some(count) and not (1 <= count <= blocs.sum()) {
     fails :bad_row_count
   } else {
     succeeds or fails :no_room
   }
 
-  count = asked_for else return choose_rows(floor, blocs) else fail :no_room
-  if not (1 <= count <= blocs.sum()) { fail :bad_row_count }
-  Fit { row_count: count, size: largest_size(floor, blocs, count) else fail :no_room }
+  claim if fails :no_room {
+    every size: SeatSize {
+      is_ruled_out(floor, blocs, counts_for(blocs, asked_for), size)
+    }
+  }
+
+  var counts = Counts { fewest: 1, most: max(blocs.sum(), rows_always_tried) }
+  if asked_for is some(count) {
+    if not (1 <= count <= blocs.sum()) { fail :bad_row_count }
+    counts = Counts { fewest: count, most: count }
+  }
+
+  best_fit(floor, blocs, counts) else fail :no_room
 }
 
-// The size is the largest that's found for the row count. That's the count that was asked for, or
-// else one that's no worse than any which could have been.
-pub spec fn is_best(best: Fit, floor: Floor, blocs: [Size], asked_for: Int?) -> Bool {
-  largest_size(floor, blocs, best.row_count) == best.size
-    and if asked_for is some(row_count) {
-      best.row_count == row_count
-    } else {
-      floor.gap > widest_proved_gap or every row_count: RowCount {
-        if row_count <= max(blocs.sum(), 100)
-            and largest_size(floor, blocs, row_count) returns some(size) {
-          is_no_better(floor, blocs, best, row_count, size)
-        }
-      }
-    }
+// The count that was asked for, or else any that could have been, and at least a hundred.
+pub spec fn counts_for(blocs: [Size], asked_for: Int?) -> Counts {
+  if asked_for is some(count) and 1 <= count <= 1 << 56 {
+    Counts { fewest: count, most: count }
+  } else {
+    Counts { fewest: 1, most: blocs.sum().clamp(100, 1 << 56) }
+  }
 }

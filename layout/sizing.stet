@@ -1,4 +1,7 @@
-// Chooses the row count and the seat size.
+// Chooses the seat size and the row count.
+//
+// Rows are counted from the outer edge, so one more never takes any room away. Each size is
+// therefore tried in as many rows as there's depth for, and the count is chosen afterward.
 
 import ./blocs { has_room }
 import ./floor {
@@ -6,168 +9,116 @@ import ./floor {
 }
 import ./search { boundary }
 
-// Even for a few seats, this many rows are tried, to reach any floor in front of reserved places.
-const rows_always_tried = 100
-
 // A range of sizes that's this narrow is given up if its smallest doesn't fit. Otherwise, two
 // reserved places that only just close a gap could have every size tried, one by one.
 const narrow_range = grains_per_radius / 1_000_000
 
 pub data Fit { row_count: RowCount, size: SeatSize }
 
-// Returns the row count that permits the largest seats, and the fewest rows if there's a tie.
-pub fn choose_rows(floor: Floor, blocs: [Size]) -> Fit? {
-  claim if result is some(best) { largest_size(floor, blocs, best.row_count) == best.size }
-  claim if result is some(best) and floor.gap <= widest_proved_gap {
-    every row_count in 1..=max(blocs.sum(), 100) {
-      if largest_size(floor, blocs, row_count) is some(size) {
-        is_no_better(floor, blocs, best, row_count, size)
-      }
-    }
+// The row counts to choose from.
+pub data Counts { fewest: RowCount, most: RowCount } where fewest <= most
+
+// Returns the largest seats that fit, in the fewest rows that hold them.
+pub fn best_fit(floor: Floor, blocs: [Size], counts: Counts) -> Fit? {
+  claim if result is some(best) {
+    is_best(best, floor, blocs, counts)
+  } else {
+    every size: SeatSize { is_ruled_out(floor, blocs, counts, size) }
   }
 
-  most_rows = most_useful_rows(floor, blocs)
-  var best = Fit { row_count: most_rows, size: try largest_size(floor, blocs, most_rows) }
-  var fewest_rows = most_rows
-
-  // Once a count has no room for seats of the best size, no smaller count has room for larger ones.
-  // That's only sure without reserved places, since a change of size can move a row off one of
-  // them.
-  unreserved = Floor { ..floor, reserved: [] }
-  while fewest_rows > 1 and fits(unreserved, blocs, fewest_rows - 1, best.size) {
-    invariant fewest_rows <= best.row_count <= most_rows
-    invariant largest_size(floor, blocs, best.row_count) == best.size
-    invariant every row_count in fewest_rows..=most_rows {
-      if largest_size(floor, blocs, row_count) is some(size) {
-        size < best.size or (size == best.size and row_count >= best.row_count)
-      }
-    }
-
-    fewest_rows -= 1
-    if largest_size(floor, blocs, fewest_rows) is some(size) and size >= best.size {
-      best = Fit { row_count: fewest_rows, size }
-    }
-  }
-
-  prove every row_count in most_rows + 1..=max(blocs.sum(), 100) {
-    if floor.gap <= widest_proved_gap and floor.full_depth_size(row_count) is some(size) {
-      size <= best.size
-    }
-  } by {
-    more_rows_are_shallower(floor, most_rows, row_count)
-    if most_rows + 1 < row_count { more_rows_are_shallower(floor, most_rows + 1, row_count) }
-  }
-
-  best
+  size = try largest_size(floor, blocs, counts, 2, grains_per_radius)
+  enough = rows_with_depth(floor, counts, size) else panic("the size was found to fit")
+  row_count = boundary(enough, counts.fewest - 1, trial => fits(floor, blocs, trial, size))
+  Fit { row_count, size }
 }
 
-// Another count has smaller seats than the best, or ties with it and has no fewer rows. The only
-// counts that are let off are those up to one which has no room for the best size, even with
-// nothing reserved.
-pub spec fn is_no_better(
-  floor: Floor,
-  blocs: [Size],
-  best: Fit,
-  row_count: RowCount,
-  size: SeatSize,
-) -> Bool {
-  size < best.size
-    or (size == best.size and row_count >= best.row_count)
-    or any too_few in row_count..best.row_count {
-      not fits(Floor { ..floor, reserved: [] }, blocs, too_few, best.size)
+// The seats fit, and wouldn't in one row fewer. Every larger size was ruled out.
+pub spec fn is_best(best: Fit, floor: Floor, blocs: [Size], counts: Counts) -> Bool {
+  counts.fewest <= best.row_count <= counts.most
+    and fits(floor, blocs, best.row_count, best.size)
+    and (best.row_count == counts.fewest or not fits(floor, blocs, best.row_count - 1, best.size))
+    and every size: SeatSize {
+      size <= best.size or is_ruled_out(floor, blocs, counts, size)
     }
 }
 
-// Returns the largest size at which everyone fits in this many rows.
-pub fn largest_size(floor: Floor, blocs: [Size], row_count: RowCount) -> SeatSize? {
-  claim if result is some(size) { fits(floor, blocs, row_count, size) }
-  claim if result is some(size) { floor.has_depth_for(row_count, size) }
-  claim if floor.full_depth_size(row_count) is some(deepest)
-      and fits(floor, blocs, row_count, deepest) {
-    result == deepest
+pub spec fn is_ruled_out(floor: Floor, blocs: [Size], counts: Counts, size: SeatSize) -> Bool {
+  any low: SeatSize {
+    any high: SeatSize {
+      low <= size <= high and not may_fit(floor, blocs, counts, low, high)
+    }
   }
-
-  deepest = try floor.full_depth_size(row_count)
-  if fits(floor, blocs, row_count, deepest) { return deepest }
-  largest_between(floor, blocs, row_count, 2, deepest)
 }
 
 // Returns the largest size from `low` to `high` at which everyone fits. Bisecting wouldn't do,
 // since a size may fit although a smaller one doesn't, by moving a row off a reserved place.
-fn largest_between(
+fn largest_size(
   floor: Floor,
   blocs: [Size],
-  row_count: RowCount,
+  counts: Counts,
   low: SeatSize,
   high: SeatSize,
 ) -> SeatSize? {
   require low <= high
   decreases high - low
 
-  claim if result is some(size) { low <= size <= high and fits(floor, blocs, row_count, size) }
+  claim if result is some(size) {
+    low <= size <= high and may_fit(floor, blocs, counts, size, size)
+  }
+
   claim every size: SeatSize {
     if low <= size <= high and (result is not some(found) or size > found) {
-      is_ruled_out(floor, blocs, row_count, size)
+      is_ruled_out(floor, blocs, counts, size)
     }
   }
 
-  if not may_fit(floor, blocs, row_count, low, high) { return none }
+  // A range is split untested if its smallest seats would take far more rows than its largest.
+  is_cheap_to_test = high <= 2 * low or has_depth(floor, counts.most, high)
+  if is_cheap_to_test and not may_fit(floor, blocs, counts, low, high) { return none }
   if low == high { return low }
 
   middle = (low + high) / 2
-  largest_between(floor, blocs, row_count, middle + 1, high)
-    else largest_between(floor, blocs, row_count, low, middle)
-}
-
-spec fn is_ruled_out(floor: Floor, blocs: [Size], row_count: RowCount, size: SeatSize) -> Bool {
-  any low: SeatSize {
-    any high: SeatSize {
-      low <= size <= high and not may_fit(floor, blocs, row_count, low, high)
-    }
-  }
+  largest_size(floor, blocs, counts, middle + 1, high)
+    else largest_size(floor, blocs, counts, low, middle)
 }
 
 // Returns false if no size in the range fits, or if it's narrow and its smallest doesn't.
-fn may_fit(
-  floor: Floor,
-  blocs: [Size],
-  row_count: RowCount,
-  low: SeatSize,
-  high: SeatSize,
-) -> Bool {
+fn may_fit(floor: Floor, blocs: [Size], counts: Counts, low: SeatSize, high: SeatSize) -> Bool {
+  row_count = rows_with_depth(floor, counts, low) else return false
   if high - low <= min(low, narrow_range) { return fits(floor, blocs, row_count, low) }
   has_room(floor.roomiest_rows(row_count, low, high), blocs)
 }
 
-// Returns a row count that seats everyone while filling the hall's depth, since any more rows than
-// that would need smaller seats. If no count does, it stops at one row for each seat, which is
-// enough unless reserved places take the back of the hall.
-fn most_useful_rows(floor: Floor, blocs: [Size]) -> RowCount {
-  claim fills_depth(floor, blocs, result)
-    or result >= max(blocs.sum(), 100)
-    or floor.full_depth_size(result + 1) is none
-
-  limit = rows_with_depth(floor, max(blocs.sum(), rows_always_tried))
-  var too_few = 0, enough = 1
-  while not fills_depth(floor, blocs, enough) {
-    if enough >= limit { return enough }
-    too_few = enough
-    enough = min(2 * enough, limit)
+// Returns the most rows that there's depth for, with seats of this size.
+fn rows_with_depth(floor: Floor, counts: Counts, size: SeatSize) -> RowCount? {
+  claim if result is some(most) {
+    counts.fewest <= most <= counts.most and floor.has_depth_for(most, size)
   }
 
-  boundary(enough, too_few, trial => fills_depth(floor, blocs, trial))
+  claim if floor.gap <= widest_proved_gap {
+    every row_count in counts.fewest..=counts.most {
+      if floor.has_depth_for(row_count, size) { result is some(most) and row_count <= most }
+    }
+  }
+
+  most = boundary(counts.fewest - 1, counts.most + 1, trial => has_depth(floor, trial, size))
+  prove every row_count in most + 1..=counts.most {
+    floor.gap > widest_proved_gap or not floor.has_depth_for(row_count, size)
+  } by {
+    if floor.gap <= widest_proved_gap and most + 1 < row_count {
+      more_rows_are_shallower(floor, most + 1, row_count)
+    }
+  }
+
+  if most >= counts.fewest { most } else { none }
 }
 
-// Returns as many of the wanted rows as there's depth for, with the smallest seats that there are.
-fn rows_with_depth(floor: Floor, wanted: RowCount) -> RowCount {
-  if floor.full_depth_size(wanted) is not none { return wanted }
-  boundary(1, wanted, trial => floor.full_depth_size(trial) is not none)
-}
-
-fn fills_depth(floor: Floor, blocs: [Size], row_count: RowCount) -> Bool {
-  floor.full_depth_size(row_count) is some(size) and fits(floor, blocs, row_count, size)
+fn has_depth(floor: Floor, row_count: RowCount, size: SeatSize) -> Bool {
+  floor.full_depth_size(row_count) is some(deepest) and size <= deepest
 }
 
 fn fits(floor: Floor, blocs: [Size], row_count: RowCount, size: SeatSize) -> Bool {
-  has_room(floor.rows(row_count, size), blocs)
+  claim if result { floor.has_depth_for(row_count, size) }
+
+  has_depth(floor, row_count, size) and has_room(floor.rows(row_count, size), blocs)
 }

@@ -5,30 +5,34 @@ fn floor_of(opening: Int, inner_radius: F64 = 0.0) -> Floor {
   Floor { half_opening: opening * ticks_per_degree / 2, inner_radius, gap: 0.0 }
 }
 
-fn best_fit(floor: Floor, seat_count: Size) -> Fit {
-  choose_rows(floor, [seat_count]) else panic("there's room")
+fn chosen(floor: Floor, seat_count: Size) -> Fit {
+  best_fit(floor, [seat_count], Counts { fewest: 1, most: 1000 }) else panic("there's room")
+}
+
+fn size_in(floor: Floor, seat_count: Size, row_count: RowCount) -> SeatSize? {
+  best_fit(floor, [seat_count], Counts { fewest: row_count, most: row_count })?.size
 }
 
 test "one row in a ring is as large as the formula for a chain of circles says" {
   for seat_count in 2..40 {
     sine = (180.0 / F64(seat_count)).to_radians().sin()
-    size = largest_size(floor_of(360), [seat_count], 1) else panic("there's room")
+    size = size_in(floor_of(360), seat_count, 1) else panic("there's room")
     expect drawn_diameter(size).is_near(2.0 * sine / (1.0 + sine), 1e-9)
   }
 }
 
 // Two rows need a diameter of 0.5. One row of 9 has 0.51, and one of 10 has 0.47.
 test "a second row is added just when it permits larger seats" {
-  expect best_fit(floor_of(360), 9).row_count == 1
-  expect best_fit(floor_of(360), 10).row_count == 2
+  expect chosen(floor_of(360), 9).row_count == 1
+  expect chosen(floor_of(360), 10).row_count == 2
 }
 
 test "no other row count permits larger seats" {
   floor = floor_of(each(5, 90, 180, 300, 360), each(0.0, 0.4, 0.9))
   seat_count = each(1, 2, 7, 60, 435)
-  best = best_fit(floor, seat_count)
+  best = chosen(floor, seat_count)
   for row_count in 1..=2 * best.row_count + 3 {
-    size = largest_size(floor, [seat_count], row_count) else continue
+    size = size_in(floor, seat_count, row_count) else continue
     expect size < best.size or (size == best.size and row_count >= best.row_count)
   }
 }
