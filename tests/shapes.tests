@@ -1,4 +1,4 @@
-import seats { Hall, Point, arrange }
+import seats { Hall, Point, Reserved, arrange }
 import ./rules { checked, distance, groups_of }
 
 test "three seats in a half circle are at its left, top and right" {
@@ -71,4 +71,16 @@ test "a hall that makes no sense is refused" {
   expect arrange(groups, Hall { ..hall, gap_ratio: bad }) fails :bad_gap_ratio
   expect arrange(groups, Hall { ..hall, row_count: each(0, 6) }) fails :bad_row_count
   expect arrange(groups, Hall { ..hall, opening: 1e-12 }) fails :no_room
+}
+
+fn refusal_of(hall: Hall) -> Text {
+  _ = arrange(groups_of([5]), hall) catch problem { return "{problem}" }
+  ""
+}
+
+test "a finite number that's refused as too small or too far is told the limit" {
+  expect refusal_of(Hall { radius: 1e-310 }).contains("2.3e-308")
+
+  far = Reserved { center: Point { x: 1e10, y: 0.0 }, radius: 1.0 }
+  expect refusal_of(Hall { radius: 1e-300, reserved: [far] }).contains("1.7e308")
 }
