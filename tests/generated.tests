@@ -71,3 +71,23 @@ test "numbers of any size are either refused or seated" (numbers: [F64; 10], ais
 
   _ = checked(groups, hall) catch _ { return }
 }
+
+test "a radius or a reserved place is only refused if it breaks a limit that the refusal states" (
+  numbers: [F64; 4],
+) {
+  [radius, x, y, place_radius] = numbers
+  reserved = [Reserved { center: Point { x, y }, radius: place_radius }]
+  _ = arrange([Group { name: "a", head_count: 3 }], Hall { radius, reserved }) catch problem {
+    text = "{problem}"
+    if problem is :bad_radius and radius.is_finite() and radius > 0.0 {
+      expect text.contains("2.3e-308") and radius < 2.3e-308
+    }
+
+    if problem is :bad_reserved(_) and numbers.all(n => n.is_finite()) and place_radius >= 0.0 {
+      expect text.contains("1.7e308")
+      expect (x / radius).hypot(y / radius) + place_radius / radius > 1.7e308
+    }
+
+    return
+  }
+}
