@@ -113,7 +113,7 @@ Problem is Shown {
       :no_seats => "there's nobody to seat"
       :negative_head_count(index) => "groups[{index}] has a negative head count"
       :too_many_seats => "the head counts add up to more than a list can hold"
-      :bad_radius => "the radius has to be positive and finite"
+      :bad_radius => "the radius has to be finite, and at least 2.3e-308"
       :bad_opening => "the opening has to be more than 0 degrees, and at most 360"
       :bad_inner_ratio => "inner_ratio has to be at least 0, and less than 1"
       :bad_gap_ratio => "gap_ratio has to be finite, and at least 0"
@@ -121,7 +121,7 @@ Problem is Shown {
         "aisles[{index}] needs an angle within the opening, and a finite width of at least 0"
       :bad_group_aisle_width => "group_aisle_width has to be finite, and at least 0"
       :bad_reserved(index) =>
-        "reserved[{index}] needs a finite center, and a finite radius of at least 0"
+        "reserved[{index}] needs a radius of at least 0, and has to end within 1.7e308 hall radii"
       :bad_row_count => "row_count has to be at least 1, and at most the number of seats"
       :no_room => "no room was found for the seats, however small they were made"
     }
