@@ -76,9 +76,12 @@ pub fn Floor.rows(self, row_count: RowCount, size: SeatSize) -> List<Row> {
   diameter = F64(size) / F64(grains_per_radius)
   pitch = diameter * (1.0 + @gap)
   List.filled_by(row_count, row => {
-    rows_behind = F64(row_count - 1 - row)
-    @row(1.0 - diameter / 2.0 - rows_behind * pitch, diameter / 2.0, pitch)
+    @row(@row_radius(diameter, row_count - 1 - row), diameter / 2.0, pitch)
   })
+}
+
+fn Floor.row_radius(self, diameter: F64, rows_behind: Size) -> F64 {
+  1.0 - diameter / 2.0 - F64(rows_behind) * (diameter * (1.0 + @gap))
 }
 
 // Returns rows that have all the room that any size from `low` to `high` would leave. They're only
@@ -104,8 +107,7 @@ pub fn Floor.roomiest_rows(self, row_count: RowCount, low: SeatSize, high: SeatS
 
 fn Floor.margin_from(self, disc: Disc, size: SeatSize, rows_behind: Size) -> Margin? {
   diameter = F64(size) / F64(grains_per_radius)
-  radius = 1.0 - diameter / 2.0 - F64(rows_behind) * (diameter * (1.0 + @gap))
-  margin_from_point(disc.radius + diameter / 2.0, radius, disc.distance)
+  margin_from_point(disc.radius + diameter / 2.0, @row_radius(diameter, rows_behind), disc.distance)
 }
 
 pub fn Floor.is_ring(self) -> Bool { @half_opening == half_turn }

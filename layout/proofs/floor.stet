@@ -79,7 +79,7 @@ proof fn depth_is_enough(diameter: F64, gap: F64, inner: F64, rows: F64, gaps: F
   claim diameter + behind * (diameter * (1.0 + gap)) <= 1.0 - inner + 1e-13
 }
 
-// This is why the search for the best row count can stop at one that fills the hall's depth.
+// This is why the most rows that there's depth for can be found by bisecting.
 pub proof fn more_rows_are_shallower(floor: Floor, fewer: RowCount, more: RowCount) {
   require floor.gap <= widest_proved_gap, fewer < more
   claim if floor.full_depth_size(more) is some(size) { floor.has_depth_for(fewer, size) }
