@@ -2,7 +2,7 @@
 
 ## Open questions
 - **What should happen when the seats' positions don't let a group sit together, with nothing reserved?** Groups have to sit together in any row count, while positions and refusals stay as they are. Both can't hold if so many rows are asked for that some have a lone seat. In a 355 degree hall with groups of 4 and 10 in 11 rows, eight rows have one seat at the top and three have two at the bottom, so one group has to span them. A wide aisle can do the same, or leave a row empty between two that have seats. Positions are kept and the request isn't refused, so that group is in pieces, and the layout lists it in `groups_in_pieces`. To close it, such seats would have to move, or the row count be refused.
-- **Should the search look harder for the largest seats when something's reserved?** A change of size can move a row off a reserved place, so a size may fit although a smaller one doesn't, and the search can miss it. In 19 of 1,500 drawn halls with reserved places, a larger size fitted: usually by 1 or 2%, and once by 12%. The search is kept, since trying every range of sizes would be slower and would move the seats in existing plans.
+- **Should a group that a reserved place cuts in two be listed as in pieces?** Sitting together only compares adjoining rows, and a spacing counts across a reserved place, so it often isn't. With a radius of 100, groups of 30, 10 and 30, and a place of radius 35 at (0, -70), the middle group has five seats on each side, seven diameters apart, and `groups_in_pieces` is empty. That follows the definition as it was given. The alternative is to list a group whose neighbors in a row have a reserved place between them and no way around it, which would only change that list.
 
 ## Rules that must always hold
 1. Every group gets exactly its head count, and no two people get the same seat.
@@ -10,7 +10,7 @@
 3. Every seat is inside the outer size and the opening angle.
 4. Groups appear in the same order in every row.
 5. Each group sits in one wedge, and an aisle that follows a group has that group on one side and the next on the other.
-6. No row count that was considered permits larger seats than the one that was chosen.
+6. No row count that was considered permits larger seats than the one that was chosen, apart from the narrow ranges of sizes that README.md describes.
 7. A request that can't be met is refused with its reason, and never gets a wrong plan.
 8. With nothing reserved, every group sits together, on each side of any fixed aisle. README.md says what that means, and the open question above is the one exception.
 9. In any hall, `groups_in_pieces` lists exactly the groups that don't sit together.
@@ -20,6 +20,7 @@
 - If two row counts are found to permit the same seat size, the smaller count is chosen.
 - The search tries at most one row for each seat, or 100 rows if that's more. Floor that only more rows would reach isn't found.
 - A row count that's asked for is from 1 to the number of seats.
+- In a horseshoe that's nearly closed, the ends of the rows leave room for an aisle that follows a group, wherever it's put. That costs about 3% of the seat size at 359 degrees, with an aisle a fifth of the radius wide.
 - A row is still counted if it has no seats, as when aisles or reserved places cover it.
 - Seats may touch an aisle, a reserved place or an edge. The gap is only kept between seats. But where a thin aisle or a reserved place cuts a row, seats keep half a diameter and half a gap from its middle, since those on either side are neighbors.
 - Between two aisles, edges are kept within one seat if the search finds a way, and otherwise within two.
@@ -27,6 +28,7 @@
 - A ring starts and ends at the bottom, and no seat lies across that line.
 - If any group in a ring has an aisle after it, there's also one where the ring closes. In other halls, an aisle after the last group is ignored.
 - An empty group gets no seats and no label, and never causes two aisles side by side. A request with no seats at all is refused.
-- A fixed aisle has to be within the opening, and splits at most one group. A reserved place may be anywhere, and any of them may overlap.
+- A fixed aisle has to be within the opening, and splits at most one group. A reserved place may be anywhere within 1.7e308 radii, and any of them may overlap.
+- The radius has to be at least 2.3e-308, since positions lose their precision below that.
 - Labels aren't moved apart, so those of two thin wedges may collide.
 - Only memory limits the number of seats.

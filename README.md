@@ -50,7 +50,9 @@ Positions are as in SVG: the hall's center is (0, 0), and y grows downward. Angl
 | `bounds` | The smallest box around the seats. |
 | `groups_in_pieces` | The groups that couldn't be seated together. It's usually empty, and the next section says when it may not be. |
 
-A plain hall of 1,000 seats takes under a millisecond, 100,000 under a tenth of a second, and a million under a second. Large reserved places, dozens of group aisles and thousands of rows make it slower.
+A plain hall of 1,000 seats takes under a millisecond, 100,000 under a tenth of a second, and a million under a second. Dozens of group aisles, thousands of rows and reserved places that leave only a sliver of floor make it slower.
+
+Beside a reserved place, a seat size may fit although a smaller one doesn't, since it puts the rows elsewhere. The search allows for that, but it can miss sizes that only fit in a range narrower than a millionth of the radius.
 
 ## Groups sit together
 A group skips no row between its front row and its back row. Wherever it has two adjoining rows, one of its seats in each is within two spacings of the other. A spacing is the distance between rows, or between neighbors in either row if that's more, not counting across an aisle, though it does count across a reserved place. If a fixed aisle runs through a group, the part on each side sits together. To allow for this, a wedge's edge may be ragged by up to two seats.
@@ -66,11 +68,11 @@ These hold of any layout that `arrange` returns. The package decides a plan in w
 - **Order.** Each row's seats are numbered from 0 in clockwise order, no two people get the same seat, and the groups come in the order that you gave.
 - **No overlap.** Each seat keeps a margin, as an angle, from every other seat in its row, from the hall's two ends, and from every aisle and reserved place, even around the back of the hall. Rows are a seat and a gap apart, and stay between the open floor and the outer edge. The prover can't follow trigonometry, so that each margin is wide enough is only tested, as is the rounding when angles and fractions of the radius become positions.
 - **Sitting together.** `groups_in_pieces` lists exactly the groups that skip a row, or have two adjoining rows with no close seats, on one side of an aisle. Working out what angle counts as close is only tested, and so is the list's being empty when it should be.
-- **Seat size.** The size passes the package's own test for room, and the next size up doesn't, or is too deep. A row count that you ask for is the one you get. Otherwise, no count that you could have asked for is found to give larger seats, or the same seats in fewer rows, with one exception. Once a smaller count has no room for the chosen size, even with nothing reserved, it and those below it aren't tried. That skipping them loses nothing is only tested, as is the test for room.
-- **Refusals.** A number that's out of range is always refused, and any reason but `:no_room` is true of the request. That `:no_room` is deserved is only tested.
+- **Seat size.** The size passes the package's own test for room. A row count that you ask for is the one you get, and otherwise the size doesn't pass in one row fewer. Every larger size is in a range that the search ruled out, in as many rows as there's depth for. That ruling out a range loses nothing, and that fewer rows never have more room, are only tested, as is the test for room.
+- **Refusals.** A number that's out of range is always refused, and any reason but `:no_room` is true of the request. The search only gives up once it has ruled out every size, but that `:no_room` is deserved is only tested.
 - **It never loops forever.**
 
-The proofs about the distance between rows, their depth and the best row count leave out a `gap_ratio` over 10^13, where only one row can fit.
+The proofs about the distance between rows, their depth and how many there's depth for leave out a `gap_ratio` over 10^13, where only one row can fit.
 
 Inside the search, a wedge that's accepted is proved to skip no row, to have close seats in adjoining rows, and to keep its edge within the limit that's being tried.
 
@@ -86,7 +88,8 @@ The geometry is tested by measuring the returned positions, in chosen and genera
 - Groups form wedges whose edges are ragged by two seats at most, and an aisle that follows a group has it all on one side.
 - Facing directions, bounds, and each label's anchor, rim and angle are right.
 - Sensible requests succeed, and senseless ones are refused without a panic.
-- With nothing reserved, seats are as large as a plain model says they can be, in any number of rows. With reserved places, slightly larger seats don't fit in the chosen rows, but **a size that's larger still may fit and be missed.** That happened in about 1% of drawn halls, by up to 12%.
+- Seats are as large as a plain model says they can be, in any number of rows, and no row is needless. With reserved places, the model is asked about a sample of the larger sizes.
 - Asking for a row count never gives larger seats.
+- A hall with little floor to sit on, or none, is seated or refused within seconds.
 
 That rows are about equally spaced is tested in a few plain halls.
