@@ -39,6 +39,7 @@ fn seat_angles(rows: [Row], blocs: [Size], aisles: [Angle]) -> List<List<Angle>>
 
   var angles = List.filled(rows.size, List<Angle>())
   for index, bloc in blocs {
+    // The seats so far are all before the last aisle, so the next bloc stays clear of them.
     invariant index == blocs.size or every i, row in rows {
       every angle in angles[i] { index > 0 and angle <= aisles[index - 1] - row.aisle_margin }
     }
