@@ -23,6 +23,22 @@ test "a reserved place that's away from the rows changes nothing" {
   expect arrange(groups, hall_with(center, 2.0)) == arrange(groups, Hall { radius: 10.0 })
 }
 
+test "a pillar that only touches the outer edge takes no seat from the back row" {
+  layout = checked(groups_of([7]), hall_with(Point { x: 0.0, y: -11.0 }, 1.0))
+  expect layout.row_radii.size == 1 and layout.seat_diameter.is_near(3.294, 0.001)
+}
+
+test "two seats fill a ring although a point on its edge is reserved" {
+  hall = Hall {
+    ..hall_with(Point { x: 10.0, y: 0.0 }, 0.0, opening: 360.0),
+    inner_ratio: 0.0,
+    gap_ratio: 0.0,
+    row_count: 1,
+  }
+
+  expect checked(groups_of([1, 1]), hall).seat_diameter.is_near(10.0, 1e-9)
+}
+
 test "a huge circle works as a straight wall" {
   layout = checked(groups_of([50]), hall_with(Point { x: 1e9, y: 0.0 }, 1e9 - 5.0))
   expect layout.seats.all(seat => seat.center.x < 5.0)
