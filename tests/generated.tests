@@ -1,6 +1,6 @@
-import seats { Aisle, Group, Hall, Point, Reserved, arrange }
+import seats { Aisle, Group, Hall, Layout, Point, Reserved, arrange }
 import ./rules { checked, checked_allowing_pieces, distance, distance_from_ray }
-import ./sketch { HeadCount, Sketch }
+import ./sketch { HeadCount, Opening, Percent, Sketch }
 
 // Looks along the back of the hall for a spot that's well clear of everything.
 fn has_open_floor(hall: Hall) -> Bool {
@@ -90,4 +90,29 @@ test "a radius or a reserved place is only refused if it breaks a limit that the
 
     return
   }
+}
+
+test "a reserved place changes nothing if it only touches the floor for seats" (
+  sketch: Sketch,
+  angle: Opening,
+  share: Percent,
+) {
+  (groups, hall) = (sketch.group_list(), Hall { ..sketch.hall(), reserved: [] })
+  without = arrange(groups, hall) catch _ { return }
+
+  // One is beyond the outer edge, and the other is on the open floor.
+  open_floor = hall.inner_ratio * hall.radius
+  (outer, inner) = (F64(share), open_floor * F64(share) / 100.0)
+  place = each(
+    Reserved { center: Point.polar(F64(angle), hall.radius + outer), radius: outer },
+    Reserved { center: Point.polar(F64(angle), open_floor - inner), radius: inner },
+  )
+
+  layout = checked(groups, Hall { ..hall, reserved: [place] })
+  expect layout.seat_diameter == without.seat_diameter
+  expect centers_of(layout) == centers_of(without)
+}
+
+fn centers_of(layout: Layout) -> List<Point> {
+  layout.seats.sorted_by(seat => (seat.row, seat.number)).map(seat => seat.center)
 }
