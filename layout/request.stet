@@ -8,6 +8,10 @@ import ./sizing { Counts, Fit, best_fit, is_best, is_ruled_out }
 // Even for a few seats, this many rows are tried, to reach any floor in front of reserved places.
 const rows_always_tried = 100
 
+// A reserved place counts as this much smaller, so that rounding can't make it cut a row that it
+// only touches. Seats still clear it, since each is drawn over four times as far inside its room.
+const touching = 1e-13
+
 // Says whether the request has this problem. Whether there's room can't be told from its numbers.
 pub spec fn has_fault(problem: Problem, groups: [Group], hall: Hall) -> Bool {
   total = groups.sum(group => group.head_count)
@@ -159,7 +163,7 @@ spec fn is_disc_of(disc: Disc, place: Reserved, unit: F64) -> Bool {
   (x, y) = (place.center.x / unit, place.center.y / unit)
   from_degrees(x.atan2(-y).to_degrees()) == disc.angle
     and identical(disc.distance, x.hypot(y))
-    and identical(disc.radius, place.radius / unit + 8.0 * F64.epsilon() * disc.distance)
+    and identical(disc.radius, place.radius / unit + (8.0 * F64.epsilon() * disc.distance - 1e-13))
 }
 
 fn strip(hall: Hall, index: Size) -> Strip fails Problem {
@@ -198,7 +202,7 @@ fn disc(hall: Hall, index: Size) -> Disc fails Problem {
   // The edge of a circle that's far larger than the hall is only known to within this much.
   rounding = 8.0 * F64.epsilon() * distance
   angle = from_degrees(x.atan2(-y).to_degrees()) else panic("atan2 is within a half turn")
-  Disc { angle, distance, radius: radius + rounding }
+  Disc { angle, distance, radius: radius + (rounding - touching) }
 }
 
 fn is_length(length: F64) -> Bool { 0.0 <= length <= F64.max_value() }

@@ -34,7 +34,9 @@ fn model_row(hall: Hall, has_group_aisles: Bool, diameter: F64, radius: F64) -> 
 
   for place in hall.reserved {
     (reach, away) = (place.radius + diameter / 2.0, place.center.x.hypot(place.center.y))
-    if (radius - away).abs() >= reach { continue }
+
+    // A place that only touches the row doesn't cut it, whichever way the sums were rounded.
+    if (radius - away).abs() >= reach - 1e-12 { continue }
 
     cosine = (radius * radius + away * away - reach * reach) / (2.0 * radius * away)
     obstacles.push((place.center.x.atan2(-place.center.y), cosine.clamp(-1.0, 1.0).acos()))
