@@ -17,7 +17,7 @@
 
 ## Other rules
 - The back row touches the outer edge, and rows are one seat and one gap apart. Any depth that's left over goes to the open floor in the middle.
-- If two row counts are found to permit the same seat size, the smaller count is chosen.
+- If two row counts are found to permit the same seat size, the smaller count is chosen. Sizes are compared after rounding, so an exact tie beside a reserved place may go either way.
 - The search tries at most one row for each seat, or 100 rows if that's more. Floor that only more rows would reach isn't found.
 - A row count that's asked for is from 1 to the number of seats.
 - In a horseshoe that's nearly closed, the ends of the rows leave room for an aisle that follows a group, wherever it's put. That costs about 3% of the seat size at 359 degrees, with an aisle a fifth of the radius wide.

@@ -88,7 +88,7 @@ The geometry is tested by measuring the returned positions, in chosen and genera
 - Groups form wedges whose edges are ragged by two seats at most, and an aisle that follows a group has it all on one side.
 - Facing directions, bounds, and each label's anchor, rim and angle are right.
 - Sensible requests succeed, and senseless ones are refused without a panic.
-- Seats are as large as a plain model says they can be, in any number of rows, and no row is needless. With reserved places, the model is asked about a sample of the larger sizes.
+- Seats are as large as a plain model says they can be, in any number of rows, and the chosen rows have no empty one in front. With reserved places, the model is asked about a sample of the larger sizes.
 - Asking for a row count never gives larger seats.
 - A hall with little floor to sit on, or none, is seated or refused within seconds.
 
