@@ -75,7 +75,8 @@ test "numbers of any size are either refused or seated" (numbers: [F64; 10], ais
 test "a radius or a reserved place is only refused if it breaks a limit that the refusal states" (
   numbers: [F64; 4],
 ) {
-  [radius, x, y, place_radius] = numbers
+  [drawn_radius, x, y, place_radius] = numbers
+  radius = drawn_radius * each(1.0, 1e-307)
   reserved = [Reserved { center: Point { x, y }, radius: place_radius }]
   _ = arrange([Group { name: "a", head_count: 3 }], Hall { radius, reserved }) catch problem {
     text = "{problem}"
