@@ -1,7 +1,7 @@
 // Checks a layout against the rules in NOTES.md, from its positions alone. It's plain geometry that
 // compares every pair of seats, and shares no code with the package.
 
-import seats { Aisle, Group, Hall, Label, Layout, Point, Seat, arrange }
+import seats { Aisle, Group, Hall, Label, Layout, Point, Reserved, Seat, arrange }
 
 pub fn groups_of(head_counts: [Int]) -> List<Group> {
   head_counts.map(head_count => Group { name: "of {head_count}", head_count })
@@ -197,10 +197,10 @@ fn check_bounds(layout: Layout) {
 // Returns the groups that don't sit together, on one side of an aisle or the other.
 pub fn groups_in_pieces(hall: Hall, layout: Layout) -> List<Int> {
   aisles = hall.aisles + layout.group_aisles
-  spacings = neighbor_distances(aisles, layout)
+  spacings = neighbor_distances(hall, layout)
   var groups = List<Int>()
   for (group, _), part in layout.seats.group_by(seat => (seat.group, side_of(seat, aisles))) {
-    if not sits_together(part, layout.row_radii, spacings) { groups.push_unique(group) }
+    if not sits_together(part, hall, layout, spacings) { groups.push_unique(group) }
   }
 
   groups
@@ -222,34 +222,47 @@ fn may_be_in_pieces(group: Int, hall: Hall, layout: Layout) -> Bool {
   })
 }
 
-// No row is skipped, and each has a seat within two spacings of one in the next.
-fn sits_together(seats: [Seat], row_radii: [F64], spacings: [F64]) -> Bool {
-  rows = seats.map(seat => seat.row).sorted()
-  for row in rows[0]..rows[rows.size - 1] {
-    spacing = max(row_radii[row + 1] - row_radii[row], max(spacings[row], spacings[row + 1]))
-    behind = seats.filter(seat => seat.row == row + 1)
-    is_joined = seats.any(
-      seat => seat.row == row
-        and behind.any(other => distance(seat.center, other.center) / 2.0 <= spacing)
-    )
-    if not is_joined { return false }
+// Every seat can be reached from the first, by steps between close seats.
+fn sits_together(seats: [Seat], hall: Hall, layout: Layout, spacings: [F64]) -> Bool {
+  pitch = layout.seat_diameter * (1.0 + hall.gap_ratio)
+  var to_visit = copy seats[..1], unreached = copy seats[1..]
+  while to_visit.pop() is some(seat) {
+    to_visit.extend(unreached.filter(other => are_close(seat, other, pitch, spacings)))
+    unreached.retain(other => not are_close(seat, other, pitch, spacings))
   }
 
-  true
+  unreached.is_empty()
 }
 
-// Returns the greatest distance between neighbors in each row, not counting across an aisle.
-fn neighbor_distances(aisles: [Aisle], layout: Layout) -> List<F64> {
+// Rows are a pitch apart, which is a diameter and a gap.
+fn are_close(a: Seat, b: Seat, pitch: F64, spacings: [F64]) -> Bool {
+  (a.row - b.row).abs() <= 1
+    and distance(a.center, b.center) / 2.0 <= max(pitch, max(spacings[a.row], spacings[b.row]))
+}
+
+// Returns the greatest distance between neighbors in each row, not counting those with an aisle or
+// a reserved place between them.
+fn neighbor_distances(hall: Hall, layout: Layout) -> List<F64> {
+  aisles = hall.aisles + layout.group_aisles
   var distances = List.filled(layout.row_radii.size, 0.0)
   for run in layout.seats
       .sorted_by(seat => (seat.row, seat.number))
       .chunks_by(seat => (seat.row, side_of(seat, aisles))) {
     for i in 1..run.size {
-      distances[run[i].row] = max(distances[run[i].row], distance(run[i - 1].center, run[i].center))
+      (left, right) = (run[i - 1], run[i])
+      if hall.reserved.any(place => is_between(place, left, right, layout)) { continue }
+      distances[left.row] = max(distances[left.row], distance(left.center, right.center))
     }
   }
 
   distances
+}
+
+// Slides a seat along the row from one neighbor to the other, to where it's nearest the place.
+fn is_between(place: Reserved, left: Seat, right: Seat, layout: Layout) -> Bool {
+  angle = angle_of(place.center).clamp(angle_of(left.center), angle_of(right.center))
+  nearest = Point.polar(angle, layout.row_radii[left.row])
+  distance(nearest, place.center) < place.radius + layout.seat_diameter / 2.0
 }
 
 fn side_of(seat: Seat, aisles: [Aisle]) -> Int {
