@@ -1,8 +1,7 @@
 # Notes
 
 ## Open questions
-- **What should happen when the seats' positions don't let a group sit together, with nothing reserved?** Groups have to sit together in any row count, while positions and refusals stay as they are. Both can't hold if so many rows are asked for that some have a lone seat. In a 355 degree hall with groups of 4 and 10 in 11 rows, eight rows have one seat at the top and three have two at the bottom, so one group has to span them. A wide aisle can do the same, or leave a row empty between two that have seats. Positions are kept and the request isn't refused, so that group is in pieces, and the layout lists it in `groups_in_pieces`. To close it, such seats would have to move, or the row count be refused.
-- **Should a group that a reserved place cuts in two be listed as in pieces?** Sitting together only compares adjoining rows, and a spacing counts across a reserved place, so it often isn't. With a radius of 100, groups of 30, 10 and 30, and a place of radius 35 at (0, -70), the middle group has five seats on each side, seven diameters apart, and `groups_in_pieces` is empty. That follows the definition as it was given. The alternative is to list a group whose neighbors in a row have a reserved place between them and no way around it, which would only change that list.
+- **Should a ring's last and first seats count as neighbors, when a row's spacing is measured?** They don't: neighbors are seats with consecutive numbers, though a step between close seats may cross that line. It matters where a reserved place leaves a lone seat beside the line, whose gap across it may be the row's widest. Counting that gap would list fewer groups.
 
 ## Rules that must always hold
 1. Every group gets exactly its head count, and no two people get the same seat.
@@ -12,7 +11,7 @@
 5. Each group sits in one wedge, and an aisle that follows a group has that group on one side and the next on the other.
 6. No row count that was considered permits larger seats than the one that was chosen, apart from the narrow ranges of sizes that README.md describes.
 7. A request that can't be met is refused with its reason, and never gets a wrong plan.
-8. With nothing reserved, every group sits together, on each side of any fixed aisle. README.md says what that means, and the open question above is the one exception.
+8. With nothing reserved, every group sits together, on each side of any fixed aisle. README.md says what that means. The one exception is a high row count that leaves lone seats. Then the positions are kept, the request isn't refused, and the group is listed.
 9. In any hall, `groups_in_pieces` lists exactly the groups that don't sit together.
 
 ## Other rules
@@ -25,7 +24,7 @@
 - Seats may touch an aisle, a reserved place or an edge. The gap is only kept between seats. But where a thin aisle or a reserved place cuts a row, seats keep half a diameter and half a gap from its middle, since those on either side are neighbors.
 - Between two aisles, edges are kept within one seat if the search finds a way, and otherwise within two.
 - For that, a seat is as wide as its diameter and one gap. If groups can't be kept together that way and nothing is reserved, it's as wide as the row's real spacing, and a seat that's alone in its row may go to any group.
-- A ring starts and ends at the bottom, and no seat lies across that line.
+- A ring starts and ends at the bottom, and no seat lies across that line. If it has an aisle, the seats before the first one and those after the last are different sides, and each is judged alone.
 - If any group in a ring has an aisle after it, there's also one where the ring closes. In other halls, an aisle after the last group is ignored.
 - An empty group gets no seats and no label, and never causes two aisles side by side. A request with no seats at all is refused.
 - A fixed aisle has to be within the opening, and splits at most one group. A reserved place may be anywhere within 1.7e308 radii, and any of them may overlap.

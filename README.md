@@ -48,14 +48,17 @@ Positions are as in SVG: the hall's center is (0, 0), and y grows downward. Angl
 | `labels` | For each group that has seats, an `anchor` on its middle seat, and a `rim` point for a label outside the hall. |
 | `group_aisles` | Where the aisles that follow groups were put. |
 | `bounds` | The smallest box around the seats. |
-| `groups_in_pieces` | The groups that couldn't be seated together. It's usually empty, and the next section says when it may not be. |
+| `groups_in_pieces` | The groups that don't sit together. It's usually empty, and the next section says when it may not be. |
 
 A plain hall of 1,000 seats takes under a millisecond, 100,000 under a tenth of a second, and a million under a second. Dozens of group aisles, thousands of rows and reserved places that leave only a sliver of floor make it slower.
 
 Beside a reserved place, a seat size may fit although a smaller one doesn't, since it puts the rows elsewhere. The search allows for that, but it can miss sizes that only fit in a range narrower than a millionth of the radius.
 
 ## Groups sit together
-A group skips no row between its front row and its back row. Wherever it has two adjoining rows, one of its seats in each is within two spacings of the other. A spacing is the distance between rows, or between neighbors in either row if that's more, not counting across an aisle, though it does count across a reserved place. If a fixed aisle runs through a group, the part on each side sits together. To allow for this, a wedge's edge may be ragged by up to two seats.
+A group sits together if any of its seats can be reached from any other, by steps between its own close seats. So one that flows around a pillar is together. If a fixed aisle runs through a group, each side is judged alone. To keep groups together, a wedge's edge may be ragged by up to two seats.
+- Two seats are close if they're in the same row or adjoining rows, and their centers are within two spacings in a straight line. That goes across the line where a ring closes too.
+- A spacing is the distance between rows, which is a diameter and a gap, or the widest distance between neighbors anywhere in the row of either seat if that's more.
+- Neighbors don't count if there's an aisle or a reserved place between them. A place is between them if a seat that slid along the row from one to the other would overlap it.
 
 There are two limits. If either leaves a group in pieces, you still get a layout, and its `groups_in_pieces` lists that group.
 - **It isn't promised in a hall with reserved places,** which can make it impossible. The package still tries.
@@ -67,7 +70,7 @@ These hold of any layout that `arrange` returns. The package decides a plan in w
 - **Head counts.** Every group has exactly its head count, and there are no other seats.
 - **Order.** Each row's seats are numbered from 0 in clockwise order, no two people get the same seat, and the groups come in the order that you gave.
 - **No overlap.** Each seat keeps a margin, as an angle, from every other seat in its row, from the hall's two ends, and from every aisle and reserved place, even around the back of the hall. Rows are a seat and a gap apart, and stay between the open floor and the outer edge. The prover can't follow trigonometry, so that each margin is wide enough is only tested, as is the rounding when angles and fractions of the radius become positions.
-- **Sitting together.** `groups_in_pieces` lists exactly the groups that skip a row, or have two adjoining rows with no close seats, on one side of an aisle. Working out what angle counts as close is only tested, and so is the list's being empty when it should be.
+- **Sitting together.** `groups_in_pieces` lists exactly the groups that have two seats on one side of the aisles, with no way from one to the other by steps between their own close seats on that side. Working out what angle counts as close is only tested, which includes finding the places that are between neighbors. So is the list's being empty when it should be.
 - **Seat size.** The size passes the package's own test for room. A row count that you ask for is the one you get, and otherwise the size doesn't pass in one row fewer. Every larger size is in a range that the search ruled out, in as many rows as there's depth for. That ruling out a range loses nothing, and that fewer rows never have more room, are only tested, as is the test for room.
 - **Refusals.** A number that's out of range is always refused, and any reason but `:no_room` is true of the request. The search only gives up once it has ruled out every size, but that `:no_room` is deserved is only tested.
 - **It never loops forever.**

@@ -110,12 +110,20 @@ fn Floor.margin_from(self, disc: Disc, size: SeatSize, rows_behind: Size) -> Mar
   margin_from_point(disc.radius + diameter / 2.0, @row_radius(diameter, rows_behind), disc.distance)
 }
 
+// Returns the angles of the reserved places that a seat would overlap, if it slid along its row.
+pub fn Floor.places_across(self, radius: F64, size: SeatSize) -> List<Angle> {
+  seat_radius = drawn_diameter(size) / 2.0
+  @reserved
+    .filter(disc => (radius - disc.distance).abs() < disc.radius + seat_radius)
+    .map(disc => disc.angle)
+}
+
 pub fn Floor.is_ring(self) -> Bool { @half_opening == half_turn }
 
 pub spec fn seat_radius_of(size: SeatSize) -> F64 { F64(size) / F64(grains_per_radius) / 2.0 }
 
 // The least distance between the centers of two seats.
-pub spec fn Floor.pitch_of(self, size: SeatSize) -> F64 {
+pub fn Floor.pitch_of(self, size: SeatSize) -> F64 {
   F64(size) / F64(grains_per_radius) * (1.0 + @gap)
 }
 

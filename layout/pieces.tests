@@ -7,12 +7,18 @@ fn in_pieces(seats: [(Size, Size, Size, Angle)]) -> List<Int> {
     places.push(Place { group, row, number: places.count(place => place.row == row), angle, side })
   }
 
-  groups_in_pieces(places, [10, 10, 10])
+  groups_in_pieces(places, List.filled(7, 10))
 }
 
 test "adjoining rows need one pair of seats that's close" {
-  expect in_pieces([(0, 0, 0, 0), (0, 0, 1, each(-10, 10)), (0, 0, 1, 50)]) == []
+  near = each(-10, 10)
+  expect in_pieces([(0, 0, 0, 0), (0, 0, 1, near), (0, 0, 1, near + 10)]) == []
   expect in_pieces([(0, 0, 0, 0), (0, 0, 1, -11), (0, 0, 1, 11)]) == [0]
+}
+
+test "a seat that's far from the rest of its row needs a way around" {
+  expect in_pieces([(0, 0, 0, 0), (0, 0, 1, each(-10, 10)), (0, 0, 1, 50)]) == [0]
+  expect in_pieces([(0, 0, 1, -10), (0, 0, each(0, 2), 0), (0, 0, 1, 10)]) == []
 }
 
 test "a group that skips a row is in pieces, even if another group's seat joins them" {
@@ -25,12 +31,20 @@ test "each side of an aisle is judged by itself, and a group is listed once" {
 }
 
 test "seats may be close around the back of the hall" {
-  expect in_pieces([(0, 0, 0, 5 - half_turn), (0, 0, 1, half_turn - 5)]) == []
-  expect in_pieces([(0, 0, 0, 5 - half_turn), (0, 0, 1, half_turn - 6)]) == [0]
+  row = each(0, 1)
+  expect in_pieces([(0, 0, 0, 5 - half_turn), (0, 0, row, half_turn - 5)]) == []
+  expect in_pieces([(0, 0, 0, 5 - half_turn), (0, 0, row, half_turn - 6)]) == [0]
 }
 
 test "a gap across an aisle isn't a spacing" {
   row = SeatRow { radius: 1.0, step: 10, angles: [-60, -50, 50, 70] }
   expect widest_gap(row, []) == 100
   expect widest_gap(row, [0]) == 20
+}
+
+test "neighbors are close, even if they're only a few ticks apart" {
+  gap = each(1..20)
+  row = SeatRow { radius: 1.0, step: 1, angles: [0, gap] }
+  floor = Floor { half_opening: half_turn, inner_radius: 0.0, gap: 0.0 }
+  expect close_angles([row], [], floor, 2)[0] >= gap
 }

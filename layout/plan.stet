@@ -20,7 +20,7 @@ pub data Plan {
   // Where the aisles that follow groups are, in clockwise order.
   group_aisles: List<Angle>,
   places: List<Place>,
-  // For each row but the last, the angle within which a seat in the next is two spacings away.
+  // The angles within which seats are close, as `pieces.close_angles` lists them.
   close_angles: List<Int>,
   groups_in_pieces: List<Int>,
 } where every aisle in group_aisles { aisle.abs() <= floor.half_opening }
@@ -120,7 +120,7 @@ pub fn plan_for(groups: [Group], hall: Hall) -> Plan fails Problem {
     }
   }
 
-  close_angles = pieces.close_angles(seat_rows, aisles)
+  close_angles = pieces.close_angles(seat_rows, aisles, floor, fit.size)
   groups_in_pieces = pieces.groups_in_pieces(places, close_angles)
   Plan { floor, blocs, size: fit.size, rows, group_aisles, places, close_angles, groups_in_pieces }
 }

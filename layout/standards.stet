@@ -54,7 +54,16 @@ fn Standard.leeway(self, row: SeatRow) -> Int {
 // between its neighbors, or 0 if it has none.
 pub fn close_angle(front: SeatRow, front_gap: Int, back: SeatRow, back_gap: Int) -> Int {
   along_rows = max(neighbor_distance(front, front_gap), neighbor_distance(back, back_gap))
-  spacing = max(back.radius - front.radius, along_rows)
+  two_spacings(max(back.radius - front.radius, along_rows), front, back)
+}
+
+// The same for two seats of one row, in a hall whose rows are a pitch apart.
+pub fn close_angle_along(row: SeatRow, row_gap: Int, pitch: F64) -> Int {
+  // Neighbors that are only a few ticks apart could otherwise be parted by rounding.
+  max(two_spacings(max(pitch, neighbor_distance(row, row_gap)), row, row), row_gap)
+}
+
+fn two_spacings(spacing: F64, front: SeatRow, back: SeatRow) -> Int {
   margin = margin_from_point(2.0 * spacing, front.radius, back.radius)
     else panic("the rows are no more than one spacing apart")
 

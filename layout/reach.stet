@@ -1,0 +1,234 @@
+// Decides whether some seats sit together: whether each can be reached from any other, by steps
+// between close seats. It steps between whole runs of them, since most rows are a single run.
+
+part proofs/reach
+
+import ./angles { Angle, full_turn, separation }
+import ./standards { any_close }
+import ./sweep { Place }
+
+// Seats along one row, in clockwise order, each of which is close to the next.
+data Run { row: Size, angles: [Angle] }
+
+pub spec data Walk { stops: List<Place> }
+
+pub spec fn sits_together(seats: [Place], close_angles: [Int]) -> Bool {
+  every from in seats {
+    every to in seats { can_reach(from, to, seats, close_angles) }
+  }
+}
+
+pub spec fn can_reach(from: Place, to: Place, seats: [Place], close_angles: [Int]) -> Bool {
+  opaque
+
+  any walk: Walk { leads(walk, from, to, seats, close_angles) }
+}
+
+pub spec fn leads(walk: Walk, from: Place, to: Place, seats: [Place], close_angles: [Int]) -> Bool {
+  stops = walk.stops
+  stops.size > 0
+    and stops[0] == from
+    and stops[stops.size - 1] == to
+    and every stop in stops { seats.has(stop) }
+    and every i in 1..stops.size { are_close(stops[i - 1], stops[i], close_angles) }
+}
+
+pub spec fn are_close(a: Place, b: Place, close_angles: [Int]) -> Bool {
+  (a.row - b.row).abs() <= 1
+    and close_angles.get(a.row + b.row) is some(limit)
+    and separation(a.angle, b.angle) <= limit
+}
+
+// Each row's seats come in clockwise order.
+pub spec fn is_clockwise(seats: [Place]) -> Bool {
+  every j, later in seats {
+    every earlier in seats[..j] { earlier.row != later.row or earlier.angle < later.angle }
+  }
+}
+
+// `rows` is space to sort the seats by row, which saves allocating it for every small group.
+pub fn is_together(seats: [Place], close_angles: [Int], edit rows: List<List<Angle>>) -> Bool {
+  proved require is_clockwise(seats)
+
+  claim result == sits_together(seats, close_angles)
+
+  (front, back) = sort_into_rows(seats, edit rows)
+  runs = runs_of(rows[..back - front + 1], front, close_angles)
+  proof runs_hold_seats(runs, rows[..back - front + 1], front, seats, close_angles)
+  reaches_every_run(runs, close_angles, proof_only(seats))
+}
+
+// Returns the seats' front and back rows, and puts their angles in `rows`, from the front one on.
+fn sort_into_rows(seats: [Place], edit rows: List<List<Angle>>) -> (Size, Size) {
+  proved require is_clockwise(seats)
+
+  claim seats.size > 0
+    and 0 <= result.1 - result.0 < rows.size
+    and are_rows_of(rows[..result.1 - result.0 + 1], result.0, seats)
+
+  var front = seats[0].row, back = seats[0].row
+  for at, seat in seats {
+    invariant front <= back and every seen in seats[..at] { front <= seen.row <= back }
+
+    front = min(front, seat.row)
+    back = max(back, seat.row)
+  }
+
+  rows.grow_to(back - front + 1, [])
+  for i in 0..back - front + 1 {
+    invariant rows.size > back - front and every row in rows[..i] { row.is_empty() }
+
+    rows[i].clear()
+  }
+
+  for at, seat in seats {
+    invariant rows.size > back - front and are_rows_of(rows[..back - front + 1], front, seats[..at])
+
+    rows[seat.row - front].push(seat.angle)
+  }
+
+  (front, back)
+}
+
+// Breaks each row wherever neighbors aren't close.
+fn runs_of(rows: [List<Angle>], front: Size, close_angles: [Int]) -> List<Run> {
+  proved require every angles in rows { is_rising(angles) }
+
+  claim are_runs(result, close_angles)
+  claim every row: Int {
+    every angle: Angle {
+      has_seat(result, row, angle)
+        == (0 <= row - front < rows.size and rows[row - front].has(angle))
+    }
+  }
+
+  var runs = List<Run>()
+  for index, angles in rows {
+    invariant are_runs(runs, close_angles)
+    invariant every row: Int {
+      every angle: Angle {
+        has_seat(runs, row, angle) == (0 <= row - front < index and rows[row - front].has(angle))
+      }
+    }
+
+    add_runs(edit runs, front + index, angles, close_angles)
+  }
+
+  runs
+}
+
+fn add_runs(edit runs: List<Run>, row: Size, angles: [Angle], close_angles: [Int]) {
+  from angles
+
+  proved require is_rising(angles) and are_runs(runs, close_angles)
+  proved require every run in runs { run.row < row }
+
+  claim are_runs(runs, close_angles)
+  claim every other: Int {
+    every angle: Angle {
+      has_seat(runs, other, angle)
+        == (has_seat(old runs, other, angle) or (other == row and angles.has(angle)))
+    }
+  }
+
+  var start = 0
+  for last, angle in angles {
+    invariant 0 <= start <= last and (last < angles.size or start == last)
+    invariant are_runs(runs, close_angles)
+    invariant last == angles.size or is_unbroken(row, angles[start..last + 1], close_angles)
+    invariant every run in runs {
+      run.row < row
+        or (run.row == row
+          and every seated in run.angles { start == angles.size or seated < angles[start] })
+    }
+
+    invariant every other: Int {
+      every seated: Angle {
+        has_seat(runs, other, seated)
+          == (has_seat(old runs, other, seated) or (other == row and angles[..start].has(seated)))
+      }
+    }
+
+    if angles.get(last + 1) is some(next) and next - angle <= close_angles[2 * row] { continue }
+
+    runs.push(Run { row, angles: angles[start..last + 1] })
+    start = last + 1
+  }
+}
+
+// Spreads out from the first run, to each that has a seat close to one that's been reached.
+fn reaches_every_run(runs: [Run], close_angles: [Int], seats: ProofOnly<[Place]>) -> Bool {
+  proved require runs.size > 0 and are_runs_of(runs, seats, close_angles)
+
+  claim result == sits_together(seats, close_angles)
+
+  proof run_is_together(runs[0], seats, close_angles)
+  if runs.size == 1 {
+    proof all_are_reached(runs, seats, close_angles)
+    return true
+  }
+
+  var reached = List.filled(runs.size, false), to_visit: List<Size> = [0]
+  reached[0] = true
+  while to_visit.pop() is some(from) {
+    decreases to_visit.size + reached.count(is_reached => not is_reached)
+    invariant reached.size == runs.size and reached[0]
+    invariant every index in to_visit { index < runs.size and reached[index] }
+    invariant every i, run in runs {
+      if reached[i] { leads_to(runs[0], run, seats, close_angles) }
+    }
+
+    invariant every i in 0..runs.size {
+      if reached[i] and not to_visit.has(i) { has_spread(i, reached, runs, close_angles) }
+    }
+
+    run = runs[from]
+    first = runs.partition_point(other => other.row < run.row - 1)
+    end = runs.partition_point(other => other.row <= run.row + 1)
+    spec (reached_before, waiting_before) = (reached, to_visit)
+    for to in first..end {
+      invariant reached.size == runs.size
+      invariant to_visit.size + reached.count(is_reached => not is_reached)
+        == waiting_before.size + reached_before.count(is_reached => not is_reached)
+      invariant every index in to_visit { index < runs.size and reached[index] }
+      invariant every index in waiting_before { to_visit.has(index) }
+      invariant every i in 0..runs.size {
+        if reached_before[i] { reached[i] } else { not reached[i] or to_visit.has(i) }
+      }
+
+      invariant every i, other in runs {
+        if reached[i] { leads_to(runs[0], other, seats, close_angles) }
+      }
+
+      invariant every i in 0..to { reached[i] or not touches(run, runs[i], close_angles) }
+
+      other = runs[to]
+      if reached[to]
+          or not are_joined(run.angles, other.angles, close_angles[run.row + other.row]) {
+        continue
+      }
+
+      proof leads_on(runs[0], run, other, seats, close_angles)
+      reached[to] = true
+      to_visit.push(to)
+    }
+  }
+
+  proof all_are_reached(runs, seats, close_angles)
+  proof some_are_cut_off(runs, reached, seats, close_angles)
+  not reached.has(false)
+}
+
+// Seats at the two ends of a ring or a wide horseshoe are close too, around the back of the hall.
+fn are_joined(front: [Angle], back: [Angle], limit: Int) -> Bool {
+  claim if front.is_sorted() and back.is_sorted() {
+    result == any a in front {
+      any b in back { separation(a, b) <= limit }
+    }
+  }
+
+  if front.is_empty() or back.is_empty() { return false }
+
+  furthest = max(front[front.size - 1] - back[0], back[back.size - 1] - front[0])
+  any_close(front, back, limit) or full_turn - furthest <= limit
+}
