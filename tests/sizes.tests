@@ -214,3 +214,9 @@ test "a size that only fits in a narrow range, past a reserved place, gets no ne
   expect layout.seat_diameter.is_near(4.006, 0.001) and layout.row_radii.size == 14
   expect has_room(groups, hall, 14, layout.seat_diameter)
 }
+
+test "100,000 seats get 175 rows, and the same size if those are asked for" {
+  row_count: Int? = each(none, 175)
+  layout = arrange(groups_of([100_000]), Hall { radius: 100.0, row_count })
+  expect layout.row_radii.size == 175 and layout.seat_diameter.round_to(5) == 0.32273
+}
