@@ -18,6 +18,16 @@ test "rows at full depth touch both edges, with a gap between them" {
   expect floor.rows(3, size).map(row => row.radius.round_to(9)) == [0.55, 0.75, 0.95]
 }
 
+test "one grain more than the full depth is too deep, in any number of rows" (seed: u64) {
+  var rng = random.new(seed)
+  floor = floor_of(180, inner_radius: rng.float() * 0.99, gap: rng.float())
+  row_count = rng.between(1, 10.pow(each(1..=7)))
+  size = floor.full_depth_size(row_count) else panic("ten million rows fit")
+  diameter = F64(size + 1) / F64(grains_per_radius)
+  depth = diameter + F64(row_count - 1) * diameter * (1.0 + floor.gap)
+  expect depth > 1.0 - floor.inner_radius - 1e-15
+}
+
 // Six equal circles fit exactly around a seventh.
 test "a ring holds six seats of a third of its width, and no larger" {
   expect capacities(floor_of(360).rows(1, size_of(0.6666))) == [6]
@@ -50,8 +60,8 @@ test "the roomiest rows have all the room that a size in their range has" (seed:
   }
 
   // The largest seats of the range may be too deep for the rows.
-  row_count = rng.between(1, 12)
-  deepest = floor.full_depth_size(row_count) else panic("a dozen rows fit")
+  row_count = rng.between(1, each(12, 1000))
+  deepest = floor.full_depth_size(row_count) else panic("a thousand rows fit")
   size = rng.between(deepest / 4, deepest)
   low = rng.between(size / 2, size)
   high = rng.between(size, min(2 * low + 1, grains_per_radius))

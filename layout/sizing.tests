@@ -1,5 +1,6 @@
-import ./angles { ticks_per_degree }
-import ./floor { Floor, drawn_diameter }
+import random
+import ./angles { margin_from_ray, ticks_per_degree }
+import ./floor { Disc, Floor, drawn_diameter }
 
 fn floor_of(opening: Int, inner_radius: F64 = 0.0) -> Floor {
   Floor { half_opening: opening * ticks_per_degree / 2, inner_radius, gap: 0.0 }
@@ -35,4 +36,24 @@ test "no other row count permits larger seats" {
     size = size_in(floor, seat_count, row_count) else continue
     expect size < best.size or (size == best.size and row_count >= best.row_count)
   }
+}
+
+// A huge place covers all but the front row of a thin hall. That row only lands on what's left at
+// sizes within two millionths of the radius of the one that's drawn.
+test "a size is found that puts the last of hundreds of rows on the only floor" (seed: u64) {
+  var rng = random.new(seed)
+  (row_count, gap) = (rng.between(2, 500), rng.float())
+  pitches = F64(row_count - 1) * (1.0 + gap)
+  diameter = (0.2 + 0.3 * rng.float()) / (1.0 + pitches)
+  front = 1.0 - diameter * (0.5 + pitches)
+  half_depth = diameter / 2.0 + 2e-6 * (1.0 + pitches)
+  floor = Floor {
+    half_opening: margin_from_ray(0.6 * diameter, front),
+    inner_radius: front - half_depth,
+    gap,
+    reserved: [Disc { angle: 0, distance: 10.0, radius: 10.0 - front - half_depth }],
+  }
+
+  asked = size_in(floor, 1, row_count) else panic("there's room")
+  expect drawn_diameter(asked) >= diameter and chosen(floor, 1).size >= asked
 }

@@ -3,7 +3,7 @@
 
 import math { pi, tau }
 import random
-import seats { Group, Hall, Point, Reserved, arrange }
+import seats { Aisle, Group, Hall, Layout, Point, Reserved, arrange }
 import ./rules { groups_of }
 import ./sketch { HeadCount, Sketch }
 
@@ -219,4 +219,79 @@ test "100,000 seats get 175 rows, and the same size if those are asked for" {
   row_count: Int? = each(none, 175)
   layout = arrange(groups_of([100_000]), Hall { radius: 100.0, row_count })
   expect layout.row_radii.size == 175 and layout.seat_diameter.round_to(5) == 0.32273
+}
+
+fn rows_with_depth(hall: Hall, diameter: F64) -> Int {
+  var row_count = 1
+  while diameter <= deepest(hall, row_count + 1) { row_count += 1 }
+  row_count
+}
+
+// Checks the size in a hall that's too large to try every row count. The most rows that there's
+// depth for stand in for the rest, since one more row takes no room away.
+fn expect_largest(groups: [Group], hall: Hall) -> Layout {
+  layout = arrange(groups, hall)
+  (chosen, diameter) = (layout.row_radii.size, layout.seat_diameter)
+  expect has_room(groups, hall, chosen, diameter)
+
+  for share in [0.0, 1e-4, 1e-3, 1e-2, 0.1] {
+    trial = diameter * (1.0 + share) + rounding
+    row_count = hall.row_count else rows_with_depth(hall, trial)
+
+    // Only a reserved place can make a narrow range of sizes fit, and so be missed.
+    width = if hall.reserved.is_empty() { 0.0 } else { narrow_range }
+    expect [0.0, 1.0, 0.5, 0.25, 0.75].any(
+      part => not has_room(groups, hall, row_count, trial + part * width)
+    )
+  }
+
+  layout
+}
+
+// The narrowest and deepest of these have thousands of rows.
+test "seats are as large as they can be in large halls, with or without a row count" (seed: u64) {
+  set_time_limit(120s)
+  var rng = random.new(seed)
+  bloc_count = rng.between(1, 3)
+  head_count = (300.0 * 100.0.pow(rng.float())).to_int() else panic("it's at most 30,000")
+  groups = List.filled(bloc_count, Group { name: "Fans", head_count, aisle_after: true })
+
+  opening = if rng.chance(0.2) { 360.0 } else { 360.0 / 100.0.pow(rng.float()) }
+  width = min(opening, 60.0) / 10.0
+  var hall = Hall {
+    radius: 100.0,
+    opening,
+    inner_ratio: rng.float() * 0.6,
+    gap_ratio: rng.float() / 2.0,
+    group_aisle_width: rng.float() * width,
+  }
+
+  if rng.chance(0.3) {
+    hall.aisles.push(Aisle { angle: (rng.float() - 0.5) * opening, width })
+  }
+
+  for _ in 0..rng.below(3) {
+    center = Point.polar((rng.float() - 0.5) * opening, rng.float() * 100.0)
+    hall.reserved.push(Reserved { center, radius: rng.float() * 4.0 * width })
+  }
+
+  chosen = expect_largest(groups, hall)
+  rows = chosen.row_radii.size
+  for row_count in [rows, rng.between(rows / 2 + 1, min(2 * rows, head_count))] {
+    asked = expect_largest(groups, Hall { ..hall, row_count })
+    expect asked.seat_diameter <= chosen.seat_diameter
+    if row_count == rows {
+      expect asked.seat_diameter >= chosen.seat_diameter - narrow_range
+    }
+  }
+}
+
+test "a million seats are as large as they can be, in hundreds of rows or in thousands" {
+  set_time_limit(120s)
+  hall = each(
+    Hall { radius: 100.0, reserved: [Reserved { center: Point.polar(20.0, 70.0), radius: 20.0 }] },
+    Hall { radius: 100.0, opening: 1.0, inner_ratio: 0.0 },
+  )
+
+  _ = expect_largest(groups_of([1_000_000]), hall)
 }
