@@ -1,5 +1,7 @@
 // An arc is an unbroken part of one row, along which seats can be set out.
 
+part proofs/arcs
+
 import ./angles { Angle, Step }
 
 // The center of a seat may be anywhere from `first` to `last`. An end that's at the seam, where a
@@ -29,6 +31,20 @@ pub fn Arc.within(self, low: Int, high: Int) -> Arc? {
 
   starts_at_seam = @starts_at_seam and first == @first
   Arc { first, last, step: @step, starts_at_seam, ends_at_seam: @ends_at_seam and last == @last }
+}
+
+// Counts the seats that the arcs can hold within `low..=high`.
+pub spec fn room_on(arcs: [Arc], low: Int, high: Int) -> Int {
+  claim result >= 0
+
+  arcs.sum(arc => arc.room_within(low, high))
+}
+
+pub spec fn Arc.room_within(self, low: Int, high: Int) -> Int {
+  claim result >= 0
+
+  length = min(@last, high) - max(@first, low)
+  if length < 0 { 0 } else { length / @step + 1 }
 }
 
 // Returns what's left of the arc between the blocked spans, in clockwise order.

@@ -1,8 +1,10 @@
 // Places the aisles that follow groups. A bloc is a run of groups with no such aisle among them,
 // and is given here by its number of seats, which is never 0.
 
+part proofs/blocs
+
 import ./angles { Angle, full_turn, half_turn }
-import ./arcs { Arc }
+import ./arcs { Arc, room_on, narrower_has_less_room }
 import ./floor { Row }
 import ./search { boundary }
 
@@ -16,7 +18,37 @@ pub fn Borders.clip(self, row: Row, arc: Arc) -> Arc? {
   arc.within(low, high)
 }
 
-pub fn has_room(rows: [Row], blocs: [Size]) -> Bool { earliest_aisles(rows, blocs) is not none }
+// Returns whether there's any way to place the aisles that leaves room for every bloc.
+pub fn has_room(rows: [Row], blocs: [Size]) -> Bool {
+  claim result == any aisles: List<Angle> { leave_room(aisles, rows, blocs) }
+
+  earliest_aisles(rows, blocs) is not none
+}
+
+pub spec fn leave_room(aisles: [Angle], rows: [Row], blocs: [Size]) -> Bool {
+  aisles.size == blocs.size - 1 and every i, bloc in blocs {
+    room_in(rows, aisles.get(i - 1), aisles.get(i)) >= max(bloc, 1)
+  }
+}
+
+// Counts the seats that the rows can hold between two aisles.
+pub spec fn room_in(rows: [Row], before: Angle?, after: Angle?) -> Int {
+  rows.sum(row => room_in_row(row, before, after))
+}
+
+pub spec fn room_in_row(row: Row, before: Angle?, after: Angle?) -> Int {
+  claim result >= 0
+
+  room_on(row.arcs, low_end(row, before), high_end(row, after))
+}
+
+pub spec fn low_end(row: Row, before: Angle?) -> Int {
+  if before is some(aisle) { aisle + row.aisle_margin } else { -half_turn }
+}
+
+pub spec fn high_end(row: Row, after: Angle?) -> Int {
+  if after is some(aisle) { aisle - row.aisle_margin } else { half_turn }
+}
 
 // Returns the angle of the aisle after each bloc but the last. The room that's to spare is shared
 // in proportion to the blocs' sizes, so that they're all about as tightly spaced.
@@ -40,8 +72,41 @@ pub fn place_aisles(rows: [Row], blocs: [Size]) -> List<Angle> {
 
 // Packs the blocs as far counterclockwise as they'll go. If they don't fit that way, none works.
 fn earliest_aisles(rows: [Row], blocs: [Size]) -> List<Angle>? {
+  claim if result is some(aisles) {
+    leave_room(aisles, rows, blocs)
+  } else {
+    every other: List<Angle> { not leave_room(other, rows, blocs) }
+  }
+
   var aisles = List<Angle>()
-  for bloc in blocs[..blocs.size - 1] { aisles.push(try soonest_aisle(rows, aisles.last(), bloc)) }
+  for index, bloc in blocs[..blocs.size - 1] {
+    invariant aisles.size == index
+    invariant every i in 0..index {
+      room_in(rows, aisles.get(i - 1), aisles[i]) >= max(blocs[i], 1)
+    }
+
+    invariant every other: List<Angle> {
+      if index > 0 and leave_room(other, rows, blocs) { aisles[index - 1] <= other[index - 1] }
+    }
+
+    prove every other: List<Angle> {
+      if leave_room(other, rows, blocs) {
+        room_in(rows, aisles.last(), other[index]) >= max(bloc, 1)
+      }
+    } by {
+      wider_has_more_room(rows, aisles.last(), other[index], other.get(index - 1), other[index])
+    }
+
+    aisles.push(try soonest_aisle(rows, aisles.last(), bloc))
+  }
+
+  prove every other: List<Angle> {
+    if leave_room(other, rows, blocs) {
+      room_in(rows, aisles.last(), none) >= max(blocs[blocs.size - 1], 1)
+    }
+  } by {
+    wider_has_more_room(rows, aisles.last(), none, other.last(), none)
+  }
 
   rest = Borders { before: aisles.last(), after: none }
   if holds(rows, rest, blocs[blocs.size - 1]) { aisles } else { none }
@@ -62,14 +127,39 @@ fn latest_aisles(rows: [Row], blocs: [Size], earliest: [Angle]) -> List<Angle> {
 
 // Returns the first angle at which an aisle would leave room for a bloc before it.
 fn soonest_aisle(rows: [Row], before: Angle?, bloc: Size) -> Angle? {
+  claim every aisle: Angle {
+    (room_in(rows, before, aisle) >= max(bloc, 1)) == (result is some(soonest) and soonest <= aisle)
+  }
+
+  prove every early: Angle {
+    every late: Angle {
+      if early <= late { room_in(rows, before, early) <= room_in(rows, before, late) }
+    }
+  } by {
+    wider_has_more_room(rows, before, late, before, early)
+  }
+
+  proof no_room_before_start(rows, before)
   if not holds(rows, Borders { before, after: half_turn }, bloc) { return none }
   boundary(half_turn, -half_turn, trial => holds(rows, Borders { before, after: trial }, bloc))
 }
 
 fn holds(rows: [Row], borders: Borders, bloc: Size) -> Bool {
+  spec before = borders.before
+  spec after = borders.after
+  claim result == (room_in(rows, before, after) >= max(bloc, 1))
+
   var left = bloc
-  for row in rows {
-    for arc in row.arcs {
+  for index, row in rows {
+    invariant left == bloc - room_in(rows[..index], before, after) and left >= min(bloc, 1)
+
+    for at, arc in row.arcs {
+      invariant left >= min(bloc, 1)
+      invariant left
+        == bloc
+          - room_in(rows[..index], before, after)
+          - room_on(row.arcs[..at], low_end(row, before), high_end(row, after))
+
       part = borders.clip(row, arc) else continue
       if part.capacity() >= left { return true }
       left -= part.capacity()
