@@ -53,6 +53,11 @@ pub fn Floor.rows(self, row_count: RowCount, size: SeatSize) -> List<Row> {
   claim result.size == row_count
   claim every row in result { @is_safe(row, seat_radius_of(size), @pitch_of(size)) }
   claim every row in result { row.keeps_step() }
+  claim every i, row in result {
+    @row_for(size, row_count - 1 - i) returns _
+      and identical(row, @row_for(size, row_count - 1 - i))
+  }
+
   claim if @gap <= widest_proved_gap and @has_depth_for(row_count, size) {
     @keeps_rows_apart(result, size)
   }
@@ -73,11 +78,13 @@ pub fn Floor.rows(self, row_count: RowCount, size: SeatSize) -> List<Row> {
     rows_are_apart(self, row_count, size, behind)
   }
 
+  List.filled_by(row_count, row => @row_for(size, row_count - 1 - row))
+}
+
+// A row only depends on how many are behind it, so adding one in front changes no other.
+fn Floor.row_for(self, size: SeatSize, rows_behind: Size) -> Row {
   diameter = F64(size) / F64(grains_per_radius)
-  pitch = diameter * (1.0 + @gap)
-  List.filled_by(row_count, row => {
-    @row(@row_radius(diameter, row_count - 1 - row), diameter / 2.0, pitch)
-  })
+  @row(@row_radius(diameter, rows_behind), diameter / 2.0, diameter * (1.0 + @gap))
 }
 
 fn Floor.row_radius(self, diameter: F64, rows_behind: Size) -> F64 {
@@ -87,22 +94,37 @@ fn Floor.row_radius(self, diameter: F64, rows_behind: Size) -> F64 {
 // Returns rows that have all the room that any size from `low` to `high` would leave. They're only
 // for ruling those sizes out, since a seat on them may overlap a reserved place.
 pub fn Floor.roomiest_rows(self, row_count: RowCount, low: SeatSize, high: SeatSize) -> List<Row> {
-  // The smallest seats do best against the walls, the aisles and each other.
-  var rows = Floor { ..self, reserved: [] }.rows(row_count, low)
-  for index, edit row in rows {
-    var spans = List<Blocked>()
-    for disc in @reserved {
-      // A seat moves in a straight line as it grows. So if it overlaps a circle at both ends of the
-      // range, it does so all the way.
-      at_low = @margin_from(disc, low, row_count - 1 - index) else continue
-      at_high = @margin_from(disc, high, row_count - 1 - index) else continue
-      block(edit spans, disc.angle, min(at_low, at_high), row.step / 2)
-    }
-
-    if not spans.is_empty() { row.arcs = row.arcs.flat_map(arc => arc.without(spans)) }
+  claim result.size == row_count
+  claim every i, row in result {
+    @roomiest_row(low, high, row_count - 1 - i) returns _
+      and identical(row, @roomiest_row(low, high, row_count - 1 - i))
   }
 
-  rows
+  List.filled_by(row_count, row => @roomiest_row(low, high, row_count - 1 - row))
+}
+
+fn Floor.roomiest_row(self, low: SeatSize, high: SeatSize, rows_behind: Size) -> Row {
+  claim if @row_for(low, rows_behind) returns row { result.covers(row) }
+
+  // The smallest seats do best against the walls, the aisles and each other.
+  var row = Floor { ..self, reserved: [] }.row_for(low, rows_behind)
+  var spans = List<Blocked>()
+  for disc in @reserved {
+    invariant if @row_for(low, rows_behind) returns real {
+      every angle: Angle {
+        if real.has_room_at(angle) { misses_all(angle, spans) }
+      }
+    }
+
+    // A seat moves in a straight line as it grows. So if it overlaps a circle at both ends of the
+    // range, it does so all the way.
+    at_low = @margin_from(disc, low, rows_behind) else continue
+    at_high = @margin_from(disc, high, rows_behind) else continue
+    block(edit spans, disc.angle, min(at_low, at_high), row.step / 2)
+  }
+
+  if not spans.is_empty() { row.arcs = row.arcs.flat_map(arc => arc.without(spans)) }
+  row
 }
 
 fn Floor.margin_from(self, disc: Disc, size: SeatSize, rows_behind: Size) -> Margin? {
@@ -187,13 +209,49 @@ pub spec fn Row.has_room_at(self, angle: Int) -> Bool {
   any arc in @arcs { arc.first <= angle <= arc.last }
 }
 
+// A seat may be anywhere in this row that it may be in the other, with the same margins.
+pub spec fn Row.covers(self, other: Row) -> Bool {
+  @step == other.step
+    and @aisle_margin == other.aisle_margin
+    and @arcs.all(arc => arc.step == @step)
+    and every angle: Angle {
+      if other.has_room_at(angle) { @has_room_at(angle) }
+    }
+}
+
 fn Floor.row(self, radius: F64, seat_radius: F64, pitch: F64) -> Row {
   claim identical(result.radius, radius) and @is_safe(result, seat_radius, pitch)
   claim result.keeps_step()
 
+  spec bounds = @end_and_aisle_margin(radius, seat_radius, result.step / 2)
+  claim result.aisle_margin == bounds.1 and every angle: Angle {
+    result.has_room_at(angle)
+      == (angle.abs() <= bounds.0 and @is_unblocked(angle, radius, seat_radius, result.step / 2))
+  }
+
   half_step = margin_from_ray(pitch / 2.0, radius)
   step = 2 * half_step
+  (end, aisle_margin) = @end_and_aisle_margin(radius, seat_radius, half_step)
+  if end < 0 { return Row { radius, step, aisle_margin, arcs: [] } }
 
+  has_seam = @is_ring() and @group_aisle_half_width is none
+  whole = Arc { first: -end, last: end, step, starts_at_seam: has_seam, ends_at_seam: has_seam }
+  Row {
+    radius,
+    step,
+    aisle_margin,
+    arcs: whole.without(@blocked_spans(radius, seat_radius, half_step)),
+  }
+}
+
+// Returns how far from the middle of a row a seat may be, and how near an aisle that follows a
+// group.
+fn Floor.end_and_aisle_margin(
+  self,
+  radius: F64,
+  seat_radius: F64,
+  half_step: Margin,
+) -> (Int, Margin) {
   // The two ends of a row are neighbors too, if the hall is a ring or nearly one.
   var end = half_turn - half_step
   if not @is_ring() {
@@ -207,22 +265,13 @@ fn Floor.row(self, radius: F64, seat_radius: F64, pitch: F64) -> Row {
     end = min(end, full_turn - @half_opening - aisle_margin - 1)
   }
 
-  if end < 0 { return Row { radius, step, aisle_margin, arcs: [] } }
-
-  has_seam = @is_ring() and @group_aisle_half_width is none
-  whole = Arc { first: -end, last: end, step, starts_at_seam: has_seam, ends_at_seam: has_seam }
-  Row {
-    radius,
-    step,
-    aisle_margin,
-    arcs: whole.without(@blocked_spans(radius, seat_radius, half_step)),
-  }
+  (end, aisle_margin)
 }
 
 fn Floor.blocked_spans(self, radius: F64, seat_radius: F64, half_step: Margin) -> List<Blocked> {
   claim every span in result { span.to - span.from >= 2 * half_step }
   claim every angle: Angle {
-    if misses_all(angle, result) { @avoids_obstacles(angle, radius, seat_radius) }
+    misses_all(angle, result) == @is_unblocked(angle, radius, seat_radius, half_step)
   }
 
   var spans = List<Blocked>()
@@ -241,9 +290,9 @@ fn Floor.blocked_spans(self, radius: F64, seat_radius: F64, half_step: Margin) -
 
 // Keeps seats away from an obstacle, even if they reach it around the back of the hall.
 fn block(edit spans: List<Blocked>, angle: Angle, margin: Margin, half_step: Margin) {
-  claim blocks(spans, angle, margin)
   claim every other: Angle {
-    if misses_all(other, spans) { misses_all(other, old spans) }
+    misses_all(other, spans)
+      == (misses_all(other, old spans) and separation(other, angle) > max(margin, half_step))
   }
 
   // The seats on either side are neighbors, so they stay a step apart however thin the obstacle is.
@@ -258,8 +307,21 @@ spec fn misses_all(angle: Int, spans: [Blocked]) -> Bool {
   every span in spans { angle <= span.from or span.to <= angle }
 }
 
-spec fn blocks(spans: [Blocked], center: Angle, margin: Int) -> Bool {
-  every angle: Angle {
-    if misses_all(angle, spans) { separation(angle, center) > margin }
+// A seat here avoids the obstacles, and is more than half a step from the middle of any in its row.
+spec fn Floor.is_unblocked(
+  self,
+  angle: Angle,
+  radius: F64,
+  seat_radius: F64,
+  half_step: Int,
+) -> Bool {
+  every aisle in @aisles {
+    separation(angle, aisle.angle)
+      > max(margin_from_ray(aisle.half_width + seat_radius, radius), half_step)
   }
+    and every disc in @reserved {
+      if margin_from_point(disc.radius + seat_radius, radius, disc.distance) is some(margin) {
+        separation(angle, disc.angle) > max(margin, half_step)
+      }
+    }
 }
