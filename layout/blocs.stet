@@ -4,7 +4,7 @@
 part proofs/blocs
 
 import ./angles { Angle, full_turn, half_turn }
-import ./arcs { Arc, room_on, narrower_has_less_room }
+import ./arcs { Arc, room_on, cover_has_more_room, narrower_has_less_room }
 import ./floor { Row }
 import ./search { boundary }
 
@@ -20,9 +20,15 @@ pub fn Borders.clip(self, row: Row, arc: Arc) -> Arc? {
 
 // Returns whether there's any way to place the aisles that leaves room for every bloc.
 pub fn has_room(rows: [Row], blocs: [Size]) -> Bool {
-  claim result == any aisles: List<Angle> { leave_room(aisles, rows, blocs) }
+  claim result == is_room_for(blocs, rows)
 
   earliest_aisles(rows, blocs) is not none
+}
+
+pub spec fn is_room_for(blocs: [Size], rows: [Row]) -> Bool {
+  opaque
+
+  any aisles: List<Angle> { leave_room(aisles, rows, blocs) }
 }
 
 pub spec fn leave_room(aisles: [Angle], rows: [Row], blocs: [Size]) -> Bool {

@@ -25,3 +25,68 @@ proof fn no_room_before_start(rows: [Row], before: Angle?) {
 
   prove every row in rows { room_in_row(row, before, -half_turn) == 0 }
 }
+
+pub proof fn more_rows_keep_room(more: [Row], rows: [Row], blocs: [Size]) {
+  require rows.size <= more.size
+  require every i, row in rows { identical(more[more.size - rows.size + i], row) }
+  claim if is_room_for(blocs, rows) { is_room_for(blocs, more) }
+
+  spec added = more[..more.size - rows.size]
+  prove identical(more, added + rows)
+  prove every before: Angle? {
+    every after: Angle? { room_in(rows, before, after) <= room_in(more, before, after) }
+  } by {
+    sum_join(added, rows, row => room_in_row(row, before, after))
+  }
+
+  same_aisles_will_do(more, rows, blocs)
+}
+
+pub proof fn cover_keeps_room(cover: [Row], rows: [Row], blocs: [Size]) {
+  require rows.size == cover.size
+  require every i, row in rows { row.keeps_step() and cover[i].covers(row) }
+  claim if is_room_for(blocs, rows) { is_room_for(blocs, cover) }
+
+  prove every before: Angle? {
+    every after: Angle? {
+      room_in(rows, before, after) <= room_in(cover, before, after)
+    }
+  } by {
+    cover_holds_as_many(cover, rows, before, after)
+  }
+
+  same_aisles_will_do(cover, rows, blocs)
+}
+
+proof fn cover_holds_as_many(cover: [Row], rows: [Row], before: Angle?, after: Angle?) {
+  require rows.size == cover.size
+  require every i, row in rows { row.keeps_step() and cover[i].covers(row) }
+  claim room_in(rows, before, after) <= room_in(cover, before, after)
+
+  if rows.size > 0 {
+    spec last = rows.size - 1
+    spec row = rows[last]
+    cover_has_more_room(
+      cover[last].arcs,
+      row.arcs,
+      row.step,
+      low_end(row, before),
+      high_end(row, after),
+    )
+    cover_holds_as_many(cover[..last], rows[..last], before, after)
+  }
+}
+
+proof fn same_aisles_will_do(roomy: [Row], rows: [Row], blocs: [Size]) {
+  require every before: Angle? {
+    every after: Angle? {
+      room_in(rows, before, after) <= room_in(roomy, before, after)
+    }
+  }
+
+  claim if is_room_for(blocs, rows) { is_room_for(blocs, roomy) }
+
+  prove every aisles: List<Angle> {
+    if leave_room(aisles, rows, blocs) { leave_room(aisles, roomy, blocs) }
+  }
+}
