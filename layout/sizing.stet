@@ -3,10 +3,10 @@
 // Rows are counted from the outer edge, so one more never takes any room away. Each size is
 // therefore tried in as many rows as there's depth for, and the count is chosen afterward.
 
-import ./blocs { has_room }
-import ./floor {
-  Floor, RowCount, SeatSize, grains_per_radius, more_rows_are_shallower, widest_proved_gap,
-}
+part proofs/sizing
+
+import ./blocs { cover_keeps_room, has_room, is_room_for, more_rows_keep_room }
+import ./floor { Floor, RowCount, SeatSize, grains_per_radius, more_rows_are_shallower }
 import ./search { boundary }
 
 // A range of sizes that's this narrow is given up if its smallest doesn't fit. Otherwise, two
@@ -32,14 +32,22 @@ pub fn best_fit(floor: Floor, blocs: [Size], counts: Counts) -> Fit? {
   Fit { row_count, size }
 }
 
-// The seats fit, and wouldn't in one row fewer. Every larger size was ruled out.
+// The seats fit, and wouldn't in one row fewer. The next size up fits in none of the row counts,
+// and every larger size was ruled out.
 pub spec fn is_best(best: Fit, floor: Floor, blocs: [Size], counts: Counts) -> Bool {
   counts.fewest <= best.row_count <= counts.most
     and fits(floor, blocs, best.row_count, best.size)
     and (best.row_count == counts.fewest or not fits(floor, blocs, best.row_count - 1, best.size))
+    and (best.size == grains_per_radius or fits_in_none(floor, blocs, counts, best.size + 1))
     and every size: SeatSize {
       size <= best.size or is_ruled_out(floor, blocs, counts, size)
     }
+}
+
+pub spec fn fits_in_none(floor: Floor, blocs: [Size], counts: Counts, size: SeatSize) -> Bool {
+  every row_count in counts.fewest..=counts.most {
+    if fits(floor, blocs, row_count, size) returns does_fit { not does_fit }
+  }
 }
 
 pub spec fn is_ruled_out(floor: Floor, blocs: [Size], counts: Counts, size: SeatSize) -> Bool {
@@ -72,6 +80,12 @@ fn largest_size(
     }
   }
 
+  claim if result is some(size) {
+    size == high or fits_in_none(floor, blocs, counts, size + 1)
+  } else {
+    fits_in_none(floor, blocs, counts, low)
+  }
+
   // A range is split untested if its smallest seats would take far more rows than its largest.
   is_cheap_to_test = high <= 2 * low or has_depth(floor, counts.most, high)
   if is_cheap_to_test and not may_fit(floor, blocs, counts, low, high) { return none }
@@ -84,7 +98,10 @@ fn largest_size(
 
 // Returns false if no size in the range fits, or if it's narrow and its smallest doesn't.
 fn may_fit(floor: Floor, blocs: [Size], counts: Counts, low: SeatSize, high: SeatSize) -> Bool {
+  claim result or fits_in_none(floor, blocs, counts, low)
+
   row_count = rows_with_depth(floor, counts, low) else return false
+  proof fewer_rows_fail_too(floor, blocs, row_count, low, high)
   if high - low <= min(low, narrow_range) { return fits(floor, blocs, row_count, low) }
   has_room(floor.roomiest_rows(row_count, low, high), blocs)
 }
@@ -95,19 +112,13 @@ fn rows_with_depth(floor: Floor, counts: Counts, size: SeatSize) -> RowCount? {
     counts.fewest <= most <= counts.most and floor.has_depth_for(most, size)
   }
 
-  claim if floor.gap <= widest_proved_gap {
-    every row_count in counts.fewest..=counts.most {
-      if floor.has_depth_for(row_count, size) { result is some(most) and row_count <= most }
-    }
+  claim every row_count in counts.fewest..=counts.most {
+    if floor.has_depth_for(row_count, size) { result is some(most) and row_count <= most }
   }
 
   most = boundary(counts.fewest - 1, counts.most + 1, trial => has_depth(floor, trial, size))
-  prove every row_count in most + 1..=counts.most {
-    floor.gap > widest_proved_gap or not floor.has_depth_for(row_count, size)
-  } by {
-    if floor.gap <= widest_proved_gap and most + 1 < row_count {
-      more_rows_are_shallower(floor, most + 1, row_count)
-    }
+  prove every row_count in most + 1..=counts.most { not floor.has_depth_for(row_count, size) } by {
+    if most + 1 < row_count { more_rows_are_shallower(floor, most + 1, row_count) }
   }
 
   if most >= counts.fewest { most } else { none }

@@ -81,10 +81,12 @@ proof fn depth_is_enough(diameter: F64, gap: F64, inner: F64, rows: F64, gaps: F
 
 // This is why the most rows that there's depth for can be found by bisecting.
 pub proof fn more_rows_are_shallower(floor: Floor, fewer: RowCount, more: RowCount) {
-  require floor.gap <= widest_proved_gap, fewer < more
+  require fewer < more
   claim if floor.full_depth_size(more) is some(size) { floor.has_depth_for(fewer, size) }
 
-  if floor.full_depth_size(more) is some(size) {
+  if floor.gap > widest_proved_gap {
+    wide_gap_leaves_one_row(floor, more)
+  } else if floor.full_depth_size(more) is some(size) {
     spec depth = 1.0 - floor.inner_radius
     spec short = F64(fewer) + F64(fewer - 1) * floor.gap
     spec long = F64(more) + F64(more - 1) * floor.gap
@@ -113,4 +115,21 @@ proof fn grains_keep_order(small: F64, large: F64, size: SeatSize) {
     <= small * F64(grains_per_radius)
     <= large * F64(grains_per_radius)
     <= F64(grains_per_radius)
+}
+
+proof fn wide_gap_leaves_one_row(floor: Floor, row_count: RowCount) {
+  require floor.gap > widest_proved_gap, row_count > 1
+  claim floor.full_depth_size(row_count) is none
+
+  spec gaps = F64(row_count - 1) * floor.gap
+  prove gaps >= widest_proved_gap
+  share_is_under_a_grain(1.0 - floor.inner_radius, F64(row_count), gaps)
+}
+
+// The gaps may add up to infinity.
+proof fn share_is_under_a_grain(depth: F64, rows: F64, gaps: F64) {
+  require 0.0 <= depth <= 1.0, 2.0 <= rows <= 1e18, gaps >= widest_proved_gap
+  claim 0.0 <= depth / (rows + gaps) <= 2e-13
+
+  prove rows + gaps >= widest_proved_gap
 }
