@@ -9,7 +9,7 @@
 3. Every seat is inside the outer size and the opening angle.
 4. Groups appear in the same order in every row.
 5. Each group sits in one wedge, and an aisle that follows a group has that group on one side and the next on the other.
-6. No row count that was considered permits larger seats than the one that was chosen, apart from the narrow ranges of sizes that README.md describes.
+6. No row count that was considered permits larger seats than the one that was chosen, apart from the narrow ranges of sizes that README.md describes. Asking for a row count never gives larger seats than leaving it out.
 7. A request that can't be met is refused with its reason, and never gets a wrong plan.
 8. With nothing reserved, every group sits together, on each side of any fixed aisle. README.md says what that means. The one exception is a high row count that leaves lone seats. Then the positions are kept, the request isn't refused, and the group is listed.
 9. In any hall, `groups_in_pieces` lists exactly the groups that don't sit together.

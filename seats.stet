@@ -9,8 +9,8 @@ pub module
 
 import ./layout/angles { Angle, to_degrees }
 import ./layout/drawing
-import ./layout/floor { drawn_diameter }
-import ./layout/plan { Plan, plan_for }
+import ./layout/floor { SeatSize, drawn_diameter }
+import ./layout/plan { Plan, asking_plans_no_larger, plan_for }
 import ./layout/request
 import ./layout/sweep { Place }
 
@@ -214,6 +214,23 @@ pub fn arrange(groups: [Group], hall: Hall) -> Layout fails Problem {
   }
 }
 
+// Asking for a row count never gives larger seats than leaving it out.
+pub proof fn asking_gives_no_larger_seats(groups: [Group], hall: Hall, row_count: Int) {
+  require hall.row_count is none
+
+  claim if arrange(groups, hall) returns chosen
+      and arrange(groups, Hall { ..hall, row_count }) returns asked {
+    asked.seat_diameter <= chosen.seat_diameter
+  }
+
+  asking_plans_no_larger(groups, hall, row_count)
+  if plan_for(groups, hall) returns chosen
+      and plan_for(groups, Hall { ..hall, row_count }) returns asked {
+    prove not request.has_fault(:bad_radius, groups, hall)
+    diameter_follows_size(asked.size, chosen.size, hall.radius)
+  }
+}
+
 spec fn shows(layout: Layout, plan: Plan, hall: Hall) -> Bool {
   identical(layout.seat_diameter, drawn_diameter(plan.size) * hall.radius)
     and identical(layout.row_radii, plan.rows.map(row => row.radius * hall.radius))
@@ -239,4 +256,11 @@ spec fn shows_place(seat: Seat, place: Place, row_radii: [F64]) -> Bool {
 proof fn facing_follows_angle(a: Angle, b: Angle) {
   require a < b
   claim to_degrees(a) + 180.0 < to_degrees(b) + 180.0
+}
+
+proof fn diameter_follows_size(small: SeatSize, large: SeatSize, radius: F64) {
+  require small <= large, 0.0 < radius <= F64.max_value()
+  claim drawn_diameter(small) * radius <= drawn_diameter(large) * radius
+
+  prove 0.0 <= drawn_diameter(small) <= drawn_diameter(large) <= 1.0
 }

@@ -76,6 +76,16 @@ pub fn plan_for(groups: [Group], hall: Hall) -> Plan fails Problem {
 
   claim if succeeds { result.blocs.sum() == result.places.size }
   claim if succeeds {
+    result.blocs == request.blocs(groups, request.head_counts(groups))
+      and (result.floor.group_aisle_half_width is not none)
+        == request.needs_group_aisles(groups, result.blocs, hall)
+  }
+
+  claim if succeeds and hall.row_count is some(count) {
+    1 <= count <= result.blocs.sum() <= 1 << 56
+  }
+
+  claim if succeeds {
     result.rows.size >= 1
       and is_best(
         Fit { row_count: result.rows.size, size: result.size },
@@ -123,4 +133,21 @@ pub fn plan_for(groups: [Group], hall: Hall) -> Plan fails Problem {
   close_angles = pieces.close_angles(seat_rows, aisles, floor, fit.size)
   groups_in_pieces = pieces.groups_in_pieces(places, close_angles)
   Plan { floor, blocs, size: fit.size, rows, group_aisles, places, close_angles, groups_in_pieces }
+}
+
+pub proof fn asking_plans_no_larger(groups: [Group], hall: Hall, row_count: Int) {
+  require hall.row_count is none
+
+  claim if plan_for(groups, hall) returns chosen
+      and plan_for(groups, Hall { ..hall, row_count }) returns asked {
+    asked.size <= chosen.size
+  }
+
+  if plan_for(groups, hall) returns chosen
+      and plan_for(groups, Hall { ..hall, row_count }) returns asked {
+    prove identical(asked.blocs, chosen.blocs)
+    prove identical(asked.floor.aisles, chosen.floor.aisles)
+    prove identical(asked.floor.reserved, chosen.floor.reserved)
+    prove identical(asked.floor, chosen.floor)
+  }
 }

@@ -144,8 +144,8 @@ pub fn floor(hall: Hall, has_group_aisles: Bool) -> Floor fails Problem {
 // The floor has all of the hall's measures, aisles and reserved places, in its own units.
 pub spec fn describes(floor: Floor, hall: Hall) -> Bool {
   from_degrees(hall.opening / 2.0) == floor.half_opening
-    and floor.inner_radius == hall.inner_ratio
-    and floor.gap == hall.gap_ratio
+    and identical(floor.inner_radius, hall.inner_ratio)
+    and identical(floor.gap, hall.gap_ratio)
     and (if floor.group_aisle_half_width is some(half_width) {
       identical(half_width, (hall.group_aisle_width else hall.radius / 20.0) / hall.radius / 2.0)
     })

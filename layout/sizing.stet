@@ -33,7 +33,7 @@ pub fn best_fit(floor: Floor, blocs: [Size], counts: Counts) -> Fit? {
 }
 
 // The seats fit, and wouldn't in one row fewer. The next size up fits in none of the row counts,
-// and every larger size was ruled out.
+// and every larger size was ruled out. No search of just one of those counts finds a larger one.
 pub spec fn is_best(best: Fit, floor: Floor, blocs: [Size], counts: Counts) -> Bool {
   counts.fewest <= best.row_count <= counts.most
     and fits(floor, blocs, best.row_count, best.size)
@@ -42,6 +42,58 @@ pub spec fn is_best(best: Fit, floor: Floor, blocs: [Size], counts: Counts) -> B
     and every size: SeatSize {
       size <= best.size or is_ruled_out(floor, blocs, counts, size)
     }
+    and is_found(floor, blocs, counts, best.size, 2, grains_per_radius)
+    and every size in best.size + 1..=grains_per_radius {
+      is_found_in_none(floor, blocs, counts, size, 2, grains_per_radius)
+    }
+}
+
+// The size passes every test on the way down to it, as the range is halved.
+pub spec fn is_found(
+  floor: Floor,
+  blocs: [Size],
+  counts: Counts,
+  size: SeatSize,
+  low: SeatSize,
+  high: SeatSize,
+) -> Bool {
+  decreases max(high - low, 0)
+
+  if is_cheap_to_test(floor, counts, low, high) and not passes(floor, blocs, counts, low, high) {
+    return false
+  }
+
+  if low >= high { return true }
+
+  middle = (low + high) / 2
+  if size > middle {
+    is_found(floor, blocs, counts, size, middle + 1, high)
+  } else {
+    is_found(floor, blocs, counts, size, low, middle)
+  }
+}
+
+pub spec fn passes(
+  floor: Floor,
+  blocs: [Size],
+  counts: Counts,
+  low: SeatSize,
+  high: SeatSize,
+) -> Bool {
+  may_fit(floor, blocs, counts, low, high) returns _ and may_fit(floor, blocs, counts, low, high)
+}
+
+pub spec fn is_found_in_none(
+  floor: Floor,
+  blocs: [Size],
+  counts: Counts,
+  size: SeatSize,
+  low: SeatSize,
+  high: SeatSize,
+) -> Bool {
+  every count in counts.fewest..=counts.most {
+    not is_found(floor, blocs, Counts { fewest: count, most: count }, size, low, high)
+  }
 }
 
 pub spec fn fits_in_none(floor: Floor, blocs: [Size], counts: Counts, size: SeatSize) -> Bool {
@@ -86,14 +138,34 @@ fn largest_size(
     fits_in_none(floor, blocs, counts, low)
   }
 
-  // A range is split untested if its smallest seats would take far more rows than its largest.
-  is_cheap_to_test = high <= 2 * low or has_depth(floor, counts.most, high)
-  if is_cheap_to_test and not may_fit(floor, blocs, counts, low, high) { return none }
+  claim if result is some(size) { is_found(floor, blocs, counts, size, low, high) }
+  claim every size in low..=high {
+    if result is not some(found) or size > found {
+      is_found_in_none(floor, blocs, counts, size, low, high)
+    }
+  }
+
+  if is_cheap_to_test(floor, counts, low, high) and not may_fit(floor, blocs, counts, low, high) {
+    prove every count in counts.fewest..=counts.most {
+      is_cheap_to_test(floor, Counts { fewest: count, most: count }, low, high)
+        and not passes(floor, blocs, Counts { fewest: count, most: count }, low, high)
+    } by {
+      one_count_fails_too(floor, blocs, counts, count, low, high)
+    }
+
+    return none
+  }
+
   if low == high { return low }
 
   middle = (low + high) / 2
   largest_size(floor, blocs, counts, middle + 1, high)
     else largest_size(floor, blocs, counts, low, middle)
+}
+
+// A range is split untested if its smallest seats would take far more rows than its largest.
+fn is_cheap_to_test(floor: Floor, counts: Counts, low: SeatSize, high: SeatSize) -> Bool {
+  high <= 2 * low or has_depth(floor, counts.most, high)
 }
 
 // Returns false if no size in the range fits, or if it's narrow and its smallest doesn't.

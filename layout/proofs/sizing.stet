@@ -26,3 +26,31 @@ proof fn fewer_rows_fail_too(
     }
   }
 }
+
+// Both searches halve the same ranges, so one that's of a single count rules this one out too.
+proof fn one_count_fails_too(
+  floor: Floor,
+  blocs: [Size],
+  counts: Counts,
+  count: RowCount,
+  low: SeatSize,
+  high: SeatSize,
+) {
+  require counts.fewest <= count <= counts.most, is_cheap_to_test(floor, counts, low, high)
+  require may_fit(floor, blocs, counts, low, high) returns _,
+    not may_fit(floor, blocs, counts, low, high)
+
+  spec one = Counts { fewest: count, most: count }
+  claim is_cheap_to_test(floor, one, low, high) and not passes(floor, blocs, one, low, high)
+
+  if count < counts.most { more_rows_are_shallower(floor, count, counts.most) }
+  if rows_with_depth(floor, counts, low) returns some(most) {
+    if count <= most {
+      if floor.roomiest_rows(most, low, high) returns all {
+        if floor.roomiest_rows(count, low, high) returns rows {
+          more_rows_keep_room(all, rows, blocs)
+        }
+      }
+    }
+  }
+}
