@@ -4,7 +4,7 @@
 part proofs/blocs
 
 import ./angles { Angle, full_turn, half_turn }
-import ./arcs { Arc, room_on, cover_has_more_room, narrower_has_less_room }
+import ./arcs { Arc, room_on, cover_has_more_room }
 import ./floor { Row }
 import ./search { boundary }
 
@@ -141,8 +141,6 @@ fn soonest_aisle(rows: [Row], before: Angle?, bloc: Size) -> Angle? {
     every late: Angle {
       if early <= late { room_in(rows, before, early) <= room_in(rows, before, late) }
     }
-  } by {
-    wider_has_more_room(rows, before, late, before, early)
   }
 
   proof no_room_before_start(rows, before)
@@ -160,7 +158,6 @@ fn holds(rows: [Row], borders: Borders, bloc: Size) -> Bool {
     invariant left == bloc - room_in(rows[..index], before, after) and left >= min(bloc, 1)
 
     for at, arc in row.arcs {
-      invariant left >= min(bloc, 1)
       invariant left
         == bloc
           - room_in(rows[..index], before, after)

@@ -145,9 +145,6 @@ pub proof fn asking_plans_no_larger(groups: [Group], hall: Hall, row_count: Int)
 
   if plan_for(groups, hall) returns chosen
       and plan_for(groups, Hall { ..hall, row_count }) returns asked {
-    prove identical(asked.blocs, chosen.blocs)
-    prove identical(asked.floor.aisles, chosen.floor.aisles)
-    prove identical(asked.floor.reserved, chosen.floor.reserved)
     prove identical(asked.floor, chosen.floor)
   }
 }

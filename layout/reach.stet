@@ -75,12 +75,7 @@ fn sort_into_rows(seats: [Place], edit rows: List<List<Angle>>) -> (Size, Size) 
   }
 
   rows.grow_to(back - front + 1, [])
-  for i in 0..back - front + 1 {
-    invariant rows.size > back - front and every row in rows[..i] { row.is_empty() }
-
-    rows[i].clear()
-  }
-
+  for i in 0..back - front + 1 { rows[i].clear() }
   for at, seat in seats {
     invariant rows.size > back - front and are_rows_of(rows[..back - front + 1], front, seats[..at])
 
@@ -103,17 +98,7 @@ fn runs_of(rows: [List<Angle>], front: Size, close_angles: [Int]) -> List<Run> {
   }
 
   var runs = List<Run>()
-  for index, angles in rows {
-    invariant are_runs(runs, close_angles)
-    invariant every row: Int {
-      every angle: Angle {
-        has_seat(runs, row, angle) == (0 <= row - front < index and rows[row - front].has(angle))
-      }
-    }
-
-    add_runs(edit runs, front + index, angles, close_angles)
-  }
-
+  for index, angles in rows { add_runs(edit runs, front + index, angles, close_angles) }
   runs
 }
 
@@ -133,8 +118,6 @@ fn add_runs(edit runs: List<Run>, row: Size, angles: [Angle], close_angles: [Int
 
   var start = 0
   for last, angle in angles {
-    invariant 0 <= start <= last and (last < angles.size or start == last)
-    invariant are_runs(runs, close_angles)
     invariant last == angles.size or is_unbroken(row, angles[start..last + 1], close_angles)
     invariant every run in runs {
       run.row < row

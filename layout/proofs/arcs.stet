@@ -2,13 +2,6 @@
 
 part of arcs
 
-pub proof fn narrower_has_less_room(arcs: [Arc], low: Int, high: Int, from: Int, to: Int) {
-  require low <= from, to <= high
-  claim room_on(arcs, from, to) <= room_on(arcs, low, high)
-
-  prove every arc in arcs { arc.room_within(from, to) <= arc.room_within(low, high) }
-}
-
 pub spec fn is_on(arcs: [Arc], angle: Int) -> Bool {
   any arc in arcs { arc.first <= angle <= arc.last }
 }
@@ -25,16 +18,11 @@ pub proof fn cover_has_more_room(cover: [Arc], arcs: [Arc], step: Step, low: Int
   decreases max(high + 1 - low, 0)
   claim room_on(arcs, low, high) <= room_on(cover, low, high)
 
-  if low > high {
-    prove every arc in arcs { arc.room_within(low, high) == 0 }
-  } else if is_on(arcs, low) {
-    prove is_on(cover, low)
+  if low <= high and is_on(arcs, low) {
     a_step_loses_a_seat(cover, step, low, high)
     a_step_loses_one_at_most(arcs, step, low, high)
     cover_has_more_room(cover, arcs, step, low + step, high)
-  } else {
-    prove every arc in arcs { arc.room_within(low, high) == arc.room_within(low + 1, high) }
-    narrower_has_less_room(cover, low, high, low + 1, high)
+  } else if low <= high {
     cover_has_more_room(cover, arcs, step, low + 1, high)
   }
 }
@@ -42,13 +30,6 @@ pub proof fn cover_has_more_room(cover: [Arc], arcs: [Arc], step: Step, low: Int
 proof fn a_step_loses_a_seat(arcs: [Arc], step: Step, low: Int, high: Int) {
   require arcs.all(arc => arc.step == step), low <= high, is_on(arcs, low)
   claim room_on(arcs, low + step, high) < room_on(arcs, low, high)
-
-  if arcs.find_where(arc => arc.first <= low <= arc.last) is some(at) {
-    prove arcs[at].room_within(low + step, high) < arcs[at].room_within(low, high)
-    narrower_has_less_room(arcs.without(at), low, high, low + step, high)
-    sum_without(arcs, at, arc => arc.room_within(low, high))
-    sum_without(arcs, at, arc => arc.room_within(low + step, high))
-  }
 }
 
 proof fn a_step_loses_one_at_most(arcs: [Arc], step: Step, low: Int, high: Int) {
@@ -57,10 +38,6 @@ proof fn a_step_loses_one_at_most(arcs: [Arc], step: Step, low: Int, high: Int) 
 
   if arcs.find_where(arc => arc.first <= low <= arc.last) is some(at) {
     prove arcs[at].room_within(low, high) <= arcs[at].room_within(low + step, high) + 1
-    prove every i, arc in arcs { i == at or arc.last < low or low + step <= arc.first }
-    prove every arc in arcs.without(at) {
-      arc.room_within(low, high) == arc.room_within(low + step, high)
-    }
 
     sum_without(arcs, at, arc => arc.room_within(low, high))
     sum_without(arcs, at, arc => arc.room_within(low + step, high))

@@ -6,24 +6,10 @@ proof fn wider_has_more_room(rows: [Row], before: Angle?, after: Angle?, from: A
   require (before else 0) <= (from else 0), (before is none) == (from is none)
   require (to else 0) <= (after else 0), (after is none) == (to is none)
   claim room_in(rows, from, to) <= room_in(rows, before, after)
-
-  prove every row in rows {
-    room_in_row(row, from, to) <= room_in_row(row, before, after)
-  } by {
-    narrower_has_less_room(
-      row.arcs,
-      low_end(row, before),
-      high_end(row, after),
-      low_end(row, from),
-      high_end(row, to),
-    )
-  }
 }
 
 proof fn no_room_before_start(rows: [Row], before: Angle?) {
   claim room_in(rows, before, -half_turn) == 0
-
-  prove every row in rows { room_in_row(row, before, -half_turn) == 0 }
 }
 
 pub proof fn more_rows_keep_room(more: [Row], rows: [Row], blocs: [Size]) {
@@ -33,13 +19,6 @@ pub proof fn more_rows_keep_room(more: [Row], rows: [Row], blocs: [Size]) {
 
   spec added = more[..more.size - rows.size]
   prove identical(more, added + rows)
-  prove every before: Angle? {
-    every after: Angle? { room_in(rows, before, after) <= room_in(more, before, after) }
-  } by {
-    sum_join(added, rows, row => room_in_row(row, before, after))
-  }
-
-  same_aisles_will_do(more, rows, blocs)
 }
 
 pub proof fn cover_keeps_room(cover: [Row], rows: [Row], blocs: [Size]) {
@@ -54,8 +33,6 @@ pub proof fn cover_keeps_room(cover: [Row], rows: [Row], blocs: [Size]) {
   } by {
     cover_holds_as_many(cover, rows, before, after)
   }
-
-  same_aisles_will_do(cover, rows, blocs)
 }
 
 proof fn cover_holds_as_many(cover: [Row], rows: [Row], before: Angle?, after: Angle?) {
@@ -74,19 +51,5 @@ proof fn cover_holds_as_many(cover: [Row], rows: [Row], before: Angle?, after: A
       high_end(row, after),
     )
     cover_holds_as_many(cover[..last], rows[..last], before, after)
-  }
-}
-
-proof fn same_aisles_will_do(roomy: [Row], rows: [Row], blocs: [Size]) {
-  require every before: Angle? {
-    every after: Angle? {
-      room_in(rows, before, after) <= room_in(roomy, before, after)
-    }
-  }
-
-  claim if is_room_for(blocs, rows) { is_room_for(blocs, roomy) }
-
-  prove every aisles: List<Angle> {
-    if leave_room(aisles, rows, blocs) { leave_room(aisles, roomy, blocs) }
   }
 }

@@ -122,7 +122,6 @@ proof fn wide_gap_leaves_one_row(floor: Floor, row_count: RowCount) {
   claim floor.full_depth_size(row_count) is none
 
   spec gaps = F64(row_count - 1) * floor.gap
-  prove gaps >= widest_proved_gap
   share_is_under_a_grain(1.0 - floor.inner_radius, F64(row_count), gaps)
 }
 

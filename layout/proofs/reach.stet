@@ -99,7 +99,6 @@ proof fn runs_hold_seats(
 
   claim runs.size > 0 and are_runs_of(runs, seats, close_angles)
 
-  prove has_seat(runs, seats[0].row, seats[0].angle)
   prove every run in runs {
     every angle in run.angles { has_seat(runs, run.row, angle) }
   }
@@ -157,7 +156,7 @@ proof fn along_run(run: Run, at: Int, from: Place, to: Place, seats: [Place], cl
   } else if seats.first_where(seat => seat.row == run.row and seat.angle == run.angles[at - 1])
       is some(via) {
     along_run(run, at - 1, from, via, seats, close_angles)
-    one_step(via, to, seats, close_angles)
+    one_step(via, to, seats, close_angles)  // Neighbors in a run are close.
     walk_on(from, via, to, seats, close_angles)
   }
 }
@@ -194,11 +193,6 @@ proof fn leads_on(first: Run, run: Run, other: Run, seats: [Place], close_angles
   claim leads_to(first, other, seats, close_angles)
 
   run_is_together(other, seats, close_angles)
-  prove any a in seats {
-    any b in seats {
-      holds(run, a) and holds(other, b) and are_close(a, b, close_angles)
-    }
-  }
 
   prove every a in seats {
     every b in seats {
@@ -213,6 +207,7 @@ proof fn leads_on(first: Run, run: Run, other: Run, seats: [Place], close_angles
         if holds(first, from) and holds(other, to) { can_reach(from, to, seats, close_angles) }
       }
     } by {
+      // The walk crosses where the two runs touch, and then goes along the second.
       walk_on(from, a, b, seats, close_angles)
       walk_on(from, b, to, seats, close_angles)
     }
@@ -228,7 +223,6 @@ proof fn all_are_reached(runs: [Run], seats: [Place], close_angles: [Int]) {
   if every run in runs { leads_to(runs[0], run, seats, close_angles) } {
     prove is_taken(seats, runs[0].row, runs[0].angles[0])
     if seats.first_where(seat => holds(runs[0], seat)) is some(first) {
-      prove every seat in seats { can_reach(first, seat, seats, close_angles) }
       prove every from in seats {
         every to in seats { can_reach(from, to, seats, close_angles) }
       } by {

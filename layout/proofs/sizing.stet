@@ -20,6 +20,7 @@ proof fn fewer_rows_fail_too(
     if floor.rows(fewer, low) returns rows {
       if floor.rows(most, low) returns all { more_rows_keep_room(all, rows, blocs) }
       if floor.roomiest_rows(most, low, high) returns all {
+        // The back ones cover the real rows, and those in front can only add room.
         cover_keeps_room(all[most - fewer..], rows, blocs)
         more_rows_keep_room(all, all[most - fewer..], blocs)
       }
@@ -44,13 +45,10 @@ proof fn one_count_fails_too(
   claim is_cheap_to_test(floor, one, low, high) and not passes(floor, blocs, one, low, high)
 
   if count < counts.most { more_rows_are_shallower(floor, count, counts.most) }
-  if rows_with_depth(floor, counts, low) returns some(most) {
-    if count <= most {
-      if floor.roomiest_rows(most, low, high) returns all {
-        if floor.roomiest_rows(count, low, high) returns rows {
-          more_rows_keep_room(all, rows, blocs)
-        }
-      }
-    }
+  if rows_with_depth(floor, counts, low) returns some(most)
+      and count <= most
+      and floor.roomiest_rows(most, low, high) returns all
+      and floor.roomiest_rows(count, low, high) returns rows {
+    more_rows_keep_room(all, rows, blocs)
   }
 }
