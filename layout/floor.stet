@@ -145,7 +145,7 @@ pub fn Floor.is_ring(self) -> Bool { @half_opening == half_turn }
 pub spec fn seat_radius_of(size: SeatSize) -> F64 { F64(size) / F64(grains_per_radius) / 2.0 }
 
 // The least distance between the centers of two seats.
-pub fn Floor.pitch_of(self, size: SeatSize) -> F64 {
+pub spec fn Floor.pitch_of(self, size: SeatSize) -> F64 {
   F64(size) / F64(grains_per_radius) * (1.0 + @gap)
 }
 

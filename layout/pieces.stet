@@ -2,7 +2,7 @@
 // matter which standard the search settled for, or whether it gave up.
 
 import ./angles { Angle, separation }
-import ./floor { Floor, SeatSize }
+import ./floor { Floor, SeatSize, drawn_diameter }
 import ./reach { is_together, sits_together }
 import ./sections { SeatRow, side_of }
 import ./standards { close_angle, close_angle_along }
@@ -75,11 +75,12 @@ proof fn part_is_whole(member: Place, places: [Place], start: Int, end: Int) {
 // Returns the angles within which two seats are two spacings apart or less. The one for seats in
 // the same row or adjoining rows is at the sum of their row numbers.
 pub fn close_angles(rows: [SeatRow], aisles: [Angle], floor: Floor, size: SeatSize) -> List<Int> {
+  pitch = drawn_diameter(size) * (1.0 + floor.gap)
   gaps = rows.map(row => widest_gap(row, aisles + floor.places_across(row.radius, size)))
   List.filled_by(2 * rows.size - 1, sum => {
     row = sum / 2
     if sum % 2 == 0 {
-      close_angle_along(rows[row], gaps[row], floor.pitch_of(size))
+      close_angle_along(rows[row], gaps[row], pitch)
     } else {
       close_angle(rows[row], gaps[row], rows[row + 1], gaps[row + 1])
     }
