@@ -71,7 +71,7 @@ These hold of any layout that `arrange` returns. The package decides a plan in w
 - **Order.** Each row's seats are numbered from 0 in clockwise order, no two people get the same seat, and the groups come in the order that you gave.
 - **No overlap.** Each seat keeps a margin, as an angle, from every other seat in its row, from the hall's two ends, and from every aisle and reserved place, even around the back of the hall. Rows are a seat and a gap apart, and stay between the open floor and the outer edge. The prover can't follow trigonometry, so that each margin is wide enough is only tested, as is the rounding when angles and fractions of the radius become positions.
 - **Sitting together.** `groups_in_pieces` lists exactly the groups that have two seats on one side of the aisles, with no way from one to the other by steps between their own close seats on that side. Working out what angle counts as close is only tested, which includes finding the places that are between neighbors. So is the list's being empty when it should be.
-- **Seat size.** The size passes the package's own test for room, and the next size up fails it in every row count that was considered. Sizes go up by about a trillionth of the radius. A row count that you ask for is the one you get, and otherwise the size doesn't pass in one row fewer. Every larger size is in a range that the search ruled out, and whose smallest size fails the test too. That none of the rest of a range would pass is only tested. The test for room passes just when the group aisles can be placed so that everyone fits on the rows' arcs. That those arcs are as long as they could be is only tested, as is the depth that rows need.
+- **Seat size.** The size passes the package's own test for room, and the next size up fails it in every row count that was considered. Sizes go up by about a trillionth of the radius. A row count that you ask for is the one you get, and otherwise the size doesn't pass in one row fewer. Every larger size is in a range that the search ruled out, and whose smallest size fails the test too. That none of the rest of a range would pass is only tested, and may be false of the narrow ranges above. The test for room passes just when the group aisles can be placed so that everyone fits on the rows' arcs. That those arcs are as long as they could be is only tested, as is the depth that rows need.
 - **Row counts.** If a request is seated both with a row count and without, asking for the count doesn't give larger seats.
 - **Refusals.** A number that's out of range is always refused, and any reason but `:no_room` is true of the request. The search only gives up once it has ruled out every size, but that `:no_room` is deserved is only tested.
 - **It never loops forever.**
