@@ -1,29 +1,37 @@
 # Notes
 
 ## Open questions
-- **Should a ring's last and first seats count as neighbors, when a row's spacing is measured?** They don't: neighbors are seats with consecutive numbers, though a step between close seats may cross that line. It matters where a reserved place leaves a lone seat beside the line, whose gap across it may be the row's widest. Counting that gap would list fewer groups.
+None.
 
 ## Rules that must always hold
 1. Every group gets exactly its head count, and no two people get the same seat.
-2. No seat overlaps another seat, an aisle or a reserved place.
-3. Every seat is inside the outer size and the opening angle.
+2. No seat overlaps another seat, an aisle or a reserved place. A chair keeps its exact size, so where it touches one, rounding may take it over by less than a trillionth of the radius.
+3. Every seat is inside the outer size and the opening angle. A row of chairs may pass the outer edge by a billionth of the radius.
 4. Groups appear in the same order in every row.
 5. Each group sits in one wedge, and an aisle that follows a group has that group on one side and the next on the other.
-6. No row count that was considered permits larger seats than the one that was chosen, apart from the narrow ranges of sizes that README.md describes. Asking for a row count never gives larger seats than leaving it out.
+6. With no chair size, no row count that was considered permits larger seats than the one that was chosen, apart from the narrow ranges of sizes that README.md describes. Asking for a row count never gives larger seats than leaving it out.
 7. A request that can't be met is refused with its reason, and never gets a wrong plan.
-8. With nothing reserved, every group sits together, on each side of any fixed aisle. README.md says what that means. The one exception is a high row count that leaves lone seats. Then the positions are kept, the request isn't refused, and the group is listed.
+8. With nothing reserved, every group sits together, on each side of any fixed aisle. README.md says what that means. The one exception is where a high row count, or any plan with chairs, leaves lone seats. Then the positions are kept, the request isn't refused, and the group is listed.
 9. In any hall, `groups_in_pieces` lists exactly the groups that don't sit together.
+10. A chair is never shrunk, and the layout reports the very size that was given.
+11. With chairs and no row count, no fewer rows would hold everyone.
+12. A capacity, or the number of people in a refusal, is exact: that many fit, and one more doesn't.
 
 ## Other rules
-- The back row touches the outer edge, and rows are one seat and one gap apart. Any depth that's left over goes to the open floor in the middle.
+- With no chair size, the back row touches the outer edge, and rows are one seat and one gap apart. Any depth that's left over goes to the open floor in the middle.
 - If two row counts are found to permit the same seat size, the smaller count is chosen. Sizes are compared after rounding, so an exact tie beside a reserved place may go either way.
-- The search tries at most one row for each seat, or 100 rows if that's more. Floor that only more rows would reach isn't found.
-- A row count that's asked for is from 1 to the number of seats.
+- With no chair size, the search tries at most one row for each seat, or 100 rows if that's more. Floor that only more rows would reach isn't found.
+- A row count that's asked for is from 1 to the number of seats, or with chairs to what there's depth for. One under 1 is a `:bad_row_count` either way.
+- A row spacing that's up to a billionth of the radius short of a diameter and a gap is used as it's given. But rows are never less than a diameter apart, since chairs would overlap.
+- With chairs and a row count, rows that aren't needed may be empty, and a label's rim point is still behind the last one.
+- When people are taken off the head counts to find how many there's room for, an emptied group stays in the list. So in a ring, its `aisle_after` still puts an aisle where the ring closes.
+- Head counts that add up to more than 2^56 are `:too_many_seats`, even with chairs.
 - In a horseshoe that's nearly closed, the ends of the rows leave room for an aisle that follows a group, wherever it's put. That costs about 3% of the seat size at 359 degrees, with an aisle a fifth of the radius wide.
 - A row is still counted if it has no seats, as when aisles or reserved places cover it.
 - Seats may touch an aisle, a reserved place or an edge. The gap is only kept between seats. But where a thin aisle or a reserved place cuts a row, seats keep half a diameter and half a gap from its middle, since those on either side are neighbors.
 - Between two aisles, edges are kept within one seat if the search finds a way, and otherwise within two.
 - For that, a seat is as wide as its diameter and one gap. If groups can't be kept together that way and nothing is reserved, it's as wide as the row's real spacing, and a seat that's alone in its row may go to any group.
+- A ring's last and first seats aren't neighbors when a row's spacing is measured, though a step between close seats may cross that line.
 - A ring starts and ends at the bottom, and no seat lies across that line. If it has an aisle, the seats before the first one and those after the last are different sides, and each is judged alone.
 - If any group in a ring has an aisle after it, there's also one where the ring closes. In other halls, an aisle after the last group is ignored.
 - An empty group gets no seats and no label, and never causes two aisles side by side. A request with no seats at all is refused.
