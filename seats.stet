@@ -206,7 +206,7 @@ pub fn arrange(groups: [Group], hall: Hall) -> Layout fails Problem {
   Layout {
     seat_diameter,
     row_radii,
-    labels: drawing.labels(groups, seats, hall.radius),
+    labels: drawing.labels(groups, seats, hall.radius, rim: hall.radius),
     group_aisles: plan.group_aisles.map(angle => Aisle { angle: to_degrees(angle), width }),
     bounds: drawing.bounds(seats, seat_diameter),
     groups_in_pieces: plan.groups_in_pieces,

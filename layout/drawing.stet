@@ -2,14 +2,14 @@
 
 import ../seats { Bounds, Group, Label, Point, Seat }
 
-// The seats have to be in order of their groups.
-pub fn labels(groups: [Group], seats: [Seat], radius: F64) -> List<Label> {
-  seats.chunks_by(seat => seat.group).map(wedge => label(groups, wedge, radius))
+// The seats have to be in order of their groups. `rim` is how far from the center rim points are.
+pub fn labels(groups: [Group], seats: [Seat], radius: F64, rim: F64) -> List<Label> {
+  seats.chunks_by(seat => seat.group).map(wedge => label(groups, wedge, radius, rim))
 }
 
 // The middle of a wedge is averaged by angle and by row. The mean of its positions wouldn't do,
 // since for a wide wedge that's on the open floor.
-fn label(groups: [Group], wedge: [Seat], radius: F64) -> Label {
+fn label(groups: [Group], wedge: [Seat], radius: F64, rim: F64) -> Label {
   // Lengths are divided first, since a sum of them could overflow.
   count = F64(wedge.size)
   angle = wedge.sum(seat => seat.facing - 180.0) / count
@@ -24,7 +24,7 @@ fn label(groups: [Group], wedge: [Seat], radius: F64) -> Label {
     group: nearest.group,
     text: groups[nearest.group].name,
     anchor: nearest.center,
-    rim: Point.polar(angle, radius),
+    rim: Point.polar(angle, rim),
     angle,
   }
 }

@@ -133,8 +133,7 @@ fn Floor.margin_from(self, disc: Disc, size: SeatSize, rows_behind: Size) -> Mar
 }
 
 // Returns the angles of the reserved places that a seat would overlap, if it slid along its row.
-pub fn Floor.places_across(self, radius: F64, size: SeatSize) -> List<Angle> {
-  seat_radius = drawn_diameter(size) / 2.0
+pub fn Floor.places_across(self, radius: F64, seat_radius: F64) -> List<Angle> {
   @reserved
     .filter(disc => (radius - disc.distance).abs() < disc.radius + seat_radius)
     .map(disc => disc.angle)

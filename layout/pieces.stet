@@ -2,7 +2,7 @@
 // matter which standard the search settled for, or whether it gave up.
 
 import ./angles { Angle, separation }
-import ./floor { Floor, SeatSize, drawn_diameter }
+import ./floor { Floor }
 import ./reach { is_together, sits_together }
 import ./sections { SeatRow, side_of }
 import ./standards { close_angle, close_angle_along }
@@ -74,13 +74,18 @@ proof fn part_is_whole(member: Place, places: [Place], start: Int, end: Int) {
 
 // Returns the angles within which two seats are two spacings apart or less. The one for seats in
 // the same row or adjoining rows is at the sum of their row numbers.
-pub fn close_angles(rows: [SeatRow], aisles: [Angle], floor: Floor, size: SeatSize) -> List<Int> {
-  pitch = drawn_diameter(size) * (1.0 + floor.gap)
-  gaps = rows.map(row => widest_gap(row, aisles + floor.places_across(row.radius, size)))
+pub fn close_angles(
+  rows: [SeatRow],
+  aisles: [Angle],
+  floor: Floor,
+  diameter: F64,
+  row_spacing: F64,
+) -> List<Int> {
+  gaps = rows.map(row => widest_gap(row, aisles + floor.places_across(row.radius, diameter / 2.0)))
   List.filled_by(2 * rows.size - 1, sum => {
     row = sum / 2
     if sum % 2 == 0 {
-      close_angle_along(rows[row], gaps[row], pitch)
+      close_angle_along(rows[row], gaps[row], row_spacing)
     } else {
       close_angle(rows[row], gaps[row], rows[row + 1], gaps[row + 1])
     }

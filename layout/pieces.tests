@@ -1,4 +1,5 @@
 import ./angles { half_turn }
+import ./floor { drawn_diameter }
 
 // Each seat is its group, side, row and angle. Seats are close if they're within 10 ticks.
 fn in_pieces(seats: [(Size, Size, Size, Angle)]) -> List<Int> {
@@ -46,5 +47,5 @@ test "neighbors are close, even if they're only a few ticks apart" {
   gap = each(1..20)
   row = SeatRow { radius: 1.0, step: 1, angles: [0, gap] }
   floor = Floor { half_opening: half_turn, inner_radius: 0.0, gap: 0.0 }
-  expect close_angles([row], [], floor, 2)[0] >= gap
+  expect close_angles([row], [], floor, drawn_diameter(2), drawn_diameter(2))[0] >= gap
 }

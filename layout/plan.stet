@@ -3,7 +3,7 @@
 import ../seats { Group, Hall, Problem }
 import ./angles { Angle, half_turn, margin_from_ray, separation }
 import ./blocs { place_aisles }
-import ./floor { Floor, Row, SeatSize, seat_radius_of, widest_proved_gap }
+import ./floor { Floor, Row, SeatSize, drawn_diameter, seat_radius_of, widest_proved_gap }
 import ./pieces
 import ./request
 import ./sections { side_of }
@@ -130,7 +130,9 @@ pub fn plan_for(groups: [Group], hall: Hall) -> Plan fails Problem {
     }
   }
 
-  close_angles = pieces.close_angles(seat_rows, aisles, floor, fit.size)
+  diameter = drawn_diameter(fit.size)
+  close_angles =
+    pieces.close_angles(seat_rows, aisles, floor, diameter, diameter * (1.0 + floor.gap))
   groups_in_pieces = pieces.groups_in_pieces(places, close_angles)
   Plan { floor, blocs, size: fit.size, rows, group_aisles, places, close_angles, groups_in_pieces }
 }

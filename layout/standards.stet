@@ -57,10 +57,10 @@ pub fn close_angle(front: SeatRow, front_gap: Int, back: SeatRow, back_gap: Int)
   two_spacings(max(back.radius - front.radius, along_rows), front, back)
 }
 
-// The same for two seats of one row, in a hall whose rows are a pitch apart.
-pub fn close_angle_along(row: SeatRow, row_gap: Int, pitch: F64) -> Int {
+// The same for two seats of one row, in a hall whose rows are `row_spacing` apart.
+pub fn close_angle_along(row: SeatRow, row_gap: Int, row_spacing: F64) -> Int {
   // Neighbors that are only a few ticks apart could otherwise be parted by rounding.
-  max(two_spacings(max(pitch, neighbor_distance(row, row_gap)), row, row), row_gap)
+  max(two_spacings(max(row_spacing, neighbor_distance(row, row_gap)), row, row), row_gap)
 }
 
 fn two_spacings(spacing: F64, front: SeatRow, back: SeatRow) -> Int {
