@@ -48,8 +48,12 @@ pub data Hall {
   // The width of the aisles that follow groups. If it's left out, it's a twentieth of the radius.
   group_aisle_width: F64? = none,
   reserved: List<Reserved> = [],
-  // Leave this out to get the count that permits the largest seats.
+  // Leave this out to get the count that permits the largest seats, or the fewest rows of chairs.
   row_count: Int? = none,
+  // The diameter of every seat. Leave this out to get the largest that fit.
+  chair_size: F64? = none,
+  // From the center of one row of chairs to the next. If it's left out, it's a diameter and a gap.
+  row_spacing: F64? = none,
 }
 
 pub data Seat {
@@ -70,6 +74,7 @@ pub data Label {
   // For a label on the wedge: the center of the group's middle seat, so it's never in an aisle.
   anchor: Point,
   // For a label outside the hall: the point on the outer edge behind the wedge, and its angle.
+  // With chairs, it's at the back edge of the last row.
   rim: Point,
   angle: F64,
 }
@@ -92,7 +97,7 @@ pub data Layout {
   groups_in_pieces: List<Int> = [],
 }
 
-// A number in a case is an index into the list that was given.
+// Unless it says otherwise, a number in a case is an index into the list that was given.
 pub type Problem =
   | no_seats
   | negative_head_count(Int)
@@ -106,6 +111,11 @@ pub type Problem =
   | bad_reserved(Int)
   | bad_row_count
   | no_room
+  | bad_chair_size
+  | bad_row_spacing
+  | no_chair_size
+  // There's depth for this many rows of chairs, and the row count is more.
+  | only_depth_for(Int)
 
 Problem is Shown {
   fn text(self) -> Text {
@@ -122,8 +132,14 @@ Problem is Shown {
       :bad_group_aisle_width => "group_aisle_width has to be finite, and at least 0"
       :bad_reserved(index) =>
         "reserved[{index}] needs a radius of at least 0, and has to end within 1.7e308 hall radii"
-      :bad_row_count => "row_count has to be at least 1, and at most the number of seats"
+      :bad_row_count => "row_count has to be at least 1, and at most the number of seats unless there's a chair_size"
       :no_room => "no room was found for the seats, however small they were made"
+      :bad_chair_size =>
+        "chair_size has to be finite, and at least a hundred-thousandth of the radius"
+      :bad_row_spacing => "row_spacing has to be finite, and at least a chair's diameter and a gap"
+      :no_chair_size => "a row_spacing needs a chair_size"
+      :only_depth_for(rows) =>
+        "row_count is too high, since there's depth for {rows.with_noun("row", "rows")}"
     }
   }
 }
@@ -202,11 +218,11 @@ pub fn arrange(groups: [Group], hall: Hall) -> Layout fails Problem {
   }
 
   width = request.group_aisle_width(hall)
-  seat_diameter = drawn_diameter(plan.size) * hall.radius
+  seat_diameter = hall.chair_size else (plan.seats.diameter() * hall.radius)
   Layout {
     seat_diameter,
     row_radii,
-    labels: drawing.labels(groups, seats, hall.radius, rim: hall.radius),
+    labels: drawing.labels(groups, seats, hall.radius, rim: plan.rim() * hall.radius),
     group_aisles: plan.group_aisles.map(angle => Aisle { angle: to_degrees(angle), width }),
     bounds: drawing.bounds(seats, seat_diameter),
     groups_in_pieces: plan.groups_in_pieces,
@@ -223,16 +239,19 @@ pub proof fn asking_gives_no_larger_seats(groups: [Group], hall: Hall, row_count
     asked.seat_diameter <= chosen.seat_diameter
   }
 
-  asking_plans_no_larger(groups, hall, row_count)
+  if hall.chair_size is none { asking_plans_no_larger(groups, hall, row_count) }
   if plan_for(groups, hall) returns chosen
-      and plan_for(groups, Hall { ..hall, row_count }) returns asked {
+      and plan_for(groups, Hall { ..hall, row_count }) returns asked
+      and hall.chair_size is none
+      and asked.seats is :fitted(small)
+      and chosen.seats is :fitted(large) {
     prove not request.has_fault(:bad_radius, groups, hall)
-    diameter_follows_size(asked.size, chosen.size, hall.radius)
+    diameter_follows_size(small, large, hall.radius)
   }
 }
 
 spec fn shows(layout: Layout, plan: Plan, hall: Hall) -> Bool {
-  identical(layout.seat_diameter, drawn_diameter(plan.size) * hall.radius)
+  identical(layout.seat_diameter, hall.chair_size else (plan.seats.diameter() * hall.radius))
     and identical(layout.row_radii, plan.rows.map(row => row.radius * hall.radius))
     and identical(layout.group_aisles, plan.group_aisles.map(angle => Aisle {
       angle: to_degrees(angle),

@@ -218,7 +218,8 @@ pub spec fn Row.covers(self, other: Row) -> Bool {
     }
 }
 
-fn Floor.row(self, radius: F64, seat_radius: F64, pitch: F64) -> Row {
+// Returns a row whose seats are at least `pitch` apart, from center to center.
+pub fn Floor.row(self, radius: F64, seat_radius: F64, pitch: F64) -> Row {
   claim identical(result.radius, radius) and @is_safe(result, seat_radius, pitch)
   claim result.keeps_step()
 

@@ -3,7 +3,8 @@
 import ../seats { Group, Hall, Problem }
 import ./angles { Angle, half_turn, margin_from_ray, separation }
 import ./blocs { place_aisles }
-import ./floor { Floor, Row, SeatSize, drawn_diameter, seat_radius_of, widest_proved_gap }
+import ./chairs { Chairs }
+import ./floor { Floor, Row, SeatSize, drawn_diameter, grains_per_radius, widest_proved_gap }
 import ./pieces
 import ./request
 import ./sections { side_of }
@@ -11,11 +12,36 @@ import ./seating
 import ./sizing { Fit, is_best }
 import ./sweep { Place, is_in_order, sweep }
 
+// The largest seats that were found to fit, or the caller's own chairs.
+pub type Seats = fitted(SeatSize) | chairs(Chairs)
+
+pub fn Seats.diameter(self) -> F64 {
+  match self {
+    :fitted(size) => drawn_diameter(size)
+    :chairs(chairs) => chairs.diameter
+  }
+}
+
+fn Seats.row_spacing(self, floor: Floor) -> F64 {
+  match self {
+    :fitted(size) => drawn_diameter(size) * (1.0 + floor.gap)
+    :chairs(chairs) => chairs.row_spacing
+  }
+}
+
+// The diameter of the floor that each seat has to itself.
+pub spec fn Seats.room(self) -> F64 {
+  match self {
+    :fitted(size) => F64(size) / F64(grains_per_radius)
+    :chairs(chairs) => chairs.diameter
+  }
+}
+
 pub data Plan {
   floor: Floor,
   // The number of seats in each run of groups between their aisles.
   blocs: List<Size>,
-  size: SeatSize,
+  seats: Seats,
   rows: List<Row>,
   // Where the aisles that follow groups are, in clockwise order.
   group_aisles: List<Angle>,
@@ -29,7 +55,7 @@ pub data Plan {
 pub spec fn Plan.is_clear(self, place: Place) -> Bool {
   if place.row >= @rows.size { return false }
 
-  (radius, seat_radius) = (@rows[place.row].radius, seat_radius_of(@size))
+  (radius, seat_radius) = (@rows[place.row].radius, @seats.room() / 2.0)
   @floor.is_clear(place.angle, radius, seat_radius) and every aisle in @group_aisles {
     @floor.group_aisle_half_width is some(half_width)
       and separation(place.angle, aisle) >= margin_from_ray(half_width + seat_radius, radius)
@@ -42,7 +68,7 @@ pub spec fn Plan.keeps_neighbors_apart(self) -> Bool {
     later.row < @rows.size and every earlier in @places[..i] {
       if earlier.row == later.row {
         separation(earlier.angle, later.angle)
-          >= 2 * margin_from_ray(@floor.pitch_of(@size) / 2.0, @rows[later.row].radius)
+          >= 2 * margin_from_ray(@seats.room() * (1.0 + @floor.gap) / 2.0, @rows[later.row].radius)
       }
     }
   }
@@ -53,6 +79,14 @@ pub spec fn Plan.keeps_to_sides(self) -> Bool {
   aisles = @group_aisles + @floor.aisles.map(aisle => aisle.angle)
   @places.is_sorted_by(place => place.side)
     and every place in @places { place.side == side_of(place.angle, aisles) }
+}
+
+// Returns how far the rim is from the center. The last row of chairs may be well short of the edge.
+pub fn Plan.rim(self) -> F64 {
+  :chairs(chairs) = @seats else return 1.0
+
+  // A row may pass the edge by a hair, which would overflow in the very largest hall.
+  min(@rows[@rows.size - 1].radius + chairs.diameter / 2.0, 1.0)
 }
 
 pub fn plan_for(groups: [Group], hall: Hall) -> Plan fails Problem {
@@ -70,8 +104,8 @@ pub fn plan_for(groups: [Group], hall: Hall) -> Plan fails Problem {
   }
 
   claim if succeeds { result.keeps_neighbors_apart() }
-  claim if succeeds and hall.gap_ratio <= widest_proved_gap {
-    result.floor.keeps_rows_apart(result.rows, result.size)
+  claim if succeeds and result.seats is :fitted(size) and hall.gap_ratio <= widest_proved_gap {
+    result.floor.keeps_rows_apart(result.rows, size)
   }
 
   claim if succeeds { result.blocs.sum() == result.places.size }
@@ -81,14 +115,15 @@ pub fn plan_for(groups: [Group], hall: Hall) -> Plan fails Problem {
         == request.needs_group_aisles(groups, result.blocs, hall)
   }
 
-  claim if succeeds and hall.row_count is some(count) {
+  claim if succeeds and hall.chair_size is none and hall.row_count is some(count) {
     1 <= count <= result.blocs.sum() <= 1 << 56
   }
 
-  claim if succeeds {
-    result.rows.size >= 1
+  claim if succeeds and hall.chair_size is none {
+    result.seats is :fitted(size)
+      and result.rows.size >= 1
       and is_best(
-        Fit { row_count: result.rows.size, size: result.size },
+        Fit { row_count: result.rows.size, size },
         result.floor,
         result.blocs,
         request.counts_for(result.blocs, hall.row_count),
@@ -115,9 +150,8 @@ pub fn plan_for(groups: [Group], hall: Hall) -> Plan fails Problem {
   blocs = request.blocs(groups, head_counts)
   has_group_aisles = request.needs_group_aisles(groups, blocs, hall)
   floor = request.floor(hall, has_group_aisles)
-  fit = request.fit(floor, blocs, hall.row_count)
+  (seats, rows) = choose_rows(hall, floor, blocs)
 
-  rows = floor.rows(fit.row_count, fit.size)
   var group_aisles = place_aisles(rows, blocs)
   seat_rows = seating.set_out(rows, blocs, group_aisles)
   if has_group_aisles and floor.is_ring() { group_aisles.push(half_turn) }
@@ -130,19 +164,27 @@ pub fn plan_for(groups: [Group], hall: Hall) -> Plan fails Problem {
     }
   }
 
-  diameter = drawn_diameter(fit.size)
   close_angles =
-    pieces.close_angles(seat_rows, aisles, floor, diameter, diameter * (1.0 + floor.gap))
+    pieces.close_angles(seat_rows, aisles, floor, seats.diameter(), seats.row_spacing(floor))
   groups_in_pieces = pieces.groups_in_pieces(places, close_angles)
-  Plan { floor, blocs, size: fit.size, rows, group_aisles, places, close_angles, groups_in_pieces }
+  Plan { floor, blocs, seats, rows, group_aisles, places, close_angles, groups_in_pieces }
+}
+
+fn choose_rows(hall: Hall, floor: Floor, blocs: [Size]) -> (Seats, List<Row>) fails Problem {
+  if request.chairs(hall) is some(chairs) {
+    return (:chairs(chairs), request.chair_rows(chairs, floor, blocs, hall.row_count))
+  }
+
+  fit = request.fit(floor, blocs, hall.row_count)
+  (:fitted(fit.size), floor.rows(fit.row_count, fit.size))
 }
 
 pub proof fn asking_plans_no_larger(groups: [Group], hall: Hall, row_count: Int) {
-  require hall.row_count is none
+  require hall.row_count is none, hall.chair_size is none
 
   claim if plan_for(groups, hall) returns chosen
       and plan_for(groups, Hall { ..hall, row_count }) returns asked {
-    asked.size <= chosen.size
+    asked.seats is :fitted(small) and chosen.seats is :fitted(large) and small <= large
   }
 
   if plan_for(groups, hall) returns chosen

@@ -1,8 +1,9 @@
 // Checks what a caller asks for, and turns it into the terms that the other modules use.
 
 import ../seats { Aisle, Group, Hall, Problem, Reserved }
-import ./angles { Margin, from_degrees }
-import ./floor { Disc, Floor, SeatSize, Strip }
+import ./angles { from_degrees }
+import ./chairs { Chairs, allowance, hall_width, smallest_chair }
+import ./floor { Disc, Floor, Row, SeatSize, Strip }
 import ./sizing { Counts, Fit, best_fit, is_best, is_ruled_out }
 
 // Even for a few seats, this many rows are tried, to reach any floor in front of reserved places.
@@ -19,8 +20,9 @@ pub spec fn has_fault(problem: Problem, groups: [Group], hall: Hall) -> Bool {
     :no_seats => groups.all(group => group.head_count == 0)
     :negative_head_count(index) => groups.get(index) is some(group) and group.head_count < 0
     :too_many_seats => total > 1 << 56
-    :bad_row_count => hall.row_count is some(count) and not (1 <= count <= total)
-    else => hall_has_fault(problem, hall)
+    :bad_row_count =>
+      hall.row_count is some(count) and (count < 1 or (hall.chair_size is none and count > total))
+    else => hall_has_fault(problem, hall) or chairs_have_fault(problem, hall)
   }
 }
 
@@ -34,7 +36,18 @@ pub spec fn hall_has_fault(problem: Problem, hall: Hall) -> Bool {
     :bad_group_aisle_width => not is_finite_length(hall.group_aisle_width else hall.radius / 20.0)
     :bad_reserved(index) =>
       hall.reserved.get(index) is some(place) and not is_good_place(place, hall)
-    :no_seats | :negative_head_count(_) | :too_many_seats | :bad_row_count | :no_room => false
+    else => false
+  }
+}
+
+pub spec fn chairs_have_fault(problem: Problem, hall: Hall) -> Bool {
+  size = hall.chair_size else return problem is :no_chair_size and hall.row_spacing is not none
+  match problem {
+    :bad_chair_size => not (size.is_finite() and size / hall.radius >= 0.999999999999999e-5)
+    :bad_row_spacing => hall.row_spacing is some(spacing)
+      and not (spacing.is_finite()
+        and spacing >= size * (1.0 + hall.gap_ratio) - 1e-9 * hall.radius)
+    else => false
   }
 }
 
@@ -127,8 +140,11 @@ pub fn floor(hall: Hall, has_group_aisles: Bool) -> Floor fails Problem {
   if not is_length(group_aisle_width(hall)) { fail :bad_group_aisle_width }
 
   half_opening = from_degrees(hall.opening / 2.0) else panic("the opening is at most a full turn")
+
+  // No chair fits in one tick either, and a refusal of chairs has to say more than this one does.
+  if half_opening == 0 and hall.chair_size is none and hall.row_spacing is none { fail :no_room }
   Floor {
-    half_opening: Margin.of(half_opening) else fail :no_room,
+    half_opening: max(half_opening, 1),
     inner_radius: hall.inner_ratio,
     gap: hall.gap_ratio,
     aisles: List.filled_by(hall.aisles.size, index => strip(hall, index)),
@@ -143,7 +159,10 @@ pub fn floor(hall: Hall, has_group_aisles: Bool) -> Floor fails Problem {
 
 // The floor has all of the hall's measures, aisles and reserved places, in its own units.
 pub spec fn describes(floor: Floor, hall: Hall) -> Bool {
-  from_degrees(hall.opening / 2.0) == floor.half_opening
+  (from_degrees(hall.opening / 2.0) == floor.half_opening
+      or (from_degrees(hall.opening / 2.0) == 0
+        and floor.half_opening == 1
+        and (hall.chair_size is not none or hall.row_spacing is not none)))
     and identical(floor.inner_radius, hall.inner_ratio)
     and identical(floor.gap, hall.gap_ratio)
     and (if floor.group_aisle_half_width is some(half_width) {
@@ -239,4 +258,41 @@ pub spec fn counts_for(blocs: [Size], asked_for: Int?) -> Counts {
   } else {
     Counts { fewest: 1, most: blocs.sum().clamp(100, 1 << 56) }
   }
+}
+
+// Returns none if the hall leaves the seat size to the package. `floor` checks its other measures.
+pub fn chairs(hall: Hall) -> Chairs? fails Problem {
+  size = hall.chair_size else {
+    if hall.row_spacing is not none { fail :no_chair_size }
+    return none
+  }
+
+  if not (size.is_finite() and size / hall.radius >= smallest_chair) { fail :bad_chair_size }
+
+  diameter = min(size / hall.radius, hall_width)
+  var row_spacing = diameter * (1.0 + hall.gap_ratio)
+  if hall.row_spacing is some(spacing) {
+    least = size * (1.0 + hall.gap_ratio) - allowance * hall.radius
+    if not (spacing.is_finite() and spacing >= least) { fail :bad_row_spacing }
+    row_spacing = spacing / hall.radius
+  }
+
+  // The allowance may come out of the gap, but never out of a chair.
+  Chairs { diameter, row_spacing: row_spacing.clamp(diameter, hall_width) }
+}
+
+// Returns the rows of chairs that were asked for, or else the fewest that hold everyone.
+pub fn chair_rows(chairs: Chairs, floor: Floor, blocs: [Size], asked_for: Int?) -> List<Row>
+    fails Problem {
+  most = most_rows(chairs, floor, asked_for)
+  chairs.fewest_rows(floor, blocs, asked_for else 1, most) else fail :no_room
+}
+
+// Returns the count that was asked for, or else all that there's depth for.
+fn most_rows(chairs: Chairs, floor: Floor, asked_for: Int?) -> Size fails Problem {
+  depth = chairs.depth(floor)
+  count = asked_for else return depth
+  if count < 1 { fail :bad_row_count }
+  if count > depth { fail :only_depth_for(depth) }
+  count
 }

@@ -24,13 +24,14 @@ pub fn checked_allowing_pieces(groups: [Group], hall: Hall) -> Layout {
   expect layout.seats.size == groups.sum(group => group.head_count)
   expect layout.seat_diameter > 0.0 and layout.row_radii.is_sorted()
   if hall.row_count is some(row_count) { expect layout.row_radii.size == row_count }
+  if hall.chair_size is some(size) { check_chairs(size, hall, layout) }
   for seat in layout.seats { check_seat(seat, hall, layout) }
   check_pairs(hall, layout)
   check_edges(hall, layout)
   check_rows(layout)
   check_labels(groups, hall, layout)
   check_bounds(layout)
-  for aisle in hall.aisles + layout.group_aisles { check_aisle(aisle, layout) }
+  for aisle in hall.aisles + layout.group_aisles { check_aisle(aisle, hall, layout) }
   check_group_aisles(groups, hall, layout)
   expect layout.groups_in_pieces == groups_in_pieces(hall, layout)
   for group in layout.groups_in_pieces { expect may_be_in_pieces(group, hall, layout) }
@@ -47,11 +48,36 @@ pub fn distance_from_ray(point: Point, angle: F64) -> F64 {
   distance(point, Point { x: along * x, y: along * y })
 }
 
+// A chair keeps its exact size, so rounding may take it this far over something that it touches.
+fn rounding(hall: Hall) -> F64 {
+  if hall.chair_size is none { 0.0 } else { 2e-13 * hall.radius }
+}
+
+// A row of chairs may pass the outer edge, or be short of a gap from the next, by this much.
+fn allowance(hall: Hall) -> F64 {
+  if hall.chair_size is none { 0.0 } else { 1e-9 * hall.radius }
+}
+
+fn row_spacing(hall: Hall, layout: Layout) -> F64 {
+  hall.row_spacing else (layout.seat_diameter * (1.0 + hall.gap_ratio))
+}
+
+fn check_chairs(size: F64, hall: Hall, layout: Layout) {
+  expect layout.seat_diameter == size
+
+  front = hall.inner_ratio * hall.radius + size / 2.0
+  expect layout.row_radii[0].is_near(front, rounding(hall))
+  for row in 1..layout.row_radii.size {
+    behind = F64(row) * max(row_spacing(hall, layout), size)
+    expect (layout.row_radii[row] - front).is_near(behind, rounding(hall))
+  }
+}
+
 fn check_seat(seat: Seat, hall: Hall, layout: Layout) {
-  seat_radius = layout.seat_diameter / 2.0
+  seat_radius = layout.seat_diameter / 2.0 - rounding(hall)
   radius = seat.center.x.hypot(seat.center.y)
   expect (radius / layout.row_radii[seat.row]).is_near(1.0, 1e-12)
-  expect radius + seat_radius <= hall.radius
+  expect radius + seat_radius - allowance(hall) <= hall.radius
   expect radius - seat_radius >= hall.inner_ratio * hall.radius
 
   if hall.opening < 360.0 {
@@ -74,7 +100,13 @@ fn check_pairs(hall: Hall, layout: Layout) {
   pitch = layout.seat_diameter * (1.0 + hall.gap_ratio)
   for i, later in layout.seats {
     for earlier in layout.seats[..i] {
-      expect distance(earlier.center, later.center) >= pitch
+      least = if earlier.row == later.row {
+        pitch
+      } else {
+        max(pitch - allowance(hall), layout.seat_diameter)
+      }
+
+      expect distance(earlier.center, later.center) >= least - rounding(hall)
       expect earlier.group <= later.group
     }
   }
@@ -91,9 +123,13 @@ fn check_edges(hall: Hall, layout: Layout) {
     expect hall.reserved.is_empty()
     match runs[(seat.row, side_of(seat, aisles))] {
       [a, b, ..] => expect strayed <= 2.0 * (angle_of(b.center) - angle_of(a.center)) + 1e-6
-      else => expect hall.row_count is not none
+      else => expect may_have_lone_seats(hall)
     }
   }
+}
+
+fn may_have_lone_seats(hall: Hall) -> Bool {
+  hall.row_count is not none or hall.chair_size is not none
 }
 
 // Returns each seat that's past a seat of a later group, with how many degrees it's past the first.
@@ -126,10 +162,10 @@ fn check_rows(layout: Layout) {
 }
 
 // No seat is in the aisle, and at most one group has seats on both sides of it.
-fn check_aisle(aisle: Aisle, layout: Layout) {
+fn check_aisle(aisle: Aisle, hall: Hall, layout: Layout) {
   for seat in layout.seats {
     expect distance_from_ray(seat.center, aisle.angle)
-      >= aisle.width / 2.0 + layout.seat_diameter / 2.0
+      >= aisle.width / 2.0 + layout.seat_diameter / 2.0 - rounding(hall)
   }
 
   expect layout.seats.is_sorted_by(seat => angle_of(seat.center) > aisle.angle)
@@ -170,7 +206,9 @@ fn check_label(label: Label, wedge: [Seat], hall: Hall, layout: Layout) {
   angle = wedge.sum(seat => angle_of(seat.center)) / F64(wedge.size)
   expect label.angle.is_near(angle, 1e-9)
   (x, y) = (angle.to_radians().sin(), -angle.to_radians().cos())
-  expect distance(as_fraction(label.rim, hall), Point { x, y }) < 1e-9
+  back = layout.row_radii[layout.row_radii.size - 1] / hall.radius
+  rim = if hall.chair_size is some(size) { back + size / hall.radius / 2.0 } else { 1.0 }
+  expect distance(as_fraction(label.rim, hall), Point { x: rim * x, y: rim * y }) < 1e-9
 
   depth = wedge.sum(seat => layout.row_radii[seat.row] / hall.radius) / F64(wedge.size)
   middle = Point { x: depth * x, y: depth * y }
@@ -206,13 +244,14 @@ pub fn groups_in_pieces(hall: Hall, layout: Layout) -> List<Int> {
   groups
 }
 
-// With nothing reserved, it takes a row count that leaves at most one seat in some row between two
-// aisles, in a hall that's very wide or has an aisle. The group has to sit between those aisles.
+// With nothing reserved, it takes a row count or chairs that leave at most one seat in some row
+// between two aisles, in a hall that's very wide or has an aisle. The group has to sit between
+// those aisles.
 fn may_be_in_pieces(group: Int, hall: Hall, layout: Layout) -> Bool {
   if not hall.reserved.is_empty() { return true }
 
   aisles = hall.aisles + layout.group_aisles
-  if hall.row_count is none or (hall.opening <= 300.0 and aisles.is_empty()) { return false }
+  if not may_have_lone_seats(hall) or (hall.opening <= 300.0 and aisles.is_empty()) { return false }
 
   layout.seats.chunks_by(seat => side_of(seat, aisles)).any(section => {
     rows = section.map(seat => seat.row).sorted()
@@ -224,7 +263,7 @@ fn may_be_in_pieces(group: Int, hall: Hall, layout: Layout) -> Bool {
 
 // Every seat can be reached from the first, by steps between close seats.
 fn sits_together(seats: [Seat], hall: Hall, layout: Layout, spacings: [F64]) -> Bool {
-  pitch = layout.seat_diameter * (1.0 + hall.gap_ratio)
+  pitch = row_spacing(hall, layout)
   var to_visit = copy seats[..1], unreached = copy seats[1..]
   while to_visit.pop() is some(seat) {
     to_visit.extend(unreached.filter(other => are_close(seat, other, pitch, spacings)))
@@ -234,7 +273,7 @@ fn sits_together(seats: [Seat], hall: Hall, layout: Layout, spacings: [F64]) -> 
   unreached.is_empty()
 }
 
-// Rows are a pitch apart, which is a diameter and a gap.
+// Rows are a pitch apart, which is a diameter and a gap unless the hall has a row spacing.
 fn are_close(a: Seat, b: Seat, pitch: F64, spacings: [F64]) -> Bool {
   (a.row - b.row).abs() <= 1
     and distance(a.center, b.center) / 2.0 <= max(pitch, max(spacings[a.row], spacings[b.row]))
@@ -250,7 +289,7 @@ fn neighbor_distances(hall: Hall, layout: Layout) -> List<F64> {
       .chunks_by(seat => (seat.row, side_of(seat, aisles))) {
     for i in 1..run.size {
       (left, right) = (run[i - 1], run[i])
-      if hall.reserved.any(place => is_between(place, left, right, layout)) { continue }
+      if hall.reserved.any(place => is_between(place, left, right, hall, layout)) { continue }
       distances[left.row] = max(distances[left.row], distance(left.center, right.center))
     }
   }
@@ -259,10 +298,10 @@ fn neighbor_distances(hall: Hall, layout: Layout) -> List<F64> {
 }
 
 // Slides a seat along the row from one neighbor to the other, to where it's nearest the place.
-fn is_between(place: Reserved, left: Seat, right: Seat, layout: Layout) -> Bool {
+fn is_between(place: Reserved, left: Seat, right: Seat, hall: Hall, layout: Layout) -> Bool {
   angle = angle_of(place.center).clamp(angle_of(left.center), angle_of(right.center))
   nearest = Point.polar(angle, layout.row_radii[left.row])
-  distance(nearest, place.center) < place.radius + layout.seat_diameter / 2.0
+  distance(nearest, place.center) < place.radius + layout.seat_diameter / 2.0 - rounding(hall)
 }
 
 fn side_of(seat: Seat, aisles: [Aisle]) -> Int {
