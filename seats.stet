@@ -10,7 +10,7 @@ pub module
 import ./layout/angles { Angle, to_degrees }
 import ./layout/drawing
 import ./layout/floor { SeatSize, drawn_diameter }
-import ./layout/plan { Plan, asking_plans_no_larger, plan_for }
+import ./layout/plan { Plan, asking_plans_no_larger, capacity_of, plan_for }
 import ./layout/request
 import ./layout/sweep { Place }
 
@@ -137,7 +137,7 @@ Problem is Shown {
       :bad_chair_size =>
         "chair_size has to be finite, and at least a hundred-thousandth of the radius"
       :bad_row_spacing => "row_spacing has to be finite, and at least a chair's diameter and a gap"
-      :no_chair_size => "a row_spacing needs a chair_size"
+      :no_chair_size => "a row_spacing, or a question of capacity, needs a chair_size"
       :only_depth_for(rows) =>
         "row_count is too high, since there's depth for {rows.with_noun("row", "rows")}"
     }
@@ -228,6 +228,14 @@ pub fn arrange(groups: [Group], hall: Hall) -> Layout fails Problem {
     groups_in_pieces: plan.groups_in_pieces,
     seats,
   }
+}
+
+// Returns the most people that a hall with a chair size seats as one group with no aisle after it,
+// in its row count if it has one. That may be 0.
+pub fn capacity(hall: Hall) -> Int fails Problem {
+  claim terminates
+
+  capacity_of(hall)
 }
 
 // Asking for a row count never gives larger seats than leaving it out.

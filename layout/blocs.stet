@@ -56,6 +56,14 @@ pub spec fn high_end(row: Row, after: Angle?) -> Int {
   if after is some(aisle) { aisle - row.aisle_margin } else { half_turn }
 }
 
+// Counts the seats that the rows can hold from an aisle, or from their start, to their end.
+pub fn room_after(rows: [Row], before: Angle?) -> Int {
+  claim result == room_in(rows, before, none)
+
+  rest = Borders { before, after: none }
+  rows.sum(row => row.arcs.sum(arc => rest.clip(row, arc)?.capacity() else 0))
+}
+
 // Returns the angle of the aisle after each bloc but the last. The room that's to spare is shared
 // in proportion to the blocs' sizes, so that they're all about as tightly spaced.
 pub fn place_aisles(rows: [Row], blocs: [Size]) -> List<Angle> {

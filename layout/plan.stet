@@ -2,7 +2,7 @@
 
 import ../seats { Group, Hall, Problem }
 import ./angles { Angle, half_turn, margin_from_ray, separation }
-import ./blocs { place_aisles }
+import ./blocs { place_aisles, room_after }
 import ./chairs { Chairs }
 import ./floor { Floor, Row, SeatSize, drawn_diameter, grains_per_radius, widest_proved_gap }
 import ./pieces
@@ -177,6 +177,12 @@ fn choose_rows(hall: Hall, floor: Floor, blocs: [Size]) -> (Seats, List<Row>) fa
 
   fit = request.fit(floor, blocs, hall.row_count)
   (:fitted(fit.size), floor.rows(fit.row_count, fit.size))
+}
+
+pub fn capacity_of(hall: Hall) -> Int fails Problem {
+  floor = request.floor(hall, has_group_aisles: false) catch :no_room { fail :no_chair_size }
+  chairs = request.chairs(hall) else fail :no_chair_size
+  room_after(chairs.rows(floor, request.most_rows(chairs, floor, hall.row_count)), none)
 }
 
 pub proof fn asking_plans_no_larger(groups: [Group], hall: Hall, row_count: Int) {

@@ -289,7 +289,7 @@ pub fn chair_rows(chairs: Chairs, floor: Floor, blocs: [Size], asked_for: Int?) 
 }
 
 // Returns the count that was asked for, or else all that there's depth for.
-fn most_rows(chairs: Chairs, floor: Floor, asked_for: Int?) -> Size fails Problem {
+pub fn most_rows(chairs: Chairs, floor: Floor, asked_for: Int?) -> Size fails Problem {
   depth = chairs.depth(floor)
   count = asked_for else return depth
   if count < 1 { fail :bad_row_count }
