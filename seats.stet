@@ -116,6 +116,8 @@ pub type Problem =
   | no_chair_size
   // There's depth for this many rows of chairs, and the row count is more.
   | only_depth_for(Int)
+  // The groups don't fit on the chairs, but would with only this many of their first people.
+  | only_room_for(Int)
 
 Problem is Shown {
   fn text(self) -> Text {
@@ -138,8 +140,9 @@ Problem is Shown {
         "chair_size has to be finite, and at least a hundred-thousandth of the radius"
       :bad_row_spacing => "row_spacing has to be finite, and at least a chair's diameter and a gap"
       :no_chair_size => "a row_spacing, or a question of capacity, needs a chair_size"
-      :only_depth_for(rows) =>
-        "row_count is too high, since there's depth for {rows.with_noun("row", "rows")}"
+      :only_depth_for(rows) => "row_count is too high, since there's depth for {rows} of its rows"
+      :only_room_for(people) =>
+        "the groups don't fit, since there's room for {people} of their people"
     }
   }
 }
@@ -187,7 +190,7 @@ pub fn arrange(groups: [Group], hall: Hall) -> Layout fails Problem {
 
   // A request that makes no sense is refused, and the reason that's given is a true one.
   claim if fails Problem(problem) {
-    problem is :no_room or request.has_fault(problem, groups, hall)
+    problem is :no_room | :only_room_for(_) or request.has_fault(problem, groups, hall)
   }
 
   claim if succeeds {

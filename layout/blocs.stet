@@ -64,6 +64,19 @@ pub fn room_after(rows: [Row], before: Angle?) -> Int {
   rows.sum(row => row.arcs.sum(arc => rest.clip(row, arc)?.capacity() else 0))
 }
 
+// Returns the most people that fit, when the rest are taken off the end of the blocs.
+pub fn most_seated(rows: [Row], blocs: [Size]) -> Int {
+  var before: Angle? = none, seated = 0
+  for bloc in blocs {
+    // With nobody after it, a bloc needs no aisle there.
+    before =
+      soonest_aisle(rows, before, bloc) else return seated + min(room_after(rows, before), bloc)
+    seated += bloc
+  }
+
+  seated
+}
+
 // Returns the angle of the aisle after each bloc but the last. The room that's to spare is shared
 // in proportion to the blocs' sizes, so that they're all about as tightly spaced.
 pub fn place_aisles(rows: [Row], blocs: [Size]) -> List<Angle> {

@@ -2,7 +2,7 @@
 
 import ../seats { Group, Hall, Problem }
 import ./angles { Angle, half_turn, margin_from_ray, separation }
-import ./blocs { place_aisles, room_after }
+import ./blocs { most_seated, place_aisles, room_after }
 import ./chairs { Chairs }
 import ./floor { Floor, Row, SeatSize, drawn_diameter, grains_per_radius, widest_proved_gap }
 import ./pieces
@@ -139,7 +139,7 @@ pub fn plan_for(groups: [Group], hall: Hall) -> Plan fails Problem {
   }
 
   claim if fails Problem(problem) {
-    problem is :no_room or request.has_fault(problem, groups, hall)
+    problem is :no_room | :only_room_for(_) or request.has_fault(problem, groups, hall)
   }
 
   claim if succeeds {
@@ -150,7 +150,7 @@ pub fn plan_for(groups: [Group], hall: Hall) -> Plan fails Problem {
   blocs = request.blocs(groups, head_counts)
   has_group_aisles = request.needs_group_aisles(groups, blocs, hall)
   floor = request.floor(hall, has_group_aisles)
-  (seats, rows) = choose_rows(hall, floor, blocs)
+  (seats, rows) = choose_rows(groups, hall, floor, blocs)
 
   var group_aisles = place_aisles(rows, blocs)
   seat_rows = seating.set_out(rows, blocs, group_aisles)
@@ -170,13 +170,33 @@ pub fn plan_for(groups: [Group], hall: Hall) -> Plan fails Problem {
   Plan { floor, blocs, seats, rows, group_aisles, places, close_angles, groups_in_pieces }
 }
 
-fn choose_rows(hall: Hall, floor: Floor, blocs: [Size]) -> (Seats, List<Row>) fails Problem {
+fn choose_rows(groups: [Group], hall: Hall, floor: Floor, blocs: [Size]) -> (Seats, List<Row>)
+    fails Problem {
   if request.chairs(hall) is some(chairs) {
-    return (:chairs(chairs), request.chair_rows(chairs, floor, blocs, hall.row_count))
+    most = request.most_rows(chairs, floor, hall.row_count)
+    rows = chairs.fewest_rows(floor, blocs, hall.row_count else 1, most)
+      else fail :only_room_for(room_for(groups, hall, blocs, chairs, most))
+    return (:chairs(chairs), rows)
   }
 
   fit = request.fit(floor, blocs, hall.row_count)
   (:fitted(fit.size), floor.rows(fit.row_count, fit.size))
+}
+
+// Returns the most people that fit, when the rest are taken off the end of the groups.
+fn room_for(groups: [Group], hall: Hall, blocs: [Size], chairs: Chairs, row_count: Size) -> Int
+    fails Problem {
+  // The first bloc may need no aisle once it's alone, and then the rows' ends leave no room for
+  // one.
+  alone = seated_of(blocs[..1], groups, hall, chairs, row_count)
+  if alone < blocs[0] { return alone }
+  max(alone, seated_of(blocs, groups, hall, chairs, row_count))
+}
+
+fn seated_of(blocs: [Size], groups: [Group], hall: Hall, chairs: Chairs, row_count: Size) -> Int
+    fails Problem {
+  floor = request.floor(hall, request.needs_group_aisles(groups, blocs, hall))
+  most_seated(chairs.rows(floor, row_count), blocs)
 }
 
 pub fn capacity_of(hall: Hall) -> Int fails Problem {

@@ -3,7 +3,7 @@
 import ../seats { Aisle, Group, Hall, Problem, Reserved }
 import ./angles { from_degrees }
 import ./chairs { Chairs, allowance, hall_width, smallest_chair }
-import ./floor { Disc, Floor, Row, SeatSize, Strip }
+import ./floor { Disc, Floor, SeatSize, Strip }
 import ./sizing { Counts, Fit, best_fit, is_best, is_ruled_out }
 
 // Even for a few seats, this many rows are tried, to reach any floor in front of reserved places.
@@ -279,13 +279,6 @@ pub fn chairs(hall: Hall) -> Chairs? fails Problem {
 
   // The allowance may come out of the gap, but never out of a chair.
   Chairs { diameter, row_spacing: row_spacing.clamp(diameter, hall_width) }
-}
-
-// Returns the rows of chairs that were asked for, or else the fewest that hold everyone.
-pub fn chair_rows(chairs: Chairs, floor: Floor, blocs: [Size], asked_for: Int?) -> List<Row>
-    fails Problem {
-  most = most_rows(chairs, floor, asked_for)
-  chairs.fewest_rows(floor, blocs, asked_for else 1, most) else fail :no_room
 }
 
 // Returns the count that was asked for, or else all that there's depth for.

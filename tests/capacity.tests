@@ -1,7 +1,7 @@
 // Tests how many people a room with chairs holds.
 
 import seats { Aisle, Hall, Point, Reserved, arrange, capacity }
-import ./chairs { arena, choir, cluttered_room, room, stage }
+import ./chairs { arena, choir, cluttered_room, refusal_of, room, stage, with_aisles }
 import ./rules { checked, groups_of }
 
 test "a capacity counts every row that there's depth for, or those that were asked for" {
@@ -81,4 +81,39 @@ test "a bad hall is refused as it is for seating" {
   }
 
   panic("the hall wasn't refused")
+}
+
+test "groups that don't fit are told how many people there's room for" {
+  groups = groups_of([each(163, 200, 1 << 56)])
+  expect arrange(groups, room) fails :only_room_for(162)
+  expect refusal_of(groups, room).contains("room for 162 of their people")
+  expect arrange(choir(), Hall { ..room, row_count: 3 }) fails :only_room_for(54)
+}
+
+test "aisles after groups leave room for fewer than the capacity" {
+  hall = Hall { ..room, group_aisle_width: 1.0 }
+  expect arrange(with_aisles([50, 40, 30, each(7, 30)]), hall) fails :only_room_for(126)
+  _ = checked(with_aisles([50, 40, 30, 6]), hall)
+}
+
+test "there's room for nobody if no chair fits" {
+  hall = each(Hall { ..room, chair_size: 7.0, row_spacing: none }, Hall { ..room, opening: 1e-12 })
+  expect arrange(choir(), hall) fails :only_room_for(0)
+}
+
+test "the last group that fits needs no room for an aisle after it" {
+  hall = Hall { ..room, opening: 359.0, group_aisle_width: 3.0 }
+  full = capacity(hall)
+  expect arrange(with_aisles([full + 1, 5]), hall) fails :only_room_for(full)
+
+  head_count = each(full, full - 1)
+  expect arrange(with_aisles([head_count, 5]), hall) fails :only_room_for(head_count)
+}
+
+test "a ring keeps the aisle where it closes, even if the group that asked for it is emptied" {
+  hall = Hall { ..room, opening: 360.0, group_aisle_width: 1.0 }
+  expect capacity(hall) == 324
+  expect arrange(with_aisles([400, 5]), hall) fails :only_room_for(315)
+  _ = checked(with_aisles([315, 0]), hall)
+  expect arrange(with_aisles([316, 0]), hall) fails :only_room_for(315)
 }

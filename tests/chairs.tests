@@ -93,7 +93,7 @@ test "a row count is refused if it's under 1, or there's no depth for it" {
 
   hall = Hall { ..room, row_count: each(7, Int.max_value()) }
   expect arrange(choir(), hall) fails :only_depth_for(6)
-  expect refusal_of(choir(), hall).contains("depth for 6 rows")
+  expect refusal_of(choir(), hall).contains("depth for 6 of its rows")
   expect arrange(choir(), Hall { ..hall, opening: 1e-12 }) fails :only_depth_for(6)
 }
 
