@@ -82,17 +82,22 @@ fn deepest(hall: Hall, row_count: Int) -> F64 {
   hall.radius * (1.0 - hall.inner_ratio) / (F64(row_count) + F64(row_count - 1) * hall.gap_ratio)
 }
 
-// Each bloc takes the seats that let the aisle after it come soonest.
 fn has_room(groups: [Group], hall: Hall, row_count: Int, diameter: F64) -> Bool {
   if diameter > deepest(hall, row_count) { return false }
 
+  radii = List.filled_by(row_count, behind => {
+    hall.radius - diameter / 2.0 - F64(behind) * diameter * (1.0 + hall.gap_ratio)
+  })
+
+  rows_hold(groups, hall, radii, diameter)
+}
+
+// Each bloc takes the seats that let the aisle after it come soonest.
+pub fn rows_hold(groups: [Group], hall: Hall, radii: [F64], diameter: F64) -> Bool {
   blocs = blocs_of(groups)
   has_group_aisles =
     blocs.size > 1 or (hall.opening == 360.0 and groups.any(group => group.aisle_after))
-  rows = List.filled_by(row_count, behind => {
-    radius = hall.radius - diameter / 2.0 - F64(behind) * diameter * (1.0 + hall.gap_ratio)
-    model_row(hall, has_group_aisles, diameter, radius)
-  })
+  rows = radii.map(radius => model_row(hall, has_group_aisles, diameter, radius))
 
   var aisle = -F64.infinity()
   for bloc in blocs {
@@ -108,7 +113,7 @@ fn has_room(groups: [Group], hall: Hall, row_count: Int, diameter: F64) -> Bool 
 
 // The package rounds each angle by a billionth of a degree or two, which costs a seat the same
 // width however small it is. In a hall with a radius of 100, this is about 600 of those.
-const rounding = 1e-6
+pub const rounding = 1e-6
 
 test "in the rows that were asked for, the seats fit and larger ones don't" (
   sketch: Sketch,
