@@ -1,8 +1,10 @@
-// Prints an SVG picture of four halls: two parliaments, a choir and a meeting room.
+// Prints an SVG picture of five halls: two parliaments, a choir, a meeting room, and a real room
+// with real chairs.
 
 import markup
-import seats { Aisle, Group, Hall, Label, Layout, Point, Reserved, arrange }
+import seats { Aisle, Group, Hall, Label, Layout, Point, Reserved, arrange, capacity }
 
+// Every hall is drawn at this radius, whatever its unit.
 const radius = 200.0
 
 const colors: List<Text> = [
@@ -59,13 +61,31 @@ fn meeting() -> Html {
   draw("Meeting in the round", groups, Hall { radius, opening: 360.0, inner_ratio: 0.5 })
 }
 
+// Lengths are in meters.
+fn real_room() -> Html {
+  groups = [
+    Group { name: "Sopranos", head_count: 26 },
+    Group { name: "Altos", head_count: 22 },
+    Group { name: "Tenors", head_count: 15 },
+    Group { name: "Basses", head_count: 17 },
+  ]
+
+  hall = Hall { radius: 8.0, inner_ratio: 0.25, chair_size: 0.5, row_spacing: 1.1 }
+  choir = draw("0.5 m chairs, in a room of radius 8 m that holds {capacity(hall)}", groups, hall)
+  """
+    <path d="M {-radius} 0 A {radius} {radius} 0 0 1 {radius} 0 Z" fill="#f3f3f3"/>
+    {choir}
+    """
+}
+
 fn draw(title: Str, groups: [Group], hall: Hall) -> Html {
   layout = arrange(groups, hall)
+  scale = radius / hall.radius
   floor = hall.reserved.map(draw_reserved)
-  labels = layout.labels.map(draw_label)
+  labels = layout.labels.map(label => draw_label(label, scale))
   """
     <text y="-250" text-anchor="middle" font-size="20" font-weight="bold">{title}</text>
-    {floor}{draw_seats(layout)}{labels}
+    <g transform="scale({scale})">{floor}{draw_seats(layout)}</g>{labels}
     """
 }
 
@@ -89,9 +109,9 @@ fn draw_seats(layout: Layout) -> List<Html> {
 }
 
 // A label starts just beyond the rim, and runs away from the hall.
-fn draw_label(label: Label) -> Html {
+fn draw_label(label: Label, scale: F64) -> Html {
   nudge = Point.polar(label.angle, 12.0)
-  (x, y) = (round(label.rim.x + nudge.x), round(label.rim.y + nudge.y))
+  (x, y) = (round(label.rim.x * scale + nudge.x), round(label.rim.y * scale + nudge.y))
   align = if nudge.x < -2.0 { "end" } else if nudge.x > 2.0 { "start" } else { "middle" }
   """
     <text x="{x}" y="{y}" dy="0.35em" text-anchor="{align}" fill="{colors[label.group]}">{label.text}</text>
@@ -102,12 +122,13 @@ fn round(number: F64) -> F64 { number.round_to(2) }
 
 fn main() {
   picture: Html = """
-    <svg xmlns="http://www.w3.org/2000/svg" viewBox="0 0 1160 860" font-family="sans-serif" font-size="14">
-      <rect width="1160" height="860" fill="white"/>
+    <svg xmlns="http://www.w3.org/2000/svg" viewBox="0 0 1160 1190" font-family="sans-serif" font-size="14">
+      <rect width="1160" height="1190" fill="white"/>
       <g transform="translate(290 290)">{parliament()}</g>
       <g transform="translate(870 290)">{choir()}</g>
       <g transform="translate(290 620)">{council()}</g>
       <g transform="translate(870 620)">{meeting()}</g>
+      <g transform="translate(580 1160)">{real_room()}</g>
     </svg>
     """
 
