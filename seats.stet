@@ -185,6 +185,9 @@ pub fn arrange(groups: [Group], hall: Hall) -> Layout fails Problem {
     }
   }
 
+  // A chair is never shrunk.
+  claim if succeeds and hall.chair_size is some(size) { identical(result.seat_diameter, size) }
+
   // Everything is drawn where the plan has it, so what's claimed of a plan holds of the layout.
   claim if succeeds { shows(result, plan_for(groups, hall), hall) }
 

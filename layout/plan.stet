@@ -2,8 +2,8 @@
 
 import ../seats { Group, Hall, Problem }
 import ./angles { Angle, half_turn, margin_from_ray, separation }
-import ./blocs { most_seated, place_aisles, room_after }
-import ./chairs { Chairs }
+import ./blocs { is_room_for, most_seated, place_aisles, room_after }
+import ./chairs { Chairs, rows_keep_spacing }
 import ./floor { Floor, Row, SeatSize, drawn_diameter, grains_per_radius, widest_proved_gap }
 import ./pieces
 import ./request
@@ -130,6 +130,11 @@ pub fn plan_for(groups: [Group], hall: Hall) -> Plan fails Problem {
       )
   }
 
+  claim if succeeds and hall.chair_size is not none {
+    result.seats is :chairs(chairs)
+      and are_chair_rows(result.rows, chairs, hall, result.floor, result.blocs)
+  }
+
   claim if succeeds { result.keeps_to_sides() }
   claim if succeeds {
     every group: Int {
@@ -164,18 +169,80 @@ pub fn plan_for(groups: [Group], hall: Hall) -> Plan fails Problem {
     }
   }
 
+  prove every place in places {
+    place.row < rows.size and rows[place.row].has_room_at(place.angle)
+  }
+
+  prove every place in places {
+    every aisle in group_aisles {
+      if aisle.abs() <= floor.half_opening {
+        separation(place.angle, aisle) >= rows[place.row].aisle_margin
+      }
+    }
+  }
+
   close_angles =
     pieces.close_angles(seat_rows, aisles, floor, seats.diameter(), seats.row_spacing(floor))
   groups_in_pieces = pieces.groups_in_pieces(places, close_angles)
   Plan { floor, blocs, seats, rows, group_aisles, places, close_angles, groups_in_pieces }
 }
 
+// The rows are the ones that were asked for, or else the fewest that have room. There's depth for
+// all.
+pub spec fn are_chair_rows(
+  rows: [Row],
+  chairs: Chairs,
+  hall: Hall,
+  floor: Floor,
+  blocs: [Size],
+) -> Bool {
+  opaque
+
+  request.describes_chairs(chairs, hall)
+    and chairs.are_front_rows(floor, rows)
+    and is_room_for(blocs, rows)
+    and every row in 0..rows.size { chairs.is_inside(floor.inner_radius, row) }
+    and every i in 1..rows.size {
+      rows[i].radius - rows[i - 1].radius >= chairs.row_spacing - 1e-13
+    }
+    and if hall.row_count is some(count) {
+      rows.size == count
+    } else {
+      every count in 1..rows.size { not is_room_for(blocs, rows[..count]) }
+    }
+}
+
 fn choose_rows(groups: [Group], hall: Hall, floor: Floor, blocs: [Size]) -> (Seats, List<Row>)
     fails Problem {
+  claim if succeeds {
+    every row in result.1 {
+      floor.is_safe(row, result.0.room() / 2.0, result.0.room() * (1.0 + floor.gap))
+        and row.keeps_step()
+    }
+  }
+
+  claim if succeeds and result.0 is :fitted(size) and floor.gap <= widest_proved_gap {
+    floor.keeps_rows_apart(result.1, size)
+  }
+
+  claim if succeeds and hall.chair_size is not none {
+    result.0 is :chairs(chairs) and are_chair_rows(result.1, chairs, hall, floor, blocs)
+  }
+
+  claim if succeeds and identical(floor.inner_radius, hall.inner_ratio) {
+    every problem: Problem { not request.chairs_have_fault(problem, hall) }
+  }
+
   if request.chairs(hall) is some(chairs) {
     most = request.most_rows(chairs, floor, hall.row_count)
     rows = chairs.fewest_rows(floor, blocs, hall.row_count else 1, most)
       else fail :only_room_for(room_for(groups, hall, blocs, chairs, most))
+    prove every i in 1..rows.size {
+      rows[i].radius - rows[i - 1].radius >= chairs.row_spacing - 1e-13
+    } by {
+      rows_keep_spacing(chairs, floor, i - 1)
+    }
+
     return (:chairs(chairs), rows)
   }
 

@@ -43,6 +43,10 @@ pub spec fn hall_has_fault(problem: Problem, hall: Hall) -> Bool {
 pub spec fn chairs_have_fault(problem: Problem, hall: Hall) -> Bool {
   size = hall.chair_size else return problem is :no_chair_size and hall.row_spacing is not none
   match problem {
+    :only_depth_for(depth) => hall.row_count is some(count)
+      and count > depth
+      and chairs(hall) returns some(given)
+      and given.has_depth_for_just(hall.inner_ratio, depth)
     :bad_chair_size => not (size.is_finite() and size / hall.radius >= 0.999999999999999e-5)
     :bad_row_spacing => hall.row_spacing is some(spacing)
       and not (spacing.is_finite()
@@ -260,8 +264,24 @@ pub spec fn counts_for(blocs: [Size], asked_for: Int?) -> Counts {
   }
 }
 
+// The chairs have the hall's size and row spacing, in the floor's units.
+pub spec fn describes_chairs(chairs: Chairs, hall: Hall) -> Bool {
+  size = hall.chair_size else return false
+  spacing = if hall.row_spacing is some(given) {
+    given / hall.radius
+  } else {
+    chairs.diameter * (1.0 + hall.gap_ratio)
+  }
+
+  identical(chairs.diameter, min(size / hall.radius, 2.0))
+    and identical(chairs.row_spacing, spacing.clamp(chairs.diameter, 2.0))
+}
+
 // Returns none if the hall leaves the seat size to the package. `floor` checks its other measures.
 pub fn chairs(hall: Hall) -> Chairs? fails Problem {
+  claim if succeeds { (result is none) == (hall.chair_size is none) }
+  claim if succeeds and result is some(given) { describes_chairs(given, hall) }
+
   size = hall.chair_size else {
     if hall.row_spacing is not none { fail :no_chair_size }
     return none
@@ -283,6 +303,10 @@ pub fn chairs(hall: Hall) -> Chairs? fails Problem {
 
 // Returns the count that was asked for, or else all that there's depth for.
 pub fn most_rows(chairs: Chairs, floor: Floor, asked_for: Int?) -> Size fails Problem {
+  claim if succeeds {
+    result <= 100_000 and every row in 0..result { chairs.is_inside(floor.inner_radius, row) }
+  }
+
   depth = chairs.depth(floor)
   count = asked_for else return depth
   if count < 1 { fail :bad_row_count }

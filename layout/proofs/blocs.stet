@@ -21,6 +21,15 @@ pub proof fn more_rows_keep_room(more: [Row], rows: [Row], blocs: [Size]) {
   prove identical(more, added + rows)
 }
 
+pub proof fn rows_behind_keep_room(more: [Row], rows: [Row], blocs: [Size]) {
+  require rows.size <= more.size
+  require every i, row in rows { identical(more[i], row) }
+  claim if is_room_for(blocs, rows) { is_room_for(blocs, more) }
+
+  spec added = more[rows.size..]
+  prove identical(more, rows + added)
+}
+
 pub proof fn cover_keeps_room(cover: [Row], rows: [Row], blocs: [Size]) {
   require rows.size == cover.size
   require every i, row in rows { row.keeps_step() and cover[i].covers(row) }
