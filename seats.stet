@@ -10,7 +10,9 @@ pub module
 import ./layout/angles { Angle, to_degrees }
 import ./layout/drawing
 import ./layout/floor { SeatSize, drawn_diameter }
-import ./layout/plan { Plan, asking_plans_no_larger, capacity_of, plan_for }
+import ./layout/plan {
+  Plan, asking_plans_no_larger, no_fewer_rows_are_planned, capacity_of, plan_for,
+}
 import ./layout/request
 import ./layout/sweep { Place }
 
@@ -262,6 +264,18 @@ pub proof fn asking_gives_no_larger_seats(groups: [Group], hall: Hall, row_count
     prove not request.has_fault(:bad_radius, groups, hall)
     diameter_follows_size(small, large, hall.radius)
   }
+}
+
+// With chairs, no fewer rows than were chosen would hold everyone.
+pub proof fn no_fewer_rows_would_do(groups: [Group], hall: Hall, row_count: Int) {
+  require hall.row_count is none, hall.chair_size is not none
+
+  claim if arrange(groups, hall) returns chosen
+      and arrange(groups, Hall { ..hall, row_count }) returns _asked {
+    row_count >= chosen.row_radii.size
+  }
+
+  no_fewer_rows_are_planned(groups, hall, row_count)
 }
 
 spec fn shows(layout: Layout, plan: Plan, hall: Hall) -> Bool {

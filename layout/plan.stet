@@ -285,3 +285,20 @@ pub proof fn asking_plans_no_larger(groups: [Group], hall: Hall, row_count: Int)
     prove identical(asked.floor, chosen.floor)
   }
 }
+
+pub proof fn no_fewer_rows_are_planned(groups: [Group], hall: Hall, row_count: Int) {
+  require hall.row_count is none, hall.chair_size is not none
+
+  claim if plan_for(groups, hall) returns chosen
+      and plan_for(groups, Hall { ..hall, row_count }) returns _asked {
+    row_count >= chosen.rows.size
+  }
+
+  if plan_for(groups, hall) returns chosen
+      and plan_for(groups, Hall { ..hall, row_count }) returns asked {
+    prove identical(asked.floor, chosen.floor)
+    prove identical(asked.seats, chosen.seats)
+    prove asked.rows.size == row_count >= 1
+    if row_count < chosen.rows.size { prove identical(asked.rows, chosen.rows[..row_count]) }
+  }
+}
