@@ -66,15 +66,48 @@ pub fn room_after(rows: [Row], before: Angle?) -> Int {
 
 // Returns the most people that fit, when the rest are taken off the end of the blocs.
 pub fn most_seated(rows: [Row], blocs: [Size]) -> Int {
-  var before: Angle? = none, seated = 0
-  for bloc in blocs {
-    // With nobody after it, a bloc needs no aisle there.
-    before =
-      soonest_aisle(rows, before, bloc) else return seated + min(room_after(rows, before), bloc)
+  proved require every bloc in blocs { bloc >= 1 }
+
+  claim 0 <= result <= blocs.sum()
+  claim every fewer: List<Size> {
+    if is_start_of(fewer, blocs) { is_room_for(fewer, rows) == (fewer.sum() <= result) }
+  }
+
+  var aisles = List<Angle>(), seated = 0
+  for index, bloc in blocs {
+    invariant aisles.size == index and seated == blocs[..index].sum()
+    invariant are_soonest(aisles, rows, blocs)
+
+    aisle = soonest_aisle(rows, aisles.last(), bloc) else {
+      // With nobody after it, a bloc needs no aisle there.
+      last = min(room_after(rows, aisles.last()), bloc)
+      prove every fewer: List<Size> {
+        if is_start_of(fewer, blocs) { is_room_for(fewer, rows) == (fewer.sum() <= seated + last) }
+      } by {
+        start_fits_up_to(fewer, blocs, rows, aisles)
+      }
+
+      return seated + last
+    }
+
+    aisles.push(aisle)
     seated += bloc
   }
 
+  prove every fewer: List<Size> {
+    if is_start_of(fewer, blocs) { is_room_for(fewer, rows) and fewer.sum() <= seated }
+  } by {
+    early_start_fits(fewer, blocs, rows, aisles)
+  }
+
   seated
+}
+
+// These are what's left of the blocs when some people are taken off the end, but not all.
+pub spec fn is_start_of(fewer: [Size], blocs: [Size]) -> Bool {
+  1 <= fewer.size <= blocs.size
+    and fewer[..fewer.size - 1] == blocs[..fewer.size - 1]
+    and 1 <= fewer[fewer.size - 1] <= blocs[fewer.size - 1]
 }
 
 // Returns the angle of the aisle after each bloc but the last. The room that's to spare is shared

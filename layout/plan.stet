@@ -262,6 +262,8 @@ fn room_for(groups: [Group], hall: Hall, blocs: [Size], chairs: Chairs, row_coun
 
 fn seated_of(blocs: [Size], groups: [Group], hall: Hall, chairs: Chairs, row_count: Size) -> Int
     fails Problem {
+  require every bloc in blocs { bloc >= 1 }
+
   floor = request.floor(hall, request.needs_group_aisles(groups, blocs, hall))
   most_seated(chairs.rows(floor, row_count), blocs)
 }

@@ -90,6 +90,10 @@ pub fn head_counts(groups: [Group]) -> List<Size> fails Problem {
 // empty group never causes two aisles side by side, or one at the end of the hall.
 pub fn blocs(groups: [Group], head_counts: [Size]) -> List<Size> fails Problem {
   claim if succeeds and head_counts.size == groups.size { result.sum() == head_counts.sum() }
+  claim if succeeds {
+    result.size >= 1 and every bloc in result { bloc >= 1 }
+  }
+
   claim if head_counts.size == groups.size {
     if head_counts.sum() == 0 {
       fails :no_seats

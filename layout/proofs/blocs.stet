@@ -1,4 +1,4 @@
-// Why more floor never leaves less room for the blocs.
+// Why more floor never leaves less room for the blocs, and packing them early seats the most.
 
 part of blocs
 
@@ -60,5 +60,89 @@ proof fn cover_holds_as_many(cover: [Row], rows: [Row], before: Angle?, after: A
       high_end(row, after),
     )
     cover_holds_as_many(cover[..last], rows[..last], before, after)
+  }
+}
+
+// Each aisle is at the first angle that leaves room for the bloc before it.
+spec fn are_soonest(aisles: [Angle], rows: [Row], blocs: [Size]) -> Bool {
+  aisles.size <= blocs.size and every i, soonest in aisles {
+    every aisle: Angle {
+      (room_in(rows, aisles.get(i - 1), aisle) >= blocs[i]) == (soonest <= aisle)
+    }
+  }
+}
+
+// However the aisles are placed, a bloc has no more room than it would after the soonest ones.
+proof fn none_is_sooner(
+  other: [Angle],
+  fewer: [Size],
+  blocs: [Size],
+  rows: [Row],
+  aisles: [Angle],
+  at: Int,
+) {
+  require is_start_of(fewer, blocs),
+    are_soonest(aisles, rows, blocs),
+    leave_room(other, rows, fewer)
+  require 0 <= at < fewer.size, at <= aisles.size
+  decreases at
+  claim room_in(rows, aisles.get(at - 1), other.get(at)) >= fewer[at]
+
+  if at > 0 {
+    none_is_sooner(other, fewer, blocs, rows, aisles, at - 1)
+    prove aisles[at - 1] <= other[at - 1]
+  }
+
+  wider_has_more_room(rows, aisles.get(at - 1), other.get(at), other.get(at - 1), other.get(at))
+}
+
+proof fn soonest_leave_room(fewer: [Size], blocs: [Size], rows: [Row], aisles: [Angle]) {
+  require is_start_of(fewer, blocs), are_soonest(aisles, rows, blocs), blocs.all(bloc => bloc >= 1)
+  require fewer.size - 1 <= aisles.size
+  require room_in(rows, aisles.get(fewer.size - 2), none) >= fewer[fewer.size - 1]
+  claim is_room_for(fewer, rows)
+
+  prove every i in 0..fewer.size - 1 { room_in(rows, aisles.get(i - 1), aisles[i]) >= fewer[i] }
+  prove leave_room(aisles[..fewer.size - 1], rows, fewer)
+}
+
+proof fn early_start_fits(fewer: [Size], blocs: [Size], rows: [Row], aisles: [Angle]) {
+  require is_start_of(fewer, blocs), are_soonest(aisles, rows, blocs), blocs.all(bloc => bloc >= 1)
+  require fewer.size <= aisles.size
+  claim is_room_for(fewer, rows) and fewer.sum() <= blocs[..aisles.size].sum()
+
+  spec last = fewer.size - 1
+  prove room_in(rows, aisles.get(last - 1), aisles[last]) >= blocs[last]
+  no_aisle_has_more_room(rows, aisles.get(last - 1), aisles[last])
+  soonest_leave_room(fewer, blocs, rows, aisles)
+  prove fewer.sum() == blocs[..last].sum() + fewer[last]
+  prove blocs[..last + 1].sum() <= blocs[..aisles.size].sum()
+}
+
+proof fn no_aisle_has_more_room(rows: [Row], before: Angle?, after: Angle) {
+  claim room_in(rows, before, after) <= room_in(rows, before, none)
+}
+
+// The next bloc has no room for an aisle after it, so nobody after it fits.
+proof fn start_fits_up_to(fewer: [Size], blocs: [Size], rows: [Row], aisles: [Angle]) {
+  require is_start_of(fewer, blocs), are_soonest(aisles, rows, blocs), blocs.all(bloc => bloc >= 1)
+  require aisles.size < blocs.size
+  require every aisle: Angle { room_in(rows, aisles.last(), aisle) < blocs[aisles.size] }
+
+  spec next = aisles.size
+  spec most = blocs[..next].sum() + min(room_in(rows, aisles.last(), none), blocs[next])
+  claim is_room_for(fewer, rows) == (fewer.sum() <= most)
+
+  spec last = fewer.size - 1
+  prove fewer.sum() == blocs[..last].sum() + fewer[last]
+  if last < next {
+    early_start_fits(fewer, blocs, rows, aisles)
+  } else if fewer.sum() <= most {
+    prove last == next
+    soonest_leave_room(fewer, blocs, rows, aisles)
+  } else {
+    prove every other: List<Angle> { not leave_room(other, rows, fewer) } by {
+      if leave_room(other, rows, fewer) { none_is_sooner(other, fewer, blocs, rows, aisles, next) }
+    }
   }
 }
