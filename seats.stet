@@ -8,11 +8,10 @@
 pub module
 
 import ./layout/angles { Angle, to_degrees }
+import ./layout/capacity { capacity_of }
 import ./layout/drawing
 import ./layout/floor { SeatSize, drawn_diameter }
-import ./layout/plan {
-  Plan, asking_plans_no_larger, no_fewer_rows_are_planned, capacity_of, plan_for,
-}
+import ./layout/plan { Plan, asking_plans_no_larger, no_fewer_rows_are_planned, plan_for }
 import ./layout/request
 import ./layout/sweep { Place }
 

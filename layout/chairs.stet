@@ -2,7 +2,7 @@
 //
 // Rows are counted from the open floor, so one more at the back changes no other.
 
-import ./blocs { has_room, is_room_for, rows_behind_keep_room }
+import ./blocs { has_room, is_room_for, no_rows_have_no_room, rows_behind_keep_room }
 import ./floor { Floor, Row }
 import ./search { boundary }
 
@@ -91,7 +91,7 @@ pub fn Chairs.fewest_rows(
   fewest: Size,
   most: Size,
 ) -> List<Row>? {
-  require fewest >= 1
+  require 1 <= fewest <= max(most, 1), blocs.size >= 1
 
   claim if result is some(rows) {
     fewest <= rows.size <= most and @are_front_rows(floor, rows) and is_room_for(blocs, rows)
@@ -101,19 +101,21 @@ pub fn Chairs.fewest_rows(
     every count in fewest..rows.size { not is_room_for(blocs, rows[..count]) }
   }
 
-  claim if result is none and fewest <= most and @rows(floor, most) returns all {
-    not is_room_for(blocs, all)
+  claim if result is none {
+    @rows(floor, most) returns _ and not is_room_for(blocs, @rows(floor, most))
   }
 
   var too_few = fewest - 1
-  while too_few < most {
+  loop {
     decreases most - too_few
+    invariant too_few < max(most, 1)
     invariant too_few == fewest - 1
       or (fewest <= too_few <= most
         and @rows(floor, too_few) returns _
         and not is_room_for(blocs, @rows(floor, too_few)))
 
     var rows = @rows(floor, min(2 * too_few + 1, most))
+    proof no_rows_have_no_room(rows, blocs)
     if has_room(rows, blocs) {
       prove too_few < fewest or not is_room_for(blocs, rows[..too_few]) by {
         if too_few >= fewest { prove identical(rows[..too_few], @rows(floor, too_few)) }
@@ -128,8 +130,7 @@ pub fn Chairs.fewest_rows(
       return rows
     }
 
+    if rows.size == most { return none }
     too_few = rows.size
   }
-
-  none
 }

@@ -2,7 +2,8 @@
 
 import ../seats { Group, Hall, Problem }
 import ./angles { Angle, half_turn, margin_from_ray, separation }
-import ./blocs { is_room_for, most_seated, place_aisles, room_after }
+import ./blocs { is_room_for, place_aisles, rows_behind_keep_room }
+import ./capacity { is_refused, is_verdict, room_for, usable_rows }
 import ./chairs { Chairs, rows_keep_spacing }
 import ./floor { Floor, Row, SeatSize, drawn_diameter, grains_per_radius, widest_proved_gap }
 import ./pieces
@@ -135,6 +136,14 @@ pub fn plan_for(groups: [Group], hall: Hall) -> Plan fails Problem {
       and are_chair_rows(result.rows, chairs, hall, result.floor, result.blocs)
   }
 
+  claim if succeeds and hall.chair_size is not none { is_verdict(true, groups, result.blocs, hall) }
+  claim if fails :only_room_for(room) {
+    hall.chair_size is not none
+      and request.head_counts(groups) returns counts
+      and request.blocs(groups, counts) returns all
+      and is_refused(room, groups, all, hall)
+  }
+
   claim if succeeds { result.keeps_to_sides() }
   claim if succeeds {
     every group: Int {
@@ -214,6 +223,15 @@ pub spec fn are_chair_rows(
 
 fn choose_rows(groups: [Group], hall: Hall, floor: Floor, blocs: [Size]) -> (Seats, List<Row>)
     fails Problem {
+  proved require blocs.size >= 1 and every bloc in blocs { bloc >= 1 }
+  proved require request.floor(hall, request.needs_group_aisles(groups, blocs, hall)) returns made
+    and identical(made, floor)
+
+  claim if succeeds and hall.chair_size is not none { is_verdict(true, groups, blocs, hall) }
+  claim if fails :only_room_for(room) {
+    hall.chair_size is not none and is_refused(room, groups, blocs, hall)
+  }
+
   claim if succeeds {
     every row in result.1 {
       floor.is_safe(row, result.0.room() / 2.0, result.0.room() * (1.0 + floor.gap))
@@ -236,11 +254,17 @@ fn choose_rows(groups: [Group], hall: Hall, floor: Floor, blocs: [Size]) -> (Sea
   if request.chairs(hall) is some(chairs) {
     most = request.most_rows(chairs, floor, hall.row_count)
     rows = chairs.fewest_rows(floor, blocs, hall.row_count else 1, most)
-      else fail :only_room_for(room_for(groups, hall, blocs, chairs, most))
+      else fail :only_room_for(room_for(groups, blocs, hall))
     prove every i in 1..rows.size {
       rows[i].radius - rows[i - 1].radius >= chairs.row_spacing - 1e-13
     } by {
       rows_keep_spacing(chairs, floor, i - 1)
+    }
+
+    prove is_verdict(true, groups, blocs, hall) by {
+      if usable_rows(hall, request.needs_group_aisles(groups, blocs, hall)) returns all {
+        rows_behind_keep_room(all, rows, blocs)
+      }
     }
 
     return (:chairs(chairs), rows)
@@ -248,30 +272,6 @@ fn choose_rows(groups: [Group], hall: Hall, floor: Floor, blocs: [Size]) -> (Sea
 
   fit = request.fit(floor, blocs, hall.row_count)
   (:fitted(fit.size), floor.rows(fit.row_count, fit.size))
-}
-
-// Returns the most people that fit, when the rest are taken off the end of the groups.
-fn room_for(groups: [Group], hall: Hall, blocs: [Size], chairs: Chairs, row_count: Size) -> Int
-    fails Problem {
-  // The first bloc may need no aisle once it's alone, and then the rows' ends leave no room for
-  // one.
-  alone = seated_of(blocs[..1], groups, hall, chairs, row_count)
-  if alone < blocs[0] { return alone }
-  max(alone, seated_of(blocs, groups, hall, chairs, row_count))
-}
-
-fn seated_of(blocs: [Size], groups: [Group], hall: Hall, chairs: Chairs, row_count: Size) -> Int
-    fails Problem {
-  require every bloc in blocs { bloc >= 1 }
-
-  floor = request.floor(hall, request.needs_group_aisles(groups, blocs, hall))
-  most_seated(chairs.rows(floor, row_count), blocs)
-}
-
-pub fn capacity_of(hall: Hall) -> Int fails Problem {
-  floor = request.floor(hall, has_group_aisles: false) catch :no_room { fail :no_chair_size }
-  chairs = request.chairs(hall) else fail :no_chair_size
-  room_after(chairs.rows(floor, request.most_rows(chairs, floor, hall.row_count)), none)
 }
 
 pub proof fn asking_plans_no_larger(groups: [Group], hall: Hall, row_count: Int) {

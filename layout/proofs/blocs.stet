@@ -12,6 +12,17 @@ proof fn no_room_before_start(rows: [Row], before: Angle?) {
   claim room_in(rows, before, -half_turn) == 0
 }
 
+pub proof fn no_rows_have_no_room(rows: [Row], blocs: [Size]) {
+  require blocs.size >= 1
+  claim if rows.size == 0 { not is_room_for(blocs, rows) }
+
+  prove every aisles: List<Angle> {
+    if rows.size == 0 {
+      room_in(rows, aisles.get(-1), aisles.get(0)) < max(blocs[0], 1)
+    }
+  }
+}
+
 pub proof fn more_rows_keep_room(more: [Row], rows: [Row], blocs: [Size]) {
   require rows.size <= more.size
   require every i, row in rows { identical(more[more.size - rows.size + i], row) }
