@@ -11,7 +11,9 @@ import ./layout/angles { Angle, to_degrees }
 import ./layout/capacity { capacity_of }
 import ./layout/drawing
 import ./layout/floor { SeatSize, drawn_diameter }
-import ./layout/plan { Plan, asking_plans_no_larger, no_fewer_rows_are_planned, plan_for }
+import ./layout/plan {
+  Plan, asking_plans_no_larger, no_fewer_rows_are_planned, one_group_fits_capacity, plan_for,
+}
 import ./layout/request
 import ./layout/sweep { Place }
 
@@ -275,6 +277,21 @@ pub proof fn no_fewer_rows_would_do(groups: [Group], hall: Hall, row_count: Int)
   }
 
   no_fewer_rows_are_planned(groups, hall, row_count)
+}
+
+// One group with no aisle after it is seated if it's within the capacity, and otherwise refused.
+pub proof fn capacity_is_exact(hall: Hall, group: Group) {
+  require group.head_count >= 1, not group.aisle_after
+
+  claim if capacity(hall) returns most and arrange([group], hall) returns _layout {
+    group.head_count <= most
+  }
+
+  claim if capacity(hall) returns most and arrange([group], hall) fails Problem(_) {
+    group.head_count > most or group.head_count > 1 << 56
+  }
+
+  one_group_fits_capacity(hall, group)
 }
 
 spec fn shows(layout: Layout, plan: Plan, hall: Hall) -> Bool {

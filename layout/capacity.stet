@@ -7,6 +7,12 @@ import ./request { needs_group_aisles }
 
 // Returns the rows of chairs that were asked for, or else all that there's depth for.
 pub fn usable_rows(hall: Hall, has_group_aisles: Bool) -> List<Row> fails Problem {
+  claim if succeeds {
+    hall.chair_size is not none and (hall.row_count else 1) >= 1 and every problem: Problem {
+      not request.hall_has_fault(problem, hall) and not request.chairs_have_fault(problem, hall)
+    }
+  }
+
   floor = request.floor(hall, has_group_aisles) catch :no_room { fail :no_chair_size }
   chairs = request.chairs(hall) else fail :no_chair_size
   chairs.rows(floor, request.most_rows(chairs, floor, hall.row_count))

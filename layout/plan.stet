@@ -2,8 +2,8 @@
 
 import ../seats { Group, Hall, Problem }
 import ./angles { Angle, half_turn, margin_from_ray, separation }
-import ./blocs { is_room_for, place_aisles, rows_behind_keep_room }
-import ./capacity { is_refused, is_verdict, room_for, usable_rows }
+import ./blocs { is_room_for, one_bloc_needs_no_aisle, place_aisles, rows_behind_keep_room }
+import ./capacity { capacity_of, is_refused, is_verdict, room_for, usable_rows }
 import ./chairs { Chairs, rows_keep_spacing }
 import ./floor { Floor, Row, SeatSize, drawn_diameter, grains_per_radius, widest_proved_gap }
 import ./pieces
@@ -144,6 +144,7 @@ pub fn plan_for(groups: [Group], hall: Hall) -> Plan fails Problem {
       and is_refused(room, groups, all, hall)
   }
 
+  claim if fails :no_room { hall.chair_size is none }
   claim if succeeds { result.keeps_to_sides() }
   claim if succeeds {
     every group: Int {
@@ -302,5 +303,25 @@ pub proof fn no_fewer_rows_are_planned(groups: [Group], hall: Hall, row_count: I
     prove identical(asked.seats, chosen.seats)
     prove asked.rows.size == row_count >= 1
     if row_count < chosen.rows.size { prove identical(asked.rows, chosen.rows[..row_count]) }
+  }
+}
+
+pub proof fn one_group_fits_capacity(hall: Hall, group: Group) {
+  require group.head_count >= 1, not group.aisle_after
+
+  claim if capacity_of(hall) returns most and plan_for([group], hall) returns _plan {
+    group.head_count <= most
+  }
+
+  claim if capacity_of(hall) returns most and plan_for([group], hall) fails Problem(_) {
+    group.head_count > most or group.head_count > 1 << 56
+  }
+
+  if usable_rows(hall, false) returns rows
+      and request.head_counts([group]) returns counts
+      and request.blocs([group], counts) returns all {
+    prove all.size == 1 and all[0] == group.head_count
+    prove not request.needs_group_aisles([group], all, hall)
+    one_bloc_needs_no_aisle(rows, all)
   }
 }

@@ -91,7 +91,7 @@ pub fn head_counts(groups: [Group]) -> List<Size> fails Problem {
 pub fn blocs(groups: [Group], head_counts: [Size]) -> List<Size> fails Problem {
   claim if succeeds and head_counts.size == groups.size { result.sum() == head_counts.sum() }
   claim if succeeds {
-    result.size >= 1 and every bloc in result { bloc >= 1 }
+    1 <= result.size <= groups.size and every bloc in result { bloc >= 1 }
   }
 
   claim if head_counts.size == groups.size {
@@ -136,6 +136,7 @@ pub fn floor(hall: Hall, has_group_aisles: Bool) -> Floor fails Problem {
   }
 
   claim if fails Problem(problem) { problem is :no_room or hall_has_fault(problem, hall) }
+  claim if fails :no_room { hall.chair_size is none }
   claim if succeeds {
     every problem: Problem { not hall_has_fault(problem, hall) }
   }

@@ -23,6 +23,13 @@ pub proof fn no_rows_have_no_room(rows: [Row], blocs: [Size]) {
   }
 }
 
+pub proof fn one_bloc_needs_no_aisle(rows: [Row], blocs: [Size]) {
+  require blocs.size == 1, blocs[0] >= 1
+  claim is_room_for(blocs, rows) == (room_in(rows, none, none) >= blocs[0])
+
+  prove leave_room([], rows, blocs) == (room_in(rows, none, none) >= blocs[0])
+}
+
 pub proof fn more_rows_keep_room(more: [Row], rows: [Row], blocs: [Size]) {
   require rows.size <= more.size
   require every i, row in rows { identical(more[more.size - rows.size + i], row) }
