@@ -12,7 +12,8 @@ import ./layout/capacity { capacity_of }
 import ./layout/drawing
 import ./layout/floor { SeatSize, drawn_diameter }
 import ./layout/plan {
-  Plan, asking_plans_no_larger, no_fewer_rows_are_planned, one_group_fits_capacity, plan_for,
+  Plan, asking_plans_no_larger, no_fewer_rows_are_planned, one_group_fits_capacity,
+  refusal_plans_exactly, plan_for,
 }
 import ./layout/request
 import ./layout/sweep { Place }
@@ -292,6 +293,25 @@ pub proof fn capacity_is_exact(hall: Hall, group: Group) {
   }
 
   one_group_fits_capacity(hall, group)
+}
+
+// When people are taken off the head counts from the end of the list, as many as a refusal says
+// there's room for are seated, and so are fewer. One more is refused.
+pub proof fn room_is_exact(groups: [Group], hall: Hall, fewer: [Group], last: Int) {
+  require request.is_cut_at(last, fewer, groups)
+
+  spec people = fewer.sum(group => group.head_count)
+  claim if arrange(groups, hall) fails :only_room_for(room)
+      and arrange(fewer, hall) fails Problem(_) {
+    people > room
+  }
+
+  claim if arrange(groups, hall) fails :only_room_for(room)
+      and arrange(fewer, hall) returns _layout {
+    people != room + 1
+  }
+
+  refusal_plans_exactly(groups, hall, fewer, last)
 }
 
 spec fn shows(layout: Layout, plan: Plan, hall: Hall) -> Bool {

@@ -325,3 +325,33 @@ pub proof fn one_group_fits_capacity(hall: Hall, group: Group) {
     one_bloc_needs_no_aisle(rows, all)
   }
 }
+
+pub proof fn refusal_plans_exactly(groups: [Group], hall: Hall, fewer: [Group], last: Int) {
+  require request.is_cut_at(last, fewer, groups)
+
+  spec people = fewer.sum(group => group.head_count)
+  claim if plan_for(groups, hall) fails :only_room_for(room)
+      and plan_for(fewer, hall) fails Problem(_) {
+    people > room
+  }
+
+  claim if plan_for(groups, hall) fails :only_room_for(room)
+      and plan_for(fewer, hall) returns _plan {
+    people != room + 1
+  }
+
+  if plan_for(groups, hall) fails :only_room_for(room)
+      and request.head_counts(groups) returns counts
+      and request.blocs(groups, counts) returns all {
+    prove 1 <= people <= counts.sum() <= 1 << 56
+    prove usable_rows(hall, request.needs_group_aisles(groups, all, hall)) returns _
+    if request.head_counts(fewer) returns fewer_counts
+        and request.blocs(fewer, fewer_counts) returns start {
+      request.cut_groups_start_blocs(last, fewer, groups, start, all)
+      prove start.sum() == people
+      prove request.needs_group_aisles(fewer, start, hall)
+        == request.needs_group_aisles(groups, start, hall)
+      prove if people <= room + 1 { is_verdict(people <= room, fewer, start, hall) }
+    }
+  }
+}

@@ -1,7 +1,10 @@
 // Checks what a caller asks for, and turns it into the terms that the other modules use.
 
+part proofs/request
+
 import ../seats { Aisle, Group, Hall, Problem, Reserved }
 import ./angles { from_degrees }
+import ./blocs { is_start_of }
 import ./chairs { Chairs, allowance, hall_width, smallest_chair }
 import ./floor { Disc, Floor, SeatSize, Strip }
 import ./sizing { Counts, Fit, best_fit, is_best, is_ruled_out }
@@ -94,6 +97,10 @@ pub fn blocs(groups: [Group], head_counts: [Size]) -> List<Size> fails Problem {
     1 <= result.size <= groups.size and every bloc in result { bloc >= 1 }
   }
 
+  claim if succeeds and are_same(head_counts, groups.map(group => group.head_count)) {
+    are_same(result, ended_blocs(groups, groups.size))
+  }
+
   claim if head_counts.size == groups.size {
     if head_counts.sum() == 0 {
       fails :no_seats
@@ -108,6 +115,11 @@ pub fn blocs(groups: [Group], head_counts: [Size]) -> List<Size> fails Problem {
   for index, group in groups {
     invariant sizes.sum() == bloc_start and bloc_start <= total
     invariant index < groups.size or bloc_start == total
+    invariant if are_same(head_counts, groups.map(each => each.head_count)) {
+      total == people_in(groups[..index])
+        and bloc_start == ended_blocs(groups, index).sum()
+        and are_same(sizes, ended_blocs(groups, index))
+    }
 
     total = Size.of(total + head_counts[index]) else fail :too_many_seats
     if total > bloc_start and (group.aisle_after or index == groups.size - 1) {
