@@ -263,7 +263,6 @@ pub proof fn asking_gives_no_larger_seats(groups: [Group], hall: Hall, row_count
       and hall.chair_size is none
       and asked.seats is :fitted(small)
       and chosen.seats is :fitted(large) {
-    prove not request.has_fault(:bad_radius, groups, hall)
     diameter_follows_size(small, large, hall.radius)
   }
 }

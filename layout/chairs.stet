@@ -2,7 +2,7 @@
 //
 // Rows are counted from the open floor, so one more at the back changes no other.
 
-import ./blocs { has_room, is_room_for, no_rows_have_no_room, rows_behind_keep_room }
+import ./blocs { has_room, is_room_for, rows_behind_keep_room }
 import ./floor { Floor, Row }
 import ./search { boundary }
 
@@ -108,14 +108,12 @@ pub fn Chairs.fewest_rows(
   var too_few = fewest - 1
   loop {
     decreases most - too_few
-    invariant too_few < max(most, 1)
     invariant too_few == fewest - 1
       or (fewest <= too_few <= most
         and @rows(floor, too_few) returns _
         and not is_room_for(blocs, @rows(floor, too_few)))
 
     var rows = @rows(floor, min(2 * too_few + 1, most))
-    proof no_rows_have_no_room(rows, blocs)
     if has_room(rows, blocs) {
       prove too_few < fewest or not is_room_for(blocs, rows[..too_few]) by {
         if too_few >= fewest { prove identical(rows[..too_few], @rows(floor, too_few)) }

@@ -12,17 +12,6 @@ proof fn no_room_before_start(rows: [Row], before: Angle?) {
   claim room_in(rows, before, -half_turn) == 0
 }
 
-pub proof fn no_rows_have_no_room(rows: [Row], blocs: [Size]) {
-  require blocs.size >= 1
-  claim if rows.size == 0 { not is_room_for(blocs, rows) }
-
-  prove every aisles: List<Angle> {
-    if rows.size == 0 {
-      room_in(rows, aisles.get(-1), aisles.get(0)) < max(blocs[0], 1)
-    }
-  }
-}
-
 pub proof fn one_bloc_needs_no_aisle(rows: [Row], blocs: [Size]) {
   require blocs.size == 1, blocs[0] >= 1
   claim is_room_for(blocs, rows) == (room_in(rows, none, none) >= blocs[0])
@@ -106,10 +95,7 @@ proof fn none_is_sooner(
   decreases at
   claim room_in(rows, aisles.get(at - 1), other.get(at)) >= fewer[at]
 
-  if at > 0 {
-    none_is_sooner(other, fewer, blocs, rows, aisles, at - 1)
-    prove aisles[at - 1] <= other[at - 1]
-  }
+  if at > 0 { none_is_sooner(other, fewer, blocs, rows, aisles, at - 1) }
 
   wider_has_more_room(rows, aisles.get(at - 1), other.get(at), other.get(at - 1), other.get(at))
 }
@@ -130,11 +116,9 @@ proof fn early_start_fits(fewer: [Size], blocs: [Size], rows: [Row], aisles: [An
   claim is_room_for(fewer, rows) and fewer.sum() <= blocs[..aisles.size].sum()
 
   spec last = fewer.size - 1
-  prove room_in(rows, aisles.get(last - 1), aisles[last]) >= blocs[last]
   no_aisle_has_more_room(rows, aisles.get(last - 1), aisles[last])
   soonest_leave_room(fewer, blocs, rows, aisles)
   prove fewer.sum() == blocs[..last].sum() + fewer[last]
-  prove blocs[..last + 1].sum() <= blocs[..aisles.size].sum()
 }
 
 proof fn no_aisle_has_more_room(rows: [Row], before: Angle?, after: Angle) {
@@ -156,7 +140,6 @@ proof fn start_fits_up_to(fewer: [Size], blocs: [Size], rows: [Row], aisles: [An
   if last < next {
     early_start_fits(fewer, blocs, rows, aisles)
   } else if fewer.sum() <= most {
-    prove last == next
     soonest_leave_room(fewer, blocs, rows, aisles)
   } else {
     prove every other: List<Angle> { not leave_room(other, rows, fewer) } by {

@@ -48,7 +48,6 @@ pub proof fn one_group_fits_capacity(hall: Hall, group: Group) {
       and request.head_counts([group]) returns counts
       and request.blocs([group], counts) returns all {
     prove all.size == 1 and all[0] == group.head_count
-    prove not request.needs_group_aisles([group], all, hall)
     one_bloc_needs_no_aisle(rows, all)
   }
 }
