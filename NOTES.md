@@ -23,6 +23,7 @@ None.
 - With no chair size, the search tries at most one row for each seat, or 100 rows if that's more. Floor that only more rows would reach isn't found.
 - A row count that's asked for is from 1 to the number of seats, or with chairs to what there's depth for. One under 1 is a `:bad_row_count` either way.
 - A row spacing that's up to a billionth of the radius short of a diameter and a gap is used as it's given. But rows are never less than a diameter apart, since chairs would overlap.
+- With chairs and an `inner_ratio` of 0, a front chair would just touch the walls where they meet. That's a tie, and the row stays empty, unless the hall is a ring.
 - With chairs and a row count, rows that aren't needed may be empty, and a label's rim point is still behind the last one.
 - When people are taken off the head counts to find how many there's room for, an emptied group stays in the list. So in a ring, its `aisle_after` still puts an aisle where the ring closes.
 - Head counts that add up to more than 2^56 are `:too_many_seats`, even with chairs.

@@ -1,5 +1,5 @@
 # seats
-A Stet package that arranges an exact number of equal seats in a half circle, a horseshoe or a ring, and gives each group a compact wedge. It's for election graphics, choir plans and meeting rooms. You give it head counts and a hall, and it chooses the row count and the seat size.
+A Stet package that arranges an exact number of equal seats in a half circle, a horseshoe or a ring, and gives each group a compact wedge. It's for election graphics, choir plans and meeting rooms. You give it head counts and a hall, and it chooses the row count and the seat size. Or give it the size of your chairs, and it uses the fewest rows.
 
 Add it to your program with `stet add PATH/TO/THIS/FOLDER plans/seats`.
 
@@ -22,7 +22,38 @@ fn main() {
 }
 ```
 
-demo/main.stet draws four halls as an SVG picture. Build it with `stet build demo/main.stet -o tmp/demo`, and run `tmp/demo > halls.svg`.
+demo/main.stet draws five halls, including the real room below, as an SVG picture. Build it with `stet build demo/main.stet -o tmp/demo`, and run `tmp/demo > halls.svg`.
+
+## A real room
+Here's a choir of 80 in a room of radius 8 m, on chairs of 0.5 m, in rows that are 1.1 m apart.
+
+```stet
+import plans/seats { Group, Hall, arrange, capacity }
+
+fn main() {
+  room = Hall { radius: 8.0, inner_ratio: 0.25, chair_size: 0.5, row_spacing: 1.1 }
+  Console.print("The room holds {capacity(room)}.")  // 162
+
+  choir = [
+    Group { name: "Sopranos", head_count: 26 },
+    Group { name: "Altos", head_count: 22 },
+    Group { name: "Tenors", head_count: 15 },
+    Group { name: "Basses", head_count: 17 },
+  ]
+
+  layout = arrange(choir, room) catch :only_room_for(people) {
+    Console.print("There's only room for {people} of the choir.")
+    return
+  }
+
+  Console.print("The choir takes {layout.row_radii.size} rows.")  // 4
+}
+```
+
+- **Rows.** The front row touches the open floor, and each next one is a row spacing further out. You get the fewest rows that hold everyone, counting any that an aisle or a reserved place leaves empty. A `row_count` may be any that there's depth for, however few the people.
+- **Capacity.** `capacity(hall)` is the most people that the hall seats as one group with no aisle after it, in its `row_count` if it has one. It may be 0.
+- **Groups that don't fit.** `arrange` fails with `:only_room_for(people)`. That's the most that fit when people are taken off the head counts from the end of the list. Aisles after groups can make it less than the capacity.
+- **Rounding.** A row may pass the outer edge by a billionth of the radius, and a row spacing may be that much short of a diameter and a gap. A chair that would fit along its row with nothing at all to spare may be left out.
 
 ## What you give it
 Positions are as in SVG: the hall's center is (0, 0), and y grows downward. Angles are in degrees, clockwise from straight up, so a half circle runs from -90 to 90. Lengths are in the radius's unit. Seats are circles, and groups are seated clockwise in the order given.
@@ -37,46 +68,52 @@ Positions are as in SVG: the hall's center is (0, 0), and y grows downward. Angl
 | `group_aisle_width` | radius / 20 | The width of the aisle that follows a group with `aisle_after: true`. The package places it, so it never splits a group. |
 | `reserved` | none | Circles of floor to keep clear, such as `Reserved { center: Point.polar(0.0, 90.0), radius: 30.0 }`. |
 | `row_count` | chosen | Set it if you need a certain number of rows. |
+| `chair_size` | none | The diameter of every seat, which is at least a hundred-thousandth of the radius. Leave it out to get the largest seats that fit. |
+| `row_spacing` | a diameter and a gap | The distance between rows of chairs, from center to center. It can't be less than the default, and needs a `chair_size`. |
 
-`arrange` fails with a `Problem` that names the number that's out of range, or with `:no_room` if aisles and reserved places leave nowhere to sit.
+`arrange` fails with a `Problem` that names the number that's out of range, or with `:no_room` if aisles and reserved places leave nowhere to sit. With chairs, it's `:only_room_for(people)` in place of `:no_room`, and `:only_depth_for(rows)` if the row count is too high. `capacity` refuses a bad hall in the same way, and one without chairs with `:no_chair_size`.
 
 ## What you get
 | Field of `Layout` | Meaning |
 |-|-|
 | `seats` | Each seat's `group` (an index into your list), `row` (0 is the front), `number` in its row, `center`, and the angle that it's `facing`. |
 | `seat_diameter`, `row_radii` | The size of every seat, and how far each row is from the center. |
-| `labels` | For each group that has seats, an `anchor` on its middle seat, and a `rim` point for a label outside the hall. |
+| `labels` | For each group that has seats, an `anchor` on its middle seat, and a `rim` point for a label outside the hall. With chairs, that's at the back edge of the last row. |
 | `group_aisles` | Where the aisles that follow groups were put. |
 | `bounds` | The smallest box around the seats. |
 | `groups_in_pieces` | The groups that don't sit together. It's usually empty, and the next section says when it may not be. |
 
 A plain hall of 1,000 seats takes under a millisecond, 100,000 under a tenth of a second, and a million under a second. Dozens of group aisles, thousands of rows and reserved places that leave only a sliver of floor make it slower.
 
+With chairs, seating or refusing 100,000 usually takes under a tenth of a second, and a capacity takes milliseconds. But the time grows with the number of groups times the number of rows in use. It passes a second at a few million if the groups have aisles after them, as with 100 groups in 60,000 rows, and at a few hundred million if they don't.
+
 Beside a reserved place, a seat size may fit although a smaller one doesn't, since it puts the rows elsewhere. The search allows for that, but it can miss sizes that only fit in a range narrower than a millionth of the radius.
 
 ## Groups sit together
 A group sits together if any of its seats can be reached from any other, by steps between its own close seats. So one that flows around a pillar is together. If a fixed aisle runs through a group, each side is judged alone. To keep groups together, a wedge's edge may be ragged by up to two seats.
 - Two seats are close if they're in the same row or adjoining rows, and their centers are within two spacings in a straight line. That goes across the line where a ring closes too.
-- A spacing is the distance between rows, which is a diameter and a gap, or the widest distance between neighbors anywhere in the row of either seat if that's more.
+- A spacing is the distance between rows, which is a diameter and a gap unless you give a `row_spacing`, or the widest distance between neighbors anywhere in the row of either seat if that's more.
 - Neighbors don't count if there's an aisle or a reserved place between them. A place is between them if a seat that slid along the row from one to the other would overlap it.
 
 There are two limits. If either leaves a group in pieces, you still get a layout, and its `groups_in_pieces` lists that group.
 - **It isn't promised in a hall with reserved places,** which can make it impossible. The package still tries.
-- **A `row_count` so high that some rows have only one seat between aisles can make it impossible too.** That takes a hall that spans more than 300 degrees, or a wide aisle. Two adjoining rows may then have no seats near each other, or a row may have no seat at all, and a group that spans them is in pieces. Ask for fewer rows.
+- **Rows that have only one seat between aisles can make it impossible too.** A high `row_count` can cause those, and so can any plan with chairs. It also takes a hall that spans more than 300 degrees, or a wide aisle. Two adjoining rows may then have no seats near each other, or a row may have no seat at all, and a group that spans them is in pieces. If you asked for a row count, ask for fewer.
 
 ## What's proved
 These hold of any layout that `arrange` returns. The package decides a plan in whole billionths of a degree, and the layout is proved to put each seat at the plan's angle and distance. The proofs say nothing of a call that panics.
 
 - **Head counts.** Every group has exactly its head count, and there are no other seats.
 - **Order.** Each row's seats are numbered from 0 in clockwise order, no two people get the same seat, and the groups come in the order that you gave.
-- **No overlap.** Each seat keeps a margin, as an angle, from every other seat in its row, from the hall's two ends, and from every aisle and reserved place, even around the back of the hall. Rows are a seat and a gap apart, and stay between the open floor and the outer edge. The prover can't follow trigonometry, so that each margin is wide enough is only tested, as is the rounding when angles and fractions of the radius become positions.
+- **No overlap.** Each seat keeps a margin, as an angle, from every other seat in its row, from the hall's two ends, and from every aisle and reserved place, even around the back of the hall. With no chair size, rows are a seat and a gap apart, and stay between the open floor and the outer edge. The prover can't follow trigonometry, so that each margin is wide enough is only tested, as is the rounding when angles and fractions of the radius become positions.
 - **Sitting together.** `groups_in_pieces` lists exactly the groups that have two seats on one side of the aisles, with no way from one to the other by steps between their own close seats on that side. Working out what angle counts as close is only tested, which includes finding the places that are between neighbors. So is the list's being empty when it should be.
-- **Seat size.** The size passes the package's own test for room, and the next size up fails it in every row count that was considered. Sizes go up by about a trillionth of the radius. A row count that you ask for is the one you get, and otherwise the size doesn't pass in one row fewer. Every larger size is in a range that the search ruled out, and whose smallest size fails the test too. That none of the rest of a range would pass is only tested, and may be false of the narrow ranges above. The test for room passes just when the group aisles can be placed so that everyone fits on the rows' arcs. That those arcs are as long as they could be is only tested, as is the depth that rows need.
+- **Seat size.** With no chair size, the size passes the package's own test for room, and the next size up fails it in every row count that was considered. Sizes go up by about a trillionth of the radius. A row count that you ask for is the one you get, and otherwise the size doesn't pass in one row fewer. Every larger size is in a range that the search ruled out, and whose smallest size fails the test too. That none of the rest of a range would pass is only tested, and may be false of the narrow ranges above. The test for room passes just when the group aisles can be placed so that everyone fits on the rows' arcs. That those arcs are as long as they could be is only tested, as is the depth that rows need.
 - **Row counts.** If a request is seated both with a row count and without, asking for the count doesn't give larger seats.
-- **Refusals.** A number that's out of range is always refused, and any reason but `:no_room` is true of the request. The search only gives up once it has ruled out every size, but that `:no_room` is deserved is only tested.
+- **Chairs.** The layout reports the very size that you gave. The front row touches the open floor, each next one is a row spacing further out, which is at least a diameter, and none passes the outer edge by more than a billionth of the radius. That's in fractions of the radius, to within their rounding. A row count that you ask for is the one you get. If you don't ask, then asking for fewer rows than you got is never seated.
+- **How many fit.** One group with no aisle after it is seated if it's within the capacity, and refused if it's larger. If a refusal says that there's room for some number, the groups are seated when they're cut down to that many or fewer, and refused with one more. That still more are refused is only tested. These show that the package's answers agree with each other. That its rows hold as many chairs as real ones could is only tested.
+- **Refusals.** A number that's out of range is always refused by `arrange`, and any reason but `:no_room` is true of the request, including how many rows there's depth for. The search only gives up once it has ruled out every size, but that `:no_room` is deserved is only tested.
 - **It never loops forever.**
 
-The proofs about the distance between rows and their depth leave out a `gap_ratio` over 10^13, where only one row can fit.
+With no chair size, the proofs about the distance between rows and their depth leave out a `gap_ratio` over 10^13, where only one row can fit.
 
 Inside the search, a wedge that's accepted is proved to skip no row, to have close seats in adjoining rows, and to keep its edge within the limit that's being tried.
 
@@ -86,13 +123,14 @@ Inside the search, a wedge that's accepted is proved to skip no row, to have clo
 - Nobody is seated past an aisle until all the seats before it are taken, so an aisle splits at most one group.
 
 ## What's only tested
-The geometry is tested by measuring the returned positions, in chosen and generated halls. Those have any opening and row count, both kinds of aisle, and reserved places.
-- No seat overlaps another seat, an aisle, a reserved place or the hall's edges.
+The geometry is tested by measuring the returned positions, in chosen and generated halls. Those have any opening and row count, both kinds of aisle, reserved places and chairs.
+- No seat overlaps another seat, an aisle, a reserved place or the hall's edges. A chair that touches one may be over by the rounding that NOTES.md allows.
 - Every group sits together, within the limits above, and `groups_in_pieces` agrees with the measurements.
 - Groups form wedges whose edges are ragged by two seats at most, and an aisle that follows a group has it all on one side.
 - Facing directions, bounds, and each label's anchor, rim and angle are right.
 - Sensible requests succeed, and senseless ones are refused without a panic.
-- Seats are as large as a plain model says they can be, in any number of rows, and the chosen rows have no empty one in front. With reserved places, or in large halls of up to a million seats, the model is asked about a sample of the larger sizes.
+- With no chair size, seats are as large as a plain model says they can be, in any number of rows, and the chosen rows have no empty one in front. With reserved places, or in large halls of up to a million seats, the model is asked about a sample of the larger sizes.
+- With chairs, the row count, the capacity and the number in a refusal agree with the plain model, and `capacity` refuses a bad hall as `arrange` does.
 - A request that's seated in a given row count is also seated without one.
 - A hall with little floor to sit on, or none, is seated or refused within seconds.
 

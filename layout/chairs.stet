@@ -70,7 +70,7 @@ pub fn Chairs.depth(self, floor: Floor) -> Size {
   panic("a chair is at least a hundred-thousandth of the radius")
 }
 
-// Returns the front rows. A chair gets no spare room around it, as a fitted seat does, since a
+// Returns the front rows. Unlike a fitted seat, a chair gets no spare room around it, since a
 // reserved place that only touches a row would then cut it.
 pub fn Chairs.rows(self, floor: Floor, row_count: Size) -> List<Row> {
   claim result.size == row_count and @are_front_rows(floor, result)

@@ -13,7 +13,8 @@ import ./sizing { Counts, Fit, best_fit, is_best, is_ruled_out }
 const rows_always_tried = 100
 
 // A reserved place counts as this much smaller, so that rounding can't make it cut a row that it
-// only touches. Seats still clear it, since each is drawn over four times as far inside its room.
+// only touches. Fitted seats still clear it, since each is drawn over four times as far inside its
+// room. A chair may be over its edge by this much.
 const touching = 1e-13
 
 // Says whether the request has this problem. Whether there's room can't be told from its numbers.
