@@ -1,7 +1,7 @@
 # Notes
 
 ## Open questions
-None.
+- **Does "well under a second" have to hold for tiny chairs in ten thousand rows or more, or with thousands of group aisles?** It doesn't yet, when there are many groups. README.md has examples. Placing an aisle and seating a group each look at every row, as they do without chairs, so both would need a new method.
 
 ## Rules that must always hold
 1. Every group gets exactly its head count, and no two people get the same seat.

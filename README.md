@@ -85,7 +85,7 @@ Positions are as in SVG: the hall's center is (0, 0), and y grows downward. Angl
 
 A plain hall of 1,000 seats takes under a millisecond, 100,000 under a tenth of a second, and a million under a second. Dozens of group aisles, thousands of rows and reserved places that leave only a sliver of floor make it slower.
 
-With chairs, seating or refusing 100,000 usually takes under a tenth of a second, and a capacity takes milliseconds. But the time grows with the number of groups times the number of rows in use. It passes a second at a few million if the groups have aisles after them, as with 100 groups in 60,000 rows, and at a few hundred million if they don't.
+With chairs, seating or refusing 100,000 usually takes under a tenth of a second, and a capacity takes milliseconds. Tiny chairs can take more than a second, if they let thousands of groups have aisles, or spread many groups over ten thousand rows or more. For example, 100 groups with aisles in 60,000 rows take 1.5 seconds, and 1,000 take 15.
 
 Beside a reserved place, a seat size may fit although a smaller one doesn't, since it puts the rows elsewhere. The search allows for that, but it can miss sizes that only fit in a range narrower than a millionth of the radius.
 
