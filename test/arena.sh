@@ -1,5 +1,5 @@
 #!/bin/sh
-# A script in Stet isn't optimized, and the times in arena/main.stet are those of a built program.
+# A script in Stet isn't optimized, and the times in bench/arena.stet are those of a built program.
 set -e
-stet build test/arena/main.stet -o tmp/arena
+stet build bench/arena.stet -o tmp/arena
 tmp/arena
