@@ -1,7 +1,7 @@
 # Notes
 
 ## Open questions
-- **Does "well under a second" have to hold for tiny chairs in ten thousand rows or more, or with thousands of group aisles?** It doesn't yet, when there are many groups. README.md has examples. Placing an aisle and seating a group each look at every row, as they do without chairs, so both would need a new method.
+- **How should a row be closed up when an aisle or a reserved place is in its way?** The ticket doesn't say, and one unbroken run in the middle would break rule 2 or 5. Those rules are kept, and the row is closed up as far as they allow. "Closing up" below says how.
 
 ## Rules that must always hold
 1. Every group gets exactly its head count, and no two people get the same seat.
@@ -16,6 +16,7 @@
 10. A chair is never shrunk, and the layout reports the very size that was given.
 11. With chairs and no row count, no fewer rows would hold everyone.
 12. A capacity, or the number of people in a refusal, is exact: that many fit, and one more doesn't.
+13. Closing up never changes the seat size, the rows, the number of seats in each row, a capacity or a refusal.
 
 ## Other rules
 - With no chair size, the back row touches the outer edge, and rows are one seat and one gap apart. Any depth that's left over goes to the open floor in the middle.
@@ -40,3 +41,9 @@
 - The radius has to be at least 2.3e-308, since positions lose their precision below that.
 - Labels aren't moved apart, so those of two thin wedges may collide.
 - Only memory limits the number of seats.
+- Tiny chairs in ten thousand rows or more, or with thousands of group aisles, may take over a second.
+
+### Closing up
+- If nothing is in the way, a closed-up row is centered on 0 degrees, and its neighbors are a diameter and a gap apart, to within a billionth of the radius. That's so even if some of its seats were beyond a fixed aisle or a reserved place before.
+- Otherwise it takes the narrowest stretch around 0 degrees that has room for its seats. So it may shift to one side, or go on beyond what's in its way. A tie goes to the clockwise side.
+- The aisles that follow groups move in with the seats, and each row keeps its number of seats between them. The one where a ring closes stays at the bottom.
