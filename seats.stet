@@ -58,6 +58,8 @@ pub data Hall {
   chair_size: F64? = none,
   // From the center of one row of chairs to the next. If it's left out, it's a diameter and a gap.
   row_spacing: F64? = none,
+  // Pushes each row's seats together around its middle, and doesn't spread them from end to end.
+  close_up: Bool = false,
 }
 
 pub data Seat {

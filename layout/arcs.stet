@@ -113,6 +113,13 @@ pub fn Arc.spread(self, count: Size) -> List<Angle> {
   List.filled_by(count, i => @first + i * @step + portion(slack, lead + 2 * i, shares))
 }
 
+// Fills the arc with seats that are just a step apart, as nearly centered on 0 as its ends allow.
+pub fn Arc.packed(self) -> List<Angle> {
+  length = (@capacity() - 1) * @step
+  start = (-length / 2).clamp(@first, @last - length)
+  List.filled_by(@capacity(), i => start + i * @step)
+}
+
 // Returns the distance between neighbors once this many seats are spread out, measured in steps.
 pub fn Arc.spacing(self, count: Size) -> F64 {
   require count >= 2

@@ -12,6 +12,12 @@ test "seats are spread evenly from end to end" {
 
 test "a lone seat is in the middle" { expect Arc { ..arc, first: 10 }.spread(1) == [30] }
 
+test "packed seats are a step apart, and as near the middle as the arc allows" {
+  expect arc.packed() == [-45, -15, 15, 45]
+  expect Arc { ..arc, first: 10 }.packed() == [10, 40]
+  expect Arc { ..arc, last: 0 }.packed() == [-30, 0]
+}
+
 test "the gap across a ring's seam is as wide as the others" {
   // The seam is half a step beyond each end, at -60 and 60.
   ring = Arc { first: -50, last: 50, step: 20, starts_at_seam: true, ends_at_seam: true }

@@ -7,6 +7,7 @@ import ./angles { Angle, half_turn, margin_from_ray, separation }
 import ./blocs { is_room_for, one_bloc_needs_no_aisle, place_aisles, rows_behind_keep_room }
 import ./capacity { capacity_of, is_refused, is_verdict, room_for, usable_rows }
 import ./chairs { Chairs, rows_keep_spacing }
+import ./closing
 import ./floor { Floor, Row, SeatSize, drawn_diameter, grains_per_radius, widest_proved_gap }
 import ./pieces
 import ./request
@@ -170,7 +171,8 @@ pub fn plan_for(groups: [Group], hall: Hall) -> Plan fails Problem {
   (seats, rows) = choose_rows(groups, hall, floor, blocs)
 
   var group_aisles = place_aisles(rows, blocs)
-  seat_rows = seating.set_out(rows, blocs, group_aisles)
+  var seat_rows = seating.set_out(rows, blocs, group_aisles)
+  if hall.close_up { seat_rows = closing.close_up(rows, seat_rows, group_aisles) }
   if has_group_aisles and floor.is_ring() { group_aisles.push(half_turn) }
 
   aisles = group_aisles + floor.aisles.map(aisle => aisle.angle)

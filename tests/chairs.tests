@@ -34,7 +34,7 @@ fn rows_for(groups: [Group], hall: Hall) -> Int { checked(groups, hall).row_radi
 
 fn radii_of(layout: Layout) -> List<F64> { layout.row_radii.map(radius => radius.round_to(9)) }
 
-fn row_sizes(layout: Layout) -> List<Int> {
+pub fn row_sizes(layout: Layout) -> List<Int> {
   List.filled_by(layout.row_radii.size, row => layout.seats.count(seat => seat.row == row))
 }
 

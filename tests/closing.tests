@@ -1,0 +1,108 @@
+// Tests rows that are closed up.
+
+import seats { Aisle, Hall, Layout, Point, Reserved, arrange, capacity }
+import ./chairs { room, row_sizes }
+import ./rules { angle_of, checked, distance, groups_of }
+
+const closed_room = Hall { ..room, close_up: true }
+
+// Returns the angles of a row's seats in clockwise order, to two places.
+fn angles_in(layout: Layout, row: Int) -> List<F64> {
+  layout.seats.filter(seat => seat.row == row).map(seat => angle_of(seat.center).round_to(2))
+}
+
+// Each row is its number of seats and the angle of its last.
+fn expect_rows(layout: Layout, rows: [(Int, F64)], apart: F64 = 0.575) {
+  expect row_sizes(layout) == rows.map(row => row.0)
+  for row, (count, last) in rows {
+    expect angles_in(layout, row)[0] == -last and angles_in(layout, row)[count - 1] == last
+
+    seats = layout.seats.filter(seat => seat.row == row)
+    for i in 1..count {
+      expect distance(seats[i - 1].center, seats[i].center).is_near(apart, 8e-9)
+    }
+  }
+}
+
+test "five singers sit side by side, and their labels and bounds follow them" {
+  layout = checked(groups_of([2, 3]), closed_room)
+  expect layout.row_radii == [2.25] and layout.seats.map(seat => seat.group) == [0, 0, 1, 1, 1]
+  expect angles_in(layout, 0) == [-29.36, -14.68, 0.0, 14.68, 29.36]
+  expect layout.labels[0].angle.round_to(2) == -22.02
+
+  box = layout.bounds
+  expect [box.left, box.right, box.top, box.bottom].map(side => side.round_to(3))
+    == [-1.353, 1.353, -2.5, -1.711]
+}
+
+test "rows are spread from end to end unless the hall asks" {
+  expect angles_in(checked(groups_of([2, 3]), room), 0) == [-83.62, -41.81, 0.0, 41.81, 83.62]
+}
+
+test "thirteen singers are closed up in two rows" {
+  expect_rows(checked(groups_of([4, 3, 3, 3]), closed_room), [(5, 29.36), (8, 34.46)])
+}
+
+test "a choir of 85 is closed up in five rows" {
+  layout = checked(groups_of([26, 22, 15, 22]), closed_room)
+  expect_rows(layout, [(9, 58.73), (13, 59.08), (17, 59.27), (21, 59.39), (25, 59.47)])
+}
+
+test "a full room is closed up too, and holds no more" {
+  expect_rows(checked(groups_of([162]), closed_room), [
+    (12, 80.75),
+    (18, 83.69),
+    (24, 85.2),
+    (30, 86.11),
+    (36, 86.72),
+    (42, 87.17),
+  ])
+
+  expect capacity(closed_room) == 162
+  expect arrange(groups_of([163]), closed_room) fails :only_room_for(162)
+}
+
+test "rows that were asked for keep their seats, and a lone seat is in the middle" {
+  layout = checked(groups_of([16]), Hall { ..closed_room, row_count: 5 })
+  expect_rows(layout, [(2, 7.34), (2, 4.92), (3, 7.41), (4, 8.91), (5, 9.91)])
+  expect_rows(checked(groups_of([1]), closed_room), [(1, 0.0)])
+}
+
+test "a ring's spare floor is at the bottom" {
+  expect_rows(checked(groups_of([10]), Hall { ..closed_room, opening: 360.0 }), [(10, 66.07)])
+}
+
+test "seats with no chair size are closed up, and keep their size" {
+  (groups, hall) = (groups_of([6, 4]), Hall { radius: 100.0, row_count: 3 })
+  layout = checked(groups, Hall { ..hall, close_up: true })
+  expect layout.seat_diameter == arrange(groups, hall).seat_diameter
+
+  apart = layout.seat_diameter * 1.15
+  expect layout.seat_diameter.round_to(3) == 19.697 and apart.round_to(3) == 22.652
+  expect_rows(layout, [(2, 14.63), (3, 19.32), (5, 28.87)], apart)
+}
+
+fn with_aisle(angle: F64) -> Hall {
+  Hall { ..closed_room, aisles: [Aisle { angle, width: 1.0 }] }
+}
+
+// The pillar is in the front row.
+fn with_pillar(angle: F64) -> Hall {
+  Hall { ..closed_room, reserved: [Reserved { center: Point.polar(angle, 2.25), radius: 0.2 }] }
+}
+
+test "a row is centered if an aisle or a pillar is off to one side, though seats were beyond it" {
+  hall = each(with_aisle(55.0), with_pillar(55.0))
+  expect angles_in(arrange(groups_of([2, 3]), Hall { ..hall, close_up: false }), 0)[4] > 55.0
+  expect_rows(checked(groups_of([2, 3]), hall), [(5, 29.36)])
+}
+
+test "a row shifts aside if its end would overlap a pillar" {
+  expect angles_in(checked(groups_of([2, 3]), with_pillar(35.0)), 0)
+    == [-35.21, -20.53, -5.84, 8.84, 23.52]
+}
+
+test "a row closes up to both sides of an aisle down the middle, and an odd seat goes clockwise" {
+  expect angles_in(checked(groups_of([2, 3]), with_aisle(0.0)), 0)
+    == [-34.15, -19.47, 19.47, 34.15, 48.84]
+}
