@@ -172,7 +172,10 @@ pub fn plan_for(groups: [Group], hall: Hall) -> Plan fails Problem {
 
   var group_aisles = place_aisles(rows, blocs)
   var seat_rows = seating.set_out(rows, blocs, group_aisles)
-  if hall.close_up { seat_rows = closing.close_up(rows, seat_rows, group_aisles) }
+  if hall.close_up {
+    (seat_rows, group_aisles) = closing.close_up(rows, seat_rows, group_aisles)
+  }
+
   if has_group_aisles and floor.is_ring() { group_aisles.push(half_turn) }
 
   aisles = group_aisles + floor.aisles.map(aisle => aisle.angle)

@@ -1,7 +1,7 @@
 // Tests rows that are closed up.
 
 import seats { Aisle, Hall, Layout, Point, Reserved, arrange, capacity }
-import ./chairs { room, row_sizes }
+import ./chairs { room, row_sizes, with_aisles }
 import ./rules { angle_of, checked, distance, groups_of }
 
 const closed_room = Hall { ..room, close_up: true }
@@ -105,4 +105,30 @@ test "a row shifts aside if its end would overlap a pillar" {
 test "a row closes up to both sides of an aisle down the middle, and an odd seat goes clockwise" {
   expect angles_in(checked(groups_of([2, 3]), with_aisle(0.0)), 0)
     == [-34.15, -19.47, 19.47, 34.15, 48.84]
+}
+
+test "an aisle that follows a group moves in with the seats" {
+  layout = checked(with_aisles([1, 4]), Hall { ..closed_room, group_aisle_width: 1.0 })
+  expect angles_in(layout, 0) == [-41.49, -2.55, 12.13, 26.81, 41.49]
+  expect layout.group_aisles.map(aisle => aisle.angle.round_to(2)) == [-22.02]
+}
+
+test "an aisle that fits in the gap leaves a row as it would be with none" {
+  layout = checked(with_aisles([1, 3, 1]), Hall { ..closed_room, group_aisle_width: 0.05 })
+  expect_rows(layout, [(5, 29.36)])
+}
+
+test "a ring's blocs close up at the top, and its closing aisle stays at the bottom" {
+  layout =
+    checked(with_aisles([3, 3]), Hall { ..closed_room, opening: 360.0, group_aisle_width: 1.0 })
+  expect angles_in(layout, 0) == [-48.84, -34.15, -19.47, 19.47, 34.15, 48.84]
+  expect layout.group_aisles.map(aisle => aisle.angle.round_to(2)) == [0.0, 180.0]
+}
+
+test "sections with aisles between them close up toward the middle" {
+  layout = checked(with_aisles([4, 3, 3, 3]), closed_room)
+  expect row_sizes(layout) == row_sizes(arrange(with_aisles([4, 3, 3, 3]), room))
+
+  angles = layout.seats.map(seat => angle_of(seat.center).round_to(2)).sorted()
+  expect angles[0] == -angles[12] and angles[12] < 60.0
 }
