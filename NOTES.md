@@ -1,7 +1,7 @@
 # Notes
 
 ## Open questions
-- **How should a row be closed up when an aisle or a reserved place is in its way?** The ticket doesn't say, and one unbroken run in the middle would break rule 2 or 5. Those rules are kept, and the row is closed up as far as they allow. "Closing up" below says how.
+- **How should a row be closed up when an aisle or a reserved place is in its way?** The ticket doesn't say, and one unbroken run in the middle would break rule 2 or 5. Going around an aisle can break rule 8. Those rules are kept, and the row is closed up as far as they allow. "Closing up" below says how.
 
 ## Rules that must always hold
 1. Every group gets exactly its head count, and no two people get the same seat.
@@ -47,3 +47,4 @@
 - If nothing is in the way, a closed-up row is centered on 0 degrees, and its neighbors are a diameter and a gap apart, to within a billionth of the radius. That's so even if some of its seats were beyond a fixed aisle or a reserved place before.
 - Otherwise it takes the narrowest stretch around 0 degrees that has room for its seats. So it may shift to one side, or go on beyond what's in its way. A tie goes to the clockwise side.
 - The aisles that follow groups move in with the seats, and each row keeps its number of seats between them. The one where a ring closes stays at the bottom.
+- With nothing reserved, closing up never parts a group that would sit together in spread rows. If it would, as when a few seats are stranded beyond a fixed aisle, every seat keeps to its own side of the fixed aisles and is closed up there. If that would too, the rows stay spread out.

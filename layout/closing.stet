@@ -5,10 +5,8 @@ import ./arcs { Arc }
 import ./blocs { Borders }
 import ./floor { Row }
 import ./search { boundary }
+import ./seating { Setting }
 import ./sections { SeatRow }
-
-// The seats that one bloc has in one row.
-data Run { row: Size, bloc: Size, count: Size }
 
 // The angles that seats are kept within.
 data Stretch { low: Int, high: Int }
@@ -18,17 +16,43 @@ fn Stretch.around_middle(width: Int) -> Stretch {
   Stretch { low: -(width / 2), high: width - width / 2 }
 }
 
-// Returns the seats, and the aisles that follow groups, in their new places. Each row keeps its
-// number of seats between those aisles.
-pub fn close_up(rows: [Row], spread: [SeatRow], aisles: [Angle]) -> (List<SeatRow>, List<Angle>) {
-  runs = List.filled_by(rows.size, row => runs_in(spread, row, aisles))
-  moved = move_aisles(rows, runs, aisles.size)
-  (List.filled_by(rows.size, row => close_row(rows[row], runs[row], moved)), moved)
+fn Stretch.within(self, other: Stretch) -> Stretch {
+  Stretch { low: max(@low, other.low), high: min(@high, other.high) }
 }
 
-fn runs_in(spread: [SeatRow], row: Size, aisles: [Angle]) -> List<Run> {
-  blocs = spread[row].angles.map(angle => aisles.partition_point(aisle => aisle < angle))
-  blocs.chunks_by(bloc => bloc).map(seats => Run { row, bloc: seats[0], count: seats.size })
+// The seats that one bloc has in one row, between two fences.
+data Run { row: Size, bloc: Size, fenced: Stretch, count: Size }
+
+// The aisles that follow groups move in with the seats, and each row keeps its number of seats
+// between them. No seat is moved across a fence, which is the angle of a fixed aisle.
+pub fn close_up(rows: [Row], spread: Setting, fences: [Angle]) -> Setting {
+  require fences.is_sorted()
+
+  runs = List.filled_by(rows.size, row => runs_in(spread, row, fences))
+  group_aisles = move_aisles(rows, runs, spread.group_aisles.size)
+  Setting {
+    rows: List.filled_by(rows.size, row => close_row(rows[row], runs[row], group_aisles)),
+    group_aisles,
+  }
+}
+
+fn runs_in(spread: Setting, row: Size, fences: [Angle]) -> List<Run> {
+  sides = spread.rows[row].angles.map(
+    angle => (
+      spread.group_aisles.partition_point(aisle => aisle < angle),
+      fences.partition_point(fence => fence < angle),
+    )
+  )
+
+  sides.chunks_by(side => side).map(seats => {
+    (bloc, passed) = seats[0]
+    fenced = Stretch {
+      low: fences.get(passed - 1) else -half_turn,
+      high: fences.get(passed) else half_turn,
+    }
+
+    Run { row, bloc, fenced, count: seats.size }
+  })
 }
 
 // Returns where the aisles are when the blocs are packed into the narrowest stretch.
@@ -51,7 +75,7 @@ fn pack(rows: [Row], blocs: [List<Run>], stretch: Stretch) -> List<Angle>? {
     for run in runs {
       row = rows[run.row]
       low = if aisles.last() is some(before) { before + row.aisle_margin } else { stretch.low }
-      last = try last_seat(row.arcs, Stretch { ..stretch, low }, run.count)
+      last = try last_seat(row.arcs, run, Stretch { ..stretch, low })
       aisle = max(aisle, last + row.aisle_margin)
     }
 
@@ -61,11 +85,13 @@ fn pack(rows: [Row], blocs: [List<Run>], stretch: Stretch) -> List<Angle>? {
   aisles
 }
 
-// Packs seats from the start of the stretch, and returns the angle of the last if they all fit.
-fn last_seat(arcs: [Arc], stretch: Stretch, count: Size) -> Int? {
-  var left = count
+// Packs a run from the start of the stretch, and returns the angle of its last seat if they all
+// fit.
+fn last_seat(arcs: [Arc], run: Run, stretch: Stretch) -> Int? {
+  allowed = stretch.within(run.fenced)
+  var left = run.count
   for arc in arcs {
-    part = arc.within(stretch.low, stretch.high) else continue
+    part = arc.within(allowed.low, allowed.high) else continue
     if left <= part.capacity() { return part.first + (left - 1) * part.step }
     left -= part.capacity()
   }
@@ -77,18 +103,17 @@ fn close_row(row: Row, runs: [Run], aisles: [Angle]) -> SeatRow {
   var angles = List<Angle>()
   for run in runs {
     borders = Borders { before: aisles.get(run.bloc - 1), after: aisles.get(run.bloc) }
-    angles.append(gather(row.arcs.filter_map(arc => borders.clip(row, arc)), run.count))
+    angles.append(gather(row.arcs.filter_map(arc => borders.clip(row, arc)), run))
   }
 
   SeatRow { radius: row.radius, step: row.step, angles }
 }
 
 // Puts the seats in the narrowest stretch around the middle that has room for them. If nothing is
-// in the way, that's one centered run.
-fn gather(arcs: [Arc], count: Size) -> List<Angle> {
-  stretch = Stretch.around_middle(boundary(full_turn, -1, trial => {
-    last_seat(arcs, Stretch.around_middle(trial), count) is not none
-  }))
-
+// in the way, they're centered and unbroken.
+fn gather(arcs: [Arc], run: Run) -> List<Angle> {
+  width =
+    boundary(full_turn, -1, trial => last_seat(arcs, run, Stretch.around_middle(trial)) is not none)
+  stretch = Stretch.around_middle(width).within(run.fenced)
   arcs.filter_map(arc => arc.within(stretch.low, stretch.high)).flat_map(part => part.packed())
 }

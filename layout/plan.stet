@@ -12,7 +12,7 @@ import ./floor { Floor, Row, SeatSize, drawn_diameter, grains_per_radius, widest
 import ./pieces
 import ./request
 import ./sections { side_of }
-import ./seating
+import ./seating { Setting }
 import ./sizing { Fit, is_best }
 import ./sweep { Place, is_in_order, sweep }
 
@@ -170,38 +170,56 @@ pub fn plan_for(groups: [Group], hall: Hall) -> Plan fails Problem {
   floor = request.floor(hall, has_group_aisles)
   (seats, rows) = choose_rows(groups, hall, floor, blocs)
 
-  var group_aisles = place_aisles(rows, blocs)
-  var seat_rows = seating.set_out(rows, blocs, group_aisles)
-  if hall.close_up {
-    (seat_rows, group_aisles) = closing.close_up(rows, seat_rows, group_aisles)
+  aisles = place_aisles(rows, blocs)
+  spread = Setting { rows: seating.set_out(rows, blocs, aisles), group_aisles: aisles }
+  Chart { group_aisles, places, close_angles, groups_in_pieces } = if hall.close_up {
+    closed_chart(rows, spread, head_counts, floor, seats)
+  } else {
+    chart(spread, head_counts, floor, seats)
   }
 
-  if has_group_aisles and floor.is_ring() { group_aisles.push(half_turn) }
+  Plan { floor, blocs, seats, rows, group_aisles, places, close_angles, groups_in_pieces }
+}
+
+// Who sits where. The fields are those of a plan.
+data Chart {
+  group_aisles: List<Angle>,
+  places: List<Place>,
+  close_angles: List<Int>,
+  groups_in_pieces: List<Int>,
+}
+
+fn chart(setting: Setting, head_counts: [Size], floor: Floor, seats: Seats) -> Chart {
+  var group_aisles = setting.group_aisles
+  if floor.group_aisle_half_width is not none and floor.is_ring() { group_aisles.push(half_turn) }
 
   aisles = group_aisles + floor.aisles.map(aisle => aisle.angle)
-  places = sweep(seat_rows, head_counts, aisles, not floor.reserved.is_empty())
-  prove every row in seat_rows {
-    every j in 0..row.angles.size {
-      every i in 0..j { row.angles[j] - row.angles[i] >= row.step }
-    }
-  }
-
-  prove every place in places {
-    place.row < rows.size and rows[place.row].has_room_at(place.angle)
-  }
-
-  prove every place in places {
-    every aisle in group_aisles {
-      if aisle.abs() <= floor.half_opening {
-        separation(place.angle, aisle) >= rows[place.row].aisle_margin
-      }
-    }
-  }
-
+  places = sweep(setting.rows, head_counts, aisles, not floor.reserved.is_empty())
   close_angles =
-    pieces.close_angles(seat_rows, aisles, floor, seats.diameter(), seats.row_spacing(floor))
+    pieces.close_angles(setting.rows, aisles, floor, seats.diameter(), seats.row_spacing(floor))
   groups_in_pieces = pieces.groups_in_pieces(places, close_angles)
-  Plan { floor, blocs, seats, rows, group_aisles, places, close_angles, groups_in_pieces }
+  Chart { group_aisles, places, close_angles, groups_in_pieces }
+}
+
+// Closes up the rows as far as it can without parting a group. That's a risk beside a fixed aisle,
+// where one row may give up its seats on the far side while the rows around it can't.
+fn closed_chart(
+  rows: [Row],
+  spread: Setting,
+  head_counts: [Size],
+  floor: Floor,
+  seats: Seats,
+) -> Chart {
+  closed = chart(closing.close_up(rows, spread, fences: []), head_counts, floor, seats)
+  if closed.groups_in_pieces.is_empty() or not floor.reserved.is_empty() { return closed }
+
+  unclosed = chart(spread, head_counts, floor, seats)
+  parted_anyway = Set.of(unclosed.groups_in_pieces)
+  if closed.groups_in_pieces.all(group => parted_anyway.has(group)) { return closed }
+
+  fences = floor.aisles.map(aisle => aisle.angle).sorted()
+  fenced = chart(closing.close_up(rows, spread, fences), head_counts, floor, seats)
+  if fenced.groups_in_pieces.all(group => parted_anyway.has(group)) { fenced } else { unclosed }
 }
 
 // The rows are the ones that were asked for, or else the fewest that have room. There's depth for

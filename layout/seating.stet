@@ -7,6 +7,9 @@ import ./blocs { Borders }
 import ./floor { Row }
 import ./sections { SeatRow }
 
+// The seats of every row and the aisles that follow groups, before anyone is given a seat.
+pub data Setting { rows: List<SeatRow>, group_aisles: List<Angle> }
+
 // Gives each bloc exactly its number of seats, between the aisles that were placed for it.
 pub fn set_out(rows: [Row], blocs: [Size], aisles: [Angle]) -> List<SeatRow> {
   require aisles.size == blocs.size - 1, aisles.is_sorted()

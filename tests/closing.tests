@@ -132,3 +132,36 @@ test "sections with aisles between them close up toward the middle" {
   angles = layout.seats.map(seat => angle_of(seat.center).round_to(2)).sorted()
   expect angles[0] == -angles[12] and angles[12] < 60.0
 }
+
+// Returns how many seats each row has beyond an angle.
+fn seats_beyond(layout: Layout, angle: F64) -> List<Int> {
+  List.filled_by(layout.row_radii.size, row => angles_in(layout, row).count(each => each > angle))
+}
+
+// The middle row has room for its eight on the near side, which would strand two beyond the aisle.
+test "seats keep to their side of a fixed aisle, if crossing it would leave a group in pieces" {
+  layout = checked(groups_of([25]), with_aisle(35.0))
+  spread = arrange(groups_of([25]), Hall { ..with_aisle(35.0), close_up: false })
+  expect seats_beyond(layout, 35.0) == seats_beyond(spread, 35.0)
+  expect angles_in(layout, 1).all(angle => angle.abs() < 60.0)
+}
+
+test "groups still sit together beside a fixed aisle, with no chair size" {
+  (head_count, angle, width) = each((20, 55.0, 10.0), (40, 65.0, 5.0), (67, 70.0, 10.0))
+  hall = Hall { radius: 100.0, aisles: [Aisle { angle, width }], close_up: true }
+  _ = checked(groups_of([head_count]), hall)
+}
+
+// Lone seats along the edge of so wide an aisle wouldn't be close to each other.
+test "rows stay spread out if closing them up either way would leave a group in pieces" {
+  hall = Hall {
+    radius: 100.0,
+    inner_ratio: 0.0,
+    group_aisle_width: 20.0,
+    row_count: 9,
+    chair_size: 3.0,
+  }
+
+  groups = with_aisles([2, 7])
+  expect checked(groups, Hall { ..hall, close_up: true }) == arrange(groups, hall)
+}
