@@ -30,7 +30,7 @@
 - Head counts that add up to more than 2^56 are `:too_many_seats`, even with chairs.
 - In a horseshoe that's nearly closed, the ends of the rows leave room for an aisle that follows a group, wherever it's put. That costs about 3% of the seat size at 359 degrees, with an aisle a fifth of the radius wide.
 - A row is still counted if it has no seats, as when aisles or reserved places cover it.
-- Seats may touch an aisle, a reserved place or an edge. The gap is only kept between seats. But where a thin aisle or a reserved place cuts a row, seats keep half a diameter and half a gap from its middle, since those on either side are neighbors.
+- Seats may touch an aisle, a reserved place or an edge. The gap is only kept between seats. But where a thin aisle or a reserved place cuts a row, seats keep half a diameter and half a gap from its middle, since those on either side are neighbors. A closed-up row that's centered and unbroken needn't.
 - Between two aisles, edges are kept within one seat if the search finds a way, and otherwise within two.
 - For that, a seat is as wide as its diameter and one gap. If groups can't be kept together that way and nothing is reserved, it's as wide as the row's real spacing, and a seat that's alone in its row may go to any group.
 - A ring's last and first seats aren't neighbors when a row's spacing is measured, though a step between close seats may cross that line.

@@ -3,7 +3,7 @@
 import ./angles { Angle, full_turn, half_turn }
 import ./arcs { Arc }
 import ./blocs { Borders }
-import ./floor { Row }
+import ./floor { Floor, Row }
 import ./search { boundary }
 import ./seating { Setting }
 import ./sections { SeatRow }
@@ -25,15 +25,37 @@ data Run { row: Size, bloc: Size, fenced: Stretch, count: Size }
 
 // The aisles that follow groups move in with the seats, and each row keeps its number of seats
 // between them. No seat is moved across a fence, which is the angle of a fixed aisle.
-pub fn close_up(rows: [Row], spread: Setting, fences: [Angle]) -> Setting {
+pub fn close_up(
+  spread: Setting,
+  rows: [Row],
+  floor: Floor,
+  seat_radius: F64,
+  fences: [Angle],
+) -> Setting {
   require fences.is_sorted()
 
   runs = List.filled_by(rows.size, row => runs_in(spread, row, fences))
   group_aisles = move_aisles(rows, runs, spread.group_aisles.size)
-  Setting {
-    rows: List.filled_by(rows.size, row => close_row(rows[row], runs[row], group_aisles)),
-    group_aisles,
-  }
+  is_undivided = group_aisles.is_empty() and fences.is_empty()
+  closed = List.filled_by(rows.size, index => {
+    (row, count) = (rows[index], spread.rows[index].angles.size)
+    angles = if is_undivided and centered(row, count, floor, seat_radius) is some(unbroken) {
+      unbroken
+    } else {
+      close_row(row, runs[index], group_aisles)
+    }
+
+    SeatRow { radius: row.radius, step: row.step, angles }
+  })
+
+  Setting { rows: closed, group_aisles }
+}
+
+// Returns none if a seat would overlap something. The row's arcs can't say, since they keep half a
+// step from even a thin obstacle, which may fit between two seats or beside the last.
+fn centered(row: Row, count: Size, floor: Floor, seat_radius: F64) -> List<Angle>? {
+  angles = List<Angle>.filled_by(count, i => i * row.step - (count - 1) * row.step / 2)
+  if floor.is_unobstructed(angles, row.radius, seat_radius) { angles } else { none }
 }
 
 fn runs_in(spread: Setting, row: Size, fences: [Angle]) -> List<Run> {
@@ -99,18 +121,17 @@ fn last_seat(arcs: [Arc], run: Run, stretch: Stretch) -> Int? {
   none
 }
 
-fn close_row(row: Row, runs: [Run], aisles: [Angle]) -> SeatRow {
+fn close_row(row: Row, runs: [Run], aisles: [Angle]) -> List<Angle> {
   var angles = List<Angle>()
   for run in runs {
     borders = Borders { before: aisles.get(run.bloc - 1), after: aisles.get(run.bloc) }
     angles.append(gather(row.arcs.filter_map(arc => borders.clip(row, arc)), run))
   }
 
-  SeatRow { radius: row.radius, step: row.step, angles }
+  angles
 }
 
-// Puts the seats in the narrowest stretch around the middle that has room for them. If nothing is
-// in the way, they're centered and unbroken.
+// Puts the seats in the narrowest stretch around the middle that has room for them.
 fn gather(arcs: [Arc], run: Run) -> List<Angle> {
   width =
     boundary(full_turn, -1, trial => last_seat(arcs, run, Stretch.around_middle(trial)) is not none)

@@ -139,6 +139,18 @@ pub fn Floor.places_across(self, radius: F64, seat_radius: F64) -> List<Angle> {
     .map(disc => disc.angle)
 }
 
+// Returns whether seats at these angles are all clear of the fixed aisles and the reserved places.
+pub fn Floor.is_unobstructed(self, angles: [Angle], radius: F64, seat_radius: F64) -> Bool {
+  @aisles.all(aisle => {
+    margin = margin_from_ray(aisle.half_width + seat_radius, radius)
+    angles.all(angle => separation(angle, aisle.angle) > margin)
+  })
+    and @reserved.all(disc => {
+      margin = margin_from_point(disc.radius + seat_radius, radius, disc.distance) else return true
+      angles.all(angle => separation(angle, disc.angle) > margin)
+    })
+}
+
 pub fn Floor.is_ring(self) -> Bool { @half_opening == half_turn }
 
 pub spec fn seat_radius_of(size: SeatSize) -> F64 { F64(size) / F64(grains_per_radius) / 2.0 }

@@ -7,7 +7,7 @@ import ./angles { Angle, half_turn, margin_from_ray, separation }
 import ./blocs { is_room_for, one_bloc_needs_no_aisle, place_aisles, rows_behind_keep_room }
 import ./capacity { capacity_of, is_refused, is_verdict, room_for, usable_rows }
 import ./chairs { Chairs, rows_keep_spacing }
-import ./closing
+import ./closing { close_up }
 import ./floor { Floor, Row, SeatSize, drawn_diameter, grains_per_radius, widest_proved_gap }
 import ./pieces
 import ./request
@@ -34,7 +34,7 @@ fn Seats.row_spacing(self, floor: Floor) -> F64 {
 }
 
 // The diameter of the floor that each seat has to itself.
-pub spec fn Seats.room(self) -> F64 {
+pub fn Seats.room(self) -> F64 {
   match self {
     :fitted(size) => F64(size) / F64(grains_per_radius)
     :chairs(chairs) => chairs.diameter
@@ -210,7 +210,8 @@ fn closed_chart(
   floor: Floor,
   seats: Seats,
 ) -> Chart {
-  closed = chart(closing.close_up(rows, spread, fences: []), head_counts, floor, seats)
+  seat_radius = seats.room() / 2.0
+  closed = chart(close_up(spread, rows, floor, seat_radius, fences: []), head_counts, floor, seats)
   if closed.groups_in_pieces.is_empty() or not floor.reserved.is_empty() { return closed }
 
   unclosed = chart(spread, head_counts, floor, seats)
@@ -218,7 +219,7 @@ fn closed_chart(
   if closed.groups_in_pieces.all(group => parted_anyway.has(group)) { return closed }
 
   fences = floor.aisles.map(aisle => aisle.angle).sorted()
-  fenced = chart(closing.close_up(rows, spread, fences), head_counts, floor, seats)
+  fenced = chart(close_up(spread, rows, floor, seat_radius, fences), head_counts, floor, seats)
   if fenced.groups_in_pieces.all(group => parted_anyway.has(group)) { fenced } else { unclosed }
 }
 

@@ -97,6 +97,11 @@ test "a row is centered if an aisle or a pillar is off to one side, though seats
   expect_rows(checked(groups_of([2, 3]), hall), [(5, 29.36)])
 }
 
+test "a row is centered if a pillar that grazes it fits between two seats, or beside the last" {
+  reserved = [Reserved { center: Point.polar(each(6.0, 35.0), 2.68), radius: 0.2 }]
+  expect_rows(checked(groups_of([2, 3]), Hall { ..closed_room, reserved }), [(5, 29.36)])
+}
+
 test "a row shifts aside if its end would overlap a pillar" {
   expect angles_in(checked(groups_of([2, 3]), with_pillar(35.0)), 0)
     == [-35.21, -20.53, -5.84, 8.84, 23.52]

@@ -96,7 +96,7 @@ test "chairs keep every rule in halls of round numbers, which often have ties" (
   })
 }
 
-fn draw_room(edit rng: random.Rng, opening: F64) -> Hall {
+pub fn draw_room(edit rng: random.Rng, opening: F64) -> Hall {
   (chair_size, gap_ratio) = (4.0 + rng.float() * 16.0, rng.float() / 2.0)
   pitch = chair_size * (1.0 + gap_ratio)
   Hall {

@@ -298,12 +298,12 @@ fn neighbor_distances(hall: Hall, layout: Layout) -> List<F64> {
 }
 
 // Slides a seat along the row from one neighbor to the other, to where it's nearest the place.
-fn is_between(place: Reserved, left: Seat, right: Seat, hall: Hall, layout: Layout) -> Bool {
+pub fn is_between(place: Reserved, left: Seat, right: Seat, hall: Hall, layout: Layout) -> Bool {
   angle = angle_of(place.center).clamp(angle_of(left.center), angle_of(right.center))
   nearest = Point.polar(angle, layout.row_radii[left.row])
   distance(nearest, place.center) < place.radius + layout.seat_diameter / 2.0 - rounding(hall)
 }
 
-fn side_of(seat: Seat, aisles: [Aisle]) -> Int {
+pub fn side_of(seat: Seat, aisles: [Aisle]) -> Int {
   aisles.count(aisle => aisle.angle < angle_of(seat.center))
 }
