@@ -58,6 +58,10 @@ fn main() {
     finest,
     Hall { ..finest, opening: 0.001 },
     cluttered(finest),
+    Hall { ..arena, row_count: 187, close_up: true },
+    Hall { ..cluttered(arena), close_up: true },
+    Hall { ..cluttered(arena), reserved: [], close_up: true },
+    Hall { ..finest, close_up: true },
   ]
 
   for hall in halls {
