@@ -115,6 +115,10 @@ pub fn Arc.spread(self, count: Size) -> List<Angle> {
 
 // Fills the arc with seats that are just a step apart, as nearly centered on 0 as its ends allow.
 pub fn Arc.packed(self) -> List<Angle> {
+  claim result.size == @capacity()
+  claim every angle in result { @first <= angle <= @last }
+  claim every i in 1..result.size { result[i] - result[i - 1] == @step }
+
   length = (@capacity() - 1) * @step
   start = (-length / 2).clamp(@first, @last - length)
   List.filled_by(@capacity(), i => start + i * @step)

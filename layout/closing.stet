@@ -5,7 +5,7 @@ import ./arcs { Arc }
 import ./blocs { Borders }
 import ./floor { Floor, Row }
 import ./search { boundary }
-import ./seating { Setting }
+import ./seating { Setting, may_sit }
 import ./sections { SeatRow }
 
 // The angles that seats are kept within.
@@ -33,13 +33,22 @@ pub fn close_up(
   fences: [Angle],
 ) -> Setting {
   require fences.is_sorted()
+  proved require spread.is_safe(rows, floor, seat_radius) and every row in rows {
+    every angle: Angle {
+      if row.has_room_at(angle) { floor.is_safe_at(angle, row, seat_radius) }
+    }
+  }
+
+  claim result.is_safe(rows, floor, seat_radius)
+  claim result.group_aisles.size == spread.group_aisles.size
 
   runs = List.filled_by(rows.size, row => runs_in(spread, row, fences))
   group_aisles = move_aisles(rows, runs, spread.group_aisles.size)
   is_undivided = group_aisles.is_empty() and fences.is_empty()
   closed = List.filled_by(rows.size, index => {
-    (row, count) = (rows[index], spread.rows[index].angles.size)
-    angles = if is_undivided and centered(row, count, floor, seat_radius) is some(unbroken) {
+    row = rows[index]
+    angles = if is_undivided
+        and centered(row, spread.rows[index], floor, seat_radius) is some(unbroken) {
       unbroken
     } else {
       close_row(row, runs[index], group_aisles)
@@ -53,7 +62,16 @@ pub fn close_up(
 
 // Returns none if a seat would overlap something. The row's arcs can't say, since they keep half a
 // step from even a thin obstacle, which may fit between two seats or beside the last.
-fn centered(row: Row, count: Size, floor: Floor, seat_radius: F64) -> List<Angle>? {
+fn centered(row: Row, spread: SeatRow, floor: Floor, seat_radius: F64) -> List<Angle>? {
+  proved require spread.step == row.step
+    and every angle in spread.angles { floor.is_safe_at(angle, row, seat_radius) }
+
+  claim if result is some(angles) {
+    every angle in angles { floor.is_safe_at(angle, row, seat_radius) }
+  }
+
+  count = spread.angles.size
+  prove every i in 0..count { spread.angles[i] - spread.angles[0] >= i * row.step }
   angles = List<Angle>.filled_by(count, i => i * row.step - (count - 1) * row.step / 2)
   if floor.is_unobstructed(angles, row.radius, seat_radius) { angles } else { none }
 }
@@ -79,6 +97,8 @@ fn runs_in(spread: Setting, row: Size, fences: [Angle]) -> List<Run> {
 
 // Returns where the aisles are when the blocs are packed into the narrowest stretch.
 fn move_aisles(rows: [Row], runs: [List<Run>], aisle_count: Size) -> List<Angle> {
+  claim result.size == aisle_count and result.is_sorted()
+
   var blocs = List.filled(aisle_count + 1, List<Run>())
   for row_runs in runs {
     for run in row_runs { blocs[run.bloc].push(run) }
@@ -91,10 +111,16 @@ fn move_aisles(rows: [Row], runs: [List<Run>], aisle_count: Size) -> List<Angle>
 
 // Packs the blocs from the start of the stretch, and returns the aisles between them if they fit.
 fn pack(rows: [Row], blocs: [List<Run>], stretch: Stretch) -> List<Angle>? {
+  claim if result is some(aisles) { aisles.size == max(blocs.size - 1, 0) and aisles.is_sorted() }
+
   var aisles = List<Angle>()
   for index, runs in blocs {
-    var aisle = -half_turn
+    invariant aisles.size == min(index, max(blocs.size - 1, 0)) and aisles.is_sorted()
+
+    var aisle: Int = aisles.last() else -half_turn
     for run in runs {
+      invariant every before in aisles { before <= aisle }
+
       row = rows[run.row]
       low = if aisles.last() is some(before) { before + row.aisle_margin } else { stretch.low }
       last = try last_seat(row.arcs, run, Stretch { ..stretch, low })
@@ -122,6 +148,11 @@ fn last_seat(arcs: [Arc], run: Run, stretch: Stretch) -> Int? {
 }
 
 fn close_row(row: Row, runs: [Run], aisles: [Angle]) -> List<Angle> {
+  require runs.all(run => run.bloc <= aisles.size)
+  proved require aisles.is_sorted()
+
+  claim every angle in result { may_sit(row, angle, aisles) }
+
   var angles = List<Angle>()
   for run in runs {
     borders = Borders { before: aisles.get(run.bloc - 1), after: aisles.get(run.bloc) }
@@ -133,6 +164,10 @@ fn close_row(row: Row, runs: [Run], aisles: [Angle]) -> List<Angle> {
 
 // Puts the seats in the narrowest stretch around the middle that has room for them.
 fn gather(arcs: [Arc], run: Run) -> List<Angle> {
+  claim every angle in result {
+    any arc in arcs { arc.first <= angle <= arc.last }
+  }
+
   width =
     boundary(full_turn, -1, trial => last_seat(arcs, run, Stretch.around_middle(trial)) is not none)
   stretch = Stretch.around_middle(width).within(run.fenced)

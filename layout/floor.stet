@@ -141,6 +141,8 @@ pub fn Floor.places_across(self, radius: F64, seat_radius: F64) -> List<Angle> {
 
 // Returns whether seats at these angles are all clear of the fixed aisles and the reserved places.
 pub fn Floor.is_unobstructed(self, angles: [Angle], radius: F64, seat_radius: F64) -> Bool {
+  claim result == every angle in angles { @avoids_obstacles(angle, radius, seat_radius) }
+
   @aisles.all(aisle => {
     margin = margin_from_ray(aisle.half_width + seat_radius, radius)
     angles.all(angle => separation(angle, aisle.angle) > margin)
@@ -202,13 +204,16 @@ pub spec fn Floor.is_safe(self, row: Row, seat_radius: F64, pitch: F64) -> Bool 
       row.aisle_margin >= margin_from_ray(half_width + seat_radius, row.radius)
     })
     and every angle: Angle {
-      if row.has_room_at(angle) {
-        @is_clear(angle, row.radius, seat_radius)
-          and 2 * angle.abs() + row.step <= full_turn
-          and (@group_aisle_half_width is none
-            or angle.abs() + row.aisle_margin + @half_opening < full_turn)
-      }
+      if row.has_room_at(angle) { @is_safe_at(angle, row, seat_radius) }
     }
+}
+
+// A seat here is clear, and can't reach another seat or an aisle around the back of the hall.
+pub spec fn Floor.is_safe_at(self, angle: Angle, row: Row, seat_radius: F64) -> Bool {
+  @is_clear(angle, row.radius, seat_radius)
+    and 2 * angle.abs() + row.step <= full_turn
+    and (@group_aisle_half_width is none
+      or angle.abs() + row.aisle_margin + @half_opening < full_turn)
 }
 
 // Seats are a step apart whether they share an arc, or have an obstacle or an aisle between them.

@@ -3,18 +3,17 @@
 part proofs/plan
 
 import ../seats { Group, Hall, Problem }
-import ./angles { Angle, half_turn, margin_from_ray, separation }
+import ./angles { Angle, margin_from_ray, separation }
 import ./blocs { is_room_for, one_bloc_needs_no_aisle, place_aisles, rows_behind_keep_room }
 import ./capacity { capacity_of, is_refused, is_verdict, room_for, usable_rows }
 import ./chairs { Chairs, rows_keep_spacing }
-import ./closing { close_up }
+import ./chart { Chart, Venue, keep_to_sides }
 import ./floor { Floor, Row, SeatSize, drawn_diameter, grains_per_radius, widest_proved_gap }
 import ./pieces
 import ./request
-import ./sections { side_of }
 import ./seating { Setting }
 import ./sizing { Fit, is_best }
-import ./sweep { Place, is_in_order, sweep }
+import ./sweep { Place, is_in_order }
 
 // The largest seats that were found to fit, or the caller's own chairs.
 pub type Seats = fitted(SeatSize) | chairs(Chairs)
@@ -26,7 +25,7 @@ pub fn Seats.diameter(self) -> F64 {
   }
 }
 
-fn Seats.row_spacing(self, floor: Floor) -> F64 {
+pub fn Seats.row_spacing(self, floor: Floor) -> F64 {
   match self {
     :fitted(size) => drawn_diameter(size) * (1.0 + floor.gap)
     :chairs(chairs) => chairs.row_spacing
@@ -76,13 +75,6 @@ pub spec fn Plan.keeps_neighbors_apart(self) -> Bool {
       }
     }
   }
-}
-
-// Nobody is seated past an aisle until all the seats before it are taken.
-pub spec fn Plan.keeps_to_sides(self) -> Bool {
-  aisles = @group_aisles + @floor.aisles.map(aisle => aisle.angle)
-  @places.is_sorted_by(place => place.side)
-    and every place in @places { place.side == side_of(place.angle, aisles) }
 }
 
 // Returns how far the rim is from the center. The last row of chairs may be well short of the edge.
@@ -148,7 +140,10 @@ pub fn plan_for(groups: [Group], hall: Hall) -> Plan fails Problem {
   }
 
   claim if fails :no_room { hall.chair_size is none }
-  claim if succeeds { result.keeps_to_sides() }
+  claim if succeeds {
+    keep_to_sides(result.places, result.group_aisles, result.floor)
+  }
+
   claim if succeeds {
     every group: Int {
       result.groups_in_pieces.has(group)
@@ -172,55 +167,14 @@ pub fn plan_for(groups: [Group], hall: Hall) -> Plan fails Problem {
 
   aisles = place_aisles(rows, blocs)
   spread = Setting { rows: seating.set_out(rows, blocs, aisles), group_aisles: aisles }
+  venue = Venue { floor, seats, rows, head_counts }
   Chart { group_aisles, places, close_angles, groups_in_pieces } = if hall.close_up {
-    closed_chart(rows, spread, head_counts, floor, seats)
+    venue.closed_chart(spread)
   } else {
-    chart(spread, head_counts, floor, seats)
+    venue.chart(spread)
   }
 
   Plan { floor, blocs, seats, rows, group_aisles, places, close_angles, groups_in_pieces }
-}
-
-// Who sits where. The fields are those of a plan.
-data Chart {
-  group_aisles: List<Angle>,
-  places: List<Place>,
-  close_angles: List<Int>,
-  groups_in_pieces: List<Int>,
-}
-
-fn chart(setting: Setting, head_counts: [Size], floor: Floor, seats: Seats) -> Chart {
-  var group_aisles = setting.group_aisles
-  if floor.group_aisle_half_width is not none and floor.is_ring() { group_aisles.push(half_turn) }
-
-  aisles = group_aisles + floor.aisles.map(aisle => aisle.angle)
-  places = sweep(setting.rows, head_counts, aisles, not floor.reserved.is_empty())
-  close_angles =
-    pieces.close_angles(setting.rows, aisles, floor, seats.diameter(), seats.row_spacing(floor))
-  groups_in_pieces = pieces.groups_in_pieces(places, close_angles)
-  Chart { group_aisles, places, close_angles, groups_in_pieces }
-}
-
-// Closes up the rows as far as it can without parting a group. That's a risk beside a fixed aisle,
-// where one row may give up its seats on the far side while the rows around it can't.
-fn closed_chart(
-  rows: [Row],
-  spread: Setting,
-  head_counts: [Size],
-  floor: Floor,
-  seats: Seats,
-) -> Chart {
-  seat_radius = seats.room() / 2.0
-  closed = chart(close_up(spread, rows, floor, seat_radius, fences: []), head_counts, floor, seats)
-  if closed.groups_in_pieces.is_empty() or not floor.reserved.is_empty() { return closed }
-
-  unclosed = chart(spread, head_counts, floor, seats)
-  parted_anyway = Set.of(unclosed.groups_in_pieces)
-  if closed.groups_in_pieces.all(group => parted_anyway.has(group)) { return closed }
-
-  fences = floor.aisles.map(aisle => aisle.angle).sorted()
-  fenced = chart(close_up(spread, rows, floor, seat_radius, fences), head_counts, floor, seats)
-  if fenced.groups_in_pieces.all(group => parted_anyway.has(group)) { fenced } else { unclosed }
 }
 
 // The rows are the ones that were asked for, or else the fewest that have room. There's depth for

@@ -4,11 +4,21 @@ import ./angles { Angle }
 import ./arcs { Arc }
 import ./balance { share_seats }
 import ./blocs { Borders }
-import ./floor { Row }
+import ./floor { Floor, Row }
 import ./sections { SeatRow }
 
 // The seats of every row and the aisles that follow groups, before anyone is given a seat.
 pub data Setting { rows: List<SeatRow>, group_aisles: List<Angle> }
+
+// Every seat is clear of the floor's obstacles, and of the aisles that follow groups.
+pub spec fn Setting.is_safe(self, rows: [Row], floor: Floor, seat_radius: F64) -> Bool {
+  @rows.size == rows.size and every i, row in @rows {
+    row.step == rows[i].step and every angle in row.angles {
+      floor.is_safe_at(angle, rows[i], seat_radius)
+        and every aisle in @group_aisles { (angle - aisle).abs() >= rows[i].aisle_margin }
+    }
+  }
+}
 
 // Gives each bloc exactly its number of seats, between the aisles that were placed for it.
 pub fn set_out(rows: [Row], blocs: [Size], aisles: [Angle]) -> List<SeatRow> {

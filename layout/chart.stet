@@ -1,0 +1,122 @@
+// Gives the seats to the groups, either where they were set out or with the rows closed up.
+
+import ./angles { Angle, half_turn, separation }
+import ./closing { close_up }
+import ./floor { Floor, Row }
+import ./pieces
+import ./plan { Seats }
+import ./seating { Setting }
+import ./sections { side_of }
+import ./sweep { Place, is_in_order, sweep }
+
+// What stays the same, wherever the seats are along their rows.
+pub data Venue { floor: read Floor, seats: Seats, rows: [Row], head_counts: [Size] }
+
+// Who sits where. The fields are those of a plan.
+pub data Chart {
+  group_aisles: List<Angle>,
+  places: List<Place>,
+  close_angles: List<Int>,
+  groups_in_pieces: List<Int>,
+}
+
+pub fn Venue.chart(self, setting: Setting) -> Chart {
+  proved require @allows(setting)
+
+  claim @seats_everyone(result)
+  claim @keeps_margins(result)
+
+  var group_aisles = setting.group_aisles
+  if @floor.group_aisle_half_width is not none and @floor.is_ring() { group_aisles.push(half_turn) }
+
+  aisles = group_aisles + @floor.aisles.map(aisle => aisle.angle)
+  places = sweep(setting.rows, @head_counts, aisles, not @floor.reserved.is_empty())
+  prove every row in setting.rows {
+    every j in 0..row.angles.size {
+      every i in 0..j { row.angles[j] - row.angles[i] >= row.step }
+    }
+  }
+
+  prove every place in places {
+    place.row < @rows.size and @floor.is_safe_at(place.angle, @rows[place.row], @seats.room() / 2.0)
+  }
+
+  close_angles =
+    pieces.close_angles(setting.rows, aisles, @floor, @seats.diameter(), @seats.row_spacing(@floor))
+  groups_in_pieces = pieces.groups_in_pieces(places, close_angles)
+  Chart { group_aisles, places, close_angles, groups_in_pieces }
+}
+
+// Closes up the rows as far as it can without parting a group. That's a risk beside a fixed aisle,
+// where one row may give up its seats on the far side while the rows around it can't.
+pub fn Venue.closed_chart(self, spread: Setting) -> Chart {
+  proved require @allows(spread) and every row in @rows {
+    @floor.is_safe(row, @seats.room() / 2.0, @seats.room() * (1.0 + @floor.gap))
+  }
+
+  claim @seats_everyone(result)
+  claim @keeps_margins(result)
+
+  // With nothing reserved, nobody is parted who would have sat together.
+  claim if @floor.reserved.is_empty() and @chart(spread) returns before {
+    every group in result.groups_in_pieces { before.groups_in_pieces.has(group) }
+  }
+
+  seat_radius = @seats.room() / 2.0
+  closed = @chart(close_up(spread, @rows, @floor, seat_radius, fences: []))
+  if closed.groups_in_pieces.is_empty() or not @floor.reserved.is_empty() { return closed }
+
+  unclosed = @chart(spread)
+  parted_anyway = Set.of(unclosed.groups_in_pieces)
+  if closed.groups_in_pieces.all(group => parted_anyway.has(group)) { return closed }
+
+  fences = @floor.aisles.map(aisle => aisle.angle).sorted()
+  fenced = @chart(close_up(spread, @rows, @floor, seat_radius, fences))
+  if fenced.groups_in_pieces.all(group => parted_anyway.has(group)) { fenced } else { unclosed }
+}
+
+pub spec fn Venue.allows(self, setting: Setting) -> Bool {
+  setting.is_safe(@rows, @floor, @seats.room() / 2.0)
+    and (setting.group_aisles.is_empty() or @floor.group_aisle_half_width is not none)
+}
+
+// Every group has its head count, in order and side by side, and those in pieces are listed.
+pub spec fn Venue.seats_everyone(self, chart: Chart) -> Bool {
+  chart.places.size == @head_counts.sum()
+    and every group, head_count in @head_counts {
+      chart.places.count(place => place.group == group) == head_count
+    }
+    and is_in_order(chart.places)
+    and keep_to_sides(chart.places, chart.group_aisles, @floor)
+    and every group: Int {
+      chart.groups_in_pieces.has(group)
+        == pieces.is_in_pieces(group, chart.places, chart.close_angles)
+    }
+}
+
+// Nobody is seated past an aisle until all the seats before it are taken.
+pub spec fn keep_to_sides(places: [Place], group_aisles: [Angle], floor: Floor) -> Bool {
+  aisles = group_aisles + floor.aisles.map(aisle => aisle.angle)
+  aisles.size <= Size.max_items()
+    and places.is_sorted_by(place => place.side)
+    and every place in places { place.side == side_of(place.angle, aisles) }
+}
+
+// Each seat keeps its row's margins from the obstacles, the aisles and the other seats.
+pub spec fn Venue.keeps_margins(self, chart: Chart) -> Bool {
+  (chart.group_aisles.is_empty() or @floor.group_aisle_half_width is not none)
+    and every i, place in chart.places {
+      place.row < @rows.size
+        and @floor.is_safe_at(place.angle, @rows[place.row], @seats.room() / 2.0)
+        and every aisle in chart.group_aisles {
+          if aisle.abs() <= @floor.half_opening {
+            separation(place.angle, aisle) >= @rows[place.row].aisle_margin
+          }
+        }
+        and every earlier in chart.places[..i] {
+          if earlier.row == place.row {
+            separation(earlier.angle, place.angle) >= @rows[place.row].step
+          }
+        }
+    }
+}
