@@ -315,6 +315,38 @@ pub proof fn room_is_exact(groups: [Group], hall: Hall, fewer: [Group], last: In
   refusal_plans_exactly(groups, hall, fewer, last)
 }
 
+// Closing up never changes the seat size, the rows, a capacity or a refusal.
+pub proof fn closing_up_changes_no_measure(groups: [Group], hall: Hall) {
+  require not hall.close_up
+
+  spec closed_hall = Hall { ..hall, close_up: true }
+  claim if arrange(groups, hall) returns spread and arrange(groups, closed_hall) returns closed {
+    identical(closed.seat_diameter, spread.seat_diameter)
+      and identical(closed.row_radii, spread.row_radii)
+  }
+
+  claim not (arrange(groups, hall) returns _spread
+    and arrange(groups, closed_hall) fails Problem(_))
+  claim not (arrange(groups, hall) fails Problem(_)
+    and arrange(groups, closed_hall) returns _closed)
+  claim if arrange(groups, hall) fails Problem(before)
+      and arrange(groups, closed_hall) fails Problem(after) {
+    after == before
+  }
+
+  claim if capacity(hall) returns before and capacity(closed_hall) returns after { after == before }
+}
+
+// With nothing reserved, closing up never parts a group that would have sat together.
+pub proof fn closing_up_parts_no_group(groups: [Group], hall: Hall) {
+  require not hall.close_up, hall.reserved.is_empty()
+
+  claim if arrange(groups, hall) returns spread
+      and arrange(groups, Hall { ..hall, close_up: true }) returns closed {
+    every group in closed.groups_in_pieces { spread.groups_in_pieces.has(group) }
+  }
+}
+
 spec fn shows(layout: Layout, plan: Plan, hall: Hall) -> Bool {
   identical(layout.seat_diameter, hall.chair_size else (plan.seats.diameter() * hall.radius))
     and identical(layout.row_radii, plan.rows.map(row => row.radius * hall.radius))
