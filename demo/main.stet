@@ -1,5 +1,5 @@
 // Prints an SVG picture of five halls: two parliaments, a choir, a meeting room, and a real room
-// with real chairs.
+// with real chairs, which is drawn again with its rows closed up.
 
 import markup
 import seats { Aisle, Group, Hall, Label, Layout, Point, Reserved, arrange, capacity }
@@ -62,19 +62,27 @@ fn meeting() -> Html {
 }
 
 // Lengths are in meters.
+const room = Hall { radius: 8.0, inner_ratio: 0.25, chair_size: 0.5, row_spacing: 1.1 }
+
 fn real_room() -> Html {
+  draw_room("0.5 m chairs, in an 8 m room that holds {capacity(room)}", room, basses: 17)
+}
+
+fn closed_room() -> Html {
+  draw_room("85 in the same room, closed up", Hall { ..room, close_up: true }, basses: 22)
+}
+
+fn draw_room(title: Str, hall: Hall, basses: Int) -> Html {
   groups = [
     Group { name: "Sopranos", head_count: 26 },
     Group { name: "Altos", head_count: 22 },
     Group { name: "Tenors", head_count: 15 },
-    Group { name: "Basses", head_count: 17 },
+    Group { name: "Basses", head_count: basses },
   ]
 
-  hall = Hall { radius: 8.0, inner_ratio: 0.25, chair_size: 0.5, row_spacing: 1.1 }
-  choir = draw("0.5 m chairs, in a room of radius 8 m that holds {capacity(hall)}", groups, hall)
   """
     <path d="M {-radius} 0 A {radius} {radius} 0 0 1 {radius} 0 Z" fill="#f3f3f3"/>
-    {choir}
+    {draw(title, groups, hall)}
     """
 }
 
@@ -128,7 +136,8 @@ fn main() {
       <g transform="translate(870 290)">{choir()}</g>
       <g transform="translate(290 620)">{council()}</g>
       <g transform="translate(870 620)">{meeting()}</g>
-      <g transform="translate(580 1160)">{real_room()}</g>
+      <g transform="translate(290 1160)">{real_room()}</g>
+      <g transform="translate(870 1160)">{closed_room()}</g>
     </svg>
     """
 
