@@ -45,6 +45,7 @@
 
 ### Closing up
 - If nothing is in the way, a closed-up row is centered on 0 degrees, and its neighbors are a diameter and a gap apart, to within a billionth of the radius. That's so even if some of its seats were beyond a fixed aisle or a reserved place before.
-- Otherwise it takes the narrowest stretch around 0 degrees that has room for its seats. So it may shift to one side, or go on beyond what's in its way. A tie goes to the clockwise side.
+- With no chair size and a `gap_ratio` over 1,000, neighbors may be further apart than that, by a trillionth of the radius times the ratio. The gap is worked out before the seat size is rounded down.
+- A row with something in its way takes the narrowest stretch around 0 degrees that has room for its seats. So it may shift to one side, or go on beyond what's in its way. A tie goes to the clockwise side.
 - The aisles that follow groups move in with the seats, and each row keeps its number of seats between them. The one where a ring closes stays at the bottom.
 - With nothing reserved, closing up never parts a group that would sit together in spread rows. If it would, as when a few seats are stranded beyond a fixed aisle, every seat keeps to its own side of the fixed aisles and is closed up there. If that would too, the rows stay spread out.

@@ -22,7 +22,7 @@ fn main() {
 }
 ```
 
-demo/main.stet draws five halls, including the real room below, as an SVG picture. Build it with `stet build demo/main.stet -o tmp/demo`, and run `tmp/demo > halls.svg`.
+demo/main.stet draws five halls, including the real room below, as an SVG picture. It shows that room closed up too. Build it with `stet build demo/main.stet -o tmp/demo`, and run `tmp/demo > halls.svg`.
 
 ## A real room
 Here's a choir of 80 in a room of radius 8 m, on chairs of 0.5 m, in rows that are 1.1 m apart.
@@ -47,6 +47,12 @@ fn main() {
   }
 
   Console.print("The choir takes {layout.row_radii.size} rows.")  // 4
+
+  // Thirteen singers would be up to 1.6 m apart. Closed up, they're 0.575 m apart.
+  few = [Group { name: "Women", head_count: 7 }, Group { name: "Men", head_count: 6 }]
+  closed = arrange(few, Hall { ..room, close_up: true })
+  width = closed.bounds.right - closed.bounds.left
+  Console.print("They take {width.to_fixed(1)} m of the room's 16.")  // 4.3
 }
 ```
 
@@ -54,6 +60,13 @@ fn main() {
 - **Capacity.** `capacity(hall)` is the most people that the hall seats as one group with no aisle after it, in its `row_count` if it has one. It may be 0.
 - **Groups that don't fit.** `arrange` fails with `:only_room_for(people)`. That's the most that fit when people are taken off the head counts from the end of the list. Aisles after groups can make it less than the capacity.
 - **Rounding.** A row may pass the outer edge by a billionth of the radius, and a row spacing may be that much short of a diameter and a gap. A chair that would fit along its row with nothing at all to spare may be left out.
+
+## Closing up the rows
+Seats are spread from one end of a row to the other, unless the hall has `close_up: true`. Then each row's seats are pushed together around 0 degrees, with neighbors a diameter and a gap apart. A ring's spare floor is at the bottom. It works with or without a chair size, and never changes the seat size, the rows, the number of seats in each, a capacity or a refusal.
+
+- **Fixed aisles and reserved places stay clear.** If one is in a centered row's way, the row shifts aside or goes on beyond it, as near the middle as it can. So a fixed aisle may run through a different group than it does in spread rows.
+- **Aisles that follow groups move in with the seats.** `group_aisles` says where they are.
+- **Keeping groups together comes first,** if nothing is reserved. If closing up would part a group, seats keep to their own side of each fixed aisle, and close up there. If that would part one too, as lone seats beside a wide aisle can, the rows stay spread out. With reserved places, rows are always closed up, and any group that's parted is listed.
 
 ## What you give it
 Positions are as in SVG: the hall's center is (0, 0), and y grows downward. Angles are in degrees, clockwise from straight up, so a half circle runs from -90 to 90. Lengths are in the radius's unit. Seats are circles, and groups are seated clockwise in the order given.
@@ -70,6 +83,7 @@ Positions are as in SVG: the hall's center is (0, 0), and y grows downward. Angl
 | `row_count` | chosen | Set it if you need a certain number of rows. |
 | `chair_size` | none | The diameter of every seat, which is at least a hundred-thousandth of the radius. Leave it out to get the largest seats that fit. |
 | `row_spacing` | a diameter and a gap | The distance between rows of chairs, from center to center. It can't be less than the default, and needs a `chair_size`. |
+| `close_up` | false | Pushes each row's seats together around its middle, as described above. |
 
 `arrange` fails with a `Problem` that names the number that's out of range, or with `:no_room` if aisles and reserved places leave nowhere to sit. With chairs, it's `:only_room_for(people)` in place of `:no_room`, and `:only_depth_for(rows)` if the row count is too high. `capacity` refuses a bad hall in the same way, and one without chairs with `:no_chair_size`.
 
@@ -85,7 +99,9 @@ Positions are as in SVG: the hall's center is (0, 0), and y grows downward. Angl
 
 A plain hall of 1,000 seats takes under a millisecond, 100,000 under a tenth of a second, and a million under a second. Dozens of group aisles, thousands of rows and reserved places that leave only a sliver of floor make it slower.
 
-With chairs, seating or refusing 100,000 usually takes under a tenth of a second, and a capacity takes milliseconds. Tiny chairs can take more than a second, if they let thousands of groups have aisles, or spread many groups over ten thousand rows or more. For example, 100 groups with aisles in 60,000 rows take 1.5 seconds, and 1,000 take 15.
+With chairs, seating or refusing 100,000 usually takes under a tenth of a second, and a capacity takes milliseconds. Tiny chairs can take more than a second, if they let thousands of groups have aisles, or spread many groups over ten thousand rows or more. For example, 100 groups with aisles in 60,000 rows take 1.5 seconds, and 1,000 take 15. Tens of thousands of small groups in a few thousand rows of them can take seconds too.
+
+Closing up usually adds little time. Where it would part a group, the seats are given out up to three times.
 
 Beside a reserved place, a seat size may fit although a smaller one doesn't, since it puts the rows elsewhere. The search allows for that, but it can miss sizes that only fit in a range narrower than a millionth of the radius.
 
@@ -110,6 +126,7 @@ These hold of any layout that `arrange` returns. The package decides a plan in w
 - **Row counts.** If a request is seated both with a row count and without, asking for the count doesn't give larger seats.
 - **Chairs.** The layout reports the very size that you gave. The front row touches the open floor, each next one is a row spacing further out, which is at least a diameter, and none passes the outer edge by more than a billionth of the radius. That's in fractions of the radius, to within their rounding. A row count that you ask for is the one you get. If you don't ask, then asking for fewer rows than you got is never seated.
 - **How many fit.** One group with no aisle after it is seated if it's within the capacity, and refused if it's larger. If a refusal says that there's room for some number, the groups are seated when they're cut down to that many or fewer, and refused with one more. That still more are refused is only tested. These show that the package's answers agree with each other. That its rows hold as many chairs as real ones could is only tested.
+- **Closing up.** All of these hold of closed-up rows too. Closing up never changes the seat size, the rows' distances, a capacity, whether a request is refused or the reason. With nothing reserved, it lists no group as in pieces that spread rows wouldn't. That each row keeps its number of seats, and that they're pushed together and centered, is only tested.
 - **Refusals.** A number that's out of range is always refused by `arrange`, and any reason but `:no_room` is true of the request, including how many rows there's depth for. The search only gives up once it has ruled out every size, but that `:no_room` is deserved is only tested.
 - **It never loops forever.**
 
@@ -121,6 +138,7 @@ Inside the search, a wedge that's accepted is proved to skip no row, to have clo
 `arrange` would panic if one of these failed, and the proofs above rely on them:
 - The aisles that follow groups are in clockwise order, and within the opening.
 - Nobody is seated past an aisle until all the seats before it are taken, so an aisle splits at most one group.
+- The seats of a closed-up row are in clockwise order, and keep their margin from their neighbors.
 
 ## What's only tested
 The geometry is tested by measuring the returned positions, in chosen and generated halls. Those have any opening and row count, both kinds of aisle, reserved places and chairs.
@@ -131,6 +149,7 @@ The geometry is tested by measuring the returned positions, in chosen and genera
 - Sensible requests succeed, and senseless ones are refused without a panic.
 - With no chair size, seats are as large as a plain model says they can be, in any number of rows, and the chosen rows have no empty one in front. With reserved places, or in large halls of up to a million seats, the model is asked about a sample of the larger sizes.
 - With chairs, the row count, the capacity and the number in a refusal agree with the plain model, and `capacity` refuses a bad hall as `arrange` does.
+- Closed-up rows keep their numbers of seats, and reach no further from the middle than spread ones. Neighbors with nothing between them are a diameter and a gap apart, and in a hall with no aisles between groups, a row with nothing in its way is centered. Both leave out the cases above that keep groups together.
 - A request that's seated in a given row count is also seated without one.
 - A hall with little floor to sit on, or none, is seated or refused within seconds.
 
