@@ -116,29 +116,29 @@ There are two limits. If either leaves a group in pieces, you still get a layout
 - **Rows that have only one seat between aisles can make it impossible too.** A high `row_count` can cause those, and so can any plan with chairs. It also takes a hall that spans more than 300 degrees, or a wide aisle. Two adjoining rows may then have no seats near each other, or a row may have no seat at all, and a group that spans them is in pieces. If you asked for a row count, ask for fewer.
 
 ## What's proved
-These hold of any layout that `arrange` returns. The package decides a plan in whole billionths of a degree, and the layout is proved to put each seat at the plan's angle and distance. The proofs say nothing of a call that panics.
+These hold whether or not the rows are closed up. They say nothing of a call that panics.
+
+The prover can't follow trigonometry, so the proofs are about each seat's angle and its distance from the center. Turning lengths into angles, and angles into positions, is only tested. So where a rule below says that seats fit, it means by the package's own count of the room in each row. That this count matches real geometry is only tested.
 
 - **Head counts.** Every group has exactly its head count, and there are no other seats.
-- **Order.** Each row's seats are numbered from 0 in clockwise order, no two people get the same seat, and the groups come in the order that you gave.
-- **No overlap.** Each seat keeps a margin, as an angle, from every other seat in its row, from the hall's two ends, and from every aisle and reserved place, even around the back of the hall. With no chair size, rows are a seat and a gap apart, and stay between the open floor and the outer edge. The prover can't follow trigonometry, so that each margin is wide enough is only tested, as is the rounding when angles and fractions of the radius become positions.
-- **Sitting together.** `groups_in_pieces` lists exactly the groups that have two seats on one side of the aisles, with no way from one to the other by steps between their own close seats on that side. Working out what angle counts as close is only tested, which includes finding the places that are between neighbors. So is the list's being empty when it should be.
-- **Seat size.** With no chair size, the size passes the package's own test for room, and the next size up fails it in every row count that was considered. Sizes go up by about a trillionth of the radius. A row count that you ask for is the one you get, and otherwise the size doesn't pass in one row fewer. Every larger size is in a range that the search ruled out, and whose smallest size fails the test too. That none of the rest of a range would pass is only tested, and may be false of the narrow ranges above. The test for room passes just when the group aisles can be placed so that everyone fits on the rows' arcs. That those arcs are as long as they could be is only tested, as is the depth that rows need.
-- **Row counts.** If a request is seated both with a row count and without, asking for the count doesn't give larger seats.
-- **Chairs.** The layout reports the very size that you gave. The front row touches the open floor, each next one is a row spacing further out, which is at least a diameter, and none passes the outer edge by more than a billionth of the radius. That's in fractions of the radius, to within their rounding. A row count that you ask for is the one you get. If you don't ask, then asking for fewer rows than you got is never seated.
-- **How many fit.** One group with no aisle after it is seated if it's within the capacity, and refused if it's larger. If a refusal says that there's room for some number, the groups are seated when they're cut down to that many or fewer, and refused with one more. That still more are refused is only tested. These show that the package's answers agree with each other. That its rows hold as many chairs as real ones could is only tested.
-- **Closing up.** All of these hold of closed-up rows too. Closing up never changes the seat size, the rows' distances, a capacity, whether a request is refused or the reason. With nothing reserved, it lists no group as in pieces that spread rows wouldn't. That each row keeps its number of seats, and that they're pushed together and centered, is only tested.
-- **Refusals.** A number that's out of range is always refused by `arrange`, and any reason but `:no_room` is true of the request, including how many rows there's depth for. The search only gives up once it has ruled out every size, but that `:no_room` is deserved is only tested.
-- **It never loops forever.**
-
-With no chair size, the proofs about the distance between rows and their depth leave out a `gap_ratio` over 10^13, where only one row can fit.
-
-Inside the search, a wedge that's accepted is proved to skip no row, to have close seats in adjoining rows, and to keep its edge within the limit that's being tried.
+- **Order.** Each row's seats are numbered from 0 in clockwise order, and no two people get the same seat. In every row, the groups come in the order that you gave.
+- **No overlap.** Each seat keeps a margin from every other seat in its row, from the hall's two ends, and from every aisle and reserved place, even around the back of the hall. The margins are angles, so that they're wide enough is only tested. With no chair size, rows are at least a seat and a gap apart, and stay between the open floor and the outer edge. That last proof leaves out a `gap_ratio` over 10^13, where only one row can fit.
+- **Groups in pieces are listed.** `groups_in_pieces` lists exactly the groups that don't sit together, given how near two seats have to be to count as close. Working that out is only tested. So is the promise that groups do sit together, in compact wedges.
+- **Seat size.** With no chair size, everyone fits at the size that you get. The next size up, which is larger by about a trillionth of the radius, fits in none of the row counts that were considered. That no still larger size fits is only tested, and may be false of the narrow ranges described above.
+- **Row counts.** A row count that you ask for is the one you get. If a request is seated both with a count and without, asking doesn't give larger seats. If you don't ask, the same seats wouldn't fit in one row fewer, and chairs wouldn't fit in any smaller number of rows.
+- **Chairs.** The layout reports the very size that you gave. To within rounding, the front row touches the open floor, and each next one is a row spacing further out, which is at least a diameter. No row passes the outer edge by more than a billionth of the radius.
+- **How many fit.** If `capacity` gives a number, one group with no aisle after it is seated if it's no larger than that, and is otherwise refused. If a refusal says that there's room for some number, the groups are seated when they're cut down from the end to that many or fewer, and refused with one more. That still more are refused is only tested.
+- **Closing up.** It never changes the seat size, the rows' distances, a capacity, whether `arrange` refuses a request, or its reason. That each row keeps its number of seats is only tested, as is where the seats and the aisles move to.
+- **Refusals.** `arrange` always refuses a number that's out of range. A refusal that blames one of your numbers, or says how many rows there's depth for, is true. That `:no_room` is deserved is only tested, as is which halls `capacity` refuses.
+- **It never loops forever.** How long it takes isn't proved.
 
 ## What's checked on every call
 `arrange` would panic if one of these failed, and the proofs above rely on them:
 - The aisles that follow groups are in clockwise order, and within the opening.
 - Nobody is seated past an aisle until all the seats before it are taken, so an aisle splits at most one group.
 - The seats of a closed-up row are in clockwise order, and keep their margin from their neighbors.
+
+With nothing reserved, `arrange` also checks that closing up parts no group that would sit together in spread rows. If it would, `arrange` closes the rows up less, or leaves them spread. It's proved that no layout gets past this check.
 
 ## What's only tested
 The geometry is tested by measuring the returned positions, in chosen and generated halls. Those have any opening and row count, both kinds of aisle, reserved places and chairs.
@@ -149,8 +149,8 @@ The geometry is tested by measuring the returned positions, in chosen and genera
 - Sensible requests succeed, and senseless ones are refused without a panic.
 - With no chair size, seats are as large as a plain model says they can be, in any number of rows, and the chosen rows have no empty one in front. With reserved places, or in large halls of up to a million seats, the model is asked about a sample of the larger sizes.
 - With chairs, the row count, the capacity and the number in a refusal agree with the plain model, and `capacity` refuses a bad hall as `arrange` does.
-- Closed-up rows keep their numbers of seats, and reach no further from the middle than spread ones. Neighbors with nothing between them are a diameter and a gap apart, and in a hall with no aisles between groups, a row with nothing in its way is centered. Both leave out the cases above that keep groups together.
+- Closed-up rows keep their numbers of seats, and the hall's outermost seat is at no wider an angle than in spread rows. Neighbors with nothing between them are a diameter and a gap apart, and in a hall with no aisles between groups, a row with nothing in its way is centered. Both leave out the cases above that keep groups together. How near each other the groups on either side of an aisle end up is only tested in a few chosen halls.
 - A request that's seated in a given row count is also seated without one.
-- A hall with little floor to sit on, or none, is seated or refused within seconds.
+- A hall with little floor to sit on, or none, is seated or refused within seconds. That's tested with up to 20,000 people.
 
 That rows are about equally spaced is tested in a few plain halls.
