@@ -7,7 +7,7 @@ import ./rules { angle_of, checked, distance, groups_of }
 const closed_room = Hall { ..room, close_up: true }
 
 // Returns the angles of a row's seats in clockwise order, to two places.
-fn angles_in(layout: Layout, row: Int) -> List<F64> {
+pub fn angles_in(layout: Layout, row: Int) -> List<F64> {
   layout.seats.filter(seat => seat.row == row).map(seat => angle_of(seat.center).round_to(2))
 }
 
