@@ -1,9 +1,13 @@
 // Tests that whole groups come in order, going by their labels, even where rows have few seats.
 
-import seats { Hall, Layout }
+import random
+import seats { Aisle, Hall, Layout, Seat, arrange }
 import ./chairs { room }
 import ./closing { angles_in }
-import ./rules { checked, groups_of }
+import ./rules {
+  angle_of, checked, checked_allowing_pieces, groups_of, neighbor_distances, side_of, sits_together,
+  too_ragged,
+}
 
 const five_rows = Hall { ..room, row_count: 5 }
 
@@ -59,4 +63,89 @@ test "four quartets go around a ring in order" {
 test "tiny groups keep their seats if their labels are only a little out of order" {
   layout = checked(groups_of([7, 6, 10, 2, 1, 8]), Hall { radius: 100.0 })
   expect label_angles(layout) == [-72.4, -37.8, 5.8, 42.3, 36.3, 69.4]
+}
+
+// No group's mean angle is more than 30 degrees before an earlier group's.
+fn are_in_order(seats: [Seat]) -> Bool {
+  angles = seats
+    .chunks_by(seat => seat.group)
+    .map(own => own.sum(seat => angle_of(seat.center)) / F64(own.size))
+  for i, later in angles {
+    if angles[..i].any(earlier => later < earlier - 30.0 - 1e-9) { return false }
+  }
+
+  true
+}
+
+// Tries every way to give out the layout's other seats, once these people have theirs. Returns
+// whether one has its labels in order, with every group together and no edge too ragged.
+fn would_do(seated: [Seat], hall: Hall, layout: Layout) -> Bool {
+  aisles = hall.aisles + layout.group_aisles
+  next = layout.seats.get(seated.size)
+  var first_row = 0
+  if seated.last() is some(last) and next?.group != last.group {
+    spacings = neighbor_distances(hall, layout)
+    parts = seated
+      .filter(seat => seat.group == last.group)
+      .group_by(seat => side_of(seat, aisles))
+      .values()
+    if not (are_in_order(seated)
+        and parts.all(part => sits_together(part, hall, layout, spacings))) {
+      return false
+    }
+  }
+
+  person = next else return too_ragged(hall, Layout { ..layout, seats: seated }).is_empty()
+  side = side_of(person, aisles)
+
+  // A group takes its seats from front to back, so that no seating is tried twice.
+  if seated.last() is some(last) and last.group == person.group and side_of(last, aisles) == side {
+    first_row = last.row
+  }
+
+  layout.seats.any(seat => {
+    seat.row >= first_row
+      and seat.number == seated.count(taken => taken.row == seat.row)
+      and side_of(seat, aisles) == side
+      and would_do(seated + [Seat { ..seat, group: person.group }], hall, layout)
+  })
+}
+
+fn check_order(head_counts: [Int], hall: Hall) {
+  layout = checked_allowing_pieces(groups_of(head_counts), hall) catch :only_room_for(_) { return }
+  expect are_in_order(layout.seats) or not would_do([], hall, layout)
+}
+
+test "every choir of three small groups is in order" {
+  hall = Hall { ..room, opening: each(120.0, 180.0, 270.0, 360.0), row_count: each(5, 6) }
+  first = each(1..=5)
+  for second in 1..=5 {
+    for third in 1..=5 {
+      expect are_in_order(checked(groups_of([first, second, third]), hall).seats)
+    }
+  }
+}
+
+test "a drawn choir is in order, unless no seating of its seats would do" (seed: u64) {
+  var rng = random.new(seed)
+  for opening in [120.0, 180.0, 270.0, 360.0] {
+    for row_count in 2..=6 {
+      head_counts = List.filled_by(rng.between(2, 5), _ => rng.between(1, 7))
+      hall = Hall { ..room, opening, row_count, close_up: rng.chance(0.2) }
+      aisles = [Aisle { angle: (rng.float() - 0.5) * opening, width: 1.0 }]
+      check_order(head_counts, if rng.chance(0.5) { hall } else { Hall { ..hall, aisles } })
+    }
+  }
+}
+
+// These are too large to try every seating. The seeds are fixed, since a few such halls have none.
+test "a dozen groups are in order in rows that average two seats" {
+  var rng = random.new(each(u64(0), 1, 2, 3))
+  for opening in [120.0, 180.0, 270.0] {
+    for _ in 0..5 {
+      head_counts = List.filled_by(12, _ => rng.between(1, 20))
+      hall = Hall { radius: 100.0, opening, row_count: head_counts.sum() / 2 }
+      expect are_in_order(checked(groups_of(head_counts), hall).seats)
+    }
+  }
 }

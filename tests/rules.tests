@@ -27,7 +27,7 @@ pub fn checked_allowing_pieces(groups: [Group], hall: Hall) -> Layout {
   if hall.chair_size is some(size) { check_chairs(size, hall, layout) }
   for seat in layout.seats { check_seat(seat, hall, layout) }
   check_pairs(hall, layout)
-  check_edges(hall, layout)
+  expect too_ragged(hall, layout) == []
   check_rows(layout)
   check_labels(groups, hall, layout)
   check_bounds(layout)
@@ -114,18 +114,19 @@ fn check_pairs(hall: Hall, layout: Layout) {
 
 // A seat may stray into a later group's wedge by two seats of its own row, at most. A seat is one
 // step wide, except that in a hall with nothing reserved, it has all the room up to its neighbor.
-fn check_edges(hall: Hall, layout: Layout) {
+// Returns the strayings that go further.
+pub fn too_ragged(hall: Hall, layout: Layout) -> List<(Seat, F64)> {
   aisles = hall.aisles + layout.group_aisles
   runs = layout.seats.group_by(seat => (seat.row, side_of(seat, aisles)))
-  for (seat, strayed) in strayings(layout) {
-    if strayed <= 2.0 * step_of(seat, hall, layout) + 1e-6 { continue }
+  strayings(layout).filter(((seat, strayed)) => {
+    if strayed <= 2.0 * step_of(seat, hall, layout) + 1e-6 { return false }
+    if not hall.reserved.is_empty() { return true }
 
-    expect hall.reserved.is_empty()
     match runs[(seat.row, side_of(seat, aisles))] {
-      [a, b, ..] => expect strayed <= 2.0 * (angle_of(b.center) - angle_of(a.center)) + 1e-6
-      else => expect may_have_lone_seats(hall)
+      [a, b, ..] => strayed > 2.0 * (angle_of(b.center) - angle_of(a.center)) + 1e-6
+      else => not may_have_lone_seats(hall)
     }
-  }
+  })
 }
 
 fn may_have_lone_seats(hall: Hall) -> Bool {
@@ -262,7 +263,7 @@ fn may_be_in_pieces(group: Int, hall: Hall, layout: Layout) -> Bool {
 }
 
 // Every seat can be reached from the first, by steps between close seats.
-fn sits_together(seats: [Seat], hall: Hall, layout: Layout, spacings: [F64]) -> Bool {
+pub fn sits_together(seats: [Seat], hall: Hall, layout: Layout, spacings: [F64]) -> Bool {
   pitch = row_spacing(hall, layout)
   var to_visit = copy seats[..1], unreached = copy seats[1..]
   while to_visit.pop() is some(seat) {
@@ -281,7 +282,7 @@ fn are_close(a: Seat, b: Seat, pitch: F64, spacings: [F64]) -> Bool {
 
 // Returns the greatest distance between neighbors in each row, not counting those with an aisle or
 // a reserved place between them.
-fn neighbor_distances(hall: Hall, layout: Layout) -> List<F64> {
+pub fn neighbor_distances(hall: Hall, layout: Layout) -> List<F64> {
   aisles = hall.aisles + layout.group_aisles
   var distances = List.filled(layout.row_radii.size, 0.0)
   for run in layout.seats
