@@ -17,6 +17,7 @@
 11. With chairs and no row count, no fewer rows would hold everyone.
 12. A capacity, or the number of people in a refusal, is exact: that many fit, and one more doesn't.
 13. Closing up never changes the seat size, the rows, the number of seats in each row, a capacity or a refusal.
+14. With nothing reserved, no label's angle is more than 30 degrees before an earlier group's. The one exception is where no seating of the same seats is found that does so with every group together.
 
 ## Other rules
 - With no chair size, the back row touches the outer edge, and rows are one seat and one gap apart. Any depth that's left over goes to the open floor in the middle.
@@ -39,6 +40,7 @@
 - An empty group gets no seats and no label, and never causes two aisles side by side. A request with no seats at all is refused.
 - A fixed aisle has to be within the opening, and splits at most one group. A reserved place may be anywhere within 1.7e308 radii, and any of them may overlap.
 - The radius has to be at least 2.3e-308, since positions lose their precision below that.
+- Seats are only given out again if a label is more than 30 degrees out of order. The new seating keeps the limits on edges, and its labels may still be up to 30 degrees out.
 - Labels aren't moved apart, so those of two thin wedges may collide.
 - Only memory limits the number of seats.
 - Tiny chairs in ten thousand rows or more, or with thousands of group aisles, may take over a second.

@@ -3,8 +3,10 @@
 import ./angles { Angle, half_turn, separation }
 import ./closing { close_up }
 import ./floor { Floor, Row }
+import ./labels
 import ./pieces
 import ./plan { Seats }
+import ./reorder { reorder }
 import ./seating { Setting }
 import ./sections { side_of }
 import ./sweep { Place, is_in_order, sweep }
@@ -30,7 +32,13 @@ pub fn Venue.chart(self, setting: Setting) -> Chart {
   if @floor.group_aisle_half_width is not none and @floor.is_ring() { group_aisles.push(half_turn) }
 
   aisles = group_aisles + @floor.aisles.map(aisle => aisle.angle)
-  places = sweep(setting.rows, @head_counts, aisles, not @floor.reserved.is_empty())
+  close_angles =
+    pieces.close_angles(setting.rows, aisles, @floor, @seats.diameter(), @seats.row_spacing(@floor))
+  var places = sweep(setting.rows, @head_counts, aisles, not @floor.reserved.is_empty())
+  if @floor.reserved.is_empty() and not labels.are_in_order(places) {
+    places = reorder(places, setting.rows, @head_counts, aisles, close_angles) else places
+  }
+
   prove every row in setting.rows {
     every j in 0..row.angles.size {
       every i in 0..j { row.angles[j] - row.angles[i] >= row.step }
@@ -41,8 +49,6 @@ pub fn Venue.chart(self, setting: Setting) -> Chart {
     place.row < @rows.size and @floor.is_safe_at(place.angle, @rows[place.row], @seats.room() / 2.0)
   }
 
-  close_angles =
-    pieces.close_angles(setting.rows, aisles, @floor, @seats.diameter(), @seats.row_spacing(@floor))
   groups_in_pieces = pieces.groups_in_pieces(places, close_angles)
   Chart { group_aisles, places, close_angles, groups_in_pieces }
 }

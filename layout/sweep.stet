@@ -11,26 +11,31 @@ import ./wedge { Nudge, seat_as_wedge }
 // number of aisles that come before it.
 pub data Place { group: Size, row: Size, number: Size, angle: Angle, side: Size }
 
-// Each group in turn takes seats from the start of what's left of the rows, so whichever rows it
-// picks, the groups are in order in all of them. No group crosses an aisle until all the seats
-// before it are taken. The rows need exactly one seat for everyone.
+// No group crosses an aisle until all the seats before it are taken. The rows need exactly one seat
+// for everyone.
 pub fn sweep(
   rows: [SeatRow],
   head_counts: [Size],
   aisles: [Angle],
   has_reserved: Bool,
 ) -> List<Place> {
-  claim every group, head_count in head_counts {
-    result.count(place => place.group == group) == head_count
-  }
-
-  claim result.size == head_counts.sum()
-  claim is_in_order(result)
-  claim every place in result { is_seat_of(place, rows) }
-  claim every place in result { place.side == side_of(place.angle, aisles) }
+  claim is_seating(result, rows, head_counts, aisles)
 
   to_try = standards.to_try(has_reserved)
   order = divide(rows, head_counts, aisles).flat_map(section => fill(section, to_try))
+  take_seats(order, rows, head_counts, aisles)
+}
+
+// Each person in turn takes the first seat that's left in the row that `order` names. So whichever
+// rows those are, the groups are in order in all of them.
+pub fn take_seats(
+  order: [Size],
+  rows: [SeatRow],
+  head_counts: [Size],
+  aisles: [Angle],
+) -> List<Place> {
+  claim is_seating(result, rows, head_counts, aisles)
+
   var places = List<Place>(), taken = List<Size>.filled(rows.size, 0)
   for group, head_count in head_counts {
     for seated in 0..head_count {
@@ -52,6 +57,22 @@ pub fn sweep(
   }
 
   places
+}
+
+// Every group has its head count of the rows' seats, in order.
+pub spec fn is_seating(
+  places: [Place],
+  rows: [SeatRow],
+  head_counts: [Size],
+  aisles: [Angle],
+) -> Bool {
+  every group, head_count in head_counts {
+    places.count(place => place.group == group) == head_count
+  }
+    and places.size == head_counts.sum()
+    and is_in_order(places)
+    and every place in places { is_seat_of(place, rows) }
+    and every place in places { place.side == side_of(place.angle, aisles) }
 }
 
 // Groups come in order, and each row's seats are taken clockwise, numbered from 0.

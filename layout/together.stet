@@ -3,6 +3,7 @@
 // search goes back a little and seats those before it differently.
 
 import random
+import ./labels { Labels }
 import ./progress { Progress }
 import ./sections { Part, SeatRow, Section }
 import ./standards { Limits, Standard, gap }
@@ -15,12 +16,18 @@ const look_back = 4
 // A small section may need as many tries as a large one, so each counts as this many seats larger.
 const spare_seats = 3000
 
-// Returns the row of each seat in the order that they're taken, if it finds a way.
-pub fn seat_together(section: Section, standard: Standard) -> List<Size>? {
+// Returns the row of each seat in the order that they're taken, if it finds a way. If it's given
+// labels to follow, a part that they don't admit counts as stuck too.
+pub fn seat_together(
+  section: Section,
+  standard: Standard,
+  take labels: Labels? = none,
+) -> List<Size>? {
   (rows, parts) = (section.rows, section.parts)
   (limits, straight) = (standard.limits(rows), Nudge.straight(rows.size))
   var progress = Progress.new(rows)
-  var stuck = seat_parts(edit progress, parts, limits, straight) else return progress.order
+  var stuck =
+    seat_parts(edit progress, edit labels, parts, limits, straight) else return progress.order
 
   // The seed is fixed, so a request always gets the same layout.
   var rng = random.new(0)
@@ -30,13 +37,19 @@ pub fn seat_together(section: Section, standard: Standard) -> List<Size>? {
 
     progress.undo_to(max(progress.order.size - random_distance(edit rng, rows.size), 0))
     effort_before = progress.effort
-    is_past =
-      seat_parts(edit progress, parts[..stuck + 1], limits, random_nudge(edit rng, rows)) is none
+    is_past = seat_parts(
+      edit progress,
+      edit labels,
+      parts[..stuck + 1],
+      limits,
+      random_nudge(edit rng, rows),
+    ) is none
     effort_left -= max(progress.effort - effort_before, 1)
 
     // The parts after it aren't nudged, so their edges stay straight.
     if is_past {
-      stuck = seat_parts(edit progress, parts, limits, straight) else return progress.order
+      stuck =
+        seat_parts(edit progress, edit labels, parts, limits, straight) else return progress.order
     }
   }
 
@@ -44,9 +57,19 @@ pub fn seat_together(section: Section, standard: Standard) -> List<Size>? {
 }
 
 // Seats those of the parts that aren't seated yet. If it gets stuck, it returns that part's index.
-fn seat_parts(edit progress: Progress, parts: [Part], limits: Limits, nudge: Nudge) -> Size? {
+fn seat_parts(
+  edit progress: Progress,
+  edit labels: Labels?,
+  parts: [Part],
+  limits: Limits,
+  nudge: Nudge,
+) -> Size? {
   for index in parts.partition_point(part => part.end <= progress.order.size)..parts.size {
     if not seat_as_wedge(edit progress, parts[index], limits, nudge) { return index }
+    if edit labels is some(so_far) and not so_far.admit(progress, parts, index) {
+      progress.undo_to(parts[index].start)
+      return index
+    }
   }
 
   none

@@ -1,0 +1,49 @@
+// Gives the same seats out differently, when the sweep has left whole groups out of order. Each row
+// is in order by itself, but where rows have few seats, one seat can take a group across the hall.
+
+import ./angles { Angle }
+import ./labels { Labels, most_lag }
+import ./pieces { groups_in_pieces }
+import ./sections { SeatRow, Section, divide }
+import ./standards { Standard }
+import ./sweep { Place, is_seating, take_seats }
+import ./together { seat_together }
+
+// Returns a seating whose labels are in order and whose groups all sit together, if it finds one.
+pub fn reorder(
+  swept: [Place],
+  rows: [SeatRow],
+  head_counts: [Size],
+  aisles: [Angle],
+  close_angles: [Int],
+) -> List<Place>? {
+  claim if result is some(places) { is_seating(places, rows, head_counts, aisles) }
+
+  order = search_sections(swept, divide(rows, head_counts, aisles))
+  places = take_seats(order, rows, head_counts, aisles)
+  is_mended = labels.are_in_order(places) and groups_in_pieces(places, close_angles).is_empty()
+  if is_mended { places } else { none }
+}
+
+// Returns the row of each seat in the order that they're taken. A section stays as it was if it's
+// in order, or if no better way is found.
+fn search_sections(swept: [Place], sections: [Section]) -> List<Size> {
+  var order = List<Size>()
+  for index, places in swept.chunks_by(place => place.side) {
+    found = if labels.are_in_order(places) { none } else { seat_in_order(sections[index]) }
+    order.append(found else places.map(place => place.row))
+  }
+
+  order
+}
+
+// The straightest edges come first, and then labels that don't lag at all.
+fn seat_in_order(section: Section) -> List<Size>? {
+  for standard in Standard.all.filter(each => each is not :far_rows_allowed) {
+    for lag in [0.0, most_lag] {
+      if seat_together(section, standard, Labels.new(lag)) is some(order) { return order }
+    }
+  }
+
+  none
+}
