@@ -203,7 +203,7 @@ fn reaches_every_run(runs: [Run], close_angles: [Int], seats: ProofOnly<[Place]>
 }
 
 // Seats at the two ends of a ring or a wide horseshoe are close too, around the back of the hall.
-fn are_joined(front: [Angle], back: [Angle], limit: Int) -> Bool {
+pub fn are_joined(front: [Angle], back: [Angle], limit: Int) -> Bool {
   claim if front.is_sorted() and back.is_sorted() {
     result == any a in front {
       any b in back { separation(a, b) <= limit }

@@ -2,11 +2,12 @@
 // is in order by itself, but where rows have few seats, one seat can take a group across the hall.
 
 import ./angles { Angle }
+import ./exhaustive { try_every_seating }
 import ./labels { Labels, most_lag }
 import ./pieces { groups_in_pieces }
 import ./sections { SeatRow, Section, divide }
 import ./standards { Standard }
-import ./sweep { Place, is_seating, take_seats }
+import ./sweep { Place, is_in_order, is_seating, take_seats }
 import ./together { seat_together }
 
 // Returns a seating whose labels are in order and whose groups all sit together, if it finds one.
@@ -19,10 +20,19 @@ pub fn reorder(
 ) -> List<Place>? {
   claim if result is some(places) { is_seating(places, rows, head_counts, aisles) }
 
-  order = search_sections(swept, divide(rows, head_counts, aisles))
+  sections = divide(rows, head_counts, aisles)
+  wedges = take_seats(search_sections(swept, sections), rows, head_counts, aisles)
+  if is_mended(wedges, close_angles) { return wedges }
+
+  order = try try_every_seating(swept, rows, sections, aisles, close_angles)
   places = take_seats(order, rows, head_counts, aisles)
-  is_mended = labels.are_in_order(places) and groups_in_pieces(places, close_angles).is_empty()
-  if is_mended { places } else { none }
+  if is_mended(places, close_angles) { places } else { none }
+}
+
+fn is_mended(places: [Place], close_angles: [Int]) -> Bool {
+  proved require is_in_order(places)
+
+  labels.are_in_order(places) and groups_in_pieces(places, close_angles).is_empty()
 }
 
 // Returns the row of each seat in the order that they're taken. A section stays as it was if it's

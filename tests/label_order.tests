@@ -65,6 +65,22 @@ test "tiny groups keep their seats if their labels are only a little out of orde
   expect label_angles(layout) == [-72.4, -37.8, 5.8, 42.3, 36.3, 69.4]
 }
 
+// The rows end on both sides of the aisle, so a group's seats may be close across it.
+test "a choir is in order in a ring with an aisle near where it closes" {
+  (head_counts, angle): (List<Int>, F64) =
+    each(([3, 3, 2, 5, 1], 179.0), ([1, 5, 6, 1], 176.0), ([1, 3, 3, 7], 180.0), ([7, 7, 2], 172.0))
+  hall = Hall { ..room, opening: 360.0, row_count: 6, aisles: [Aisle { angle, width: 1.0 }] }
+  expect are_in_order(checked(groups_of(head_counts), hall).seats)
+}
+
+test "groups keep their seats if no seating has them both together and in order" {
+  aisles = [Aisle { angle: 178.0, width: 1.0 }]
+  hall = Hall { ..room, opening: 360.0, row_count: 6, aisles }
+  layout = checked(groups_of([5, 1, 1]), hall)
+  expect label_angles(layout) == [-2.0, -176.4, 172.4]
+  expect not would_do([], hall, layout)
+}
+
 // No group's mean angle is more than 30 degrees before an earlier group's.
 fn are_in_order(seats: [Seat]) -> Bool {
   angles = seats

@@ -1,0 +1,105 @@
+// Tries every seating of a small hall in turn. That finds the few that no wedge grows into, such as
+// one whose seats are only close across the line where a ring closes.
+
+import ./angles { Angle }
+import ./labels
+import ./progress { Progress, no_seat }
+import ./reach { are_joined }
+import ./sections { SeatRow, Section, side_of }
+import ./standards { Standard }
+import ./sweep { Place }
+
+// Taking a seat may mean looking at all the others and at every row, so a larger hall gets fewer
+// tries. This is enough for a choir of a few dozen in six rows.
+const effort = 40_000_000
+
+type Search {
+  // Everyone keeps the group and the side of the aisles that they have here.
+  swept: [Place],
+  aisles: [Angle],
+  close_angles: [Int],
+  // For each side, how ragged an edge may be in each row.
+  leeways: Map<Size, List<Int>>,
+  progress: Progress,
+  seated: List<Place> = [],
+}
+
+// Returns the row of each seat in the order that they're taken, if it finds a seating whose labels
+// are in order and whose groups all sit together.
+pub fn try_every_seating(
+  swept: [Place],
+  rows: [SeatRow],
+  sections: [Section],
+  aisles: [Angle],
+  close_angles: [Int],
+) -> List<Size>? {
+  var leeways = Map<Size, List<Int>>()
+  for index, places in swept.chunks_by(place => place.side) {
+    leeways[places[0].side] = Standard.lone_seats_anywhere.limits(sections[index].rows).leeways
+  }
+
+  var search = Search { swept, aisles, close_angles, leeways, progress: Progress.new(rows) }
+  var first_untried = 0
+  for _ in 0..effort / (swept.size + rows.size) {
+    if search.next_place(first_untried) is some(place) {
+      search.progress.take_seat(place.row)
+      search.seated.push(place)
+      if search.may_go_on() {
+        if search.seated.size == swept.size { return search.progress.order }
+        first_untried = 0
+        continue
+      }
+    }
+
+    first_untried = (try search.seated.pop()).row + 1
+    search.progress.undo_to(search.seated.size)
+  }
+
+  none
+}
+
+// Returns the next person's first choice of seat, from this row back. A part takes its seats from
+// front to back and skips no row, so no seating is tried twice.
+fn Search.next_place(self, first_row: Size) -> Place? {
+  person = @swept[@seated.size]
+  var front = first_row, end = @progress.rows.size
+  if @seated.last() is some(last) and is_same_part(last, person) {
+    front = max(front, last.row)
+    end = min(end, last.row + 2)
+  }
+
+  for row in front..end {
+    angle = @progress.next_angles[row]
+    if angle != no_seat and side_of(angle, @aisles) == person.side {
+      return Place { ..person, row, number: @progress.taken[row], angle }
+    }
+  }
+
+  none
+}
+
+// Checks the part and the group that the last seat completed, if it did.
+fn Search.may_go_on(self) -> Bool {
+  (last, next) = (@seated[@seated.size - 1], @swept.get(@seated.size))
+  if next is some(person) and is_same_part(last, person) { return true }
+
+  start = (@seated.find_last_where(place => not is_same_part(place, last)) else -1) + 1
+  @is_wedge(@seated[start..]) and (next?.group == last.group or labels.are_in_order(@seated))
+}
+
+// With nothing reserved, neighbors in a row are always close, so only its rows have to be joined.
+fn Search.is_wedge(self, part: [Place]) -> Bool {
+  (line, leeways) = (@progress.line(), @leeways[part[0].side])
+  if part.any(place => place.angle - leeways[place.row] >= line) { return false }
+
+  rows = part.chunks_by(place => place.row).map(run => @progress.last_taken(run[0].row, run.size))
+  for i in 1..rows.size {
+    if not are_joined(rows[i - 1], rows[i], @close_angles[2 * (part[0].row + i) - 1]) {
+      return false
+    }
+  }
+
+  true
+}
+
+fn is_same_part(a: Place, b: Place) -> Bool { a.group == b.group and a.side == b.side }
