@@ -6,7 +6,8 @@ import seats { Group, Hall, Layout, Point, Seat, arrange, capacity }
 import ./chairs { refusal_of, row_sizes }
 import ./rooms { draw_room }
 import ./rules {
-  angle_of, checked_allowing_pieces, distance, distance_from_ray, is_between, side_of,
+  angle_of, checked_allowing_pieces, distance, distance_from_ray, is_between, rows_are_clear,
+  side_of,
 }
 import ./sketch { HeadCount, Percent, Sketch }
 
@@ -39,7 +40,7 @@ fn check_centering(hall: Hall, layout: Layout) {
   free_rows = rows.filter(row => centered(row, hall, layout).all(at => is_free(at, hall, layout)))
 
   // One row's trouble with a fixed aisle may hold the others back, to keep a group together.
-  if free_rows.size < rows.size and hall.reserved.is_empty() { return }
+  if free_rows.size < rows.size and rows_are_clear(hall, layout) { return }
 
   for row in free_rows {
     expect angle_of(row[0].center).is_near(-angle_of(row[row.size - 1].center), 1e-9)
@@ -80,14 +81,14 @@ fn check_closing(groups: [Group], given: Hall) {
   expect layout.seat_diameter == spread.seat_diameter and layout.row_radii == spread.row_radii
   expect row_sizes(layout) == row_sizes(spread)
   expect widest_angle(layout) <= widest_angle(spread) + 1e-8
-  if hall.reserved.is_empty() {
+  if rows_are_clear(hall, layout) {
     expect layout.groups_in_pieces.all(group => spread.groups_in_pieces.has(group))
   }
 
   check_centering(hall, layout)
 
   // Only an aisle can make the rows stay spread out.
-  may_stay = hall.reserved.is_empty() and hall.aisles.size + layout.group_aisles.size > 0
+  may_stay = rows_are_clear(hall, layout) and hall.aisles.size + layout.group_aisles.size > 0
   if not (may_stay and layout == spread) { check_neighbors(hall, layout) }
 }
 

@@ -1,9 +1,11 @@
 // Tests reserved places that reach no row, such as a conductor's podium.
 
-import seats { Aisle, Hall, Point, Reserved, arrange }
+import random
+import seats { Aisle, Hall, Layout, Point, Reserved, arrange }
 import ./chairs { room }
 import ./closing { angles_in }
-import ./rules { checked, groups_of }
+import ./rooms { draw_room }
+import ./rules { checked, checked_allowing_pieces, groups_of }
 
 const podium = Reserved { center: Point { x: 0.0, y: 0.0 }, radius: 0.5 }
 
@@ -22,4 +24,35 @@ test "a podium doesn't part a group in sparse rows" {
   expect layout.groups_in_pieces == []
   expect layout.seats.filter(seat => seat.group == 1).map(seat => seat.row).sorted() == [0, 1]
   expect layout == arrange(groups_of([4, 2]), hall)
+}
+
+// Draws a place in front of the rows, between two of them or behind them.
+fn draw_place_off_rows(edit rng: random.Rng, hall: Hall, layout: Layout) -> Reserved {
+  (radii, seat_radius) = (layout.row_radii, layout.seat_diameter / 2.0)
+  row = rng.between(0, radii.size)
+  near = if row == 0 { 0.0 } else { radii[row - 1] + seat_radius }
+  far = if row == radii.size { 2.0 * hall.radius } else { radii[row] - seat_radius }
+  center = Point.polar((rng.float() - 0.5) * 360.0, (near + far) / 2.0)
+  Reserved { center, radius: 0.45 * rng.float() * (far - near) }
+}
+
+// Some of these halls have other places too, which do reach a row.
+test "a place that reaches no row changes no seat, label or aisle" (seed: u64) {
+  var rng = random.new(seed)
+  for opening in [20.0 + rng.float() * 340.0, 180.0, 270.0, 360.0] {
+    var groups = groups_of(List.filled_by(rng.between(1, 6), _ => rng.between(1, 12)))
+    for edit group in groups { group.aisle_after = rng.chance(0.2) }
+
+    var hall = Hall { ..draw_room(edit rng, opening), close_up: rng.chance(0.5) }
+    hall.inner_ratio = max(hall.inner_ratio, 0.05)
+    hall.gap_ratio = max(hall.gap_ratio, 0.02)
+    if rng.chance(0.5) { hall = Hall { ..hall, chair_size: none, row_spacing: none } }
+
+    without = arrange(groups, hall) catch _ { continue }
+    hall.reserved.push(draw_place_off_rows(edit rng, hall, without))
+    layout = checked_allowing_pieces(groups, hall)
+    expect layout.seats == without.seats and layout.labels == without.labels
+    expect layout.group_aisles == without.group_aisles
+    expect layout.groups_in_pieces == without.groups_in_pieces
+  }
 }

@@ -10,7 +10,7 @@ pub fn groups_of(head_counts: [Int]) -> List<Group> {
 // Arranges the groups, and checks every rule before it returns the layout.
 pub fn checked(groups: [Group], hall: Hall) -> Layout {
   layout = checked_allowing_pieces(groups, hall)
-  if hall.reserved.is_empty() { expect layout.groups_in_pieces == [] }
+  if rows_are_clear(hall, layout) { expect layout.groups_in_pieces == [] }
   layout
 }
 
@@ -36,6 +36,16 @@ pub fn checked_allowing_pieces(groups: [Group], hall: Hall) -> Layout {
   expect layout.groups_in_pieces == groups_in_pieces(hall, layout)
   for group in layout.groups_in_pieces { expect may_be_in_pieces(group, hall, layout) }
   layout
+}
+
+// No reserved place reaches a row, or all but touches one. Then the hall counts as having nothing
+// reserved, here and in the other tests.
+pub fn rows_are_clear(hall: Hall, layout: Layout) -> Bool {
+  hall.reserved.all(place => {
+    reach = place.radius + layout.seat_diameter / 2.0 + 1e-9 * hall.radius
+    away = place.center.x.hypot(place.center.y)
+    layout.row_radii.all(radius => (radius - away).abs() > reach + 1e-14 * away)
+  })
 }
 
 pub fn distance(a: Point, b: Point) -> F64 { (a.x - b.x).hypot(a.y - b.y) }
@@ -118,9 +128,10 @@ fn check_pairs(hall: Hall, layout: Layout) {
 pub fn too_ragged(hall: Hall, layout: Layout) -> List<(Seat, F64)> {
   aisles = hall.aisles + layout.group_aisles
   runs = layout.seats.group_by(seat => (seat.row, side_of(seat, aisles)))
+  is_clear = rows_are_clear(hall, layout)
   strayings(layout).filter(((seat, strayed)) => {
     if strayed <= 2.0 * step_of(seat, hall, layout) + 1e-6 { return false }
-    if not hall.reserved.is_empty() { return true }
+    if not is_clear { return true }
 
     match runs[(seat.row, side_of(seat, aisles))] {
       [a, b, ..] => strayed > 2.0 * (angle_of(b.center) - angle_of(a.center)) + 1e-6
@@ -249,7 +260,7 @@ pub fn groups_in_pieces(hall: Hall, layout: Layout) -> List<Int> {
 // between two aisles, in a hall that's very wide or has an aisle. The group has to sit between
 // those aisles.
 fn may_be_in_pieces(group: Int, hall: Hall, layout: Layout) -> Bool {
-  if not hall.reserved.is_empty() { return true }
+  if not rows_are_clear(hall, layout) { return true }
 
   aisles = hall.aisles + layout.group_aisles
   if not may_have_lone_seats(hall) or (hall.opening <= 300.0 and aisles.is_empty()) { return false }
