@@ -18,6 +18,7 @@
 12. A capacity, or the number of people in a refusal, is exact: that many fit, and one more doesn't.
 13. Closing up never changes the seat size, the rows, the number of seats in each row, a capacity or a refusal.
 14. With nothing reserved, no label's angle is more than 30 degrees before an earlier group's. The one exception is where no seating of the same seats is found that does so with every group together.
+15. A place reaches a row if a seat anywhere on that row's circle would overlap it. Adding one that reaches none of a layout's rows changes no seat, label or aisle, apart from the narrow ranges of sizes that README.md describes. Wherever these notes say "with nothing reserved", such places don't count.
 
 ## Other rules
 - With no chair size, the back row touches the outer edge, and rows are one seat and one gap apart. Any depth that's left over goes to the open floor in the middle.

@@ -22,6 +22,9 @@ pub data Chart {
   groups_in_pieces: List<Int>,
 }
 
+// A reserved place that reaches no row is in nobody's way, so it doesn't count.
+fn Venue.has_reserved(self) -> Bool { @floor.has_place_across(@rows, @seats.room() / 2.0) }
+
 pub fn Venue.chart(self, setting: Setting) -> Chart {
   proved require @allows(setting)
 
@@ -34,8 +37,9 @@ pub fn Venue.chart(self, setting: Setting) -> Chart {
   aisles = group_aisles + @floor.aisles.map(aisle => aisle.angle)
   close_angles =
     pieces.close_angles(setting.rows, aisles, @floor, @seats.diameter(), @seats.row_spacing(@floor))
-  var places = sweep(setting.rows, @head_counts, aisles, not @floor.reserved.is_empty())
-  if @floor.reserved.is_empty() and not labels.are_in_order(places) {
+  has_reserved = @has_reserved()
+  var places = sweep(setting.rows, @head_counts, aisles, has_reserved)
+  if not has_reserved and not labels.are_in_order(places) {
     places = reorder(places, setting.rows, @head_counts, aisles, close_angles) else places
   }
 
@@ -64,13 +68,13 @@ pub fn Venue.closed_chart(self, spread: Setting) -> Chart {
   claim @keeps_margins(result)
 
   // With nothing reserved, nobody is parted who would have sat together.
-  claim if @floor.reserved.is_empty() and @chart(spread) returns before {
+  claim if not @has_reserved() and @chart(spread) returns before {
     every group in result.groups_in_pieces { before.groups_in_pieces.has(group) }
   }
 
   seat_radius = @seats.room() / 2.0
   closed = @chart(close_up(spread, @rows, @floor, seat_radius, fences: []))
-  if closed.groups_in_pieces.is_empty() or not @floor.reserved.is_empty() { return closed }
+  if closed.groups_in_pieces.is_empty() or @has_reserved() { return closed }
 
   unclosed = @chart(spread)
   parted_anyway = Set.of(unclosed.groups_in_pieces)

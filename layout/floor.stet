@@ -23,6 +23,10 @@ pub data Strip { angle: Angle, half_width: F64 }
 // A reserved place, whose center is at this angle and distance from the hall's.
 pub data Disc { angle: Angle, distance: F64, radius: F64 }
 
+fn Disc.reaches(self, row_radius: F64, seat_radius: F64) -> Bool {
+  (row_radius - @distance).abs() < @radius + seat_radius
+}
+
 pub data Floor {
   half_opening: Margin,
   inner_radius: F64,
@@ -134,9 +138,12 @@ fn Floor.margin_from(self, disc: Disc, size: SeatSize, rows_behind: Size) -> Mar
 
 // Returns the angles of the reserved places that a seat would overlap, if it slid along its row.
 pub fn Floor.places_across(self, radius: F64, seat_radius: F64) -> List<Angle> {
-  @reserved
-    .filter(disc => (radius - disc.distance).abs() < disc.radius + seat_radius)
-    .map(disc => disc.angle)
+  @reserved.filter(disc => disc.reaches(radius, seat_radius)).map(disc => disc.angle)
+}
+
+// Returns whether a seat would overlap a reserved place, anywhere on the circle of one of the rows.
+pub fn Floor.has_place_across(self, rows: [Row], seat_radius: F64) -> Bool {
+  rows.any(row => @reserved.any(disc => disc.reaches(row.radius, seat_radius)))
 }
 
 // Returns whether seats at these angles are all clear of the fixed aisles and the reserved places.

@@ -6,9 +6,9 @@ import ./rules { angle_of, checked, distance, groups_of }
 
 const closed_room = Hall { ..room, close_up: true }
 
-// Returns the angles of a row's seats in clockwise order, to two places.
-pub fn angles_in(layout: Layout, row: Int) -> List<F64> {
-  layout.seats.filter(seat => seat.row == row).map(seat => angle_of(seat.center).round_to(2))
+// Returns the angles of a row's seats in clockwise order, to this many places.
+pub fn angles_in(layout: Layout, row: Int, places: u8 = 2) -> List<F64> {
+  layout.seats.filter(seat => seat.row == row).map(seat => angle_of(seat.center).round_to(places))
 }
 
 // Each row is its number of seats and the angle of its last.

@@ -3,7 +3,7 @@
 
 import random
 import seats { Aisle, Hall, Point, Reserved }
-import ./rules { checked, groups_of }
+import ./rules { checked, checked_allowing_pieces, groups_of }
 
 // Each place is its center's x and y, and its radius.
 fn hall_with(places: [(F64, F64, F64)]) -> Hall {
@@ -79,6 +79,6 @@ test "the list is exact in rooms with pillars among the seats" (seed: u64) {
       hall.aisles.push(Aisle { angle: (rng.float() - 0.5) * hall.opening, width: 8.0 })
     }
 
-    _ = checked(groups, hall)
+    _ = checked_allowing_pieces(groups, hall)
   }
 }

@@ -13,8 +13,7 @@ test "a podium doesn't part a group that's closed up beside an aisle" {
   hall = Hall { ..room, close_up: true, aisles: [Aisle { angle: 35.0, width: 1.0 }] }
   layout = checked(groups_of([25]), Hall { ..hall, reserved: [podium] })
   expect layout.groups_in_pieces == []
-  expect angles_in(layout, 0).map(angle => angle.round_to(1))
-    == [-28.5, -13.8, 0.8, 15.5, 54.5, 69.2]
+  expect angles_in(layout, 0, places: 1) == [-28.5, -13.8, 0.8, 15.5, 54.5, 69.2]
   expect layout == arrange(groups_of([25]), hall)
 }
 
