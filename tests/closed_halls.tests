@@ -2,14 +2,15 @@
 // against a plain model of a centered row.
 
 import random
-import seats { Group, Hall, Layout, Point, Seat, arrange, capacity }
-import ./chairs { refusal_of, row_sizes }
+import seats { Aisle, Group, Hall, Layout, Point, Reserved, Seat, arrange, capacity }
+import ./chairs { refusal_of, row_sizes, with_aisles }
 import ./rooms { draw_room }
 import ./rules {
   angle_of, checked_allowing_pieces, distance, distance_from_ray, is_between, rows_are_clear,
   side_of,
 }
 import ./sketch { HeadCount, Percent, Sketch }
+import ./turns { better_turn }
 
 fn pitch_of(hall: Hall, layout: Layout) -> F64 { layout.seat_diameter * (1.0 + hall.gap_ratio) }
 
@@ -89,7 +90,12 @@ fn check_closing(groups: [Group], given: Hall) {
 
   // Only an aisle can make the rows stay spread out.
   may_stay = rows_are_clear(hall, layout) and hall.aisles.size + layout.group_aisles.size > 0
-  if not (may_stay and layout == spread) { check_neighbors(hall, layout) }
+  if may_stay and layout == spread { return }
+
+  check_neighbors(hall, layout)
+  if not (hall.aisles.is_empty() and rows_are_clear(hall, layout)) {
+    expect better_turn(hall, layout, stride: 1.0) is none
+  }
 }
 
 test "closing up keeps every rule in halls of round numbers, with chairs or without" (
@@ -114,6 +120,29 @@ test "closing up keeps every rule in drawn rooms, with chairs or without" (seed:
     room = draw_room(edit rng, opening)
     check_closing(groups, room)
     check_closing(groups, Hall { ..room, chair_size: none, row_spacing: none })
+  }
+}
+
+// The rooms above seldom have both spare floor and an aisle that could move.
+test "closing up strands nobody in a choir with aisles, beside an aisle or a pillar" (seed: u64) {
+  var rng = random.new(seed)
+  for opening in [180.0, 270.0, 360.0] {
+    head_counts =
+      List.filled_by(rng.between(2, 4), _ => rng.between(1, if rng.chance(0.7) { 5 } else { 30 }))
+    var hall = Hall { ..chairs.room, opening }
+    for _ in 0..rng.between(1, 2) {
+      angle = (rng.float() - 0.5) * 140.0
+      if rng.chance(0.5) {
+        hall.aisles.push(Aisle { angle, width: 0.2 + rng.float() })
+      } else {
+        hall.reserved.push(Reserved {
+          center: Point.polar(angle, 2.0 + 2.0 * rng.float()),
+          radius: rng.float(),
+        })
+      }
+    }
+
+    check_closing(with_aisles(head_counts), hall)
   }
 }
 
