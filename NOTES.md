@@ -1,7 +1,8 @@
 # Notes
 
 ## Open questions
-- **How should a row be closed up when an aisle or a reserved place is in its way?** The ticket doesn't say, and one unbroken run in the middle would break rule 2 or 5. Going around an aisle can break rule 8. Those rules are kept, and the row is closed up as far as they allow. "Closing up" below says how.
+- **Should groups be turned toward the middle in rows that stay spread out?** Where closing up either way would part a group, the layout is still the spread one, although lone seats may leave an aisle room to turn. Rule 16 is taken to be about rows that are closed up.
+- **May edges be more ragged, if that's the only way to put the labels in order?** It's taken that they may not, since the groups would no longer be wedges. That was only seen in rings with a fixed aisle near the bottom, in about 3 of 100,000 small choirs.
 
 ## Rules that must always hold
 1. Every group gets exactly its head count, and no two people get the same seat.
@@ -19,6 +20,7 @@
 13. Closing up never changes the seat size, the rows, the number of seats in each row, a capacity or a refusal.
 14. With nothing reserved, no label's angle is more than 30 degrees before an earlier group's. The one exception is where no seating of the same seats is found that does so with every group together.
 15. A place reaches a row if a seat anywhere on that row's circle would overlap it. Adding one that reaches none of a layout's rows changes no seat, label or aisle, apart from the narrow ranges of sizes that README.md describes. Wherever these notes say "with nothing reserved", such places don't count.
+16. Where rows are closed up, the groups before or after an aisle that follows a group are never left where they and that aisle could be turned to bring their outermost seat nearer 0 degrees, with no other seat moving and no rule broken. That's for a hall with a fixed aisle or a reserved place.
 
 ## Other rules
 - With no chair size, the back row touches the outer edge, and rows are one seat and one gap apart. Any depth that's left over goes to the open floor in the middle.
@@ -51,4 +53,5 @@
 - With no chair size and a `gap_ratio` over 1,000, neighbors may be further apart than that, by a trillionth of the radius times the ratio. The gap is worked out before the seat size is rounded down.
 - A row with something in its way takes the narrowest stretch around 0 degrees that has room for its seats. So it may shift to one side, or go on beyond what's in its way. A tie goes to the clockwise side.
 - The aisles that follow groups move in with the seats, and each row keeps its number of seats between them. The one where a ring closes stays at the bottom.
+- In a hall with a fixed aisle or a reserved place, the groups on one side of such an aisle then turn with it, even past an obstacle, until no turn brings their outermost seat nearer 0 degrees. A turn that gains a ten-millionth of a degree or less isn't made. With nothing reserved, nor is one that would part a group or put the labels out of order.
 - With nothing reserved, closing up never parts a group that would sit together in spread rows. If it would, as when a few seats are stranded beyond a fixed aisle, every seat keeps to its own side of the fixed aisles and is closed up there. If that would too, the rows stay spread out.

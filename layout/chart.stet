@@ -1,7 +1,7 @@
 // Gives the seats to the groups, either where they were set out or with the rows closed up.
 
 import ./angles { Angle, half_turn, separation }
-import ./closing { close_up }
+import ./closing { close_in_place, close_up }
 import ./floor { Floor, Row }
 import ./labels
 import ./pieces
@@ -10,6 +10,7 @@ import ./reorder { reorder }
 import ./seating { Setting }
 import ./sections { side_of }
 import ./sweep { Place, is_in_order, sweep }
+import ./turning
 
 // What stays the same, wherever the seats are along their rows.
 pub data Venue { floor: read Floor, seats: Seats, rows: [Row], head_counts: [Size] }
@@ -73,16 +74,54 @@ pub fn Venue.closed_chart(self, spread: Setting) -> Chart {
   }
 
   seat_radius = @seats.room() / 2.0
-  closed = @chart(close_up(spread, @rows, @floor, seat_radius, fences: []))
-  if closed.groups_in_pieces.is_empty() or @has_reserved() { return closed }
+  closed = close_up(spread, @rows, @floor, seat_radius, fences: [])
+  chart = @chart(closed)
+  if chart.groups_in_pieces.is_empty() or @has_reserved() { return @turn_in(closed, chart) }
 
   unclosed = @chart(spread)
-  parted_anyway = Set.of(unclosed.groups_in_pieces)
-  if closed.groups_in_pieces.all(group => parted_anyway.has(group)) { return closed }
+  if chart.parts_no_more_than(unclosed) { return @turn_in(closed, chart) }
 
-  fences = @floor.aisles.map(aisle => aisle.angle).sorted()
-  fenced = @chart(close_up(spread, @rows, @floor, seat_radius, fences))
-  if fenced.groups_in_pieces.all(group => parted_anyway.has(group)) { fenced } else { unclosed }
+  fenced = close_up(spread, @rows, @floor, seat_radius, @fences())
+  fenced_chart = @chart(fenced)
+  if fenced_chart.parts_no_more_than(unclosed) { @turn_in(fenced, fenced_chart) } else { unclosed }
+}
+
+fn Venue.fences(self) -> List<Angle> { @floor.aisles.map(aisle => aisle.angle).sorted() }
+
+fn Chart.parts_no_more_than(self, other: Chart) -> Bool {
+  parted_anyway = Set.of(other.groups_in_pieces)
+  @groups_in_pieces.all(group => parted_anyway.has(group))
+}
+
+// Turns the groups on either side of each aisle toward the middle, until none can come nearer.
+fn Venue.turn_in(self, take setting: Setting, take chart: Chart) -> Chart {
+  if setting.group_aisles.is_empty() or (@floor.aisles.is_empty() and not @has_reserved()) {
+    return chart
+  }
+
+  while @next_turn(setting, chart) is some((turned, turned_chart)) {
+    setting = turned
+    chart = turned_chart
+  }
+
+  chart
+}
+
+// Takes the best turn that breaks no rule. It may take a row past an obstacle that was in the
+// middle of it, so the rows are closed up again.
+fn Venue.next_turn(self, setting: Setting, chart: Chart) -> (Setting, Chart)? {
+  for turn in turning.turns(setting, @rows) {
+    turned = close_in_place(turn.apply(setting), @rows, @fences())
+    if not (turning.outermost(turned) < turning.outermost(setting)) {
+      panic("a turn brings its blocs in, and takes no other further out")
+    }
+
+    next = @chart(turned)
+    keeps_order = labels.are_in_order(next.places) or not labels.are_in_order(chart.places)
+    if @has_reserved() or (next.parts_no_more_than(chart) and keeps_order) { return (turned, next) }
+  }
+
+  none
 }
 
 pub spec fn Venue.allows(self, setting: Setting) -> Bool {

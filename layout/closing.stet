@@ -8,15 +8,15 @@ import ./search { boundary }
 import ./seating { Setting, may_sit }
 import ./sections { SeatRow }
 
-// The angles that seats are kept within.
-data Stretch { low: Int, high: Int }
+// The angles from `low` to `high`, such as those that seats are kept within.
+pub data Stretch { low: Int, high: Int }
 
 // It grows at one end at a time, so each tick makes room for one more seat in a row at most.
 fn Stretch.around_middle(width: Int) -> Stretch {
   Stretch { low: -(width / 2), high: width - width / 2 }
 }
 
-fn Stretch.within(self, other: Stretch) -> Stretch {
+pub fn Stretch.within(self, other: Stretch) -> Stretch {
   Stretch { low: max(@low, other.low), high: min(@high, other.high) }
 }
 
@@ -60,6 +60,25 @@ pub fn close_up(
   Setting { rows: closed, group_aisles }
 }
 
+// Closes up each row again, without moving an aisle or taking a seat across one.
+pub fn close_in_place(setting: Setting, rows: [Row], fences: [Angle]) -> Setting {
+  require setting.group_aisles.is_sorted()
+
+  claim result.group_aisles == setting.group_aisles and result.rows.size == rows.size
+  claim every i, row in result.rows {
+    row.step == rows[i].step
+      and every angle in row.angles { may_sit(rows[i], angle, result.group_aisles) }
+  }
+
+  closed = List.filled_by(rows.size, index => {
+    row = rows[index]
+    angles = close_row(row, runs_in(setting, index, fences), setting.group_aisles)
+    SeatRow { radius: row.radius, step: row.step, angles }
+  })
+
+  Setting { ..setting, rows: closed }
+}
+
 // Returns none if a seat would overlap something. The row's arcs can't say, since they keep half a
 // step from even a thin obstacle, which may fit between two seats or beside the last.
 fn centered(row: Row, spread: SeatRow, floor: Floor, seat_radius: F64) -> List<Angle>? {
@@ -76,10 +95,10 @@ fn centered(row: Row, spread: SeatRow, floor: Floor, seat_radius: F64) -> List<A
   if floor.is_unobstructed(angles, row.radius, seat_radius) { angles } else { none }
 }
 
-fn runs_in(spread: Setting, row: Size, fences: [Angle]) -> List<Run> {
-  sides = spread.rows[row].angles.map(
+fn runs_in(setting: Setting, row: Size, fences: [Angle]) -> List<Run> {
+  sides = setting.rows[row].angles.map(
     angle => (
-      spread.group_aisles.partition_point(aisle => aisle < angle),
+      setting.group_aisles.partition_point(aisle => aisle < angle),
       fences.partition_point(fence => fence < angle),
     )
   )

@@ -21,7 +21,7 @@ fn seated_within(most: F64, head_counts: [Int], hall: Hall) -> Layout {
 
 test "a pair moves in beside a large group that a fixed aisle has spread out" {
   hall = Hall { ..closed_room, aisles: [Aisle { angle: 50.0, width: 1.0 }] }
-  expect angles_of(0, seated_within(1.10, [2, 46], hall)) == [-48.1, -46.9]
+  expect angles_of(0, seated_within(1.10, [2, 46], hall)) == [-48.0, -46.8]
 }
 
 test "the first group moves in as far as a fixed aisle" {
@@ -29,6 +29,12 @@ test "the first group moves in as far as a fixed aisle" {
   layout = seated_within(1.51, [5, 3], hall)
   expect angles_of(0, layout) == [-53.2, -38.5, -23.8, -9.2, 5.5]
   expect angles_of(1, layout) == [44.5, 59.2, 73.8]
+}
+
+test "a pair on both sides of a thin aisle moves in past it, and then sits side by side" {
+  aisles = [Aisle { angle: -40.0, width: 0.2 }, Aisle { angle: 10.0, width: 1.0 }]
+  layout = seated_within(1.51, [2, 3], Hall { ..closed_room, aisles })
+  expect angles_of(0, layout) == [-24.2, -9.5]
 }
 
 test "the first group moves in as far as a pillar" {

@@ -14,9 +14,9 @@ const spare = 1e-6
 pub fn better_turn(hall: Hall, layout: Layout, stride: F64) -> (Aisle, F64)? {
   for aisle in layout.group_aisles.filter(each => each.angle < 180.0) {
     for side in [-1.0, 1.0] {
-      angles = layout.seats.map(seat => angle_of(seat.center)).filter(
-        angle => (angle - aisle.angle) * side > 0.0
-      )
+      angles = layout.seats
+        .map(seat => angle_of(seat.center))
+        .filter(angle => (angle - aisle.angle) * side > 0.0)
 
       // Any further than this, and the seat at their other end would be as far out.
       limit = -((angles.min() else 0.0) + (angles.max() else 0.0))
@@ -55,7 +55,8 @@ fn may_turn(aisle: Aisle, side: F64, by: F64, hall: Hall, layout: Layout) -> Boo
 
   pieces = groups_in_pieces(hall, Layout { ..layout, seats, group_aisles })
   seats.is_sorted_by(seat => side_of(seat, hall.aisles))
-    and (not rows_are_clear(hall, layout) or pieces.all(group => layout.groups_in_pieces.has(group)))
+    and (not rows_are_clear(hall, layout)
+      or pieces.all(group => layout.groups_in_pieces.has(group)))
 }
 
 // The seat may be at this angle, as far as the walls, the fixed aisles and the places go. The ends

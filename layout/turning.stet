@@ -1,0 +1,123 @@
+// Finds groups that closing up has left further out than they need be. The blocs are packed into
+// one stretch around the middle, and where an obstacle makes that wide, some have floor to spare.
+
+import ./angles { Angle, full_turn }
+import ./closing { Stretch }
+import ./floor { Row }
+import ./seating { Setting }
+import ./sections { SeatRow }
+
+// Packing may leave a few ticks to spare, which aren't worth moving anyone for.
+const rounding = 100
+
+// Turns all the blocs on one side of an aisle clockwise, along with that aisle and those among
+// them.
+pub data Turn { aisle: Size, side: Side, by: Int }
+
+pub type Side = before | after
+
+// Seats of one bloc that are just a step apart, so no obstacle fits between them.
+data Block { row: Size, first: Angle, last: Angle }
+
+// Returns the turns that would bring their blocs' outermost seat nearer the middle, with no seat in
+// an obstacle or an aisle. There's one for each opening that the blocs fit, and the best are first.
+pub fn turns(setting: Setting, rows: [Row]) -> List<Turn> {
+  blocs = blocks_of(setting)
+  var found = List<(Int, Turn)>()
+  for side in Side.all {
+    // The blocs so far span these angles, and are clear of the obstacles after any of these turns.
+    var span = Stretch { low: full_turn, high: -full_turn }
+    var clear: List<Stretch> = [Stretch { low: -full_turn, high: full_turn }]
+    for passed in 0..blocs.size - 1 {
+      aisle = if side is :before { passed } else { blocs.size - 2 - passed }
+      (own, other) = if side is :before { (aisle, aisle + 1) } else { (aisle + 1, aisle) }
+      for block in blocs[own] {
+        span = Stretch { low: min(span.low, block.first), high: max(span.high, block.last) }
+        clear = block.keep_clear(clear, rows[block.row])
+      }
+
+      play = play_of(setting.group_aisles[aisle], blocs[other], rows)
+      for opening in clear.map(each => each.within(play)).filter(each => each.low <= each.high) {
+        by = (-(span.low + span.high) / 2).clamp(opening.low, opening.high)
+        gain = max(-span.low, span.high) - max(-span.low - by, span.high + by)
+        if gain > rounding { found.push((gain, Turn { aisle, side, by })) }
+      }
+    }
+  }
+
+  found.sorted_by(((gain, _)) => -gain).map(((_, turn)) => turn)
+}
+
+// Returns the parts of these turns that leave the block on one of its row's arcs.
+fn Block.keep_clear(self, turns: [Stretch], row: Row) -> List<Stretch> {
+  var kept = List<Stretch>()
+  for turn in turns {
+    for arc in row.arcs {
+      part = turn.within(Stretch { low: arc.first - @first, high: arc.last - @last })
+      if part.low <= part.high { kept.push(part) }
+    }
+  }
+
+  kept
+}
+
+// Returns how far an aisle may turn before it meets the bloc beside it, which stays where it is.
+fn play_of(aisle: Angle, bloc: [Block], rows: [Row]) -> Stretch {
+  var play = Stretch { low: -full_turn, high: full_turn }
+  for block in bloc {
+    margin = rows[block.row].aisle_margin
+    if block.first > aisle {
+      play.high = min(play.high, block.first - margin - aisle)
+    } else {
+      play.low = max(play.low, block.last + margin - aisle)
+    }
+  }
+
+  play
+}
+
+fn blocks_of(setting: Setting) -> List<List<Block>> {
+  aisles = setting.group_aisles
+  var blocs = List.filled(aisles.size + 1, List<Block>())
+  for row, seats in setting.rows {
+    var bloc = 0
+    for angle in seats.angles {
+      while bloc < aisles.size and aisles[bloc] < angle { bloc += 1 }
+      if edit blocs[bloc].last() is some(block)
+          and block.row == row
+          and angle - block.last == seats.step {
+        block.last = angle
+      } else {
+        blocs[bloc].push(Block { row, first: angle, last: angle })
+      }
+    }
+  }
+
+  blocs
+}
+
+// Returns how far each bloc's outermost seat is from the middle, from the furthest to the nearest.
+// A turn makes this list less, since it brings in the furthest of the blocs that it moves.
+pub fn outermost(setting: Setting) -> List<Int> {
+  blocks_of(setting)
+    .map(
+      bloc => bloc.map(block => max(-block.first, block.last)).max() else panic("a bloc has a seat")
+    )
+    .sorted()
+    .reversed()
+}
+
+pub fn Turn.apply(self, setting: Setting) -> Setting {
+  aisle = setting.group_aisles[@aisle]
+  Setting {
+    rows: setting.rows.map(row => SeatRow { ..row, angles: @move(row.angles, aisle) }),
+    group_aisles: @move(setting.group_aisles, aisle),
+  }
+}
+
+fn Turn.move(self, angles: [Angle], aisle: Angle) -> List<Angle> {
+  angles.map(angle => {
+    is_turned = if @side is :before { angle <= aisle } else { angle >= aisle }
+    if is_turned { angle + @by } else { angle }
+  })
+}
