@@ -101,6 +101,8 @@ pub data Layout {
   bounds: Bounds,
   // The groups that couldn't be seated together, in order. README.md says when there may be any.
   groups_in_pieces: List<Int> = [],
+  // Those of `group_aisles` that a reserved place overlaps, as indexes into that list, in order.
+  overlapped_aisles: List<Int> = [],
 }
 
 // Unless it says otherwise, a number in a case is an index into the list that was given.
