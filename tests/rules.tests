@@ -33,6 +33,7 @@ pub fn checked_allowing_pieces(groups: [Group], hall: Hall) -> Layout {
   check_bounds(layout)
   for aisle in hall.aisles + layout.group_aisles { check_aisle(aisle, hall, layout) }
   check_group_aisles(groups, hall, layout)
+  check_overlapped_aisles(hall, layout)
   expect layout.groups_in_pieces == groups_in_pieces(hall, layout)
   for group in layout.groups_in_pieces { expect may_be_in_pieces(group, hall, layout) }
   layout
@@ -200,6 +201,45 @@ fn check_group_aisles(groups: [Group], hall: Hall, layout: Layout) {
     == if closes_ring { [180.0] } else { [] }
   width = hall.group_aisle_width else hall.radius / 20.0
   expect layout.group_aisles.all(aisle => aisle.width == width)
+}
+
+// Within a billionth of the radius, either answer will do. A place that's millions of radii away is
+// only known to within its rounding.
+fn check_overlapped_aisles(hall: Hall, layout: Layout) {
+  listed = layout.overlapped_aisles
+  expect listed
+    == List.filled_by(layout.group_aisles.size, i => i).filter(index => listed.has(index))
+  for index, aisle in layout.group_aisles {
+    var may_be = false, must_be = false
+    for place in hall.reserved {
+      center = as_fraction(place.center, hall)
+      depth = place.radius / hall.radius - distance_outside(aisle, center, hall, layout)
+      doubt = max(1e-9, 4e-15 * center.x.hypot(center.y))
+      may_be = may_be or depth >= -doubt
+      must_be = must_be or depth > doubt
+    }
+
+    expect if listed.has(index) { may_be } else { not must_be }
+  }
+}
+
+// Returns how far a point is from the sides of an aisle's rectangle, in fractions of the radius.
+// It's negative for one that's inside.
+fn distance_outside(aisle: Aisle, point: Point, hall: Hall, layout: Layout) -> F64 {
+  (along, across) = (Point.polar(aisle.angle, 1.0), Point.polar(aisle.angle + 90.0, 1.0))
+  (x, y) = (point.x * across.x + point.y * across.y, point.x * along.x + point.y * along.y)
+  half = aisle.width / hall.radius / 2.0
+  front = layout.row_radii[0] / hall.radius
+  back = layout.row_radii[layout.row_radii.size - 1] / hall.radius
+  on_sides = [
+    Point { x: -half, y: y.clamp(front, back) },
+    Point { x: half, y: y.clamp(front, back) },
+    Point { x: x.clamp(-half, half), y: front },
+    Point { x: x.clamp(-half, half), y: back },
+  ]
+
+  nearest = on_sides.map(side => distance(side, Point { x, y })).min() else panic("it has sides")
+  if x.abs() < half and front < y < back { -nearest } else { nearest }
 }
 
 fn check_labels(groups: [Group], hall: Hall, layout: Layout) {
