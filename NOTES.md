@@ -21,6 +21,7 @@
 14. With nothing reserved, no label's angle is more than 30 degrees before an earlier group's. The one exception is where no seating of the same seats is found that does so with every group together.
 15. A place reaches a row if a seat anywhere on that row's circle would overlap it. Adding one that reaches none of a layout's rows changes no seat, label or aisle, apart from the narrow ranges of sizes that README.md describes. Wherever these notes say "with nothing reserved", such places don't count.
 16. Where rows are closed up, the groups before or after an aisle that follows a group are never left where they and that aisle could be turned to bring their outermost seat nearer 0 degrees, with no other seat moving and no rule broken. That's for a hall with a fixed aisle or a reserved place.
+17. `overlapped_aisles` lists, in order and once each, the aisles that follow groups which a reserved place overlaps. Nothing is moved or refused for it.
 
 ## Other rules
 - With no chair size, the back row touches the outer edge, and rows are one seat and one gap apart. Any depth that's left over goes to the open floor in the middle.
@@ -44,6 +45,7 @@
 - A fixed aisle has to be within the opening, and splits at most one group. A reserved place may be anywhere within 1.7e308 radii, and any of them may overlap.
 - The radius has to be at least 2.3e-308, since positions lose their precision below that.
 - Seats are only given out again if a label is more than 30 degrees out of order. The new seating keeps the limits on edges, and its labels may still be up to 30 degrees out.
+- The aisle where a ring closes may be listed as overlapped too. A place counts even if it reaches no row, or is a point inside the aisle. One that's over 100,000 radii away may count when it's a few quadrillionths of that distance short.
 - Labels aren't moved apart, so those of two thin wedges may collide.
 - Only memory limits the number of seats.
 - Tiny chairs in ten thousand rows or more, or with thousands of group aisles, may take over a second.

@@ -240,6 +240,7 @@ pub fn arrange(groups: [Group], hall: Hall) -> Layout fails Problem {
     group_aisles: plan.group_aisles.map(angle => Aisle { angle: to_degrees(angle), width }),
     bounds: drawing.bounds(seats, seat_diameter),
     groups_in_pieces: plan.groups_in_pieces,
+    overlapped_aisles: plan.overlapped_aisles(),
     seats,
   }
 }

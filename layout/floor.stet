@@ -4,6 +4,7 @@ part proofs/floor
 
 import ./angles {
   Angle, Margin, Step, full_turn, half_turn, margin_from_point, margin_from_ray, separation,
+  to_degrees,
 }
 import ./arcs { Arc, Blocked, are_apart }
 
@@ -13,6 +14,9 @@ pub const grains_per_radius = 1 << 40
 
 // Proofs about floats need a range. A gap that's wider than this only leaves room for one row.
 pub const widest_proved_gap = 1e13
+
+// Rounding angles to ticks may take a place over an aisle that it only touches, by less than this.
+const grazing = 1e-10
 
 pub type SeatSize = Int where 2 <= it <= grains_per_radius
 pub type RowCount = Size where it >= 1
@@ -25,6 +29,22 @@ pub data Disc { angle: Angle, distance: F64, radius: F64 }
 
 fn Disc.reaches(self, row_radius: F64, seat_radius: F64) -> Bool {
   (row_radius - @distance).abs() < @radius + seat_radius
+}
+
+// The aisle is a rectangle here, whose ends are `front` and `back` from the center.
+pub fn Disc.overlaps(self, aisle: Strip, front: F64, back: F64) -> Bool {
+  apart = to_degrees(separation(@angle, aisle.angle)).to_radians()
+  (along, across) = (@distance * apart.cos(), @distance * apart.sin())
+  (past_end, past_side) = (max(front - along, along - back), across - aisle.half_width)
+
+  // This is negative if the place's center is inside the rectangle.
+  away = if min(past_end, past_side) > 0.0 {
+    past_end.hypot(past_side)
+  } else {
+    max(past_end, past_side)
+  }
+
+  away < @radius - grazing
 }
 
 pub data Floor {

@@ -8,7 +8,7 @@ import ./blocs { is_room_for, one_bloc_needs_no_aisle, place_aisles, rows_behind
 import ./capacity { capacity_of, is_refused, is_verdict, room_for, usable_rows }
 import ./chairs { Chairs, rows_keep_spacing }
 import ./chart { Chart, Venue, keep_to_sides }
-import ./floor { Floor, Row, SeatSize, drawn_diameter, grains_per_radius, widest_proved_gap }
+import ./floor { Floor, Row, SeatSize, Strip, drawn_diameter, grains_per_radius, widest_proved_gap }
 import ./pieces
 import ./request
 import ./seating { Setting }
@@ -83,6 +83,21 @@ pub fn Plan.rim(self) -> F64 {
 
   // A row may pass the edge by a hair, which would overflow in the very largest hall.
   min(@rows[@rows.size - 1].radius + chairs.diameter / 2.0, 1.0)
+}
+
+// Returns the indexes of the aisles that follow groups which a reserved place overlaps, between the
+// front row and the last.
+pub fn Plan.overlapped_aisles(self) -> List<Int> {
+  half_width = @floor.group_aisle_half_width else return []
+  (front, back) = (@rows[0].radius, @rows[@rows.size - 1].radius)
+  var overlapped = List<Int>()
+  for index, angle in @group_aisles {
+    if @floor.reserved.any(disc => disc.overlaps(Strip { angle, half_width }, front, back)) {
+      overlapped.push(index)
+    }
+  }
+
+  overlapped
 }
 
 pub fn plan_for(groups: [Group], hall: Hall) -> Plan fails Problem {

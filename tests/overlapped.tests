@@ -26,6 +26,23 @@ test "it isn't listed for a place that's beside it, behind the last row or befor
   expect two_forties([place]).overlapped_aisles == []
 }
 
+test "a place that only touches an aisle's side or end isn't listed, and one a hair larger is" {
+  (x, y) = each((0.3, -3.9), (-0.3, -3.9), (0.0, -2.15), (0.0, -6.75), (0.26, -6.73))
+  (radius, listed) = each((0.1, false), (0.1 + 1e-8, true))
+  layout = two_forties([Reserved { center: Point { x, y }, radius }])
+  expect layout.overlapped_aisles == if listed { [0] } else { [] }
+}
+
+test "an aisle is listed once, for places that are between the rows or have no size" {
+  reserved = [place_at(0.0, 3.9, each(0.0, 0.1)), place_at(0.0, 5.0, 0.0)]
+  expect two_forties(reserved).overlapped_aisles == [0]
+}
+
+test "the aisle where a ring closes is listed too" {
+  hall = Hall { ..room, opening: 360.0, reserved: [place_at(180.0, 2.8, 0.1)] }
+  expect checked(with_aisles([40, 40]), hall).overlapped_aisles == [1]
+}
+
 // The shared checks measure each aisle against each place.
 test "the list is exact in rooms with pillars and three aisles" (seed: u64) {
   var rng = random.new(seed)
