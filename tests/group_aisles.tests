@@ -65,6 +65,18 @@ test "a width that makes no sense, or leaves no room, is refused" {
   expect arrange(groups, Hall { radius: 1.0, group_aisle_width: 2.0 }) fails :no_room
 }
 
+test "as many aisles are placed as the outer edge has room for, and no more" {
+  (opening, most_groups) = each((360.0, 12), (180.0, 7), (90.0, 4), (20.0, 1))
+  hall = Hall { radius: 10.0, opening, group_aisle_width: 5.0, row_count: each(none, Int(1)) }
+  _ = checked(parted(List.filled(most_groups, 1)), hall)
+  expect arrange(parted(List.filled(most_groups + 1, 1)), hall) fails :no_room
+}
+
+test "a bad row count is the reason that's given, even if the aisles leave no floor" {
+  hall = Hall { radius: 1.0, group_aisle_width: 2.0, row_count: each(0, 11) }
+  expect arrange(parted([5, 5]), hall) fails :bad_row_count
+}
+
 test "an aisle can be as wide as the radius, even when their sum would overflow" {
   _ = checked(parted([4, 3]), Hall { radius: 1.66e308, group_aisle_width: 1.66e308 })
 }
