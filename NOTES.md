@@ -1,6 +1,7 @@
 # Notes
 
 ## Open questions
+- **May a refusal of tiny chairs take over a second, when the aisles leave no floor?** It has to say exactly how many people fit (rule 12), and that's kept. Counting them takes over a second only with thousands of rows, and with thousands of aisles or many millions of people too.
 - **Should groups be turned toward the middle in rows that stay spread out?** Where closing up either way would part a group, the layout is still the spread one, although lone seats may leave an aisle room to turn. Rule 16 is taken to be about rows that are closed up.
 - **May edges be more ragged, if that's the only way to put the labels in order?** It's taken that they may not, since the groups would no longer be wedges. That was only seen in rings with a fixed aisle near the bottom, in about 3 of 100,000 small choirs.
 
@@ -22,6 +23,7 @@
 15. A place reaches a row if a seat anywhere on that row's circle would overlap it. Adding one that reaches none of a layout's rows changes no seat, label or aisle, apart from the narrow ranges of sizes that README.md describes. Wherever these notes say "with nothing reserved", such places don't count.
 16. Where rows are closed up, the groups before or after an aisle that follows a group are never left where they and that aisle could be turned to bring their outermost seat nearer 0 degrees, with no other seat moving and no rule broken. That's for a hall with a fixed aisle or a reserved place.
 17. `overlapped_aisles` lists, in order and once each, the aisles that follow groups which a reserved place overlaps. Nothing is moved or refused for it.
+18. If the aisles that follow groups leave no floor by themselves, the request is refused within a second, whatever the head counts. The one exception is with tiny chairs, where rule 12's exact number can take longer.
 
 ## Other rules
 - With no chair size, the back row touches the outer edge, and rows are one seat and one gap apart. Any depth that's left over goes to the open floor in the middle.
@@ -48,7 +50,7 @@
 - The aisle where a ring closes may be listed as overlapped too. A place counts even if it reaches no row, or is a point inside the aisle. One that's over 100,000 radii away may count when it's a few quadrillionths of that distance short.
 - Labels aren't moved apart, so those of two thin wedges may collide.
 - Only memory limits the number of seats.
-- Tiny chairs in ten thousand rows or more, or with thousands of group aisles, may take over a second.
+- Tiny chairs in ten thousand rows or more, or with a thousand group aisles or more, may take over a second.
 
 ### Closing up
 - If nothing is in the way, a closed-up row is centered on 0 degrees, and its neighbors are a diameter and a gap apart, to within a billionth of the radius. That's so even if some of its seats were beyond a fixed aisle or a reserved place before.

@@ -73,6 +73,7 @@ pub fn most_seated(rows: [Row], blocs: [Size]) -> Int {
     if is_start_of(fewer, blocs) { is_room_for(fewer, rows) == (fewer.sum() <= result) }
   }
 
+  check_margins(rows)
   var aisles = List<Angle>(), seated = 0
   for index, bloc in blocs {
     invariant aisles.size == index and seated == blocs[..index].sum()
@@ -132,12 +133,14 @@ pub fn place_aisles(rows: [Row], blocs: [Size]) -> List<Angle> {
 
 // Packs the blocs as far counterclockwise as they'll go. If they don't fit that way, none works.
 fn earliest_aisles(rows: [Row], blocs: [Size]) -> List<Angle>? {
+  claim margins_narrow(rows)
   claim if result is some(aisles) {
     leave_room(aisles, rows, blocs)
   } else {
     every other: List<Angle> { not leave_room(other, rows, blocs) }
   }
 
+  check_margins(rows)
   var aisles = List<Angle>()
   for index, bloc in blocs[..blocs.size - 1] {
     invariant aisles.size == index
@@ -174,6 +177,8 @@ fn earliest_aisles(rows: [Row], blocs: [Size]) -> List<Angle>? {
 
 // Packs the blocs as far clockwise as they'll go, starting from positions that are known to work.
 fn latest_aisles(rows: [Row], blocs: [Size], earliest: [Angle]) -> List<Angle> {
+  proved require margins_narrow(rows)
+
   var aisles = copy earliest
   for index in reverse 0..aisles.size {
     after = aisles.get(index + 1)
@@ -187,6 +192,8 @@ fn latest_aisles(rows: [Row], blocs: [Size], earliest: [Angle]) -> List<Angle> {
 
 // Returns the first angle at which an aisle would leave room for a bloc before it.
 fn soonest_aisle(rows: [Row], before: Angle?, bloc: Size) -> Angle? {
+  proved require margins_narrow(rows)
+
   claim every aisle: Angle {
     (room_in(rows, before, aisle) >= max(bloc, 1)) == (result is some(soonest) and soonest <= aisle)
   }
@@ -203,14 +210,17 @@ fn soonest_aisle(rows: [Row], before: Angle?, bloc: Size) -> Angle? {
 }
 
 fn holds(rows: [Row], borders: Borders, bloc: Size) -> Bool {
+  proved require margins_narrow(rows)
+
   spec before = borders.before
   spec after = borders.after
   claim result == (room_in(rows, before, after) >= max(bloc, 1))
 
   var left = bloc
-  for index, row in rows {
+  for index in first_open_row(rows, borders)..rows.size {
     invariant left == bloc - room_in(rows[..index], before, after) and left >= min(bloc, 1)
 
+    row = rows[index]
     for at, arc in row.arcs {
       invariant left
         == bloc
@@ -224,4 +234,26 @@ fn holds(rows: [Row], borders: Borders, bloc: Size) -> Bool {
   }
 
   false
+}
+
+// Skips the front rows in which the aisles on both sides meet. In a deep hall, that may be most.
+fn first_open_row(rows: [Row], borders: Borders) -> Size {
+  proved require margins_narrow(rows)
+
+  claim result <= rows.size and room_in(rows[..result], borders.before, borders.after) == 0
+
+  before = borders.before else return 0
+  after = borders.after else return 0
+  rows.partition_point(row => 2 * row.aisle_margin > after - before)
+}
+
+spec fn margins_narrow(rows: [Row]) -> Bool { rows.is_sorted_by(row => -row.aisle_margin) }
+
+// The prover can't follow the arcsines that make this so.
+fn check_margins(rows: [Row]) {
+  claim margins_narrow(rows)
+
+  if not rows.is_sorted_by(row => -row.aisle_margin) {
+    panic("an aisle takes no wider an angle in one row than in the row in front")
+  }
 }

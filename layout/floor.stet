@@ -288,6 +288,13 @@ pub fn Floor.row(self, radius: F64, seat_radius: F64, pitch: F64) -> Row {
   }
 }
 
+// Returns whether the aisles that follow groups would leave no floor for one of this many blocs,
+// even on the outer edge and with seats of no size. Any real seats leave less.
+pub fn Floor.is_all_aisles(self, bloc_count: Size) -> Bool {
+  (end, aisle_margin) = @end_and_aisle_margin(1.0, 0.0, 1)
+  bloc_count - 1 > end.floor_div(aisle_margin)
+}
+
 // Returns how far from the middle of a row a seat may be, and how near an aisle that follows a
 // group.
 fn Floor.end_and_aisle_margin(

@@ -258,7 +258,7 @@ pub fn fit(floor: Floor, blocs: [Size], asked_for: Int?) -> Fit fails Problem {
     succeeds or fails :no_room
   }
 
-  claim if fails :no_room {
+  claim if fails :no_room and not floor.is_all_aisles(blocs.size) {
     every size: SeatSize {
       is_ruled_out(floor, blocs, counts_for(blocs, asked_for), size)
     }
@@ -270,6 +270,8 @@ pub fn fit(floor: Floor, blocs: [Size], asked_for: Int?) -> Fit fails Problem {
     counts = Counts { fewest: count, most: count }
   }
 
+  // The search would find that out too, but only by trying as many rows as there are people.
+  if floor.is_all_aisles(blocs.size) { fail :no_room }
   best_fit(floor, blocs, counts) else fail :no_room
 }
 
