@@ -12,8 +12,8 @@ import ./layout/capacity { capacity_of }
 import ./layout/drawing
 import ./layout/floor { SeatSize, drawn_diameter }
 import ./layout/plan {
-  Plan, asking_plans_no_larger, no_fewer_rows_are_planned, one_group_fits_capacity,
-  refusal_plans_exactly, plan_for,
+  Plan, are_indexes, asking_plans_no_larger, clear_rows_part_no_group, no_fewer_rows_are_planned,
+  one_group_fits_capacity, refusal_plans_exactly, plan_for,
 }
 import ./layout/request
 import ./layout/sweep { Place }
@@ -196,6 +196,11 @@ pub fn arrange(groups: [Group], hall: Hall) -> Layout fails Problem {
   // A chair is never shrunk.
   claim if succeeds and hall.chair_size is some(size) { identical(result.seat_diameter, size) }
 
+  // Overlapped aisles are listed in order, and once each.
+  claim if succeeds {
+    are_indexes(result.overlapped_aisles, result.group_aisles.size)
+  }
+
   // Everything is drawn where the plan has it, so what's claimed of a plan holds of the layout.
   claim if succeeds { shows(result, plan_for(groups, hall), hall) }
 
@@ -348,6 +353,20 @@ pub proof fn closing_up_parts_no_group(groups: [Group], hall: Hall) {
       and arrange(groups, Hall { ..hall, close_up: true }) returns closed {
     every group in closed.groups_in_pieces { spread.groups_in_pieces.has(group) }
   }
+}
+
+// Nor does it if there are reserved places, so long as none of them reaches a row.
+pub proof fn far_places_part_no_group(groups: [Group], hall: Hall) {
+  require not hall.close_up
+
+  claim if plan_for(groups, hall) returns plan
+      and not plan.floor.has_place_across(plan.rows, plan.seats.room() / 2.0)
+      and arrange(groups, hall) returns spread
+      and arrange(groups, Hall { ..hall, close_up: true }) returns closed {
+    every group in closed.groups_in_pieces { spread.groups_in_pieces.has(group) }
+  }
+
+  clear_rows_part_no_group(groups, hall)
 }
 
 spec fn shows(layout: Layout, plan: Plan, hall: Hall) -> Bool {

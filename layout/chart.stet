@@ -61,9 +61,7 @@ pub fn Venue.chart(self, setting: Setting) -> Chart {
 // Closes up the rows as far as it can without parting a group. That's a risk beside a fixed aisle,
 // where one row may give up its seats on the far side while the rows around it can't.
 pub fn Venue.closed_chart(self, spread: Setting) -> Chart {
-  proved require @allows(spread) and every row in @rows {
-    @floor.is_safe(row, @seats.room() / 2.0, @seats.room() * (1.0 + @floor.gap))
-  }
+  proved require @has_safe_rows() and @allows(spread)
 
   claim @seats_everyone(result)
   claim @keeps_margins(result)
@@ -89,17 +87,40 @@ pub fn Venue.closed_chart(self, spread: Setting) -> Chart {
 fn Venue.fences(self) -> List<Angle> { @floor.aisles.map(aisle => aisle.angle).sorted() }
 
 fn Chart.parts_no_more_than(self, other: Chart) -> Bool {
+  claim result == every group in @groups_in_pieces { other.groups_in_pieces.has(group) }
+
   parted_anyway = Set.of(other.groups_in_pieces)
   @groups_in_pieces.all(group => parted_anyway.has(group))
 }
 
 // Turns the groups on either side of each aisle toward the middle, until none can come nearer.
 fn Venue.turn_in(self, take setting: Setting, take chart: Chart) -> Chart {
+  proved require @has_safe_rows() and @allows(setting)
+  proved require @seats_everyone(chart) and @keeps_margins(chart)
+
+  claim @seats_everyone(result)
+  claim @keeps_margins(result)
+  claim if not @has_reserved() {
+    every group in result.groups_in_pieces { (old chart).groups_in_pieces.has(group) }
+  }
+
   if setting.group_aisles.is_empty() or (@floor.aisles.is_empty() and not @has_reserved()) {
     return chart
   }
 
+  var outermost = turning.outermost(setting)
   while @next_turn(setting, chart) is some((turned, turned_chart)) {
+    decreases turning.rank(outermost)
+    invariant @allows(setting) and @seats_everyone(chart) and @keeps_margins(chart)
+    invariant if not @has_reserved() {
+      every group in chart.groups_in_pieces { (old chart).groups_in_pieces.has(group) }
+    }
+
+    before = replace(edit outermost, turning.outermost(turned))
+    if not turning.is_nearer(outermost, before) {
+      panic("a turn brings its blocs in, and takes no other further out")
+    }
+
     setting = turned
     chart = turned_chart
   }
@@ -110,18 +131,30 @@ fn Venue.turn_in(self, take setting: Setting, take chart: Chart) -> Chart {
 // Takes the best turn that breaks no rule. It may take a row past an obstacle that was in the
 // middle of it, so the rows are closed up again.
 fn Venue.next_turn(self, setting: Setting, chart: Chart) -> (Setting, Chart)? {
+  proved require @has_safe_rows() and @allows(setting)
+
+  claim if result is some((turned, next)) {
+    @allows(turned) and @seats_everyone(next) and @keeps_margins(next)
+  }
+
+  claim if result is some((_, next)) and not @has_reserved() {
+    every group in next.groups_in_pieces { chart.groups_in_pieces.has(group) }
+  }
+
   for turn in turning.turns(setting, @rows) {
     turned = close_in_place(turn.apply(setting), @rows, @fences())
-    if not (turning.outermost(turned) < turning.outermost(setting)) {
-      panic("a turn brings its blocs in, and takes no other further out")
-    }
-
     next = @chart(turned)
     keeps_order = labels.are_in_order(next.places) or not labels.are_in_order(chart.places)
     if @has_reserved() or (next.parts_no_more_than(chart) and keeps_order) { return (turned, next) }
   }
 
   none
+}
+
+pub spec fn Venue.has_safe_rows(self) -> Bool {
+  every row in @rows {
+    @floor.is_safe(row, @seats.room() / 2.0, @seats.room() * (1.0 + @floor.gap))
+  }
 }
 
 pub spec fn Venue.allows(self, setting: Setting) -> Bool {

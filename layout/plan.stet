@@ -88,6 +88,8 @@ pub fn Plan.rim(self) -> F64 {
 // Returns the indexes of the aisles that follow groups which a reserved place overlaps, between the
 // front row and the last.
 pub fn Plan.overlapped_aisles(self) -> List<Int> {
+  claim are_indexes(result, @group_aisles.size)
+
   half_width = @floor.group_aisle_half_width else return []
   (front, back) = (@rows[0].radius, @rows[@rows.size - 1].radius)
   var overlapped = List<Int>()
@@ -98,6 +100,11 @@ pub fn Plan.overlapped_aisles(self) -> List<Int> {
   }
 
   overlapped
+}
+
+// They're positions in a list of this size, in order and with none repeated.
+pub spec fn are_indexes(indexes: [Int], size: Int) -> Bool {
+  every i, index in indexes { 0 <= index < size and (i == 0 or indexes[i - 1] < index) }
 }
 
 pub fn plan_for(groups: [Group], hall: Hall) -> Plan fails Problem {

@@ -1,7 +1,7 @@
 // Finds groups that closing up has left further out than they need be. The blocs are packed into
 // one stretch around the middle, and where an obstacle makes that wide, some have floor to spare.
 
-import ./angles { Angle, full_turn }
+import ./angles { Angle, full_turn, half_turn }
 import ./closing { Stretch }
 import ./floor { Row }
 import ./seating { Setting }
@@ -97,17 +97,45 @@ fn blocks_of(setting: Setting) -> List<List<Block>> {
 }
 
 // Returns how far each bloc's outermost seat is from the middle, from the furthest to the nearest.
-// A turn makes this list less, since it brings in the furthest of the blocs that it moves.
-pub fn outermost(setting: Setting) -> List<Int> {
-  blocks_of(setting)
-    .map(
-      bloc => bloc.map(block => max(-block.first, block.last)).max() else panic("a bloc has a seat")
-    )
-    .sorted()
-    .reversed()
+pub fn outermost(setting: Setting) -> List<Angle> {
+  var angles = List<Angle>.filled(setting.group_aisles.size + 1, 0)
+  for bloc, blocks in blocks_of(setting) {
+    for block in blocks {
+      angles[bloc] = max(angles[bloc], max(-block.first, block.last))
+    }
+  }
+
+  angles.sorted().reversed()
+}
+
+// Compares two of those lists. A turn brings in the furthest of the blocs that it moves, so it
+// leaves a list that's nearer, and turns can't go on forever.
+pub fn is_nearer(near: [Angle], far: [Angle]) -> Bool {
+  claim if result { rank(near) < rank(far) }
+
+  proof rank_keeps_order(near, far)
+  near.size == far.size and near < far
+}
+
+// Reads the angles as the digits of one number.
+pub spec fn rank(angles: [Angle]) -> Int {
+  claim result >= 0
+
+  last = angles.last() else return 0
+  rank(angles[..angles.size - 1]) * (full_turn + 1) + last + half_turn
+}
+
+proof fn rank_keeps_order(near: [Angle], far: [Angle]) {
+  claim if near.size == far.size and near < far { rank(near) < rank(far) }
+
+  if near.size == far.size and near.size > 0 {
+    rank_keeps_order(near[..near.size - 1], far[..far.size - 1])
+  }
 }
 
 pub fn Turn.apply(self, setting: Setting) -> Setting {
+  claim result.group_aisles.size == setting.group_aisles.size
+
   aisle = setting.group_aisles[@aisle]
   Setting {
     rows: setting.rows.map(row => SeatRow { ..row, angles: @move(row.angles, aisle) }),

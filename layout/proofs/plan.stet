@@ -81,3 +81,19 @@ pub proof fn refusal_plans_exactly(groups: [Group], hall: Hall, fewer: [Group], 
     }
   }
 }
+
+pub proof fn clear_rows_part_no_group(groups: [Group], hall: Hall) {
+  require not hall.close_up
+
+  claim if plan_for(groups, hall) returns spread
+      and not spread.floor.has_place_across(spread.rows, spread.seats.room() / 2.0)
+      and plan_for(groups, Hall { ..hall, close_up: true }) returns closed {
+    every group in closed.groups_in_pieces { spread.groups_in_pieces.has(group) }
+  }
+
+  if plan_for(groups, hall) returns spread
+      and plan_for(groups, Hall { ..hall, close_up: true }) returns closed {
+    prove identical(closed.floor, spread.floor)
+    prove identical(closed.seats, spread.seats) and identical(closed.rows, spread.rows)
+  }
+}
