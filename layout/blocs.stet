@@ -8,6 +8,9 @@ import ./arcs { Arc, room_on, cover_has_more_room }
 import ./floor { Row }
 import ./search { boundary }
 
+// In fewer rows than this, it's quicker to look at each than to search for those to skip.
+const deep_hall = 32
+
 // The aisles on either side of a bloc. The first bloc has none before it, and the last none after.
 pub data Borders { before: Angle?, after: Angle? }
 
@@ -241,6 +244,8 @@ fn first_open_row(rows: [Row], borders: Borders) -> Size {
   proved require margins_narrow(rows)
 
   claim result <= rows.size and room_in(rows[..result], borders.before, borders.after) == 0
+
+  if rows.size < deep_hall { return 0 }
 
   before = borders.before else return 0
   after = borders.after else return 0
