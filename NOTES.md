@@ -50,7 +50,7 @@
 - The aisle where a ring closes may be listed as overlapped too. A place counts even if it reaches no row, or is a point inside the aisle. One that's over 100,000 radii away may count when it's a few quadrillionths of that distance short.
 - Labels aren't moved apart, so those of two thin wedges may collide.
 - Only memory limits the number of seats.
-- Tiny chairs in ten thousand rows or more, or with a thousand group aisles or more, may take over a second.
+- Tiny chairs in ten thousand rows or more, or with thousands of group aisles, may take over a second.
 
 ### Closing up
 - If nothing is in the way, a closed-up row is centered on 0 degrees, and its neighbors are a diameter and a gap apart, to within a billionth of the radius. That's so even if some of its seats were beyond a fixed aisle or a reserved place before.
