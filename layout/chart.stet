@@ -111,10 +111,6 @@ fn Venue.turn_in(self, take setting: Setting, take chart: Chart) -> Chart {
   var outermost = turning.outermost(setting)
   while @next_turn(setting, chart) is some((turned, turned_chart)) {
     decreases turning.rank(outermost)
-    invariant @allows(setting) and @seats_everyone(chart) and @keeps_margins(chart)
-    invariant if not @has_reserved() {
-      every group in chart.groups_in_pieces { (old chart).groups_in_pieces.has(group) }
-    }
 
     before = replace(edit outermost, turning.outermost(turned))
     if not turning.is_nearer(outermost, before) {

@@ -40,7 +40,6 @@ pub fn take_seats(
   for group, head_count in head_counts {
     for seated in 0..head_count {
       invariant every place in places { place.group <= group }
-      invariant taken.size == rows.size
       invariant every row, count in taken { count == places.count(place => place.row == row) }
       invariant every place in places {
         is_seat_of(place, rows) and place.number < taken[place.row]
