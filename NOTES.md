@@ -1,7 +1,7 @@
 # Notes
 
 ## Open questions
-- **May a refusal of tiny chairs take over a second, when the aisles leave no floor?** It has to say exactly how many people fit (rule 12), and that's kept. Counting them takes over a second only with thousands of rows, and with thousands of aisles or many millions of people too.
+- **May a refusal of tiny chairs take over a second, when the aisles leave no floor?** It has to say exactly how many people fit (rule 12), and that's kept. Counting them can take over a second if there are thousands of aisles or many millions of people.
 - **Should groups be turned toward the middle in rows that stay spread out?** Where closing up either way would part a group, the layout is still the spread one, although lone seats may leave an aisle room to turn. Rule 16 is taken to be about rows that are closed up.
 - **May edges be more ragged, if that's the only way to put the labels in order?** It's taken that they may not, since the groups would no longer be wedges. That was only seen in rings with a fixed aisle near the bottom, in about 3 of 100,000 small choirs.
 

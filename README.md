@@ -105,7 +105,7 @@ An aisle that follows a group may run into a pillar. A reserved place may also b
 
 A plain hall of 1,000 seats takes under a millisecond, 100,000 under a tenth of a second, and a million under a second. Dozens of group aisles, thousands of rows and reserved places that leave only a sliver of floor make it slower. A very high `row_count` can take minutes: 50,000 pairs in 33,333 rows take about 100 seconds.
 
-If the aisles that follow groups leave no floor by themselves, a hall with no chair size is refused within a second, whatever the head counts. So is one with chairs, unless they're tiny, since that refusal has to count who fits. In thousands of rows, that can take seconds or more if there are also thousands of aisles or many millions of people. A hall that has no floor for any other reason has to be searched, which takes longer the more people there are: 600,000 in 120 groups with aisles take 2 seconds to refuse beside a wide fixed aisle.
+If the aisles that follow groups leave no floor by themselves, a hall with no chair size is refused within a second, whatever the head counts. So is one with chairs, unless they're tiny, since that refusal has to count who fits. With tiny chairs, that can take seconds or more if there are thousands of aisles or many millions of people. A hall that has no floor for any other reason has to be searched, which takes longer the more people there are: 600,000 in 120 groups with aisles take 2 seconds to refuse beside a wide fixed aisle.
 
 With chairs, seating or refusing 100,000 usually takes under a tenth of a second, and a capacity takes milliseconds. Tiny chairs can take more than a second, if they let thousands of groups have aisles, or spread many groups over ten thousand rows or more. For example, 100 groups with aisles in 60,000 rows take a second, and 1,000 take 9. Tens of thousands of small groups in a few thousand rows of them can take seconds too.
 
@@ -151,7 +151,7 @@ The prover can't follow trigonometry, so the proofs are about each seat's angle 
 - The aisles that follow groups are in clockwise order, and within the opening.
 - Nobody is seated past an aisle until all the seats before it are taken, so an aisle splits at most one group.
 - The seats of a closed-up row are in clockwise order, and keep their margin from their neighbors.
-- Each turn of groups toward the middle leaves the hall's outer seats nearer 0 degrees, which is why turning comes to an end.
+- Each turn of groups toward the middle brings some outermost seat nearer 0 degrees, and takes none as far out as that one was, which is why turning comes to an end.
 - An aisle that follows a group takes up no wider an angle in one row than in the row in front.
 
 With nothing reserved, `arrange` also checks that closing up parts no group that would sit together in spread rows. If it would, `arrange` closes the rows up less, or leaves them spread. It's proved that no layout gets past this check, even if there are places that reach no row. Working out whether one does is only tested.
