@@ -25,6 +25,26 @@ test "a podium doesn't part a group in sparse rows" {
   expect layout == arrange(groups_of([4, 2]), hall)
 }
 
+test "a place that only touches the front row doesn't reach it" {
+  hall = Hall {
+    radius: 100.0,
+    opening: 360.0,
+    inner_ratio: 0.08,
+    gap_ratio: 0.0,
+    chair_size: 1.0,
+    row_count: 3,
+  }
+
+  reserved = [Reserved { center: Point { x: 4.0, y: 0.0 }, radius: 4.0 }]
+  expect checked(groups_of([2, 2]), Hall { ..hall, reserved }) == arrange(groups_of([2, 2]), hall)
+}
+
+test "nor does a podium that fills the open floor" {
+  hall = Hall { ..room, close_up: true, aisles: [Aisle { angle: 35.0, width: 1.0 }] }
+  reserved = [Reserved { ..podium, radius: 2.0 }]
+  expect checked(groups_of([25]), Hall { ..hall, reserved }) == arrange(groups_of([25]), hall)
+}
+
 // Draws a place in front of the rows, between two of them or behind them.
 fn draw_place_off_rows(edit rng: random.Rng, hall: Hall, layout: Layout) -> Reserved {
   (radii, seat_radius) = (layout.row_radii, layout.seat_diameter / 2.0)

@@ -39,13 +39,13 @@ pub fn checked_allowing_pieces(groups: [Group], hall: Hall) -> Layout {
   layout
 }
 
-// No reserved place reaches a row, or all but touches one. Then the hall counts as having nothing
+// No reserved place reaches a row, though one may touch it. Then the hall counts as having nothing
 // reserved, here and in the other tests.
 pub fn rows_are_clear(hall: Hall, layout: Layout) -> Bool {
   hall.reserved.all(place => {
-    reach = place.radius + layout.seat_diameter / 2.0 + 1e-9 * hall.radius
+    reach = place.radius + layout.seat_diameter / 2.0 - rounding(hall)
     away = place.center.x.hypot(place.center.y)
-    layout.row_radii.all(radius => (radius - away).abs() > reach + 1e-14 * away)
+    layout.row_radii.all(radius => (radius - away).abs() >= reach)
   })
 }
 
