@@ -1,10 +1,5 @@
 # Notes
 
-## Open questions
-- **May a refusal of tiny chairs take over a second, when the aisles leave no floor?** It has to say exactly how many people fit (rule 12), and that's kept. Counting them can take over a second if there are thousands of aisles or many millions of people.
-- **Should groups be turned toward the middle in rows that stay spread out?** Where closing up either way would part a group, the layout is still the spread one, although lone seats may leave an aisle room to turn. Rule 16 is taken to be about rows that are closed up.
-- **May edges be more ragged, if that's the only way to put the labels in order?** It's taken that they may not, since the groups would no longer be wedges. That was only seen in rings with a fixed aisle near the bottom, in about 3 of 100,000 small choirs.
-
 ## Rules that must always hold
 1. Every group gets exactly its head count, and no two people get the same seat.
 2. No seat overlaps another seat, an aisle or a reserved place. A chair keeps its exact size, so where it touches one, rounding may take it over by less than a trillionth of the radius.
@@ -17,13 +12,13 @@
 9. In any hall, `groups_in_pieces` lists exactly the groups that don't sit together.
 10. A chair is never shrunk, and the layout reports the very size that was given.
 11. With chairs and no row count, no fewer rows would hold everyone.
-12. A capacity, or the number of people in a refusal, is exact: that many fit, and one more doesn't.
+12. A capacity, or the number of people in a refusal, is exact: that many fit, and one more doesn't. That holds even for tiny chairs, where counting them is slow.
 13. Closing up never changes the seat size, the rows, the number of seats in each row, a capacity or a refusal.
-14. With nothing reserved, no label's angle is more than 30 degrees before an earlier group's. The one exception is where no seating of the same seats is found that does so with every group together.
+14. With nothing reserved, no label's angle is more than 30 degrees before an earlier group's, and nobody is moved to mend less than that. The one exception is where no seating of the same seats is found that does so with every group together and no edge too ragged. Edges aren't made more ragged to put labels in order, since the groups would no longer be wedges.
 15. A place reaches a row if a seat anywhere on that row's circle would overlap it. Adding one that reaches none of a layout's rows changes no seat, label or aisle, apart from the narrow ranges of sizes that README.md describes. Wherever these notes say "with nothing reserved", such places don't count.
-16. Where rows are closed up, the groups before or after an aisle that follows a group are never left where they and that aisle could be turned to bring their outermost seat nearer 0 degrees, with no other seat moving and no rule broken. That's for a hall with a fixed aisle or a reserved place.
+16. Where rows are closed up, the groups before or after an aisle that follows a group are never left where they and that aisle could be turned to bring their outermost seat nearer 0 degrees, with no other seat moving and no rule broken. That's for a hall with a fixed aisle or a reserved place, and a turn may take them past one. A turn that gains a ten-millionth of a degree or less isn't made. With nothing reserved, nor is one that would part a group or put the labels out of order. Rows that stay spread out aren't turned.
 17. `overlapped_aisles` lists, in order and once each, the aisles that follow groups which a reserved place overlaps. Nothing is moved or refused for it.
-18. If the aisles that follow groups leave no floor by themselves, the request is refused within a second, whatever the head counts. The one exception is with tiny chairs, where rule 12's exact number can take longer.
+18. If the aisles that follow groups leave no floor by themselves, the request is refused within a second, whatever the head counts. The one exception is with tiny chairs, where the refusal stays exact, by rule 12, and can take longer if there are thousands of aisles or many millions of people.
 
 ## Other rules
 - With no chair size, the back row touches the outer edge, and rows are one seat and one gap apart. Any depth that's left over goes to the open floor in the middle.
@@ -46,16 +41,13 @@
 - An empty group gets no seats and no label, and never causes two aisles side by side. A request with no seats at all is refused.
 - A fixed aisle has to be within the opening, and splits at most one group. A reserved place may be anywhere within 1.7e308 radii, and any of them may overlap.
 - The radius has to be at least 2.3e-308, since positions lose their precision below that.
-- Seats are only given out again if a label is more than 30 degrees out of order. The new seating keeps the limits on edges, and its labels may still be up to 30 degrees out.
 - The aisle where a ring closes may be listed as overlapped too. A place counts even if it reaches no row, or is a point inside the aisle. One that's over 100,000 radii away may count when it's a few quadrillionths of that distance short.
 - Labels aren't moved apart, so those of two thin wedges may collide.
 - Only memory limits the number of seats.
-- Tiny chairs in ten thousand rows or more, or with thousands of group aisles, may take over a second.
 
 ### Closing up
 - If nothing is in the way, a closed-up row is centered on 0 degrees, and its neighbors are a diameter and a gap apart, to within a billionth of the radius. That's so even if some of its seats were beyond a fixed aisle or a reserved place before.
 - With no chair size and a `gap_ratio` over 1,000, neighbors may be further apart than that, by a trillionth of the radius times the ratio. The gap is worked out before the seat size is rounded down.
 - A row with something in its way takes the narrowest stretch around 0 degrees that has room for its seats. So it may shift to one side, or go on beyond what's in its way. A tie goes to the clockwise side.
 - The aisles that follow groups move in with the seats, and each row keeps its number of seats between them. The one where a ring closes stays at the bottom.
-- In a hall with a fixed aisle or a reserved place, the groups on one side of such an aisle then turn with it, even past an obstacle, until no turn brings their outermost seat nearer 0 degrees. A turn that gains a ten-millionth of a degree or less isn't made. With nothing reserved, nor is one that would part a group or put the labels out of order.
 - With nothing reserved, closing up never parts a group that would sit together in spread rows. If it would, as when a few seats are stranded beyond a fixed aisle, every seat keeps to its own side of the fixed aisles and is closed up there. If that would too, the rows stay spread out.
