@@ -170,3 +170,14 @@ test "rows stay spread out if closing them up either way would leave a group in 
   groups = with_aisles([2, 7])
   expect checked(groups, Hall { ..hall, close_up: true }) == arrange(groups, hall)
 }
+
+test "rows are closed up beside a place that reaches them, even if that parts a group" {
+  hall = Hall { ..room, reserved: [Reserved { center: Point.polar(0.0, 2.25), radius: 1.0 }] }
+  spread = checked(groups_of([4]), hall)
+  expect angles_in(spread, 0, places: 1) == [-83.6, -32.3, 32.3, 83.6]
+  expect spread.groups_in_pieces == []
+
+  closed = checked(groups_of([4]), Hall { ..hall, close_up: true })
+  expect angles_in(closed, 0, places: 1) == [-46.9, -32.3, 32.3, 46.9]
+  expect closed.groups_in_pieces == [0]
+}

@@ -1,4 +1,5 @@
 import seats { Aisle, Group, Hall, Point, Reserved, arrange }
+import ./chairs { room }
 import ./rules { checked, groups_of }
 
 fn parted(head_counts: [Int]) -> List<Group> {
@@ -70,6 +71,13 @@ test "as many aisles are placed as the outer edge has room for, and no more" {
   hall = Hall { radius: 10.0, opening, group_aisle_width: 5.0, row_count: each(none, Int(1)) }
   _ = checked(parted(List.filled(most_groups, 1)), hall)
   expect arrange(parted(List.filled(most_groups + 1, 1)), hall) fails :no_room
+}
+
+test "if the aisles leave no floor, a refusal of chairs still says how many people fit" {
+  groups = parted(List.filled(40, 5))
+  hall = Hall { ..room, group_aisle_width: 1.0, close_up: each(false, true) }
+  expect arrange(groups, hall) fails :only_room_for(50)
+  expect arrange(groups, Hall { ..hall, chair_size: none, row_spacing: none }) fails :no_room
 }
 
 test "a bad row count is the reason that's given, even if the aisles leave no floor" {

@@ -43,6 +43,14 @@ test "the aisle where a ring closes is listed too" {
   expect checked(with_aisles([40, 40]), hall).overlapped_aisles == [1]
 }
 
+test "aisles are listed in their own order, and no longer once closing up has moved them clear" {
+  reserved = [place_at(45.0, 3.9, 0.2), place_at(-45.0, 3.9, 0.2)]
+  (close_up, angle, listed): (Bool, F64, List<Int>) = each((false, 47.4, [0, 2]), (true, 37.8, []))
+  layout = checked(with_aisles([20, 20, 20, 20]), Hall { ..room, reserved, close_up })
+  expect layout.group_aisles.map(aisle => aisle.angle.round_to(1)) == [-angle, 0.0, angle]
+  expect layout.overlapped_aisles == listed
+}
+
 // The shared checks measure each aisle against each place.
 test "the list is exact in rooms with pillars and three aisles" (seed: u64) {
   var rng = random.new(seed)

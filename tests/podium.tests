@@ -45,6 +45,18 @@ test "nor does a podium that fills the open floor" {
   expect checked(groups_of([25]), Hall { ..hall, reserved }) == arrange(groups_of([25]), hall)
 }
 
+test "a place beyond the opening counts if it's on a row's circle, and otherwise doesn't" {
+  hall = Hall { ..room, close_up: true, aisles: [Aisle { angle: 35.0, width: 1.0 }] }
+  on_row = Reserved { center: Point.polar(180.0, 3.35), radius: 0.2 }
+  layout = checked(groups_of([25]), Hall { ..hall, reserved: [on_row] })
+  expect angles_in(layout, 0, places: 1) == [-43.2, -28.5, -13.8, 0.8, 15.5, 54.5]
+  expect layout.groups_in_pieces == [0]
+
+  behind_rows = Reserved { ..on_row, center: Point.polar(180.0, 7.0) }
+  expect checked(groups_of([25]), Hall { ..hall, reserved: [behind_rows] })
+    == arrange(groups_of([25]), hall)
+}
+
 // Draws a place in front of the rows, between two of them or behind them.
 fn draw_place_off_rows(edit rng: random.Rng, hall: Hall, layout: Layout) -> Reserved {
   (radii, seat_radius) = (layout.row_radii, layout.seat_diameter / 2.0)
