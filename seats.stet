@@ -237,7 +237,7 @@ pub fn arrange(groups: [Group], hall: Hall) -> Layout fails Problem {
   }
 
   width = request.group_aisle_width(hall)
-  seat_diameter = hall.chair_size else (plan.seats.diameter() * hall.radius)
+  seat_diameter = hall.chair_size else (plan.seat_kind.diameter() * hall.radius)
   Layout {
     seat_diameter,
     row_radii,
@@ -271,8 +271,8 @@ pub proof fn asking_gives_no_larger_seats(groups: [Group], hall: Hall, row_count
   if plan_for(groups, hall) returns chosen
       and plan_for(groups, Hall { ..hall, row_count }) returns asked
       and hall.chair_size is none
-      and asked.seats is :fitted(small)
-      and chosen.seats is :fitted(large) {
+      and asked.seat_kind is :fitted(small)
+      and chosen.seat_kind is :fitted(large) {
     diameter_follows_size(small, large, hall.radius)
   }
 }
@@ -360,7 +360,7 @@ pub proof fn far_places_part_no_group(groups: [Group], hall: Hall) {
   require not hall.close_up
 
   claim if plan_for(groups, hall) returns plan
-      and not plan.floor.has_place_across(plan.rows, plan.seats.room() / 2.0)
+      and not plan.floor.place_reaches_any(plan.rows, plan.seat_radius())
       and arrange(groups, hall) returns spread
       and arrange(groups, Hall { ..hall, close_up: true }) returns closed {
     every group in closed.groups_in_pieces { spread.groups_in_pieces.has(group) }
@@ -370,7 +370,7 @@ pub proof fn far_places_part_no_group(groups: [Group], hall: Hall) {
 }
 
 spec fn shows(layout: Layout, plan: Plan, hall: Hall) -> Bool {
-  identical(layout.seat_diameter, hall.chair_size else (plan.seats.diameter() * hall.radius))
+  identical(layout.seat_diameter, hall.chair_size else (plan.seat_kind.diameter() * hall.radius))
     and identical(layout.row_radii, plan.rows.map(row => row.radius * hall.radius))
     and identical(layout.group_aisles, plan.group_aisles.map(angle => Aisle {
       angle: to_degrees(angle),

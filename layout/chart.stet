@@ -5,15 +5,15 @@ import ./closing { close_in_place, close_up }
 import ./floor { Floor, Row }
 import ./labels
 import ./pieces
-import ./plan { Seats }
 import ./reorder { reorder }
+import ./seat_kind { SeatKind }
 import ./seating { Setting }
 import ./sections { side_of }
 import ./sweep { Place, is_in_order, sweep }
 import ./turning
 
 // What stays the same, wherever the seats are along their rows.
-pub data Venue { floor: read Floor, seats: Seats, rows: [Row], head_counts: [Size] }
+pub data Venue { floor: read Floor, seat_kind: SeatKind, rows: [Row], head_counts: [Size] }
 
 // Who sits where. The fields are those of a plan.
 pub data Chart {
@@ -24,7 +24,7 @@ pub data Chart {
 }
 
 // A reserved place that reaches no row is in nobody's way, so it doesn't count.
-fn Venue.has_reserved(self) -> Bool { @floor.has_place_across(@rows, @seats.room() / 2.0) }
+fn Venue.place_reaches_a_row(self) -> Bool { @floor.place_reaches_any(@rows, @seat_kind.radius()) }
 
 pub fn Venue.chart(self, setting: Setting) -> Chart {
   proved require @allows(setting)
@@ -36,11 +36,16 @@ pub fn Venue.chart(self, setting: Setting) -> Chart {
   if @floor.group_aisle_half_width is not none and @floor.is_ring() { group_aisles.push(half_turn) }
 
   aisles = group_aisles + @floor.aisles.map(aisle => aisle.angle)
-  close_angles =
-    pieces.close_angles(setting.rows, aisles, @floor, @seats.diameter(), @seats.row_spacing(@floor))
-  has_reserved = @has_reserved()
-  var places = sweep(setting.rows, @head_counts, aisles, has_reserved)
-  if not has_reserved and not labels.are_in_order(places) {
+  close_angles = pieces.close_angles(
+    setting.rows,
+    aisles,
+    @floor,
+    @seat_kind.diameter(),
+    @seat_kind.row_spacing(@floor),
+  )
+  place_reaches_a_row = @place_reaches_a_row()
+  var places = sweep(setting.rows, @head_counts, aisles, place_reaches_a_row)
+  if not place_reaches_a_row and not labels.are_in_order(places) {
     places = reorder(places, setting.rows, @head_counts, aisles, close_angles) else places
   }
 
@@ -51,7 +56,7 @@ pub fn Venue.chart(self, setting: Setting) -> Chart {
   }
 
   prove every place in places {
-    place.row < @rows.size and @floor.is_safe_at(place.angle, @rows[place.row], @seats.room() / 2.0)
+    place.row < @rows.size and @floor.is_safe_at(place.angle, @rows[place.row], @seat_kind.radius())
   }
 
   groups_in_pieces = pieces.groups_in_pieces(places, close_angles)
@@ -66,15 +71,15 @@ pub fn Venue.closed_chart(self, spread: Setting) -> Chart {
   claim @seats_everyone(result)
   claim @keeps_margins(result)
 
-  // With nothing reserved, nobody is parted who would have sat together.
-  claim if not @has_reserved() and @chart(spread) returns before {
+  // Unless a place reaches a row, nobody is parted who would have sat together.
+  claim if not @place_reaches_a_row() and @chart(spread) returns before {
     every group in result.groups_in_pieces { before.groups_in_pieces.has(group) }
   }
 
-  seat_radius = @seats.room() / 2.0
+  seat_radius = @seat_kind.radius()
   closed = close_up(spread, @rows, @floor, seat_radius, fences: [])
   chart = @chart(closed)
-  if chart.groups_in_pieces.is_empty() or @has_reserved() { return @turn_in(closed, chart) }
+  if chart.groups_in_pieces.is_empty() or @place_reaches_a_row() { return @turn_in(closed, chart) }
 
   unclosed = @chart(spread)
   if chart.parts_no_more_than(unclosed) { return @turn_in(closed, chart) }
@@ -100,11 +105,11 @@ fn Venue.turn_in(self, take setting: Setting, take chart: Chart) -> Chart {
 
   claim @seats_everyone(result)
   claim @keeps_margins(result)
-  claim if not @has_reserved() {
+  claim if not @place_reaches_a_row() {
     every group in result.groups_in_pieces { (old chart).groups_in_pieces.has(group) }
   }
 
-  if setting.group_aisles.is_empty() or (@floor.aisles.is_empty() and not @has_reserved()) {
+  if setting.group_aisles.is_empty() or (@floor.aisles.is_empty() and not @place_reaches_a_row()) {
     return chart
   }
 
@@ -133,7 +138,7 @@ fn Venue.next_turn(self, setting: Setting, chart: Chart) -> (Setting, Chart)? {
     @allows(turned) and @seats_everyone(next) and @keeps_margins(next)
   }
 
-  claim if result is some((_, next)) and not @has_reserved() {
+  claim if result is some((_, next)) and not @place_reaches_a_row() {
     every group in next.groups_in_pieces { chart.groups_in_pieces.has(group) }
   }
 
@@ -141,7 +146,9 @@ fn Venue.next_turn(self, setting: Setting, chart: Chart) -> (Setting, Chart)? {
     turned = close_in_place(turn.apply(setting), @rows, @fences())
     next = @chart(turned)
     keeps_order = labels.are_in_order(next.places) or not labels.are_in_order(chart.places)
-    if @has_reserved() or (next.parts_no_more_than(chart) and keeps_order) { return (turned, next) }
+    if @place_reaches_a_row() or (next.parts_no_more_than(chart) and keeps_order) {
+      return (turned, next)
+    }
   }
 
   none
@@ -149,12 +156,12 @@ fn Venue.next_turn(self, setting: Setting, chart: Chart) -> (Setting, Chart)? {
 
 pub spec fn Venue.has_safe_rows(self) -> Bool {
   every row in @rows {
-    @floor.is_safe(row, @seats.room() / 2.0, @seats.room() * (1.0 + @floor.gap))
+    @floor.is_safe(row, @seat_kind.radius(), @seat_kind.room() * (1.0 + @floor.gap))
   }
 }
 
 pub spec fn Venue.allows(self, setting: Setting) -> Bool {
-  setting.is_safe(@rows, @floor, @seats.room() / 2.0)
+  setting.is_safe(@rows, @floor, @seat_kind.radius())
     and (setting.group_aisles.is_empty() or @floor.group_aisle_half_width is not none)
 }
 
@@ -185,7 +192,7 @@ pub spec fn Venue.keeps_margins(self, chart: Chart) -> Bool {
   (chart.group_aisles.is_empty() or @floor.group_aisle_half_width is not none)
     and every i, place in chart.places {
       place.row < @rows.size
-        and @floor.is_safe_at(place.angle, @rows[place.row], @seats.room() / 2.0)
+        and @floor.is_safe_at(place.angle, @rows[place.row], @seat_kind.radius())
         and every aisle in chart.group_aisles {
           if aisle.abs() <= @floor.half_opening {
             separation(place.angle, aisle) >= @rows[place.row].aisle_margin

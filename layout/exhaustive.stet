@@ -87,7 +87,7 @@ fn Search.may_go_on(self) -> Bool {
   @is_wedge(@seated[start..]) and (next?.group == last.group or labels.are_in_order(@seated))
 }
 
-// With nothing reserved, neighbors in a row are always close, so only its rows have to be joined.
+// No place reaches a row here, so neighbors are always close, and only rows have to be joined.
 fn Search.is_wedge(self, part: [Place]) -> Bool {
   (line, leeways) = (@progress.line(), @leeways[part[0].side])
   if part.any(place => place.angle - leeways[place.row] >= line) { return false }

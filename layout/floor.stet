@@ -157,12 +157,12 @@ fn Floor.margin_from(self, disc: Disc, size: SeatSize, rows_behind: Size) -> Mar
 }
 
 // Returns the angles of the reserved places that a seat would overlap, if it slid along its row.
-pub fn Floor.places_across(self, radius: F64, seat_radius: F64) -> List<Angle> {
+pub fn Floor.places_reaching(self, radius: F64, seat_radius: F64) -> List<Angle> {
   @reserved.filter(disc => disc.reaches(radius, seat_radius)).map(disc => disc.angle)
 }
 
 // Returns whether a seat would overlap a reserved place, anywhere on the circle of one of the rows.
-pub fn Floor.has_place_across(self, rows: [Row], seat_radius: F64) -> Bool {
+pub fn Floor.place_reaches_any(self, rows: [Row], seat_radius: F64) -> Bool {
   rows.any(row => @reserved.any(disc => disc.reaches(row.radius, seat_radius)))
 }
 

@@ -81,7 +81,8 @@ pub fn close_angles(
   diameter: F64,
   row_spacing: F64,
 ) -> List<Int> {
-  gaps = rows.map(row => widest_gap(row, aisles + floor.places_across(row.radius, diameter / 2.0)))
+  gaps =
+    rows.map(row => widest_gap(row, aisles + floor.places_reaching(row.radius, diameter / 2.0)))
   List.filled_by(2 * rows.size - 1, sum => {
     row = sum / 2
     if sum % 2 == 0 {

@@ -11,40 +11,16 @@ import ./chart { Chart, Venue, keep_to_sides }
 import ./floor { Floor, Row, SeatSize, Strip, drawn_diameter, grains_per_radius, widest_proved_gap }
 import ./pieces
 import ./request
+import ./seat_kind { SeatKind }
 import ./seating { Setting }
 import ./sizing { Fit, is_best }
 import ./sweep { Place, is_in_order }
-
-// The largest seats that were found to fit, or the caller's own chairs.
-pub type Seats = fitted(SeatSize) | chairs(Chairs)
-
-pub fn Seats.diameter(self) -> F64 {
-  match self {
-    :fitted(size) => drawn_diameter(size)
-    :chairs(chairs) => chairs.diameter
-  }
-}
-
-pub fn Seats.row_spacing(self, floor: Floor) -> F64 {
-  match self {
-    :fitted(size) => drawn_diameter(size) * (1.0 + floor.gap)
-    :chairs(chairs) => chairs.row_spacing
-  }
-}
-
-// The diameter of the floor that each seat has to itself.
-pub fn Seats.room(self) -> F64 {
-  match self {
-    :fitted(size) => F64(size) / F64(grains_per_radius)
-    :chairs(chairs) => chairs.diameter
-  }
-}
 
 pub data Plan {
   floor: Floor,
   // The number of seats in each run of groups between their aisles.
   blocs: List<Size>,
-  seats: Seats,
+  seat_kind: SeatKind,
   rows: List<Row>,
   // Where the aisles that follow groups are, in clockwise order.
   group_aisles: List<Angle>,
@@ -54,11 +30,14 @@ pub data Plan {
   groups_in_pieces: List<Int>,
 } where every aisle in group_aisles { aisle.abs() <= floor.half_opening }
 
+// This doesn't call `SeatKind.radius`, so that the claims would catch a slip there.
+pub spec fn Plan.seat_radius(self) -> F64 { @seat_kind.room() / 2.0 }
+
 // The seat is clear of the walls, the reserved places and both kinds of aisle.
 pub spec fn Plan.is_clear(self, place: Place) -> Bool {
   if place.row >= @rows.size { return false }
 
-  (radius, seat_radius) = (@rows[place.row].radius, @seats.room() / 2.0)
+  (radius, seat_radius) = (@rows[place.row].radius, @seat_radius())
   @floor.is_clear(place.angle, radius, seat_radius) and every aisle in @group_aisles {
     @floor.group_aisle_half_width is some(half_width)
       and separation(place.angle, aisle) >= margin_from_ray(half_width + seat_radius, radius)
@@ -71,7 +50,8 @@ pub spec fn Plan.keeps_neighbors_apart(self) -> Bool {
     later.row < @rows.size and every earlier in @places[..i] {
       if earlier.row == later.row {
         separation(earlier.angle, later.angle)
-          >= 2 * margin_from_ray(@seats.room() * (1.0 + @floor.gap) / 2.0, @rows[later.row].radius)
+          >= 2
+            * margin_from_ray(@seat_kind.room() * (1.0 + @floor.gap) / 2.0, @rows[later.row].radius)
       }
     }
   }
@@ -79,7 +59,7 @@ pub spec fn Plan.keeps_neighbors_apart(self) -> Bool {
 
 // Returns how far the rim is from the center. The last row of chairs may be well short of the edge.
 pub fn Plan.rim(self) -> F64 {
-  :chairs(chairs) = @seats else return 1.0
+  :chairs(chairs) = @seat_kind else return 1.0
 
   // A row may pass the edge by a hair, which would overflow in the very largest hall.
   min(@rows[@rows.size - 1].radius + chairs.diameter / 2.0, 1.0)
@@ -122,7 +102,7 @@ pub fn plan_for(groups: [Group], hall: Hall) -> Plan fails Problem {
   }
 
   claim if succeeds { result.keeps_neighbors_apart() }
-  claim if succeeds and result.seats is :fitted(size) and hall.gap_ratio <= widest_proved_gap {
+  claim if succeeds and result.seat_kind is :fitted(size) and hall.gap_ratio <= widest_proved_gap {
     result.floor.keeps_rows_apart(result.rows, size)
   }
 
@@ -138,7 +118,7 @@ pub fn plan_for(groups: [Group], hall: Hall) -> Plan fails Problem {
   }
 
   claim if succeeds and hall.chair_size is none {
-    result.seats is :fitted(size)
+    result.seat_kind is :fitted(size)
       and result.rows.size >= 1
       and is_best(
         Fit { row_count: result.rows.size, size },
@@ -149,7 +129,7 @@ pub fn plan_for(groups: [Group], hall: Hall) -> Plan fails Problem {
   }
 
   claim if succeeds and hall.chair_size is not none {
-    result.seats is :chairs(chairs)
+    result.seat_kind is :chairs(chairs)
       and are_chair_rows(result.rows, chairs, hall, result.floor, result.blocs)
   }
 
@@ -185,18 +165,18 @@ pub fn plan_for(groups: [Group], hall: Hall) -> Plan fails Problem {
   blocs = request.blocs(groups, head_counts)
   has_group_aisles = request.needs_group_aisles(groups, blocs, hall)
   floor = request.floor(hall, has_group_aisles)
-  (seats, rows) = choose_rows(groups, hall, floor, blocs)
+  (seat_kind, rows) = choose_rows(groups, hall, floor, blocs)
 
   aisles = place_aisles(rows, blocs)
   spread = Setting { rows: seating.set_out(rows, blocs, aisles), group_aisles: aisles }
-  venue = Venue { floor, seats, rows, head_counts }
+  venue = Venue { floor, seat_kind, rows, head_counts }
   Chart { group_aisles, places, close_angles, groups_in_pieces } = if hall.close_up {
     venue.closed_chart(spread)
   } else {
     venue.chart(spread)
   }
 
-  Plan { floor, blocs, seats, rows, group_aisles, places, close_angles, groups_in_pieces }
+  Plan { floor, blocs, seat_kind, rows, group_aisles, places, close_angles, groups_in_pieces }
 }
 
 // The rows are the ones that were asked for, or else the fewest that have room. There's depth for
@@ -224,7 +204,7 @@ pub spec fn are_chair_rows(
     }
 }
 
-fn choose_rows(groups: [Group], hall: Hall, floor: Floor, blocs: [Size]) -> (Seats, List<Row>)
+fn choose_rows(groups: [Group], hall: Hall, floor: Floor, blocs: [Size]) -> (SeatKind, List<Row>)
     fails Problem {
   proved require blocs.size >= 1 and every bloc in blocs { bloc >= 1 }
   proved require request.floor(hall, request.needs_group_aisles(groups, blocs, hall)) returns made

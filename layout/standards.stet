@@ -16,9 +16,9 @@ pub table Standard    | patience: Int {
   far_rows_allowed    | 30
 }
 
-// Where something's reserved, a row's gaps may be places to keep clear, and no measure of a seat.
-pub fn to_try(has_reserved: Bool) -> List<Standard> {
-  Standard.all.filter(standard => not has_reserved or standard is :one_step | :two_steps)
+// If a place reaches a row, the gap between two seats may be that place, and no measure of a seat.
+pub fn to_try(place_reaches_a_row: Bool) -> List<Standard> {
+  Standard.all.filter(standard => not place_reaches_a_row or standard is :one_step | :two_steps)
 }
 
 // A standard, worked out as angles for the rows of one section.
@@ -75,7 +75,7 @@ fn neighbor_distance(row: SeatRow, angle: Int) -> F64 {
   2.0 * row.radius * to_degrees(angle / 2).to_radians().sin()
 }
 
-// Returns the angle between neighbors, which only varies along a row if something's reserved.
+// Returns the angle between neighbors, which only varies along a row that a place reaches.
 pub fn gap(row: SeatRow) -> Int? {
   [first, second, ..] = row.angles else return none
   second - first

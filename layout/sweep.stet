@@ -17,11 +17,11 @@ pub fn sweep(
   rows: [SeatRow],
   head_counts: [Size],
   aisles: [Angle],
-  has_reserved: Bool,
+  place_reaches_a_row: Bool,
 ) -> List<Place> {
   claim is_seating(result, rows, head_counts, aisles)
 
-  to_try = standards.to_try(has_reserved)
+  to_try = standards.to_try(place_reaches_a_row)
   order = divide(rows, head_counts, aisles).flat_map(section => fill(section, to_try))
   take_seats(order, rows, head_counts, aisles)
 }

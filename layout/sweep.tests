@@ -3,10 +3,10 @@ fn chart(
   rows: [SeatRow],
   head_counts: [Size],
   aisles: [Angle] = [],
-  has_reserved: Bool = false,
+  place_reaches_a_row: Bool = false,
 ) -> List<Text> {
   var lines = List.filled(rows.size, Text())
-  for place in sweep(rows, head_counts, aisles, has_reserved) {
+  for place in sweep(rows, head_counts, aisles, place_reaches_a_row) {
     expect place.number == lines[place.row].size
     lines[place.row].add("{place.group}")
   }
@@ -40,9 +40,9 @@ test "a group runs up to two steps ahead of the line to stay in its rows" {
   expect chart(rows, [2, 2]) == ["0", "0", "1", "1"]
 }
 
-test "a group only runs further ahead of the line if nothing is reserved" {
+test "a group only runs further ahead of the line if no place reaches a row" {
   rows = lone_seats([0, 21, 1, 22])
-  expect chart(rows, [2, 2], has_reserved: true) == ["0", "1", "0", "1"]
+  expect chart(rows, [2, 2], place_reaches_a_row: true) == ["0", "1", "0", "1"]
   expect chart(rows, [2, 2]) == ["0", "0", "1", "1"]
 }
 

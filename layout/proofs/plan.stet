@@ -7,7 +7,7 @@ pub proof fn asking_plans_no_larger(groups: [Group], hall: Hall, row_count: Int)
 
   claim if plan_for(groups, hall) returns chosen
       and plan_for(groups, Hall { ..hall, row_count }) returns asked {
-    asked.seats is :fitted(small) and chosen.seats is :fitted(large) and small <= large
+    asked.seat_kind is :fitted(small) and chosen.seat_kind is :fitted(large) and small <= large
   }
 
   if plan_for(groups, hall) returns chosen
@@ -27,7 +27,7 @@ pub proof fn no_fewer_rows_are_planned(groups: [Group], hall: Hall, row_count: I
   if plan_for(groups, hall) returns chosen
       and plan_for(groups, Hall { ..hall, row_count }) returns asked {
     prove identical(asked.floor, chosen.floor)
-    prove identical(asked.seats, chosen.seats)
+    prove identical(asked.seat_kind, chosen.seat_kind)
     prove asked.rows.size == row_count >= 1
     if row_count < chosen.rows.size { prove identical(asked.rows, chosen.rows[..row_count]) }
   }
@@ -86,7 +86,7 @@ pub proof fn clear_rows_part_no_group(groups: [Group], hall: Hall) {
   require not hall.close_up
 
   claim if plan_for(groups, hall) returns spread
-      and not spread.floor.has_place_across(spread.rows, spread.seats.room() / 2.0)
+      and not spread.floor.place_reaches_any(spread.rows, spread.seat_radius())
       and plan_for(groups, Hall { ..hall, close_up: true }) returns closed {
     every group in closed.groups_in_pieces { spread.groups_in_pieces.has(group) }
   }
@@ -94,6 +94,6 @@ pub proof fn clear_rows_part_no_group(groups: [Group], hall: Hall) {
   if plan_for(groups, hall) returns spread
       and plan_for(groups, Hall { ..hall, close_up: true }) returns closed {
     prove identical(closed.floor, spread.floor)
-    prove identical(closed.seats, spread.seats) and identical(closed.rows, spread.rows)
+    prove identical(closed.seat_kind, spread.seat_kind) and identical(closed.rows, spread.rows)
   }
 }
