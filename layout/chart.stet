@@ -1,7 +1,6 @@
-// Gives the seats to the groups, either where they were set out or with the rows closed up.
+// Gives out the seats of one setting, and judges whether that chart may replace another.
 
 import ./angles { Angle, half_turn, separation }
-import ./closing { close_in_place, close_up }
 import ./floor { Floor, Row }
 import ./labels
 import ./pieces
@@ -10,21 +9,24 @@ import ./seat_kind { SeatKind }
 import ./seating { Setting }
 import ./sections { side_of }
 import ./sweep { Place, is_in_order, sweep }
-import ./turning
 
 // What stays the same, wherever the seats are along their rows.
 pub data Venue { floor: read Floor, seat_kind: SeatKind, rows: [Row], head_counts: [Size] }
 
-// Who sits where. The fields are those of a plan.
+// Who sits where. The first four fields are those of a plan.
 pub data Chart {
   group_aisles: List<Angle>,
   places: List<Place>,
   close_angles: List<Int>,
   groups_in_pieces: List<Int>,
+  // The labels should be in order, and no seating was found in which they are.
+  is_out_of_order: Bool,
 }
 
 // A reserved place that reaches no row is in nobody's way, so it doesn't count.
-fn Venue.place_reaches_a_row(self) -> Bool { @floor.place_reaches_any(@rows, @seat_kind.radius()) }
+pub fn Venue.place_reaches_a_row(self) -> Bool {
+  @floor.place_reaches_any(@rows, @seat_kind.radius())
+}
 
 pub fn Venue.chart(self, setting: Setting) -> Chart {
   proved require @allows(setting)
@@ -45,8 +47,11 @@ pub fn Venue.chart(self, setting: Setting) -> Chart {
   )
   place_reaches_a_row = @place_reaches_a_row()
   var places = sweep(setting.rows, @head_counts, aisles, place_reaches_a_row)
-  if not place_reaches_a_row and not labels.are_in_order(places) {
-    places = reorder(places, setting.rows, @head_counts, aisles, close_angles) else places
+  var is_out_of_order = not place_reaches_a_row and not labels.are_in_order(places)
+  if is_out_of_order
+      and reorder(places, setting.rows, @head_counts, aisles, close_angles) is some(reordered) {
+    places = reordered
+    is_out_of_order = false
   }
 
   prove every row in setting.rows {
@@ -60,98 +65,23 @@ pub fn Venue.chart(self, setting: Setting) -> Chart {
   }
 
   groups_in_pieces = pieces.groups_in_pieces(places, close_angles)
-  Chart { group_aisles, places, close_angles, groups_in_pieces }
+  Chart { group_aisles, places, close_angles, groups_in_pieces, is_out_of_order }
 }
 
-// Closes up the rows as far as it can without parting a group. That's a risk beside a fixed aisle,
-// where one row may give up its seats on the far side while the rows around it can't.
-pub fn Venue.closed_chart(self, spread: Setting) -> Chart {
-  proved require @has_safe_rows() and @allows(spread)
+// Decides whether a chart may replace another, once seats have been moved. It may only part groups
+// that were parted anyway, and may have to keep the labels in order. If a place reaches a row,
+// neither of those is promised, so any chart will do.
+pub fn Venue.accepts(self, chart: Chart, parted_anyway: [Int], needs_order: Bool) -> Bool {
+  claim result
+    == (@place_reaches_a_row()
+      or (not (needs_order and chart.is_out_of_order)
+        and every group in chart.groups_in_pieces { parted_anyway.has(group) }))
 
-  claim @seats_everyone(result)
-  claim @keeps_margins(result)
+  if @place_reaches_a_row() { return true }
+  if needs_order and chart.is_out_of_order { return false }
 
-  // Unless a place reaches a row, nobody is parted who would have sat together.
-  claim if not @place_reaches_a_row() and @chart(spread) returns before {
-    every group in result.groups_in_pieces { before.groups_in_pieces.has(group) }
-  }
-
-  seat_radius = @seat_kind.radius()
-  closed = close_up(spread, @rows, @floor, seat_radius, fences: [])
-  chart = @chart(closed)
-  if chart.groups_in_pieces.is_empty() or @place_reaches_a_row() { return @turn_in(closed, chart) }
-
-  unclosed = @chart(spread)
-  if chart.parts_no_more_than(unclosed) { return @turn_in(closed, chart) }
-
-  fenced = close_up(spread, @rows, @floor, seat_radius, @fences())
-  fenced_chart = @chart(fenced)
-  if fenced_chart.parts_no_more_than(unclosed) { @turn_in(fenced, fenced_chart) } else { unclosed }
-}
-
-fn Venue.fences(self) -> List<Angle> { @floor.aisles.map(aisle => aisle.angle).sorted() }
-
-fn Chart.parts_no_more_than(self, other: Chart) -> Bool {
-  claim result == every group in @groups_in_pieces { other.groups_in_pieces.has(group) }
-
-  parted_anyway = Set.of(other.groups_in_pieces)
-  @groups_in_pieces.all(group => parted_anyway.has(group))
-}
-
-// Turns the groups on either side of each aisle toward the middle, until none can come nearer.
-fn Venue.turn_in(self, take setting: Setting, take chart: Chart) -> Chart {
-  proved require @has_safe_rows() and @allows(setting)
-  proved require @seats_everyone(chart) and @keeps_margins(chart)
-
-  claim @seats_everyone(result)
-  claim @keeps_margins(result)
-  claim if not @place_reaches_a_row() {
-    every group in result.groups_in_pieces { (old chart).groups_in_pieces.has(group) }
-  }
-
-  if setting.group_aisles.is_empty() or (@floor.aisles.is_empty() and not @place_reaches_a_row()) {
-    return chart
-  }
-
-  var outermost = turning.outermost(setting)
-  while @next_turn(setting, chart) is some((turned, turned_chart)) {
-    decreases turning.rank(outermost)
-
-    before = replace(edit outermost, turning.outermost(turned))
-    if not turning.is_nearer(outermost, before) {
-      panic("a turn brings its blocs in, and takes no other further out")
-    }
-
-    setting = turned
-    chart = turned_chart
-  }
-
-  chart
-}
-
-// Takes the best turn that breaks no rule. It may take a row past an obstacle that was in the
-// middle of it, so the rows are closed up again.
-fn Venue.next_turn(self, setting: Setting, chart: Chart) -> (Setting, Chart)? {
-  proved require @has_safe_rows() and @allows(setting)
-
-  claim if result is some((turned, next)) {
-    @allows(turned) and @seats_everyone(next) and @keeps_margins(next)
-  }
-
-  claim if result is some((_, next)) and not @place_reaches_a_row() {
-    every group in next.groups_in_pieces { chart.groups_in_pieces.has(group) }
-  }
-
-  for turn in turning.turns(setting, @rows) {
-    turned = close_in_place(turn.apply(setting), @rows, @fences())
-    next = @chart(turned)
-    keeps_order = labels.are_in_order(next.places) or not labels.are_in_order(chart.places)
-    if @place_reaches_a_row() or (next.parts_no_more_than(chart) and keeps_order) {
-      return (turned, next)
-    }
-  }
-
-  none
+  excused = Set.of(parted_anyway)
+  chart.groups_in_pieces.all(group => excused.has(group))
 }
 
 pub spec fn Venue.has_safe_rows(self) -> Bool {

@@ -180,6 +180,9 @@ pub fn Floor.is_unobstructed(self, angles: [Angle], radius: F64, seat_radius: F6
     })
 }
 
+// Returns the angles of the fixed aisles, in clockwise order.
+pub fn Floor.fences(self) -> List<Angle> { @aisles.map(aisle => aisle.angle).sorted() }
+
 pub fn Floor.is_ring(self) -> Bool { @half_opening == half_turn }
 
 pub spec fn seat_radius_of(size: SeatSize) -> F64 { F64(size) / F64(grains_per_radius) / 2.0 }

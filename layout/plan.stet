@@ -8,6 +8,7 @@ import ./blocs { is_room_for, one_bloc_needs_no_aisle, place_aisles, rows_behind
 import ./capacity { capacity_of, is_refused, is_verdict, room_for, usable_rows }
 import ./chairs { Chairs, rows_keep_spacing }
 import ./chart { Chart, Venue, keep_to_sides }
+import ./closed_chart { closed_chart }
 import ./floor { Floor, Row, SeatSize, Strip, drawn_diameter, grains_per_radius, widest_proved_gap }
 import ./pieces
 import ./request
@@ -170,8 +171,8 @@ pub fn plan_for(groups: [Group], hall: Hall) -> Plan fails Problem {
   aisles = place_aisles(rows, blocs)
   spread = Setting { rows: seating.set_out(rows, blocs, aisles), group_aisles: aisles }
   venue = Venue { floor, seat_kind, rows, head_counts }
-  Chart { group_aisles, places, close_angles, groups_in_pieces } = if hall.close_up {
-    venue.closed_chart(spread)
+  Chart { group_aisles, places, close_angles, groups_in_pieces, .. } = if hall.close_up {
+    closed_chart(venue, spread)
   } else {
     venue.chart(spread)
   }

@@ -1,8 +1,10 @@
-// Finds groups that closing up has left further out than they need be. The blocs are packed into
-// one stretch around the middle, and where an obstacle makes that wide, some have floor to spare.
+// Turns in the groups that closing up has left further out than they need be. The blocs are packed
+// into one stretch around the middle, and where an obstacle makes that wide, some have floor to
+// spare.
 
 import ./angles { Angle, full_turn, half_turn }
-import ./closing { Stretch }
+import ./chart { Chart, Venue }
+import ./closing { Stretch, close_in_place }
 import ./floor { Row }
 import ./seating { Setting }
 import ./sections { SeatRow }
@@ -12,16 +14,70 @@ const rounding = 100
 
 // Turns all the blocs on one side of an aisle clockwise, along with that aisle and those among
 // them.
-pub data Turn { aisle: Size, side: Side, by: Int }
+data Turn { aisle: Size, side: Side, by: Int }
 
-pub type Side = before | after
+type Side = before | after
 
 // Seats of one bloc that are just a step apart, so no obstacle fits between them.
 data Block { row: Size, first: Angle, last: Angle }
 
+// Turns the groups on either side of each aisle toward the middle, until none can come nearer.
+pub fn turn_in(venue: Venue, take setting: Setting, take chart: Chart) -> Chart {
+  proved require venue.has_safe_rows() and venue.allows(setting)
+  proved require venue.seats_everyone(chart) and venue.keeps_margins(chart)
+
+  claim venue.seats_everyone(result)
+  claim venue.keeps_margins(result)
+  claim if not venue.place_reaches_a_row() {
+    every group in result.groups_in_pieces { (old chart).groups_in_pieces.has(group) }
+  }
+
+  if setting.group_aisles.is_empty() { return chart }
+  if venue.floor.aisles.is_empty() and not venue.place_reaches_a_row() { return chart }
+
+  var extents = outermost(setting)
+  while next_turn(venue, setting, chart) is some((turned, turned_chart)) {
+    decreases rank(extents)
+
+    before = replace(edit extents, outermost(turned))
+    if not is_nearer(extents, before) {
+      panic("a turn brings its blocs in, and takes no other further out")
+    }
+
+    setting = turned
+    chart = turned_chart
+  }
+
+  chart
+}
+
+// Takes the best turn that breaks no rule. It may take a row past an obstacle that was in the
+// middle of it, so the rows are closed up again.
+fn next_turn(venue: Venue, setting: Setting, chart: Chart) -> (Setting, Chart)? {
+  proved require venue.has_safe_rows() and venue.allows(setting)
+
+  claim if result is some((turned, next)) {
+    venue.allows(turned) and venue.seats_everyone(next) and venue.keeps_margins(next)
+  }
+
+  claim if result is some((_, next)) and not venue.place_reaches_a_row() {
+    every group in next.groups_in_pieces { chart.groups_in_pieces.has(group) }
+  }
+
+  for turn in turns(setting, venue.rows) {
+    turned = close_in_place(turn.apply(setting), venue.rows, venue.floor.fences())
+    next = venue.chart(turned)
+    if venue.accepts(next, chart.groups_in_pieces, needs_order: not chart.is_out_of_order) {
+      return (turned, next)
+    }
+  }
+
+  none
+}
+
 // Returns the turns that would bring their blocs' outermost seat nearer the middle, with no seat in
 // an obstacle or an aisle. There's one for each opening that the blocs fit, and the best are first.
-pub fn turns(setting: Setting, rows: [Row]) -> List<Turn> {
+fn turns(setting: Setting, rows: [Row]) -> List<Turn> {
   blocs = blocks_of(setting)
   var found = List<(Int, Turn)>()
   for side in Side.all {
@@ -97,7 +153,7 @@ fn blocks_of(setting: Setting) -> List<List<Block>> {
 }
 
 // Returns how far each bloc's outermost seat is from the middle, from the furthest to the nearest.
-pub fn outermost(setting: Setting) -> List<Angle> {
+fn outermost(setting: Setting) -> List<Angle> {
   var angles = List<Angle>.filled(setting.group_aisles.size + 1, 0)
   for bloc, blocks in blocks_of(setting) {
     for block in blocks {
@@ -110,7 +166,7 @@ pub fn outermost(setting: Setting) -> List<Angle> {
 
 // Compares two of those lists. A turn brings in the furthest of the blocs that it moves, so it
 // leaves a list that's nearer, and turns can't go on forever.
-pub fn is_nearer(near: [Angle], far: [Angle]) -> Bool {
+fn is_nearer(near: [Angle], far: [Angle]) -> Bool {
   claim if result { rank(near) < rank(far) }
 
   proof rank_keeps_order(near, far)
@@ -118,7 +174,7 @@ pub fn is_nearer(near: [Angle], far: [Angle]) -> Bool {
 }
 
 // Reads the angles as the digits of one number.
-pub spec fn rank(angles: [Angle]) -> Int {
+spec fn rank(angles: [Angle]) -> Int {
   claim result >= 0
 
   last = angles.last() else return 0
@@ -133,7 +189,7 @@ proof fn rank_keeps_order(near: [Angle], far: [Angle]) {
   }
 }
 
-pub fn Turn.apply(self, setting: Setting) -> Setting {
+fn Turn.apply(self, setting: Setting) -> Setting {
   claim result.group_aisles.size == setting.group_aisles.size
 
   aisle = setting.group_aisles[@aisle]
