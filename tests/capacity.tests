@@ -1,8 +1,9 @@
 // Tests how many people a room with chairs holds.
 
 import seats { Aisle, Hall, Point, Reserved, arrange, capacity }
-import ./chairs { arena, choir, cluttered_room, refusal_of, room, stage, with_aisles }
-import ./rules { checked, groups_of }
+import ./helpers/answers { refusal_of }
+import ./helpers/requests { aisles_between, arena, choir, cluttered_room, groups_of, room, stage }
+import ./rules { checked, distance }
 
 test "a capacity counts every row that there's depth for, or those that were asked for" {
   expect capacity(room) == 162
@@ -92,8 +93,8 @@ test "groups that don't fit are told how many people there's room for" {
 
 test "aisles after groups leave room for fewer than the capacity" {
   hall = Hall { ..room, group_aisle_width: 1.0 }
-  expect arrange(with_aisles([50, 40, 30, each(7, 30)]), hall) fails :only_room_for(126)
-  _ = checked(with_aisles([50, 40, 30, 6]), hall)
+  expect arrange(aisles_between([50, 40, 30, each(7, 30)]), hall) fails :only_room_for(126)
+  _ = checked(aisles_between([50, 40, 30, 6]), hall)
 }
 
 test "there's room for nobody if no chair fits" {
@@ -104,16 +105,16 @@ test "there's room for nobody if no chair fits" {
 test "the last group that fits needs no room for an aisle after it" {
   hall = Hall { ..room, opening: 359.0, group_aisle_width: 3.0 }
   full = capacity(hall)
-  expect arrange(with_aisles([full + 1, 5]), hall) fails :only_room_for(full)
+  expect arrange(aisles_between([full + 1, 5]), hall) fails :only_room_for(full)
 
   head_count = each(full, full - 1)
-  expect arrange(with_aisles([head_count, 5]), hall) fails :only_room_for(head_count)
+  expect arrange(aisles_between([head_count, 5]), hall) fails :only_room_for(head_count)
 }
 
 test "a ring keeps the aisle where it closes, even if the group that asked for it is emptied" {
   hall = Hall { ..room, opening: 360.0, group_aisle_width: 1.0 }
   expect capacity(hall) == 324
-  expect arrange(with_aisles([400, 5]), hall) fails :only_room_for(315)
-  _ = checked(with_aisles([315, 0]), hall)
-  expect arrange(with_aisles([316, 0]), hall) fails :only_room_for(315)
+  expect arrange(aisles_between([400, 5]), hall) fails :only_room_for(315)
+  _ = checked(aisles_between([315, 0]), hall)
+  expect arrange(aisles_between([316, 0]), hall) fails :only_room_for(315)
 }

@@ -1,42 +1,13 @@
 // Tests real rooms, whose chairs have a given size.
 
-import seats { Aisle, Group, Hall, Layout, Point, Reserved, arrange }
-import ./rules { checked, distance, groups_of }
-
-// Its six rows hold 12, 18, 24, 30, 36 and 42.
-pub const room = Hall { radius: 8.0, inner_ratio: 0.25, chair_size: 0.5, row_spacing: 1.1 }
-
-pub const stage = Reserved { center: Point { x: 0.0, y: 0.0 }, radius: 4.0 }
-
-pub const cluttered_room = Hall {
-  ..room,
-  aisles: [Aisle { angle: 0.0, width: 1.2 }],
-  reserved: [Reserved { center: Point { x: 3.0, y: -4.0 }, radius: 0.4 }],
-}
-
-pub const arena = Hall { ..room, radius: 200.0, opening: 360.0, row_spacing: 0.8 }
-
-pub fn choir() -> List<Group> { groups_of([26, 22, 15, 17]) }
-
-// Every group but the last has an aisle after it.
-pub fn with_aisles(head_counts: [Int]) -> List<Group> {
-  var groups = groups_of(head_counts)
-  for edit group in groups[..head_counts.size - 1] { group.aisle_after = true }
-  groups
-}
-
-pub fn refusal_of(groups: [Group], hall: Hall) -> Text {
-  _ = arrange(groups, hall) catch problem { return "{problem}" }
-  ""
-}
+import seats { Group, Hall, Layout, Point, arrange }
+import ./helpers/answers { refusal_of, row_sizes }
+import ./helpers/requests { aisles_between, arena, choir, cluttered_room, groups_of, room, stage }
+import ./rules { checked, distance }
 
 fn rows_for(groups: [Group], hall: Hall) -> Int { checked(groups, hall).row_radii.size }
 
 fn radii_of(layout: Layout) -> List<F64> { layout.row_radii.map(radius => radius.round_to(9)) }
-
-pub fn row_sizes(layout: Layout) -> List<Int> {
-  List.filled_by(layout.row_radii.size, row => layout.seats.count(seat => seat.row == row))
-}
 
 test "a choir gets its own chairs in the front rows, and labels just behind them" {
   layout = checked(choir(), room)
@@ -62,12 +33,12 @@ test "a row that just touches the wall is used" {
 
 test "both kinds of aisle, and reserved places, can take another row" {
   hall = Hall { ..room, group_aisle_width: 1.0 }
-  expect rows_for(with_aisles([26, 22, 15, 17]), hall) == 5
+  expect rows_for(aisles_between([26, 22, 15, 17]), hall) == 5
   expect rows_for(choir(), cluttered_room) == 5
 
   ring = Hall { ..hall, opening: 360.0 }
   expect rows_for(groups_of([30, 30]), ring) == 2
-  expect rows_for(with_aisles([30, 30]), ring) == 3
+  expect rows_for(aisles_between([30, 30]), ring) == 3
 }
 
 test "a ring seats 100,000 in 102 rows" {

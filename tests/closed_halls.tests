@@ -3,13 +3,13 @@
 
 import random
 import seats { Aisle, Group, Hall, Layout, Point, Reserved, Seat, arrange, capacity }
-import ./chairs { refusal_of, row_sizes, with_aisles }
-import ./rooms { draw_room }
+import ./helpers/answers { refusal_of, row_sizes }
+import ./helpers/draw { HeadCount, Percent, Sketch, draw_room }
+import ./helpers/requests { aisles_between, room }
 import ./rules {
   angle_of, checked_allowing_pieces, distance, distance_from_ray, is_between, rows_are_clear,
   side_of,
 }
-import ./sketch { HeadCount, Percent, Sketch }
 import ./turns { better_turn }
 
 fn pitch_of(hall: Hall, layout: Layout) -> F64 { layout.seat_diameter * (1.0 + hall.gap_ratio) }
@@ -18,7 +18,7 @@ fn expect_side_by_side(left: Seat, right: Seat, hall: Hall, layout: Layout) {
   expect distance(left.center, right.center).is_near(pitch_of(hall, layout), 1e-9 * hall.radius)
 }
 
-// Returns where the ticket puts a row's seats.
+// Returns where a row's seats would be, if they were side by side and centered on 0 degrees.
 fn centered(row: [Seat], hall: Hall, layout: Layout) -> List<Point> {
   radius = layout.row_radii[row[0].row]
   if row.size == 1 { return [Point.polar(0.0, radius)] }
@@ -117,9 +117,9 @@ test "closing up keeps every rule in drawn rooms, with chairs or without" (seed:
       aisle_after: rng.chance(aisle_chance),
     })
 
-    room = draw_room(edit rng, opening)
-    check_closing(groups, room)
-    check_closing(groups, Hall { ..room, chair_size: none, row_spacing: none })
+    hall = draw_room(edit rng, opening)
+    check_closing(groups, hall)
+    check_closing(groups, Hall { ..hall, chair_size: none, row_spacing: none })
   }
 }
 
@@ -129,7 +129,7 @@ test "closing up strands nobody in a choir with aisles, beside an aisle or a pil
   for opening in [180.0, 270.0, 360.0] {
     head_counts =
       List.filled_by(rng.between(2, 4), _ => rng.between(1, if rng.chance(0.7) { 5 } else { 30 }))
-    var hall = Hall { ..chairs.room, opening }
+    var hall = Hall { ..room, opening }
     for _ in 0..rng.between(1, 2) {
       angle = (rng.float() - 0.5) * 140.0
       if rng.chance(0.5) {
@@ -142,7 +142,7 @@ test "closing up strands nobody in a choir with aisles, beside an aisle or a pil
       }
     }
 
-    check_closing(with_aisles(head_counts), hall)
+    check_closing(aisles_between(head_counts), hall)
   }
 }
 

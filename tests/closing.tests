@@ -1,15 +1,9 @@
 // Tests rows that are closed up.
 
 import seats { Aisle, Hall, Layout, Point, Reserved, arrange, capacity }
-import ./chairs { room, row_sizes, with_aisles }
-import ./rules { angle_of, checked, distance, groups_of }
-
-const closed_room = Hall { ..room, close_up: true }
-
-// Returns the angles of a row's seats in clockwise order, to this many places.
-pub fn angles_in(layout: Layout, row: Int, places: u8 = 2) -> List<F64> {
-  layout.seats.filter(seat => seat.row == row).map(seat => angle_of(seat.center).round_to(places))
-}
+import ./helpers/answers { angles_in, row_sizes }
+import ./helpers/requests { aisles_between, closed_room, groups_of, room }
+import ./rules { angle_of, checked, distance }
 
 // Each row is its number of seats and the angle of its last.
 fn expect_rows(layout: Layout, rows: [(Int, F64)], apart: F64 = 0.575) {
@@ -113,26 +107,26 @@ test "a row closes up to both sides of an aisle down the middle, and an odd seat
 }
 
 test "an aisle that follows a group moves in with the seats" {
-  layout = checked(with_aisles([1, 4]), Hall { ..closed_room, group_aisle_width: 1.0 })
+  layout = checked(aisles_between([1, 4]), Hall { ..closed_room, group_aisle_width: 1.0 })
   expect angles_in(layout, 0) == [-41.49, -2.55, 12.13, 26.81, 41.49]
   expect layout.group_aisles.map(aisle => aisle.angle.round_to(2)) == [-22.02]
 }
 
 test "an aisle that fits in the gap leaves a row as it would be with none" {
-  layout = checked(with_aisles([1, 3, 1]), Hall { ..closed_room, group_aisle_width: 0.05 })
+  layout = checked(aisles_between([1, 3, 1]), Hall { ..closed_room, group_aisle_width: 0.05 })
   expect_rows(layout, [(5, 29.36)])
 }
 
 test "a ring's blocs close up at the top, and its closing aisle stays at the bottom" {
   layout =
-    checked(with_aisles([3, 3]), Hall { ..closed_room, opening: 360.0, group_aisle_width: 1.0 })
+    checked(aisles_between([3, 3]), Hall { ..closed_room, opening: 360.0, group_aisle_width: 1.0 })
   expect angles_in(layout, 0) == [-48.84, -34.15, -19.47, 19.47, 34.15, 48.84]
   expect layout.group_aisles.map(aisle => aisle.angle.round_to(2)) == [0.0, 180.0]
 }
 
 test "sections with aisles between them close up toward the middle" {
-  layout = checked(with_aisles([4, 3, 3, 3]), closed_room)
-  expect row_sizes(layout) == row_sizes(arrange(with_aisles([4, 3, 3, 3]), room))
+  layout = checked(aisles_between([4, 3, 3, 3]), closed_room)
+  expect row_sizes(layout) == row_sizes(arrange(aisles_between([4, 3, 3, 3]), room))
 
   angles = layout.seats.map(seat => angle_of(seat.center).round_to(2)).sorted()
   expect angles[0] == -angles[12] and angles[12] < 60.0
@@ -167,7 +161,7 @@ test "rows stay spread out if closing them up either way would leave a group in 
     chair_size: 3.0,
   }
 
-  groups = with_aisles([2, 7])
+  groups = aisles_between([2, 7])
   expect checked(groups, Hall { ..hall, close_up: true }) == arrange(groups, hall)
 }
 

@@ -1,11 +1,11 @@
 // Tests that whole groups come in order, going by their labels, even where rows have few seats.
 
 import random
-import seats { Aisle, Hall, Layout, Seat, arrange }
-import ./chairs { room }
-import ./closing { angles_in }
+import seats { Aisle, Hall, Layout, Seat }
+import ./helpers/answers { angles_in }
+import ./helpers/requests { groups_of, room }
 import ./rules {
-  angle_of, checked, checked_allowing_pieces, groups_of, neighbor_distances, side_of, sits_together,
+  angle_of, checked, checked_allowing_pieces, neighbor_distances, side_of, sits_together,
   too_ragged,
 }
 

@@ -2,15 +2,12 @@
 
 import random
 import seats { Aisle, Hall, Layout, Point, Reserved }
-import ./chairs { room, row_sizes, with_aisles }
+import ./helpers/answers { row_sizes }
+import ./helpers/requests { aisles_between, place_at, room }
 import ./rules { checked, checked_allowing_pieces }
 
-fn place_at(angle: F64, distance: F64, radius: F64) -> Reserved {
-  Reserved { center: Point.polar(angle, distance), radius }
-}
-
 fn two_forties(reserved: [Reserved]) -> Layout {
-  checked(with_aisles([40, 40]), Hall { ..room, reserved })
+  checked(aisles_between([40, 40]), Hall { ..room, reserved })
 }
 
 test "an aisle that runs into a pillar stays where it is, and is listed" {
@@ -40,13 +37,13 @@ test "an aisle is listed once, for places that are between the rows or have no s
 
 test "the aisle where a ring closes is listed too" {
   hall = Hall { ..room, opening: 360.0, reserved: [place_at(180.0, 2.8, 0.1)] }
-  expect checked(with_aisles([40, 40]), hall).overlapped_aisles == [1]
+  expect checked(aisles_between([40, 40]), hall).overlapped_aisles == [1]
 }
 
 test "aisles are listed in their own order, and no longer once closing up has moved them clear" {
   reserved = [place_at(45.0, 3.9, 0.2), place_at(-45.0, 3.9, 0.2)]
   (close_up, angle, listed): (Bool, F64, List<Int>) = each((false, 47.4, [0, 2]), (true, 37.8, []))
-  layout = checked(with_aisles([20, 20, 20, 20]), Hall { ..room, reserved, close_up })
+  layout = checked(aisles_between([20, 20, 20, 20]), Hall { ..room, reserved, close_up })
   expect layout.group_aisles.map(aisle => aisle.angle.round_to(1)) == [-angle, 0.0, angle]
   expect layout.overlapped_aisles == listed
 }
@@ -55,7 +52,7 @@ test "aisles are listed in their own order, and no longer once closing up has mo
 test "the list is exact in rooms with pillars and three aisles" (seed: u64) {
   var rng = random.new(seed)
   opening = each(180.0, 360.0)
-  groups = with_aisles(List.filled_by(4, _ => rng.between(1, 15)))
+  groups = aisles_between(List.filled_by(4, _ => rng.between(1, 15)))
   reserved = List.filled_by(rng.between(1, 4), _ => {
     place_at((rng.float() - 0.5) * opening, 8.0 * rng.float(), rng.float() * rng.float())
   })

@@ -3,7 +3,8 @@
 
 import random
 import seats { Aisle, Hall, Point, Reserved }
-import ./rules { checked, checked_allowing_pieces, groups_of }
+import ./helpers/requests { groups_of }
+import ./rules { checked, checked_allowing_pieces }
 
 // Each place is its center's x and y, and its radius.
 fn hall_with(places: [(F64, F64, F64)]) -> Hall {

@@ -2,10 +2,10 @@
 
 import random
 import seats { Aisle, Hall, Layout, Point, Reserved, arrange }
-import ./chairs { room }
-import ./closing { angles_in }
-import ./rooms { draw_room }
-import ./rules { checked, checked_allowing_pieces, groups_of }
+import ./helpers/answers { angles_in }
+import ./helpers/draw { draw_room }
+import ./helpers/requests { groups_of, room }
+import ./rules { checked, checked_allowing_pieces }
 
 const podium = Reserved { center: Point { x: 0.0, y: 0.0 }, radius: 0.5 }
 

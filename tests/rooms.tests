@@ -2,12 +2,13 @@
 // model in sizes.tests.
 
 import random
-import seats { Aisle, Group, Hall, Point, Reserved, arrange, capacity }
-import ./rules { checked_allowing_pieces, groups_of }
+import seats { Group, Hall, arrange, capacity }
+import ./helpers/draw { HeadCount, Percent, Sketch, draw_room }
+import ./helpers/requests { groups_of }
+import ./rules { checked_allowing_pieces }
 import ./sizes { rounding, rows_hold }
-import ./sketch { HeadCount, Percent, Sketch }
 
-// Returns the distances of the rows that may be used, as the ticket words it.
+// Returns the distances of the rows that there's depth for. The front one touches the open floor.
 fn model_radii(hall: Hall, size: F64) -> List<F64> {
   var radii = List<F64>(), radius = hall.inner_ratio * hall.radius + size / 2.0
   while radius + size / 2.0 <= hall.radius * (1.0 + 1e-9) {
@@ -94,29 +95,6 @@ test "chairs keep every rule in halls of round numbers, which often have ties" (
     row_spacing: legroom.map(extra => chair_size * (1.0 + hall.gap_ratio) + F64(extra) / 4.0),
     row_count: rows_behind.map(count => count + 1),
   })
-}
-
-pub fn draw_room(edit rng: random.Rng, opening: F64) -> Hall {
-  (chair_size, gap_ratio) = (4.0 + rng.float() * 16.0, rng.float() / 2.0)
-  pitch = chair_size * (1.0 + gap_ratio)
-  Hall {
-    radius: 100.0,
-    opening,
-    inner_ratio: if rng.chance(0.2) { 0.0 } else { rng.float() * 0.7 },
-    gap_ratio,
-    aisles: List.filled_by(max(rng.between(-2, 2), 0), _ => Aisle {
-      angle: (rng.float() - 0.5) * opening,
-      width: rng.float() * 25.0,
-    }),
-    group_aisle_width: rng.float() * 25.0,
-    reserved: List.filled_by(max(rng.between(-3, 3), 0), _ => Reserved {
-      center: Point.polar((rng.float() - 0.5) * opening, rng.float() * 100.0),
-      radius: rng.float() * 25.0,
-    }),
-    row_count: if rng.chance(0.3) { rng.between(1, 10) } else { none },
-    chair_size,
-    row_spacing: if rng.chance(0.3) { none } else { pitch * 5.0.pow(rng.float()) },
-  }
 }
 
 // About half of these have too little room.

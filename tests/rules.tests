@@ -3,10 +3,6 @@
 
 import seats { Aisle, Group, Hall, Label, Layout, Point, Reserved, Seat, arrange }
 
-pub fn groups_of(head_counts: [Int]) -> List<Group> {
-  head_counts.map(head_count => Group { name: "of {head_count}", head_count })
-}
-
 // Arranges the groups, and checks every rule before it returns the layout.
 pub fn checked(groups: [Group], hall: Hall) -> Layout {
   layout = checked_allowing_pieces(groups, hall)

@@ -1,5 +1,7 @@
 import seats { Hall, Point, Reserved, arrange }
-import ./rules { checked, distance, groups_of }
+import ./helpers/answers { refusal_of }
+import ./helpers/requests { groups_of }
+import ./rules { checked, distance }
 
 test "three seats in a half circle are at its left, top and right" {
   layout = checked(groups_of([1, 2]), Hall { radius: 3.0, inner_ratio: 0.0, gap_ratio: 0.0 })
@@ -73,14 +75,9 @@ test "a hall that makes no sense is refused" {
   expect arrange(groups, Hall { ..hall, opening: 1e-12 }) fails :no_room
 }
 
-fn refusal_of(hall: Hall) -> Text {
-  _ = arrange(groups_of([5]), hall) catch problem { return "{problem}" }
-  ""
-}
-
 test "a finite number that's refused as too small or too far is told the limit" {
-  expect refusal_of(Hall { radius: 1e-310 }).contains("2.3e-308")
+  expect refusal_of(groups_of([5]), Hall { radius: 1e-310 }).contains("2.3e-308")
 
   far = Reserved { center: Point { x: 1e10, y: 0.0 }, radius: 1.0 }
-  expect refusal_of(Hall { radius: 1e-300, reserved: [far] }).contains("1.7e308")
+  expect refusal_of(groups_of([5]), Hall { radius: 1e-300, reserved: [far] }).contains("1.7e308")
 }

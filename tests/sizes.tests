@@ -4,8 +4,9 @@
 import math { pi, tau }
 import random
 import seats { Aisle, Group, Hall, Layout, Point, Reserved, arrange }
-import ./rules { groups_of }
-import ./sketch { HeadCount, Sketch }
+import ./helpers/draw { HeadCount, Sketch }
+import ./helpers/requests { groups_of }
+import ./rules { distance }
 
 // Seats in the row are centered within `end` of the top, and outside the blocked spans. They're a
 // step apart, and `aisle_margin` from the aisles that follow groups.

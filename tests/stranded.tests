@@ -1,10 +1,8 @@
 // Tests that closing up leaves no groups out at the side, across empty floor from the rest.
 
 import seats { Aisle, Hall, Layout, Point, Reserved }
-import ./chairs { room, with_aisles }
+import ./helpers/requests { aisles_between, closed_room }
 import ./rules { angle_of, checked, distance }
-
-const closed_room = Hall { ..room, close_up: true }
 
 fn angles_of(group: Int, layout: Layout) -> List<F64> {
   layout.seats.filter(seat => seat.group == group).map(seat => angle_of(seat.center).round_to(1))
@@ -12,7 +10,7 @@ fn angles_of(group: Int, layout: Layout) -> List<F64> {
 
 // Seats two groups with an aisle between them, and expects their nearest seats to be this near.
 fn seated_within(most: F64, head_counts: [Int], hall: Hall) -> Layout {
-  layout = checked(with_aisles(head_counts), hall)
+  layout = checked(aisles_between(head_counts), hall)
   (first, second) = (layout.seats[..head_counts[0]], layout.seats[head_counts[0]..])
   expect first.any(a => second.any(b => distance(a.center, b.center) <= most))
   expect layout.groups_in_pieces == []

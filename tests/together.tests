@@ -2,11 +2,9 @@
 
 import random
 import seats { Aisle, Group, Hall, Layout, Point, Reserved, arrange }
-import ./rules { checked, checked_allowing_pieces, groups_in_pieces, groups_of, step_of, strayings }
-
-fn row_sizes(layout: Layout) -> List<Int> {
-  List.filled_by(layout.row_radii.size, row => layout.seats.count(seat => seat.row == row))
-}
+import ./helpers/answers { row_sizes }
+import ./helpers/requests { groups_of }
+import ./rules { checked, checked_allowing_pieces, groups_in_pieces, step_of, strayings }
 
 // Returns how many steps a seat strays into a later group's wedge, at most.
 fn raggedness(hall: Hall, layout: Layout) -> F64 {

@@ -1,0 +1,19 @@
+// Reads the package's answers, in forms that are easy to compare.
+
+import seats { Group, Hall, Layout, arrange }
+import ../rules { angle_of }
+
+pub fn row_sizes(layout: Layout) -> List<Int> {
+  List.filled_by(layout.row_radii.size, row => layout.seats.count(seat => seat.row == row))
+}
+
+// Returns the angles of a row's seats in clockwise order, to this many places.
+pub fn angles_in(layout: Layout, row: Int, places: u8 = 2) -> List<F64> {
+  layout.seats.filter(seat => seat.row == row).map(seat => angle_of(seat.center).round_to(places))
+}
+
+// Returns the words of the refusal, or nothing if the groups are seated.
+pub fn refusal_of(groups: [Group], hall: Hall) -> Text {
+  _ = arrange(groups, hall) catch problem { return "{problem}" }
+  ""
+}
