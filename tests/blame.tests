@@ -2,7 +2,7 @@
 
 import seats { Aisle, Hall, Point, Reserved, arrange, capacity }
 import ./helpers/requests { groups_of, room }
-import ./rules { checked }
+import ./models/rules { checked }
 
 const all_bad = Hall {
   radius: -1.0,

@@ -3,7 +3,7 @@
 import seats { Aisle, Hall, Point, Reserved, arrange, capacity }
 import ./helpers/answers { refusal_of }
 import ./helpers/requests { aisles_between, arena, choir, cluttered_room, groups_of, room, stage }
-import ./rules { checked, distance }
+import ./models/rules { checked, distance }
 
 test "a capacity counts every row that there's depth for, or those that were asked for" {
   expect capacity(room) == 162

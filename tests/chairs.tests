@@ -3,7 +3,7 @@
 import seats { Group, Hall, Layout, Point, arrange }
 import ./helpers/answers { refusal_of, row_sizes }
 import ./helpers/requests { aisles_between, arena, choir, cluttered_room, groups_of, room, stage }
-import ./rules { checked, distance }
+import ./models/rules { checked, distance }
 
 fn rows_for(groups: [Group], hall: Hall) -> Int { checked(groups, hall).row_radii.size }
 

@@ -4,7 +4,7 @@ import random
 import seats { Aisle, Hall, Layout, Point, Reserved }
 import ./helpers/answers { row_sizes }
 import ./helpers/requests { aisles_between, place_at, room }
-import ./rules { checked, checked_allowing_pieces }
+import ./models/rules { checked, checked_allowing_pieces }
 
 fn two_forties(reserved: [Reserved]) -> Layout {
   checked(aisles_between([40, 40]), Hall { ..room, reserved })

@@ -4,7 +4,7 @@
 import random
 import seats { Aisle, Hall, Point, Reserved }
 import ./helpers/requests { groups_of }
-import ./rules { checked, checked_allowing_pieces }
+import ./models/rules { checked, checked_allowing_pieces }
 
 // Each place is its center's x and y, and its radius.
 fn hall_with(places: [(F64, F64, F64)]) -> Hall {

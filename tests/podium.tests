@@ -5,7 +5,7 @@ import seats { Aisle, Hall, Layout, Point, Reserved, arrange }
 import ./helpers/answers { angles_in }
 import ./helpers/draw { draw_room }
 import ./helpers/requests { groups_of, room }
-import ./rules { checked, checked_allowing_pieces }
+import ./models/rules { checked, checked_allowing_pieces }
 
 const podium = Reserved { center: Point { x: 0.0, y: 0.0 }, radius: 0.5 }
 

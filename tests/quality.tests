@@ -2,7 +2,7 @@
 
 import seats { Aisle, Hall, Seat, arrange }
 import ./helpers/requests { groups_of }
-import ./rules { checked, distance }
+import ./models/rules { checked, distance }
 
 // A plain model of how many seats of a diameter fit, in as many rows as there's depth for. The hall
 // has a radius of 1, isn't nearly a ring, and has at most one aisle, which is wider than a gap.

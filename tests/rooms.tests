@@ -1,12 +1,12 @@
 // Tests chairs in generated rooms, against the rules, against other calls, and against the plain
-// model in sizes.tests.
+// model in models/sizes.tests.
 
 import random
 import seats { Group, Hall, arrange, capacity }
 import ./helpers/draw { HeadCount, Percent, Sketch, draw_room }
 import ./helpers/requests { groups_of }
-import ./rules { checked_allowing_pieces }
-import ./sizes { rounding, rows_hold }
+import ./models/rules { checked_allowing_pieces }
+import ./models/sizes { rounding, rows_hold }
 
 // Returns the distances of the rows that there's depth for. The front one touches the open floor.
 fn model_radii(hall: Hall, size: F64) -> List<F64> {

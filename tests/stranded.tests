@@ -2,7 +2,7 @@
 
 import seats { Aisle, Hall, Layout, Point, Reserved }
 import ./helpers/requests { aisles_between, closed_room }
-import ./rules { angle_of, checked, distance }
+import ./models/rules { angle_of, checked, distance }
 
 fn angles_of(group: Int, layout: Layout) -> List<F64> {
   layout.seats.filter(seat => seat.group == group).map(seat => angle_of(seat.center).round_to(1))

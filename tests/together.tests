@@ -4,7 +4,7 @@ import random
 import seats { Aisle, Group, Hall, Layout, Point, Reserved, arrange }
 import ./helpers/answers { row_sizes }
 import ./helpers/requests { groups_of }
-import ./rules { checked, checked_allowing_pieces, groups_in_pieces, step_of, strayings }
+import ./models/rules { checked, checked_allowing_pieces, groups_in_pieces, step_of, strayings }
 
 // Returns how many steps a seat strays into a later group's wedge, at most.
 fn raggedness(hall: Hall, layout: Layout) -> F64 {

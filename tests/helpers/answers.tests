@@ -1,7 +1,7 @@
 // Reads the package's answers, in forms that are easy to compare.
 
 import seats { Group, Hall, Layout, arrange }
-import ../rules { angle_of }
+import ../models/rules { angle_of }
 
 pub fn row_sizes(layout: Layout) -> List<Int> {
   List.filled_by(layout.row_radii.size, row => layout.seats.count(seat => seat.row == row))
