@@ -1,6 +1,8 @@
+// Tests the rules in generated halls with no chair size.
+
 import seats { Aisle, Group, Hall, Layout, Point, Reserved, arrange }
-import ./helpers/draw { HeadCount, Opening, Percent, Sketch }
-import ./models/rules { checked, checked_allowing_pieces, distance, distance_from_ray }
+import ../helpers/draw { HeadCount, Opening, Percent, Sketch }
+import ../models/rules { checked, checked_allowing_pieces, distance, distance_from_ray }
 
 // Looks along the back of the hall for a spot that's well clear of everything.
 fn has_open_floor(hall: Hall) -> Bool {

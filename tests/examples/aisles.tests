@@ -1,6 +1,6 @@
 import seats { Aisle, Hall, arrange }
-import ./helpers/requests { groups_of }
-import ./models/rules { checked }
+import ../helpers/requests { groups_of }
+import ../models/rules { checked }
 
 test "a middle aisle has straight edges, with the seats right up to them" {
   hall = Hall { radius: 10.0, aisles: [Aisle { angle: 0.0, width: 1.0 }] }

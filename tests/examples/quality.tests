@@ -1,8 +1,8 @@
 // Tests that a layout is a good one, and not just a valid one.
 
 import seats { Aisle, Hall, Seat, arrange }
-import ./helpers/requests { groups_of }
-import ./models/rules { checked, distance }
+import ../helpers/requests { groups_of }
+import ../models/rules { checked, distance }
 
 // A plain model of how many seats of a diameter fit, in as many rows as there's depth for. The hall
 // has a radius of 1, isn't nearly a ring, and has at most one aisle, which is wider than a gap.

@@ -3,14 +3,14 @@
 
 import random
 import seats { Aisle, Group, Hall, Layout, Point, Reserved, Seat, arrange, capacity }
-import ./helpers/answers { refusal_of, row_sizes }
-import ./helpers/draw { HeadCount, Percent, Sketch, draw_room }
-import ./helpers/requests { aisles_between, room }
-import ./models/rules {
+import ../helpers/answers { refusal_of, row_sizes }
+import ../helpers/draw { HeadCount, Percent, Sketch, draw_room }
+import ../helpers/requests { aisles_between, room }
+import ../models/rules {
   angle_of, checked_allowing_pieces, distance, distance_from_ray, is_between, rows_are_clear,
   side_of,
 }
-import ./models/turns { better_turn }
+import ../models/turns { better_turn }
 
 fn pitch_of(hall: Hall, layout: Layout) -> F64 { layout.seat_diameter * (1.0 + hall.gap_ratio) }
 

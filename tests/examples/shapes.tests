@@ -1,7 +1,7 @@
 import seats { Hall, Point, Reserved, arrange }
-import ./helpers/answers { refusal_of }
-import ./helpers/requests { groups_of }
-import ./models/rules { checked, distance }
+import ../helpers/answers { refusal_of }
+import ../helpers/requests { groups_of }
+import ../models/rules { checked, distance }
 
 test "three seats in a half circle are at its left, top and right" {
   layout = checked(groups_of([1, 2]), Hall { radius: 3.0, inner_ratio: 0.0, gap_ratio: 0.0 })

@@ -3,10 +3,10 @@
 
 import random
 import seats { Group, Hall, arrange, capacity }
-import ./helpers/draw { HeadCount, Percent, Sketch, draw_room }
-import ./helpers/requests { groups_of }
-import ./models/rules { checked_allowing_pieces }
-import ./models/sizes { rounding, rows_hold }
+import ../helpers/draw { HeadCount, Percent, Sketch, draw_room }
+import ../helpers/requests { groups_of }
+import ../models/rules { checked_allowing_pieces }
+import ../models/sizes { rounding, rows_hold }
 
 // Returns the distances of the rows that there's depth for. The front one touches the open floor.
 fn model_radii(hall: Hall, size: F64) -> List<F64> {

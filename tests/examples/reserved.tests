@@ -1,6 +1,6 @@
 import seats { Hall, Point, Reserved, arrange }
-import ./helpers/requests { groups_of }
-import ./models/rules { checked, distance }
+import ../helpers/requests { groups_of }
+import ../models/rules { checked, distance }
 
 fn hall_with(center: Point, radius: F64, opening: F64 = 180.0) -> Hall {
   Hall { radius: 10.0, opening, reserved: [Reserved { center, radius }] }

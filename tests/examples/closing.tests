@@ -1,9 +1,9 @@
 // Tests rows that are closed up.
 
 import seats { Aisle, Hall, Layout, Point, Reserved, arrange, capacity }
-import ./helpers/answers { angles_in, row_sizes }
-import ./helpers/requests { aisles_between, closed_room, groups_of, room }
-import ./models/rules { angle_of, checked, distance }
+import ../helpers/answers { angles_in, row_sizes }
+import ../helpers/requests { aisles_between, closed_room, groups_of, room }
+import ../models/rules { angle_of, checked, distance }
 
 // Each row is its number of seats and the angle of its last.
 fn expect_rows(layout: Layout, rows: [(Int, F64)], apart: F64 = 0.575) {

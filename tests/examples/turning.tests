@@ -1,8 +1,8 @@
 // Tests that closing up leaves no groups out at the side, across empty floor from the rest.
 
 import seats { Aisle, Hall, Layout, Point, Reserved }
-import ./helpers/requests { aisles_between, closed_room }
-import ./models/rules { angle_of, checked, distance }
+import ../helpers/requests { aisles_between, closed_room }
+import ../models/rules { angle_of, checked, distance }
 
 fn angles_of(group: Int, layout: Layout) -> List<F64> {
   layout.seats.filter(seat => seat.group == group).map(seat => angle_of(seat.center).round_to(1))

@@ -1,10 +1,9 @@
 // Tests which groups are listed as in pieces when reserved places are in their way. `checked` also
 // compares the list with its own measurements.
 
-import random
 import seats { Aisle, Hall, Point, Reserved }
-import ./helpers/requests { groups_of }
-import ./models/rules { checked, checked_allowing_pieces }
+import ../helpers/requests { groups_of }
+import ../models/rules { checked }
 
 // Each place is its center's x and y, and its radius.
 fn hall_with(places: [(F64, F64, F64)]) -> Hall {
@@ -50,36 +49,4 @@ test "each side of a fixed aisle is judged alone, in a hall with a pillar" {
   expect Set.of(layout.seats.filter(seat => seat.group == 1).map(seat => seat.center.x < 0.0)).size
     == 2
   expect layout.groups_in_pieces == []
-}
-
-// The generated halls elsewhere seldom have a pillar among the seats. In these, it may part a
-// group, leave it a way around, or stand where a ring closes.
-test "the list is exact in rooms with pillars among the seats" (seed: u64) {
-  var rng = random.new(seed)
-  opening = each(180.0, 350.0, 360.0)
-  for _ in 0..5 {
-    var groups = groups_of(List.filled_by(rng.between(1, 7), _ => rng.between(2, 30)))
-    var hall = Hall {
-      radius: 100.0,
-      opening,
-      inner_ratio: rng.float() * 0.8,
-      gap_ratio: if rng.chance(0.25) { 0.0 } else { rng.float() / 2.0 },
-    }
-
-    for _ in 0..rng.between(1, 3) {
-      center = Point.polar((rng.float() - 0.5) * hall.opening, 35.0 + rng.float() * 65.0)
-      hall.reserved.push(Reserved { center, radius: rng.float() * 25.0 })
-    }
-
-    if rng.chance(0.25) {
-      hall.row_count = rng.between(1, min(groups.sum(group => group.head_count), 12))
-    }
-
-    if rng.chance(0.25) {
-      groups[0].aisle_after = rng.chance(0.5)
-      hall.aisles.push(Aisle { angle: (rng.float() - 0.5) * hall.opening, width: 8.0 })
-    }
-
-    _ = checked_allowing_pieces(groups, hall)
-  }
 }

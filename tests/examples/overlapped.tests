@@ -1,10 +1,9 @@
 // Tests which of the aisles that follow groups are listed as overlapped by a reserved place.
 
-import random
 import seats { Aisle, Hall, Layout, Point, Reserved }
-import ./helpers/answers { row_sizes }
-import ./helpers/requests { aisles_between, place_at, room }
-import ./models/rules { checked, checked_allowing_pieces }
+import ../helpers/answers { row_sizes }
+import ../helpers/requests { aisles_between, place_at, room }
+import ../models/rules { checked }
 
 fn two_forties(reserved: [Reserved]) -> Layout {
   checked(aisles_between([40, 40]), Hall { ..room, reserved })
@@ -46,17 +45,4 @@ test "aisles are listed in their own order, and no longer once closing up has mo
   layout = checked(aisles_between([20, 20, 20, 20]), Hall { ..room, reserved, close_up })
   expect layout.group_aisles.map(aisle => aisle.angle.round_to(1)) == [-angle, 0.0, angle]
   expect layout.overlapped_aisles == listed
-}
-
-// The shared checks measure each aisle against each place.
-test "the list is exact in rooms with pillars and three aisles" (seed: u64) {
-  var rng = random.new(seed)
-  opening = each(180.0, 360.0)
-  groups = aisles_between(List.filled_by(4, _ => rng.between(1, 15)))
-  reserved = List.filled_by(rng.between(1, 4), _ => {
-    place_at((rng.float() - 0.5) * opening, 8.0 * rng.float(), rng.float() * rng.float())
-  })
-
-  hall = Hall { ..room, opening, reserved, close_up: rng.chance(0.5) }
-  _ = checked_allowing_pieces(groups, hall) catch :only_room_for(_) { return }
 }

@@ -1,6 +1,6 @@
 import seats { Aisle, Hall, Point }
-import ./helpers/requests { groups_of }
-import ./models/rules { angle_of, checked, distance }
+import ../helpers/requests { groups_of }
+import ../models/rules { angle_of, checked, distance }
 
 test "a label is in the middle of its wedge, and an empty group has none" {
   layout = checked(groups_of([200, 0, 200]), Hall { radius: 10.0 })

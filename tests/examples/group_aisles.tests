@@ -1,6 +1,6 @@
 import seats { Aisle, Hall, Point, Reserved, arrange }
-import ./helpers/requests { aisle_after_each, groups_of, room }
-import ./models/rules { checked }
+import ../helpers/requests { aisle_after_each, groups_of, room }
+import ../models/rules { checked }
 
 test "two equal groups get an aisle down the middle" {
   head_count = each(1, 8, 75)

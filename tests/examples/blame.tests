@@ -1,8 +1,8 @@
 // Tests which problem a refusal names, when the request has several.
 
 import seats { Aisle, Hall, Point, Reserved, arrange, capacity }
-import ./helpers/requests { groups_of, room }
-import ./models/rules { checked }
+import ../helpers/requests { groups_of, room }
+import ../models/rules { checked }
 
 const all_bad = Hall {
   radius: -1.0,

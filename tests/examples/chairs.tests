@@ -1,9 +1,9 @@
 // Tests real rooms, whose chairs have a given size.
 
 import seats { Group, Hall, Layout, Point, arrange }
-import ./helpers/answers { refusal_of, row_sizes }
-import ./helpers/requests { aisles_between, arena, choir, cluttered_room, groups_of, room, stage }
-import ./models/rules { checked, distance }
+import ../helpers/answers { refusal_of, row_sizes }
+import ../helpers/requests { aisles_between, arena, choir, cluttered_room, groups_of, room, stage }
+import ../models/rules { checked, distance }
 
 fn rows_for(groups: [Group], hall: Hall) -> Int { checked(groups, hall).row_radii.size }
 

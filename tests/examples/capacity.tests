@@ -1,9 +1,9 @@
 // Tests how many people a room with chairs holds.
 
 import seats { Aisle, Hall, Point, Reserved, arrange, capacity }
-import ./helpers/answers { refusal_of }
-import ./helpers/requests { aisles_between, arena, choir, cluttered_room, groups_of, room, stage }
-import ./models/rules { checked, distance }
+import ../helpers/answers { refusal_of }
+import ../helpers/requests { aisles_between, arena, choir, cluttered_room, groups_of, room, stage }
+import ../models/rules { checked, distance }
 
 test "a capacity counts every row that there's depth for, or those that were asked for" {
   expect capacity(room) == 162
