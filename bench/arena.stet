@@ -1,6 +1,7 @@
 // Times seating 100,000 people on chairs, refusing them, and giving the capacity of their hall.
 
 import seats { Aisle, Group, Hall, Point, Reserved, arrange, capacity }
+import ./timing { blocks, crowd, describe, timed }
 
 const arena = Hall {
   radius: 200.0,
@@ -30,23 +31,11 @@ fn cluttered(hall: Hall) -> Hall {
   Hall { ..hall, aisles, reserved }
 }
 
-fn crowd(head_count: Int, aisle_after: Bool) -> List<Group> {
-  List.filled(100_000 / head_count, Group { name: "Fans", head_count, aisle_after })
-}
-
 // Returns how many people were seated, or how many there's room for.
 fn time_seating(groups: [Group], hall: Hall) -> Int {
-  start = Clock.monotonic()
-  count = arrange(groups, hall).seats.size catch :only_room_for(room) { room }
-  if Clock.monotonic() - start > 1s { panic("100,000 people took more than a second") }
-  count
-}
-
-fn time_capacity(hall: Hall) -> Int {
-  start = Clock.monotonic()
-  count = capacity(hall)
-  if Clock.monotonic() - start > 1s { panic("a capacity took more than a second") }
-  count
+  timed(1s, describe(groups), () => {
+    arrange(groups, hall).seats.size catch :only_room_for(room) { room }
+  })
 }
 
 fn main() {
@@ -65,15 +54,17 @@ fn main() {
   ]
 
   for hall in halls {
-    expected = min(time_capacity(hall), 100_000)
+    expected = min(timed(1s, "a capacity", () => capacity(hall)), 100_000)
     for head_count in [2, 10, 100, 100_000] {
-      if time_seating(crowd(head_count, false), hall) != expected { panic("the count is wrong") }
+      groups = crowd(100_000 / head_count, head_count)
+      if time_seating(groups, hall) != expected { panic("the count is wrong") }
     }
 
-    if time_seating(crowd(1000, true), hall) > expected { panic("aisles made room for more") }
+    if time_seating(blocks(100, 1000), hall) > expected { panic("aisles made room for more") }
   }
 
   for head_count in [2, 100] {
-    if time_seating(crowd(head_count, true), arena) == 100_000 { panic("so many aisles can't fit") }
+    groups = blocks(100_000 / head_count, head_count)
+    if time_seating(groups, arena) == 100_000 { panic("so many aisles can't fit") }
   }
 }

@@ -2,27 +2,19 @@
 
 import random
 import seats { Group, Hall, arrange }
+import ./timing { blocks, describe, timed }
 
 // It has room for 125 aisles.
 const ring = Hall { radius: 200.0, opening: 360.0 }
 
-fn blocks(count: Int, head_count: Int) -> List<Group> {
-  List.filled(count, Group { name: "Block", head_count, aisle_after: true })
+fn time_refusal(groups: [Group], hall: Hall) {
+  timed(1s, "refusing {describe(groups)}", () => expect_no_floor(groups, hall))
 }
 
-fn time_refusal(groups: [Group], hall: Hall) {
-  start = Clock.monotonic()
+fn expect_no_floor(groups: [Group], hall: Hall) {
   _ = arrange(groups, hall) catch problem {
-    if problem is not :no_room | :only_room_for(_) {
-      panic("a hall was refused for another reason")
-    }
-
-    if Clock.monotonic() - start > 1s {
-      Log.line("{groups.size} groups of {groups[0].head_count} took {Clock.monotonic() - start}")
-      panic("a refusal took more than a second")
-    }
-
-    return
+    if problem is :no_room | :only_room_for(_) { return }
+    panic("a hall was refused for another reason")
   }
 
   panic("a hall with no floor was seated")

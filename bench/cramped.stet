@@ -4,25 +4,15 @@
 import math { pi }
 import random
 import seats { Aisle, Group, Hall, Point, Reserved, arrange }
+import ./timing { blocks, crowd, describe, timed }
 
 const half_circle = Hall { radius: 100.0 }
 
-fn crowd(head_count: Int) -> List<Group> { [Group { name: "Fans", head_count }] }
-
-fn blocks(count: Int, head_count: Int) -> List<Group> {
-  List.filled(count, Group { name: "Block", head_count, aisle_after: true })
-}
-
 // Returns whether there was room.
 fn time(kind: Str, groups: [Group], hall: Hall) -> Bool {
-  start = Clock.monotonic()
-  seat_count = arrange(groups, hall).seats.size catch :no_room { 0 }
-  if Clock.monotonic() - start > 5s {
-    Log.line("{kind}: {groups.size} groups of {groups[0].head_count}")
-    panic("a hall took more than five seconds")
-  }
-
-  seat_count > 0
+  timed(5s, "{kind} with {describe(groups)}", () => {
+    (arrange(groups, hall).seats.size catch :no_room { 0 }) > 0
+  })
 }
 
 // Each hall leaves about this much floor to spare, or is short of that much if it's negative.
@@ -37,9 +27,9 @@ fn time_each_kind(spare: F64, head_count: Int) {
   })
 
   outcomes = [
-    time("a reserved middle", crowd(head_count), Hall { ..half_circle, reserved: [middle] }),
-    time("a wide aisle", crowd(head_count), Hall { ..half_circle, aisles: [aisle] }),
-    time("a passage", crowd(head_count), Hall { ..half_circle, reserved: walls }),
+    time("a reserved middle", crowd(1, head_count), Hall { ..half_circle, reserved: [middle] }),
+    time("a wide aisle", crowd(1, head_count), Hall { ..half_circle, aisles: [aisle] }),
+    time("a passage", crowd(1, head_count), Hall { ..half_circle, reserved: walls }),
     time("aisles after groups", blocks(21, head_count / 21), Hall {
       ..half_circle,
       group_aisle_width: 2.0 * (100.0 - spare) * (pi / 40.0).sin(),

@@ -1,6 +1,7 @@
 // Times 100,000 seats in groups of many sizes, since small groups take more searching.
 
-import seats { Group, Hall, Point, Reserved, arrange }
+import seats { Hall, Point, Reserved, arrange }
+import ./timing { crowd, describe, timed }
 
 const plain = Hall { radius: 100.0 }
 
@@ -13,17 +14,14 @@ const blocked = Hall {
 fn main() {
   for hall in [plain, Hall { ..plain, row_count: 300 }, blocked, Hall { ..blocked, row_count: 1 }] {
     for head_count in [2, 10, 100, 50_000, 100_000] {
-      groups = List.filled(100_000 / head_count, Group { name: "Fans", head_count })
-      start = Clock.monotonic()
-      layout = arrange(groups, hall)
+      groups = crowd(100_000 / head_count, head_count)
+      layout = timed(1s, describe(groups), () => arrange(groups, hall))
       if layout.seats.size != 100_000 { panic("some seats are missing") }
       if hall.reserved.is_empty() {
         if not layout.groups_in_pieces.is_empty() { panic("a group is in pieces") }
       } else if groups.size == 1 and layout.groups_in_pieces != [0] {
         panic("a group that's parted isn't listed")
       }
-
-      if Clock.monotonic() - start > 1s { panic("100,000 seats took more than a second") }
     }
   }
 }
