@@ -1,6 +1,7 @@
 // Gives out the seats of one setting, and judges whether that chart may replace another.
 
 import ./angles { Angle, half_turn, separation }
+import ./closeness { Closeness }
 import ./floor { Floor, Row }
 import ./labels
 import ./pieces
@@ -17,7 +18,7 @@ pub data Venue { floor: read Floor, seat_kind: SeatKind, rows: [Row], head_count
 pub data Chart {
   group_aisles: List<Angle>,
   places: List<Place>,
-  close_angles: List<Int>,
+  closeness: Closeness,
   groups_in_pieces: List<Int>,
   // The labels should be in order, and no seating was found in which they are.
   is_out_of_order: Bool,
@@ -38,7 +39,7 @@ pub fn Venue.chart(self, setting: Setting) -> Chart {
   if @floor.group_aisle_half_width is not none and @floor.is_ring() { group_aisles.push(half_turn) }
 
   aisles = group_aisles + @floor.aisles.map(aisle => aisle.angle)
-  close_angles = pieces.close_angles(
+  closeness = Closeness.of(
     setting.rows,
     aisles,
     @floor,
@@ -49,7 +50,7 @@ pub fn Venue.chart(self, setting: Setting) -> Chart {
   var places = sweep(setting.rows, @head_counts, aisles, place_reaches_a_row)
   var is_out_of_order = not place_reaches_a_row and not labels.are_in_order(places)
   if is_out_of_order
-      and reorder(places, setting.rows, @head_counts, aisles, close_angles) is some(reordered) {
+      and reorder(places, setting.rows, @head_counts, aisles, closeness) is some(reordered) {
     places = reordered
     is_out_of_order = false
   }
@@ -64,8 +65,8 @@ pub fn Venue.chart(self, setting: Setting) -> Chart {
     place.row < @rows.size and @floor.is_safe_at(place.angle, @rows[place.row], @seat_kind.radius())
   }
 
-  groups_in_pieces = pieces.groups_in_pieces(places, close_angles)
-  Chart { group_aisles, places, close_angles, groups_in_pieces, is_out_of_order }
+  groups_in_pieces = pieces.groups_in_pieces(places, closeness)
+  Chart { group_aisles, places, closeness, groups_in_pieces, is_out_of_order }
 }
 
 // Decides whether a chart may replace another, once seats have been moved. It may only part groups
@@ -104,8 +105,7 @@ pub spec fn Venue.seats_everyone(self, chart: Chart) -> Bool {
     and is_in_order(chart.places)
     and keep_to_sides(chart.places, chart.group_aisles, @floor)
     and every group: Int {
-      chart.groups_in_pieces.has(group)
-        == pieces.is_in_pieces(group, chart.places, chart.close_angles)
+      chart.groups_in_pieces.has(group) == pieces.is_in_pieces(group, chart.places, chart.closeness)
     }
 }
 

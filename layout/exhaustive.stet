@@ -2,6 +2,7 @@
 // one whose seats are only close across the line where a ring closes.
 
 import ./angles { Angle }
+import ./closeness { Closeness }
 import ./labels
 import ./progress { Progress, no_seat }
 import ./reach { are_joined }
@@ -17,7 +18,7 @@ type Search {
   // Everyone keeps the group and the side of the aisles that they have here.
   swept: [Place],
   aisles: [Angle],
-  close_angles: [Int],
+  closeness: read Closeness,
   // For each side, how ragged an edge may be in each row.
   leeways: Map<Size, List<Int>>,
   progress: Progress,
@@ -31,14 +32,14 @@ pub fn try_every_seating(
   rows: [SeatRow],
   sections: [Section],
   aisles: [Angle],
-  close_angles: [Int],
+  closeness: Closeness,
 ) -> List<Size>? {
   var leeways = Map<Size, List<Int>>()
   for index, places in swept.chunks_by(place => place.side) {
     leeways[places[0].side] = Standard.lone_seats_anywhere.limits(sections[index].rows).leeways
   }
 
-  var search = Search { swept, aisles, close_angles, leeways, progress: Progress.new(rows) }
+  var search = Search { swept, aisles, closeness, leeways, progress: Progress.new(rows) }
   var first_untried = 0
   for _ in 0..effort / (swept.size + rows.size) {
     if search.next_place(first_untried) is some(place) {
@@ -93,8 +94,8 @@ fn Search.is_wedge(self, part: [Place]) -> Bool {
   if part.any(place => place.angle - leeways[place.row] >= line) { return false }
 
   rows = part.chunks_by(place => place.row).map(run => @progress.last_taken(run[0].row, run.size))
-  for i in 1..rows.size {
-    if not are_joined(rows[i - 1], rows[i], @close_angles[2 * (part[0].row + i) - 1]) {
+  for i in 0..rows.size - 1 {
+    if not are_joined(rows[i], rows[i + 1], @closeness.to_next_row[part[0].row + i]) {
       return false
     }
   }

@@ -1,21 +1,17 @@
 // Finds the groups that don't sit together. It looks only at who ended up where, so it doesn't
 // matter which standard the search settled for, or whether it gave up.
 
-import ./angles { Angle, separation }
-import ./floor { Floor }
+import ./angles { Angle }
+import ./closeness { Closeness }
 import ./reach { is_together, sits_together }
-import ./sections { SeatRow, side_of }
-import ./standards { close_angle, close_angle_along }
 import ./sweep { Place, is_in_order }
 
 // Returns the groups whose seats on some side of the aisles aren't together, in order.
-pub fn groups_in_pieces(places: [Place], close_angles: [Int]) -> List<Int> {
+pub fn groups_in_pieces(places: [Place], closeness: Closeness) -> List<Int> {
   require places.is_sorted_by(place => place.side)
   proved require is_in_order(places)
 
-  claim every group: Int {
-    result.has(group) == is_in_pieces(group, places, close_angles)
-  }
+  claim every group: Int { result.has(group) == is_in_pieces(group, places, closeness) }
 
   var groups = List<Int>(), start = 0, scratch = List<List<Angle>>()
   for last, place in places {
@@ -28,7 +24,7 @@ pub fn groups_in_pieces(places: [Place], close_angles: [Int]) -> List<Int> {
 
     invariant every group: Int {
       groups.has(group) == any seen in places[..start] {
-        seen.group == group and not sits_together(part_of(seen, places), close_angles)
+        seen.group == group and not sits_together(part_of(seen, places), closeness)
       }
     }
 
@@ -43,7 +39,7 @@ pub fn groups_in_pieces(places: [Place], close_angles: [Int]) -> List<Int> {
       part_is_whole(member, places, start, last + 1)
     }
 
-    if not is_together(part, close_angles, edit scratch) and groups.last() != place.group {
+    if not is_together(part, closeness, edit scratch) and groups.last() != place.group {
       groups.push(place.group)
     }
 
@@ -54,9 +50,9 @@ pub fn groups_in_pieces(places: [Place], close_angles: [Int]) -> List<Int> {
 }
 
 // On some side of the aisles, the group's seats don't sit together.
-pub spec fn is_in_pieces(group: Int, places: [Place], close_angles: [Int]) -> Bool {
+pub spec fn is_in_pieces(group: Int, places: [Place], closeness: Closeness) -> Bool {
   any place in places {
-    place.group == group and not sits_together(part_of(place, places), close_angles)
+    place.group == group and not sits_together(part_of(place, places), closeness)
   }
 }
 
@@ -70,38 +66,4 @@ proof fn part_is_whole(member: Place, places: [Place], start: Int, end: Int) {
   require 0 <= start <= end <= places.size
   require every i, other in places { is_same_part(other, member) == (start <= i < end) }
   claim part_of(member, places) == places[start..end]
-}
-
-// Returns the angles within which two seats are two spacings apart or less. The one for seats in
-// the same row or adjoining rows is at the sum of their row numbers.
-pub fn close_angles(
-  rows: [SeatRow],
-  aisles: [Angle],
-  floor: Floor,
-  diameter: F64,
-  row_spacing: F64,
-) -> List<Int> {
-  gaps =
-    rows.map(row => widest_gap(row, aisles + floor.places_reaching(row.radius, diameter / 2.0)))
-  List.filled_by(2 * rows.size - 1, sum => {
-    row = sum / 2
-    if sum % 2 == 0 {
-      close_angle_along(rows[row], gaps[row], row_spacing)
-    } else {
-      close_angle(rows[row], gaps[row], rows[row + 1], gaps[row + 1])
-    }
-  })
-}
-
-// Returns the widest angle between neighbors that have no obstacle between them, or else 0.
-fn widest_gap(row: SeatRow, obstacles: [Angle]) -> Int {
-  var widest = 0
-  for i in 1..row.angles.size {
-    (left, right) = (row.angles[i - 1], row.angles[i])
-    if separation(left, right) > widest and side_of(left, obstacles) == side_of(right, obstacles) {
-      widest = separation(left, right)
-    }
-  }
-
-  widest
 }

@@ -1,5 +1,4 @@
 import ./angles { half_turn }
-import ./floor { drawn_diameter }
 
 // Each seat is its group, side, row and angle. Seats are close if they're within 10 ticks.
 fn in_pieces(seats: [(Size, Size, Size, Angle)]) -> List<Int> {
@@ -8,7 +7,8 @@ fn in_pieces(seats: [(Size, Size, Size, Angle)]) -> List<Int> {
     places.push(Place { group, row, number: places.count(place => place.row == row), angle, side })
   }
 
-  groups_in_pieces(places, List.filled(7, 10))
+  closeness = Closeness { along_row: List.filled(4, 10), to_next_row: List.filled(3, 10) }
+  groups_in_pieces(places, closeness)
 }
 
 test "adjoining rows need one pair of seats that's close" {
@@ -35,17 +35,4 @@ test "seats may be close around the back of the hall" {
   row = each(0, 1)
   expect in_pieces([(0, 0, 0, 5 - half_turn), (0, 0, row, half_turn - 5)]) == []
   expect in_pieces([(0, 0, 0, 5 - half_turn), (0, 0, row, half_turn - 6)]) == [0]
-}
-
-test "a gap across an aisle isn't a spacing" {
-  row = SeatRow { radius: 1.0, step: 10, angles: [-60, -50, 50, 70] }
-  expect widest_gap(row, []) == 100
-  expect widest_gap(row, [0]) == 20
-}
-
-test "neighbors are close, even if they're only a few ticks apart" {
-  gap = each(1..20)
-  row = SeatRow { radius: 1.0, step: 1, angles: [0, gap] }
-  floor = Floor { half_opening: half_turn, inner_radius: 0.0, gap: 0.0 }
-  expect close_angles([row], [], floor, drawn_diameter(2), drawn_diameter(2))[0] >= gap
 }

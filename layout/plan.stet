@@ -9,6 +9,7 @@ import ./capacity { capacity_of, is_refused, is_verdict, room_for, usable_rows }
 import ./chairs { Chairs, rows_keep_spacing }
 import ./chart { Chart, Venue, keep_to_sides }
 import ./closed_chart { closed_chart }
+import ./closeness { Closeness }
 import ./floor { Floor, Row, SeatSize, Strip, drawn_diameter, grains_per_radius, widest_proved_gap }
 import ./pieces
 import ./request
@@ -26,8 +27,7 @@ pub data Plan {
   // Where the aisles that follow groups are, in clockwise order.
   group_aisles: List<Angle>,
   places: List<Place>,
-  // The angles within which seats are close, as `pieces.close_angles` lists them.
-  close_angles: List<Int>,
+  closeness: Closeness,
   groups_in_pieces: List<Int>,
 } where every aisle in group_aisles { aisle.abs() <= floor.half_opening }
 
@@ -150,7 +150,7 @@ pub fn plan_for(groups: [Group], hall: Hall) -> Plan fails Problem {
   claim if succeeds {
     every group: Int {
       result.groups_in_pieces.has(group)
-        == pieces.is_in_pieces(group, result.places, result.close_angles)
+        == pieces.is_in_pieces(group, result.places, result.closeness)
     }
   }
 
@@ -171,13 +171,13 @@ pub fn plan_for(groups: [Group], hall: Hall) -> Plan fails Problem {
   aisles = place_aisles(rows, blocs)
   spread = Setting { rows: seating.set_out(rows, blocs, aisles), group_aisles: aisles }
   venue = Venue { floor, seat_kind, rows, head_counts }
-  Chart { group_aisles, places, close_angles, groups_in_pieces, .. } = if hall.close_up {
+  Chart { group_aisles, places, closeness, groups_in_pieces, .. } = if hall.close_up {
     closed_chart(venue, spread)
   } else {
     venue.chart(spread)
   }
 
-  Plan { floor, blocs, seat_kind, rows, group_aisles, places, close_angles, groups_in_pieces }
+  Plan { floor, blocs, seat_kind, rows, group_aisles, places, closeness, groups_in_pieces }
 }
 
 // The rows are the ones that were asked for, or else the fewest that have room. There's depth for

@@ -4,7 +4,7 @@
 part proofs/reach
 
 import ./angles { Angle, full_turn, separation }
-import ./standards { any_close }
+import ./closeness { Closeness, any_close }
 import ./sweep { Place }
 
 // Seats along one row, in clockwise order, each of which is close to the next.
@@ -12,31 +12,35 @@ data Run { row: Size, angles: [Angle] }
 
 pub spec data Walk { stops: List<Place> }
 
-pub spec fn sits_together(seats: [Place], close_angles: [Int]) -> Bool {
+pub spec fn sits_together(seats: [Place], closeness: Closeness) -> Bool {
   every from in seats {
-    every to in seats { can_reach(from, to, seats, close_angles) }
+    every to in seats { can_reach(from, to, seats, closeness) }
   }
 }
 
-pub spec fn can_reach(from: Place, to: Place, seats: [Place], close_angles: [Int]) -> Bool {
+pub spec fn can_reach(from: Place, to: Place, seats: [Place], closeness: Closeness) -> Bool {
   opaque
 
-  any walk: Walk { leads(walk, from, to, seats, close_angles) }
+  any walk: Walk { leads(walk, from, to, seats, closeness) }
 }
 
-pub spec fn leads(walk: Walk, from: Place, to: Place, seats: [Place], close_angles: [Int]) -> Bool {
+pub spec fn leads(
+  walk: Walk,
+  from: Place,
+  to: Place,
+  seats: [Place],
+  closeness: Closeness,
+) -> Bool {
   stops = walk.stops
   stops.size > 0
     and stops[0] == from
     and stops[stops.size - 1] == to
     and every stop in stops { seats.has(stop) }
-    and every i in 1..stops.size { are_close(stops[i - 1], stops[i], close_angles) }
+    and every i in 1..stops.size { are_close(stops[i - 1], stops[i], closeness) }
 }
 
-pub spec fn are_close(a: Place, b: Place, close_angles: [Int]) -> Bool {
-  (a.row - b.row).abs() <= 1
-    and close_angles.get(a.row + b.row) is some(limit)
-    and separation(a.angle, b.angle) <= limit
+pub spec fn are_close(a: Place, b: Place, closeness: Closeness) -> Bool {
+  closeness.limit_for(a.row, b.row) is some(limit) and separation(a.angle, b.angle) <= limit
 }
 
 // Each row's seats come in clockwise order.
@@ -47,15 +51,15 @@ pub spec fn is_clockwise(seats: [Place]) -> Bool {
 }
 
 // `rows` is space to sort the seats by row, which saves allocating it for every small group.
-pub fn is_together(seats: [Place], close_angles: [Int], edit rows: List<List<Angle>>) -> Bool {
+pub fn is_together(seats: [Place], closeness: Closeness, edit rows: List<List<Angle>>) -> Bool {
   proved require is_clockwise(seats)
 
-  claim result == sits_together(seats, close_angles)
+  claim result == sits_together(seats, closeness)
 
   (front, back) = sort_into_rows(seats, edit rows)
-  runs = runs_of(rows[..back - front + 1], front, close_angles)
-  proof runs_hold_seats(runs, rows[..back - front + 1], front, seats, close_angles)
-  reaches_every_run(runs, close_angles, proof_only(seats))
+  runs = runs_of(rows[..back - front + 1], front, closeness)
+  proof runs_hold_seats(runs, rows[..back - front + 1], front, seats, closeness)
+  reaches_every_run(runs, closeness, proof_only(seats))
 }
 
 // Returns the seats' front and back rows, and puts their angles in `rows`, from the front one on.
@@ -86,10 +90,10 @@ fn sort_into_rows(seats: [Place], edit rows: List<List<Angle>>) -> (Size, Size) 
 }
 
 // Breaks each row wherever neighbors aren't close.
-fn runs_of(rows: [List<Angle>], front: Size, close_angles: [Int]) -> List<Run> {
+fn runs_of(rows: [List<Angle>], front: Size, closeness: Closeness) -> List<Run> {
   proved require every angles in rows { is_rising(angles) }
 
-  claim are_runs(result, close_angles)
+  claim are_runs(result, closeness)
   claim every row: Int {
     every angle: Angle {
       has_seat(result, row, angle)
@@ -98,17 +102,17 @@ fn runs_of(rows: [List<Angle>], front: Size, close_angles: [Int]) -> List<Run> {
   }
 
   var runs = List<Run>()
-  for index, angles in rows { add_runs(edit runs, front + index, angles, close_angles) }
+  for index, angles in rows { add_runs(edit runs, front + index, angles, closeness) }
   runs
 }
 
-fn add_runs(edit runs: List<Run>, row: Size, angles: [Angle], close_angles: [Int]) {
+fn add_runs(edit runs: List<Run>, row: Size, angles: [Angle], closeness: Closeness) {
   from angles
 
-  proved require is_rising(angles) and are_runs(runs, close_angles)
+  proved require is_rising(angles) and are_runs(runs, closeness)
   proved require every run in runs { run.row < row }
 
-  claim are_runs(runs, close_angles)
+  claim are_runs(runs, closeness)
   claim every other: Int {
     every angle: Angle {
       has_seat(runs, other, angle)
@@ -118,7 +122,7 @@ fn add_runs(edit runs: List<Run>, row: Size, angles: [Angle], close_angles: [Int
 
   var start = 0
   for last, angle in angles {
-    invariant last == angles.size or is_unbroken(row, angles[start..last + 1], close_angles)
+    invariant last == angles.size or is_unbroken(row, angles[start..last + 1], closeness)
     invariant every run in runs {
       run.row < row
         or (run.row == row
@@ -132,7 +136,7 @@ fn add_runs(edit runs: List<Run>, row: Size, angles: [Angle], close_angles: [Int
       }
     }
 
-    if angles.get(last + 1) is some(next) and next - angle <= close_angles[2 * row] { continue }
+    if angles.get(last + 1) is some(next) and next - angle <= closeness.along_row[row] { continue }
 
     runs.push(Run { row, angles: angles[start..last + 1] })
     start = last + 1
@@ -140,14 +144,14 @@ fn add_runs(edit runs: List<Run>, row: Size, angles: [Angle], close_angles: [Int
 }
 
 // Spreads out from the first run, to each that has a seat close to one that's been reached.
-fn reaches_every_run(runs: [Run], close_angles: [Int], seats: ProofOnly<[Place]>) -> Bool {
-  proved require runs.size > 0 and are_runs_of(runs, seats, close_angles)
+fn reaches_every_run(runs: [Run], closeness: Closeness, seats: ProofOnly<[Place]>) -> Bool {
+  proved require runs.size > 0 and are_runs_of(runs, seats, closeness)
 
-  claim result == sits_together(seats, close_angles)
+  claim result == sits_together(seats, closeness)
 
-  proof run_is_together(runs[0], seats, close_angles)
+  proof run_is_together(runs[0], seats, closeness)
   if runs.size == 1 {
-    proof all_are_reached(runs, seats, close_angles)
+    proof all_are_reached(runs, seats, closeness)
     return true
   }
 
@@ -158,11 +162,11 @@ fn reaches_every_run(runs: [Run], close_angles: [Int], seats: ProofOnly<[Place]>
     invariant reached.size == runs.size and reached[0]
     invariant every index in to_visit { index < runs.size and reached[index] }
     invariant every i, run in runs {
-      if reached[i] { leads_to(runs[0], run, seats, close_angles) }
+      if reached[i] { leads_to(runs[0], run, seats, closeness) }
     }
 
     invariant every i in 0..runs.size {
-      if reached[i] and not to_visit.has(i) { has_spread(i, reached, runs, close_angles) }
+      if reached[i] and not to_visit.has(i) { has_spread(i, reached, runs, closeness) }
     }
 
     run = runs[from]
@@ -180,25 +184,25 @@ fn reaches_every_run(runs: [Run], close_angles: [Int], seats: ProofOnly<[Place]>
       }
 
       invariant every i, other in runs {
-        if reached[i] { leads_to(runs[0], other, seats, close_angles) }
+        if reached[i] { leads_to(runs[0], other, seats, closeness) }
       }
 
-      invariant every i in 0..to { reached[i] or not touches(run, runs[i], close_angles) }
+      invariant every i in 0..to { reached[i] or not touches(run, runs[i], closeness) }
 
       other = runs[to]
       if reached[to]
-          or not are_joined(run.angles, other.angles, close_angles[run.row + other.row]) {
+          or not are_joined(run.angles, other.angles, closeness.between(run.row, other.row)) {
         continue
       }
 
-      proof leads_on(runs[0], run, other, seats, close_angles)
+      proof leads_on(runs[0], run, other, seats, closeness)
       reached[to] = true
       to_visit.push(to)
     }
   }
 
-  proof all_are_reached(runs, seats, close_angles)
-  proof some_are_cut_off(runs, reached, seats, close_angles)
+  proof all_are_reached(runs, seats, closeness)
+  proof some_are_cut_off(runs, reached, seats, closeness)
   not reached.has(false)
 }
 

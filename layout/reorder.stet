@@ -2,6 +2,7 @@
 // is in order by itself, but where rows have few seats, one seat can take a group across the hall.
 
 import ./angles { Angle }
+import ./closeness { Closeness }
 import ./exhaustive { try_every_seating }
 import ./labels { Labels, most_lag }
 import ./pieces { groups_in_pieces }
@@ -16,23 +17,23 @@ pub fn reorder(
   rows: [SeatRow],
   head_counts: [Size],
   aisles: [Angle],
-  close_angles: [Int],
+  closeness: Closeness,
 ) -> List<Place>? {
   claim if result is some(places) { is_seating(places, rows, head_counts, aisles) }
 
   sections = divide(rows, head_counts, aisles)
   wedges = take_seats(search_sections(swept, sections), rows, head_counts, aisles)
-  if is_mended(wedges, close_angles) { return wedges }
+  if is_mended(wedges, closeness) { return wedges }
 
-  order = try try_every_seating(swept, rows, sections, aisles, close_angles)
+  order = try try_every_seating(swept, rows, sections, aisles, closeness)
   places = take_seats(order, rows, head_counts, aisles)
-  if is_mended(places, close_angles) { places } else { none }
+  if is_mended(places, closeness) { places } else { none }
 }
 
-fn is_mended(places: [Place], close_angles: [Int]) -> Bool {
+fn is_mended(places: [Place], closeness: Closeness) -> Bool {
   proved require is_in_order(places)
 
-  labels.are_in_order(places) and groups_in_pieces(places, close_angles).is_empty()
+  labels.are_in_order(places) and groups_in_pieces(places, closeness).is_empty()
 }
 
 // Returns the row of each seat in the order that they're taken. A section stays as it was if it's

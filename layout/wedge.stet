@@ -1,9 +1,10 @@
 // Seats one group in a section, so that it sits together.
 
 import ./angles { Angle }
+import ./closeness { any_close, has_close_pair }
 import ./progress { Progress, Reach, no_seat }
 import ./sections { Part }
-import ./standards { Limits, any_close, has_close_pair }
+import ./standards { Limits }
 
 // Changes which seats a wedge prefers, so that another try comes out differently.
 pub data Nudge {
@@ -130,7 +131,7 @@ fn is_within(limits: Limits, progress: Progress, part: Part, reach: Reach) -> Bo
     if seats[seats.size - 1] - limits.leeways[row] >= line { return false }
     if row < reach.back {
       behind = progress.last_taken(row + 1, counts[row + 1 - reach.front])
-      if not any_close(seats, behind, limits.close_angles[row]) { return false }
+      if not any_close(seats, behind, limits.to_next_row[row]) { return false }
     }
   }
 
@@ -154,7 +155,7 @@ spec fn keeps_edge(limits: Limits, progress: Progress, part: Part, row: Int) -> 
 }
 
 spec fn joins_next(limits: Limits, progress: Progress, part: Part, row: Int) -> Bool {
-  limits.close_angles.get(row) is some(limit)
+  limits.to_next_row.get(row) is some(limit)
     and has_close_pair(seats_in(progress, part, row), seats_in(progress, part, row + 1), limit)
 }
 
