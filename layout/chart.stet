@@ -3,7 +3,7 @@
 import ./angles { Angle, half_turn, separation }
 import ./closeness { Closeness }
 import ./floor { Floor, Row }
-import ./labels
+import ./label_order
 import ./pieces
 import ./reorder { reorder }
 import ./seat_kind { SeatKind }
@@ -48,7 +48,7 @@ pub fn Venue.chart(self, setting: Setting) -> Chart {
   )
   place_reaches_a_row = @place_reaches_a_row()
   var places = sweep(setting.rows, @head_counts, aisles, place_reaches_a_row)
-  var is_out_of_order = not place_reaches_a_row and not labels.are_in_order(places)
+  var is_out_of_order = not place_reaches_a_row and not label_order.are_in_order(places)
   if is_out_of_order
       and reorder(places, setting.rows, @head_counts, aisles, closeness) is some(reordered) {
     places = reordered

@@ -3,11 +3,11 @@
 
 import ./angles { Angle }
 import ./closeness { Closeness }
-import ./labels
+import ./label_order
 import ./progress { Progress, no_seat }
 import ./reach { are_joined }
 import ./sections { SeatRow, Section, side_of }
-import ./standards { Standard }
+import ./standards { Purpose }
 import ./sweep { Place }
 
 // Taking a seat may mean looking at all the others and at every row, so a larger hall gets fewer
@@ -34,9 +34,11 @@ pub fn try_every_seating(
   aisles: [Angle],
   closeness: Closeness,
 ) -> List<Size>? {
+  // Stricter standards have been searched already, and their seatings all meet this one too.
+  standard = Purpose.labels_in_order.loosest
   var leeways = Map<Size, List<Int>>()
   for index, places in swept.chunks_by(place => place.side) {
-    leeways[places[0].side] = Standard.lone_seats_anywhere.limits(sections[index].rows).leeways
+    leeways[places[0].side] = standard.limits(sections[index].rows).leeways
   }
 
   var search = Search { swept, aisles, closeness, leeways, progress: Progress.new(rows) }
@@ -85,7 +87,7 @@ fn Search.may_go_on(self) -> Bool {
   if next is some(person) and is_same_part(last, person) { return true }
 
   start = (@seated.find_last_where(place => not is_same_part(place, last)) else -1) + 1
-  @is_wedge(@seated[start..]) and (next?.group == last.group or labels.are_in_order(@seated))
+  @is_wedge(@seated[start..]) and (next?.group == last.group or label_order.are_in_order(@seated))
 }
 
 // No place reaches a row here, so neighbors are always close, and only rows have to be joined.

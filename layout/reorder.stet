@@ -4,10 +4,10 @@
 import ./angles { Angle }
 import ./closeness { Closeness }
 import ./exhaustive { try_every_seating }
-import ./labels { Labels, most_lag }
+import ./label_order { LabelOrder, most_lag }
 import ./pieces { groups_in_pieces }
 import ./sections { SeatRow, Section, divide }
-import ./standards { Standard }
+import ./standards { Purpose }
 import ./sweep { Place, is_in_order, is_seating, take_seats }
 import ./together { seat_together }
 
@@ -33,7 +33,7 @@ pub fn reorder(
 fn is_mended(places: [Place], closeness: Closeness) -> Bool {
   proved require is_in_order(places)
 
-  labels.are_in_order(places) and groups_in_pieces(places, closeness).is_empty()
+  label_order.are_in_order(places) and groups_in_pieces(places, closeness).is_empty()
 }
 
 // Returns the row of each seat in the order that they're taken. A section stays as it was if it's
@@ -41,7 +41,7 @@ fn is_mended(places: [Place], closeness: Closeness) -> Bool {
 fn search_sections(swept: [Place], sections: [Section]) -> List<Size> {
   var order = List<Size>()
   for index, places in swept.chunks_by(place => place.side) {
-    found = if labels.are_in_order(places) { none } else { seat_in_order(sections[index]) }
+    found = if label_order.are_in_order(places) { none } else { seat_in_order(sections[index]) }
     order.append(found else places.map(place => place.row))
   }
 
@@ -50,9 +50,9 @@ fn search_sections(swept: [Place], sections: [Section]) -> List<Size> {
 
 // The straightest edges come first, and then labels that don't lag at all.
 fn seat_in_order(section: Section) -> List<Size>? {
-  for standard in Standard.all.filter(each => each is not :far_rows_allowed) {
+  for standard in Purpose.labels_in_order.standards() {
     for lag in [0.0, most_lag] {
-      if seat_together(section, standard, Labels.new(lag)) is some(order) { return order }
+      if seat_together(section, standard, LabelOrder.new(lag)) is some(order) { return order }
     }
   }
 

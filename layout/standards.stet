@@ -17,9 +17,19 @@ pub table Standard    | patience: Int {
   far_rows_allowed    | 30
 }
 
-// If a place reaches a row, the gap between two seats may be that place, and no measure of a seat.
-pub fn to_try(place_reaches_a_row: Bool) -> List<Standard> {
-  Standard.all.filter(standard => not place_reaches_a_row or standard is :one_step | :two_steps)
+// What a search is for, and the loosest standard that it may settle for.
+pub table Purpose | loosest: Standard {
+  // No place reaches a row, so all that can keep a group together is tried.
+  open_rows       | :far_rows_allowed
+  // The gap between two seats may be a reserved place, and is then no measure of a seat.
+  beside_places   | :two_steps
+  // This seating is only used if every group sits together, and one that spans far rows doesn't.
+  labels_in_order | :lone_seats_anywhere
+}
+
+// Returns the standards to try, with the strictest first.
+pub fn Purpose.standards(self) -> List<Standard> {
+  Standard.all.filter(standard => Int(standard) <= Int(@loosest))
 }
 
 // A standard, worked out as angles for the rows of one section.

@@ -3,7 +3,7 @@
 import ./angles { Angle }
 import ./progress { Progress, Reach, no_seat }
 import ./sections { Part, SeatRow, Section, divide, side_of }
-import ./standards { Standard }
+import ./standards { Purpose }
 import ./together { seat_together }
 import ./wedge { Nudge, seat_as_wedge }
 
@@ -21,8 +21,8 @@ pub fn sweep(
 ) -> List<Place> {
   claim is_seating(result, rows, head_counts, aisles)
 
-  to_try = standards.to_try(place_reaches_a_row)
-  order = divide(rows, head_counts, aisles).flat_map(section => fill(section, to_try))
+  purpose: Purpose = if place_reaches_a_row { :beside_places } else { :open_rows }
+  order = divide(rows, head_counts, aisles).flat_map(section => fill(section, purpose))
   take_seats(order, rows, head_counts, aisles)
 }
 
@@ -91,13 +91,13 @@ pub spec fn is_seat_of(place: Place, rows: [SeatRow]) -> Bool {
 }
 
 // Returns the row of each of the section's seats, in the order that they're taken.
-fn fill(section: Section, to_try: [Standard]) -> List<Size> {
-  for standard in to_try {
+fn fill(section: Section, purpose: Purpose) -> List<Size> {
+  for standard in purpose.standards() {
     if seat_together(section, standard) is some(order) { return order }
   }
 
   // Some group can't sit together, as when a reserved place is in its way. The others still may.
-  limits = to_try[to_try.size - 1].limits(section.rows)
+  limits = purpose.loosest.limits(section.rows)
   straight = Nudge.straight(section.rows.size)
   var progress = Progress.new(section.rows)
   for part in section.parts {

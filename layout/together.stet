@@ -3,7 +3,7 @@
 // search goes back a little and seats those before it differently.
 
 import random
-import ./labels { Labels }
+import ./label_order { LabelOrder }
 import ./progress { Progress }
 import ./sections { Part, SeatRow, Section }
 import ./standards { Limits, Standard, gap }
@@ -17,17 +17,17 @@ const look_back = 4
 const spare_seats = 3000
 
 // Returns the row of each seat in the order that they're taken, if it finds a way. If it's given
-// labels to follow, a part that they don't admit counts as stuck too.
+// an order of labels to keep, a part that it doesn't admit counts as stuck too.
 pub fn seat_together(
   section: Section,
   standard: Standard,
-  take labels: Labels? = none,
+  take label_order: LabelOrder? = none,
 ) -> List<Size>? {
   (rows, parts) = (section.rows, section.parts)
   (limits, straight) = (standard.limits(rows), Nudge.straight(rows.size))
   var progress = Progress.new(rows)
   var stuck =
-    seat_parts(edit progress, edit labels, parts, limits, straight) else return progress.order
+    seat_parts(edit progress, edit label_order, parts, limits, straight) else return progress.order
 
   // The seed is fixed, so a request always gets the same layout.
   var rng = random.new(0)
@@ -39,7 +39,7 @@ pub fn seat_together(
     effort_before = progress.effort
     is_past = seat_parts(
       edit progress,
-      edit labels,
+      edit label_order,
       parts[..stuck + 1],
       limits,
       random_nudge(edit rng, rows),
@@ -48,8 +48,8 @@ pub fn seat_together(
 
     // The parts after it aren't nudged, so their edges stay straight.
     if is_past {
-      stuck =
-        seat_parts(edit progress, edit labels, parts, limits, straight) else return progress.order
+      stuck = seat_parts(edit progress, edit label_order, parts, limits, straight)
+        else return progress.order
     }
   }
 
@@ -59,14 +59,14 @@ pub fn seat_together(
 // Seats those of the parts that aren't seated yet. If it gets stuck, it returns that part's index.
 fn seat_parts(
   edit progress: Progress,
-  edit labels: Labels?,
+  edit label_order: LabelOrder?,
   parts: [Part],
   limits: Limits,
   nudge: Nudge,
 ) -> Size? {
   for index in parts.partition_point(part => part.end <= progress.order.size)..parts.size {
     if not seat_as_wedge(edit progress, parts[index], limits, nudge) { return index }
-    if edit labels is some(so_far) and not so_far.admit(progress, parts, index) {
+    if edit label_order is some(so_far) and not so_far.admit(progress, parts, index) {
       progress.undo_to(parts[index].start)
       return index
     }

@@ -62,6 +62,13 @@ test "tiny groups keep their seats if their labels are only a little out of orde
   expect label_angles(layout) == [-72.4, -37.8, 5.8, 42.3, 36.3, 69.4]
 }
 
+// Every label is at 0 but for rounding, so this depends on the order in which angles are added up.
+test "groups whose labels tie always get the same seats" {
+  layout = checked(groups_of([1, 4, 5]), Hall { ..five_rows, opening: 350.0 })
+  expect label_angles(layout) == [0.0, 0.0, 0.0]
+  expect layout.seats.map(seat => seat.row) == [0, 1, 2, 1, 2, 3, 4, 4, 3, 4]
+}
+
 // The rows end on both sides of the aisle, so a group's seats may be close across it.
 test "a choir is in order in a ring with an aisle near where it closes" {
   (head_counts, angle): (List<Int>, F64) =
