@@ -16,7 +16,7 @@ import ./layout/plan {
   one_group_fits_capacity, refusal_plans_exactly, plan_for,
 }
 import ./layout/request
-import ./layout/sweep { Place }
+import ./layout/sweep { TakenSeat }
 
 pub data Point { x: F64, y: F64 }
 
@@ -217,19 +217,19 @@ pub fn arrange(groups: [Group], hall: Hall) -> Layout fails Problem {
 
   plan = plan_for(groups, hall)
   row_radii = plan.rows.map(row => row.radius * hall.radius)
-  seats = plan.places.map(place => {
-    angle = to_degrees(place.angle)
+  seats = plan.seats.map(taken => {
+    angle = to_degrees(taken.angle)
     Seat {
-      group: place.group,
-      row: place.row,
-      number: place.number,
-      center: Point.polar(angle, row_radii[place.row]),
+      group: taken.group,
+      row: taken.row,
+      number: taken.number,
+      center: Point.polar(angle, row_radii[taken.row]),
       facing: angle + 180.0,
     }
   })
 
-  prove every a in plan.places {
-    every b in plan.places {
+  prove every a in plan.seats {
+    every b in plan.seats {
       if a.angle < b.angle { to_degrees(a.angle) + 180.0 < to_degrees(b.angle) + 180.0 }
     }
   } by {
@@ -377,17 +377,17 @@ spec fn shows(layout: Layout, plan: Plan, hall: Hall) -> Bool {
       width: hall.group_aisle_width else hall.radius / 20.0,
     }))
     and layout.groups_in_pieces == plan.groups_in_pieces
-    and layout.seats.size == plan.places.size
-    and every i, seat in layout.seats { shows_place(seat, plan.places[i], layout.row_radii) }
+    and layout.seats.size == plan.seats.size
+    and every i, seat in layout.seats { shows_seat(seat, plan.seats[i], layout.row_radii) }
 }
 
-spec fn shows_place(seat: Seat, place: Place, row_radii: [F64]) -> Bool {
-  seat.group == place.group
-    and seat.row == place.row
-    and seat.number == place.number
+spec fn shows_seat(seat: Seat, taken: TakenSeat, row_radii: [F64]) -> Bool {
+  seat.group == taken.group
+    and seat.row == taken.row
+    and seat.number == taken.number
     and seat.row < row_radii.size
-    and identical(seat.center, Point.polar(to_degrees(place.angle), row_radii[seat.row]))
-    and identical(seat.facing, to_degrees(place.angle) + 180.0)
+    and identical(seat.center, Point.polar(to_degrees(taken.angle), row_radii[seat.row]))
+    and identical(seat.facing, to_degrees(taken.angle) + 180.0)
 }
 
 // A tick is far larger than any rounding, so different angles never face the same way.

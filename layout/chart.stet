@@ -9,7 +9,7 @@ import ./reorder { reorder }
 import ./seat_kind { SeatKind }
 import ./seating { Setting }
 import ./sections { side_of }
-import ./sweep { Place, is_in_order, sweep }
+import ./sweep { TakenSeat, is_in_order, sweep }
 
 // What stays the same, wherever the seats are along their rows.
 pub data Venue { floor: read Floor, seat_kind: SeatKind, rows: [Row], head_counts: [Size] }
@@ -17,7 +17,7 @@ pub data Venue { floor: read Floor, seat_kind: SeatKind, rows: [Row], head_count
 // Who sits where. The first four fields are those of a plan.
 pub data Chart {
   group_aisles: List<Angle>,
-  places: List<Place>,
+  seats: List<TakenSeat>,
   closeness: Closeness,
   groups_in_pieces: List<Int>,
   // The labels should be in order, and no seating was found in which they are.
@@ -47,11 +47,11 @@ pub fn Venue.chart(self, setting: Setting) -> Chart {
     @seat_kind.row_spacing(@floor),
   )
   place_reaches_a_row = @place_reaches_a_row()
-  var places = sweep(setting.rows, @head_counts, aisles, place_reaches_a_row)
-  var is_out_of_order = not place_reaches_a_row and not label_order.are_in_order(places)
+  var seats = sweep(setting.rows, @head_counts, aisles, place_reaches_a_row)
+  var is_out_of_order = not place_reaches_a_row and not label_order.are_in_order(seats)
   if is_out_of_order
-      and reorder(places, setting.rows, @head_counts, aisles, closeness) is some(reordered) {
-    places = reordered
+      and reorder(seats, setting.rows, @head_counts, aisles, closeness) is some(reordered) {
+    seats = reordered
     is_out_of_order = false
   }
 
@@ -61,12 +61,12 @@ pub fn Venue.chart(self, setting: Setting) -> Chart {
     }
   }
 
-  prove every place in places {
-    place.row < @rows.size and @floor.is_safe_at(place.angle, @rows[place.row], @seat_kind.radius())
+  prove every seat in seats {
+    seat.row < @rows.size and @floor.is_safe_at(seat.angle, @rows[seat.row], @seat_kind.radius())
   }
 
-  groups_in_pieces = pieces.groups_in_pieces(places, closeness)
-  Chart { group_aisles, places, closeness, groups_in_pieces, is_out_of_order }
+  groups_in_pieces = pieces.groups_in_pieces(seats, closeness)
+  Chart { group_aisles, seats, closeness, groups_in_pieces, is_out_of_order }
 }
 
 // Decides whether a chart may replace another, once seats have been moved. It may only part groups
@@ -98,39 +98,39 @@ pub spec fn Venue.allows(self, setting: Setting) -> Bool {
 
 // Every group has its head count, in order and side by side, and those in pieces are listed.
 pub spec fn Venue.seats_everyone(self, chart: Chart) -> Bool {
-  chart.places.size == @head_counts.sum()
+  chart.seats.size == @head_counts.sum()
     and every group, head_count in @head_counts {
-      chart.places.count(place => place.group == group) == head_count
+      chart.seats.count(seat => seat.group == group) == head_count
     }
-    and is_in_order(chart.places)
-    and keep_to_sides(chart.places, chart.group_aisles, @floor)
+    and is_in_order(chart.seats)
+    and keep_to_sides(chart.seats, chart.group_aisles, @floor)
     and every group: Int {
-      chart.groups_in_pieces.has(group) == pieces.is_in_pieces(group, chart.places, chart.closeness)
+      chart.groups_in_pieces.has(group) == pieces.is_in_pieces(group, chart.seats, chart.closeness)
     }
 }
 
 // Nobody is seated past an aisle until all the seats before it are taken.
-pub spec fn keep_to_sides(places: [Place], group_aisles: [Angle], floor: Floor) -> Bool {
+pub spec fn keep_to_sides(seats: [TakenSeat], group_aisles: [Angle], floor: Floor) -> Bool {
   aisles = group_aisles + floor.aisles.map(aisle => aisle.angle)
   aisles.size <= Size.max_items()
-    and places.is_sorted_by(place => place.side)
-    and every place in places { place.side == side_of(place.angle, aisles) }
+    and seats.is_sorted_by(seat => seat.side)
+    and every seat in seats { seat.side == side_of(seat.angle, aisles) }
 }
 
 // Each seat keeps its row's margins from the obstacles, the aisles and the other seats.
 pub spec fn Venue.keeps_margins(self, chart: Chart) -> Bool {
   (chart.group_aisles.is_empty() or @floor.group_aisle_half_width is not none)
-    and every i, place in chart.places {
-      place.row < @rows.size
-        and @floor.is_safe_at(place.angle, @rows[place.row], @seat_kind.radius())
+    and every i, seat in chart.seats {
+      seat.row < @rows.size
+        and @floor.is_safe_at(seat.angle, @rows[seat.row], @seat_kind.radius())
         and every aisle in chart.group_aisles {
           if aisle.abs() <= @floor.half_opening {
-            separation(place.angle, aisle) >= @rows[place.row].aisle_margin
+            separation(seat.angle, aisle) >= @rows[seat.row].aisle_margin
           }
         }
-        and every earlier in chart.places[..i] {
-          if earlier.row == place.row {
-            separation(earlier.angle, place.angle) >= @rows[place.row].step
+        and every earlier in chart.seats[..i] {
+          if earlier.row == seat.row {
+            separation(earlier.angle, seat.angle) >= @rows[seat.row].step
           }
         }
     }

@@ -4,7 +4,7 @@
 import ./angles { to_degrees }
 import ./progress { Progress }
 import ./sections { Part }
-import ./sweep { Place }
+import ./sweep { TakenSeat }
 
 // How far a label may be before an earlier group's.
 pub const most_lag = 30.0
@@ -18,11 +18,11 @@ fn Lead.after(self, total: F64, seat_count: Size) -> Lead? {
   if label < @furthest - @lag { none } else { Lead { ..self, furthest: max(@furthest, label) } }
 }
 
-// The places have to be in order of their groups.
-pub fn are_in_order(places: [Place]) -> Bool {
+// The seats have to be in order of their groups.
+pub fn are_in_order(seats: [TakenSeat]) -> Bool {
   var lead = Lead { lag: most_lag }
-  for seats in places.chunks_by(place => place.group) {
-    lead = lead.after(seats.sum(seat => to_degrees(seat.angle)), seats.size) else return false
+  for wedge in seats.chunks_by(seat => seat.group) {
+    lead = lead.after(wedge.sum(seat => to_degrees(seat.angle)), wedge.size) else return false
   }
 
   true

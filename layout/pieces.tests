@@ -1,14 +1,14 @@
 import ./angles { half_turn }
 
 // Each seat is its group, side, row and angle. Seats are close if they're within 10 ticks.
-fn in_pieces(seats: [(Size, Size, Size, Angle)]) -> List<Int> {
-  var places = List<Place>()
-  for (group, side, row, angle) in seats {
-    places.push(Place { group, row, number: places.count(place => place.row == row), angle, side })
+fn in_pieces(given: [(Size, Size, Size, Angle)]) -> List<Int> {
+  var seats = List<TakenSeat>()
+  for (group, side, row, angle) in given {
+    seats.push(TakenSeat { group, row, number: seats.count(seat => seat.row == row), angle, side })
   }
 
   closeness = Closeness { along_row: List.filled(4, 10), to_next_row: List.filled(3, 10) }
-  groups_in_pieces(places, closeness)
+  groups_in_pieces(seats, closeness)
 }
 
 test "adjoining rows need one pair of seats that's close" {

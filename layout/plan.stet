@@ -16,7 +16,7 @@ import ./request
 import ./seat_kind { SeatKind }
 import ./seating { Setting }
 import ./sizing { Fit, is_best }
-import ./sweep { Place, is_in_order }
+import ./sweep { TakenSeat, is_in_order }
 
 pub data Plan {
   floor: Floor,
@@ -26,7 +26,7 @@ pub data Plan {
   rows: List<Row>,
   // Where the aisles that follow groups are, in clockwise order.
   group_aisles: List<Angle>,
-  places: List<Place>,
+  seats: List<TakenSeat>,
   closeness: Closeness,
   groups_in_pieces: List<Int>,
 } where every aisle in group_aisles { aisle.abs() <= floor.half_opening }
@@ -35,20 +35,20 @@ pub data Plan {
 pub spec fn Plan.seat_radius(self) -> F64 { @seat_kind.room() / 2.0 }
 
 // The seat is clear of the walls, the reserved places and both kinds of aisle.
-pub spec fn Plan.is_clear(self, place: Place) -> Bool {
-  if place.row >= @rows.size { return false }
+pub spec fn Plan.is_clear(self, seat: TakenSeat) -> Bool {
+  if seat.row >= @rows.size { return false }
 
-  (radius, seat_radius) = (@rows[place.row].radius, @seat_radius())
-  @floor.is_clear(place.angle, radius, seat_radius) and every aisle in @group_aisles {
+  (radius, seat_radius) = (@rows[seat.row].radius, @seat_radius())
+  @floor.is_clear(seat.angle, radius, seat_radius) and every aisle in @group_aisles {
     @floor.group_aisle_half_width is some(half_width)
-      and separation(place.angle, aisle) >= margin_from_ray(half_width + seat_radius, radius)
+      and separation(seat.angle, aisle) >= margin_from_ray(half_width + seat_radius, radius)
   }
 }
 
 // Any two seats of a row are a diameter and a gap apart, even around the back of the hall.
 pub spec fn Plan.keeps_neighbors_apart(self) -> Bool {
-  every i, later in @places {
-    later.row < @rows.size and every earlier in @places[..i] {
+  every i, later in @seats {
+    later.row < @rows.size and every earlier in @seats[..i] {
       if earlier.row == later.row {
         separation(earlier.angle, later.angle)
           >= 2
@@ -91,15 +91,15 @@ pub spec fn are_indexes(indexes: [Int], size: Int) -> Bool {
 pub fn plan_for(groups: [Group], hall: Hall) -> Plan fails Problem {
   claim if succeeds {
     every index, group in groups {
-      result.places.count(place => place.group == index) == group.head_count
+      result.seats.count(seat => seat.group == index) == group.head_count
     }
   }
 
-  claim if succeeds { result.places.size == groups.sum(group => group.head_count) }
-  claim if succeeds { is_in_order(result.places) }
+  claim if succeeds { result.seats.size == groups.sum(group => group.head_count) }
+  claim if succeeds { is_in_order(result.seats) }
   claim if succeeds { request.describes(result.floor, hall) }
   claim if succeeds {
-    every place in result.places { result.is_clear(place) }
+    every seat in result.seats { result.is_clear(seat) }
   }
 
   claim if succeeds { result.keeps_neighbors_apart() }
@@ -107,7 +107,7 @@ pub fn plan_for(groups: [Group], hall: Hall) -> Plan fails Problem {
     result.floor.keeps_rows_apart(result.rows, size)
   }
 
-  claim if succeeds { result.blocs.sum() == result.places.size }
+  claim if succeeds { result.blocs.sum() == result.seats.size }
   claim if succeeds {
     result.blocs == request.blocs(groups, request.head_counts(groups))
       and (result.floor.group_aisle_half_width is not none)
@@ -144,13 +144,13 @@ pub fn plan_for(groups: [Group], hall: Hall) -> Plan fails Problem {
 
   claim if fails :no_room { hall.chair_size is none }
   claim if succeeds {
-    keep_to_sides(result.places, result.group_aisles, result.floor)
+    keep_to_sides(result.seats, result.group_aisles, result.floor)
   }
 
   claim if succeeds {
     every group: Int {
       result.groups_in_pieces.has(group)
-        == pieces.is_in_pieces(group, result.places, result.closeness)
+        == pieces.is_in_pieces(group, result.seats, result.closeness)
     }
   }
 
@@ -171,13 +171,13 @@ pub fn plan_for(groups: [Group], hall: Hall) -> Plan fails Problem {
   aisles = place_aisles(rows, blocs)
   spread = Setting { rows: seating.set_out(rows, blocs, aisles), group_aisles: aisles }
   venue = Venue { floor, seat_kind, rows, head_counts }
-  Chart { group_aisles, places, closeness, groups_in_pieces, .. } = if hall.close_up {
+  Chart { group_aisles, seats, closeness, groups_in_pieces, .. } = if hall.close_up {
     closed_chart(venue, spread)
   } else {
     venue.chart(spread)
   }
 
-  Plan { floor, blocs, seat_kind, rows, group_aisles, places, closeness, groups_in_pieces }
+  Plan { floor, blocs, seat_kind, rows, group_aisles, seats, closeness, groups_in_pieces }
 }
 
 // The rows are the ones that were asked for, or else the fewest that have room. There's depth for

@@ -5,20 +5,25 @@ part proofs/reach
 
 import ./angles { Angle, full_turn, separation }
 import ./closeness { Closeness, any_close }
-import ./sweep { Place }
+import ./sweep { TakenSeat }
 
 // Seats along one row, in clockwise order, each of which is close to the next.
 data Run { row: Size, angles: [Angle] }
 
-pub spec data Walk { stops: List<Place> }
+pub spec data Walk { stops: List<TakenSeat> }
 
-pub spec fn sits_together(seats: [Place], closeness: Closeness) -> Bool {
+pub spec fn sits_together(seats: [TakenSeat], closeness: Closeness) -> Bool {
   every from in seats {
     every to in seats { can_reach(from, to, seats, closeness) }
   }
 }
 
-pub spec fn can_reach(from: Place, to: Place, seats: [Place], closeness: Closeness) -> Bool {
+pub spec fn can_reach(
+  from: TakenSeat,
+  to: TakenSeat,
+  seats: [TakenSeat],
+  closeness: Closeness,
+) -> Bool {
   opaque
 
   any walk: Walk { leads(walk, from, to, seats, closeness) }
@@ -26,9 +31,9 @@ pub spec fn can_reach(from: Place, to: Place, seats: [Place], closeness: Closene
 
 pub spec fn leads(
   walk: Walk,
-  from: Place,
-  to: Place,
-  seats: [Place],
+  from: TakenSeat,
+  to: TakenSeat,
+  seats: [TakenSeat],
   closeness: Closeness,
 ) -> Bool {
   stops = walk.stops
@@ -39,19 +44,19 @@ pub spec fn leads(
     and every i in 1..stops.size { are_close(stops[i - 1], stops[i], closeness) }
 }
 
-pub spec fn are_close(a: Place, b: Place, closeness: Closeness) -> Bool {
+pub spec fn are_close(a: TakenSeat, b: TakenSeat, closeness: Closeness) -> Bool {
   closeness.limit_for(a.row, b.row) is some(limit) and separation(a.angle, b.angle) <= limit
 }
 
 // Each row's seats come in clockwise order.
-pub spec fn is_clockwise(seats: [Place]) -> Bool {
+pub spec fn is_clockwise(seats: [TakenSeat]) -> Bool {
   every j, later in seats {
     every earlier in seats[..j] { earlier.row != later.row or earlier.angle < later.angle }
   }
 }
 
 // `rows` is space to sort the seats by row, which saves allocating it for every small group.
-pub fn is_together(seats: [Place], closeness: Closeness, edit rows: List<List<Angle>>) -> Bool {
+pub fn is_together(seats: [TakenSeat], closeness: Closeness, edit rows: List<List<Angle>>) -> Bool {
   proved require is_clockwise(seats)
 
   claim result == sits_together(seats, closeness)
@@ -63,7 +68,7 @@ pub fn is_together(seats: [Place], closeness: Closeness, edit rows: List<List<An
 }
 
 // Returns the seats' front and back rows, and puts their angles in `rows`, from the front one on.
-fn sort_into_rows(seats: [Place], edit rows: List<List<Angle>>) -> (Size, Size) {
+fn sort_into_rows(seats: [TakenSeat], edit rows: List<List<Angle>>) -> (Size, Size) {
   proved require is_clockwise(seats)
 
   claim seats.size > 0
@@ -144,7 +149,7 @@ fn add_runs(edit runs: List<Run>, row: Size, angles: [Angle], closeness: Closene
 }
 
 // Spreads out from the first run, to each that has a seat close to one that's been reached.
-fn reaches_every_run(runs: [Run], closeness: Closeness, seats: ProofOnly<[Place]>) -> Bool {
+fn reaches_every_run(runs: [Run], closeness: Closeness, seats: ProofOnly<[TakenSeat]>) -> Bool {
   proved require runs.size > 0 and are_runs_of(runs, seats, closeness)
 
   claim result == sits_together(seats, closeness)

@@ -8,41 +8,41 @@ import ./label_order { LabelOrder, most_lag }
 import ./pieces { groups_in_pieces }
 import ./sections { SeatRow, Section, divide }
 import ./standards { Purpose }
-import ./sweep { Place, is_in_order, is_seating, take_seats }
+import ./sweep { TakenSeat, is_in_order, is_seating, take_seats }
 import ./together { seat_together }
 
 // Returns a seating whose labels are in order and whose groups all sit together, if it finds one.
 pub fn reorder(
-  swept: [Place],
+  swept: [TakenSeat],
   rows: [SeatRow],
   head_counts: [Size],
   aisles: [Angle],
   closeness: Closeness,
-) -> List<Place>? {
-  claim if result is some(places) { is_seating(places, rows, head_counts, aisles) }
+) -> List<TakenSeat>? {
+  claim if result is some(seats) { is_seating(seats, rows, head_counts, aisles) }
 
   sections = divide(rows, head_counts, aisles)
   wedges = take_seats(search_sections(swept, sections), rows, head_counts, aisles)
   if is_mended(wedges, closeness) { return wedges }
 
   order = try try_every_seating(swept, rows, sections, aisles, closeness)
-  places = take_seats(order, rows, head_counts, aisles)
-  if is_mended(places, closeness) { places } else { none }
+  seats = take_seats(order, rows, head_counts, aisles)
+  if is_mended(seats, closeness) { seats } else { none }
 }
 
-fn is_mended(places: [Place], closeness: Closeness) -> Bool {
-  proved require is_in_order(places)
+fn is_mended(seats: [TakenSeat], closeness: Closeness) -> Bool {
+  proved require is_in_order(seats)
 
-  label_order.are_in_order(places) and groups_in_pieces(places, closeness).is_empty()
+  label_order.are_in_order(seats) and groups_in_pieces(seats, closeness).is_empty()
 }
 
 // Returns the row of each seat in the order that they're taken. A section stays as it was if it's
 // in order, or if no better way is found.
-fn search_sections(swept: [Place], sections: [Section]) -> List<Size> {
+fn search_sections(swept: [TakenSeat], sections: [Section]) -> List<Size> {
   var order = List<Size>()
-  for index, places in swept.chunks_by(place => place.side) {
-    found = if label_order.are_in_order(places) { none } else { seat_in_order(sections[index]) }
-    order.append(found else places.map(place => place.row))
+  for index, seats in swept.chunks_by(seat => seat.side) {
+    found = if label_order.are_in_order(seats) { none } else { seat_in_order(sections[index]) }
+    order.append(found else seats.map(seat => seat.row))
   }
 
   order

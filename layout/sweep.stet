@@ -9,7 +9,7 @@ import ./wedge { Nudge, seat_as_wedge }
 
 // A seat that has been given to a group. Its number is its index in its row, and its side is the
 // number of aisles that come before it.
-pub data Place { group: Size, row: Size, number: Size, angle: Angle, side: Size }
+pub data TakenSeat { group: Size, row: Size, number: Size, angle: Angle, side: Size }
 
 // No group crosses an aisle until all the seats before it are taken. The rows need exactly one seat
 // for everyone.
@@ -18,7 +18,7 @@ pub fn sweep(
   head_counts: [Size],
   aisles: [Angle],
   place_reaches_a_row: Bool,
-) -> List<Place> {
+) -> List<TakenSeat> {
   claim is_seating(result, rows, head_counts, aisles)
 
   purpose: Purpose = if place_reaches_a_row { :beside_places } else { :open_rows }
@@ -33,52 +33,48 @@ pub fn take_seats(
   rows: [SeatRow],
   head_counts: [Size],
   aisles: [Angle],
-) -> List<Place> {
+) -> List<TakenSeat> {
   claim is_seating(result, rows, head_counts, aisles)
 
-  var places = List<Place>(), taken = List<Size>.filled(rows.size, 0)
+  var seats = List<TakenSeat>(), taken = List<Size>.filled(rows.size, 0)
   for group, head_count in head_counts {
     for seated in 0..head_count {
-      invariant every place in places { place.group <= group }
-      invariant every row, count in taken { count == places.count(place => place.row == row) }
-      invariant every place in places {
-        is_seat_of(place, rows) and place.number < taken[place.row]
-      }
+      invariant every seat in seats { seat.group <= group }
+      invariant every row, count in taken { count == seats.count(seat => seat.row == row) }
+      invariant every seat in seats { is_seat_of(seat, rows) and seat.number < taken[seat.row] }
 
-      invariant is_in_order(places)
-      invariant places.count(place => place.group == group) == seated
+      invariant is_in_order(seats)
+      invariant seats.count(seat => seat.group == group) == seated
 
-      row = order[places.size]
+      row = order[seats.size]
       angle = rows[row].angles[taken[row]]
-      places.push(Place { group, row, number: taken[row], angle, side: side_of(angle, aisles) })
+      seats.push(TakenSeat { group, row, number: taken[row], angle, side: side_of(angle, aisles) })
       taken[row] += 1
     }
   }
 
-  places
+  seats
 }
 
 // Every group has its head count of the rows' seats, in order.
 pub spec fn is_seating(
-  places: [Place],
+  seats: [TakenSeat],
   rows: [SeatRow],
   head_counts: [Size],
   aisles: [Angle],
 ) -> Bool {
-  every group, head_count in head_counts {
-    places.count(place => place.group == group) == head_count
-  }
-    and places.size == head_counts.sum()
-    and is_in_order(places)
-    and every place in places { is_seat_of(place, rows) }
-    and every place in places { place.side == side_of(place.angle, aisles) }
+  every group, head_count in head_counts { seats.count(seat => seat.group == group) == head_count }
+    and seats.size == head_counts.sum()
+    and is_in_order(seats)
+    and every seat in seats { is_seat_of(seat, rows) }
+    and every seat in seats { seat.side == side_of(seat.angle, aisles) }
 }
 
 // Groups come in order, and each row's seats are taken clockwise, numbered from 0.
-pub spec fn is_in_order(places: [Place]) -> Bool {
-  every i, later in places {
-    later.number == places[..i].count(earlier => earlier.row == later.row)
-      and every earlier in places[..i] {
+pub spec fn is_in_order(seats: [TakenSeat]) -> Bool {
+  every i, later in seats {
+    later.number == seats[..i].count(earlier => earlier.row == later.row)
+      and every earlier in seats[..i] {
         earlier.group <= later.group
           and (earlier.row != later.row
             or (earlier.number < later.number and earlier.angle < later.angle))
@@ -86,8 +82,8 @@ pub spec fn is_in_order(places: [Place]) -> Bool {
   }
 }
 
-pub spec fn is_seat_of(place: Place, rows: [SeatRow]) -> Bool {
-  place.row < rows.size and rows[place.row].angles.get(place.number) == place.angle
+pub spec fn is_seat_of(seat: TakenSeat, rows: [SeatRow]) -> Bool {
+  seat.row < rows.size and rows[seat.row].angles.get(seat.number) == seat.angle
 }
 
 // Returns the row of each of the section's seats, in the order that they're taken.

@@ -6,9 +6,9 @@ fn chart(
   place_reaches_a_row: Bool = false,
 ) -> List<Text> {
   var lines = List.filled(rows.size, Text())
-  for place in sweep(rows, head_counts, aisles, place_reaches_a_row) {
-    expect place.number == lines[place.row].size
-    lines[place.row].add("{place.group}")
+  for seat in sweep(rows, head_counts, aisles, place_reaches_a_row) {
+    expect seat.number == lines[seat.row].size
+    lines[seat.row].add("{seat.group}")
   }
 
   lines

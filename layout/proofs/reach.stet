@@ -8,11 +8,11 @@ spec fn is_rising(angles: [Angle]) -> Bool {
   }
 }
 
-spec fn is_taken(seats: [Place], row: Int, angle: Angle) -> Bool {
+spec fn is_taken(seats: [TakenSeat], row: Int, angle: Angle) -> Bool {
   any seat in seats { seat.row == row and seat.angle == angle }
 }
 
-spec fn are_rows_of(rows: [List<Angle>], front: Int, seats: [Place]) -> Bool {
+spec fn are_rows_of(rows: [List<Angle>], front: Int, seats: [TakenSeat]) -> Bool {
   every seat in seats {
     0 <= seat.row - front < rows.size and rows[seat.row - front].has(seat.angle)
   }
@@ -42,14 +42,16 @@ spec fn has_seat(runs: [Run], row: Int, angle: Angle) -> Bool {
   any run in runs { run.row == row and run.angles.has(angle) }
 }
 
-spec fn holds(run: Run, seat: Place) -> Bool { run.row == seat.row and run.angles.has(seat.angle) }
+spec fn holds(run: Run, seat: TakenSeat) -> Bool {
+  run.row == seat.row and run.angles.has(seat.angle)
+}
 
-spec fn is_run_of(run: Run, seats: [Place], closeness: Closeness) -> Bool {
+spec fn is_run_of(run: Run, seats: [TakenSeat], closeness: Closeness) -> Bool {
   is_unbroken(run.row, run.angles, closeness)
     and every angle in run.angles { is_taken(seats, run.row, angle) }
 }
 
-spec fn are_runs_of(runs: [Run], seats: [Place], closeness: Closeness) -> Bool {
+spec fn are_runs_of(runs: [Run], seats: [TakenSeat], closeness: Closeness) -> Bool {
   is_clockwise(seats)
     and are_runs(runs, closeness)
     and every run in runs { is_run_of(run, seats, closeness) }
@@ -68,7 +70,7 @@ spec fn has_spread(from: Int, reached: [Bool], runs: [Run], closeness: Closeness
     and every to, run in runs { reached[to] or not touches(runs[from], run, closeness) }
 }
 
-spec fn leads_to(run: Run, other: Run, seats: [Place], closeness: Closeness) -> Bool {
+spec fn leads_to(run: Run, other: Run, seats: [TakenSeat], closeness: Closeness) -> Bool {
   opaque
 
   every from in seats {
@@ -82,7 +84,7 @@ proof fn runs_hold_seats(
   runs: [Run],
   rows: [List<Angle>],
   front: Int,
-  seats: [Place],
+  seats: [TakenSeat],
   closeness: Closeness,
 ) {
   require seats.size > 0,
@@ -102,7 +104,7 @@ proof fn runs_hold_seats(
   }
 }
 
-proof fn one_step(from: Place, to: Place, seats: [Place], closeness: Closeness) {
+proof fn one_step(from: TakenSeat, to: TakenSeat, seats: [TakenSeat], closeness: Closeness) {
   require seats.has(from), seats.has(to), from == to or are_close(from, to, closeness)
   claim can_reach(from, to, seats, closeness)
 
@@ -115,7 +117,7 @@ proof fn one_step(from: Place, to: Place, seats: [Place], closeness: Closeness) 
   )
 }
 
-proof fn walk_back(from: Place, to: Place, seats: [Place], closeness: Closeness) {
+proof fn walk_back(from: TakenSeat, to: TakenSeat, seats: [TakenSeat], closeness: Closeness) {
   require can_reach(from, to, seats, closeness)
   claim can_reach(to, from, seats, closeness)
 
@@ -126,7 +128,13 @@ proof fn walk_back(from: Place, to: Place, seats: [Place], closeness: Closeness)
   }
 }
 
-proof fn walk_on(from: Place, via: Place, to: Place, seats: [Place], closeness: Closeness) {
+proof fn walk_on(
+  from: TakenSeat,
+  via: TakenSeat,
+  to: TakenSeat,
+  seats: [TakenSeat],
+  closeness: Closeness,
+) {
   require can_reach(from, via, seats, closeness), can_reach(via, to, seats, closeness)
   claim can_reach(from, to, seats, closeness)
 
@@ -144,9 +152,9 @@ proof fn walk_on(from: Place, via: Place, to: Place, seats: [Place], closeness: 
 proof fn along_run(
   run: Run,
   at: Int,
-  from: Place,
-  to: Place,
-  seats: [Place],
+  from: TakenSeat,
+  to: TakenSeat,
+  seats: [TakenSeat],
   closeness: Closeness,
 ) {
   require is_clockwise(seats), is_run_of(run, seats, closeness), 0 <= at < run.angles.size
@@ -165,7 +173,7 @@ proof fn along_run(
   }
 }
 
-proof fn run_is_together(run: Run, seats: [Place], closeness: Closeness) {
+proof fn run_is_together(run: Run, seats: [TakenSeat], closeness: Closeness) {
   require is_clockwise(seats), is_run_of(run, seats, closeness)
   claim leads_to(run, run, seats, closeness)
 
@@ -189,7 +197,7 @@ proof fn run_is_together(run: Run, seats: [Place], closeness: Closeness) {
   }
 }
 
-proof fn leads_on(first: Run, run: Run, other: Run, seats: [Place], closeness: Closeness) {
+proof fn leads_on(first: Run, run: Run, other: Run, seats: [TakenSeat], closeness: Closeness) {
   require is_clockwise(seats), is_run_of(run, seats, closeness), is_run_of(other, seats, closeness)
   require leads_to(first, run, seats, closeness), touches(run, other, closeness)
   claim leads_to(first, other, seats, closeness)
@@ -216,7 +224,7 @@ proof fn leads_on(first: Run, run: Run, other: Run, seats: [Place], closeness: C
   }
 }
 
-proof fn all_are_reached(runs: [Run], seats: [Place], closeness: Closeness) {
+proof fn all_are_reached(runs: [Run], seats: [TakenSeat], closeness: Closeness) {
   require runs.size > 0, are_runs_of(runs, seats, closeness)
   claim if every run in runs { leads_to(runs[0], run, seats, closeness) } {
     sits_together(seats, closeness)
@@ -235,12 +243,12 @@ proof fn all_are_reached(runs: [Run], seats: [Place], closeness: Closeness) {
   }
 }
 
-spec fn is_reached(seat: Place, runs: [Run], reached: [Bool]) -> Bool {
+spec fn is_reached(seat: TakenSeat, runs: [Run], reached: [Bool]) -> Bool {
   any i, run in runs { reached.get(i) == true and holds(run, seat) }
 }
 
 // No walk leaves the runs that were reached.
-proof fn some_are_cut_off(runs: [Run], reached: [Bool], seats: [Place], closeness: Closeness) {
+proof fn some_are_cut_off(runs: [Run], reached: [Bool], seats: [TakenSeat], closeness: Closeness) {
   require runs.size > 0, are_runs_of(runs, seats, closeness), reached.size == runs.size, reached[0]
   require every i in 0..runs.size {
     if reached[i] { has_spread(i, reached, runs, closeness) }
@@ -273,7 +281,7 @@ proof fn some_are_cut_off(runs: [Run], reached: [Bool], seats: [Place], closenes
   }
 }
 
-proof fn stays_reached(stops: [Place], runs: [Run], reached: [Bool], closeness: Closeness) {
+proof fn stays_reached(stops: [TakenSeat], runs: [Run], reached: [Bool], closeness: Closeness) {
   require stops.size > 0, is_reached(stops[0], runs, reached)
   require every i in 1..stops.size {
     if is_reached(stops[i - 1], runs, reached) { is_reached(stops[i], runs, reached) }
