@@ -1,4 +1,4 @@
-// Places the aisles that follow groups. A bloc is a run of groups with no such aisle among them,
+// Places the aisles that follow groups. A bloc is a series of groups with no such aisle among them,
 // and is given here by its number of seats, which is never 0.
 
 part proofs/blocs

@@ -21,7 +21,7 @@ pub fn Stretch.within(self, other: Stretch) -> Stretch {
 }
 
 // The seats that one bloc has in one row, between two fences.
-data Run { row: Size, bloc: Size, fenced: Stretch, count: Size }
+data Batch { row: Size, bloc: Size, fenced: Stretch, count: Size }
 
 // The aisles that follow groups move in with the seats, and each row keeps its number of seats
 // between them. No seat is moved across a fence, which is the angle of a fixed aisle.
@@ -42,8 +42,8 @@ pub fn close_up(
   claim result.is_safe(rows, floor, seat_radius)
   claim result.group_aisles.size == spread.group_aisles.size
 
-  runs = List.filled_by(rows.size, row => runs_in(spread, row, fences))
-  group_aisles = move_aisles(rows, runs, spread.group_aisles.size)
+  batches = List.filled_by(rows.size, row => batches_in(spread, row, fences))
+  group_aisles = move_aisles(rows, batches, spread.group_aisles.size)
   is_undivided = group_aisles.is_empty() and fences.is_empty()
   closed = List.filled_by(rows.size, index => {
     row = rows[index]
@@ -51,7 +51,7 @@ pub fn close_up(
         and centered(row, spread.rows[index], floor, seat_radius) is some(unbroken) {
       unbroken
     } else {
-      close_row(row, runs[index], group_aisles)
+      close_row(row, batches[index], group_aisles)
     }
 
     SeatRow { radius: row.radius, step: row.step, angles }
@@ -72,7 +72,7 @@ pub fn close_in_place(setting: Setting, rows: [Row], fences: [Angle]) -> Setting
 
   closed = List.filled_by(rows.size, index => {
     row = rows[index]
-    angles = close_row(row, runs_in(setting, index, fences), setting.group_aisles)
+    angles = close_row(row, batches_in(setting, index, fences), setting.group_aisles)
     SeatRow { radius: row.radius, step: row.step, angles }
   })
 
@@ -95,7 +95,7 @@ fn centered(row: Row, spread: SeatRow, floor: Floor, seat_radius: F64) -> List<A
   if floor.is_unobstructed(angles, row.radius, seat_radius) { angles } else { none }
 }
 
-fn runs_in(setting: Setting, row: Size, fences: [Angle]) -> List<Run> {
+fn batches_in(setting: Setting, row: Size, fences: [Angle]) -> List<Batch> {
   sides = setting.rows[row].angles.map(
     angle => (
       setting.group_aisles.partition_point(aisle => aisle < angle),
@@ -110,17 +110,17 @@ fn runs_in(setting: Setting, row: Size, fences: [Angle]) -> List<Run> {
       high: fences.get(passed) else half_turn,
     }
 
-    Run { row, bloc, fenced, count: seats.size }
+    Batch { row, bloc, fenced, count: seats.size }
   })
 }
 
 // Returns where the aisles are when the blocs are packed into the narrowest stretch.
-fn move_aisles(rows: [Row], runs: [List<Run>], aisle_count: Size) -> List<Angle> {
+fn move_aisles(rows: [Row], batches: [List<Batch>], aisle_count: Size) -> List<Angle> {
   claim result.size == aisle_count and result.is_sorted()
 
-  var blocs = List.filled(aisle_count + 1, List<Run>())
-  for row_runs in runs {
-    for run in row_runs { blocs[run.bloc].push(run) }
+  var blocs = List.filled(aisle_count + 1, List<Batch>())
+  for row_batches in batches {
+    for batch in row_batches { blocs[batch.bloc].push(batch) }
   }
 
   width =
@@ -129,20 +129,20 @@ fn move_aisles(rows: [Row], runs: [List<Run>], aisle_count: Size) -> List<Angle>
 }
 
 // Packs the blocs from the start of the stretch, and returns the aisles between them if they fit.
-fn pack(rows: [Row], blocs: [List<Run>], stretch: Stretch) -> List<Angle>? {
+fn pack(rows: [Row], blocs: [List<Batch>], stretch: Stretch) -> List<Angle>? {
   claim if result is some(aisles) { aisles.size == max(blocs.size - 1, 0) and aisles.is_sorted() }
 
   var aisles = List<Angle>()
-  for index, runs in blocs {
+  for index, batches in blocs {
     invariant aisles.size == min(index, max(blocs.size - 1, 0)) and aisles.is_sorted()
 
     var aisle: Int = aisles.last() else -half_turn
-    for run in runs {
+    for batch in batches {
       invariant every before in aisles { before <= aisle }
 
-      row = rows[run.row]
+      row = rows[batch.row]
       low = if aisles.last() is some(before) { before + row.aisle_margin } else { stretch.low }
-      last = try last_seat(row.arcs, run, Stretch { ..stretch, low })
+      last = try last_seat(row.arcs, batch, Stretch { ..stretch, low })
       aisle = max(aisle, last + row.aisle_margin)
     }
 
@@ -152,11 +152,11 @@ fn pack(rows: [Row], blocs: [List<Run>], stretch: Stretch) -> List<Angle>? {
   aisles
 }
 
-// Packs a run from the start of the stretch, and returns the angle of its last seat if they all
+// Packs a batch from the start of the stretch, and returns the angle of its last seat if they all
 // fit.
-fn last_seat(arcs: [Arc], run: Run, stretch: Stretch) -> Int? {
-  allowed = stretch.within(run.fenced)
-  var left = run.count
+fn last_seat(arcs: [Arc], batch: Batch, stretch: Stretch) -> Int? {
+  allowed = stretch.within(batch.fenced)
+  var left = batch.count
   for arc in arcs {
     part = arc.within(allowed.low, allowed.high) else continue
     if left <= part.capacity() { return part.first + (left - 1) * part.step }
@@ -166,29 +166,32 @@ fn last_seat(arcs: [Arc], run: Run, stretch: Stretch) -> Int? {
   none
 }
 
-fn close_row(row: Row, runs: [Run], aisles: [Angle]) -> List<Angle> {
-  require runs.all(run => run.bloc <= aisles.size)
+fn close_row(row: Row, batches: [Batch], aisles: [Angle]) -> List<Angle> {
+  require batches.all(batch => batch.bloc <= aisles.size)
   proved require aisles.is_sorted()
 
   claim every angle in result { may_sit(row, angle, aisles) }
 
   var angles = List<Angle>()
-  for run in runs {
-    borders = Borders { before: aisles.get(run.bloc - 1), after: aisles.get(run.bloc) }
-    angles.append(gather(row.arcs.filter_map(arc => borders.clip(row, arc)), run))
+  for batch in batches {
+    borders = Borders { before: aisles.get(batch.bloc - 1), after: aisles.get(batch.bloc) }
+    angles.append(gather(row.arcs.filter_map(arc => borders.clip(row, arc)), batch))
   }
 
   angles
 }
 
 // Puts the seats in the narrowest stretch around the middle that has room for them.
-fn gather(arcs: [Arc], run: Run) -> List<Angle> {
+fn gather(arcs: [Arc], batch: Batch) -> List<Angle> {
   claim every angle in result {
     any arc in arcs { arc.first <= angle <= arc.last }
   }
 
-  width =
-    boundary(full_turn, -1, trial => last_seat(arcs, run, Stretch.around_middle(trial)) is not none)
-  stretch = Stretch.around_middle(width).within(run.fenced)
+  width = boundary(
+    full_turn,
+    -1,
+    trial => last_seat(arcs, batch, Stretch.around_middle(trial)) is not none,
+  )
+  stretch = Stretch.around_middle(width).within(batch.fenced)
   arcs.filter_map(arc => arc.within(stretch.low, stretch.high)).flat_map(part => part.packed())
 }

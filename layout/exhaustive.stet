@@ -5,7 +5,7 @@ import ./angles { Angle }
 import ./closeness { Closeness }
 import ./label_order
 import ./progress { Progress, no_seat }
-import ./reach { are_joined }
+import ./walks { are_joined }
 import ./sections { SeatRow, Section, side_of }
 import ./standards { Purpose }
 import ./sweep { TakenSeat }

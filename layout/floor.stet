@@ -351,9 +351,9 @@ fn block(edit spans: List<Blocked>, angle: Angle, margin: Margin, half_step: Mar
 
   // The seats on either side are neighbors, so they stay a step apart however thin the obstacle is.
   // The extra tick is for the rounding of its angle.
-  reach = max(margin, half_step) + 1
+  clearance = max(margin, half_step) + 1
   for center in [angle - full_turn, angle, angle + full_turn] {
-    spans.push(Blocked { from: center - reach, to: center + reach })
+    spans.push(Blocked { from: center - clearance, to: center + clearance })
   }
 }
 

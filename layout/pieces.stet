@@ -3,7 +3,7 @@
 
 import ./angles { Angle }
 import ./closeness { Closeness }
-import ./reach { is_together, sits_together }
+import ./walks { is_together, sits_together }
 import ./sweep { TakenSeat, is_in_order }
 
 // Returns the groups whose seats on some side of the aisles aren't together, in order.

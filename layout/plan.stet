@@ -20,7 +20,7 @@ import ./sweep { TakenSeat, is_in_order }
 
 pub data Plan {
   floor: Floor,
-  // The number of seats in each run of groups between their aisles.
+  // The number of seats in each series of groups between their aisles.
   blocs: List<Size>,
   seat_kind: SeatKind,
   rows: List<Row>,

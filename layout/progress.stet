@@ -7,10 +7,10 @@ import ./sections { SeatRow }
 pub const no_seat = Int.max_value()
 
 // The lowest and highest rows in which a group has seats so far.
-pub data Reach { front: Size, back: Size }
+pub data RowSpan { front: Size, back: Size }
 
-pub fn Reach.including(self, row: Size) -> Reach {
-  Reach { front: min(@front, row), back: max(@back, row) }
+pub fn RowSpan.including(self, row: Size) -> RowSpan {
+  RowSpan { front: min(@front, row), back: max(@back, row) }
 }
 
 pub type Progress {

@@ -90,8 +90,8 @@ pub fn head_counts(groups: [Group]) -> List<Size> fails Problem {
   groups.map(group => Size.of(group.head_count) else fail Problem.too_many_seats)
 }
 
-// Returns the number of seats in each run of groups between aisles. Empty runs are left out, so an
-// empty group never causes two aisles side by side, or one at the end of the hall.
+// Returns the number of seats in each series of groups between aisles. Empty ones are left out, so
+// an empty group never causes two aisles side by side, or one at the end of the hall.
 pub fn blocs(groups: [Group], head_counts: [Size]) -> List<Size> fails Problem {
   claim if succeeds and head_counts.size == groups.size { result.sum() == head_counts.sum() }
   claim if succeeds {

@@ -1,7 +1,7 @@
 // Gives the seats to the groups, by sweeping a line clockwise across the rows.
 
 import ./angles { Angle }
-import ./progress { Progress, Reach, no_seat }
+import ./progress { Progress, RowSpan, no_seat }
 import ./sections { Part, SeatRow, Section, divide, side_of }
 import ./standards { Purpose }
 import ./together { seat_together }
@@ -107,24 +107,24 @@ fn fill(section: Section, purpose: Purpose) -> List<Size> {
 
 // This always finds seats, with a straight edge, but they may be in pieces.
 fn seat_near_line(edit progress: Progress, part: Part) {
-  var reach: Reach? = none
+  var span: RowSpan? = none
   for _ in part.start..part.end {
-    row = next_row(progress, reach)
+    row = next_row(progress, span)
     progress.take_seat(row)
-    reach = (reach else Reach { front: row, back: row }).including(row)
+    span = (span else RowSpan { front: row, back: row }).including(row)
   }
 }
 
 // Picks the row of a group's next seat. Going strictly by angle would scatter a small group from
 // the front to the back. So any seat that's less than a step ahead of the line will do, and those
 // beside the group's rows come first.
-fn next_row(progress: Progress, reach: Reach?) -> Size {
+fn next_row(progress: Progress, span: RowSpan?) -> Size {
   line = progress.line()
   var best: (Size, Int, Size)? = none
   for index, angle in progress.next_angles {
     if angle == no_seat or angle - progress.rows[index].step >= line { continue }
 
-    candidate = (rows_skipped(reach, index), angle, index)
+    candidate = (rows_skipped(span, index), angle, index)
     if best is not some(other) or candidate < other { best = candidate }
   }
 
@@ -133,7 +133,7 @@ fn next_row(progress: Progress, reach: Reach?) -> Size {
 }
 
 // Counts the rows between a group's rows and this one.
-fn rows_skipped(reach: Reach?, row: Size) -> Size {
-  so_far = reach else return 0
+fn rows_skipped(span: RowSpan?, row: Size) -> Size {
+  so_far = span else return 0
   max(max(so_far.front - row, row - so_far.back) - 1, 0)
 }

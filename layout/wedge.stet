@@ -2,7 +2,7 @@
 
 import ./angles { Angle }
 import ./closeness { any_close, has_close_pair }
-import ./progress { Progress, Reach, no_seat }
+import ./progress { Progress, RowSpan, no_seat }
 import ./sections { Part }
 import ./standards { Limits }
 
@@ -30,7 +30,7 @@ fn Nudge.allows(self, progress: Progress, row: Size) -> Bool {
 }
 
 // Grows a wedge from the earliest free seat. If that isn't within the limits, it tries again from
-// the earliest in the rows that no try has reached. A part that already has seats is just finished.
+// the earliest in the rows that no try has used. A part that already has seats is just finished.
 // Returns false, and takes no seats, if it finds no wedge.
 pub fn seat_as_wedge(edit progress: Progress, part: Part, limits: Limits, nudge: Nudge) -> Bool {
   claim if result {
@@ -38,29 +38,29 @@ pub fn seat_as_wedge(edit progress: Progress, part: Part, limits: Limits, nudge:
   }
 
   (start, row_count) = (progress.order.size, progress.rows.size)
-  var was_reached = List.filled(row_count, false)
+  var was_tried = List.filled(row_count, false)
   for _ in 0..(if start == part.start { row_count } else { 1 }) {
     // Each try looks at every row, which is much quicker than taking a seat.
     progress.effort += row_count / 16
     if start == part.start {
-      progress.take_seat(first_row(progress, nudge, was_reached) else break)
+      progress.take_seat(first_row(progress, nudge, was_tried) else break)
     }
 
-    reach = grow(edit progress, part, nudge)
-    if progress.order.size == part.end and is_within(limits, progress, part, reach) { return true }
+    span = grow(edit progress, part, nudge)
+    if progress.order.size == part.end and is_within(limits, progress, part, span) { return true }
 
     progress.undo_to(start)
-    was_reached[reach.front..reach.back + 1].fill(true)
+    was_tried[span.front..span.back + 1].fill(true)
   }
 
   false
 }
 
-fn first_row(progress: Progress, nudge: Nudge, was_reached: [Bool]) -> Size? {
+fn first_row(progress: Progress, nudge: Nudge, was_tried: [Bool]) -> Size? {
   var earliest: Size? = none, earliest_angle = no_seat
-  for row in 0..was_reached.size {
+  for row in 0..was_tried.size {
     angle = nudge.next_angle(progress, row) else continue
-    if angle < earliest_angle and not was_reached[row] and nudge.allows(progress, row) {
+    if angle < earliest_angle and not was_tried[row] and nudge.allows(progress, row) {
       earliest = row
       earliest_angle = angle
     }
@@ -71,26 +71,26 @@ fn first_row(progress: Progress, nudge: Nudge, was_reached: [Bool]) -> Size? {
 
 // Keeps taking the earliest seat in the part's rows or beside them, so it never skips a row. It
 // stops short if there's none.
-fn grow(edit progress: Progress, part: Part, nudge: Nudge) -> Reach {
-  var reach = Reach { front: progress.order[part.start], back: progress.order[part.start] }
-  for row in progress.order[part.start..] { reach = reach.including(row) }
+fn grow(edit progress: Progress, part: Part, nudge: Nudge) -> RowSpan {
+  var span = RowSpan { front: progress.order[part.start], back: progress.order[part.start] }
+  for row in progress.order[part.start..] { span = span.including(row) }
 
   var offers = Offers { queue: Heap(), is_queued: List.filled(progress.rows.size, false) }
-  offers.add_around(reach, progress, nudge)
+  offers.add_around(span, progress, nudge)
   for _ in progress.order.size..part.end {
     row = offers.pop_earliest() else break
     progress.take_seat(row)
-    reach = reach.including(row)
-    offers.add_around(Reach { front: row, back: row }, progress, nudge)
+    span = span.including(row)
+    offers.add_around(RowSpan { front: row, back: row }, progress, nudge)
   }
 
-  reach
+  span
 }
 
 // The rows that a wedge may take its next seat from, each with that seat's angle.
 type Offers { queue: Heap<(Int, Size)>, is_queued: List<Bool> }
 
-fn Offers.add_around(edit self, rows: Reach, progress: Progress, nudge: Nudge) {
+fn Offers.add_around(edit self, rows: RowSpan, progress: Progress, nudge: Nudge) {
   for row in max(rows.front - 1, 0)..min(rows.back + 2, @is_queued.size) {
     angle = nudge.next_angle(progress, row) else continue
     if not @is_queued[row] and nudge.allows(progress, row) {
@@ -107,30 +107,30 @@ fn Offers.pop_earliest(edit self) -> Size? {
 }
 
 // Checks the part that was seated last: its edge, and that each of its rows is close to the next.
-fn is_within(limits: Limits, progress: Progress, part: Part, reach: Reach) -> Bool {
+fn is_within(limits: Limits, progress: Progress, part: Part, span: RowSpan) -> Bool {
   claim if result { is_wedge(limits, progress, part) }
 
-  var counts = List<Size>.filled(reach.back - reach.front + 1, 0)
+  var counts = List<Size>.filled(span.back - span.front + 1, 0)
   for at, row in progress.order[part.start..] {
-    invariant every seen in progress.order[part.start..][..at] { reach.front <= seen <= reach.back }
+    invariant every seen in progress.order[part.start..][..at] { span.front <= seen <= span.back }
     invariant every i, count in counts {
-      count == progress.order[part.start..][..at].count(seen => seen == reach.front + i)
+      count == progress.order[part.start..][..at].count(seen => seen == span.front + i)
     }
 
-    counts[row - reach.front] += 1
+    counts[row - span.front] += 1
   }
 
   line = progress.line()
-  for row in reach.front..reach.back + 1 {
-    invariant every passed in reach.front..row {
+  for row in span.front..span.back + 1 {
+    invariant every passed in span.front..row {
       keeps_edge(limits, progress, part, passed)
-        and (passed == reach.back or joins_next(limits, progress, part, passed))
+        and (passed == span.back or joins_next(limits, progress, part, passed))
     }
 
-    seats = progress.last_taken(row, counts[row - reach.front])
+    seats = progress.last_taken(row, counts[row - span.front])
     if seats[seats.size - 1] - limits.leeways[row] >= line { return false }
-    if row < reach.back {
-      behind = progress.last_taken(row + 1, counts[row + 1 - reach.front])
+    if row < span.back {
+      behind = progress.last_taken(row + 1, counts[row + 1 - span.front])
       if not any_close(seats, behind, limits.to_next_row[row]) { return false }
     }
   }

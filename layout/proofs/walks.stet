@@ -1,6 +1,6 @@
-// Why stepping between runs tells whether each seat can be reached from any other.
+// Why stepping between runs tells whether there's a walk from each seat to any other.
 
-part of reach
+part of walks
 
 spec fn is_rising(angles: [Angle]) -> Bool {
   every j in 0..angles.size {
@@ -64,10 +64,10 @@ spec fn touches(run: Run, other: Run, closeness: Closeness) -> Bool {
   }
 }
 
-spec fn has_spread(from: Int, reached: [Bool], runs: [Run], closeness: Closeness) -> Bool {
+spec fn has_spread(from: Int, marked: [Bool], runs: [Run], closeness: Closeness) -> Bool {
   0 <= from < runs.size
-    and reached.size == runs.size
-    and every to, run in runs { reached[to] or not touches(runs[from], run, closeness) }
+    and marked.size == runs.size
+    and every to, run in runs { marked[to] or not touches(runs[from], run, closeness) }
 }
 
 spec fn leads_to(run: Run, other: Run, seats: [TakenSeat], closeness: Closeness) -> Bool {
@@ -75,7 +75,7 @@ spec fn leads_to(run: Run, other: Run, seats: [TakenSeat], closeness: Closeness)
 
   every from in seats {
     every to in seats {
-      if holds(run, from) and holds(other, to) { can_reach(from, to, seats, closeness) }
+      if holds(run, from) and holds(other, to) { can_walk(from, to, seats, closeness) }
     }
   }
 }
@@ -106,7 +106,7 @@ proof fn runs_hold_seats(
 
 proof fn one_step(from: TakenSeat, to: TakenSeat, seats: [TakenSeat], closeness: Closeness) {
   require seats.has(from), seats.has(to), from == to or are_close(from, to, closeness)
-  claim can_reach(from, to, seats, closeness)
+  claim can_walk(from, to, seats, closeness)
 
   prove leads(
     Walk { stops: if from == to { [from] } else { [from, to] } },
@@ -118,11 +118,11 @@ proof fn one_step(from: TakenSeat, to: TakenSeat, seats: [TakenSeat], closeness:
 }
 
 proof fn walk_back(from: TakenSeat, to: TakenSeat, seats: [TakenSeat], closeness: Closeness) {
-  require can_reach(from, to, seats, closeness)
-  claim can_reach(to, from, seats, closeness)
+  require can_walk(from, to, seats, closeness)
+  claim can_walk(to, from, seats, closeness)
 
   prove every walk: Walk {
-    if leads(walk, from, to, seats, closeness) { can_reach(to, from, seats, closeness) }
+    if leads(walk, from, to, seats, closeness) { can_walk(to, from, seats, closeness) }
   } by {
     prove leads(Walk { stops: walk.stops.reversed() }, to, from, seats, closeness)
   }
@@ -135,13 +135,13 @@ proof fn walk_on(
   seats: [TakenSeat],
   closeness: Closeness,
 ) {
-  require can_reach(from, via, seats, closeness), can_reach(via, to, seats, closeness)
-  claim can_reach(from, to, seats, closeness)
+  require can_walk(from, via, seats, closeness), can_walk(via, to, seats, closeness)
+  claim can_walk(from, to, seats, closeness)
 
   prove every first: Walk {
     every second: Walk {
       if leads(first, from, via, seats, closeness) and leads(second, via, to, seats, closeness) {
-        can_reach(from, to, seats, closeness)
+        can_walk(from, to, seats, closeness)
       }
     }
   } by {
@@ -161,7 +161,7 @@ proof fn along_run(
   require seats.has(from), from.row == run.row, from.angle == run.angles[0]
   require seats.has(to), to.row == run.row, to.angle == run.angles[at]
   decreases at
-  claim can_reach(from, to, seats, closeness)
+  claim can_walk(from, to, seats, closeness)
 
   if at == 0 {
     one_step(from, to, seats, closeness)
@@ -179,7 +179,7 @@ proof fn run_is_together(run: Run, seats: [TakenSeat], closeness: Closeness) {
 
   if seats.first_where(seat => seat.row == run.row and seat.angle == run.angles[0]) is some(first) {
     prove every seat in seats {
-      if holds(run, seat) { can_reach(first, seat, seats, closeness) }
+      if holds(run, seat) { can_walk(first, seat, seats, closeness) }
     } by {
       if run.angles.find(seat.angle) is some(at) {
         along_run(run, at, first, seat, seats, closeness)
@@ -188,7 +188,7 @@ proof fn run_is_together(run: Run, seats: [TakenSeat], closeness: Closeness) {
 
     prove every from in seats {
       every to in seats {
-        if holds(run, from) and holds(run, to) { can_reach(from, to, seats, closeness) }
+        if holds(run, from) and holds(run, to) { can_walk(from, to, seats, closeness) }
       }
     } by {
       walk_back(first, from, seats, closeness)
@@ -214,7 +214,7 @@ proof fn leads_on(first: Run, run: Run, other: Run, seats: [TakenSeat], closenes
     one_step(a, b, seats, closeness)
     prove every from in seats {
       every to in seats {
-        if holds(first, from) and holds(other, to) { can_reach(from, to, seats, closeness) }
+        if holds(first, from) and holds(other, to) { can_walk(from, to, seats, closeness) }
       }
     } by {
       // The walk crosses where the two runs touch, and then goes along the second.
@@ -224,7 +224,7 @@ proof fn leads_on(first: Run, run: Run, other: Run, seats: [TakenSeat], closenes
   }
 }
 
-proof fn all_are_reached(runs: [Run], seats: [TakenSeat], closeness: Closeness) {
+proof fn all_are_marked(runs: [Run], seats: [TakenSeat], closeness: Closeness) {
   require runs.size > 0, are_runs_of(runs, seats, closeness)
   claim if every run in runs { leads_to(runs[0], run, seats, closeness) } {
     sits_together(seats, closeness)
@@ -234,7 +234,7 @@ proof fn all_are_reached(runs: [Run], seats: [TakenSeat], closeness: Closeness) 
     prove is_taken(seats, runs[0].row, runs[0].angles[0])
     if seats.first_where(seat => holds(runs[0], seat)) is some(first) {
       prove every from in seats {
-        every to in seats { can_reach(from, to, seats, closeness) }
+        every to in seats { can_walk(from, to, seats, closeness) }
       } by {
         walk_back(first, from, seats, closeness)
         walk_on(from, first, to, seats, closeness)
@@ -243,53 +243,51 @@ proof fn all_are_reached(runs: [Run], seats: [TakenSeat], closeness: Closeness) 
   }
 }
 
-spec fn is_reached(seat: TakenSeat, runs: [Run], reached: [Bool]) -> Bool {
-  any i, run in runs { reached.get(i) == true and holds(run, seat) }
+spec fn is_marked(seat: TakenSeat, runs: [Run], marked: [Bool]) -> Bool {
+  any i, run in runs { marked.get(i) == true and holds(run, seat) }
 }
 
-// No walk leaves the runs that were reached.
-proof fn some_are_cut_off(runs: [Run], reached: [Bool], seats: [TakenSeat], closeness: Closeness) {
-  require runs.size > 0, are_runs_of(runs, seats, closeness), reached.size == runs.size, reached[0]
+// No walk leaves the runs that were marked.
+proof fn some_are_cut_off(runs: [Run], marked: [Bool], seats: [TakenSeat], closeness: Closeness) {
+  require runs.size > 0, are_runs_of(runs, seats, closeness), marked.size == runs.size, marked[0]
   require every i in 0..runs.size {
-    if reached[i] { has_spread(i, reached, runs, closeness) }
+    if marked[i] { has_spread(i, marked, runs, closeness) }
   }
 
-  claim if reached.has(false) { not sits_together(seats, closeness) }
+  claim if marked.has(false) { not sits_together(seats, closeness) }
 
   prove every a in seats {
     every b in seats {
-      if is_reached(a, runs, reached) and are_close(a, b, closeness) {
-        is_reached(b, runs, reached)
-      }
+      if is_marked(a, runs, marked) and are_close(a, b, closeness) { is_marked(b, runs, marked) }
     }
   }
 
-  if reached.find(false) is some(at) {
+  if marked.find(false) is some(at) {
     prove is_taken(seats, runs[0].row, runs[0].angles[0])
     prove is_taken(seats, runs[at].row, runs[at].angles[0])
     if seats.first_where(seat => holds(runs[0], seat)) is some(from)
         and seats.first_where(seat => holds(runs[at], seat)) is some(to) {
-      prove is_reached(from, runs, reached) and not is_reached(to, runs, reached)
+      prove is_marked(from, runs, marked) and not is_marked(to, runs, marked)
       prove every walk: Walk { not leads(walk, from, to, seats, closeness) } by {
         if leads(walk, from, to, seats, closeness) {
-          stays_reached(walk.stops, runs, reached, closeness)
+          stays_marked(walk.stops, runs, marked, closeness)
         }
       }
 
-      prove not can_reach(from, to, seats, closeness)
+      prove not can_walk(from, to, seats, closeness)
     }
   }
 }
 
-proof fn stays_reached(stops: [TakenSeat], runs: [Run], reached: [Bool], closeness: Closeness) {
-  require stops.size > 0, is_reached(stops[0], runs, reached)
+proof fn stays_marked(stops: [TakenSeat], runs: [Run], marked: [Bool], closeness: Closeness) {
+  require stops.size > 0, is_marked(stops[0], runs, marked)
   require every i in 1..stops.size {
-    if is_reached(stops[i - 1], runs, reached) { is_reached(stops[i], runs, reached) }
+    if is_marked(stops[i - 1], runs, marked) { is_marked(stops[i], runs, marked) }
   }
 
-  claim is_reached(stops[stops.size - 1], runs, reached)
+  claim is_marked(stops[stops.size - 1], runs, marked)
 
   if stops.size > 1 {
-    stays_reached(stops[..stops.size - 1], runs, reached, closeness)
+    stays_marked(stops[..stops.size - 1], runs, marked, closeness)
   }
 }

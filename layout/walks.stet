@@ -1,7 +1,7 @@
-// Decides whether some seats sit together: whether each can be reached from any other, by steps
+// Decides whether some seats sit together: whether there's a walk from each to any other, by steps
 // between close seats. It steps between whole runs of them, since most rows are a single run.
 
-part proofs/reach
+part proofs/walks
 
 import ./angles { Angle, full_turn, separation }
 import ./closeness { Closeness, any_close }
@@ -14,11 +14,11 @@ pub spec data Walk { stops: List<TakenSeat> }
 
 pub spec fn sits_together(seats: [TakenSeat], closeness: Closeness) -> Bool {
   every from in seats {
-    every to in seats { can_reach(from, to, seats, closeness) }
+    every to in seats { can_walk(from, to, seats, closeness) }
   }
 }
 
-pub spec fn can_reach(
+pub spec fn can_walk(
   from: TakenSeat,
   to: TakenSeat,
   seats: [TakenSeat],
@@ -64,7 +64,7 @@ pub fn is_together(seats: [TakenSeat], closeness: Closeness, edit rows: List<Lis
   (front, back) = sort_into_rows(seats, edit rows)
   runs = runs_of(rows[..back - front + 1], front, closeness)
   proof runs_hold_seats(runs, rows[..back - front + 1], front, seats, closeness)
-  reaches_every_run(runs, closeness, proof_only(seats))
+  marks_every_run(runs, closeness, proof_only(seats))
 }
 
 // Returns the seats' front and back rows, and puts their angles in `rows`, from the front one on.
@@ -148,67 +148,67 @@ fn add_runs(edit runs: List<Run>, row: Size, angles: [Angle], closeness: Closene
   }
 }
 
-// Spreads out from the first run, to each that has a seat close to one that's been reached.
-fn reaches_every_run(runs: [Run], closeness: Closeness, seats: ProofOnly<[TakenSeat]>) -> Bool {
+// Marks the first run, and then each that has a seat close to one that's been marked.
+fn marks_every_run(runs: [Run], closeness: Closeness, seats: ProofOnly<[TakenSeat]>) -> Bool {
   proved require runs.size > 0 and are_runs_of(runs, seats, closeness)
 
   claim result == sits_together(seats, closeness)
 
   proof run_is_together(runs[0], seats, closeness)
   if runs.size == 1 {
-    proof all_are_reached(runs, seats, closeness)
+    proof all_are_marked(runs, seats, closeness)
     return true
   }
 
-  var reached = List.filled(runs.size, false), to_visit: List<Size> = [0]
-  reached[0] = true
+  var marked = List.filled(runs.size, false), to_visit: List<Size> = [0]
+  marked[0] = true
   while to_visit.pop() is some(from) {
-    decreases to_visit.size + reached.count(is_reached => not is_reached)
-    invariant reached.size == runs.size and reached[0]
-    invariant every index in to_visit { index < runs.size and reached[index] }
+    decreases to_visit.size + marked.count(is_marked => not is_marked)
+    invariant marked.size == runs.size and marked[0]
+    invariant every index in to_visit { index < runs.size and marked[index] }
     invariant every i, run in runs {
-      if reached[i] { leads_to(runs[0], run, seats, closeness) }
+      if marked[i] { leads_to(runs[0], run, seats, closeness) }
     }
 
     invariant every i in 0..runs.size {
-      if reached[i] and not to_visit.has(i) { has_spread(i, reached, runs, closeness) }
+      if marked[i] and not to_visit.has(i) { has_spread(i, marked, runs, closeness) }
     }
 
     run = runs[from]
     first = runs.partition_point(other => other.row < run.row - 1)
     end = runs.partition_point(other => other.row <= run.row + 1)
-    spec (reached_before, waiting_before) = (reached, to_visit)
+    spec (marked_before, waiting_before) = (marked, to_visit)
     for to in first..end {
-      invariant reached.size == runs.size
-      invariant to_visit.size + reached.count(is_reached => not is_reached)
-        == waiting_before.size + reached_before.count(is_reached => not is_reached)
-      invariant every index in to_visit { index < runs.size and reached[index] }
+      invariant marked.size == runs.size
+      invariant to_visit.size + marked.count(is_marked => not is_marked)
+        == waiting_before.size + marked_before.count(is_marked => not is_marked)
+      invariant every index in to_visit { index < runs.size and marked[index] }
       invariant every index in waiting_before { to_visit.has(index) }
       invariant every i in 0..runs.size {
-        if reached_before[i] { reached[i] } else { not reached[i] or to_visit.has(i) }
+        if marked_before[i] { marked[i] } else { not marked[i] or to_visit.has(i) }
       }
 
       invariant every i, other in runs {
-        if reached[i] { leads_to(runs[0], other, seats, closeness) }
+        if marked[i] { leads_to(runs[0], other, seats, closeness) }
       }
 
-      invariant every i in 0..to { reached[i] or not touches(run, runs[i], closeness) }
+      invariant every i in 0..to { marked[i] or not touches(run, runs[i], closeness) }
 
       other = runs[to]
-      if reached[to]
+      if marked[to]
           or not are_joined(run.angles, other.angles, closeness.between(run.row, other.row)) {
         continue
       }
 
       proof leads_on(runs[0], run, other, seats, closeness)
-      reached[to] = true
+      marked[to] = true
       to_visit.push(to)
     }
   }
 
-  proof all_are_reached(runs, seats, closeness)
-  proof some_are_cut_off(runs, reached, seats, closeness)
-  not reached.has(false)
+  proof all_are_marked(runs, seats, closeness)
+  proof some_are_cut_off(runs, marked, seats, closeness)
+  not marked.has(false)
 }
 
 // Seats at the two ends of a ring or a wide horseshoe are close too, around the back of the hall.
