@@ -8,15 +8,15 @@ import ./search { boundary }
 import ./seating { Setting, may_sit }
 import ./sections { SeatRow }
 
-// The angles from `low` to `high`, such as those that seats are kept within.
-pub data Stretch { low: Int, high: Int }
+// The angles from `low` to `high`, which seats are kept within.
+data Stretch { low: Int, high: Int }
 
 // It grows at one end at a time, so each tick makes room for one more seat in a row at most.
 fn Stretch.around_middle(width: Int) -> Stretch {
   Stretch { low: -(width / 2), high: width - width / 2 }
 }
 
-pub fn Stretch.within(self, other: Stretch) -> Stretch {
+fn Stretch.within(self, other: Stretch) -> Stretch {
   Stretch { low: max(@low, other.low), high: min(@high, other.high) }
 }
 

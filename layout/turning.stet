@@ -4,7 +4,7 @@
 
 import ./angles { Angle, full_turn, half_turn }
 import ./chart { Chart, Venue }
-import ./closing { Stretch, close_in_place }
+import ./closing { close_in_place }
 import ./floor { Row }
 import ./seating { Setting }
 import ./sections { SeatRow }
@@ -19,7 +19,21 @@ data Turn { aisle: Size, side: Side, by: Int }
 type Side = before | after
 
 // Seats of one bloc that are just a step apart, so no obstacle fits between them.
-data Block { row: Size, first: Angle, last: Angle }
+data Bench { row: Size, first: Angle, last: Angle }
+
+// How far something is free to turn clockwise: by any amount from `least` to `most`.
+data Play { least: Int, most: Int }
+
+const free_play = Play { least: -full_turn, most: full_turn }
+
+// The blocs on one side of an aisle, which turn as one.
+data Wing {
+  // The angles of its first seat and its last, in any row.
+  first: Int = full_turn,
+  last: Int = -full_turn,
+  // The turns that leave all its seats clear of the obstacles.
+  plays: List<Play> = [free_play],
+}
 
 // Turns the groups on either side of each aisle toward the middle, until none can come nearer.
 pub fn turn_in(venue: Venue, take setting: Setting, take chart: Chart) -> Chart {
@@ -75,27 +89,23 @@ fn next_turn(venue: Venue, setting: Setting, chart: Chart) -> (Setting, Chart)? 
   none
 }
 
-// Returns the turns that would bring their blocs' outermost seat nearer the middle, with no seat in
-// an obstacle or an aisle. There's one for each opening that the blocs fit, and the best are first.
+// Returns the turns that would bring a wing's outermost seat nearer the middle, with no seat in an
+// obstacle or an aisle. There's one for each opening that the wing fits, and the best are first.
 fn turns(setting: Setting, rows: [Row]) -> List<Turn> {
-  blocs = blocks_of(setting)
+  blocs = benches_by_bloc(setting)
   var found = List<(Int, Turn)>()
   for side in Side.all {
-    // The blocs so far span these angles, and are clear of the obstacles after any of these turns.
-    var span = Stretch { low: full_turn, high: -full_turn }
-    var clear: List<Stretch> = [Stretch { low: -full_turn, high: full_turn }]
+    // The wing starts at one end of the hall, and takes in one more bloc at each aisle.
+    var wing = Wing {}
     for passed in 0..blocs.size - 1 {
       aisle = if side is :before { passed } else { blocs.size - 2 - passed }
       (own, other) = if side is :before { (aisle, aisle + 1) } else { (aisle + 1, aisle) }
-      for block in blocs[own] {
-        span = Stretch { low: min(span.low, block.first), high: max(span.high, block.last) }
-        clear = block.keep_clear(clear, rows[block.row])
-      }
+      for bench in blocs[own] { wing.add(bench, rows[bench.row]) }
 
-      play = play_of(setting.group_aisles[aisle], blocs[other], rows)
-      for opening in clear.map(each => each.within(play)).filter(each => each.low <= each.high) {
-        by = (-(span.low + span.high) / 2).clamp(opening.low, opening.high)
-        gain = max(-span.low, span.high) - max(-span.low - by, span.high + by)
+      aisle_play = play_of(setting.group_aisles[aisle], blocs[other], rows)
+      for play in wing.plays.filter_map(each => each.shared_with(aisle_play)) {
+        by = wing.turn_to_center().clamp(play.least, play.most)
+        gain = wing.outermost_after(0) - wing.outermost_after(by)
         if gain > rounding { found.push((gain, Turn { aisle, side, by })) }
       }
     }
@@ -104,47 +114,60 @@ fn turns(setting: Setting, rows: [Row]) -> List<Turn> {
   found.sorted_by(((gain, _)) => -gain).map(((_, turn)) => turn)
 }
 
-// Returns the parts of these turns that leave the block on one of its row's arcs.
-fn Block.keep_clear(self, turns: [Stretch], row: Row) -> List<Stretch> {
-  var kept = List<Stretch>()
-  for turn in turns {
+// The wing keeps only the turns that leave this bench on one of its row's arcs.
+fn Wing.add(edit self, bench: Bench, row: Row) {
+  @first = min(@first, bench.first)
+  @last = max(@last, bench.last)
+
+  var kept = List<Play>()
+  for play in @plays {
     for arc in row.arcs {
-      part = turn.within(Stretch { low: arc.first - @first, high: arc.last - @last })
-      if part.low <= part.high { kept.push(part) }
+      on_arc = Play { least: arc.first - bench.first, most: arc.last - bench.last }
+      if play.shared_with(on_arc) is some(both) { kept.push(both) }
     }
   }
 
-  kept
+  @plays = kept
+}
+
+fn Wing.turn_to_center(self) -> Int { -(@first + @last) / 2 }
+
+// Returns how far the wing's outermost seat would be from the middle, after a turn.
+fn Wing.outermost_after(self, by: Int) -> Int { max(-(@first + by), @last + by) }
+
+fn Play.shared_with(self, other: Play) -> Play? {
+  both = Play { least: max(@least, other.least), most: min(@most, other.most) }
+  if both.least <= both.most { both } else { none }
 }
 
 // Returns how far an aisle may turn before it meets the bloc beside it, which stays where it is.
-fn play_of(aisle: Angle, bloc: [Block], rows: [Row]) -> Stretch {
-  var play = Stretch { low: -full_turn, high: full_turn }
-  for block in bloc {
-    margin = rows[block.row].aisle_margin
-    if block.first > aisle {
-      play.high = min(play.high, block.first - margin - aisle)
+fn play_of(aisle: Angle, bloc: [Bench], rows: [Row]) -> Play {
+  var play = free_play
+  for bench in bloc {
+    margin = rows[bench.row].aisle_margin
+    if bench.first > aisle {
+      play.most = min(play.most, bench.first - margin - aisle)
     } else {
-      play.low = max(play.low, block.last + margin - aisle)
+      play.least = max(play.least, bench.last + margin - aisle)
     }
   }
 
   play
 }
 
-fn blocks_of(setting: Setting) -> List<List<Block>> {
+fn benches_by_bloc(setting: Setting) -> List<List<Bench>> {
   aisles = setting.group_aisles
-  var blocs = List.filled(aisles.size + 1, List<Block>())
+  var blocs = List.filled(aisles.size + 1, List<Bench>())
   for row, seats in setting.rows {
     var bloc = 0
     for angle in seats.angles {
       while bloc < aisles.size and aisles[bloc] < angle { bloc += 1 }
-      if edit blocs[bloc].last() is some(block)
-          and block.row == row
-          and angle - block.last == seats.step {
-        block.last = angle
+      if edit blocs[bloc].last() is some(bench)
+          and bench.row == row
+          and angle - bench.last == seats.step {
+        bench.last = angle
       } else {
-        blocs[bloc].push(Block { row, first: angle, last: angle })
+        blocs[bloc].push(Bench { row, first: angle, last: angle })
       }
     }
   }
@@ -155,9 +178,9 @@ fn blocks_of(setting: Setting) -> List<List<Block>> {
 // Returns how far each bloc's outermost seat is from the middle, from the furthest to the nearest.
 fn outermost(setting: Setting) -> List<Angle> {
   var angles = List<Angle>.filled(setting.group_aisles.size + 1, 0)
-  for bloc, blocks in blocks_of(setting) {
-    for block in blocks {
-      angles[bloc] = max(angles[bloc], max(-block.first, block.last))
+  for bloc, benches in benches_by_bloc(setting) {
+    for bench in benches {
+      angles[bloc] = max(angles[bloc], max(-bench.first, bench.last))
     }
   }
 
