@@ -13,7 +13,10 @@ pub fn usable_rows(hall: Hall, has_group_aisles: Bool) -> List<Row> fails Proble
     }
   }
 
-  floor = request.floor(hall, has_group_aisles) catch :no_room { fail :no_chair_size }
+  // A shut hall is refused as early as it is for seating, but a capacity is never :no_room.
+  if request.is_shut(hall) { fail :no_chair_size }
+
+  floor = request.floor(hall, has_group_aisles)
   chairs = request.chairs(hall) else fail :no_chair_size
   chairs.rows(floor, request.most_rows(chairs, floor, hall.row_count))
 }

@@ -48,14 +48,14 @@ pub fn Disc.overlaps(self, aisle: Strip, front: F64, back: F64) -> Bool {
 }
 
 pub data Floor {
-  half_opening: Margin,
+  half_opening: Angle,
   inner_radius: F64,
   gap: F64,
   aisles: List<Strip> = [],
   reserved: List<Disc> = [],
   // This is none unless some group has an aisle after it.
   group_aisle_half_width: F64? = none,
-} where 0.0 <= inner_radius < 1.0 and 0.0 <= gap <= F64.max_value()
+} where half_opening >= 0 and 0.0 <= inner_radius < 1.0 and 0.0 <= gap <= F64.max_value()
 
 // The arcs are in clockwise order. They don't yet allow for the aisles that follow groups, from
 // which seats have to keep `aisle_margin`.

@@ -164,6 +164,8 @@ pub fn plan_for(groups: [Group], hall: Hall) -> Plan fails Problem {
 
   head_counts = request.head_counts(groups)
   blocs = request.blocs(groups, head_counts)
+  if request.is_shut(hall) { fail :no_room }
+
   has_group_aisles = request.needs_group_aisles(groups, blocs, hall)
   floor = request.floor(hall, has_group_aisles)
   (seat_kind, rows) = choose_rows(groups, hall, floor, blocs)

@@ -141,32 +141,44 @@ pub fn needs_group_aisles(groups: [Group], blocs: [Size], hall: Hall) -> Bool {
 
 pub fn group_aisle_width(hall: Hall) -> F64 { hall.group_aisle_width else hall.radius / 20.0 }
 
-// Each test is written so that a NaN fails it.
+// Returns the first of the hall's own measures that's out of range. Each test is written so that a
+// NaN fails it.
+fn bad_measure(hall: Hall) -> Problem? {
+  // Below the smallest normal number, positions would lose the precision that keeps seats apart.
+  if not (F64.smallest_normal() <= hall.radius <= F64.max_value()) { return :bad_radius }
+  if not (0.0 < hall.opening <= 360.0) { return :bad_opening }
+  if not (0.0 <= hall.inner_ratio < 1.0) { return :bad_inner_ratio }
+  if not is_length(hall.gap_ratio) { return :bad_gap_ratio }
+  if not is_length(group_aisle_width(hall)) { return :bad_group_aisle_width }
+  none
+}
+
+// A hall is shut if its walls are under a tick from its middle, so no seat of any size would fit.
+// That's refused after its own measures, and before its aisles, places and row count. A hall that
+// asks for chairs never counts as shut, since their refusal has to say what's wrong or how many
+// fit.
+pub fn is_shut(hall: Hall) -> Bool {
+  bad_measure(hall) is none
+    and from_degrees(hall.opening / 2.0) == 0
+    and hall.chair_size is none
+    and hall.row_spacing is none
+}
+
 pub fn floor(hall: Hall, has_group_aisles: Bool) -> Floor fails Problem {
   claim if succeeds { describes(result, hall) }
   claim if succeeds {
     (result.group_aisle_half_width is not none) == has_group_aisles
   }
 
-  claim if fails Problem(problem) { problem is :no_room or hall_has_fault(problem, hall) }
-  claim if fails :no_room { hall.chair_size is none }
+  claim if fails Problem(problem) { hall_has_fault(problem, hall) }
   claim if succeeds {
     every problem: Problem { not hall_has_fault(problem, hall) }
   }
 
-  // Below the smallest normal number, positions would lose the precision that keeps seats apart.
-  if not (F64.smallest_normal() <= hall.radius <= F64.max_value()) { fail :bad_radius }
-  if not (0.0 < hall.opening <= 360.0) { fail :bad_opening }
-  if not (0.0 <= hall.inner_ratio < 1.0) { fail :bad_inner_ratio }
-  if not is_length(hall.gap_ratio) { fail :bad_gap_ratio }
-  if not is_length(group_aisle_width(hall)) { fail :bad_group_aisle_width }
+  if bad_measure(hall) is some(problem) { fail problem }
 
-  half_opening = from_degrees(hall.opening / 2.0) else panic("the opening is at most a full turn")
-
-  // No chair fits in one tick either, and a refusal of chairs has to say more than this one does.
-  if half_opening == 0 and hall.chair_size is none and hall.row_spacing is none { fail :no_room }
   Floor {
-    half_opening: max(half_opening, 1),
+    half_opening: from_degrees(hall.opening / 2.0) else panic("the opening is at most a full turn"),
     inner_radius: hall.inner_ratio,
     gap: hall.gap_ratio,
     aisles: List.filled_by(hall.aisles.size, index => strip(hall, index)),
@@ -181,10 +193,7 @@ pub fn floor(hall: Hall, has_group_aisles: Bool) -> Floor fails Problem {
 
 // The floor has all of the hall's measures, aisles and reserved places, in its own units.
 pub spec fn describes(floor: Floor, hall: Hall) -> Bool {
-  (from_degrees(hall.opening / 2.0) == floor.half_opening
-      or (from_degrees(hall.opening / 2.0) == 0
-        and floor.half_opening == 1
-        and (hall.chair_size is not none or hall.row_spacing is not none)))
+  from_degrees(hall.opening / 2.0) == floor.half_opening
     and identical(floor.inner_radius, hall.inner_ratio)
     and identical(floor.gap, hall.gap_ratio)
     and (if floor.group_aisle_half_width is some(half_width) {
