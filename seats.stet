@@ -7,12 +7,14 @@
 
 pub module
 
+part laws, layout/proofs/seats
+
 import ./layout/angles { Angle, to_degrees }
 import ./layout/capacity { capacity_of }
 import ./layout/drawing
 import ./layout/floor { SeatSize, drawn_diameter }
 import ./layout/plan {
-  Plan, are_indexes, asking_plans_no_larger, clear_rows_part_no_group, no_fewer_rows_are_planned,
+  Plan, are_indexes, asking_plans_no_larger, closed_plan_parts_no_group, no_fewer_rows_are_planned,
   one_group_fits_capacity, refusal_plans_exactly, plan_for,
 }
 import ./layout/request
@@ -228,14 +230,7 @@ pub fn arrange(groups: [Group], hall: Hall) -> Layout fails Problem {
     }
   })
 
-  prove every a in plan.seats {
-    every b in plan.seats {
-      if a.angle < b.angle { to_degrees(a.angle) + 180.0 < to_degrees(b.angle) + 180.0 }
-    }
-  } by {
-    facing_follows_angle(a.angle, b.angle)
-  }
-
+  proof facings_follow_angles(plan.seats)
   width = request.group_aisle_width(hall)
   seat_diameter = hall.chair_size else (plan.seat_kind.diameter() * hall.radius)
   Layout {
@@ -256,149 +251,4 @@ pub fn capacity(hall: Hall) -> Int fails Problem {
   claim terminates
 
   capacity_of(hall)
-}
-
-// Asking for a row count never gives larger seats than leaving it out.
-pub proof fn asking_gives_no_larger_seats(groups: [Group], hall: Hall, row_count: Int) {
-  require hall.row_count is none
-
-  claim if arrange(groups, hall) returns chosen
-      and arrange(groups, Hall { ..hall, row_count }) returns asked {
-    asked.seat_diameter <= chosen.seat_diameter
-  }
-
-  if hall.chair_size is none { asking_plans_no_larger(groups, hall, row_count) }
-  if plan_for(groups, hall) returns chosen
-      and plan_for(groups, Hall { ..hall, row_count }) returns asked
-      and hall.chair_size is none
-      and asked.seat_kind is :fitted(small)
-      and chosen.seat_kind is :fitted(large) {
-    diameter_follows_size(small, large, hall.radius)
-  }
-}
-
-// With chairs, no fewer rows than were chosen would hold everyone.
-pub proof fn no_fewer_rows_would_do(groups: [Group], hall: Hall, row_count: Int) {
-  require hall.row_count is none, hall.chair_size is not none
-
-  claim if arrange(groups, hall) returns chosen
-      and arrange(groups, Hall { ..hall, row_count }) returns _asked {
-    row_count >= chosen.row_radii.size
-  }
-
-  no_fewer_rows_are_planned(groups, hall, row_count)
-}
-
-// One group with no aisle after it is seated if it's within the capacity, and otherwise refused.
-pub proof fn capacity_is_exact(hall: Hall, group: Group) {
-  require group.head_count >= 1, not group.aisle_after
-
-  claim if capacity(hall) returns most and arrange([group], hall) returns _layout {
-    group.head_count <= most
-  }
-
-  claim if capacity(hall) returns most and arrange([group], hall) fails Problem(_) {
-    group.head_count > most or group.head_count > 1 << 56
-  }
-
-  one_group_fits_capacity(hall, group)
-}
-
-// When people are taken off the head counts from the end of the list, as many as a refusal says
-// there's room for are seated, and so are fewer. One more is refused.
-pub proof fn room_is_exact(groups: [Group], hall: Hall, fewer: [Group], last: Int) {
-  require request.is_cut_at(last, fewer, groups)
-
-  spec people = fewer.sum(group => group.head_count)
-  claim if arrange(groups, hall) fails :only_room_for(room)
-      and arrange(fewer, hall) fails Problem(_) {
-    people > room
-  }
-
-  claim if arrange(groups, hall) fails :only_room_for(room)
-      and arrange(fewer, hall) returns _layout {
-    people != room + 1
-  }
-
-  refusal_plans_exactly(groups, hall, fewer, last)
-}
-
-// Closing up never changes the seat size, the rows, a capacity or a refusal.
-pub proof fn closing_up_changes_no_measure(groups: [Group], hall: Hall) {
-  require not hall.close_up
-
-  spec closed_hall = Hall { ..hall, close_up: true }
-  claim if arrange(groups, hall) returns spread and arrange(groups, closed_hall) returns closed {
-    identical(closed.seat_diameter, spread.seat_diameter)
-      and identical(closed.row_radii, spread.row_radii)
-  }
-
-  claim not (arrange(groups, hall) returns _spread
-    and arrange(groups, closed_hall) fails Problem(_))
-  claim not (arrange(groups, hall) fails Problem(_)
-    and arrange(groups, closed_hall) returns _closed)
-  claim if arrange(groups, hall) fails Problem(before)
-      and arrange(groups, closed_hall) fails Problem(after) {
-    after == before
-  }
-
-  claim if capacity(hall) returns before and capacity(closed_hall) returns after { after == before }
-}
-
-// With nothing reserved, closing up never parts a group that would have sat together.
-pub proof fn closing_up_parts_no_group(groups: [Group], hall: Hall) {
-  require not hall.close_up, hall.reserved.is_empty()
-
-  claim if arrange(groups, hall) returns spread
-      and arrange(groups, Hall { ..hall, close_up: true }) returns closed {
-    every group in closed.groups_in_pieces { spread.groups_in_pieces.has(group) }
-  }
-}
-
-// Nor does it if there are reserved places, so long as none of them reaches a row.
-pub proof fn far_places_part_no_group(groups: [Group], hall: Hall) {
-  require not hall.close_up
-
-  claim if plan_for(groups, hall) returns plan
-      and not plan.floor.place_reaches_any(plan.rows, plan.seat_radius())
-      and arrange(groups, hall) returns spread
-      and arrange(groups, Hall { ..hall, close_up: true }) returns closed {
-    every group in closed.groups_in_pieces { spread.groups_in_pieces.has(group) }
-  }
-
-  clear_rows_part_no_group(groups, hall)
-}
-
-spec fn shows(layout: Layout, plan: Plan, hall: Hall) -> Bool {
-  identical(layout.seat_diameter, hall.chair_size else (plan.seat_kind.diameter() * hall.radius))
-    and identical(layout.row_radii, plan.rows.map(row => row.radius * hall.radius))
-    and identical(layout.group_aisles, plan.group_aisles.map(angle => Aisle {
-      angle: to_degrees(angle),
-      width: hall.group_aisle_width else hall.radius / 20.0,
-    }))
-    and layout.groups_in_pieces == plan.groups_in_pieces
-    and layout.seats.size == plan.seats.size
-    and every i, seat in layout.seats { shows_seat(seat, plan.seats[i], layout.row_radii) }
-}
-
-spec fn shows_seat(seat: Seat, taken: TakenSeat, row_radii: [F64]) -> Bool {
-  seat.group == taken.group
-    and seat.row == taken.row
-    and seat.number == taken.number
-    and seat.row < row_radii.size
-    and identical(seat.center, Point.polar(to_degrees(taken.angle), row_radii[seat.row]))
-    and identical(seat.facing, to_degrees(taken.angle) + 180.0)
-}
-
-// A tick is far larger than any rounding, so different angles never face the same way.
-proof fn facing_follows_angle(a: Angle, b: Angle) {
-  require a < b
-  claim to_degrees(a) + 180.0 < to_degrees(b) + 180.0
-}
-
-proof fn diameter_follows_size(small: SeatSize, large: SeatSize, radius: F64) {
-  require small <= large, 0.0 < radius <= F64.max_value()
-  claim drawn_diameter(small) * radius <= drawn_diameter(large) * radius
-
-  prove 0.0 <= drawn_diameter(small) <= drawn_diameter(large) <= 1.0
 }

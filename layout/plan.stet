@@ -34,6 +34,10 @@ pub data Plan {
 // This doesn't call `SeatKind.radius`, so that the claims would catch a slip there.
 pub spec fn Plan.seat_radius(self) -> F64 { @seat_kind.room() / 2.0 }
 
+pub spec fn Plan.place_reaches_a_row(self) -> Bool {
+  @floor.place_reaches_any(@rows, @seat_radius())
+}
+
 // The seat is clear of the walls, the reserved places and both kinds of aisle.
 pub spec fn Plan.is_clear(self, seat: TakenSeat) -> Bool {
   if seat.row >= @rows.size { return false }

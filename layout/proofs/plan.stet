@@ -1,4 +1,4 @@
-// How the plans for two requests compare, which seats.stet then claims of their layouts.
+// How the plans for two requests compare, which laws.stet then claims of their layouts.
 
 part of plan
 
@@ -82,11 +82,11 @@ pub proof fn refusal_plans_exactly(groups: [Group], hall: Hall, fewer: [Group], 
   }
 }
 
-pub proof fn clear_rows_part_no_group(groups: [Group], hall: Hall) {
+pub proof fn closed_plan_parts_no_group(groups: [Group], hall: Hall) {
   require not hall.close_up
 
   claim if plan_for(groups, hall) returns spread
-      and not spread.floor.place_reaches_any(spread.rows, spread.seat_radius())
+      and not spread.place_reaches_a_row()
       and plan_for(groups, Hall { ..hall, close_up: true }) returns closed {
     every group in closed.groups_in_pieces { spread.groups_in_pieces.has(group) }
   }
