@@ -38,6 +38,13 @@ pub spec fn Plan.place_reaches_a_row(self) -> Bool {
   @floor.place_reaches_any(@rows, @seat_radius())
 }
 
+// A seat may be anywhere on the rows' arcs, so seats could be set out on them again.
+pub spec fn Plan.has_safe_rows(self) -> Bool {
+  every row in @rows {
+    @floor.is_safe(row, @seat_radius(), @seat_kind.room() * (1.0 + @floor.gap)) and row.keeps_step()
+  }
+}
+
 // The seat is clear of the walls, the reserved places and both kinds of aisle.
 pub spec fn Plan.is_clear(self, seat: TakenSeat) -> Bool {
   if seat.row >= @rows.size { return false }
@@ -107,6 +114,7 @@ pub fn plan_for(groups: [Group], hall: Hall) -> Plan fails Problem {
   }
 
   claim if succeeds { result.keeps_neighbors_apart() }
+  claim if succeeds { result.has_safe_rows() }
   claim if succeeds and result.seat_kind is :fitted(size) and hall.gap_ratio <= widest_proved_gap {
     result.floor.keeps_rows_apart(result.rows, size)
   }

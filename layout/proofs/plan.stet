@@ -95,5 +95,27 @@ pub proof fn closed_plan_parts_no_group(groups: [Group], hall: Hall) {
       and plan_for(groups, Hall { ..hall, close_up: true }) returns closed {
     prove identical(closed.floor, spread.floor)
     prove identical(closed.seat_kind, spread.seat_kind) and identical(closed.rows, spread.rows)
+    prove closed.blocs == spread.blocs
+
+    // Both plans start from the same spread rows.
+    if request.head_counts(groups) returns head_counts
+        and place_aisles(spread.rows, spread.blocs) returns aisles
+        and seating.set_out(spread.rows, spread.blocs, aisles) returns rows {
+      venue = Venue {
+        floor: spread.floor,
+        seat_kind: spread.seat_kind,
+        rows: spread.rows,
+        head_counts,
+      }
+
+      setting = Setting { rows, group_aisles: aisles }
+      prove venue.has_safe_rows()
+      prove venue.allows(setting)
+      prove venue.place_reaches_a_row() == spread.place_reaches_a_row()
+      prove venue.chart(setting) returns _
+      prove venue.chart(setting).groups_in_pieces == spread.groups_in_pieces
+      prove closed_chart(venue, setting) returns _
+      prove closed_chart(venue, setting).groups_in_pieces == closed.groups_in_pieces
+    }
   }
 }
