@@ -115,9 +115,7 @@ pub fn Chairs.fewest_rows(
 
     var rows = @rows(floor, min(2 * too_few + 1, most))
     if has_room(rows, blocs) {
-      prove too_few < fewest or not is_room_for(blocs, rows[..too_few]) by {
-        if too_few >= fewest { prove identical(rows[..too_few], @rows(floor, too_few)) }
-      }
+      prove too_few < fewest or not is_room_for(blocs, rows[..too_few])
 
       enough = boundary(rows.size, too_few, count => has_room(rows[..count], blocs))
       prove every count in fewest..enough { not is_room_for(blocs, rows[..count]) } by {

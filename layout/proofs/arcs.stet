@@ -38,8 +38,5 @@ proof fn a_step_loses_one_at_most(arcs: [Arc], step: Step, low: Int, high: Int) 
 
   if arcs.find_where(arc => arc.first <= low <= arc.last) is some(at) {
     prove arcs[at].room_within(low, high) <= arcs[at].room_within(low + step, high) + 1
-
-    sum_without(arcs, at, arc => arc.room_within(low, high))
-    sum_without(arcs, at, arc => arc.room_within(low + step, high))
   }
 }

@@ -23,12 +23,6 @@ spec fn shows_seat(seat: Seat, taken: TakenSeat, row_radii: [F64]) -> Bool {
     and identical(seat.facing, to_degrees(taken.angle) + 180.0)
 }
 
-// A tick is far larger than any rounding, so different angles never face the same way.
-proof fn facing_follows_angle(a: Angle, b: Angle) {
-  require a < b
-  claim to_degrees(a) + 180.0 < to_degrees(b) + 180.0
-}
-
 proof fn diameter_follows_size(small: SeatSize, large: SeatSize, radius: F64) {
   require small <= large, 0.0 < radius <= F64.max_value()
   claim drawn_diameter(small) * radius <= drawn_diameter(large) * radius
@@ -36,12 +30,11 @@ proof fn diameter_follows_size(small: SeatSize, large: SeatSize, radius: F64) {
   prove 0.0 <= drawn_diameter(small) <= drawn_diameter(large) <= 1.0
 }
 
+// A tick is far larger than any rounding, so different angles never face the same way.
 proof fn facings_follow_angles(seats: [TakenSeat]) {
   claim every a in seats {
     every b in seats {
       if a.angle < b.angle { to_degrees(a.angle) + 180.0 < to_degrees(b.angle) + 180.0 }
     }
-  } by {
-    facing_follows_angle(a.angle, b.angle)
   }
 }

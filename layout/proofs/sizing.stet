@@ -20,8 +20,10 @@ proof fn fewer_rows_fail_too(
     if floor.rows(fewer, low) returns rows {
       if floor.rows(most, low) returns all { more_rows_keep_room(all, rows, blocs) }
       if floor.roomiest_rows(most, low, high) returns all {
-        // The back ones cover the real rows, and those in front can only add room.
+        // The back ones cover the real rows.
         cover_keeps_room(all[most - fewer..], rows, blocs)
+
+        // Those in front can only add room.
         more_rows_keep_room(all, all[most - fewer..], blocs)
       }
     }

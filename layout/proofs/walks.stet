@@ -256,6 +256,7 @@ proof fn some_are_cut_off(runs: [Run], marked: [Bool], seats: [TakenSeat], close
 
   claim if marked.has(false) { not sits_together(seats, closeness) }
 
+  // One step from a marked seat leads to another.
   prove every a in seats {
     every b in seats {
       if is_marked(a, runs, marked) and are_close(a, b, closeness) { is_marked(b, runs, marked) }
@@ -267,6 +268,7 @@ proof fn some_are_cut_off(runs: [Run], marked: [Bool], seats: [TakenSeat], close
     prove is_taken(seats, runs[at].row, runs[at].angles[0])
     if seats.first_where(seat => holds(runs[0], seat)) is some(from)
         and seats.first_where(seat => holds(runs[at], seat)) is some(to) {
+      // A walk between these two would have to leave the marked seats.
       prove is_marked(from, runs, marked) and not is_marked(to, runs, marked)
       prove every walk: Walk { not leads(walk, from, to, seats, closeness) } by {
         if leads(walk, from, to, seats, closeness) {
