@@ -1,8 +1,8 @@
 // Tests that every group sits together, which `checked` expects of any hall with nothing reserved.
 
 import seats { Aisle, Hall, Point, Reserved, arrange }
-import ../helpers/answers { raggedness, row_sizes }
-import ../helpers/requests { groups_of }
+import ../helpers/answers { angles_in, raggedness, row_sizes }
+import ../helpers/requests { closed_room, groups_of, room }
 import ../models/rules { checked, checked_allowing_pieces, groups_in_pieces, strayings }
 
 test "the last two people sit together" {
@@ -105,6 +105,12 @@ test "only the group that spans two far rows is in pieces, and it skips none" {
 test "a lone group whose rows are far apart is listed as in pieces, and keeps every other rule" {
   hall = Hall { radius: 100.0, opening: 359.0, inner_ratio: 0.0, row_count: 6 }
   expect checked_allowing_pieces(groups_of([12]), hall).groups_in_pieces == [0]
+}
+
+test "a pair at opposite walls counts as together, and closing up seats them side by side" {
+  (hall, angle) = each((room, 83.6), (closed_room, 7.3))
+  layout = checked(groups_of([2]), hall)
+  expect angles_in(layout, 0, places: 1) == [-angle, angle] and layout.groups_in_pieces == []
 }
 
 test "the edge between two large groups is straight" {
