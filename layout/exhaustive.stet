@@ -5,10 +5,10 @@ import ./angles { Angle }
 import ./closeness { Closeness }
 import ./label_order
 import ./progress { Progress, no_seat }
-import ./walks { are_joined }
 import ./sections { SeatRow, Section, side_of }
 import ./standards { Purpose }
 import ./sweep { TakenSeat }
+import ./walks { are_joined }
 
 // Taking a seat may mean looking at all the others and at every row, so a larger hall gets fewer
 // tries. This is enough for a choir of a few dozen in six rows.

@@ -3,8 +3,8 @@
 
 import ./angles { Angle }
 import ./closeness { Closeness }
-import ./walks { is_together, sits_together }
 import ./sweep { TakenSeat, is_in_order }
+import ./walks { is_together, sits_together }
 
 // Returns the groups whose seats on some side of the aisles aren't together, in order.
 pub fn groups_in_pieces(seats: [TakenSeat], closeness: Closeness) -> List<Int> {
